@@ -1,0 +1,20 @@
+# Notes
+
+## Open questions about the spec
+- **Is the standard library one of "the supplied folders"?** We read the spec strictly: it isn't,
+  unless the author supplies it with `--imports`. Without that, a library that imports `fmt` is
+  undecided, and the report says which option to add.
+- **Does every change that could stop some program compiling count as breaking?** Nearly every
+  addition could, so we make the exceptions that Go's own compatibility promise makes, such as
+  struct literals without field names. README.md lists them.
+- **Is a new value for a constant breaking?** We say yes, since array lengths and switch cases can
+  depend on it. That includes a `Version` string, which an owner may prefer to let through.
+
+## Rules that must always hold
+1. I never get an all-clear while anything is breaking, fails to type-check or couldn't be judged.
+2. Adding a method to an interface that outsiders can implement is always called breaking.
+3. Moving a method from a value receiver to a pointer receiver is always called breaking.
+4. Renaming a parameter, or moving a function to another file, never raises an alarm.
+5. The location of a change really holds the declaration that the report names.
+6. Breaking changes come first, none is left out, and each says what calling code stops compiling.
+7. Imports come only from the folders that I supplied, and none of my files is changed.
