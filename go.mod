@@ -1,0 +1,3 @@
+module willbreak
+
+go 1.24

@@ -1,0 +1,32 @@
+// Makes libraries for tests from short pieces of Go.
+import ./api { Api, Name, Type }
+import ./golang { File, Go, SourcePackage }
+
+// `source` is lib.go without its package clause. A line such as `-- sub/a.go` starts another file,
+// which is given a clause too. Folders below dep/ are other people's packages.
+pub fn packages(source: Str) -> List<SourcePackage> {
+  var by_folder = Map<Text, SourcePackage>()
+  for piece in "lib.go\n{source}".split_text("\n-- ") {
+    (path, body) = piece.cut('\n')
+    (before, after) = path.cut_last('/')
+    folder: Text = if after is none { "lib" } else { "lib/{before}" }
+    is_own = not path.starts_with("dep/")
+    import_path: Text = if is_own { folder } else { before }
+    id: Text = if is_own { ".{folder.trim_prefix("lib")}" } else { import_path }
+    clause = "package {folder.cut_last('/').1 else "lib"}; "
+    edit package = by_folder.get_or_insert(id, SourcePackage { id, import_path, is_own, files: [] })
+    package.files.push(File { path, source: concat([clause, body else ""]) })
+  }
+
+  by_folder.values()
+}
+
+pub fn describe(source: Str) -> Api { Go.describe(packages(source), "amd64") }
+
+pub fn own(text: Str) -> Name { Name { package: ".", text } }
+
+// Returns the type of the variable V.
+pub fn type_of_v(library: Api) -> Type {
+  :variable(type) = library.declarations[own("V")].meaning else panic("V isn't a variable")
+  type
+}

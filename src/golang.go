@@ -1,0 +1,328 @@
+// The Go side of golang.stet. stet adds its types and a main function to this package.
+package main
+
+import (
+	"errors"
+	"go/ast"
+	"go/constant"
+	"go/parser"
+	"go/scanner"
+	"go/token"
+	"go/types"
+	"strconv"
+	"strings"
+)
+
+// Describe type-checks the library's own packages. An import can only resolve to one of packages.
+func Describe(packages []SourcePackage, architecture string) Api {
+	c := checker{
+		files:   token.NewFileSet(),
+		sizes:   types.SizesFor("gc", architecture),
+		sources: map[string]SourcePackage{},
+		results: map[string]checked{},
+		seen:    map[types.Object]bool{},
+		api:     Api{Packages: map[string]Package{}, Declarations: map[Name]Declaration{}},
+	}
+	for _, source := range packages {
+		c.sources[source.ImportPath] = source
+	}
+	for _, source := range packages {
+		if !source.IsOwn {
+			continue
+		}
+		pkg, err := c.Import(source.ImportPath)
+		if err != nil {
+			continue // Its syntax errors have been recorded.
+		}
+		for _, name := range pkg.Scope().Names() {
+			if token.IsExported(name) {
+				c.mention(pkg.Scope().Lookup(name))
+			}
+		}
+	}
+	// Describing one declaration may mention more.
+	for i := 0; i < len(c.mentioned); i++ {
+		declaration := c.declaration(c.mentioned[i])
+		c.api.Declarations[declaration.Name] = declaration
+	}
+	return c.api
+}
+
+type checker struct {
+	files     *token.FileSet
+	sizes     types.Sizes
+	sources   map[string]SourcePackage // by import path
+	results   map[string]checked       // by import path
+	seen      map[types.Object]bool
+	mentioned []types.Object
+	api       Api
+}
+
+type checked struct {
+	pkg *types.Package
+	err error
+}
+
+// Import makes checker the only importer that go/types has.
+func (c *checker) Import(path string) (*types.Package, error) {
+	if path == "unsafe" {
+		return types.Unsafe, nil
+	}
+	source, isSupplied := c.sources[path]
+	if !isSupplied {
+		return nil, errors.New("it isn't in the supplied folders")
+	}
+	if _, isStarted := c.results[path]; !isStarted {
+		c.results[path] = checked{err: errors.New("import cycle")}
+		c.results[path] = c.check(source)
+	}
+	return c.results[path].pkg, c.results[path].err
+}
+
+func (c *checker) check(source SourcePackage) checked {
+	described := Package{ImportPath: source.ImportPath, IsOwn: source.IsOwn}
+	files, isParsed := c.parse(source)
+	if !isParsed {
+		c.api.Packages[source.ID] = described
+		return checked{err: errors.New("it couldn't be parsed")}
+	}
+	described.Name = files[0].Name.Name
+	described.Clause = c.position(files[0].Name.Pos())
+	c.api.Packages[source.ID] = described
+
+	config := types.Config{
+		Importer:         c,
+		Sizes:            c.sizes,
+		IgnoreFuncBodies: !source.IsOwn,
+		Error: func(err error) {
+			problem := err.(types.Error)
+			c.report(c.position(problem.Pos), problem.Msg)
+		},
+	}
+	if source.GoVersion != "" {
+		config.GoVersion = "go" + source.GoVersion
+	}
+	// config.Error has been given every error, and what did check is still worth describing.
+	pkg, _ := config.Check(source.ID, c.files, files, nil)
+	pkg.MarkComplete()
+	return checked{pkg: pkg}
+}
+
+// parse gives up on a package if a file is broken or names another package, since declarations
+// would be missing, and would look as if they had been removed.
+func (c *checker) parse(source SourcePackage) (files []*ast.File, isParsed bool) {
+	for _, file := range source.Files {
+		start := c.files.Base()
+		tree, err := parser.ParseFile(c.files, file.Path, file.Source, parser.SkipObjectResolution)
+		switch {
+		case err != nil:
+			first := err.(scanner.ErrorList)[0]
+			c.report(c.position(token.Pos(start+first.Pos.Offset)), first.Msg)
+		case len(files) > 0 && tree.Name.Name != files[0].Name.Name:
+			c.report(c.position(tree.Name.Pos()),
+				"package "+tree.Name.Name+" is in the same folder as package "+files[0].Name.Name)
+		default:
+			files = append(files, tree)
+		}
+	}
+	return files, len(files) == len(source.Files)
+}
+
+func (c *checker) report(position *Position, message string) {
+	c.api.Errors = append(c.api.Errors, CheckError{position, strings.ToValidUTF8(message, "?")})
+}
+
+// position ignores //line comments, which would point away from the file that was supplied.
+func (c *checker) position(pos token.Pos) *Position {
+	if !pos.IsValid() {
+		return nil
+	}
+	at := c.files.PositionFor(pos, false)
+	return &Position{File: at.Filename, Line: at.Line, Column: at.Column}
+}
+
+// mention returns a declaration's name, and sees that the declaration gets described.
+func (c *checker) mention(object types.Object) Name {
+	if !c.seen[object] {
+		c.seen[object] = true
+		c.mentioned = append(c.mentioned, object)
+	}
+	return qualifiedName(object)
+}
+
+func qualifiedName(object types.Object) Name {
+	if object.Pkg() == nil {
+		return Name{Text: object.Name()}
+	}
+	return Name{Package: object.Pkg().Path(), Text: object.Name()}
+}
+
+func memberName(object types.Object) Name {
+	if object.Exported() {
+		return Name{Text: object.Name()}
+	}
+	return qualifiedName(object)
+}
+
+func (c *checker) declaration(object types.Object) Declaration {
+	var meaning Meaning
+	var parameters *types.TypeParamList
+	switch object := object.(type) {
+	case *types.Const:
+		meaning = MeaningConstant{Type: c.typeOf(object.Type()), Value: valueOf(object.Val())}
+	case *types.Var:
+		meaning = MeaningVariable{c.typeOf(object.Type())}
+	case *types.Func:
+		meaning = MeaningFunction{c.signature(object.Signature())}
+		parameters = object.Signature().TypeParams()
+	case *types.TypeName:
+		meaning, parameters = c.typeDeclaration(object)
+	}
+	return Declaration{
+		Name:       qualifiedName(object),
+		IsExported: object.Exported(),
+		Position:   c.position(object.Pos()),
+		TypeParameters: collect(parameters.Len(), func(i int) DeclaredParameter {
+			parameter := parameters.At(i)
+			return DeclaredParameter{parameter.Obj().Name(), c.typeOf(parameter.Constraint())}
+		}),
+		Meaning: meaning,
+	}
+}
+
+func (c *checker) typeDeclaration(object *types.TypeName) (Meaning, *types.TypeParamList) {
+	switch t := object.Type().(type) {
+	case *types.Alias:
+		return MeaningAlias{c.typeOf(t.Rhs())}, t.TypeParams()
+	case *types.Named:
+		methods := collect(t.NumMethods(), func(i int) Method { return c.method(t.Method(i)) })
+		return MeaningDefined{Underlying: c.typeOf(t.Underlying()), Methods: methods}, t.TypeParams()
+	case *types.Basic: // byte, rune, or a declaration that's in error
+		return MeaningAlias{c.typeOf(types.Typ[t.Kind()])}, nil
+	}
+	return MeaningAlias{c.typeOf(object.Type())}, nil
+}
+
+func (c *checker) method(method *types.Func) Method {
+	hasPointerReceiver := false
+	if receiver := method.Signature().Recv(); receiver != nil {
+		_, hasPointerReceiver = types.Unalias(receiver.Type()).(*types.Pointer)
+	}
+	return Method{
+		Name:               memberName(method),
+		Signature:          c.signature(method.Signature()),
+		HasPointerReceiver: hasPointerReceiver,
+		Position:           c.position(method.Pos()),
+	}
+}
+
+func (c *checker) signature(s *types.Signature) Signature {
+	typesOf := func(tuple *types.Tuple) []Type {
+		return collect(tuple.Len(), func(i int) Type { return c.typeOf(tuple.At(i).Type()) })
+	}
+	return Signature{typesOf(s.Params()), typesOf(s.Results()), s.Variadic()}
+}
+
+var directions = map[types.ChanDir]Direction{
+	types.SendRecv: DirectionBoth,
+	types.SendOnly: DirectionSend,
+	types.RecvOnly: DirectionReceive,
+}
+
+func (c *checker) typeOf(t types.Type) Type {
+	switch t := t.(type) {
+	case *types.Basic:
+		return c.basic(t)
+	case *types.Alias:
+		return c.instance(t.Origin().Obj(), t.TypeArgs())
+	case *types.Named:
+		return c.instance(t.Origin().Obj(), t.TypeArgs())
+	case *types.TypeParam:
+		return TypeParameter{t.Index()}
+	case *types.Pointer:
+		return TypePointer{c.typeOf(t.Elem())}
+	case *types.Slice:
+		return TypeSlice{c.typeOf(t.Elem())}
+	case *types.Array:
+		if t.Len() < 0 {
+			return TypeInvalid{}
+		}
+		return TypeArray{Length: int(t.Len()), Item: c.typeOf(t.Elem())}
+	case *types.Map:
+		return TypeMap{Key: c.typeOf(t.Key()), Value: c.typeOf(t.Elem())}
+	case *types.Chan:
+		return TypeChannel{Direction: directions[t.Dir()], Item: c.typeOf(t.Elem())}
+	case *types.Signature:
+		return TypeFunction{c.signature(t)}
+	case *types.Struct:
+		return TypeStruct{collect(t.NumFields(), func(i int) Field { return c.field(t, i) })}
+	case *types.Interface:
+		return TypeInterface{Interface{
+			Methods:      collect(t.NumExplicitMethods(), func(i int) Method { return c.method(t.ExplicitMethod(i)) }),
+			Embedded:     collect(t.NumEmbeddeds(), func(i int) Type { return c.typeOf(t.EmbeddedType(i)) }),
+			IsComparable: t == types.Universe.Lookup("comparable").Type().Underlying(),
+		}}
+	case *types.Union:
+		return TypeUnion{collect(t.Len(), func(i int) Term {
+			return Term{HasTilde: t.Term(i).Tilde(), Type: c.typeOf(t.Term(i).Type())}
+		})}
+	}
+	return TypeInvalid{}
+}
+
+func (c *checker) basic(t *types.Basic) Type {
+	switch {
+	case t.Kind() == types.Invalid:
+		return TypeInvalid{}
+	case t.Kind() == types.UnsafePointer:
+		return TypeBasic{"unsafe.Pointer"}
+	case t.Name() == "byte" || t.Name() == "rune":
+		return c.instance(types.Universe.Lookup(t.Name()), nil)
+	}
+	return TypeBasic{t.Name()}
+}
+
+func (c *checker) instance(object types.Object, arguments *types.TypeList) Type {
+	return TypeNamed{Instance{
+		Name:      c.mention(object),
+		Arguments: collect(arguments.Len(), func(i int) Type { return c.typeOf(arguments.At(i)) }),
+	}}
+}
+
+func (c *checker) field(s *types.Struct, i int) Field {
+	field, tag := s.Field(i), s.Tag(i)
+	if tag != "" {
+		tag = strconv.Quote(tag)
+	}
+	return Field{memberName(field), c.typeOf(field.Type()), field.Embedded(), tag, c.position(field.Pos())}
+}
+
+func valueOf(value constant.Value) *Value {
+	if value.Kind() == constant.Unknown {
+		return nil
+	}
+	return &Value{Exact: expression(value), Short: value.String()}
+}
+
+// expression writes a value in Go, and in only one way, so 1, 1.0 and 1+0i are all "1".
+func expression(value constant.Value) string {
+	switch value.Kind() {
+	case constant.Float:
+		return strings.Replace(value.ExactString(), "/", ".0/", 1)
+	case constant.Complex:
+		re, im := constant.Real(value), constant.Imag(value)
+		if constant.Sign(im) == 0 {
+			return expression(re)
+		}
+		return "complex(" + expression(re) + ", " + expression(im) + ")"
+	}
+	return value.ExactString()
+}
+
+func collect[T any](count int, item func(int) T) []T {
+	items := make([]T, count)
+	for i := range items {
+		items[i] = item(i)
+	}
+	return items
+}

@@ -1,0 +1,22 @@
+// Asks Go's go/parser and go/types about source text. golang.go answers the port.
+//
+// The Go code runs in a sandbox with no access to the user's files, and sees only the text that's
+// passed to it. It describes one version at a time, and never compares two.
+import ./api { Api }
+
+pub data File { path: Text, source: List<u8> }
+
+// `id` is what matches a package across versions. It's the folder, as in . or ./sub, for one of
+// the library's own, so that it survives a change of module path. For others it's the import path.
+pub data SourcePackage {
+  id: Text,
+  import_path: Text,
+  is_own: Bool,
+  go_version: Text = "",  // as in go.mod, or empty for the latest
+  files: List<File>,
+}
+
+pub port Go {
+  // Type-checks the library's own packages. An import can only resolve to one of `packages`.
+  describe(packages: [SourcePackage], architecture: Str) readonly -> Api
+}

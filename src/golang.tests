@@ -1,0 +1,54 @@
+import ./api { Instance, Position, Signature }
+import ./fixtures { describe, own, type_of_v }
+
+fn errors(source: Str) -> List<Text> { describe(source).errors.map(error => error.message) }
+
+test "a function is described with its position" {
+  function =
+    describe("\nfunc Sum(first int, rest ...int) bool \{ return true }").declarations[own("Sum")]
+  expect function.position == Position { file: "lib.go", line: 2, column: 6 }
+  expect function.meaning == :function(Signature {
+    parameters: [:basic("int"), :slice(:basic("int"))],
+    results: [:basic("bool")],
+    is_variadic: true,
+  })
+}
+
+test "an unexported type is described only if an exported declaration mentions it" {
+  library = describe(`type used struct{ next *used }; type unused int; var V used`)
+  expect library.declarations.keys().map(name => name.text) == ["V", "used"]
+}
+
+test "an alias is left for Stet to follow" {
+  library = describe(`type A = int; var V A`)
+  expect type_of_v(library) == :named(Instance { name: own("A"), arguments: [] })
+  expect library.declarations[own("A")].meaning == :alias(:basic("int"))
+}
+
+test "a line comment doesn't move a position" {
+  library = describe("\n//line other.y:90\nvar V int")
+  expect library.declarations[own("V")].position == Position { file: "lib.go", line: 3, column: 5 }
+}
+
+test "imports resolve only to supplied packages, even for the standard library" {
+  expect errors("import \"dep/x\"; var V x.T\n-- dep/x/x.go\ntype T int").is_empty()
+  expect errors(`import "io"; var V io.Reader`)
+    == ["could not import io (it isn't in the supplied folders)"]
+  expect type_of_v(describe(`import "io"; var V io.Reader`)) == :invalid
+}
+
+test "an import cycle is an error" {
+  expect errors("import _ \"lib/a\"\n-- a/a.go\nimport _ \"lib\"")
+    == ["could not import lib (import cycle)"]
+}
+
+test "the bodies of the library's functions are checked, and a function may have none" {
+  expect errors(`func f() { missing() }`) == ["undefined: missing"]
+  expect errors(`func InAssembly()`).is_empty()
+}
+
+test "nothing is described of a package with a syntax error" {
+  library = describe("var V int\n-- other.go\nfunc (")
+  expect library.declarations.is_empty() and library.packages["."].clause is none
+  expect library.errors.map(error => error.position?.file else "") == ["other.go"]
+}
