@@ -1,0 +1,37 @@
+// Everything that the report can say about a change.
+import ./api { Position }
+
+pub type Ruling = breaking(Breakage) | undecided(Doubt) | compatible(Allowance)
+
+pub data Finding {
+  ruling: Ruling,
+  subject: Text,        // such as store.DB.Close
+  position: Position?,  // in the new version, unless the subject is only in the old one
+  details: List<Text> = [],
+  example: Text? = none,  // Go that compiles against the old version, and not against the new
+}
+
+pub table Breakage | headline: Str {
+  removed          | "it was removed"
+}
+
+// Says what calling code stops compiling.
+pub table account(breakage: Breakage) -> Str {
+  :removed => "Any code that names it stops compiling."
+}
+
+pub table Doubt | headline: Str {
+  check_error   | "it fails to type-check"
+}
+
+pub table Allowance | headline: Str {
+  added             | "it was added"
+}
+
+pub fn Ruling.headline(self) -> Str {
+  match self {
+    :breaking(breakage) => breakage.headline
+    :undecided(doubt) => doubt.headline
+    :compatible(allowance) => allowance.headline
+  }
+}

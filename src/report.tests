@@ -1,0 +1,47 @@
+import ./findings { Breakage }
+
+const added = Finding { ruling: :compatible(:added), subject: "lib.New", position: none }
+
+const broken = Finding {
+  ruling: :undecided(:check_error),
+  subject: "the new version",
+  position: Position { file: "new/a.go", line: 9, column: 2 },
+  details: ["undefined: x"],
+}
+
+const removed = Finding {
+  ruling: :breaking(:removed),
+  subject: "lib.Old",
+  position: Position { file: "old/a.go", line: 3, column: 6 },
+  example: `func _() { _ = lib.Old }`,
+}
+
+test "breaking changes come first, each with its location and what stops compiling" {
+  expect write([added, broken, removed]).lines() == [
+    "Breaking changes (1)",
+    "  old/a.go:3:6: lib.Old: it was removed",
+    "      Any code that names it stops compiling.",
+    `      For example: func _() { _ = lib.Old }`,
+    "",
+    "Undecided (1)",
+    "  new/a.go:9:2: the new version: it fails to type-check",
+    "      undefined: x",
+    "",
+    "Compatible changes (1)",
+    "  lib.New: it was added",
+    "",
+    "BREAKING: this release will break callers.",
+  ]
+}
+
+expect verdict([]) == :all_clear and verdict([added]) == :all_clear
+expect verdict([added, broken]) == :undecided
+
+test "every breakage says what stops compiling" {
+  expect account(each(Breakage.all)).contains("compiling")
+}
+
+test "nothing in a finding can pass for an all-clear" (finding: Finding) {
+  forged = Finding { ..broken, details: ["\nALL CLEAR"] }
+  expect not write([finding, forged]).lines().any(line => line.starts_with("ALL CLEAR"))
+}
