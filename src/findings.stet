@@ -20,8 +20,10 @@ pub table account(breakage: Breakage) -> Str {
   :removed => "Any code that names it stops compiling."
 }
 
-pub table Doubt | headline: Str {
-  check_error   | "it fails to type-check"
+pub table Doubt  | headline: Str {
+  check_error    | "it fails to type-check"
+  wrong_position | "the source doesn't declare it where Go says"
+  not_described  | "Go didn't describe it"
 }
 
 pub table Allowance | headline: Str {
