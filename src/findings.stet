@@ -13,11 +13,15 @@ pub data Finding {
 
 pub table Breakage | headline: Str {
   removed          | "it was removed"
+  package_removed  | "the package can no longer be imported"
+  package_renamed  | "the package has a new name"
 }
 
 // Says what calling code stops compiling.
 pub table account(breakage: Breakage) -> Str {
-  :removed => "Any code that names it stops compiling."
+  :removed         => "Any code that names it stops compiling."
+  :package_removed => "Any file that imports it stops compiling."
+  :package_renamed => "Files that import it without giving it a name of their own stop compiling."
 }
 
 pub table Doubt  | headline: Str {

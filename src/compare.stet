@@ -1,0 +1,104 @@
+// Matches two versions of a library, and rules on each difference.
+import ./api { Declaration, Name, Package }
+import ./findings { Finding }
+import ./spelling { Scope }
+import ./version { Version }
+
+pub fn compare(before: Version, after: Version) -> List<Finding> {
+  var found = package_findings(before, after)
+  for name in exported_names(before, after) {
+    if not after.api.declarations.has(name) {
+      found.push(removal(before, before.declaration(name)))
+    }
+  }
+
+  for name in exported_names(after, before) {
+    if before.api.declarations.has(name) { continue }
+
+    subject = Scope { version: after, parameters: [] }.qualified(name)
+    found.push(Finding {
+      ruling: :compatible(:added),
+      subject,
+      position: after.declaration(name).position,
+    })
+  }
+
+  found
+}
+
+// A package that couldn't be parsed has no name, so it isn't taken for a command.
+fn public_package(version: Version, id: Str) -> read Package? {
+  package = try version.api.packages.get(id)
+  if package.is_own and version.is_importable(id) { package } else { none }
+}
+
+pub fn public_package_ids(version: Version) -> List<Text> {
+  version.api.packages.keys().filter(id => public_package(version, id) is not none).sorted()
+}
+
+fn package_findings(before: Version, after: Version) -> List<Finding> {
+  var found = List<Finding>()
+  for id in public_package_ids(before) {
+    was = before.api.packages[id]
+    if was.clause is none { continue }
+
+    now = public_package(after, id) else {
+      found.push(Finding {
+        ruling: :breaking(:package_removed),
+        subject: was.import_path,
+        position: was.clause,
+      })
+
+      continue
+    }
+
+    if now.clause is not none and now.name != was.name {
+      found.push(Finding {
+        ruling: :breaking(:package_renamed),
+        subject: was.import_path,
+        position: now.clause,
+        details: ["was: package {was.name}", "now: package {now.name}"],
+      })
+    }
+  }
+
+  for id in public_package_ids(after) {
+    now = after.api.packages[id]
+    if public_package(before, id) is none and now.clause is not none {
+      found.push(Finding {
+        ruling: :compatible(:added),
+        subject: now.import_path,
+        position: now.clause,
+      })
+    }
+  }
+
+  found
+}
+
+// Returns what `version` exports from the packages that can be compared with `other`'s. They're
+// sorted by name, so that it makes no difference which file a declaration is in.
+fn exported_names(version: Version, other: Version) -> List<Name> {
+  version.api.declarations.keys()
+    .filter(name => {
+      version.declaration(name).is_exported
+        and public_package(version, name.package)?.clause is not none
+        and public_package(other, name.package)?.clause is not none
+    })
+    .sorted_by(name => (name.package[..], name.text[..]))
+}
+
+fn removal(before: Version, was: Declaration) -> Finding {
+  scope = Scope { version: before, parameters: was.type_parameters }
+  name = scope.instantiated(was.name)
+  Finding {
+    ruling: :breaking(:removed),
+    subject: scope.qualified(was.name),
+    position: was.position,
+    example: scope.example(match was.meaning {
+      :constant(_, _) => "const _ = {name}"
+      :variable(_) | :function(_) => "_ = {name}"
+      :alias(_) | :defined(_, _) => "type _ = {name}"
+    }),
+  }
+}
