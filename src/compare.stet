@@ -32,12 +32,20 @@ fn public_package(version: Version, id: Str) -> read Package? {
   if package.is_own and version.is_importable(id) { package } else { none }
 }
 
-pub fn public_package_ids(version: Version) -> List<Text> {
+fn public_package_ids(version: Version) -> List<Text> {
   version.api.packages.keys().filter(id => public_package(version, id) is not none).sorted()
 }
 
 fn package_findings(before: Version, after: Version) -> List<Finding> {
   var found = List<Finding>()
+  if public_package_ids(before).is_empty() {
+    found.push(Finding {
+      ruling: :undecided(:nothing_to_compare),
+      subject: "the old version",
+      position: none,
+    })
+  }
+
   for id in public_package_ids(before) {
     was = before.api.packages[id]
     if was.clause is none { continue }

@@ -2,16 +2,48 @@
 package main
 
 import (
+	"bytes"
 	"errors"
 	"go/ast"
+	"go/build"
 	"go/constant"
 	"go/parser"
 	"go/scanner"
 	"go/token"
 	"go/types"
+	"io"
+	"path"
 	"strconv"
 	"strings"
 )
+
+// ReadHeader takes a broken file for one that's built, so that Describe reports what's wrong.
+func ReadHeader(file File, target Target) Header {
+	isBuilt, err := matches(file, target)
+	header := Header{IsBuilt: isBuilt || err != nil}
+	tree, _ := parser.ParseFile(token.NewFileSet(), file.Path, file.Source, parser.ImportsOnly)
+	for _, spec := range tree.Imports {
+		if importPath, err := strconv.Unquote(spec.Path.Value); err == nil {
+			header.Imports = append(header.Imports, strings.ToValidUTF8(importPath, "?"))
+		}
+	}
+	return header
+}
+
+func matches(file File, target Target) (bool, error) {
+	context := build.Context{
+		GOOS:        target.System,
+		GOARCH:      target.Architecture,
+		Compiler:    "gc",
+		BuildTags:   target.Tags,
+		ToolTags:    build.Default.ToolTags,
+		ReleaseTags: build.Default.ReleaseTags,
+		OpenFile: func(string) (io.ReadCloser, error) {
+			return io.NopCloser(bytes.NewReader(file.Source)), nil
+		},
+	}
+	return context.MatchFile("", path.Base(file.Path))
+}
 
 // Describe type-checks the library's own packages. An import can only resolve to one of packages.
 func Describe(packages []SourcePackage, architecture string) Api {
@@ -64,19 +96,19 @@ type checked struct {
 }
 
 // Import makes checker the only importer that go/types has.
-func (c *checker) Import(path string) (*types.Package, error) {
-	if path == "unsafe" {
+func (c *checker) Import(importPath string) (*types.Package, error) {
+	if importPath == "unsafe" {
 		return types.Unsafe, nil
 	}
-	source, isSupplied := c.sources[path]
+	source, isSupplied := c.sources[importPath]
 	if !isSupplied {
 		return nil, errors.New("it isn't in the supplied folders")
 	}
-	if _, isStarted := c.results[path]; !isStarted {
-		c.results[path] = checked{err: errors.New("import cycle")}
-		c.results[path] = c.check(source)
+	if _, isStarted := c.results[importPath]; !isStarted {
+		c.results[importPath] = checked{err: errors.New("import cycle")}
+		c.results[importPath] = c.check(source)
 	}
-	return c.results[path].pkg, c.results[path].err
+	return c.results[importPath].pkg, c.results[importPath].err
 }
 
 func (c *checker) check(source SourcePackage) checked {
@@ -114,10 +146,13 @@ func (c *checker) parse(source SourcePackage) (files []*ast.File, isParsed bool)
 	for _, file := range source.Files {
 		start := c.files.Base()
 		tree, err := parser.ParseFile(c.files, file.Path, file.Source, parser.SkipObjectResolution)
+		_, constraintErr := matches(file, Target{System: "linux", Architecture: "amd64"})
 		switch {
 		case err != nil:
 			first := err.(scanner.ErrorList)[0]
 			c.report(c.position(token.Pos(start+first.Pos.Offset)), first.Msg)
+		case constraintErr != nil:
+			c.report(c.position(token.Pos(start)), constraintErr.Error())
 		case len(files) > 0 && tree.Name.Name != files[0].Name.Name:
 			c.report(c.position(tree.Name.Pos()),
 				"package "+tree.Name.Name+" is in the same folder as package "+files[0].Name.Name)

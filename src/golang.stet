@@ -16,7 +16,15 @@ pub data SourcePackage {
   files: List<File>,
 }
 
+// What a program is built for, such as linux and amd64, with any build tags.
+pub data Target { system: Text, architecture: Text, tags: List<Text> = [] }
+
+// `is_built` says whether the file's name and its //go:build line let it be built for a target.
+pub data Header { is_built: Bool, imports: List<Text> }
+
 pub port Go {
+  read_header(file: File, target: Target) readonly -> Header
+
   // Type-checks the library's own packages. An import can only resolve to one of `packages`.
   describe(packages: [SourcePackage], architecture: Str) readonly -> Api
 }

@@ -1,0 +1,128 @@
+// These tests run the real main on a simulated disk.
+import server/scenarios { CommandResult, run_command }
+
+fn run(arguments: Str, files: [(Str, [u8])]) -> CommandResult {
+  var result = CommandResult {}
+  scenarios.run(main, autostart: false, files: files, () => result = run_command(arguments))
+  result
+}
+
+// Returns the exit code, and the first line of each finding.
+fn summary(arguments: Str, files: [(Str, [u8])]) -> (Int, List<Text>) {
+  result = run(arguments, files)
+  expect result.stderr == ""
+  headlines = result.stdout.lines().filter(line => line.starts_with("  ") and line[2] != ' ')
+  (Int(result.exit_code), headlines.map(line => Text(line.trim())))
+}
+
+test "the report, from folders to exit code" with scenarios {
+  expect run("old new/", [
+    ("old/a.go", "package lib\n\nfunc Old() \{}\n"),
+    ("new/a.go", "package lib\n\nvar New int\n"),
+  ])
+    == CommandResult {
+      exit_code: 1,
+      stdout: `
+        Breaking changes (1)
+          old/a.go:3:6: lib.Old: it was removed
+              Any code that names it stops compiling.
+              For example: func _() { _ = lib.Old }
+
+        Compatible changes (1)
+          new/a.go:3:5: lib.New: it was added
+
+        BREAKING: this release will break callers.
+
+        `,
+    }
+}
+
+test "what the go command leaves out of a module is left out" with scenarios {
+  broken = "package"
+  expect summary("old new", [
+    ("old/a.go", "package lib"),
+    ("old/nested/go.mod", "module nested"),
+    ("old/nested/a.go", broken),
+    ("new/a.go", "package lib"),
+    ("new/a_test.go", broken),
+    ("new/_a.go", broken),
+    ("new/.git/a.go", broken),
+    ("new/testdata/a.go", broken),
+    ("new/vendor/unused/a.go", broken),
+    ("new/generate.go", "//go:build ignore\n\npackage main"),
+  ]) == (0, [])
+}
+
+test "imports come from the module, its vendor folder and --imports" with scenarios {
+  source = `package lib; import (_ "x.io/lib/sub"; _ "v.io/dep"; _ "io"; _ "m.io/mod/part")`
+  files: List<(Str, [u8])> = [
+    ("lib/go.mod", "module x.io/lib"),
+    ("lib/a.go", source),
+    ("lib/sub/a.go", "package sub"),
+    ("lib/vendor/v.io/dep/a.go", `package dep; import _ "io"`),
+    ("std/go.mod", "module std"),
+    ("std/io/a.go", `package io; import _ "y.io/inner"`),
+    ("std/io/with_c.go", `package io; import "C"`),
+    ("std/vendor/y.io/inner/a.go", "package inner"),
+    ("mod/go.mod", "module m.io/mod"),
+    ("mod/part/a.go", "package part"),
+  ]
+
+  expect summary("lib lib -I std --imports mod", files) == (0, [])
+  expect summary("lib lib -I std", files)
+    == (
+      3,
+      [
+        "lib/a.go:1:64: the old version: it fails to type-check",
+        "lib/a.go:1:64: the new version: it fails to type-check",
+      ],
+    )
+}
+
+test "an import that leads out of the folders, or to C, is undecided" with scenarios {
+  source = "package lib; import \"{each("../outside", "/here/outside", "", "C", "a.go")}\""
+  expect summary("old new", [
+    ("old/a.go", "package lib"),
+    ("new/a.go", source),
+    ("outside/a.go", "package outside"),
+  ]) == (3, ["new/a.go:1:21: the new version: it fails to type-check"])
+}
+
+test "a new module path or package name breaks imports, and nothing else" with scenarios {
+  expect summary("old new", [
+    ("old/go.mod", "module x.io/lib"),
+    ("old/a.go", "package lib; func F() \{}"),
+    ("new/go.mod", "module x.io/lib/v2"),
+    ("new/a.go", "package library; func F() \{}"),
+  ])
+    == (
+      1,
+      [
+        "new/go.mod:1:1: x.io/lib: the module has a new path",
+        "new/a.go:1:9: x.io/lib: the package has a new name",
+      ],
+    )
+}
+
+test "a package that go build would refuse is undecided" with scenarios {
+  other = each("package other", "//go:build (\n\npackage lib", "package lib; func F[T any]() \{}")
+  expect summary("old new", [
+    ("old/a.go", "package lib"),
+    ("new/go.mod", "module lib\ngo 1.17"),
+    ("new/a.go", "package lib"),
+    ("new/b.go", other),
+  ]).0 == 3
+}
+
+test "a folder with no library in it gets no all-clear" with scenarios {
+  expect summary("old old", [("old/a.go", "package main; func main() \{}")])
+    == (3, ["the old version: it has no package that callers could import"])
+}
+
+test "a folder that can't be used ends the run with 2" with scenarios {
+  expect run("old new", [("old/a.go", "package lib")])
+    == CommandResult { exit_code: 2, stderr: "willbreak: \"new\": no such file or folder\n" }
+  expect run("old old", [("old/go.mod", "")])
+    == CommandResult { exit_code: 2, stderr: "willbreak: old/go.mod has no module path\n" }
+  expect run("old", []).exit_code == 2
+}

@@ -1,0 +1,150 @@
+// Reads the supplied folders, and finds in them the packages that a library imports.
+import io
+import ./api { Position }
+import ./go_mod { GoMod }
+import ./golang { File, Go, SourcePackage, Target }
+
+// A folder of packages. Each one's import path is `prefix` and then its path below the folder.
+// `label` is what the user called the folder.
+pub data Root { folder: Path, label: Text, prefix: Text, go_mod: GoMod? }
+
+// `packages` has the files for every target.
+pub data Library { root: Root, packages: List<SourcePackage> }
+
+pub data NoModulePath { file: Text }
+
+pub fn open_root(folder: Path, label: Str) -> Root {
+  root = Root { folder, label: label.trim_suffix("/"), prefix: "", go_mod: none }
+  if not io.list_names(folder).has("go.mod") { return root }
+
+  go_mod = go_mod.parse(io.read_text("{folder}/go.mod"))
+    else fail NoModulePath { file: "{root.label}/go.mod" }
+
+  // The standard library is the one module whose path isn't part of its import paths.
+  Root { ..root, prefix: if go_mod.path == "std" { "" } else { go_mod.path }, go_mod }
+}
+
+pub fn Root.module_position(self) -> Position? {
+  Position { file: "{@label}/go.mod", line: (try @go_mod).line, column: 1 }
+}
+
+pub fn read_library(take root: Root) -> Library {
+  var packages = List<SourcePackage>()
+  add_own_packages(root, "", edit packages)
+  Library { root, packages }
+}
+
+// Visits the folders that `go build ./...` would.
+fn add_own_packages(root: Root, below: Str, edit packages: List<SourcePackage>) {
+  entries = root.list(below)
+  if not below.is_empty() and entries.any(entry => entry.name == "go.mod") { return }
+
+  files = root.read_files(below, entries)
+  import_path = join(root.prefix, below)
+  if not files.is_empty() {
+    packages.push(SourcePackage {
+      id: join(".", below),
+      import_path: if import_path.is_empty() { "." } else { import_path },
+      is_own: true,
+      go_version: root.go_mod?.go_version else "",
+      files,
+    })
+  }
+
+  for entry in entries {
+    is_skipped = is_hidden(entry.name) or entry.name is "testdata" | "vendor"
+    if entry.stat.kind == :folder and not is_skipped {
+      add_own_packages(root, join(below, entry.name), edit packages)
+    }
+  }
+}
+
+// Returns the library's packages as they're built for a target, and then all that they import
+// from `import_roots`. An import that isn't there is left for the type checker to report.
+pub fn Library.gather(self, import_roots: [Root], target: Target) -> List<SourcePackage> {
+  var gathered = List<SourcePackage>(), imports = Set<Text>()
+  for package in @packages {
+    files = built_files(package.files, target, is_own: true, edit imports)
+    if not files.is_empty() { gathered.push(SourcePackage { ..package, files }) }
+  }
+
+  var seen = Set.of(@packages.map(package => package.import_path) + ["unsafe"])
+  while not imports.is_empty() {
+    for import_path in replace(edit imports, Set()) {
+      if seen.has(import_path) { continue }
+
+      seen.add(import_path)
+      found = find_import(@root, import_roots, import_path)
+      files = built_files(found, target, is_own: false, edit imports)
+      if not files.is_empty() {
+        gathered.push(SourcePackage { id: import_path, import_path, is_own: false, files })
+      }
+    }
+  }
+
+  gathered
+}
+
+// There's no C compiler here, so other people's packages are taken as they're built without cgo.
+// The library's own cgo files are kept, so that they fail to type-check and can't go unnoticed.
+fn built_files(files: [File], target: Target, is_own: Bool, edit imports: Set<Text>) -> List<File> {
+  var built = List<File>()
+  for file in files {
+    header = Go.read_header(file, target)
+    if header.is_built and (is_own or not header.imports.has("C")) {
+      built.push(file)
+      imports.extend(header.imports)
+    }
+  }
+
+  built
+}
+
+// Each root is tried in turn, and then its vendor folder.
+fn find_import(library: Root, import_roots: [Root], import_path: Str) -> List<File> {
+  for root in [library] + import_roots {
+    for below in root.places_for(import_path) {
+      // An import path is data, and mustn't lead out of the folder.
+      if root.folder.inside(below) is none and not below.is_empty() { continue }
+
+      entries = root.list(below) catch io.Error { reason: :missing | :not_folder, .. } { [] }
+      files = root.read_files(below, entries)
+      if not files.is_empty() { return files }
+    }
+  }
+
+  []
+}
+
+fn Root.places_for(self, import_path: Str) -> List<Text> {
+  if import_path.is_empty() { return [] }
+
+  vendored = "vendor/{import_path}"
+  if @prefix.is_empty() { return [import_path, vendored] }
+  if import_path == @prefix { return ["", vendored] }
+  if import_path.strip_prefix("{@prefix}/") is some(below) { [below, vendored] } else { [vendored] }
+}
+
+fn Root.path(self, below: Str) -> Path {
+  if below.is_empty() { return @folder }
+  @folder.inside(below) else panic("`below` comes from a listing, or has been checked")
+}
+
+fn Root.list(self, below: Str) -> List<io.Entry> { io.list(@path(below)) }
+
+fn Root.read_files(self, below: Str, entries: [io.Entry]) -> List<File> {
+  entries.filter(entry => entry.stat.kind != :folder and is_source(entry.name)).map(entry => {
+    name = join(below, entry.name)
+    File { path: "{@label}/{name}", source: io.read(@path(name)) }
+  })
+}
+
+fn is_source(name: Str) -> Bool {
+  name.ends_with(".go") and not name.ends_with("_test.go") and not is_hidden(name)
+}
+
+fn is_hidden(name: Str) -> Bool { name.starts_with(".") or name.starts_with("_") }
+
+fn join(first: Str, second: Str) -> Text {
+  if first.is_empty() or second.is_empty() { "{first}{second}" } else { "{first}/{second}" }
+}
