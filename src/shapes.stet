@@ -1,0 +1,136 @@
+// Lays one type over another, through aliases and embedded interfaces, down to the named types.
+import ./api { Field, Signature, Type }
+import ./type_sets { type_set }
+import ./version { Version }
+
+// `split` is a difference too: a hidden type has become two, and the text says where.
+pub type Likeness = same | unknown | split(Text) | different
+
+// A definite difference stands, whatever else failed to type-check.
+pub table worse(a: Likeness, b: Likeness) -> Likeness {
+  :different   | _            => :different
+  _            | :different   => :different
+  :split(note) | _            => :split(note)
+  _            | :split(note) => :split(note)
+  :same        | :same        => :same
+  _            | _            => :unknown
+}
+
+claim every a: Likeness, b: Likeness { (worse(a, b) == :same) == (a == :same and b == :same) }
+
+pub data Overlay {
+  likeness: Likeness = :same,  // of everything but the leaves
+
+  // Each named type or type parameter on the left, with what's in its place on the right.
+  leaves: List<(Type, Type)> = [],
+
+  // The unnamed interfaces that were laid over each other.
+  interfaces: List<(Type, Type)> = [],
+}
+
+type Walk { left: read Version, right: read Version, overlay: Overlay = Overlay {} }
+
+pub fn overlay(left: Version, a: Type, right: Version, b: Type) -> Overlay {
+  var walk = Walk { left, right }
+  walk.add(a, b)
+  take walk.overlay
+}
+
+// Matches `actual` against `pattern`, both of one version. Also returns what's in the place of
+// each type parameter, once for each time that it's mentioned.
+pub fn match_pattern(
+  version: Version,
+  pattern: Type,
+  actual: Type,
+) -> (Likeness, List<(Int, Type)>) {
+  found = overlay(version, pattern, version, actual)
+  var likeness = found.likeness, bindings = List<(Int, Type)>()
+  for leaf in found.leaves {
+    match leaf {
+      (:parameter(index), type) => bindings.push((index, type))
+      (:named(a), :named(b))
+        if a.name == b.name
+          and a.arguments.size == b.arguments.size => for at, argument in a.arguments {
+            (inner, inner_bindings) = match_pattern(version, argument, b.arguments[at])
+            likeness = worse(likeness, inner)
+            bindings.extend(inner_bindings)
+          }
+      else => likeness = :different
+    }
+  }
+
+  (likeness, bindings)
+}
+
+pub fn are_identical(version: Version, a: Type, b: Type) -> Bool {
+  (likeness, bindings) = match_pattern(version, a, b)
+  likeness == :same and bindings.all(((index, type)) => type == :parameter(index))
+}
+
+fn Walk.note(edit self, likeness: Likeness) {
+  @overlay.likeness = worse(@overlay.likeness, likeness)
+}
+
+fn Walk.add(edit self, left: Type, right: Type) {
+  a = @left.resolve(left)
+  b = @right.resolve(right)
+  match (a, b) {
+    (:invalid, _) | (_, :invalid) => @note(:unknown)
+    (:named(_) | :parameter(_), _) => @overlay.leaves.push((a, b))
+    (:basic(x), :basic(y)) if x == y => {}
+    (:pointer(x), :pointer(y)) | (:slice(x), :slice(y)) => @add(x, y)
+    (:array(m, x), :array(n, y)) if m == n => @add(x, y)
+    (:channel(m, x), :channel(n, y)) if m == n => @add(x, y)
+    (:map(j, x), :map(k, y)) => @add_all([j, x], [k, y])
+    (:function(x), :function(y)) => @add_signatures(x, y)
+    (:struct(x), :struct(y)) => @add_fields(x, y)
+    (:interface(_), :interface(_)) => @add_interfaces(a, b)
+    else => @note(:different)
+  }
+}
+
+fn Walk.add_all(edit self, a: [Type], b: [Type]) {
+  if a.size != b.size { return @note(:different) }
+  for at, type in a { @add(type, b[at]) }
+}
+
+fn Walk.add_signatures(edit self, a: Signature, b: Signature) {
+  if a.is_variadic != b.is_variadic { @note(:different) }
+  @add_all(a.parameters, b.parameters)
+  @add_all(a.results, b.results)
+}
+
+fn Walk.add_fields(edit self, a: [Field], b: [Field]) {
+  if a.size != b.size { return @note(:different) }
+
+  for at, x in a {
+    y = b[at]
+    if (x.name, x.is_embedded, x.tag) != (y.name, y.is_embedded, y.tag) { @note(:different) }
+    @add(x.type, y.type)
+  }
+}
+
+fn Walk.add_interfaces(edit self, left: Type, right: Type) {
+  // An unnamed interface can lead back to itself, as in `type I interface{ M() interface{ I } }`.
+  if @overlay.interfaces.has((left, right)) { return }
+  @overlay.interfaces.push((left, right))
+
+  a = type_set(@left, left)
+  b = type_set(@right, right)
+  if not a.is_complete or not b.is_complete { return @note(:unknown) }
+  if a.is_comparable != b.is_comparable or a.methods.size != b.methods.size { @note(:different) }
+
+  for method in a.sorted_methods() {
+    other = b.methods.get(method.name) else return @note(:different)
+    @add_signatures(method.signature, other.signature)
+  }
+
+  match (a.terms, b.terms) {
+    (none, none) => {}
+    (some(x), some(y)) if x.size == y.size => for at, term in x {
+      if term.has_tilde != y[at].has_tilde { @note(:different) }
+      @add(term.type, y[at].type)
+    }
+    else => @note(:different)
+  }
+}

@@ -1,0 +1,27 @@
+import ./fixtures { describe, own }
+import ./spelling { Scope }
+import ./version { declared_type }
+
+fn flattened(source: Str) -> Text {
+  version = Version(describe(source))
+  set = type_set(version, declared_type(version.declaration(own("I"))))
+  if set.is_complete {
+    Scope { version, parameters: [] }.spell(set.as_type())
+  } else {
+    "incomplete"
+  }
+}
+
+expect flattened(
+  `type G[T any] interface{ Get() T }; type I interface{ G[int]; error; Error() string }`
+) == `interface{ Error() string; Get() int }`
+
+expect flattened(`type S interface{ ~int | ~int8 }; type I interface{ S | string; comparable }`)
+  == `interface{ comparable; ~int | ~int8 | string }`
+
+expect flattened(`type N int; type I interface{ ~int | ~uint | bool; N | ~bool | string }`)
+  == `interface{ lib.N | bool }`
+
+expect flattened(`type I interface{ int | any }`) == `interface{}`
+expect flattened(`type I interface{ missing }`) == "incomplete"
+expect flattened(`type I interface{ J }; type J interface{ I }`) == "incomplete"
