@@ -1,17 +1,52 @@
 // Matches two versions of a library, and rules on each difference.
 import ./api { Declaration, Name, Package }
+import ./declarations { declaration_findings }
 import ./findings { Finding }
+import ./pairing { Pairing }
 import ./spelling { Scope }
+import ./subjects { Subject }
 import ./version { Version }
 
 pub fn compare(before: Version, after: Version) -> List<Finding> {
-  var found = package_findings(before, after)
-  for name in exported_names(before, after) {
-    if not after.api.declarations.has(name) {
-      found.push(removal(before, before.declaration(name)))
-    }
+  var pairing = Pairing(before, after, pinned: Set())
+  var changes = change_findings(edit pairing)
+
+  // If a hidden type kept its name in some places, the blame belongs where it didn't.
+  if not pairing.mistaken.is_empty() {
+    var second = Pairing(before, after, pinned: pairing.mistaken)
+    changes = change_findings(edit second)
   }
 
+  package_findings(before, after) + changes + additions(before, after)
+}
+
+fn change_findings(edit pairing: Pairing) -> List<Finding> {
+  before = pairing.before
+  after = pairing.after
+  var found = List<Finding>()
+  for name in exported_names(before, after) {
+    was = before.declaration(name)
+    now = after.api.declarations.get(name) else {
+      found.push(removal(before, was))
+      continue
+    }
+
+    scope = Scope { version: before, parameters: was.type_parameters }
+    subject = Subject {
+      name: scope.qualified(name),
+      position: now.position,
+      before: scope,
+      after: Scope { version: after, parameters: now.type_parameters },
+    }
+
+    found.append(declaration_findings(edit pairing, subject, was, now))
+  }
+
+  found
+}
+
+fn additions(before: Version, after: Version) -> List<Finding> {
+  var found = List<Finding>()
   for name in exported_names(after, before) {
     if before.api.declarations.has(name) { continue }
 

@@ -112,7 +112,7 @@ fn Walk.add_fields(edit self, a: [Field], b: [Field]) {
 
 fn Walk.add_interfaces(edit self, left: Type, right: Type) {
   // An unnamed interface can lead back to itself, as in `type I interface{ M() interface{ I } }`.
-  if @overlay.interfaces.has((left, right)) { return }
+  if @overlay.interfaces.any(((a, b)) => a == left and b == right) { return }
   @overlay.interfaces.push((left, right))
 
   a = type_set(@left, left)

@@ -1,0 +1,105 @@
+// Decides which type in the new version stands for each named type in the old one.
+//
+// A type that callers can name stands for whatever that name means now. A hidden type can be
+// renamed without their noticing, so it stands for the type that's first found in its place.
+// Comparing two types only pairs the named types in them. Each pair's members are compared later,
+// and once, which is how recursive types come to an end.
+import ./api { Instance, Name, Type }
+import ./shapes { Likeness, match_pattern, overlay, worse }
+import ./spelling { Scope }
+import ./version { Version, declared_type, mentions_parameter, own_arguments }
+
+// `now` is in terms of the old type's own type parameters.
+pub data Pair {
+  name: Name,
+  now: Type,
+  met_at: Text,  // the declaration where it was first met
+  is_by_name: Bool,
+}
+
+pub type Pairing {
+  pub readonly before: read Version,
+  pub readonly after: read Version,
+  pub readonly pairs: List<Pair> = [],
+  positions: Map<Name, Int> = Map(),  // in `pairs`
+
+  // Hidden types that are to be paired by name all the same.
+  pinned: Set<Name>,
+
+  // Hidden types that were paired with another, and then turned up under their own name.
+  pub readonly mistaken: Set<Name> = Set(),
+}
+
+pub fn Pairing.new(before: Version, after: Version, take pinned: Set<Name>) -> Pairing {
+  Pairing { before, after, pinned }
+}
+
+// Returns whether the new version's `now` is, to callers, the old version's `was`.
+pub fn Pairing.compare(edit self, was: Type, now: Type, place: Str) -> Likeness {
+  found = overlay(@before, was, @after, now)
+  if found.likeness == :different { return :different }
+
+  var likeness = found.likeness
+  for (left, right) in found.leaves {
+    likeness = worse(likeness, match left {
+      :named(instance) => @compare_named(instance, right, place)
+      else => if left == right { :same } else { :different }
+    })
+  }
+
+  likeness
+}
+
+fn Pairing.compare_named(edit self, was: Instance, now: Type, place: Str) -> Likeness {
+  if not @positions.has(was.name) {
+    is_by_name = @pinned.has(was.name) or @before.public_name(was.name) is not none
+    partner = if is_by_name { @namesake(was.name) } else { @stand_in(was, now) }
+    pair = Pair { name: was.name, now: partner else return :different, met_at: place, is_by_name }
+    @positions[was.name] = @pairs.size
+    @pairs.push(pair)
+  }
+
+  pair = @pairs[@positions[was.name]]
+  (outer, bindings) = match_pattern(@after, pair.now, now)
+  if outer == :different {
+    :named(found) = now else return :different
+    if pair.is_by_name or pair.now is :named(first) and first.name == found.name {
+      return :different
+    }
+
+    if found.name == was.name { @mistaken.add(was.name) }
+    hidden = Scope { version: @before, parameters: [] }.qualified(was.name)
+    return :split("What was {hidden} is one type here, and another in {pair.met_at}.")
+  }
+
+  var likeness = outer
+  for (index, argument) in bindings {
+    likeness = worse(likeness, @compare(was.arguments[index], argument, place))
+  }
+
+  likeness
+}
+
+fn Pairing.namesake(self, name: Name) -> Type? {
+  public = @before.public_name(name) else name
+  now = try @after.api.declarations.get(
+    if @after.api.declarations.has(public) { public } else { name }
+  )
+  is_type = now.meaning is :alias(_) | :defined(_, _)
+  if is_type and now.type_parameters.size == @before.declaration(name).type_parameters.size {
+    @after.resolve(declared_type(now))
+  } else {
+    none
+  }
+}
+
+fn Pairing.stand_in(self, was: Instance, now: Type) -> Type? {
+  :named(found) = now else return none
+  if was.arguments.is_empty() {
+    return if mentions_parameter(now) { none } else { now }
+  }
+
+  if was.arguments.size != found.arguments.size { return none }
+
+  :named(Instance { name: found.name, arguments: own_arguments(@before.declaration(was.name)) })
+}

@@ -1,0 +1,81 @@
+// The thing that's being compared, with what's needed to word a finding about it.
+import ./api { Position, Signature, Type }
+import ./findings { Breakage, Finding, Ruling }
+import ./pairing { Pairing }
+import ./spelling { Scope }
+
+pub data Subject { name: Text, position: Position?, before: Scope, after: Scope }
+
+pub fn Subject.finding(
+  self,
+  ruling: Ruling,
+  take details: List<Text> = [],
+  take example: Text? = none,
+) -> Finding {
+  Finding { ruling, subject: @name, position: @position, details, example }
+}
+
+pub fn Subject.was_and_now(self, was: Type, now: Type) -> List<Text> {
+  ["was: {@before.spell(was)}", "now: {@after.spell(now)}"]
+}
+
+// Returns the finding, if any, for two types that have to be the same.
+pub fn Subject.type_findings(
+  self,
+  edit pairing: Pairing,
+  was: Type,
+  now: Type,
+  breakage: Breakage,
+  example: Text?,
+) -> List<Finding> {
+  match pairing.compare(was, now, @name) {
+    :same => []
+    :unknown => [@finding(:undecided(:unknown_type), @was_and_now(was, now))]
+    :split(note) => [@finding(:breaking(:type_split), @was_and_now(was, now) + [note])]
+    :different => [@finding(:breaking(breakage), @was_and_now(was, now), example)]
+  }
+}
+
+// `callee` is the function or method as a caller writes it, perhaps with a variable of type `v`.
+pub fn Subject.signature_findings(
+  self,
+  edit pairing: Pairing,
+  was: Signature,
+  now: Signature,
+  callee: Str,
+  v: Type? = none,
+) -> List<Finding> {
+  type = Type.function(was)
+  if pairing.compare(type, :function(now), @name) == :same { return [] }
+
+  breakage = @signature_breakage(edit pairing, was, now)
+  example = @before.example("var _ {@before.spell(type)} = {callee}", v, uses: [type])
+  @type_findings(edit pairing, type, :function(now), breakage, example)
+}
+
+fn Subject.signature_breakage(
+  self,
+  edit pairing: Pairing,
+  was: Signature,
+  now: Signature,
+) -> Breakage {
+  only_parameters = Signature { ..was, results: [] }
+  if pairing.compare(:function(only_parameters), :function(Signature { ..now, results: [] }), @name)
+      != :different {
+    return :results_changed
+  }
+
+  if now.is_variadic and not was.is_variadic {
+    fixed = Signature {
+      ..now,
+      parameters: now.parameters[..now.parameters.size - 1],
+      is_variadic: false,
+    }
+
+    if pairing.compare(:function(was), :function(fixed), @name) != :different {
+      return :became_variadic
+    }
+  }
+
+  :parameters_changed
+}
