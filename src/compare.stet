@@ -1,6 +1,7 @@
 // Matches two versions of a library, and rules on each difference.
 import ./api { Declaration, Name, Package }
 import ./declarations { declaration_findings }
+import ./defined_types { pair_findings }
 import ./findings { Finding }
 import ./pairing { Pairing }
 import ./spelling { Scope }
@@ -40,6 +41,13 @@ fn change_findings(edit pairing: Pairing) -> List<Finding> {
     }
 
     found.append(declaration_findings(edit pairing, subject, was, now))
+  }
+
+  // Comparing one pair may make more, but each type is paired only once.
+  var compared = 0
+  while compared < pairing.pairs.size {
+    found.append(pair_findings(edit pairing, copy pairing.pairs[compared]))
+    compared += 1
   }
 
   found

@@ -11,43 +11,55 @@ pub data Finding {
   example: Text? = none,  // Go that compiles against the old version, and not against the new
 }
 
-pub table Breakage   | headline: Str {
-  removed            | "it was removed"
-  package_removed    | "the package can no longer be imported"
-  package_renamed    | "the package has a new name"
-  module_moved       | "the module has a new path"
-  no_longer_constant | "it's no longer a constant"
-  no_longer_variable | "it's no longer a variable"
-  no_longer_function | "it's no longer a function of the same type"
-  no_longer_type     | "it's no longer a type"
-  type_changed       | "its type changed"
-  became_typed       | "the constant now has a type"
-  value_changed      | "the constant's value changed"
-  parameters_changed | "its parameters changed"
-  became_variadic    | "it gained a variadic parameter"
-  results_changed    | "its results changed"
-  alias_changed      | "the alias stands for another type"
-  type_split         | "a type that callers can't name has become two"
+pub table Breakage    | headline: Str {
+  removed             | "it was removed"
+  package_removed     | "the package can no longer be imported"
+  package_renamed     | "the package has a new name"
+  module_moved        | "the module has a new path"
+  no_longer_constant  | "it's no longer a constant"
+  no_longer_variable  | "it's no longer a variable"
+  no_longer_function  | "it's no longer a function of the same type"
+  no_longer_type      | "it's no longer a type"
+  type_changed        | "its type changed"
+  became_typed        | "the constant now has a type"
+  value_changed       | "the constant's value changed"
+  parameters_changed  | "its parameters changed"
+  became_variadic     | "it gained a variadic parameter"
+  results_changed     | "its results changed"
+  alias_changed       | "the alias stands for another type"
+  type_split          | "a type that callers can't name has become two"
+  underlying_changed  | "its underlying type changed"
+  field_removed       | "the field can no longer be selected"
+  field_promoted      | "the field moved into an embedded struct"
+  field_held_by_value | "the field is no longer reached through a pointer"
+  method_removed      | "the method can no longer be selected"
+  pointer_receiver    | "the method now needs a pointer receiver"
 }
 
 // Says what calling code stops compiling.
 pub table account(breakage: Breakage) -> Str {
-  :removed            => "Any code that names it stops compiling."
-  :package_removed    => "Any file that imports it stops compiling."
-  :package_renamed    => "Files that import it without giving it a name of their own stop compiling."
-  :module_moved       => "Files that import it by the old path stop compiling."
-  :no_longer_constant => "Code that uses it in a constant expression stops compiling."
-  :no_longer_variable => "Code that assigns to it or takes its address stops compiling."
-  :no_longer_function => "Code that calls it, or uses it as a value of the old type, stops compiling."
-  :no_longer_type     => "Code that uses it as a type stops compiling."
-  :type_changed       => "Code that uses it as a value of the old type stops compiling."
-  :became_typed       => "Code that uses it as a value of any other type stops compiling."
-  :value_changed      => "Code that relies on the old value, as an array length or to keep switch cases or map keys distinct, stops compiling."
-  :parameters_changed => "Code that passes the old arguments, or uses it as a function of the old type, stops compiling."
-  :became_variadic    => "Ordinary calls still work, but code that uses it as a function of the old type, or to satisfy an interface, stops compiling."
-  :results_changed    => "Code that uses the old results, or uses it as a function of the old type, stops compiling."
-  :alias_changed      => "Code that mixes it with the type that it stood for stops compiling."
-  :type_split         => "Code that passes a value of it from one of those places to the other stops compiling."
+  :removed             => "Any code that names it stops compiling."
+  :package_removed     => "Any file that imports it stops compiling."
+  :package_renamed     => "Files that import it without giving it a name of their own stop compiling."
+  :module_moved        => "Files that import it by the old path stop compiling."
+  :no_longer_constant  => "Code that uses it in a constant expression stops compiling."
+  :no_longer_variable  => "Code that assigns to it or takes its address stops compiling."
+  :no_longer_function  => "Code that calls it, or uses it as a value of the old type, stops compiling."
+  :no_longer_type      => "Code that uses it as a type stops compiling."
+  :type_changed        => "Code that uses it as a value of the old type stops compiling."
+  :became_typed        => "Code that uses it as a value of any other type stops compiling."
+  :value_changed       => "Code that relies on the old value, as an array length or to keep switch cases or map keys distinct, stops compiling."
+  :parameters_changed  => "Code that passes the old arguments, or uses it as a function of the old type, stops compiling."
+  :became_variadic     => "Ordinary calls still work, but code that uses it as a function of the old type, or to satisfy an interface, stops compiling."
+  :results_changed     => "Code that uses the old results, or uses it as a function of the old type, stops compiling."
+  :alias_changed       => "Code that mixes it with the type that it stood for stops compiling."
+  :type_split          => "Code that passes a value of it from one of those places to the other stops compiling."
+  :underlying_changed  => "Code that builds, converts or operates on it as the old kind of type stops compiling."
+  :field_removed       => "Code that reads or sets it stops compiling."
+  :field_promoted      => "A struct literal that names the field stops compiling."
+  :field_held_by_value => "Code that sets it in a map's element or a function's result stops compiling."
+  :method_removed      => "Code that calls it, or uses the type as an interface that has it, stops compiling."
+  :pointer_receiver    => "Code that uses a plain value as an interface with this method, or calls it on a map's element or a function's result, stops compiling."
 }
 
 pub table Doubt      | headline: Str {
@@ -56,12 +68,16 @@ pub table Doubt      | headline: Str {
   not_described      | "Go didn't describe it"
   nothing_to_compare | "it has no package that callers could import"
   unknown_type       | "it depends on something that fails to type-check"
+  unknown_members    | "its fields and methods depend on something that fails to type-check"
 }
 
 pub table Allowance | headline: Str {
   added             | "it was added"
   became_variable   | "the function is now a variable of the same type"
   became_untyped    | "the constant is now untyped"
+  value_receiver    | "the method no longer needs a pointer receiver"
+  tag_changed       | "the field's tag changed"
+  layout_changed    | "its list of fields changed, which only matters to literals without field names"
 }
 
 pub fn Ruling.headline(self) -> Str {

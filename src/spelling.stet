@@ -56,7 +56,7 @@ pub fn Scope.instantiated(self, name: Name) -> Text {
 
 // Returns a Go function that runs `statement`, and has a variable v if `v` gives its type. Returns
 // none if a caller couldn't write it, for lack of a name for one of the types that it `uses`.
-pub fn Scope.example(self, statement: Str, v: Type? = none, uses: [Type] = []) -> Text? {
+pub fn Scope.example(self, statement: Str, v: read Type? = none, uses: [Type] = []) -> Text? {
   if not uses.all(type => @can_write(type)) { return none }
   if not @parameters.all(parameter => @can_write(parameter.constraint)) { return none }
   if v is some(type) and not @can_write(type) { return none }

@@ -1,10 +1,29 @@
 // The thing that's being compared, with what's needed to word a finding about it.
-import ./api { Position, Signature, Type }
+import ./api { Name, Position, Signature, Type }
 import ./findings { Breakage, Finding, Ruling }
 import ./pairing { Pairing }
 import ./spelling { Scope }
 
-pub data Subject { name: Text, position: Position?, before: Scope, after: Scope }
+pub data Subject {
+  name: Text,
+  position: Position?,
+  before: Scope,
+  after: Scope,
+  notes: List<Text> = [],  // added to each finding's details
+}
+
+// A promoted member may be declared in another module, so it's located by the type that offers it.
+pub fn Subject.member(self, member: Name, position: Position?, is_promoted: Bool) -> Subject {
+  var subject = Subject { ..self, name: "{@name}.{member.text}" }
+  at = position else return subject
+  if is_promoted {
+    subject.notes.push("It comes by embedding from {at.file}:{at.line}:{at.column}.")
+  } else {
+    subject.position = at
+  }
+
+  subject
+}
 
 pub fn Subject.finding(
   self,
@@ -12,7 +31,7 @@ pub fn Subject.finding(
   take details: List<Text> = [],
   take example: Text? = none,
 ) -> Finding {
-  Finding { ruling, subject: @name, position: @position, details, example }
+  Finding { ruling, subject: @name, position: @position, details: details + @notes, example }
 }
 
 pub fn Subject.was_and_now(self, was: Type, now: Type) -> List<Text> {
@@ -43,7 +62,7 @@ pub fn Subject.signature_findings(
   was: Signature,
   now: Signature,
   callee: Str,
-  v: Type? = none,
+  v: read Type? = none,
 ) -> List<Finding> {
   type = Type.function(was)
   if pairing.compare(type, :function(now), @name) == :same { return [] }

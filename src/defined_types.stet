@@ -1,0 +1,81 @@
+// Rules on a defined type of the old version, and the type that stands for it in the new one.
+import ./api { Type }
+import ./fields { field_findings, layout_findings }
+import ./findings { Finding }
+import ./members { members }
+import ./methods { method_findings }
+import ./pairing { Pair, Pairing }
+import ./spelling { Scope }
+import ./subjects { Subject }
+import ./type_sets { type_set }
+import ./version { Version, declared_type }
+
+pub fn pair_findings(edit pairing: Pairing, pair: Pair) -> List<Finding> {
+  before = pairing.before
+  after = pairing.after
+  owner = pair_subject(before, after, pair)
+  was = declared_type(before.declaration(pair.name))
+  old_underlying = before.underlying(was)
+  new_underlying = after.underlying(pair.now)
+  if old_underlying is :interface(_) or new_underlying is :interface(_) {
+    return underlying_findings(edit pairing, owner, was, pair.now)
+  }
+
+  old_members = members(before, was)
+  new_members = members(after, pair.now)
+  var found = List<Finding>()
+  if (old_underlying, new_underlying) is (:struct(old_fields), :struct(new_fields)) {
+    if not old_members.is_complete or not new_members.is_complete {
+      found.push(owner.finding(:undecided(:unknown_members)))
+    }
+
+    found.append(field_findings(edit pairing, owner, was, old_members, new_members))
+    found.append(layout_findings(owner, old_fields, new_fields))
+  } else {
+    found.append(underlying_findings(edit pairing, owner, was, pair.now))
+  }
+
+  found + method_findings(edit pairing, owner, was, old_members, new_members)
+}
+
+// A type is called what callers called it, and is located where that name is declared now.
+pub fn pair_subject(before: Version, after: Version, pair: Pair) -> Subject {
+  was = before.declaration(pair.name)
+  scope = Scope { version: before, parameters: was.type_parameters }
+  new_scope = Scope { version: after, parameters: was.type_parameters }
+  if before.public_name(pair.name) is some(name) {
+    position = after.api.declarations.get(name)?.position else before.declaration(name).position
+    return Subject { name: scope.qualified(name), position, before: scope, after: new_scope }
+  }
+
+  var position = was.position
+  var notes: List<Text> = ["Callers can't name this type, but reach it through {pair.met_at}."]
+  if pair.now is :named(instance) {
+    if instance.name == pair.name {
+      position = after.declaration(instance.name).position
+    } else {
+      notes.push("In its place there's now {new_scope.spell(pair.now)}.")
+    }
+  }
+
+  Subject { name: scope.qualified(pair.name), position, before: scope, after: new_scope, notes }
+}
+
+fn underlying_findings(
+  edit pairing: Pairing,
+  owner: Subject,
+  was: Type,
+  now: Type,
+) -> List<Finding> {
+  scope = owner.before
+  underlying = scope.version.underlying(was)
+  is_constraint = underlying is :interface(_) and type_set(scope.version, was).limits_types()
+  conversion = scope.example("_ = (*{scope.spell(underlying)})(&v)", was, uses: [underlying])
+  owner.type_findings(
+    edit pairing,
+    underlying,
+    owner.after.version.underlying(now),
+    :underlying_changed,
+    if is_constraint { none } else { conversion },
+  )
+}
