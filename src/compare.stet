@@ -3,6 +3,7 @@ import ./api { Declaration, Name, Package }
 import ./declarations { declaration_findings }
 import ./defined_types { pair_findings }
 import ./findings { Finding }
+import ./merges { merge_findings }
 import ./pairing { Pairing }
 import ./spelling { Scope }
 import ./subjects { Subject }
@@ -50,7 +51,7 @@ fn change_findings(edit pairing: Pairing) -> List<Finding> {
     compared += 1
   }
 
-  found
+  found + merge_findings(pairing)
 }
 
 fn additions(before: Version, after: Version) -> List<Finding> {

@@ -1,5 +1,6 @@
 // Rules on a defined type of the old version, and the type that stands for it in the new one.
 import ./api { Type }
+import ./comparability { comparability, is_always_comparable }
 import ./fields { field_findings, layout_findings }
 import ./findings { Finding }
 import ./members { members }
@@ -7,7 +8,7 @@ import ./methods { method_findings }
 import ./pairing { Pair, Pairing }
 import ./spelling { Scope }
 import ./subjects { Subject }
-import ./type_sets { type_set }
+import ./type_sets { is_only_constraint }
 import ./version { Version, declared_type }
 
 pub fn pair_findings(edit pairing: Pairing, pair: Pair) -> List<Finding> {
@@ -31,6 +32,7 @@ pub fn pair_findings(edit pairing: Pairing, pair: Pair) -> List<Finding> {
 
     found.append(field_findings(edit pairing, owner, was, old_members, new_members))
     found.append(layout_findings(owner, old_fields, new_fields))
+    found.append(comparability_findings(owner, was, pair.now))
   } else {
     found.append(underlying_findings(edit pairing, owner, was, pair.now))
   }
@@ -69,13 +71,31 @@ fn underlying_findings(
 ) -> List<Finding> {
   scope = owner.before
   underlying = scope.version.underlying(was)
-  is_constraint = underlying is :interface(_) and type_set(scope.version, was).limits_types()
   conversion = scope.example("_ = (*{scope.spell(underlying)})(&v)", was, uses: [underlying])
   owner.type_findings(
     edit pairing,
     underlying,
     owner.after.version.underlying(now),
     :underlying_changed,
-    if is_constraint { none } else { conversion },
+    if is_only_constraint(scope.version, was) { none } else { conversion },
   )
+}
+
+// Unexported fields count here, though nowhere else.
+fn comparability_findings(owner: Subject, old_type: Type, new_type: Type) -> List<Finding> {
+  scope = owner.before
+  was = comparability(scope.version, old_type)
+  now = comparability(owner.after.version, new_type)
+  if was.is_ruled_out { return [] }
+
+  is_lost = now.is_ruled_out or now.needs.any(index => {
+    not was.needs.has(index) and not is_always_comparable(scope, index)
+  })
+
+  if not is_lost and now.is_known { return [] }
+  if not is_lost or not was.is_known { return [owner.finding(:undecided(:unknown_comparability))] }
+
+  always_was = was.needs.all(index => is_always_comparable(scope, index))
+  example = if always_was { scope.example("_ = v == v", old_type) } else { none }
+  [owner.finding(:breaking(:not_comparable), example: example)]
 }

@@ -20,6 +20,9 @@ expect changes("inner", "inner; A bool") == ["breaking type_changed lib.T.A"]
 expect changes("*inner", "inner") == ["breaking field_held_by_value lib.T.A"]
 
 test "a field may be in what failed to type-check, so it isn't called removed" {
-  expect changes("inner", "missing")
-    == ["undecided check_error the new version", "undecided unknown_members lib.T"]
+  expect changes("inner", "missing") == [
+    "undecided check_error the new version",
+    "undecided unknown_members lib.T",
+    "undecided unknown_comparability lib.T",
+  ]
 }

@@ -34,6 +34,8 @@ pub table Breakage    | headline: Str {
   field_held_by_value | "the field is no longer reached through a pointer"
   method_removed      | "the method can no longer be selected"
   pointer_receiver    | "the method now needs a pointer receiver"
+  not_comparable      | "its values can no longer be compared"
+  types_merged        | "it's now the same type as another"
 }
 
 // Says what calling code stops compiling.
@@ -60,15 +62,18 @@ pub table account(breakage: Breakage) -> Str {
   :field_held_by_value => "Code that sets it in a map's element or a function's result stops compiling."
   :method_removed      => "Code that calls it, or uses the type as an interface that has it, stops compiling."
   :pointer_receiver    => "Code that uses a plain value as an interface with this method, or calls it on a map's element or a function's result, stops compiling."
+  :not_comparable      => "Code that uses == on it, or uses it as a map's key, stops compiling."
+  :types_merged        => "A type switch that has a case for each of them stops compiling."
 }
 
-pub table Doubt      | headline: Str {
-  check_error        | "it fails to type-check"
-  wrong_position     | "the source doesn't declare it where Go says"
-  not_described      | "Go didn't describe it"
-  nothing_to_compare | "it has no package that callers could import"
-  unknown_type       | "it depends on something that fails to type-check"
-  unknown_members    | "its fields and methods depend on something that fails to type-check"
+pub table Doubt         | headline: Str {
+  check_error           | "it fails to type-check"
+  wrong_position        | "the source doesn't declare it where Go says"
+  not_described         | "Go didn't describe it"
+  nothing_to_compare    | "it has no package that callers could import"
+  unknown_type          | "it depends on something that fails to type-check"
+  unknown_members       | "its fields and methods depend on something that fails to type-check"
+  unknown_comparability | "whether it can be compared depends on something that fails to type-check"
 }
 
 pub table Allowance | headline: Str {

@@ -15,6 +15,7 @@ pub fn method_findings(
   now: Members,
 ) -> List<Finding> {
   var found = receiver_findings(owner, v, was, now)
+  receivers = [v]
   for name, old_access in was.methods {
     if not is_exported(name) { continue }
 
@@ -29,7 +30,7 @@ pub fn method_findings(
         )
       )
     } else if now.is_complete {
-      example = owner.before.example("_ = (*{owner.before.spell(v)}).{name.text}", uses: [v])
+      example = owner.before.example("_ = (*{owner.before.spell(v)}).{name.text}", uses: receivers)
       subject = method_subject(owner, old_access)
       found.push(subject.finding(:breaking(:method_removed), example: example))
     }

@@ -14,9 +14,6 @@ pub data TypeSet {
 // Other packages can't declare an unexported method, so they can't implement this from scratch.
 pub fn TypeSet.is_sealed(self) -> Bool { @methods.any((name, _) => not is_exported(name)) }
 
-// Go allows such an interface only as a constraint.
-pub fn TypeSet.limits_types(self) -> Bool { @terms is not none or @is_comparable }
-
 pub fn TypeSet.sorted_methods(self) -> List<Method> {
   @methods.values().sorted_by(method => (method.name.text[..], method.name.package[..]))
 }
@@ -34,6 +31,14 @@ pub fn TypeSet.as_type(self) -> Type {
 
 // A type that isn't an interface stands for just itself, as it does in a constraint.
 pub fn type_set(version: Version, type: Type) -> TypeSet { flatten(version, type, []) }
+
+// An interface that lists types, or embeds `comparable`, can't be the type of a value.
+pub fn is_only_constraint(version: Version, type: Type) -> Bool {
+  if version.underlying(type) is not :interface(_) { return false }
+
+  set = type_set(version, type)
+  set.terms is not none or set.is_comparable
+}
 
 // `enclosing` stops at an interface that embeds itself, which is an error in the source.
 fn flatten(version: Version, type: Type, enclosing: [Name]) -> TypeSet {

@@ -1,0 +1,72 @@
+// Finds types that callers could tell apart in the old version, and can't in the new.
+import ./api { Name, Type }
+import ./defined_types { pair_subject }
+import ./findings { Finding }
+import ./pairing { Pair, Pairing }
+import ./shapes { match_pattern }
+import ./type_sets { is_only_constraint }
+import ./version { Version, declared_type }
+
+pub fn merge_findings(pairing: Pairing) -> List<Finding> {
+  var found = List<Finding>(), by_target = Map<Name, List<Pair>>()
+
+  // A type that kept its name comes first, so that the one that became an alias gets the blame.
+  nameable = pairing.pairs.filter(pair => can_be_a_case(pairing.before, pair.name))
+  for pair in nameable.sorted_by(pair => not keeps_its_name(pair)) {
+    match pair.now {
+      :invalid => {}
+      :named(target) if keeps_its_name(pair) or not target.name.package.is_empty() => {
+        edit earlier = by_target.get_or_insert(target.name, [])
+        if earlier.first_where(other => may_be_same(pairing, other.now, pair.now)) is some(other) {
+          found.push(merged_with_pair(pairing, pair, other))
+        }
+
+        earlier.push(pair)
+      }
+      else => found.push(merged_with_unnamed(pairing, pair))
+    }
+  }
+
+  found
+}
+
+fn can_be_a_case(before: Version, name: Name) -> Bool {
+  before.public_name(name) is not none
+    and not is_only_constraint(before, declared_type(before.declaration(name)))
+}
+
+fn keeps_its_name(pair: Pair) -> Bool { pair.now is :named(target) and target.name == pair.name }
+
+// List[T] and List[int] are the same type for some T.
+fn may_be_same(pairing: Pairing, a: Type, b: Type) -> Bool {
+  match_pattern(pairing.after, a, b).0 == :same or match_pattern(pairing.after, b, a).0 == :same
+}
+
+fn merged_with_pair(pairing: Pairing, pair: Pair, other: Pair) -> Finding {
+  subject = pair_subject(pairing.before, pairing.after, pair)
+  other_subject = pair_subject(pairing.before, pairing.after, other)
+  is_generic =
+    not subject.before.parameters.is_empty() or not other_subject.before.parameters.is_empty()
+  subject.finding(
+    :breaking(:types_merged),
+    ["The other is {other_subject.name}."],
+    if is_generic { none } else { type_switch(pairing, pair, other_subject.name) },
+  )
+}
+
+// Callers could always write int, []string or error for themselves.
+fn merged_with_unnamed(pairing: Pairing, pair: Pair) -> Finding {
+  subject = pair_subject(pairing.before, pairing.after, pair)
+  other = subject.after.spell(pair.now)
+  subject.finding(
+    :breaking(:types_merged),
+    ["The other is {other}."],
+    if pair.now is :basic(_) | :named(_) { type_switch(pairing, pair, other) } else { none },
+  )
+}
+
+fn type_switch(pairing: Pairing, pair: Pair, other: Str) -> Text? {
+  scope = pair_subject(pairing.before, pairing.after, pair).before
+  type = declared_type(pairing.before.declaration(pair.name))
+  scope.example("switch any(nil).(type) \{ case {scope.spell(type)}, {other}: }")
+}

@@ -1,0 +1,26 @@
+import ./cases { examples, rulings }
+
+test "two types that callers can name can't become one" {
+  was = `type A int; type B int`
+  expect rulings(was, `type A = B; type B int`) == ["breaking types_merged lib.A"]
+  expect examples(was, `type A int; type B = A`)
+    == [`func _() { switch any(nil).(type) { case lib.B, lib.A: } }`]
+}
+
+test "a defined type can't become an alias of what it was defined as" {
+  type = each("int", "[]string", "error")
+  expect rulings("type T {type}", "type T = {type}") == ["breaking types_merged lib.T"]
+}
+
+test "hidden types may merge" {
+  expect rulings(`type a int; type B int; var X a`, `type B int; var X B`).is_empty()
+}
+
+test "types may become different instances of a new generic type" {
+  was = `type Ints struct{ V int; x int }; type Texts struct{ V string; x int }; func F(Ints)`
+  list = `type List[T any] struct{ V T; x int }`
+  now = "{list}; type Ints = List[int]; type Texts = List[string]; func F(List[int])"
+  expect rulings(was, now) == ["compatible added lib.List"]
+  expect rulings("{list}; {was}", now)
+    == ["breaking types_merged lib.Ints", "breaking types_merged lib.Texts"]
+}
