@@ -3,12 +3,13 @@ import ./api { Type }
 import ./comparability { comparability, is_always_comparable }
 import ./fields { field_findings, layout_findings }
 import ./findings { Finding }
+import ./interfaces { Side, interface_findings }
 import ./members { members }
 import ./methods { method_findings }
 import ./pairing { Pair, Pairing }
 import ./spelling { Scope }
 import ./subjects { Subject }
-import ./type_sets { is_only_constraint }
+import ./type_sets { is_only_constraint, type_set }
 import ./version { Version, declared_type }
 
 pub fn pair_findings(edit pairing: Pairing, pair: Pair) -> List<Finding> {
@@ -18,6 +19,12 @@ pub fn pair_findings(edit pairing: Pairing, pair: Pair) -> List<Finding> {
   was = declared_type(before.declaration(pair.name))
   old_underlying = before.underlying(was)
   new_underlying = after.underlying(pair.now)
+  if old_underlying is :interface(_) and new_underlying is :interface(_) {
+    old_side = Side { type: was, set: type_set(before, was) }
+    new_side = Side { type: pair.now, set: type_set(after, pair.now) }
+    return interface_findings(edit pairing, owner, old_side, new_side)
+  }
+
   if old_underlying is :interface(_) or new_underlying is :interface(_) {
     return underlying_findings(edit pairing, owner, was, pair.now)
   }
@@ -72,13 +79,8 @@ fn underlying_findings(
   scope = owner.before
   underlying = scope.version.underlying(was)
   conversion = scope.example("_ = (*{scope.spell(underlying)})(&v)", was, uses: [underlying])
-  owner.type_findings(
-    edit pairing,
-    underlying,
-    owner.after.version.underlying(now),
-    :underlying_changed,
-    if is_only_constraint(scope.version, was) { none } else { conversion },
-  )
+  new_underlying = owner.after.version.underlying(now)
+  owner.type_findings(edit pairing, underlying, new_underlying, :underlying_changed, conversion)
 }
 
 // Unexported fields count here, though nowhere else.

@@ -36,6 +36,7 @@ pub table Breakage    | headline: Str {
   pointer_receiver    | "the method now needs a pointer receiver"
   not_comparable      | "its values can no longer be compared"
   types_merged        | "it's now the same type as another"
+  method_required     | "the method was added to an interface that outsiders can implement"
 }
 
 // Says what calling code stops compiling.
@@ -64,6 +65,7 @@ pub table account(breakage: Breakage) -> Str {
   :pointer_receiver    => "Code that uses a plain value as an interface with this method, or calls it on a map's element or a function's result, stops compiling."
   :not_comparable      => "Code that uses == on it, or uses it as a map's key, stops compiling."
   :types_merged        => "A type switch that has a case for each of them stops compiling."
+  :method_required     => "Code that uses a type of its own as this interface stops compiling, until that type has the method."
 }
 
 pub table Doubt         | headline: Str {

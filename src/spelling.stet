@@ -1,5 +1,6 @@
 // Writes types and short examples in Go, as a caller of the library would.
 import ./api { DeclaredParameter, Field, Instance, Interface, Method, Name, Signature, Term, Type }
+import ./type_sets { is_only_constraint }
 import ./version { Version, parts }
 
 // The place where Go is written: a version, and the type parameters that are in scope.
@@ -59,7 +60,9 @@ pub fn Scope.instantiated(self, name: Name) -> Text {
 pub fn Scope.example(self, statement: Str, v: read Type? = none, uses: [Type] = []) -> Text? {
   if not uses.all(type => @can_write(type)) { return none }
   if not @parameters.all(parameter => @can_write(parameter.constraint)) { return none }
-  if v is some(type) and not @can_write(type) { return none }
+  if v is some(type) and (not @can_write(type) or is_only_constraint(@version, type)) {
+    return none
+  }
 
   variable: Text = if v is some(type) { "v {@spell(type)}" } else { "" }
   "func _{@spell_parameters()}({variable}) \{ {statement} }"
