@@ -5,6 +5,7 @@ import ./defined_types { pair_findings }
 import ./findings { Finding }
 import ./merges { merge_findings }
 import ./pairing { Pairing }
+import ./sealed { sealed_findings }
 import ./spelling { Scope }
 import ./subjects { Subject }
 import ./version { Version }
@@ -51,7 +52,7 @@ fn change_findings(edit pairing: Pairing) -> List<Finding> {
     compared += 1
   }
 
-  found + merge_findings(pairing)
+  found + merge_findings(pairing) + sealed_findings(pairing)
 }
 
 fn additions(before: Version, after: Version) -> List<Finding> {

@@ -15,6 +15,8 @@ pub fn interface_findings(
   was: Side,
   now: Side,
 ) -> List<Finding> {
+  pairing.note_if_sealed(was.type, now.type, owner.place())
+
   var found = addition_findings(owner, was, now)
   if not was.set.is_complete or not now.set.is_complete {
     found.push(owner.finding(:undecided(:unknown_members)))

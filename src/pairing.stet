@@ -4,9 +4,10 @@
 // renamed without their noticing, so it stands for the type that's first found in its place.
 // Comparing two types only pairs the named types in them. Each pair's members are compared later,
 // and once, which is how recursive types come to an end.
-import ./api { Instance, Name, Type }
+import ./api { Instance, Name, Position, Type }
 import ./shapes { Likeness, match_pattern, overlay, worse }
 import ./spelling { Scope }
+import ./type_sets { type_set }
 import ./version { Version, declared_type, mentions_parameter, own_arguments }
 
 // `now` is in terms of the old type's own type parameters.
@@ -17,11 +18,17 @@ pub data Pair {
   is_by_name: Bool,
 }
 
+// The declaration or member that's being compared.
+pub data Place { name: Text, position: Position? }
+
 pub type Pairing {
   pub readonly before: read Version,
   pub readonly after: read Version,
   pub readonly pairs: List<Pair> = [],
   positions: Map<Name, Int> = Map(),  // in `pairs`
+
+  // Each sealed interface that callers can meet, in the old version and the new.
+  pub readonly sealed: Map<(Type, Type), Place> = Map(),
 
   // Hidden types that are to be paired by name all the same.
   pinned: Set<Name>,
@@ -35,9 +42,11 @@ pub fn Pairing.new(before: Version, after: Version, take pinned: Set<Name>) -> P
 }
 
 // Returns whether the new version's `now` is, to callers, the old version's `was`.
-pub fn Pairing.compare(edit self, was: Type, now: Type, place: Str) -> Likeness {
+pub fn Pairing.compare(edit self, was: Type, now: Type, place: Place) -> Likeness {
   found = overlay(@before, was, @after, now)
   if found.likeness == :different { return :different }
+
+  for (left, right) in found.interfaces { @note_if_sealed(left, right, place) }
 
   var likeness = found.likeness
   for (left, right) in found.leaves {
@@ -50,11 +59,22 @@ pub fn Pairing.compare(edit self, was: Type, now: Type, place: Str) -> Likeness 
   likeness
 }
 
-fn Pairing.compare_named(edit self, was: Instance, now: Type, place: Str) -> Likeness {
+// The last place wins. For a named interface that's its own declaration, since pairs come last.
+pub fn Pairing.note_if_sealed(edit self, was: Type, now: Type, place: Place) {
+  if type_set(@before, was).is_sealed() { @sealed[(copy was, copy now)] = place }
+}
+
+fn Pairing.compare_named(edit self, was: Instance, now: Type, place: Place) -> Likeness {
   if not @positions.has(was.name) {
     is_by_name = @pinned.has(was.name) or @before.public_name(was.name) is not none
     partner = if is_by_name { @namesake(was.name) } else { @stand_in(was, now) }
-    pair = Pair { name: was.name, now: partner else return :different, met_at: place, is_by_name }
+    pair = Pair {
+      name: was.name,
+      now: partner else return :different,
+      met_at: place.name,
+      is_by_name,
+    }
+
     @positions[was.name] = @pairs.size
     @pairs.push(pair)
   }

@@ -1,7 +1,7 @@
 // The thing that's being compared, with what's needed to word a finding about it.
 import ./api { Name, Position, Signature, Type }
 import ./findings { Breakage, Finding, Ruling }
-import ./pairing { Pairing }
+import ./pairing { Pairing, Place }
 import ./spelling { Scope }
 
 pub data Subject {
@@ -25,6 +25,8 @@ pub fn Subject.member(self, member: Name, position: Position?, is_promoted: Bool
   subject
 }
 
+pub fn Subject.place(self) -> Place { Place { name: @name, position: @position } }
+
 pub fn Subject.finding(
   self,
   ruling: Ruling,
@@ -47,7 +49,7 @@ pub fn Subject.type_findings(
   breakage: Breakage,
   example: Text?,
 ) -> List<Finding> {
-  match pairing.compare(was, now, @name) {
+  match pairing.compare(was, now, @place()) {
     :same => []
     :unknown => [@finding(:undecided(:unknown_type), @was_and_now(was, now))]
     :split(note) => [@finding(:breaking(:type_split), @was_and_now(was, now) + [note])]
@@ -65,7 +67,7 @@ pub fn Subject.signature_findings(
   v: read Type? = none,
 ) -> List<Finding> {
   type = Type.function(was)
-  if pairing.compare(type, :function(now), @name) == :same { return [] }
+  if pairing.compare(type, :function(now), @place()) == :same { return [] }
 
   breakage = @signature_breakage(edit pairing, was, now)
   example = @before.example("var _ {@before.spell(type)} = {callee}", v, uses: [type])
@@ -78,9 +80,9 @@ fn Subject.signature_breakage(
   was: Signature,
   now: Signature,
 ) -> Breakage {
-  only_parameters = Signature { ..was, results: [] }
-  if pairing.compare(:function(only_parameters), :function(Signature { ..now, results: [] }), @name)
-      != :different {
+  old_parameters = Type.function(Signature { ..was, results: [] })
+  new_parameters = Type.function(Signature { ..now, results: [] })
+  if pairing.compare(old_parameters, new_parameters, @place()) != :different {
     return :results_changed
   }
 
@@ -91,7 +93,7 @@ fn Subject.signature_breakage(
       is_variadic: false,
     }
 
-    if pairing.compare(:function(was), :function(fixed), @name) != :different {
+    if pairing.compare(:function(was), :function(fixed), @place()) != :different {
       return :became_variadic
     }
   }

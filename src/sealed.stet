@@ -1,0 +1,183 @@
+// Rules on interfaces that have unexported methods.
+//
+// Outsiders can't declare such a method. But they can use one of the library's types that has it,
+// or embed that type and write the exported methods themselves. So each such *provider* has to
+// keep up with whatever the interface demands and they couldn't or didn't have to write.
+import ./api { Method, Name, Type }
+import ./defined_types { pair_subject }
+import ./findings { Finding }
+import ./interfaces { Side, method_subject }
+import ./members { Members, members }
+import ./pairing { Pairing }
+import ./shapes { are_identical, match_pattern }
+import ./spelling { Scope, is_exported }
+import ./subjects { Subject }
+import ./type_sets { TypeSet, is_only_constraint, type_set }
+import ./version { Version, declared_type, mentions_parameter }
+
+type Provider { name: Text, type: Type, is_nameable: Bool, was: Members, now: Members }
+type Seal { subject: Subject, was: Side, now: Side }
+
+type Answer = no | maybe | yes
+
+pub fn sealed_findings(pairing: Pairing) -> List<Finding> {
+  if pairing.sealed.is_empty() { return [] }
+
+  providers = providers_by_method(pairing)
+  var found = List<Finding>()
+  for (old_type, new_type), place in pairing.sealed {
+    was = Side { type: old_type, set: type_set(pairing.before, old_type) }
+    now = Side { type: new_type, set: type_set(pairing.after, new_type) }
+
+    // Whoever noted the interface has reported it as undecided.
+    if not was.set.is_complete or not now.set.is_complete { continue }
+
+    subject = Subject {
+      name: place.name,
+      position: place.position,
+      before: Scope { version: pairing.before, parameters: [] },
+      after: Scope { version: pairing.after, parameters: [] },
+    }
+
+    key = was.set.sorted_methods().first_where(method => not is_exported(method.name))?.name
+    candidates = providers.get(key else panic("it's sealed")) else []
+    found.append(Seal { subject, was, now }.findings(candidates))
+  }
+
+  found
+}
+
+// Lists each exposed type under each of its unexported methods.
+fn providers_by_method(pairing: Pairing) -> Map<Name, List<Frozen<Provider>>> {
+  var providers = Map<Name, List<Frozen<Provider>>>()
+  for pair in pairing.pairs {
+    type = declared_type(pairing.before.declaration(pair.name))
+    was = members(pairing.before, type)
+    keys = was.methods.keys().filter(name => not is_exported(name))
+    if keys.is_empty() or is_only_constraint(pairing.before, type) { continue }
+
+    provider = Frozen.of(Provider {
+      name: pair_subject(pairing.before, pairing.after, pair).name,
+      type,
+      is_nameable: pairing.before.public_name(pair.name) is not none,
+      was,
+      now: members(pairing.after, pair.now),
+    })
+
+    for key in keys { providers.get_or_insert(key, []).push(provider) }
+  }
+
+  providers
+}
+
+fn Seal.findings(self, providers: [Frozen<Provider>]) -> List<Finding> {
+  var found = List<Finding>()
+  for provider in providers {
+    finding = @provider_finding(provider, by_pointer: false)
+      else @provider_finding(provider, by_pointer: true)
+      else continue
+
+    // One way for outsiders to be caught out is enough to show.
+    is_repeat = finding.ruling == :breaking(:embedding_falls_short)
+      and found.any(earlier => earlier.ruling == finding.ruling)
+
+    if not is_repeat { found.push(finding) }
+  }
+
+  if not found.is_empty() { return found }
+
+  @demands().filter(method => is_exported(method.name)).map(method => {
+    method_subject(@subject, @subject.after, @now.type, method)
+      .finding(:compatible(:added_to_sealed))
+  })
+}
+
+// Returns the methods that a provider has to supply in the new version.
+fn Seal.demands(self) -> List<Method> {
+  @now.set.sorted_methods().filter(method => {
+    not is_exported(method.name) or not @was.set.methods.has(method.name)
+  })
+}
+
+fn Seal.provider_finding(self, provider: Provider, by_pointer: Bool) -> Finding? {
+  before = @subject.before.version
+  var did_supply = Answer.yes, did_implement = true
+  for _, method in @was.set.methods {
+    answer = offers(before, provider.was, method, by_pointer)
+    if answer == :no and not is_exported(method.name) { return none }
+    if answer == :maybe { did_supply = :maybe }
+    if answer == :no { did_implement = false }
+  }
+
+  if not did_implement and not provider.is_nameable { return none }
+
+  var lacking = List<Text>(), is_certain = false
+  for method in @demands() {
+    answer = offers(@subject.after.version, provider.now, method, by_pointer)
+    if answer == :yes or answer == :maybe and @is_unchanged(provider, method) { continue }
+    lacking.push(method.name.text)
+    is_certain = is_certain or answer == :no
+  }
+
+  if lacking.is_empty() { return none }
+
+  star = if by_pointer { "*" } else { "" }
+  names = lacking.join(", ")
+  if not is_certain or did_supply == :maybe {
+    return @subject.finding(:undecided(:unknown_implementer), [
+      "{star}{provider.name} may lack {names}.",
+    ])
+  }
+
+  type: Type = if by_pointer { :pointer(provider.type) } else { provider.type }
+  @subject.finding(
+    :breaking(if did_implement { :implementer_lost } else { :embedding_falls_short }),
+    ["{star}{provider.name} lacks {names}."],
+    @example(type, did_implement),
+  )
+}
+
+fn offers(version: Version, members: Members, wanted: Method, by_pointer: Bool) -> Answer {
+  access = members.methods.get(wanted.name) else {
+    return if members.is_complete { :no } else { :maybe }
+  }
+
+  if access.needs_pointer and not by_pointer { return :no }
+
+  a = Type.function(wanted.signature)
+  b = Type.function(access.method.signature)
+  if are_identical(version, a, b) { return :yes }
+
+  is_generic = mentions_parameter(a) or mentions_parameter(b)
+  if is_generic or match_pattern(version, a, b).0 == :unknown { :maybe } else { :no }
+}
+
+// If neither signature has changed, they match for the same type arguments as before.
+fn Seal.is_unchanged(self, provider: Provider, wanted: Method) -> Bool {
+  old_wanted = @was.set.methods.get(wanted.name) else return false
+  old_offer = provider.was.methods.get(wanted.name) else return false
+  new_offer = provider.now.methods.get(wanted.name) else return false
+
+  // Callers can't see these signatures, so their types stay out of the real pairing.
+  var pairing = Pairing(@subject.before.version, @subject.after.version, pinned: Set())
+  [(old_wanted, wanted), (old_offer.method, new_offer.method)].all(((was, now)) => {
+    pairing.compare(:function(was.signature), :function(now.signature), @subject.place()) == :same
+  })
+}
+
+fn Seal.example(self, provider: Type, did_implement: Bool) -> Text? {
+  scope = @subject.before
+  if mentions_parameter(provider) or mentions_parameter(@was.type) { return none }
+  if is_only_constraint(scope.version, @was.type) { return none }
+
+  variable = "var _ {scope.spell(@was.type)}"
+  if did_implement {
+    return scope.example("{variable} = v", provider, uses: [@was.type])
+  }
+
+  var exported = TypeSet { methods: @was.set.methods }
+  exported.methods.retain((name, _) => is_exported(name))
+  mine = exported.as_type()
+  types = "type base struct\{ {scope.spell(provider)} }; type mine {scope.spell(mine)}"
+  scope.example("{types}; {variable} = struct\{ base; mine }\{}", uses: [@was.type, provider, mine])
+}

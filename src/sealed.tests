@@ -1,0 +1,71 @@
+import ./cases { examples, rulings }
+
+const shape = `type Shape interface{ Area() int; shape() }`
+const larger = `type Shape interface{ Area() int; Sides() int; shape() }`
+const square = `type Square struct{}; func (Square) Area() int; func (Square) shape()`
+
+test "a method may be added to a sealed interface if the library's types keep up" {
+  expect rulings(shape, larger) == ["compatible added_to_sealed lib.Shape.Sides"]
+  expect rulings("{shape}; {square}", "{larger}; {square}; func (Square) Sides() int")
+    == ["compatible added lib.Square.Sides", "compatible added_to_sealed lib.Shape.Sides"]
+}
+
+test "a type that doesn't keep up no longer implements it" {
+  was = "{shape}; {square}"
+  now = each(
+    "{larger}; {square}",
+    was.replace("func (Square) shape()", ""),
+    was.replace("func (Square) shape()", "func (*Square) shape()"),
+    was.replace("func (Square) shape()", "func (Square) shape(int)"),
+    was.replace("shape() }", "shape(); other() }"),
+  )
+
+  expect rulings(was, now) == ["breaking implementer_lost lib.Shape"]
+  expect examples(was, now) == [`func _(v lib.Square) { var _ lib.Shape = v }`]
+}
+
+test "unexported methods may change, if they change everywhere" {
+  was = "{shape}; {square}"
+  expect rulings(was, was.replace("shape()", "isShape(int)")).is_empty()
+  expect rulings(was, was.replace("; shape() }", " }")).is_empty()
+}
+
+test "outsiders can implement a sealed interface by embedding a type that has the seal" {
+  base = each(
+    `type Base struct{}; func (Base) shape()`,
+    `type Base struct{}; func (*Base) shape()`,
+    `type Base interface{ shape() }`,
+  )
+
+  expect rulings("{shape}; {base}", "{larger}; {base}")
+    == ["breaking embedding_falls_short lib.Shape"]
+  expect examples("{shape}; {base}", "{larger}; {base}").size == 1
+}
+
+test "a hidden type matters only if callers can get hold of one that implements it" {
+  hidden = square.replace("Square", "square")
+  expect rulings("{shape}; {hidden}", "{larger}; {hidden}")
+    == ["compatible added_to_sealed lib.Shape.Sides"]
+  expect rulings("{shape}; {hidden}; var V square", "{larger}; {hidden}; var V square")
+    == ["breaking implementer_lost lib.Shape"]
+}
+
+test "one sealed interface can stop implementing another" {
+  node = `type Node interface{ node() }`
+  expect rulings(
+    "{node}; type Leaf interface\{ Node; leaf() }",
+    "{node}; type Leaf interface\{ leaf() }",
+  ) == ["breaking implementer_lost lib.Node"]
+}
+
+test "a sealed interface needn't have a name" {
+  library = `func F(interface{ seal() }); type T int`
+  expect rulings("{library}; func (T) seal()", library) == ["breaking implementer_lost lib.F"]
+}
+
+test "it's undecided if a change would take type arguments to judge" {
+  was = `type Option[T any] interface{ apply(T) }; type Size int; func (Size) apply(int)`
+  expect rulings(was, was).is_empty()
+  expect rulings(was, was.replace("apply(int)", "apply(uint)"))
+    == ["undecided unknown_implementer lib.Option"]
+}
