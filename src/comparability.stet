@@ -1,7 +1,7 @@
 // Works out whether == can be used on a type's values.
 import ./api { Name, Type }
-import ./type_sets { type_set }
 import ./spelling { Scope }
+import ./type_sets { TypeSet, type_set }
 import ./version { Version }
 
 pub data Comparability {
@@ -19,12 +19,15 @@ pub fn comparability(version: Version, type: Type) -> Comparability {
   found
 }
 
-// Returns whether the constraint of a type parameter allows only comparable types.
+pub fn allows_only_comparable(version: Version, set: TypeSet) -> Bool {
+  if set.is_comparable { return true }
+  set.terms is some(terms)
+    and terms.all(term => comparability(version, term.type) == Comparability {})
+}
+
+// Returns whether a type parameter's constraint makes it comparable.
 pub fn is_always_comparable(scope: Scope, index: Int) -> Bool {
-  set = type_set(scope.version, scope.parameters[index].constraint)
-  set.is_comparable
-    or set.terms is some(terms)
-      and terms.all(term => { comparability(scope.version, term.type) == Comparability {} })
+  allows_only_comparable(scope.version, type_set(scope.version, scope.parameters[index].constraint))
 }
 
 fn Solver.add(edit self, type: Type, edit found: Comparability) {

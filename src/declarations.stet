@@ -1,13 +1,40 @@
 // Rules on an exported name that's in both versions.
-import ./api { Declaration, Type }
+import ./api { Declaration, Meaning, Type }
 import ./constants { Constant, constant_findings }
 import ./findings { Finding }
+import ./generics { constraint_findings, count_finding }
+import ./interfaces { Side, interface_findings }
 import ./pairing { Pairing }
 import ./spelling { Scope }
 import ./subjects { Subject }
+import ./type_sets { is_only_constraint, type_set }
 import ./version { declared_type }
 
 pub fn declaration_findings(
+  edit pairing: Pairing,
+  subject: Subject,
+  was: Declaration,
+  now: Declaration,
+) -> List<Finding> {
+  var found = List<Finding>()
+  if may_both_be_generic(was.meaning, now.meaning) {
+    if was.type_parameters.size != now.type_parameters.size {
+      return [count_finding(subject, was, now)]
+    }
+
+    found = constraint_findings(edit pairing, subject, was, now)
+  }
+
+  found + meaning_findings(edit pairing, subject, was, now)
+}
+
+table may_both_be_generic(was: Meaning, now: Meaning) -> Bool {
+  :function(_)                | :function(_)                => true
+  :alias(_) or :defined(_, _) | :alias(_) or :defined(_, _) => true
+  _                           | _                           => false
+}
+
+fn meaning_findings(
   edit pairing: Pairing,
   subject: Subject,
   was: Declaration,
@@ -65,10 +92,18 @@ fn type_name_findings(
 ) -> List<Finding> {
   scope = subject.before
   old_type = scope.version.resolve(declared_type(was))
-  example = scope.example(
-    "var _ *{scope.spell(old_type)} = new({scope.instantiated(was.name)})",
-    uses: [old_type],
-  )
+  new_type = declared_type(now)
+  after = subject.after.version
+  is_constraint = is_only_constraint(scope.version, old_type)
 
-  subject.type_findings(edit pairing, old_type, declared_type(now), :alias_changed, example)
+  // No value has such a type, so all that matters is what it allows.
+  if is_constraint and old_type is :interface(_) and after.underlying(new_type) is :interface(_) {
+    old_side = Side { type: old_type, set: type_set(scope.version, old_type) }
+    new_side = Side { type: new_type, set: type_set(after, new_type) }
+    return interface_findings(edit pairing, subject, old_side, new_side)
+  }
+
+  statement = "var _ *{scope.spell(old_type)} = new({scope.instantiated(was.name)})"
+  example = if is_constraint { none } else { scope.example(statement, uses: [old_type]) }
+  subject.type_findings(edit pairing, old_type, new_type, :alias_changed, example)
 }

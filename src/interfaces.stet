@@ -1,6 +1,7 @@
 // Rules on the methods of an interface. sealed.stet rules on additions to a sealed one.
 import ./api { Method, Type }
-import ./findings { Finding }
+import ./findings { Finding, Ruling }
+import ./generics { types_shift }
 import ./pairing { Pairing }
 import ./spelling { Scope, is_exported }
 import ./subjects { Subject }
@@ -20,6 +21,8 @@ pub fn interface_findings(
   var found = addition_findings(owner, was, now)
   if not was.set.is_complete or not now.set.is_complete {
     found.push(owner.finding(:undecided(:unknown_members)))
+  } else {
+    found.append(type_set_findings(edit pairing, owner, was.set, now.set))
   }
 
   for method in was.set.sorted_methods() {
@@ -62,6 +65,20 @@ fn addition_findings(owner: Subject, was: Side, now: Side) -> List<Finding> {
   }
 
   found
+}
+
+// Callers can write generic code of their own with an interface, so even widening it breaks them.
+fn type_set_findings(
+  edit pairing: Pairing,
+  owner: Subject,
+  was: TypeSet,
+  now: TypeSet,
+) -> List<Finding> {
+  shift = types_shift(edit pairing, owner.place(), was, now)
+  if not shift.is_narrower and not shift.is_wider { return [] }
+
+  ruling = Ruling.breaking(if shift.is_narrower { :type_set_narrowed } else { :type_set_widened })
+  [owner.finding(ruling, owner.was_and_now(was.as_type(), now.as_type()))]
 }
 
 // v has the old methods and no others, as an outsider's type may.

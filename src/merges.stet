@@ -15,6 +15,12 @@ pub fn merge_findings(pairing: Pairing) -> List<Finding> {
   for pair in nameable.sorted_by(pair => not keeps_its_name(pair)) {
     match pair.now {
       :invalid => {}
+      _ if drops_a_parameter(pairing, pair) => {
+        subject = pair_subject(pairing.before, pairing.after, pair)
+        found.push(subject.finding(:breaking(:types_merged), [
+          "The other is itself, with another type argument.",
+        ]))
+      }
       :named(target) if keeps_its_name(pair) or not target.name.package.is_empty() => {
         edit earlier = by_target.get_or_insert(target.name, [])
         if earlier.first_where(other => may_be_same(pairing, other.now, pair.now)) is some(other) {
@@ -36,6 +42,12 @@ fn can_be_a_case(before: Version, name: Name) -> Bool {
 }
 
 fn keeps_its_name(pair: Pair) -> Bool { pair.now is :named(target) and target.name == pair.name }
+
+fn drops_a_parameter(pairing: Pairing, pair: Pair) -> Bool {
+  (_, mentioned) = match_pattern(pairing.after, pair.now, pair.now)
+  Set.of(mentioned.map(((index, _)) => index)).size
+    < pairing.before.declaration(pair.name).type_parameters.size
+}
 
 // List[T] and List[int] are the same type for some T.
 fn may_be_same(pairing: Pairing, a: Type, b: Type) -> Bool {

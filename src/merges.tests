@@ -24,3 +24,8 @@ test "types may become different instances of a new generic type" {
   expect rulings("{list}; {was}", now)
     == ["breaking types_merged lib.Ints", "breaking types_merged lib.Texts"]
 }
+
+test "a generic type can't become an alias that ignores an argument" {
+  expect rulings(`type ID[T any] int`, `type id int; type ID[T any] = id`)
+    == ["breaking types_merged lib.ID"]
+}
