@@ -39,3 +39,14 @@ test "a change in another module's type counts if the library exposes it" {
   expect rulings("{library}func (T) M(); func (U) M()", library)
     == ["breaking method_removed x.T.M"]
 }
+
+test "a hidden struct that's only ever passed in by pointer may change" {
+  options = `type Option func(*config); func New(...Option)`
+  was = `type config struct{ Retries int }`
+  now = `type config struct{ hooks []func() }`
+  expect rulings("{options}; {was}", "{options}; {now}").is_empty()
+
+  handed_out = "{options}; func Peek() *config"
+  expect rulings("{handed_out}; {was}", "{handed_out}; {now}")
+    == ["breaking field_removed lib.config.Retries", "breaking not_comparable lib.config"]
+}

@@ -5,7 +5,7 @@
 // Comparing two types only pairs the named types in them. Each pair's members are compared later,
 // and once, which is how recursive types come to an end.
 import ./api { Instance, Name, Position, Type }
-import ./shapes { Likeness, match_pattern, overlay, worse }
+import ./shapes { Leaf, Likeness, match_pattern, overlay, worse }
 import ./spelling { Scope }
 import ./type_sets { type_set }
 import ./version { Version, declared_type, mentions_parameter, own_arguments }
@@ -24,8 +24,11 @@ pub data Place { name: Text, position: Position? }
 pub type Pairing {
   pub readonly before: read Version,
   pub readonly after: read Version,
+  known: Map<Name, Pair> = Map(),
+
+  // The pairs whose values callers can get hold of, in the order that they were found.
   pub readonly pairs: List<Pair> = [],
-  positions: Map<Name, Int> = Map(),  // in `pairs`
+  exposed: Set<Name> = Set(),
 
   // Each sealed interface that callers can meet, in the old version and the new.
   pub readonly sealed: Map<(Type, Type), Place> = Map(),
@@ -49,14 +52,32 @@ pub fn Pairing.compare(edit self, was: Type, now: Type, place: Place) -> Likenes
   for (left, right) in found.interfaces { @note_if_sealed(left, right, place) }
 
   var likeness = found.likeness
-  for (left, right) in found.leaves {
-    likeness = worse(likeness, match left {
-      :named(instance) => @compare_named(instance, right, place)
-      else => if left == right { :same } else { :different }
-    })
+  for leaf in found.leaves {
+    if leaf.left is :named(instance) {
+      likeness = worse(likeness, @compare_named(instance, leaf.right, place))
+      if not @is_out_of_reach(instance.name, leaf) { @expose(instance.name, place) }
+    } else if leaf.left != leaf.right {
+      likeness = :different
+    }
   }
 
   likeness
+}
+
+// Given `type Option func(*config)`, callers can neither make a *config nor write a function that
+// receives one. So the fields and methods of config are the library's own business.
+fn Pairing.is_out_of_reach(self, name: Name, leaf: Leaf) -> Bool {
+  leaf.is_pointer_parameter
+    and @before.public_name(name) is none
+    and @before.underlying(leaf.left) is :struct(_)
+}
+
+fn Pairing.expose(edit self, name: Name, place: Place) {
+  if @exposed.has(name) { return }
+
+  pair = @known.get(name) else return
+  @pairs.push(Pair { ..pair, met_at: place.name })
+  @exposed.add(name)
 }
 
 // The last place wins. For a named interface that's its own declaration, since pairs come last.
@@ -65,7 +86,7 @@ pub fn Pairing.note_if_sealed(edit self, was: Type, now: Type, place: Place) {
 }
 
 fn Pairing.compare_named(edit self, was: Instance, now: Type, place: Place) -> Likeness {
-  if not @positions.has(was.name) {
+  if not @known.has(was.name) {
     is_by_name = @pinned.has(was.name) or @before.public_name(was.name) is not none
     partner = if is_by_name { @namesake(was.name) } else { @stand_in(was, now) }
     pair = Pair {
@@ -75,11 +96,10 @@ fn Pairing.compare_named(edit self, was: Instance, now: Type, place: Place) -> L
       is_by_name,
     }
 
-    @positions[was.name] = @pairs.size
-    @pairs.push(pair)
+    @known[was.name] = pair
   }
 
-  pair = @pairs[@positions[was.name]]
+  pair = @known[was.name]
   (outer, bindings) = match_pattern(@after, pair.now, now)
   if outer == :different {
     :named(found) = now else return :different

@@ -18,11 +18,13 @@ pub table worse(a: Likeness, b: Likeness) -> Likeness {
 
 claim every a: Likeness, b: Likeness { (worse(a, b) == :same) == (a == :same and b == :same) }
 
+// A named type or a type parameter on the left, and what's in its place on the right.
+// `is_pointer_parameter` says that it's the T of a parameter whose type is *T.
+pub data Leaf { left: Type, right: Type, is_pointer_parameter: Bool }
+
 pub data Overlay {
   likeness: Likeness = :same,  // of everything but the leaves
-
-  // Each named type or type parameter on the left, with what's in its place on the right.
-  leaves: List<(Type, Type)> = [],
+  leaves: List<Leaf> = [],
 
   // The unnamed interfaces that were laid over each other.
   interfaces: List<(Type, Type)> = [],
@@ -46,7 +48,7 @@ pub fn match_pattern(
   found = overlay(version, pattern, version, actual)
   var likeness = found.likeness, bindings = List<(Int, Type)>()
   for leaf in found.leaves {
-    match leaf {
+    match (leaf.left, leaf.right) {
       (:parameter(index), type) => bindings.push((index, type))
       (:named(a), :named(b))
         if a.name == b.name
@@ -71,12 +73,13 @@ fn Walk.note(edit self, likeness: Likeness) {
   @overlay.likeness = worse(@overlay.likeness, likeness)
 }
 
-fn Walk.add(edit self, left: Type, right: Type) {
+fn Walk.add(edit self, left: Type, right: Type, is_pointer_parameter: Bool = false) {
   a = @left.resolve(left)
   b = @right.resolve(right)
   match (a, b) {
     (:invalid, _) | (_, :invalid) => @note(:unknown)
-    (:named(_) | :parameter(_), _) => @overlay.leaves.push((a, b))
+    (:named(_) | :parameter(_), _) =>
+      @overlay.leaves.push(Leaf { left: a, right: b, is_pointer_parameter })
     (:basic(x), :basic(y)) if x == y => {}
     (:pointer(x), :pointer(y)) | (:slice(x), :slice(y)) => @add(x, y)
     (:array(m, x), :array(n, y)) if m == n => @add(x, y)
@@ -95,8 +98,17 @@ fn Walk.add_all(edit self, a: [Type], b: [Type]) {
 }
 
 fn Walk.add_signatures(edit self, a: Signature, b: Signature) {
-  if a.is_variadic != b.is_variadic { @note(:different) }
-  @add_all(a.parameters, b.parameters)
+  if a.is_variadic != b.is_variadic or a.parameters.size != b.parameters.size {
+    return @note(:different)
+  }
+
+  for at, parameter in a.parameters {
+    match (@left.resolve(parameter), @right.resolve(b.parameters[at])) {
+      (:pointer(x), :pointer(y)) => @add(x, y, is_pointer_parameter: true)
+      (x, y) => @add(x, y)
+    }
+  }
+
   @add_all(a.results, b.results)
 }
 
