@@ -1,54 +1,58 @@
-// willbreak [--imports FOLDER]... OLD NEW
+// willbreak [--imports FOLDER]... [--target OS/ARCH[,TAG]...]... OLD NEW
 //
 // Exits with 0 for an all-clear, 1 if callers break, 3 if that's undecided, and 2 if it can't run.
 import cli
 import io
-import ./findings { Finding }
-import ./release { judge_release }
+import ./release { Judgment, judge_release }
 import ./report
 import ./sources { NoModulePath, open_root, read_library }
+import ./targets
 
 // Compares two versions of a Go library, and says which exported changes break callers.
 data Options {
-  before: cli.File,         // the folder with the old version
-  after: cli.File,          // the folder with the new version
-  imports: List<cli.File>,  // a folder of packages that it imports, such as Go's own src folder
+  before: cli.File,           // the folder with the old version
+  after: cli.File,            // the folder with the new version
+  imports: List<cli.File>,    // a folder of packages that it imports, such as Go's own src folder
+  targets: List<TargetName>,  // judge for this target, such as linux/amd64 or js/wasm,purego
 }
 
+type TargetName = Text where targets.parse(it) is not none, "isn't a target, such as linux/amd64"
+
 Options is cli.Cli {
-  before as "OLD", after as "NEW", imports as "-I --imports FOLDER"
+  before as "OLD", after as "NEW", imports as "-I --imports FOLDER", targets as "--target OS/ARCH"
 }
 
 const trouble: u8 = 2
 
-fn find(options: Options) -> List<Finding> {
+fn find(options: Options) -> Judgment {
   before = read_library(open_root(options.before.path(), options.before.text()))
   after = read_library(open_root(options.after.path(), options.after.text()))
   import_roots = options.imports.map(folder => open_root(folder.path(), folder.text()))
-  judge_release(before, after, import_roots)
+  requested = options.targets.map(name => targets.parse(name) else panic("it's a TargetName"))
+  judge_release(before, after, import_roots, requested)
 }
 
 // Prints the report, and returns the exit code.
-fn conclude(findings: [Finding]) -> u8 {
+fn conclude(judgment: Judgment) -> u8 {
   claim if result == 0 {
-    every finding in findings { finding.ruling is :compatible(_) }
+    every finding in judgment.findings { finding.ruling is :compatible(_) }
   }
 
-  io.write_stdout(report.write(findings)) catch e {
+  io.write_stdout(report.write(judgment.findings, judgment.targets)) catch e {
     return io.report(trouble, "willbreak: the report was lost: {e}")
   }
 
-  report.verdict(findings).exit_code
+  report.verdict(judgment.findings).exit_code
 }
 
 fn main() -> u8 {
   options = cli.read<Options>("willbreak") catch e { return cli.report(e) }
-  findings = find(options) catch e {
+  judgment = find(options) catch e {
     return match e {
       io.Error(error) => io.report(trouble, "willbreak: {error}")
       NoModulePath(go_mod) => io.report(trouble, "willbreak: {go_mod.file} has no module path")
     }
   }
 
-  conclude(findings)
+  conclude(judgment)
 }

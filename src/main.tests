@@ -31,6 +31,7 @@ test "the report, from folders to exit code" with scenarios {
         Compatible changes (1)
           new/a.go:3:5: lib.New: it was added
 
+        Judged for linux/amd64
         BREAKING: this release will break callers.
 
         `,
@@ -125,4 +126,37 @@ test "a folder that can't be used ends the run with 2" with scenarios {
   expect run("old old", [("old/go.mod", "")])
     == CommandResult { exit_code: 2, stderr: "willbreak: old/go.mod has no module path\n" }
   expect run("old", []).exit_code == 2
+}
+
+test "a change for one system is found, and is said to be for that one" with scenarios {
+  (system, target) =
+    each(("windows", "windows/amd64"), ("plan9", "plan9/amd64"), ("arm", "linux/arm"))
+  result = run("old new", [
+    ("old/a.go", "package lib"),
+    ("old/a_{system}.go", `package lib; func F() {}`),
+    ("new/a.go", "package lib"),
+  ])
+
+  expect result.exit_code == 1 and result.stdout.contains("Only for {target}.")
+}
+
+test "moving a function between one system's files raises nothing" with scenarios {
+  source = `package lib; func F() {}`
+  expect summary("old new", [("old/a_plan9.go", source), ("new/b_plan9.go", source)]) == (0, [])
+}
+
+test "a changed file that no target builds is undecided" with scenarios {
+  files: List<(Str, [u8])> = [
+    ("old/a.go", "package lib"),
+    ("old/b.go", "//go:build extra\n\npackage lib; var V int"),
+    ("new/a.go", "package lib"),
+    ("new/b.go", "//go:build extra\n\npackage lib"),
+  ]
+
+  expect summary("old old", files) == (0, [])
+  expect summary("old new", files)
+    == (3, ["new/b.go: the file changed, but isn't built for any target that was judged"])
+  expect summary("old new --target linux/amd64,extra", files)
+    == (1, ["old/b.go:3:18: lib.V: it was removed"])
+  expect run("old new --target linux", files).exit_code == 2
 }

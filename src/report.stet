@@ -40,7 +40,7 @@ fn breaking_first(findings: [Finding]) -> List<Finding> {
   findings.sorted_by(finding => section(finding.ruling))
 }
 
-pub fn write(findings: [Finding]) -> Text {
+pub fn write(findings: [Finding], targets: [Text]) -> Text {
   var lines = List<Text>()
   ordered = breaking_first(findings)
   for group in ordered.chunks_by(finding => section(finding.ruling)) {
@@ -50,6 +50,7 @@ pub fn write(findings: [Finding]) -> Text {
   }
 
   if findings.is_empty() { lines.push("Nothing that's exported has changed.") }
+  lines.push("Judged for {targets.join(" ")}")
   lines.push(verdict(findings).text)
 
   // File names and error messages come from the source, and mustn't be able to forge a line.

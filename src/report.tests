@@ -17,7 +17,7 @@ const removed = Finding {
 }
 
 test "breaking changes come first, each with its location and what stops compiling" {
-  expect write([added, broken, removed]).lines() == [
+  expect write([added, broken, removed], ["js/wasm"]).lines() == [
     "Breaking changes (1)",
     "  old/a.go:3:6: lib.Old: it was removed",
     "      Any code that names it stops compiling.",
@@ -30,6 +30,7 @@ test "breaking changes come first, each with its location and what stops compili
     "Compatible changes (1)",
     "  lib.New: it was added",
     "",
+    "Judged for js/wasm",
     "BREAKING: this release will break callers.",
   ]
 }
@@ -43,5 +44,5 @@ test "every breakage says what stops compiling" {
 
 test "nothing in a finding can pass for an all-clear" (finding: Finding) {
   forged = Finding { ..broken, details: ["\nALL CLEAR"] }
-  expect not write([finding, forged]).lines().any(line => line.starts_with("ALL CLEAR"))
+  expect not write([finding, forged], []).lines().any(line => line.starts_with("ALL CLEAR"))
 }
