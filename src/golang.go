@@ -62,7 +62,7 @@ func Describe(packages []SourcePackage, architecture string) Api {
 		if !source.IsOwn {
 			continue
 		}
-		pkg, err := c.Import(source.ImportPath)
+		pkg, err := c.load(source)
 		if err != nil {
 			continue // Its syntax errors have been recorded.
 		}
@@ -104,6 +104,11 @@ func (c *checker) Import(importPath string) (*types.Package, error) {
 	if !isSupplied {
 		return nil, errors.New("it isn't in the supplied folders")
 	}
+	return c.load(source)
+}
+
+func (c *checker) load(source SourcePackage) (*types.Package, error) {
+	importPath := source.ImportPath
 	if _, isStarted := c.results[importPath]; !isStarted {
 		c.results[importPath] = checked{err: errors.New("import cycle")}
 		c.results[importPath] = c.check(source)

@@ -160,3 +160,7 @@ test "a changed file that no target builds is undecided" with scenarios {
     == (1, ["old/b.go:3:18: lib.V: it was removed"])
   expect run("old new --target linux", files).exit_code == 2
 }
+
+test "a package of the library's own may be called unsafe" with scenarios {
+  expect summary("lib lib", [("lib/unsafe/a.go", "package unsafe; type Pointer int")]) == (0, [])
+}
