@@ -3,9 +3,9 @@ import ./api { Type }
 import ./comparability { comparability, is_always_comparable }
 import ./fields { field_findings, layout_findings }
 import ./findings { Finding }
-import ./interfaces { Side, interface_findings }
+import ./interfaces { Side, interface_findings, reports_additions }
 import ./members { members }
-import ./methods { method_findings }
+import ./methods { method_findings, reports_pointer_moves }
 import ./pairing { Pair, Pairing }
 import ./spelling { Scope }
 import ./subjects { Subject }
@@ -13,6 +13,26 @@ import ./type_sets { is_only_constraint, type_set }
 import ./version { Version, declared_type }
 
 pub fn pair_findings(edit pairing: Pairing, pair: Pair) -> List<Finding> {
+  spec old_version = (old pairing).before
+  spec new_version = (old pairing).after
+  spec old_type = declared_type(old_version.declaration(pair.name))
+  spec name = pair_subject(old_version, new_version, pair).name
+  claim match (old_version.underlying(old_type), new_version.underlying(pair.now)) {
+    (:interface(_), :interface(_)) => reports_additions(
+      result,
+      name,
+      type_set(old_version, old_type),
+      type_set(new_version, pair.now),
+    )
+    (:interface(_), _) | (_, :interface(_)) => true
+    else => reports_pointer_moves(
+      result,
+      name,
+      members(old_version, old_type),
+      members(new_version, pair.now),
+    )
+  }
+
   before = pairing.before
   after = pairing.after
   owner = pair_subject(before, after, pair)

@@ -113,3 +113,10 @@ pub fn Ruling.headline(self) -> Str {
     :compatible(allowance) => allowance.headline
   }
 }
+
+// `found` calls a change to one of the owner's members breaking.
+pub spec fn reports(found: [Finding], breakage: Breakage, owner: Str, member: Str) -> Bool {
+  any finding in found {
+    finding.ruling == :breaking(breakage) and finding.subject == "{owner}.{member}"
+  }
+}

@@ -1,6 +1,6 @@
 // Rules on the methods of an interface. sealed.stet rules on additions to a sealed one.
 import ./api { Method, Type }
-import ./findings { Finding, Ruling }
+import ./findings { Finding, Ruling, reports }
 import ./generics { types_shift }
 import ./pairing { Pairing }
 import ./spelling { Scope, is_exported }
@@ -10,15 +10,26 @@ import ./type_sets { TypeSet }
 // The interface in one version, and what it demands there.
 pub data Side { type: Type, set: TypeSet }
 
+// If all the old methods are known and exported, each method that's new is called breaking.
+pub spec fn reports_additions(found: [Finding], owner: Str, was: TypeSet, now: TypeSet) -> Bool {
+  if was.is_complete and every name, _ in was.methods { name.package.is_empty() } {
+    every name, method in now.methods {
+      was.methods.has(name) or reports(found, :method_required, owner, method.name.text)
+    }
+  }
+}
+
 pub fn interface_findings(
   edit pairing: Pairing,
   owner: Subject,
   was: Side,
   now: Side,
 ) -> List<Finding> {
+  claim reports_additions(result, owner.name, was.set, now.set)
+
   pairing.note_if_sealed(was.type, now.type, owner.place())
 
-  var found = addition_findings(owner, was, now)
+  var found = List<Finding>()
   if not was.set.is_complete or not now.set.is_complete {
     found.push(owner.finding(:undecided(:unknown_members)))
   } else {
@@ -47,11 +58,13 @@ pub fn interface_findings(
     }
   }
 
-  found
+  addition_findings(owner, was, now) + found
 }
 
 // An unexported method counts too, and no outsider can even add that one.
 fn addition_findings(owner: Subject, was: Side, now: Side) -> List<Finding> {
+  claim reports_additions(result, owner.name, was.set, now.set)
+
   if was.set.is_sealed() or not was.set.is_complete { return [] }
 
   var found = List<Finding>()

@@ -1,10 +1,27 @@
 // Rules on the methods of a type that isn't an interface.
 import ./api { Type }
-import ./findings { Finding }
+import ./findings { Finding, reports }
 import ./members { MethodAccess, Members }
 import ./pairing { Pairing }
 import ./spelling { is_exported }
 import ./subjects { Subject }
+
+// Each exported method that a plain value had, and that now needs a pointer, is called breaking.
+pub spec fn reports_pointer_moves(
+  found: [Finding],
+  owner: Str,
+  was: Members,
+  now: Members,
+) -> Bool {
+  every name, old_access in was.methods {
+    if name.package.is_empty()
+        and not old_access.needs_pointer
+        and now.methods.get(name) is some(new_access)
+        and new_access.needs_pointer {
+      reports(found, :pointer_receiver, owner, new_access.method.name.text)
+    }
+  }
+}
 
 // `v` is the type in the old version.
 pub fn method_findings(
@@ -14,7 +31,9 @@ pub fn method_findings(
   was: Members,
   now: Members,
 ) -> List<Finding> {
-  var found = receiver_findings(owner, v, was, now)
+  claim reports_pointer_moves(result, owner.name, was, now)
+
+  var found = List<Finding>()
   receivers = [v]
   for name, old_access in was.methods {
     if not is_exported(name) { continue }
@@ -42,10 +61,12 @@ pub fn method_findings(
     }
   }
 
-  found
+  receiver_findings(owner, v, was, now) + found
 }
 
 fn receiver_findings(owner: Subject, v: Type, was: Members, now: Members) -> List<Finding> {
+  claim reports_pointer_moves(result, owner.name, was, now)
+
   var found = List<Finding>()
   for name, old_access in was.methods {
     new_access = now.methods.get(name) else continue

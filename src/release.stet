@@ -24,7 +24,7 @@ pub fn judge_release(
   by_target = Map.of(chosen, target => {
     was = before.gather(import_roots, target)
     now = after.gather(import_roots, target)
-    (targets.name(target), judge(was, now, target.architecture))
+    (targets.name(target), Set.of(judge(was, now, target.architecture)))
   })
 
   unseen = targets.unbuilt(changed, chosen).map(file => Finding {
@@ -41,26 +41,39 @@ pub fn judge_release(
 }
 
 // Lists each finding once, and says so if it's only for some targets.
-fn combine(by_target: Map<Text, List<Finding>>) -> List<Finding> {
-  var found_on = Map<Finding, List<Text>>()
-  for target, findings in by_target {
-    for finding in findings { found_on.get_or_insert(finding, []).push_unique(target) }
-  }
-
-  var combined = List<Finding>()
-  for finding, names in found_on {
-    if names.size == by_target.size {
-      combined.push(finding)
-    } else if finding.ruling != :undecided(:nothing_to_compare) {
-      // A library may be meant for just one system, and be empty on the others.
-      combined.push(Finding {
-        ..finding,
-        details: finding.details + ["Only for {names.join(" and ")}."],
-      })
+fn combine(by_target: Map<Text, Set<Finding>>) -> List<Finding> {
+  // What's breaking or undecided for one target is so for the release.
+  claim every _, findings in by_target {
+    every finding in findings {
+      finding.ruling == :undecided(:nothing_to_compare) or any kept in result {
+        kept.ruling == finding.ruling and kept.subject == finding.subject
+      }
     }
   }
 
-  combined
+  var distinct = Set<Finding>()
+  for _, findings in by_target {
+    invariant every name, each in by_target {
+      _rest.has(name) or every finding in each { distinct.has(finding) }
+    }
+
+    distinct.add_all(findings)
+  }
+
+  distinct.keys().filter_map(finding => with_targets(finding, by_target))
+}
+
+fn with_targets(finding: Finding, by_target: Map<Text, Set<Finding>>) -> Finding? {
+  claim finding.ruling == :undecided(:nothing_to_compare)
+    or result is some(kept) and kept.ruling == finding.ruling and kept.subject == finding.subject
+
+  names = by_target.keys().filter(name => by_target[name].has(finding))
+  if names.size == by_target.size { return finding }
+
+  // A library may be meant for just one system, and be empty on the others.
+  if finding.ruling == :undecided(:nothing_to_compare) { return none }
+
+  Finding { ..finding, details: finding.details + ["Only for {names.join(" and ")}."] }
 }
 
 fn module_findings(before: Root, after: Root) -> List<Finding> {
