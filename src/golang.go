@@ -88,6 +88,9 @@ type checker struct {
 	seen      map[types.Object]bool
 	mentioned []types.Object
 	api       Api
+
+	// The type parameters of the declaration that's being described.
+	parameters *types.TypeParamList
 }
 
 type checked struct {
@@ -205,8 +208,8 @@ func memberName(object types.Object) Name {
 }
 
 func (c *checker) declaration(object types.Object) Declaration {
+	c.parameters = typeParameters(object)
 	var meaning Meaning
-	var parameters *types.TypeParamList
 	switch object := object.(type) {
 	case *types.Const:
 		meaning = MeaningConstant{Type: c.typeOf(object.Type()), Value: valueOf(object.Val())}
@@ -214,33 +217,42 @@ func (c *checker) declaration(object types.Object) Declaration {
 		meaning = MeaningVariable{c.typeOf(object.Type())}
 	case *types.Func:
 		meaning = MeaningFunction{c.signature(object.Signature())}
-		parameters = object.Signature().TypeParams()
 	case *types.TypeName:
-		meaning, parameters = c.typeDeclaration(object)
+		meaning = c.typeDeclaration(object)
 	}
 	return Declaration{
 		Name:       qualifiedName(object),
 		IsExported: object.Exported(),
 		Position:   c.position(object.Pos()),
-		TypeParameters: collect(parameters.Len(), func(i int) DeclaredParameter {
-			parameter := parameters.At(i)
+		TypeParameters: collect(c.parameters.Len(), func(i int) DeclaredParameter {
+			parameter := c.parameters.At(i)
 			return DeclaredParameter{parameter.Obj().Name(), c.typeOf(parameter.Constraint())}
 		}),
 		Meaning: meaning,
 	}
 }
 
-func (c *checker) typeDeclaration(object *types.TypeName) (Meaning, *types.TypeParamList) {
+func typeParameters(object types.Object) *types.TypeParamList {
+	_, isVariable := object.(*types.Var)
+	_, isConstant := object.(*types.Const)
+	generic, canBeGeneric := object.Type().(interface{ TypeParams() *types.TypeParamList })
+	if isVariable || isConstant || !canBeGeneric {
+		return nil
+	}
+	return generic.TypeParams()
+}
+
+func (c *checker) typeDeclaration(object *types.TypeName) Meaning {
 	switch t := object.Type().(type) {
 	case *types.Alias:
-		return MeaningAlias{c.typeOf(t.Rhs())}, t.TypeParams()
+		return MeaningAlias{c.typeOf(t.Rhs())}
 	case *types.Named:
 		methods := collect(t.NumMethods(), func(i int) Method { return c.method(t.Method(i)) })
-		return MeaningDefined{Underlying: c.typeOf(t.Underlying()), Methods: methods}, t.TypeParams()
+		return MeaningDefined{Underlying: c.typeOf(t.Underlying()), Methods: methods}
 	case *types.Basic: // byte, rune, or a declaration that's in error
-		return MeaningAlias{c.typeOf(types.Typ[t.Kind()])}, nil
+		return MeaningAlias{c.typeOf(types.Typ[t.Kind()])}
 	}
-	return MeaningAlias{c.typeOf(object.Type())}, nil
+	return MeaningAlias{c.typeOf(object.Type())}
 }
 
 func (c *checker) method(method *types.Func) Method {
@@ -278,6 +290,9 @@ func (c *checker) typeOf(t types.Type) Type {
 	case *types.Named:
 		return c.instance(t.Origin().Obj(), t.TypeArgs())
 	case *types.TypeParam:
+		if t.Index() >= c.parameters.Len() { // as when a receiver lists too many
+			return TypeInvalid{}
+		}
 		return TypeParameter{t.Index()}
 	case *types.Pointer:
 		return TypePointer{c.typeOf(t.Elem())}
@@ -323,6 +338,9 @@ func (c *checker) basic(t *types.Basic) Type {
 }
 
 func (c *checker) instance(object types.Object, arguments *types.TypeList) Type {
+	if arguments.Len() != typeParameters(object).Len() {
+		return TypeInvalid{}
+	}
 	return TypeNamed{Instance{
 		Name:      c.mention(object),
 		Arguments: collect(arguments.Len(), func(i int) Type { return c.typeOf(arguments.At(i)) }),
