@@ -89,8 +89,9 @@ type checker struct {
 	mentioned []types.Object
 	api       Api
 
-	// The type parameters of the declaration that's being described.
-	parameters *types.TypeParamList
+	// The declaration that's being described, and how many types deep that has gone.
+	current types.Object
+	depth   int
 }
 
 type checked struct {
@@ -208,7 +209,8 @@ func memberName(object types.Object) Name {
 }
 
 func (c *checker) declaration(object types.Object) Declaration {
-	c.parameters = typeParameters(object)
+	c.current = object
+	parameters := typeParameters(object)
 	var meaning Meaning
 	switch object := object.(type) {
 	case *types.Const:
@@ -224,8 +226,8 @@ func (c *checker) declaration(object types.Object) Declaration {
 		Name:       qualifiedName(object),
 		IsExported: object.Exported(),
 		Position:   c.position(object.Pos()),
-		TypeParameters: collect(c.parameters.Len(), func(i int) DeclaredParameter {
-			parameter := c.parameters.At(i)
+		TypeParameters: collect(parameters.Len(), func(i int) DeclaredParameter {
+			parameter := parameters.At(i)
 			return DeclaredParameter{parameter.Obj().Name(), c.typeOf(parameter.Constraint())}
 		}),
 		Meaning: meaning,
@@ -281,7 +283,17 @@ var directions = map[types.ChanDir]Direction{
 	types.RecvOnly: DirectionReceive,
 }
 
+// Stet refuses a result that's nested much deeper than this makes it.
+const maxDepth = 50
+
 func (c *checker) typeOf(t types.Type) Type {
+	if c.depth == maxDepth {
+		c.report(c.position(c.current.Pos()), "its type is nested too deeply to describe")
+		return TypeInvalid{}
+	}
+	c.depth++
+	defer func() { c.depth-- }()
+
 	switch t := t.(type) {
 	case *types.Basic:
 		return c.basic(t)
@@ -290,7 +302,7 @@ func (c *checker) typeOf(t types.Type) Type {
 	case *types.Named:
 		return c.instance(t.Origin().Obj(), t.TypeArgs())
 	case *types.TypeParam:
-		if t.Index() >= c.parameters.Len() { // as when a receiver lists too many
+		if t.Index() >= typeParameters(c.current).Len() { // as when a receiver lists too many
 			return TypeInvalid{}
 		}
 		return TypeParameter{t.Index()}

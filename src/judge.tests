@@ -85,3 +85,10 @@ test "the wrong number of type arguments is undecided" {
   expect judge(packages(source), packages(source), "amd64")
     .all(finding => finding.ruling is :undecided(_))
 }
+
+test "a type that's nested absurdly deep is undecided" {
+  (open, close) = each(("[]", ""), ("interface\{ M(", ") }"), ("struct\{ A ", " }"))
+  nested = packages("type T int; func (T) M({open.repeat(1000)}int{close.repeat(1000)})")
+  found = judge(nested, nested, "amd64")
+  expect not found.is_empty() and found.all(finding => finding.ruling is :undecided(_))
+}
