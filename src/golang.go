@@ -104,9 +104,12 @@ func (c *checker) Import(importPath string) (*types.Package, error) {
 	if importPath == "unsafe" {
 		return types.Unsafe, nil
 	}
+	if importPath == "C" {
+		return nil, errors.New("code that uses cgo can't be checked")
+	}
 	source, isSupplied := c.sources[importPath]
 	if !isSupplied {
-		return nil, errors.New("it isn't in the supplied folders")
+		return nil, errors.New("it isn't in the supplied folders; add one with --imports")
 	}
 	return c.load(source)
 }

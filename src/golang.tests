@@ -33,7 +33,7 @@ test "a line comment doesn't move a position" {
 test "imports resolve only to supplied packages, even for the standard library" {
   expect errors("import \"dep/x\"; var V x.T\n-- dep/x/x.go\ntype T int").is_empty()
   expect errors(`import "io"; var V io.Reader`)
-    == ["could not import io (it isn't in the supplied folders)"]
+    == ["could not import io (it isn't in the supplied folders; add one with --imports)"]
   expect type_of_v(describe(`import "io"; var V io.Reader`)) == :invalid
 }
 
