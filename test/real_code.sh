@@ -1,0 +1,37 @@
+#!/bin/sh
+# Runs the built program on a library that's made from packages of Go's own, with the standard
+# library supplied for its imports.
+set -eu
+std=$(go env GOROOT)/src
+
+for package in bufio container/list go/ast go/types log/slog net/url slices text/template; do
+  mkdir -p "old/$package"
+  cp "$std/$package"/*.go "old/$package"
+done
+chmod -R u+w old
+printf 'module example.com/copy\n' > old/go.mod
+
+cp -R old new
+"$PROGRAM" old new --imports "$std" > report
+grep -q '^ALL CLEAR' report
+
+# Moving code to another file raises nothing.
+mv new/bufio/scan.go new/bufio/moved.go
+"$PROGRAM" old new --imports "$std" > report
+grep -q "^Nothing that's exported has changed" report
+
+# Without the standard library, there's no all-clear.
+status=0
+"$PROGRAM" old new > report || status=$?
+test $status = 3
+grep -q 'could not import io .*--imports' report
+
+# One change is found among them all, at a line that really has it.
+sed 's/^func (l \*List) Len() int/func (l *List) Len(...bool) int/' old/container/list/list.go \
+  > new/container/list/list.go
+line=$(grep -n '^func (l \*List) Len' new/container/list/list.go | cut -d: -f1)
+status=0
+"$PROGRAM" old new --imports "$std" > report || status=$?
+test $status = 1
+test "$(head -n 2 report)" = "Breaking changes (1)
+  new/container/list/list.go:$line:16: list.List.Len: it gained a variadic parameter"
