@@ -18,3 +18,16 @@
 5. The location of a change really holds the declaration that the report names.
 6. Breaking changes come first, none is left out, and each says what calling code stops compiling.
 7. Imports come only from the folders that I supplied, and none of my files is changed.
+
+## Other rules
+- Test files, files marked `//go:build ignore`, names that start with `.` or `_`, `testdata`,
+  nested modules and linked folders aren't part of the library.
+- Commands and internal packages aren't compared, but they have to type-check.
+- Packages are matched by their folder, so a new module path is one finding, and not one for each.
+- With no go.mod, a package's import path is its folder's path. go.mod's `replace` lines are ignored.
+- A changed or added thing is located in the new version, and a removed one in the old. A promoted
+  member is located at the type that offers it, and its own declaration is given below that.
+- Locations are in the real file, whatever `//line` comments say, and columns count bytes.
+- Other modules' function bodies aren't checked, and their cgo files are left out.
+- A finding that holds for only some of the targets says which.
+- A type that's written more than 50 levels deep is undecided.

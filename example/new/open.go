@@ -1,0 +1,3 @@
+package store
+
+func Open(file string) (Cache, error) { return nil, nil }
