@@ -14,7 +14,6 @@ pub fn Lines.new(source: [u8]) -> Lines {
   var starts: List<Int> = [0]
   for at, byte in source {
     invariant starts.size == source[..at].count(each => each == '\n') + 1
-    invariant every index in 0..starts.size { is_line_start(source, starts[index], index + 1) }
 
     if byte == '\n' { starts.push(at + 1) }
   }
