@@ -103,7 +103,8 @@ exported alias. A *sealed* interface is one that has an unexported method.
 - The verdict is an all-clear just when every finding is compatible, and otherwise the report's exit
   code isn't 0.
 - An error that Go reports in either version gives an undecided finding. Combining the targets
-  loses no finding, other than that the library is empty on some of them.
+  loses no finding, other than that the library is empty on some of them. The code that carries
+  findings from one of these steps to the next is only tested.
 - When two versions of an interface are compared, and the old methods are known and all exported,
   each added method is called breaking. When two versions of a type that isn't an interface are
   compared, so is each exported method that a value had and that now needs a pointer. Finding the
@@ -114,7 +115,7 @@ exported alias. A *sealed* interface is one that has an unexported method.
   not just mentioned, is checked on every run by code that's only tested.
 
 The build enforces that the program only reads files, and only those that its arguments name. The
-Go code runs in a sandbox, and is given none of them but as text.
+Go code runs in a sandbox, and sees only the text that it's passed.
 
 ## What's only tested
 All the other rulings, and the Go code. Go's type checker is the tests' referee: the examples in the
