@@ -18,6 +18,9 @@ import ./version { Version, declared_type, mentions_parameter }
 type Provider { name: Text, type: Type, is_nameable: Bool, was: Members, now: Members }
 type Seal { subject: Subject, was: Side, now: Side }
 
+// Each provider is listed under each of its unexported methods.
+type Providers = Map<Name, List<Frozen<Provider>>>
+
 type Answer = no | maybe | yes
 
 pub fn sealed_findings(pairing: Pairing) -> List<Finding> {
@@ -39,17 +42,14 @@ pub fn sealed_findings(pairing: Pairing) -> List<Finding> {
       after: Scope { version: pairing.after, parameters: [] },
     }
 
-    key = was.set.sorted_methods().first_where(method => not is_exported(method.name))?.name
-    candidates = providers.get(key else panic("it's sealed")) else []
-    found.append(Seal { subject, was, now }.findings(candidates))
+    found.append(Seal { subject, was, now }.findings(providers))
   }
 
   found
 }
 
-// Lists each exposed type under each of its unexported methods.
-fn providers_by_method(pairing: Pairing) -> Map<Name, List<Frozen<Provider>>> {
-  var providers = Map<Name, List<Frozen<Provider>>>()
+fn providers_by_method(pairing: Pairing) -> Providers {
+  var providers: Providers = Map()
   for pair in pairing.pairs {
     type = declared_type(pairing.before.declaration(pair.name))
     was = members(pairing.before, type)
@@ -70,9 +70,9 @@ fn providers_by_method(pairing: Pairing) -> Map<Name, List<Frozen<Provider>>> {
   providers
 }
 
-fn Seal.findings(self, providers: [Frozen<Provider>]) -> List<Finding> {
+fn Seal.findings(self, providers: Providers) -> List<Finding> {
   var found = List<Finding>()
-  for provider in providers {
+  for provider in providers.get(@seals()[0].name) else [] {
     finding = @provider_finding(provider, by_pointer: false)
       else @provider_finding(provider, by_pointer: true)
       else continue
@@ -84,12 +84,23 @@ fn Seal.findings(self, providers: [Frozen<Provider>]) -> List<Finding> {
     if not is_repeat { found.push(finding) }
   }
 
+  if not found.any(finding => finding.ruling is :breaking(_)) {
+    for joint in @demands().filter_map(demand => @joint_finding(providers, demand)) {
+      if joint.ruling is :breaking(_) or found.is_empty() { found.push(joint) }
+    }
+  }
+
   if not found.is_empty() { return found }
 
   @demands().filter(method => is_exported(method.name)).map(method => {
     method_subject(@subject, @subject.after, @now.type, method)
       .finding(:compatible(:added_to_sealed))
   })
+}
+
+// Returns the old version's unexported methods. There's at least one.
+fn Seal.seals(self) -> List<Method> {
+  @was.set.sorted_methods().filter(method => not is_exported(method.name))
 }
 
 // Returns the methods that a provider has to supply in the new version.
@@ -113,10 +124,10 @@ fn Seal.provider_finding(self, provider: Provider, by_pointer: Bool) -> Finding?
 
   var lacking = List<Text>(), is_certain = false
   for method in @demands() {
-    answer = offers(@subject.after.version, provider.now, method, by_pointer)
-    if answer == :yes or answer == :maybe and @is_unchanged(provider, method) { continue }
+    answer = @lacks(provider, method, by_pointer)
+    if answer == :no { continue }
     lacking.push(method.name.text)
-    is_certain = is_certain or answer == :no
+    is_certain = is_certain or answer == :yes
   }
 
   if lacking.is_empty() { return none }
@@ -135,6 +146,64 @@ fn Seal.provider_finding(self, provider: Provider, by_pointer: Bool) -> Finding?
     ["{star}{provider.name} lacks {names}."],
     @example(type, did_implement),
   )
+}
+
+// Outsiders can get each unexported method from a different type. They're caught out if they can
+// do that with types which all lack `demand`.
+fn Seal.joint_finding(self, providers: Providers, demand: Method) -> Finding? {
+  var names = List<Text>(), is_certain = true
+  for seal in @seals() {
+    (name, is_sure) = try @source_without(demand, seal, providers.get(seal.name) else [])
+    names.push_unique(name)
+    is_certain = is_certain and is_sure
+  }
+
+  route = "Outsiders can implement it by embedding {names.join(" and ")}."
+  if not is_certain {
+    return @subject.finding(:undecided(:unknown_implementer), [route])
+  }
+
+  if @was.set.methods.has(demand.name) {
+    @subject.finding(:breaking(:embedding_falls_short), [route, "They lack {demand.name.text}."])
+  } else {
+    method_subject(@subject, @subject.after, @now.type, demand)
+      .finding(:breaking(:method_required), [route])
+  }
+}
+
+// Names something that outsiders could embed to get `seal`, and that won't give them `demand`.
+// Also returns whether that's certain.
+fn Seal.source_without(
+  self,
+  demand: Method,
+  seal: Method,
+  providers: [Frozen<Provider>],
+) -> (Text, Bool)? {
+  var possible: (Text, Bool)? = none
+  for provider in providers {
+    if not provider.is_nameable { continue }
+
+    for by_pointer in [false, true] {
+      match (
+        offers(@subject.before.version, provider.was, seal, by_pointer),
+        @lacks(provider, demand, by_pointer),
+      ) {
+        (:no, _) | (_, :no) => {}
+        (:yes, :yes) => return (provider.name, true)
+        else => possible = (provider.name, false)
+      }
+    }
+  }
+
+  possible
+}
+
+fn Seal.lacks(self, provider: Provider, demand: Method, by_pointer: Bool) -> Answer {
+  match offers(@subject.after.version, provider.now, demand, by_pointer) {
+    :yes => :no
+    :no => :yes
+    :maybe => if @is_unchanged(provider, demand) { :no } else { :maybe }
+  }
 }
 
 fn offers(version: Version, members: Members, wanted: Method, by_pointer: Bool) -> Answer {

@@ -1,4 +1,4 @@
-import ./cases { examples, rulings }
+import ./cases { compiles, examples, rulings }
 
 const shape = `type Shape interface{ Area() int; shape() }`
 const larger = `type Shape interface{ Area() int; Sides() int; shape() }`
@@ -40,6 +40,35 @@ test "outsiders can implement a sealed interface by embedding a type that has th
   expect rulings("{shape}; {base}", "{larger}; {base}")
     == ["breaking embedding_falls_short lib.Shape"]
   expect examples("{shape}; {base}", "{larger}; {base}").size == 1
+}
+
+// Has Go confirm that `outsider` is an I in the old version, and isn't in the new.
+fn expect_caught_out(outsider: Str, was: Str, now: Str) {
+  code = "type mine interface\{ M() }; var _ lib.I = struct\{ {outsider}; mine }\{}"
+  expect (compiles(code, was), compiles(code, now)) == (true, false)
+}
+
+test "outsiders can embed a different type for each unexported method" {
+  bases = `type A struct{}; func (A) a(); type B struct{}; func (*B) b()`
+  was = "type I interface\{ M(); a(); b() }; {bases}"
+  now = was.replace("M();", "M(); N();")
+  expect_caught_out("lib.A; *lib.B", was, now)
+  expect rulings(was, now) == ["breaking method_required lib.I.N"]
+  expect rulings(was, "{now}; func (A) N()")
+    == ["compatible added lib.A.N", "compatible added_to_sealed lib.I.N"]
+
+  unsealed = was.replace("func (A) a(); ", "")
+  expect_caught_out("lib.A; *lib.B", was, unsealed)
+  expect rulings(was, unsealed) == ["breaking embedding_falls_short lib.I"]
+  expect rulings(unsealed, unsealed.replace("M();", "M(); N();"))
+    == ["compatible added_to_sealed lib.I.N"]
+}
+
+test "it's undecided if only type arguments would say whether those types are enough" {
+  was =
+    `type I[T any] interface{ a(T); b() }; type A int; func (A) a(int); type B int; func (B) b()`
+  expect rulings(was, was).is_empty()
+  expect rulings(was, was.replace("b() }", "b(); N() }")) == ["undecided unknown_implementer lib.I"]
 }
 
 test "a hidden type matters only if callers can get hold of one that implements it" {
