@@ -195,7 +195,21 @@ fn Seal.source_without(
     }
   }
 
+  if @is_borrowed(seal) and demand.name.package != seal.name.package {
+    return (
+      "a type from {@subject.before.version.api.packages[seal.name.package].import_path}",
+      true,
+    )
+  }
+
   possible
+}
+
+// An interface that embeds testing.TB has its unexported method. The other module offers that to
+// everyone, by types that the library needn't mention and can't add methods to.
+fn Seal.is_borrowed(self, seal: Method) -> Bool {
+  is_theirs = @was.type is :named(instance) and instance.name.package == seal.name.package
+  not @subject.before.version.is_own(seal.name) and not is_theirs
 }
 
 fn Seal.lacks(self, provider: Provider, demand: Method, by_pointer: Bool) -> Answer {

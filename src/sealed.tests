@@ -64,6 +64,22 @@ test "outsiders can embed a different type for each unexported method" {
     == ["compatible added_to_sealed lib.I.N"]
 }
 
+test "another module's unexported method doesn't keep outsiders out" {
+  other = "\n-- dep/x/x.go\ntype Sealed interface\{ seal() }"
+  was = "import \"dep/x\"; type I interface\{ x.Sealed; M() }{other}"
+  now = was.replace("M()", "M(); N()")
+  expect_caught_out("x.Sealed", was, now)
+  expect rulings(was, now) == ["breaking method_required lib.I.N"]
+  expect rulings(was, was.replace("M()", "M(); n()")) == ["breaking method_required lib.I.n"]
+  expect rulings(was, was.replace("seal()", "renamed()")).is_empty()
+}
+
+test "that module may add to its own sealed interface" {
+  was = "import \"dep/x\"; var V x.Sealed\n-- dep/x/x.go\ntype Sealed interface\{ seal() }"
+  expect rulings(was, was.replace("seal()", "seal(); N()"))
+    == ["compatible added_to_sealed x.Sealed.N"]
+}
+
 test "it's undecided if only type arguments would say whether those types are enough" {
   was =
     `type I[T any] interface{ a(T); b() }; type A int; func (A) a(int); type B int; func (B) b()`
