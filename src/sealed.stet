@@ -49,25 +49,72 @@ pub fn sealed_findings(pairing: Pairing) -> List<Finding> {
 }
 
 fn providers_by_method(pairing: Pairing) -> Providers {
+  before = pairing.before
+  after = pairing.after
   var providers: Providers = Map()
   for pair in pairing.pairs {
-    type = declared_type(pairing.before.declaration(pair.name))
-    was = members(pairing.before, type)
-    keys = was.methods.keys().filter(name => not is_exported(name))
-    if keys.is_empty() or is_only_constraint(pairing.before, type) { continue }
+    name = pair_subject(before, after, pair).name
+    type = declared_type(before.declaration(pair.name))
+    is_nameable = before.public_name(pair.name) is not none
+    add_provider(edit providers, pairing, name, type, pair.now, is_nameable)
+  }
 
-    provider = Frozen.of(Provider {
-      name: pair_subject(pairing.before, pairing.after, pair).name,
+  // An alias such as `type Base = *base` can be embedded, though it isn't a name for `base`.
+  for name, was in before.api.declarations {
+    if was.meaning is not :alias(_) or not before.is_public(was) { continue }
+
+    now = after.api.declarations.get(name) else continue
+    type = pointee(before, declared_type(was))
+    has_own_name = type is :named(instance) and before.public_name(instance.name) is not none
+    if has_own_name or now.meaning is not (:alias(_) | :defined(_, _)) { continue }
+
+    qualified = Scope { version: before, parameters: [] }.qualified(name)
+    add_provider(
+      edit providers,
+      pairing,
+      qualified,
       type,
-      is_nameable: pairing.before.public_name(pair.name) is not none,
-      was,
-      now: members(pairing.after, pair.now),
-    })
+      pointee(after, declared_type(now)),
+      is_nameable: true,
+    )
+  }
 
-    for key in keys { providers.get_or_insert(key, []).push(provider) }
+  for (was, now), place in pairing.sealed {
+    if was is :interface(_) {
+      add_provider(
+        edit providers,
+        pairing,
+        "The interface in {place.name}",
+        was,
+        now,
+        is_nameable: false,
+      )
+    }
   }
 
   providers
+}
+
+fn add_provider(
+  edit providers: Providers,
+  pairing: Pairing,
+  name: Str,
+  type: Type,
+  new_type: Type,
+  is_nameable: Bool,
+) {
+  was = members(pairing.before, type)
+  keys = was.methods.keys().filter(key => not is_exported(key))
+  if keys.is_empty() or is_only_constraint(pairing.before, type) { return }
+
+  now = members(pairing.after, new_type)
+  provider = Frozen.of(Provider { name, type, is_nameable, was, now })
+  for key in keys { providers.get_or_insert(key, []).push(provider) }
+}
+
+fn pointee(version: Version, type: Type) -> Type {
+  resolved = version.resolve(type)
+  if resolved is :pointer(item) { version.resolve(item) } else { resolved }
 }
 
 fn Seal.findings(self, providers: Providers) -> List<Finding> {

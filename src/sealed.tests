@@ -64,6 +64,29 @@ test "outsiders can embed a different type for each unexported method" {
     == ["compatible added_to_sealed lib.I.N"]
 }
 
+test "outsiders can embed an alias of a type that has no other name" {
+  base = each(
+    `type B = interface{ seal() }`,
+    `type B = *b; type b struct{}; func (*b) seal()`,
+    `type B = b[int]; type b[T any] struct{}; func (b[T]) seal() {}`,
+    `type B = struct{ b }; type b int; func (b) seal()`,
+  )
+
+  was = "type I interface\{ M(); seal() }; {base}"
+  now = was.replace("M();", "M(); N();")
+  expect_caught_out("lib.B", was, now)
+  expect rulings(was, now) == ["breaking embedding_falls_short lib.I"]
+  expect rulings(was, was).is_empty()
+}
+
+test "an unnamed interface can stop implementing a sealed one" {
+  was = `type I interface{ seal() }; func Get() interface{ seal() }`
+  now = `type I interface{ seal(); N() }; func Get() interface{ seal() }`
+  code = "var _ lib.I = lib.Get()"
+  expect (compiles(code, was), compiles(code, now)) == (true, false)
+  expect rulings(was, now) == ["breaking implementer_lost lib.I"]
+}
+
 test "another module's unexported method doesn't keep outsiders out" {
   other = "\n-- dep/x/x.go\ntype Sealed interface\{ seal() }"
   was = "import \"dep/x\"; type I interface\{ x.Sealed; M() }{other}"
