@@ -87,7 +87,7 @@ exported alias. A *sealed* interface is one that has an unexported method.
 | A generic function gains a type parameter | Undecided, since calls may infer it |
 | A constraint is tightened | Breaking |
 | A constraint is loosened | Compatible, but undecided if calls may have inferred types from it |
-| A constraint that lists types gains a method | Undecided |
+| A constraint that lists types gains a method | Breaking if it has a term such as `~int`, and otherwise undecided |
 | An exported constraint allows fewer types, or more | Breaking, since callers' own generic code can use it |
 | A type becomes an alias of an instance, as in `type Ints = List[int]` | Compatible, if `List` is new |
 | A sealed interface or its implementer changes, and only type arguments would say if they match | Undecided |

@@ -81,7 +81,9 @@ fn constraint_ruling(
   for method in now.sorted_methods() {
     old_method = was.methods.get(method.name) else {
       if was.is_sealed() { continue }  // sealed.stet rules on it.
-      return if was.terms is none {
+
+      // A term such as ~int lets in a caller's own type, which needn't have the method.
+      return if was.terms?.any(term => term.has_tilde) else true {
         :breaking(:constraint_tightened)
       } else {
         :undecided(:unknown_constraint)

@@ -20,6 +20,7 @@ expect change("[T ~int]", "[T int | a]") == tightened
 expect change("[T int | bool]", "[T int | string]") == tightened
 expect change("[T []int | int]", "[T comparable]") == tightened
 expect change(`[T interface{ Less(T) }]`, `[T interface{ Less(*T) }]`) == tightened
+expect change("[T ~int | bool]", `[T interface{ ~int | bool; error }]`) == tightened
 expect change("[T comparable]", "[T any]") == loosened
 expect change("[T error]", "[T any]") == loosened
 expect change("[T Name | int]", "[T ~string | int]") == loosened
