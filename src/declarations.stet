@@ -16,16 +16,29 @@ pub fn declaration_findings(
   was: Declaration,
   now: Declaration,
 ) -> List<Finding> {
-  var found = List<Finding>()
-  if may_both_be_generic(was.meaning, now.meaning) {
-    if was.type_parameters.size != now.type_parameters.size {
-      return [count_finding(subject, was, now)]
-    }
-
-    found = constraint_findings(edit pairing, subject, was, now)
+  found = if not may_both_be_generic(was.meaning, now.meaning) {
+    meaning_findings(edit pairing, subject, was, now)
+  } else if was.type_parameters.size == now.type_parameters.size {
+    constraints = constraint_findings(edit pairing, subject, was, now)
+    constraints + meaning_findings(edit pairing, subject, was, now)
+  } else {
+    [count_finding(subject, was, now)]
   }
 
-  found + meaning_findings(edit pairing, subject, was, now)
+  // After a change of kind or of type parameters, the two types haven't been compared.
+  if not found.is_empty() {
+    pairing.follow_survivors(type_of(was), type_of(now), subject.place())
+  }
+
+  found
+}
+
+fn type_of(declaration: Declaration) -> Type {
+  match declaration.meaning {
+    :constant(type, _) | :variable(type) => type
+    :function(signature) => :function(signature)
+    :alias(_) | :defined(_, _) => declared_type(declaration)
+  }
 }
 
 table may_both_be_generic(was: Meaning, now: Meaning) -> Bool {

@@ -25,6 +25,23 @@ test "that holds however callers come by the method" {
     == ["breaking pointer_receiver {subject}"]
 }
 
+test "it holds even if the only way to a hidden type has changed too" {
+  (was, now, first) = each(
+    ("func F() (t, int)", "func F() (t, bool)", "breaking results_changed lib.F"),
+    ("func F() t", "func F(int) *t", "breaking parameters_changed lib.F"),
+    ("var F func() t", "func F() t", "breaking no_longer_variable lib.F"),
+    (`type T struct{ A []t }`, `type T struct{ A [1]t }`, "breaking type_changed lib.T.A"),
+    (
+      `func F[A any](A) t { return 0 }`,
+      `func F[A, B any](A) t { return 0 }`,
+      "undecided more_type_parameters lib.F",
+    ),
+  )
+
+  expect rulings("{was}; type t int; func (t) M()", "{now}; type t int; func (*t) M()")
+    == [first, "breaking pointer_receiver lib.t.M"]
+}
+
 // Go reports no further errors about such a type, so it can't try the example.
 test "it holds even if something else in the type fails to type-check" {
   type = `type T struct{ missing }`

@@ -64,6 +64,21 @@ pub fn Pairing.compare(edit self, was: Type, now: Type, place: Place) -> Likenes
   likeness
 }
 
+// This is for two types that differ. Callers can still reach the named types that both mention,
+// so those have to be compared too.
+pub fn Pairing.follow_survivors(edit self, was: Type, now: Type, place: Place) {
+  survivors = overlay(@after, now, @after, now).leaves
+  for leaf in overlay(@before, was, @before, was).leaves {
+    :named(instance) = leaf.left else continue
+    if @is_out_of_reach(instance.name, leaf) { continue }
+
+    kept = survivors.first_where(each => each.left is :named(found) and found.name == instance.name)
+      else continue
+
+    _ = @compare(leaf.left, kept.left, place)
+  }
+}
+
 // Given `type Option func(*config)`, callers can neither make a *config nor write a function that
 // receives one. So the fields and methods of config are the library's own business.
 fn Pairing.is_out_of_reach(self, name: Name, leaf: Leaf) -> Bool {

@@ -53,7 +53,10 @@ pub fn Subject.type_findings(
     :same => []
     :unknown => [@finding(:undecided(:unknown_type), @was_and_now(was, now))]
     :split(note) => [@finding(:breaking(:type_split), @was_and_now(was, now) + [note])]
-    :different => [@finding(:breaking(breakage), @was_and_now(was, now), example)]
+    :different => {
+      pairing.follow_survivors(was, now, @place())
+      [@finding(:breaking(breakage), @was_and_now(was, now), example)]
+    }
   }
 }
 
