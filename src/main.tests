@@ -51,6 +51,7 @@ test "what the go command leaves out of a module is left out" with scenarios {
     ("new/testdata/a.go", broken),
     ("new/vendor/unused/a.go", broken),
     ("new/generate.go", "//go:build ignore\n\npackage main"),
+    ("new/generate_plan9.go", "//go:build ignore\n\npackage main"),
   ]) == (0, [])
 }
 
@@ -159,6 +160,28 @@ test "a changed file that no target builds is undecided" with scenarios {
   expect summary("old new --target linux/amd64,extra", files)
     == (1, ["old/b.go:3:18: lib.V: it was removed"])
   expect run("old new --target linux", files).exit_code == 2
+}
+
+fn with_constraints(was: Str, now: Str) -> (Int, List<Text>) {
+  old_file = "//go:build {was}\n\npackage lib; func F() \{}"
+  new_file = "//go:build {now}\n\npackage lib; func F() \{}"
+  summary("old new", [
+    ("old/a.go", "package lib"),
+    ("old/b.go", old_file),
+    ("new/a.go", "package lib"),
+    ("new/b.go", new_file),
+  ])
+}
+
+test "an edit to a //go:build line is judged for what used to build the file" with scenarios {
+  now = each("linux", "ignore")
+  (code, headlines) = with_constraints("plan9", now)
+  expect code == 1 and headlines[0] == "old/b.go:3:19: lib.F: it was removed"
+
+  (tagged_code, tagged_headlines) = with_constraints("extra", now)
+  expect tagged_code == 3
+    and tagged_headlines[0]
+      == "old/b.go: the file changed, but isn't built for any target that was judged"
 }
 
 test "a package of the library's own may be called unsafe" with scenarios {

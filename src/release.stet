@@ -14,9 +14,9 @@ pub fn judge_release(
   import_roots: [Root],
   requested: [Target],
 ) -> Judgment {
-  changed = targets.changed_files(before, after)
+  changes = targets.changes(before, after)
   chosen = if requested.is_empty() {
-    targets.choose(before, after, changed)
+    targets.choose(before, after, changes)
   } else {
     copy requested
   }
@@ -27,7 +27,7 @@ pub fn judge_release(
     (targets.name(target), Set.of(judge(was, now, target.architecture)))
   })
 
-  unseen = targets.unbuilt(changed, chosen).map(file => Finding {
+  unseen = targets.unbuilt(changes, chosen).map(file => Finding {
     ruling: :undecided(:not_built),
     subject: file.path,
     position: none,

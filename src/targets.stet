@@ -34,15 +34,19 @@ pub fn name(target: Target) -> Text {
   (["{target.system}/{target.architecture}"] + target.tags).join(",")
 }
 
+// The versions of one changed file: the new and then the old, or just the one that there is.
+pub type Change = List<File>
+
 // Returns each usual target that builds a different set of files from the ones before it, and then
 // each other target that it takes to build a changed file.
-pub fn choose(before: Library, after: Library, changed: [File]) -> List<Target> {
+pub fn choose(before: Library, after: Library, changes: [Change]) -> List<Target> {
   var by_files = Map<List<Bool>, Target>()
   for target in usual.filter_map(name => split(name)) {
     _ = by_files.get_or_insert(selection(before, target) + selection(after, target), target)
   }
 
-  var chosen = by_files.values(), remaining = unbuilt(changed, chosen)
+  var chosen = by_files.values()
+  var remaining = changes.flat_map(files => files.filter(file => is_unseen(file, chosen)))
   for target in others.filter_map(name => split(name)) {
     if remaining.any(file => is_built(file, target)) {
       remaining.retain(file => not is_built(file, target))
@@ -53,14 +57,20 @@ pub fn choose(before: Library, after: Library, changed: [File]) -> List<Target> 
   chosen
 }
 
-// A file that's marked `//go:build ignore` is never part of its package, so it's left out.
-pub fn unbuilt(files: [File], targets: [Target]) -> List<File> {
-  script = Target { system: "linux", architecture: "amd64", tags: ["ignore"] }
-  plain = Target { ..script, tags: [] }
-  files.filter(file => {
-    is_script = is_built(file, script) and not is_built(file, plain)
-    not is_script and not targets.any(target => is_built(file, target))
-  })
+// Returns a version of each changed file that has one which none of the targets builds.
+pub fn unbuilt(changes: [Change], targets: [Target]) -> List<File> {
+  changes.filter_map(files => files.first_where(file => is_unseen(file, targets)))
+}
+
+fn is_unseen(file: File, targets: [Target]) -> Bool {
+  not targets.any(target => is_built(file, target)) and not is_script(file)
+}
+
+// A file that's marked `//go:build ignore` is never part of its package.
+fn is_script(file: File) -> Bool {
+  known = (usual + others).filter_map(name => split(name))
+  known.any(target => is_built(file, Target { ..target, tags: ["ignore"] }))
+    and not known.any(target => is_built(file, target))
 }
 
 fn selection(library: Library, target: Target) -> List<Bool> {
@@ -69,22 +79,24 @@ fn selection(library: Library, target: Target) -> List<Bool> {
 
 fn is_built(file: File, target: Target) -> Bool { Go.read_header(file, target).is_built }
 
-// Returns the files of `after` that are new or edited, and those of `before` that are gone.
-pub fn changed_files(before: Library, after: Library) -> List<File> {
+// Returns the files that are new, edited or gone. An edit may be to the //go:build line, so the old
+// version of the file counts too.
+pub fn changes(before: Library, after: Library) -> List<Change> {
   was = files_by_place(before)
   now = files_by_place(after)
-  var changed = List<File>()
+  var changes = List<Change>()
   for place, file in now {
-    if not (was.get(place) is some(earlier) and earlier.source == file.source) {
-      changed.push(file)
+    match was.get(place) {
+      none => changes.push([file])
+      some(earlier) => if earlier.source != file.source { changes.push([file, earlier]) }
     }
   }
 
   for place, file in was {
-    if not now.has(place) { changed.push(file) }
+    if not now.has(place) { changes.push([file]) }
   }
 
-  changed
+  changes
 }
 
 fn files_by_place(library: Library) -> Map<Text, read File> {
