@@ -39,8 +39,10 @@ An `--imports` folder with a go.mod is that module, as one in Go's module cache 
 a package's import path is its path below the folder.
 
 **Targets.** It judges for linux/amd64. It adds darwin/arm64 and windows/amd64 if they build
-different files, and any other target that it takes to build a file that changed. To choose for
-yourself, or to set build tags, repeat `--target`:
+different files, and any other target that it takes to build a file that changed, in its old version
+or its new. It also adds one that builds another combination of the changed files, if the old version
+type-checks there. The verdict is only for the targets that the report lists. To choose for yourself,
+or to set build tags, repeat `--target`:
 
     out/willbreak example/old example/new --target linux/amd64 --target js/wasm,purego
 

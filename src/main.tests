@@ -184,6 +184,33 @@ test "an edit to a //go:build line is judged for what used to build the file" wi
       == "old/b.go: the file changed, but isn't built for any target that was judged"
 }
 
+test "a system can lose code whose files are all built for other systems" with scenarios {
+  removed = "old/b.go:3:19: lib.F: it was removed"
+  expect with_constraints("linux || freebsd", "linux") == (1, [removed])
+
+  source = `package lib; func F() {}`
+  result = run("old new", [
+    ("old/a.go", source),
+    ("new/a.go", "package lib"),
+    ("new/b.go", "//go:build !plan9\n\n{source}"),
+  ])
+
+  expect result.exit_code == 1 and result.stdout.contains("Only for plan9/amd64.")
+}
+
+test "a system that the library never worked on raises nothing" with scenarios {
+  common = `package lib; func F(a int) { f(a) }`
+  helper = "//go:build linux || darwin || windows\n\npackage lib; func f(a int) \{}"
+  new_common = common.replace("(a", "(b")
+  new_helper = helper.replace("(a", "(b")
+  expect summary("old new", [
+    ("old/a.go", common),
+    ("old/b.go", helper),
+    ("new/a.go", new_common),
+    ("new/b.go", new_helper),
+  ]) == (0, [])
+}
+
 test "a package of the library's own may be called unsafe" with scenarios {
   expect summary("lib lib", [("lib/unsafe/a.go", "package unsafe; type Pointer int")]) == (0, [])
 }

@@ -16,7 +16,7 @@ pub fn judge_release(
 ) -> Judgment {
   changes = targets.changes(before, after)
   chosen = if requested.is_empty() {
-    targets.choose(before, after, changes)
+    targets.choose(before, after, changes, import_roots)
   } else {
     copy requested
   }

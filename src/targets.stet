@@ -1,6 +1,6 @@
 // Chooses the targets to judge a release for, so that no changed file goes unseen.
 import ./golang { File, Go, Target }
-import ./sources { Library }
+import ./sources { Library, Root }
 
 const usual: List<Text> = ["linux/amd64", "darwin/arm64", "windows/amd64"]
 
@@ -38,8 +38,13 @@ pub fn name(target: Target) -> Text {
 pub type Change = List<File>
 
 // Returns each usual target that builds a different set of files from the ones before it, and then
-// each other target that it takes to build a changed file.
-pub fn choose(before: Library, after: Library, changes: [Change]) -> List<Target> {
+// each other target that it takes to build a changed file, or a new combination of them.
+pub fn choose(
+  before: Library,
+  after: Library,
+  changes: [Change],
+  import_roots: [Root],
+) -> List<Target> {
   var by_files = Map<List<Bool>, Target>()
   for target in usual.filter_map(name => split(name)) {
     _ = by_files.get_or_insert(selection(before, target) + selection(after, target), target)
@@ -54,7 +59,39 @@ pub fn choose(before: Library, after: Library, changes: [Change]) -> List<Target
     }
   }
 
-  chosen
+  chosen + for_other_combinations(before, changes, import_roots, chosen)
+}
+
+// Code that moves between files can be lost to a target, though other targets build all of those
+// files. If the old version doesn't type-check for such a target, it has no callers there.
+fn for_other_combinations(
+  before: Library,
+  changes: [Change],
+  import_roots: [Root],
+  chosen: [Target],
+) -> List<Target> {
+  var added = List<Target>(), unsupported = Set<List<Bool>>()
+  var seen = Set.of(chosen.map(target => combination(changes, target)))
+  for target in others.filter_map(name => split(name)) {
+    built = combination(changes, target)
+    if not built.has(true) or seen.has(built) { continue }
+
+    old_files = selection(before, target)
+    if unsupported.has(old_files) { continue }
+
+    if Go.describe(before.gather(import_roots, target), target.architecture).errors.is_empty() {
+      added.push(target)
+      seen.add(built)
+    } else {
+      unsupported.add(old_files)
+    }
+  }
+
+  added
+}
+
+fn combination(changes: [Change], target: Target) -> List<Bool> {
+  changes.flat_map(files => files.map(file => is_built(file, target)))
 }
 
 // Returns a version of each changed file that has one which none of the targets builds.
