@@ -1,4 +1,6 @@
-// Judges a pair of fixtures, and has Go's type checker try the examples in the findings.
+// Judges a pair of fixtures. Has Go's type checker try the examples in the findings, and looks up
+// their locations in the source.
+import ./api { Position }
 import ./findings { Finding }
 import ./fixtures { packages }
 import ./golang { File, Go, SourcePackage }
@@ -22,11 +24,44 @@ pub fn caller_errors(code: Str, library: Str) -> List<Int> {
 pub fn checked_findings(before: Str, after: Str) -> List<Finding> {
   found = judge(packages(before), packages(after), "amd64")
   for finding in found {
+    expect (finding, is_well_located(finding, before, after)) == (finding, true)
+
     example = finding.example else continue
     expect (example, compiles(example, before), compiles(example, after)) == (example, true, false)
   }
 
   found
+}
+
+// Follows NOTES.md, which says which name is located, and in which version.
+fn is_well_located(finding: Finding, before: Str, after: Str) -> Bool {
+  if finding.ruling is :undecided(:check_error | :nothing_to_compare) { return true }
+
+  at = finding.position else return false
+  names = finding.subject.split_in(separators).list()
+  has_note = finding.details.any(line => line.starts_with("In its place"))
+  is_promoted = finding.details.any(line => line.starts_with("It comes by embedding"))
+  is_on_owner =
+    names.size == 3 and (is_promoted or names[2] == "Error" and word_at(after, at) != "Error")
+  is_member = names.size == 3 and not is_on_owner
+  is_gone = finding.ruling is :breaking(:removed | :package_removed)
+    or is_member and finding.ruling is :breaking(:field_removed | :method_removed)
+    or not is_member and has_note
+
+  word_at(if is_gone { before } else { after }, at)
+    == names[names.size - if is_on_owner { 2 } else { 1 }]
+}
+
+const separators = ascii_set("./")
+
+fn word_at(library: Str, at: Position) -> Text? {
+  files = packages(library).flat_map(package => package.files)
+  text = (try files.first_where(file => file.path == at.file)).source.utf8_lossy()
+  line = try text.lines().get(at.line - 1)
+  rest = try line.bytes.slice(at.column - 1, line.size)
+  if at.column > 1 and line[at.column - 2].is_letter() { return none }
+
+  rest[..rest.find_where(byte => not byte.is_letter()) else rest.size].utf8_lossy()
 }
 
 // Returns a line for each finding, such as "breaking removed lib.F".
