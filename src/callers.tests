@@ -2,6 +2,7 @@
 // whether callers compile, so these tests share none of the program's reasoning.
 import random
 import ./cases { caller_errors, checked_findings }
+import ./findings { Finding }
 import ./fixtures { describe }
 
 // A library has one choice from each row.
@@ -147,22 +148,70 @@ fn grown(seed: Int, steps: Int) -> (List<u8>, random.Rng) {
   (picks, rng)
 }
 
-// checked_findings also sees that each example compiles before, and not after.
-fn check_release(before: Str, after: Str) {
-  if checked_findings(before, after).any(finding => finding.ruling is not :compatible(_)) { return }
+const punctuation = ascii_set_where(c => c is not ('a'..='z' | 'A'..='Z'))
 
-  lines = callers()
-  were_broken = caller_errors(lines.join("\n"), before)
+fn words(code: Str) -> List<Text> { code.split_in(punctuation).map(word => Text(word)) }
 
-  broken = caller_errors(lines.join("\n"), after).filter(line => not were_broken.has(line))
-  expect (before, after, broken.map(line => lines[line - 1])) == (before, after, List<Text>())
+// Returns the names that a finding about this caller could have: those that it writes, the types
+// that its functions mention, and whatever is an alias of one of those.
+fn names_in_reach(caller: Str, library: Str) -> Set<Text> {
+  var names = Set.of(words(caller)), size = 0
+  while size < names.size {
+    size = names.size
+    for line in library.lines() + caller_types.lines() {
+      found =
+        words(line).filter(word => word.size > 0 and word is not ("type" | "func" | "var" | "lib"))
+      name = found.first() else continue
+      is_alias = line.starts_with("type") and line.contains(" = ")
+      is_followed = is_alias or name is "Get" | "Put" or name.starts_with("embeds")
+      if is_followed and names.has(name) { names.extend(found) }
+      if is_alias and found.size == 2 and names.has(found[1]) { names.add(name) }
+    }
+  }
+
+  names
 }
 
-test "after an all-clear, every caller that compiled still does" (seed: Int) {
+// A finding accounts for a caller only if it's about a name that the caller reaches, and about the
+// member or the operation that the caller uses. So one finding can't hide the lack of another.
+fn accounts_for(finding: Finding, caller: Str, reach: Set<Text>) -> Bool {
+  names = finding.subject.split('.').list()
+  if names.size < 2 or not reach.has(names[1]) { return false }
+
+  written = words(caller)
+  converts = written.has("Put") or caller.contains("var _ lib.") or caller.contains("v = ")
+  uses_member = names.size == 2 or written.has(names[2])
+  match finding.ruling {
+    :compatible(_) => false
+    :undecided(_) => true
+    :breaking(:method_required | :implementer_lost | :embedding_falls_short) => converts
+    :breaking(:not_comparable) => caller.contains("==") or written.has("Put")
+    :breaking(:types_merged) => written.has("switch")
+    :breaking(_) => uses_member or converts and names[2] is "M" | "N"
+  }
+}
+
+// checked_findings also sees that each example compiles before, and not after.
+fn check_release(before: Str, after: Str) {
+  found = checked_findings(before, after)
+  lines = callers()
+  were_broken = Set.of(caller_errors(lines.join("\n"), before))
+  broken = caller_errors(lines.join("\n"), after).filter(line => not were_broken.has(line))
+  unreported = broken.map(line => lines[line - 1]).filter(caller => {
+    reach = names_in_reach(caller, before)
+    not found.any(finding => accounts_for(finding, caller, reach))
+  })
+
+  expect (before, after, unreported) == (before, after, List<Text>())
+}
+
+// In particular, every caller still compiles after an all-clear.
+test "each caller that stops compiling is accounted for by a finding" (seed: Int) {
   set_time_limit(120s)
   var (picks, rng) = grown(seed, 20)
-  for _ in 0..6 {
-    next = changed(picks, u8(rng.below(256)), u8(rng.below(256)))
+  for changes in [1, 1, 1, 1, 1, 1, 2, 3, 5] {
+    var next = copy picks
+    for _ in 0..changes { next = changed(next, u8(rng.below(256)), u8(rng.below(256))) }
     check_release(library(picks), library(next))
     picks = next
   }
