@@ -5,8 +5,9 @@ import ./cases { caller_errors, checked_findings }
 import ./findings { Finding }
 import ./fixtures { describe }
 
-// A library has one choice from each row.
-const choices: List<List<Text>> = [
+// A library has one choice from each row of these three: for its own package, for an internal one,
+// and for one that it imports from its vendor folder.
+const public_rows: List<List<Text>> = [
   [
     `type S struct{ A int }`,
     `type S struct{ A int; x []int }`,
@@ -19,12 +20,23 @@ const choices: List<List<Text>> = [
     `type S = U`,
     `type S inner`,
     `type S int`,
+    `type S = x.Hidden`,
+    `type S struct{ x.Hidden }`,
+    `type S struct{ *y.Foreign }`,
   ],
   ["", "func (S) M()", "func (*S) M()", "func (S) M(arg int)", "func (S) M(); func (S) N()"],
   ["", "func (S) seal()", "func (*S) seal()"],
   [`type inner struct{ A int }`, `type inner struct{}`, `type inner struct{ A int; f func() }`],
   ["", "func (inner) M()", "func (*inner) M()", "func (inner) N()", "func (inner) seal()"],
-  [`type U struct{ A int }`, `type U struct{ inner }`, `type U = inner`, `type U []S`],
+  [
+    `type U struct{ A int }`,
+    `type U struct{ inner }`,
+    `type U = inner`,
+    `type U []S`,
+    `type U = struct{ inner }`,
+    `type U y.Foreign`,
+  ],
+  ["", "func (U) mark()", "func (*U) mark()"],
   [
     `type I interface{ M() }`,
     `type I interface{}`,
@@ -34,6 +46,12 @@ const choices: List<List<Text>> = [
     `type I interface{ j }`,
     `type I = j`,
     `type I = interface{ M() }`,
+    `type I interface{ seal(); mark() }`,
+    `type I interface{ N(); seal(); mark() }`,
+    `type I interface{ y.Sealed }`,
+    `type I interface{ y.Sealed; N() }`,
+    `type I interface{ x.Doer }`,
+    `type I = x.Doer`,
   ],
   [`type j interface{ M() }`, `type j interface{ M(); N() }`, `type j interface{ N(); seal() }`],
   [
@@ -46,6 +64,8 @@ const choices: List<List<Text>> = [
     "func Get() I",
     "var Get func() S",
     "func Get() G[inner]",
+    "func Get() x.Hidden",
+    "func Get() y.Foreign",
   ],
   [
     "func Put(arg S)",
@@ -54,6 +74,7 @@ const choices: List<List<Text>> = [
     "func Put(arg I)",
     "func Put(arg j)",
     "func Put(arg ...S)",
+    "func Put(arg x.Doer)",
     `func Put[T I](arg T) {}`,
     `func Put[T j](arg T) {}`,
     `func Put[T any](arg T) {}`,
@@ -66,7 +87,35 @@ const choices: List<List<Text>> = [
     `type G[T any] struct{ A *T }`,
     `type G[T any] struct{ A T; U }`,
   ],
+  [
+    "const C = 1",
+    "const C = 1.0",
+    "const C = 2",
+    "const C int = 1",
+    "const C S = 1",
+    "const C = x.Limit",
+    `const C = "a"`,
+    `const C string = "a"`,
+    `const C string = "b"`,
+    "var C = 1",
+  ],
 ]
+
+const internal_rows: List<List<Text>> = [
+  [`type Hidden struct{ A int }`, `type Hidden struct{}`, `type Hidden struct{ A int; z []int }`],
+  ["", "func (Hidden) M()", "func (*Hidden) M()"],
+  [`type Doer interface{ M() }`, `type Doer interface{ M(); N() }`, `type Doer interface{}`],
+  ["const Limit = 1", "const Limit = 2", "const Limit int8 = 1"],
+]
+
+const vendored_rows: List<List<Text>> = [
+  [`type Foreign struct{ A int }`, `type Foreign struct{ A bool }`],
+  ["", "func (Foreign) M()", "func (*Foreign) M()"],
+  [`type Sealed interface{ closed() }`],
+]
+
+const choices = public_rows + internal_rows + vendored_rows
+const imports = `import ("lib/internal/x"; "dep/y"); var _ x.Hidden; var _ y.Foreign`
 
 const values: List<Text> = [
   "*new(lib.S)",
@@ -83,6 +132,7 @@ const values: List<Text> = [
   "embedsS\{}",
   "&embedsS\{}",
   "embedsU\{}",
+  "embedsSealed\{}",
 ]
 
 // V stands for each of the values. None of these relies on what README.md lists as exceptions.
@@ -112,13 +162,30 @@ const other_uses: List<Text> = [
   "_ = lib.Put",
   "var _ func(lib.S) = lib.Put",
   `switch any(0).(type) { case lib.S, lib.U: }`,
+  `var _ lib.I = &embedsBoth{}`,
+  "const _ = lib.C",
+  "_ = &lib.C",
+  `var _ [1]int = [lib.C]int{}`,
+  "var _ float64 = lib.C",
+  "var _ onlyM = lib.C",
+  "v := lib.C; var _ int = v",
+  "v := lib.C; var _ string = v",
+  "v := lib.C; var _ lib.S = v",
+  "type text string; var _ text = lib.C",
+  `_ = map[string]int{"b": 0, lib.C: 1}`,
 ]
 
+// In embedsBoth, U is too deep for any of its members to be ambiguous with one of S's.
 const caller_types = `
   type onlyM int; func (onlyM) M() {}
   type onlyN int; func (onlyN) N() {}
   type embedsS struct{ lib.S }; func (embedsS) M() {}
   type embedsU struct{ *lib.U }; func (embedsU) N() {}
+  type embedsBoth struct{ lib.S; embedsFar }; func (embedsBoth) M() {}
+  type embedsFar struct{ embedsFarther }
+  type embedsFarther struct{ embedsFarthest }
+  type embedsFarthest struct{ lib.U }
+  type embedsSealed struct{ y.Sealed }
   `
 
 // Returns lines of Go. Each compiles against some libraries, and not against others.
@@ -128,8 +195,26 @@ fn callers() -> List<Text> {
     + caller_types.lines().map(line => Text(line))
 }
 
+fn chosen_lines(picks: [u8]) -> List<Text> {
+  List.filled_by(choices.size, row => choices[row][Int(picks[row]) % choices[row].size])
+}
+
+// Returns the line of a fixture that starts a file in the package that has this row.
+fn file_for(row: Int) -> Text {
+  if row < public_rows.size { return "-- file{row}.go\n{imports}" }
+
+  folder: Str = if row < public_rows.size + internal_rows.size { "internal/x" } else { "dep/y" }
+  "-- {folder}/file{row}.go"
+}
+
 fn library(picks: [u8]) -> Text {
-  List.filled_by(choices.size, row => choices[row][Int(picks[row]) % choices[row].size]).join("\n")
+  var source = ""
+  for row, line in chosen_lines(picks) {
+    is_first = [0, public_rows.size, public_rows.size + internal_rows.size].has(row)
+    source.add(if is_first { "\n{file_for(row)}\n{line}" } else { "\n{line}" })
+  }
+
+  source
 }
 
 // Returns the picks with one changed, unless the library would no longer compile.
@@ -159,11 +244,13 @@ fn names_in_reach(caller: Str, library: Str) -> Set<Text> {
   while size < names.size {
     size = names.size
     for line in library.lines() + caller_types.lines() {
-      found =
-        words(line).filter(word => word.size > 0 and word is not ("type" | "func" | "var" | "lib"))
+      found = words(line).filter(
+        word => word.size > 0
+          and word is not ("type" | "func" | "var" | "const" | "lib" | "x" | "y")
+      )
       name = found.first() else continue
       is_alias = line.starts_with("type") and line.contains(" = ")
-      is_followed = is_alias or name is "Get" | "Put" or name.starts_with("embeds")
+      is_followed = is_alias or name is "Get" | "Put" | "C" or name.starts_with("embeds")
       if is_followed and names.has(name) { names.extend(found) }
       if is_alias and found.size == 2 and names.has(found[1]) { names.add(name) }
     }
@@ -208,7 +295,7 @@ fn check_release(before: Str, after: Str) {
 // In particular, every caller still compiles after an all-clear.
 test "each caller that stops compiling is accounted for by a finding" (seed: Int) {
   set_time_limit(120s)
-  var (picks, rng) = grown(seed, 20)
+  var (picks, rng) = grown(seed, 30)
   for changes in [1, 1, 1, 1, 1, 1, 2, 3, 5] {
     var next = copy picks
     for _ in 0..changes { next = changed(next, u8(rng.below(256)), u8(rng.below(256))) }
@@ -219,9 +306,15 @@ test "each caller that stops compiling is accounted for by a finding" (seed: Int
 
 test "renaming parameters and hidden types, and moving everything, raises nothing" (seed: Int) {
   set_time_limit(120s)
-  before = library(grown(seed, 20).0)
-  renamed = before.replace("arg", "other").replace("inner", "private").replace("j", "k")
+  picks = grown(seed, 30).0
   var after = ""
-  for at, line in renamed.lines().reversed() { after.add("\n-- file{at}.go\n{line}") }
+  for row, line in reverse chosen_lines(picks) { after.add("\n{file_for(row)}\n{line}") }
+
+  // An embedded type's name is a field's name too. That matters if it's exported, or if the struct
+  // has no name.
+  before = library(picks)
+  after = after.replace("arg", "other").replace("j", "k")
+  if not before.contains("= struct\{ inner") { after = after.replace("inner", "private") }
+  if not before.contains("\{ x.Hidden") { after = after.replace("Hidden", "Concealed") }
   expect checked_findings(before, after).is_empty()
 }
