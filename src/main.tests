@@ -214,3 +214,122 @@ test "a system that the library never worked on raises nothing" with scenarios {
 test "a package of the library's own may be called unsafe" with scenarios {
   expect summary("lib lib", [("lib/unsafe/a.go", "package unsafe; type Pointer int")]) == (0, [])
 }
+
+// netbsd stands for each system that no constraint below names.
+type System = linux | windows | freebsd | plan9 | netbsd
+
+table Constraint | line: Str {
+  always_built   | "linux || !linux"
+  only_linux     | "linux"
+  not_linux      | "!linux"
+  only_freebsd   | "freebsd"
+  two_systems    | "linux || freebsd"
+  not_plan9      | "!plan9"
+  neither        | "!windows && !freebsd"
+  script         | "ignore"
+}
+
+table builds(constraint: Constraint, system: System) -> Bool {
+  :always_built | _                    => true
+  :only_linux   | :linux               => true
+  :not_linux    | :linux               => false
+  :not_linux    | _                    => true
+  :only_freebsd | :freebsd             => true
+  :two_systems  | :linux or :freebsd   => true
+  :not_plan9    | :plan9               => false
+  :not_plan9    | _                    => true
+  :neither      | :windows or :freebsd => false
+  :neither      | _                    => true
+  _             | _                    => false
+}
+
+// Going from `lax` to `strict` is breaking. For I, so is the reverse.
+table Item  | text: Str | lax: Str                   | strict: Str {
+  function  | "F"       | "func F(a int)"            | "func F(renamed int)"
+  method    | "T"       | `type T int; func (T) M()` | `type T int; func (*T) M()`
+  interface | "I"       | `type I interface{}`       | `type I interface{ M() }`
+}
+
+type FileNumber = Int where 0 <= it < 3
+data Placement { file: FileNumber, is_strict: Bool }
+
+// Each item is in one of three files, and each file has a constraint.
+data Layout { constraints: [Constraint; 3], placements: [Placement; 3] }
+
+fn Layout.files(self, folder: Str) -> Map<Text, Text> {
+  var files = Map<Text, Text>()
+  files["{folder}/doc.go"] = "package lib"
+  for number, constraint in @constraints {
+    files["{folder}/f{number}.go"] = "//go:build {constraint.line}\n\npackage lib"
+  }
+
+  for item in Item.all {
+    placement = @placements[Int(item)]
+    code = if placement.is_strict { item.strict } else { item.lax }
+    files["{folder}/f{placement.file}.go"].add("\n{code}")
+  }
+
+  files
+}
+
+fn Layout.offers(self, item: Item, system: System) -> Bool {
+  builds(@constraints[@placements[Int(item)].file], system)
+}
+
+// Returns the subject and the headline of each change that breaks callers on some system.
+fn breaking_changes(was: Layout, now: Layout) -> Set<Text> {
+  var changes = Set<Text>()
+  for system in System.all {
+    for item in Item.all {
+      if not was.offers(item, system) { continue }
+
+      strictness = (was.placements[Int(item)].is_strict, now.placements[Int(item)].is_strict)
+      changes.add(match (item, strictness) {
+        _ if not now.offers(item, system) => "lib.{item.text}: it was removed"
+        (:method, (false, true)) => "lib.T.M: the method now needs a pointer receiver"
+        (:interface, (true, false)) => "lib.I.M: the method can no longer be selected"
+        (:interface, (false, true)) =>
+          "lib.I.M: the method was added to an interface that outsiders can implement"
+        else => continue
+      })
+    }
+  }
+
+  changes
+}
+
+test "the report has just the changes that break callers on some system, each where it's declared" (
+  was: Layout,
+  other: Layout,
+  keeps_constraints: [Bool; 3],
+) with scenarios {
+  set_time_limit(120s)
+  var now = copy other
+  for at, is_kept in keeps_constraints {
+    if is_kept { now.constraints[at] = was.constraints[at] }
+  }
+
+  var files = was.files("old")
+  for path, source in now.files("new") { files[path] = source }
+  var given = List<(Str, [u8])>()
+  for path, source in files { given.push((path, source)) }
+  result = run("old new", given)
+
+  var listed = Set<Text>()
+  first_section = result.stdout.cut_text("\n\n").0
+  for line in first_section.lines() {
+    if not first_section.starts_with("Breaking") or not line.starts_with("  ") or line[2] == ' ' {
+      continue
+    }
+
+    [path, row, column, subject, headline] =
+      line.trim().split(':').list() else panic("it's a headline")
+    listed.add("{subject.trim()}:{headline}")
+    at = ((row.to_int() else 0) - 1, (column.to_int() else 0) - 1)
+    expect files[path].lines()[at.0][at.1] == subject[subject.size - 1]
+  }
+
+  expected = breaking_changes(was, now)
+  expect listed == expected
+  expect result.exit_code == if expected.is_empty() { 0 } else { 1 }
+}
