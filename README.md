@@ -77,6 +77,7 @@ exported alias. A *sealed* interface is one that has an unexported method.
 | A type is renamed or moved, and an alias is left behind | Compatible |
 | Two types of the old API become one, or `type T int` becomes `type T = int` | Breaking, for type switches |
 | A hidden type is renamed, exported or merged | Compatible. Its members are compared as usual |
+| A hidden type that an exported alias mentions, as in `type A = *a`, is merged | Breaking, for type switches |
 | A hidden type is split in two, or replaced by an unnamed type | Breaking |
 | A hidden struct changes, and is only ever a pointer parameter, as in `func(*config)` | Not a change |
 | Another module's type changes in `vendor`, and the library exposes it | As for the library's own |

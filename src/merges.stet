@@ -3,15 +3,17 @@ import ./api { Name, Type }
 import ./defined_types { pair_subject }
 import ./findings { Finding }
 import ./pairing { Pair, Pairing }
-import ./shapes { match_pattern }
+import ./shapes { match_pattern, overlay }
 import ./type_sets { is_only_constraint }
 import ./version { Version, declared_type }
 
 pub fn merge_findings(pairing: Pairing) -> List<Finding> {
   var found = List<Finding>(), by_target = Map<Name, List<Pair>>()
 
+  aliased = names_in_aliases(pairing.before)
+  nameable = pairing.pairs.filter(pair => can_be_a_case(pairing.before, pair.name, aliased))
+
   // A type that kept its name comes first, so that the one that became an alias gets the blame.
-  nameable = pairing.pairs.filter(pair => can_be_a_case(pairing.before, pair.name))
   for pair in nameable.sorted_by(pair => not keeps_its_name(pair)) {
     match pair.now {
       :invalid => {}
@@ -36,8 +38,23 @@ pub fn merge_findings(pairing: Pairing) -> List<Finding> {
   found
 }
 
-fn can_be_a_case(before: Version, name: Name) -> Bool {
-  before.public_name(name) is not none
+// After `type A = *a; type B = *b`, a type switch can tell the two hidden types apart.
+fn names_in_aliases(version: Version) -> Set<Name> {
+  var names = Set<Name>()
+  for _, declaration in version.api.declarations {
+    :alias(target) = declaration.meaning else continue
+    if not version.is_public(declaration) { continue }
+
+    for leaf in overlay(version, target, version, target).leaves {
+      if leaf.left is :named(instance) { names.add(instance.name) }
+    }
+  }
+
+  names
+}
+
+fn can_be_a_case(before: Version, name: Name, aliased: Set<Name>) -> Bool {
+  (before.public_name(name) is not none or aliased.has(name))
     and not is_only_constraint(before, declared_type(before.declaration(name)))
 }
 
@@ -59,10 +76,11 @@ fn merged_with_pair(pairing: Pairing, pair: Pair, other: Pair) -> Finding {
   other_subject = pair_subject(pairing.before, pairing.after, other)
   is_generic =
     not subject.before.parameters.is_empty() or not other_subject.before.parameters.is_empty()
+  is_hidden = pairing.before.public_name(other.name) is none
   subject.finding(
     :breaking(:types_merged),
     ["The other is {other_subject.name}."],
-    if is_generic { none } else { type_switch(pairing, pair, other_subject.name) },
+    if is_generic or is_hidden { none } else { type_switch(pairing, pair, other_subject.name) },
   )
 }
 
@@ -80,5 +98,5 @@ fn merged_with_unnamed(pairing: Pairing, pair: Pair) -> Finding {
 fn type_switch(pairing: Pairing, pair: Pair, other: Str) -> Text? {
   scope = pair_subject(pairing.before, pairing.after, pair).before
   type = declared_type(pairing.before.declaration(pair.name))
-  scope.example("switch any(nil).(type) \{ case {scope.spell(type)}, {other}: }")
+  scope.example("switch any(nil).(type) \{ case {scope.spell(type)}, {other}: }", uses: [type])
 }

@@ -1,4 +1,4 @@
-import ./cases { examples, rulings }
+import ./cases { compiles, examples, rulings }
 
 test "two types that callers can name can't become one" {
   was = `type A int; type B int`
@@ -14,6 +14,15 @@ test "a defined type can't become an alias of what it was defined as" {
 
 test "hidden types may merge" {
   expect rulings(`type a int; type B int; var X a`, `type B int; var X B`).is_empty()
+}
+
+test "they may not if aliases let a type switch tell them apart" {
+  was = `type a int; type b int; type A = *a; type B = *b`
+  now = `type a int; type A = *a; type B = *a`
+  code = `func _(v any) { switch v.(type) { case lib.A, lib.B: } }`
+  expect (compiles(code, was), compiles(code, now)) == (true, false)
+  expect rulings(was, now) == ["breaking types_merged lib.b"]
+  expect rulings(was, was.replace("b", "c")).is_empty()
 }
 
 test "types may become different instances of a new generic type" {
