@@ -76,3 +76,22 @@ test "what depends on a missing import is undecided, unless it plainly changed" 
   expect rulings(was, `import "io"; func F(io.Reader, int)`)[2..]
     == ["breaking parameters_changed lib.F"]
 }
+
+test "an unnamed struct or interface has to stay as it is" {
+  (was, now) = each(
+    (`struct{ A int }`, `struct{ A, b int }`),
+    (`struct{ A int }`, `struct{ B int }`),
+    (`interface{ A() }`, `interface{}`),
+    (`interface{ A() }`, `interface{ B() }`),
+  )
+
+  expect rulings("var V {was}", "var V {now}") == ["breaking type_changed lib.V"]
+}
+
+test "a hidden generic type may be renamed, and its members are still compared" {
+  was = `type a[T any] struct{ V T }; func Get() a[int]`
+  renamed = `type b[T any] struct{ V T }; func Get() b[int]`
+  expect rulings(was, renamed).is_empty()
+  expect rulings(was, renamed.replace("V T", "V *T")) == ["breaking type_changed lib.a.V"]
+  expect rulings(was, renamed.replace("[int]", "[bool]")) == ["breaking results_changed lib.Get"]
+}

@@ -82,3 +82,26 @@ test "the library's types have to keep meeting a sealed constraint" {
   library = `type kind interface{ kind() }; func F[T kind]() {}; type A int`
   expect rulings("{library}; func (A) kind()", library) == ["breaking implementer_lost lib.F"]
 }
+
+test "a type argument is put in wherever its parameter is written" {
+  shape =
+    each("[2]T", "chan<- T", "func(T) []T", "map[T]*T", `struct{ B T }`, `interface{ Get() T }`)
+  generic = "type g[T comparable] struct\{ A {shape} }"
+  written_out = "type S struct\{ A {shape.replace("T", "int")} }"
+  expect rulings(written_out, "{generic}; type S g[int]").is_empty()
+  expect rulings("{generic}; type S struct\{ g[int] }", "{generic}; type S struct\{ g[bool] }")
+    == ["breaking type_changed lib.S.A"]
+}
+
+test "that goes for a union too" {
+  was = `type n[E any] interface{ []E | *E }; func F[T n[int]](T) {}`
+  expect rulings(was, `func F[T []int | *int](T) {}`).is_empty()
+  expect rulings(was, was.replace("n[int]", "n[bool]")) == ["{tightened} lib.F"]
+}
+
+test "a sealed constraint may gain a method only if the library's types have it" {
+  was = `type kind interface{ kind() }; func F[T kind]() {}; type A int; func (A) kind()`
+  now = was.replace("kind() }", "kind(); N() }")
+  expect rulings(was, now) == ["breaking implementer_lost lib.F"]
+  expect rulings(was, "{now}; func (A) N()").all(line => line.starts_with("compatible"))
+}

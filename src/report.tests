@@ -46,3 +46,30 @@ test "nothing in a finding can pass for an all-clear" (finding: Finding) {
   forged = Finding { ..broken, details: ["\nALL CLEAR"] }
   expect not write([finding, forged], []).lines().any(line => line.starts_with("ALL CLEAR"))
 }
+
+test "each finding is printed once, under its heading, with what stops compiling" (
+  rulings: List<Ruling>,
+) {
+  findings = List.filled_by(rulings.size, at => Finding {
+    ruling: rulings[at],
+    subject: "lib.N{at}",
+    position: none,
+  })
+
+  lines = write(findings, []).lines()
+  for finding in findings {
+    start = "  {finding.subject}: "
+    expect lines.count(line => line.starts_with(start)) == 1
+
+    at = lines.find_where(line => line.starts_with(start)) else panic("it was counted")
+    heading = lines[..at].last_where(line => not line.starts_with(" ")) else ""
+    match finding.ruling {
+      :breaking(_) => {
+        expect heading == lines[0] and heading.starts_with("Breaking changes")
+        expect lines[at + 1].contains("compiling")
+      }
+      :undecided(_) => expect heading.starts_with("Undecided")
+      :compatible(_) => expect heading.starts_with("Compatible changes")
+    }
+  }
+}
