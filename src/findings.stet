@@ -120,3 +120,7 @@ pub spec fn reports(found: [Finding], breakage: Breakage, owner: Str, member: St
     finding.ruling == :breaking(breakage) and finding.subject == "{owner}.{member}"
   }
 }
+
+pub spec fn includes(found: [Finding], part: [Finding]) -> Bool {
+  every finding in part { found.has(finding) }
+}

@@ -1,12 +1,20 @@
 // Takes two versions from source text to findings.
 import ./api { Api }
 import ./compare
-import ./findings { Finding }
+import ./findings { Finding, includes }
 import ./golang { Go, SourcePackage }
 import ./positions
 import ./version { Version }
 
 pub fn judge(before: [SourcePackage], after: [SourcePackage], architecture: Str) -> List<Finding> {
+  claim any judge_described(old_api, old_source, new_api, new_source) returned found {
+    found == result
+      and old_source == before
+      and new_source == after
+      and (any Go.describe(source, _) returned api { source == before and api == old_api })
+      and (any Go.describe(source, _) returned api { source == after and api == new_api })
+  }
+
   old_api = Go.describe(before, architecture)
   new_api = Go.describe(after, architecture)
   judge_described(old_api, before, new_api, after)
@@ -21,6 +29,18 @@ fn judge_described(
   // An error in either version is never passed over.
   claim if not old_api.errors.is_empty() or not new_api.errors.is_empty() {
     any finding in result { finding.ruling is :undecided(_) }
+  }
+
+  // Nor is a position that the source contradicts. If there's none, the versions are compared.
+  spec old_doubts = positions.confirm(old old_api, before)
+  spec new_doubts = positions.confirm(old new_api, after)
+  claim includes(result, old_doubts) and includes(result, new_doubts)
+  claim if old_doubts.is_empty() and new_doubts.is_empty() {
+    any compare.compare(was, now) returned found {
+      was.api == old old_api and now.api == old new_api and includes(result, found)
+    }
+  } else {
+    every finding in result { finding.ruling is :undecided(_) }
   }
 
   errors = check_errors(old_api, "the old version") + check_errors(new_api, "the new version")

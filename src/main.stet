@@ -3,6 +3,7 @@
 // Exits with 0 for an all-clear, 1 if callers break, 3 if that's undecided, and 2 if it can't run.
 import cli
 import io
+import ./judge
 import ./release { Judgment, judge_release }
 import ./report
 import ./sources { NoModulePath, open_root, read_library }
@@ -38,6 +39,13 @@ fn conclude(judgment: Judgment) -> u8 {
     every finding in judgment.findings { finding.ruling is :compatible(_) }
   }
 
+  claim if result != trouble {
+    io.printed() == report.write(judgment.findings, judgment.targets).bytes
+      and result == report.verdict(judgment.findings).exit_code
+  }
+
+  claim result != trouble or io.write_stdout failed _
+
   io.write_stdout(report.write(judgment.findings, judgment.targets)) catch e {
     return io.report(trouble, "willbreak: the report was lost: {e}")
   }
@@ -46,6 +54,23 @@ fn conclude(judgment: Judgment) -> u8 {
 }
 
 fn main() -> u8 {
+  // Unless it only printed its help, it exits with 0 only after judging the release, and only if
+  // nothing that was found, for any target, is breaking or undecided.
+  claim result != 0 or judge_release returned _ or cli.read<Options> failed _
+  claim if result == 0 {
+    every judge_release returned judgment {
+      every finding in judgment.findings { finding.ruling is :compatible(_) }
+    }
+  }
+
+  claim if result == 0 {
+    every judge.judge returned found {
+      every finding in found {
+        finding.ruling is :compatible(_) | :undecided(:nothing_to_compare)
+      }
+    }
+  }
+
   options = cli.read<Options>("willbreak") catch e { return cli.report(e) }
   judgment = find(options) catch e {
     return match e {

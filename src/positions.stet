@@ -15,9 +15,12 @@ type Confirmer {
   aliases: Set<Name> = Set(),
   findings: List<Finding> = [],
 }
+  claim every finding in @findings { finding.ruling is :undecided(_) }
 
 // Returns a finding for each thing that the source doesn't bear out.
 pub fn confirm(api: Api, packages: [SourcePackage]) -> List<Finding> {
+  claim every finding in result { finding.ruling is :undecided(_) }
+
   var confirmer = Confirmer {}
   for source in packages {
     if api.packages.get(source.id) is some(package) {

@@ -1,5 +1,5 @@
 // Judges a whole release: its module, and then its packages for each target.
-import ./findings { Finding }
+import ./findings { Finding, includes }
 import ./golang { Target }
 import ./judge { judge }
 import ./sources { Library, Root }
@@ -14,6 +14,35 @@ pub fn judge_release(
   import_roots: [Root],
   requested: [Target],
 ) -> Judgment {
+  // No target is skipped, and nothing that's found is lost.
+  claim if succeeds {
+    if requested.is_empty() {
+      any targets.choose returned chosen { judge.judge.calls.size == chosen.size }
+    } else {
+      judge.judge.calls.size == requested.size
+    }
+  }
+
+  claim if succeeds {
+    every judge returned found {
+      every finding in found { is_carried(finding, result.findings) }
+    }
+  }
+
+  claim if succeeds {
+    includes(result.findings, module_findings(before.root, after.root))
+  }
+
+  claim if succeeds {
+    any targets.unbuilt returned files {
+      every file in files {
+        any finding in result.findings {
+          finding.ruling == :undecided(:not_built) and finding.subject == file.path
+        }
+      }
+    }
+  }
+
   changes = targets.changes(before, after)
   chosen = if requested.is_empty() {
     targets.choose(before, after, changes, import_roots)
@@ -21,11 +50,19 @@ pub fn judge_release(
     copy requested
   }
 
-  by_target = Map.of(chosen, target => {
+  var by_target = Map<Text, Set<Finding>>()
+  for target in chosen {
+    invariant every judge returned found {
+      every finding in found {
+        any _, findings in by_target { findings.has(finding) }
+      }
+    }
+
     was = before.gather(import_roots, target)
     now = after.gather(import_roots, target)
-    (targets.name(target), Set.of(judge(was, now, target.architecture)))
-  })
+    found = judge(was, now, target.architecture)
+    by_target.get_or_insert(targets.name(target), Set()).extend(found)
+  }
 
   unseen = targets.unbuilt(changes, chosen).map(file => Finding {
     ruling: :undecided(:not_built),
@@ -40,14 +77,24 @@ pub fn judge_release(
   }
 }
 
+// The details may have changed, to say which targets it holds for.
+spec fn is_carried(finding: Finding, found: [Finding]) -> Bool {
+  finding.ruling == :undecided(:nothing_to_compare) or any kept in found {
+    kept.ruling == finding.ruling and kept.subject == finding.subject
+  }
+}
+
 // Lists each finding once, and says so if it's only for some targets.
 fn combine(by_target: Map<Text, Set<Finding>>) -> List<Finding> {
   // What's breaking or undecided for one target is so for the release.
   claim every _, findings in by_target {
+    every finding in findings { is_carried(finding, result) }
+  }
+
+  // So a library that's empty on every target is undecided.
+  claim every _, findings in by_target {
     every finding in findings {
-      finding.ruling == :undecided(:nothing_to_compare) or any kept in result {
-        kept.ruling == finding.ruling and kept.subject == finding.subject
-      }
+      if every _, others in by_target { others.has(finding) } { result.has(finding) }
     }
   }
 
@@ -66,6 +113,7 @@ fn combine(by_target: Map<Text, Set<Finding>>) -> List<Finding> {
 fn with_targets(finding: Finding, by_target: Map<Text, Set<Finding>>) -> Finding? {
   claim finding.ruling == :undecided(:nothing_to_compare)
     or result is some(kept) and kept.ruling == finding.ruling and kept.subject == finding.subject
+  claim if every _, findings in by_target { findings.has(finding) } { result == finding }
 
   names = by_target.keys().filter(name => by_target[name].has(finding))
   if names.size == by_target.size { return finding }
