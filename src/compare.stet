@@ -2,7 +2,7 @@
 import ./api { Declaration, Name, Package }
 import ./declarations { declaration_findings }
 import ./defined_types { pair_findings }
-import ./findings { Finding }
+import ./findings { Finding, includes }
 import ./merges { merge_findings }
 import ./pairing { Pairing }
 import ./sealed { sealed_findings }
@@ -11,6 +11,13 @@ import ./subjects { Subject }
 import ./version { Version }
 
 pub fn compare(before: Version, after: Version) -> List<Finding> {
+  claim any package_findings returned found { includes(result, found) }
+  claim any change_findings(pairing) returned found {
+    identical(pairing.before, before)
+      and identical(pairing.after, after)
+      and includes(result, found)
+  }
+
   var pairing = Pairing(before, after, pinned: Set())
   var changes = change_findings(edit pairing)
 
@@ -24,10 +31,23 @@ pub fn compare(before: Version, after: Version) -> List<Finding> {
 }
 
 fn change_findings(edit pairing: Pairing) -> List<Finding> {
+  // Every type that has been exposed is compared, even if that was by comparing another.
+  claim every pair in pairing.pairs { pair_findings(pair: pair) returned _ }
+
+  // No finding is dropped.
+  claim every declaration_findings returned found { includes(result, found) }
+  claim every pair_findings returned found { includes(result, found) }
+  claim any merge_findings returned found { includes(result, found) }
+  claim any sealed_findings returned found { includes(result, found) }
+  claim pairing.extends(old pairing)
+
   before = pairing.before
   after = pairing.after
   var found = List<Finding>()
   for name in exported_names(before, after) {
+    invariant every declaration_findings returned part { includes(found, part) }
+    invariant pairing.extends(old pairing)
+
     was = before.declaration(name)
     now = after.api.declarations.get(name) else {
       found.push(removal(before, was))
@@ -48,6 +68,12 @@ fn change_findings(edit pairing: Pairing) -> List<Finding> {
   // Comparing one pair may make more, but each type is paired only once.
   var compared = 0
   while compared < pairing.pairs.size {
+    invariant 0 <= compared <= pairing.pairs.size
+    invariant every at in 0..compared { pair_findings(pair: pairing.pairs[at]) returned _ }
+    invariant every declaration_findings returned part { includes(found, part) }
+    invariant every pair_findings returned part { includes(found, part) }
+    invariant pairing.extends(old pairing)
+
     found.append(pair_findings(edit pairing, copy pairing.pairs[compared]))
     compared += 1
   }

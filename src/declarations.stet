@@ -16,6 +16,8 @@ pub fn declaration_findings(
   was: Declaration,
   now: Declaration,
 ) -> List<Finding> {
+  claim pairing.extends(old pairing)
+
   found = if not may_both_be_generic(was.meaning, now.meaning) {
     meaning_findings(edit pairing, subject, was, now)
   } else if was.type_parameters.size == now.type_parameters.size {

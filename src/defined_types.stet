@@ -33,6 +33,8 @@ pub fn pair_findings(edit pairing: Pairing, pair: Pair) -> List<Finding> {
     )
   }
 
+  claim pairing.extends(old pairing)
+
   before = pairing.before
   after = pairing.after
   owner = pair_subject(before, after, pair)

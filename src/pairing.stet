@@ -39,6 +39,15 @@ pub type Pairing {
   // Hidden types that were paired with another, and then turned up under their own name.
   pub readonly mistaken: Set<Name> = Set(),
 }
+  claim every method { @extends(old self) }
+
+// The versions are the same, and pairs have only been added, at the end.
+pub spec fn Pairing.extends(self, earlier: Pairing) -> Bool {
+  identical(@before, earlier.before)
+    and identical(@after, earlier.after)
+    and @pairs.size >= earlier.pairs.size
+    and every at in 0..earlier.pairs.size { @pairs[at] == earlier.pairs[at] }
+}
 
 pub fn Pairing.new(before: Version, after: Version, take pinned: Set<Name>) -> Pairing {
   Pairing { before, after, pinned }
