@@ -6,7 +6,8 @@ import ./findings { Finding }
 import ./interfaces { Side, interface_findings, reports_additions }
 import ./members { members }
 import ./methods { method_findings, reports_pointer_moves }
-import ./pairing { Pair, Pairing }
+import ./pairing { Pair, Pairing, is_kept, is_named }
+import ./promises { keeps_promises }
 import ./spelling { Scope }
 import ./subjects { Subject }
 import ./type_sets { is_only_constraint, type_set }
@@ -31,6 +32,10 @@ pub fn pair_findings(edit pairing: Pairing, pair: Pair) -> List<Finding> {
       members(old_version, old_type),
       members(new_version, pair.now),
     )
+  }
+
+  claim if is_kept(old_version, new_version, pair.name) and is_named(pair.now, pair.name) {
+    keeps_promises(result, old_version.api, new_version.api, pair.name)
   }
 
   claim pairing.extends(old pairing)

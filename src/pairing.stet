@@ -5,6 +5,7 @@
 // Comparing two types only pairs the named types in them. Each pair's members are compared later,
 // and once, which is how recursive types come to an end.
 import ./api { Instance, Name, Position, Type }
+import ./promises { is_kept_type }
 import ./shapes { Leaf, Likeness, match_pattern, overlay, worse }
 import ./spelling { Scope }
 import ./type_sets { type_set }
@@ -40,6 +41,15 @@ pub type Pairing {
   pub readonly mistaken: Set<Name> = Set(),
 }
   claim every method { @extends(old self) }
+
+// Both versions export a defined type by this name, and callers know it by that name.
+pub spec fn is_kept(before: Version, after: Version, name: Name) -> Bool {
+  is_kept_type(before.api, after.api, name) and before.is_own_name(name)
+}
+
+pub spec fn is_named(type: Type, name: Name) -> Bool {
+  type is :named(instance) and instance.name == name
+}
 
 // The versions are the same, and pairs have only been added, at the end.
 pub spec fn Pairing.extends(self, earlier: Pairing) -> Bool {

@@ -1,5 +1,6 @@
 // Works out what an interface demands, by following everything that it embeds.
 import ./api { Interface, Method, Name, Term, Type }
+import ./promises { lists }
 import ./shapes { are_identical }
 import ./spelling { is_exported }
 import ./version { Version }
@@ -29,8 +30,22 @@ pub fn TypeSet.as_type(self) -> Type {
   :interface(Interface { methods: @sorted_methods(), embedded, is_comparable: false })
 }
 
+// The set has each method that the interface lists. If that embeds nothing, it has no others.
+pub spec fn TypeSet.reflects(self, interface: Interface) -> Bool {
+  (every method in interface.methods { @methods.get(method.name)?.name == method.name })
+    and if interface.embedded.is_empty() {
+      @is_complete and every name, _ in @methods { lists(interface.methods, name) }
+    }
+}
+
 // A type that isn't an interface stands for just itself, as it does in a constraint.
-pub fn type_set(version: Version, type: Type) -> TypeSet { flatten(version, type, []) }
+pub fn type_set(version: Version, type: Type) -> TypeSet {
+  claim if version.meaning(type) is some(:defined(:interface(written), _)) {
+    result.reflects(written)
+  }
+
+  flatten(version, type, [])
+}
 
 // An interface that lists types, or embeds `comparable`, can't be the type of a value.
 pub fn is_only_constraint(version: Version, type: Type) -> Bool {
@@ -42,6 +57,11 @@ pub fn is_only_constraint(version: Version, type: Type) -> Bool {
 
 // `enclosing` stops at an interface that embeds itself, which is an error in the source.
 fn flatten(version: Version, type: Type, enclosing: [Name]) -> TypeSet {
+  claim if enclosing.is_empty()
+      and version.meaning(type) is some(:defined(:interface(written), _)) {
+    result.reflects(written)
+  }
+
   var inside = copy enclosing
   if version.resolve(type) is :named(instance) {
     if enclosing.has(instance.name) { return TypeSet { is_complete: false } }
@@ -58,6 +78,8 @@ fn flatten(version: Version, type: Type, enclosing: [Name]) -> TypeSet {
       }
 
       for embedded in interface.embedded {
+        invariant set.reflects(interface)
+
         set.intersect(version, flatten(version, embedded, inside))
       }
 
@@ -86,7 +108,11 @@ fn unite(version: Version, terms: [Term], enclosing: [Name]) -> TypeSet {
 }
 
 fn TypeSet.intersect(edit self, version: Version, other: TypeSet) {
+  claim every name, method in old @methods { @methods.get(name) == method }
+
   for name, method in other.methods {
+    invariant every key, kept in old @methods { @methods.get(key) == kept }
+
     if not @methods.has(name) { @methods[name] = method }
   }
 

@@ -1,5 +1,8 @@
 // One version of a library, with the means to follow its aliases and type arguments.
-import ./api { Api, Declaration, Field, Instance, Interface, Method, Name, Signature, Term, Type }
+import ./api {
+  Api, Declaration, Field, Instance, Interface, Meaning, Method, Name, Signature, Term, Type,
+}
+import ./promises { exports_type }
 
 pub type Version {
   pub readonly api: Api,
@@ -10,8 +13,18 @@ pub type Version {
 }
 
 pub fn Version.new(take api: Api) -> Version {
+  claim identical(result.api, old api)
+  claim every name, _ in result.api.declarations {
+    if exports_type(result.api, name) { result.is_own_name(name) }
+  }
+
   var version = Version { api, public_names: Map() }, public_names = Map<Name, Name>()
   for name, declaration in version.api.declarations {
+    invariant every done, _ in version.api.declarations {
+      if exports_type(version.api, done) and not _rest.has(done) { public_names.get(done) == done }
+    }
+
+    prove if exports_type(version.api, name) { version.is_public(declaration) }
     if not version.is_public(declaration) { continue }
     if declaration.meaning is :defined(_, _) { public_names[name] = name }
     if declaration.meaning is :alias(target)
@@ -30,10 +43,25 @@ pub fn Version.declaration(self, name: Name) -> read Declaration { @api.declarat
 
 pub fn Version.public_name(self, defined: Name) -> read Name? { @public_names.get(defined) }
 
+pub spec fn Version.is_own_name(self, defined: Name) -> Bool {
+  @public_names.get(defined) == defined
+}
+
+// Returns what a named type is declared as.
+pub spec fn Version.meaning(self, type: Type) -> Meaning? {
+  :named(instance) = type else return none
+  (try @api.declarations.get(instance.name)).meaning
+}
+
 // Returns whether code in another module can import the package.
 pub fn Version.is_importable(self, id: Str) -> Bool {
-  @api.packages[id].name != "main" and not id.split('/').has("internal")
+  @api.packages[id].name != "main" and not is_internal(id)
 }
+
+pub fn is_internal(id: Str) -> Bool { id.split('/').has("internal") }
+
+expect ["./internal", "./a/internal/b", "internal/abi"].all(id => is_internal(id))
+expect not [".", "./a", "./internals", "./a_internal/b"].any(id => is_internal(id))
 
 pub fn Version.is_public(self, declaration: Declaration) -> Bool {
   package = declaration.name.package
@@ -44,12 +72,16 @@ pub fn Version.is_own(self, name: Name) -> Bool { @api.packages.get(name.package
 
 // Follows aliases until the outermost type isn't one.
 pub fn Version.resolve(self, type: Type) -> Type {
+  claim if @meaning(type) is not some(:alias(_)) { result == type }
+
   :named(instance) = type else return type
   :alias(target) = @declaration(instance.name).meaning else return type
   @resolve(substitute(target, instance.arguments))
 }
 
 pub fn Version.underlying(self, type: Type) -> Type {
+  claim if @meaning(type) is some(:defined(written, _)) { has_same_names(written, result) }
+
   resolved = @resolve(type)
   :named(instance) = resolved else return resolved
   :defined(underlying, _) = @declaration(instance.name).meaning else panic("it was resolved")
@@ -58,6 +90,8 @@ pub fn Version.underlying(self, type: Type) -> Type {
 
 // Returns the methods that are declared with this type as their receiver.
 pub fn Version.declared_methods(self, type: Type) -> List<Method> {
+  claim if @meaning(type) is some(:defined(_, written)) { are_same_methods(written, result) }
+
   :named(instance) = @resolve(type) else return []
   :defined(_, methods) = @declaration(instance.name).meaning else panic("it was resolved")
   methods.map(method => substitute_method(method, instance.arguments))
@@ -91,8 +125,30 @@ pub fn mentions_parameter(type: Type) -> Bool {
   type is :parameter(_) or parts(type).any(part => mentions_parameter(part))
 }
 
+// `b` is a struct or an interface just if `a` is, and has the same fields or methods.
+pub spec fn has_same_names(a: Type, b: Type) -> Bool {
+  match (a, b) {
+    (:parameter(_), _) => true
+    (:struct(x), :struct(y)) => x.size == y.size
+      and every at in 0..x.size { x[at].name == y[at].name }
+    (:interface(x), :interface(y)) =>
+      are_same_methods(x.methods, y.methods) and x.embedded.size == y.embedded.size
+    (:struct(_) | :interface(_), _) | (_, :struct(_) | :interface(_)) => false
+    else => true
+  }
+}
+
+// Only their signatures may differ.
+pub spec fn are_same_methods(a: [Method], b: [Method]) -> Bool {
+  a.size == b.size and every at in 0..a.size {
+    a[at].name == b[at].name and a[at].has_pointer_receiver == b[at].has_pointer_receiver
+  }
+}
+
 // Replaces each type parameter with its argument.
 pub fn substitute(type: Type, arguments: [Type]) -> Type {
+  claim has_same_names(type, result)
+
   if arguments.is_empty() { return type }
 
   match type {
@@ -121,6 +177,8 @@ pub fn substitute(type: Type, arguments: [Type]) -> Type {
 }
 
 fn substitute_all(types: [Type], arguments: [Type]) -> List<Type> {
+  claim result.size == types.size
+
   types.map(type => substitute(type, arguments))
 }
 
@@ -133,5 +191,7 @@ fn substitute_signature(signature: Signature, arguments: [Type]) -> Signature {
 }
 
 fn substitute_method(method: Method, arguments: [Type]) -> Method {
+  claim result.name == method.name and result.has_pointer_receiver == method.has_pointer_receiver
+
   Method { ..method, signature: substitute_signature(method.signature, arguments) }
 }
