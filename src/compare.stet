@@ -4,13 +4,18 @@ import ./declarations { declaration_findings }
 import ./defined_types { pair_findings }
 import ./findings { Finding, includes }
 import ./merges { merge_findings }
-import ./pairing { Pairing }
+import ./pairing { Pairing, has_pair, is_kept }
+import ./promises { keeps_promises }
 import ./sealed { sealed_findings }
 import ./spelling { Scope }
 import ./subjects { Subject }
 import ./version { Version }
 
 pub fn compare(before: Version, after: Version) -> List<Finding> {
+  claim every name, _ in before.api.declarations {
+    if is_kept(before, after, name) { keeps_promises(result, before.api, after.api, name) }
+  }
+
   claim any package_findings returned found { includes(result, found) }
   claim any change_findings(pairing) returned found {
     identical(pairing.before, before)
@@ -31,6 +36,14 @@ pub fn compare(before: Version, after: Version) -> List<Finding> {
 }
 
 fn change_findings(edit pairing: Pairing) -> List<Finding> {
+  spec old_version = (old pairing).before
+  spec new_version = (old pairing).after
+  claim every name, _ in old_version.api.declarations {
+    if is_kept(old_version, new_version, name) {
+      keeps_promises(result, old_version.api, new_version.api, name)
+    }
+  }
+
   // Every type that has been exposed is compared, even if that was by comparing another.
   claim every pair in pairing.pairs { pair_findings(pair: pair) returned _ }
 
@@ -44,7 +57,12 @@ fn change_findings(edit pairing: Pairing) -> List<Finding> {
   before = pairing.before
   after = pairing.after
   var found = List<Finding>()
-  for name in exported_names(before, after) {
+  names = exported_names(before, after)
+  for at, name in names {
+    invariant every done in names[..at] {
+      if is_kept(before, after, done) { has_pair(pairing.pairs, done) }
+    }
+
     invariant every declaration_findings returned part { includes(found, part) }
     invariant pairing.extends(old pairing)
 
@@ -69,6 +87,16 @@ fn change_findings(edit pairing: Pairing) -> List<Finding> {
   var compared = 0
   while compared < pairing.pairs.size {
     invariant 0 <= compared <= pairing.pairs.size
+    invariant every name in names {
+      if is_kept(before, after, name) { has_pair(pairing.pairs, name) }
+    }
+
+    invariant every at in 0..compared {
+      if is_kept(before, after, pairing.pairs[at].name) {
+        keeps_promises(found, before.api, after.api, pairing.pairs[at].name)
+      }
+    }
+
     invariant every at in 0..compared { pair_findings(pair: pairing.pairs[at]) returned _ }
     invariant every declaration_findings returned part { includes(found, part) }
     invariant every pair_findings returned part { includes(found, part) }
@@ -158,6 +186,10 @@ fn package_findings(before: Version, after: Version) -> List<Finding> {
 // Returns what `version` exports from the packages that can be compared with `other`'s. They're
 // sorted by name, so that it makes no difference which file a declaration is in.
 fn exported_names(version: Version, other: Version) -> List<Name> {
+  claim every name, _ in version.api.declarations {
+    if is_kept(version, other, name) { result.has(name) }
+  }
+
   version.api.declarations.keys()
     .filter(name => {
       version.declaration(name).is_exported

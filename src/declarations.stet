@@ -4,7 +4,7 @@ import ./constants { Constant, constant_findings }
 import ./findings { Finding }
 import ./generics { constraint_findings, count_finding }
 import ./interfaces { Side, interface_findings }
-import ./pairing { Pairing }
+import ./pairing { Pairing, has_pair, is_kept }
 import ./spelling { Scope }
 import ./subjects { Subject }
 import ./type_sets { is_only_constraint, type_set }
@@ -17,6 +17,12 @@ pub fn declaration_findings(
   now: Declaration,
 ) -> List<Finding> {
   claim pairing.extends(old pairing)
+  claim if is_kept(pairing.before, pairing.after, was.name)
+      and identical(subject.before.version, pairing.before)
+      and pairing.before.api.declarations.get(was.name) == was
+      and pairing.after.api.declarations.get(was.name) == now {
+    has_pair(pairing.pairs, was.name)
+  }
 
   found = if not may_both_be_generic(was.meaning, now.meaning) {
     meaning_findings(edit pairing, subject, was, now)

@@ -4,6 +4,7 @@ import ./compare
 import ./findings { Finding, includes }
 import ./golang { Go, SourcePackage }
 import ./positions
+import ./promises { is_kept_type, keeps_promises }
 import ./version { Version }
 
 pub fn judge(before: [SourcePackage], after: [SourcePackage], architecture: Str) -> List<Finding> {
@@ -41,6 +42,15 @@ fn judge_described(
     }
   } else {
     every finding in result { finding.ruling is :undecided(_) }
+  }
+
+  // So the two rules hold for every exported type that both versions define.
+  claim if old_doubts.is_empty() and new_doubts.is_empty() {
+    every name, _ in (old old_api).declarations {
+      if is_kept_type(old old_api, old new_api, name) {
+        keeps_promises(result, old old_api, old new_api, name)
+      }
+    }
   }
 
   errors = check_errors(old_api, "the old version") + check_errors(new_api, "the new version")

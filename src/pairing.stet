@@ -40,7 +40,22 @@ pub type Pairing {
   // Hidden types that were paired with another, and then turned up under their own name.
   pub readonly mistaken: Set<Name> = Set(),
 }
-  claim every method { @extends(old self) }
+  // A type that's declared in both versions is only ever paired with itself.
+  claim every name, pair in @known { pair.name == name and is_faithful(@before, @after, pair) }
+  claim every pair in @pairs { is_faithful(@before, @after, pair) }
+
+  claim every name in @exposed { has_pair(@pairs, name) }
+  claim every method {
+    @extends(old self) and every name, _ in old @known { @known.has(name) }
+  }
+
+pub spec fn is_faithful(before: Version, after: Version, pair: Pair) -> Bool {
+  if is_kept(before, after, pair.name) { is_named(pair.now, pair.name) }
+}
+
+pub spec fn has_pair(pairs: [Pair], name: Name) -> Bool {
+  any pair in pairs { pair.name == name }
+}
 
 // Both versions export a defined type by this name, and callers know it by that name.
 pub spec fn is_kept(before: Version, after: Version, name: Name) -> Bool {
@@ -65,13 +80,37 @@ pub fn Pairing.new(before: Version, after: Version, take pinned: Set<Name>) -> P
 
 // Returns whether the new version's `now` is, to callers, the old version's `was`.
 pub fn Pairing.compare(edit self, was: Type, now: Type, place: Place) -> Likeness {
+  // Two types are only the same if each named type in the old one will have its members compared.
+  // The exception is a hidden struct that's a pointer parameter.
+  claim if result == :same {
+    every leaf in overlay(@before, was, @after, now).leaves {
+      if leaf.left is :named(instance) and not leaf.is_pointer_parameter {
+        has_pair(@pairs, instance.name)
+      }
+    }
+  }
+
+  claim if was is :named(instance)
+      and is_kept(@before, @after, instance.name)
+      and is_named(now, instance.name) {
+    has_pair(@pairs, instance.name)
+  }
+
   found = overlay(@before, was, @after, now)
   if found.likeness == :different { return :different }
 
   for (left, right) in found.interfaces { @note_if_sealed(left, right, place) }
 
-  var likeness = found.likeness
-  for leaf in found.leaves {
+  var likeness = copy found.likeness
+  for at, leaf in found.leaves {
+    invariant every done in found.leaves[..at] {
+      if done.left is :named(instance)
+          and not done.is_pointer_parameter
+          and (likeness == :same or is_kept(@before, @after, instance.name)) {
+        has_pair(@pairs, instance.name)
+      }
+    }
+
     if leaf.left is :named(instance) {
       likeness = worse(likeness, @compare_named(instance, leaf.right, place))
       if not @is_out_of_reach(instance.name, leaf) { @expose(instance.name, place) }
@@ -107,6 +146,8 @@ fn Pairing.is_out_of_reach(self, name: Name, leaf: Leaf) -> Bool {
 }
 
 fn Pairing.expose(edit self, name: Name, place: Place) {
+  claim if (old @known).has(name) { has_pair(@pairs, name) }
+
   if @exposed.has(name) { return }
 
   pair = @known.get(name) else return
@@ -120,6 +161,8 @@ pub fn Pairing.note_if_sealed(edit self, was: Type, now: Type, place: Place) {
 }
 
 fn Pairing.compare_named(edit self, was: Instance, now: Type, place: Place) -> Likeness {
+  claim if result == :same or is_kept(@before, @after, was.name) { @known.has(was.name) }
+
   if not @known.has(was.name) {
     is_by_name = @pinned.has(was.name) or @before.public_name(was.name) is not none
     partner = if is_by_name { @namesake(was.name) } else { @stand_in(was, now) }

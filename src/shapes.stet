@@ -32,7 +32,16 @@ pub data Overlay {
 
 type Walk { left: read Version, right: read Version, overlay: Overlay = Overlay {} }
 
+pub spec fn are_defined(left: Version, a: Type, right: Version, b: Type) -> Bool {
+  left.meaning(a) is some(:defined(_, _)) and right.meaning(b) is some(:defined(_, _))
+}
+
 pub fn overlay(left: Version, a: Type, right: Version, b: Type) -> Overlay {
+  claim if are_defined(left, a, right, b) {
+    result.likeness == :same
+      and result.leaves == [Leaf { left: a, right: b, is_pointer_parameter: false }]
+  }
+
   var walk = Walk { left, right }
   walk.add(a, b)
   take walk.overlay
@@ -74,6 +83,11 @@ fn Walk.note(edit self, likeness: Likeness) {
 }
 
 fn Walk.add(edit self, left: Type, right: Type, is_pointer_parameter: Bool = false) {
+  claim if are_defined(old @left, left, old @right, right) {
+    @overlay.likeness == old @overlay.likeness
+      and @overlay.leaves == old @overlay.leaves + [Leaf { left, right, is_pointer_parameter }]
+  }
+
   a = @left.resolve(left)
   b = @right.resolve(right)
   match (a, b) {
