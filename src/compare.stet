@@ -5,7 +5,7 @@ import ./defined_types { pair_findings }
 import ./findings { Finding, includes }
 import ./merges { merge_findings }
 import ./pairing { Pairing, has_pair, is_kept }
-import ./promises { keeps_promises }
+import ./promises { calls_removal_breaking, exports, keeps_promises, offers_package }
 import ./sealed { sealed_findings }
 import ./spelling { Scope }
 import ./subjects { Subject }
@@ -14,6 +14,10 @@ import ./version { Version }
 pub fn compare(before: Version, after: Version) -> List<Finding> {
   claim every name, _ in before.api.declarations {
     if is_kept(before, after, name) { keeps_promises(result, before.api, after.api, name) }
+  }
+
+  claim every name, _ in before.api.declarations {
+    calls_removal_breaking(result, before.api, after.api, name)
   }
 
   claim any package_findings returned found { includes(result, found) }
@@ -44,6 +48,10 @@ fn change_findings(edit pairing: Pairing) -> List<Finding> {
     }
   }
 
+  claim every name, _ in old_version.api.declarations {
+    calls_removal_breaking(result, old_version.api, new_version.api, name)
+  }
+
   // Every type that has been exposed is compared, even if that was by comparing another.
   claim every pair in pairing.pairs { pair_findings(pair: pair) returned _ }
 
@@ -59,6 +67,10 @@ fn change_findings(edit pairing: Pairing) -> List<Finding> {
   var found = List<Finding>()
   names = exported_names(before, after)
   for at, name in names {
+    invariant every done in names[..at] {
+      calls_removal_breaking(found, before.api, after.api, done)
+    }
+
     invariant every done in names[..at] {
       if is_kept(before, after, done) { has_pair(pairing.pairs, done) }
     }
@@ -87,6 +99,7 @@ fn change_findings(edit pairing: Pairing) -> List<Finding> {
   var compared = 0
   while compared < pairing.pairs.size {
     invariant 0 <= compared <= pairing.pairs.size
+    invariant every name in names { calls_removal_breaking(found, before.api, after.api, name) }
     invariant every name in names {
       if is_kept(before, after, name) { has_pair(pairing.pairs, name) }
     }
@@ -187,7 +200,7 @@ fn package_findings(before: Version, after: Version) -> List<Finding> {
 // sorted by name, so that it makes no difference which file a declaration is in.
 fn exported_names(version: Version, other: Version) -> List<Name> {
   claim every name, _ in version.api.declarations {
-    if is_kept(version, other, name) { result.has(name) }
+    if exports(version.api, name) and offers_package(other.api, name.package) { result.has(name) }
   }
 
   version.api.declarations.keys()

@@ -4,7 +4,7 @@ import ./compare
 import ./findings { Finding, includes }
 import ./golang { Go, SourcePackage }
 import ./positions
-import ./promises { is_kept_type, keeps_promises }
+import ./promises { calls_removal_breaking, is_kept_type, keeps_promises }
 import ./version { Version }
 
 pub fn judge(before: [SourcePackage], after: [SourcePackage], architecture: Str) -> List<Finding> {
@@ -50,6 +50,12 @@ fn judge_described(
       if is_kept_type(old old_api, old new_api, name) {
         keeps_promises(result, old old_api, old new_api, name)
       }
+    }
+  }
+
+  claim if old_doubts.is_empty() and new_doubts.is_empty() {
+    every name, _ in (old old_api).declarations {
+      calls_removal_breaking(result, old old_api, old new_api, name)
     }
   }
 

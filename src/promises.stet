@@ -1,10 +1,10 @@
-// The spec's two "must always" rules, stated on what Go describes. Only claims use this, and it
-// calls none of the code that follows types, pairs them or works out their methods.
+// The spec's two "must always" rules, and the one for removals, stated on what Go describes. Only
+// claims use this, and it calls none of the code that follows types, pairs them or finds methods.
 import ./api { Api, Meaning, Method, Name }
 import ./findings { Finding, reports }
 import ./version { is_internal }
 
-// `found` keeps both rules for the type called `name`.
+// `found` keeps the two "must always" rules for the type called `name`.
 pub spec fn keeps_promises(found: [Finding], before: Api, after: Api, name: Name) -> Bool {
   was = before.declarations.get(name) else return true
   now = after.declarations.get(name) else return true
@@ -75,16 +75,34 @@ pub spec fn is_kept_type(before: Api, after: Api, name: Name) -> Bool {
       == after.declarations[name].type_parameters.size
 }
 
-// Its package is one of the library's own, could be parsed, and can be imported.
 pub spec fn exports_type(api: Api, name: Name) -> Bool {
+  exports(api, name) and api.declarations[name].meaning is :defined(_, _)
+}
+
+pub spec fn exports(api: Api, name: Name) -> Bool {
   declaration = api.declarations.get(name) else return false
-  package = api.packages.get(name.package) else return false
-  declaration.name == name
-    and declaration.is_exported
-    and declaration.meaning is :defined(_, _)
-    and not name.package.is_empty()
+  declaration.name == name and declaration.is_exported and offers_package(api, name.package)
+}
+
+// The package is one of the library's own, could be parsed, and can be imported.
+pub spec fn offers_package(api: Api, id: Str) -> Bool {
+  package = api.packages.get(id) else return false
+  not id.is_empty()
     and package.is_own
     and package.clause is not none
     and package.name != "main"
-    and not is_internal(name.package)
+    and not is_internal(id)
+}
+
+// If the declaration called `name` has gone from a package that's still there, that's called
+// breaking, at the place where it was.
+pub spec fn calls_removal_breaking(found: [Finding], before: Api, after: Api, name: Name) -> Bool {
+  if exports(before, name)
+      and offers_package(after, name.package)
+      and not after.declarations.has(name) {
+    any finding in found {
+      finding.ruling == :breaking(:removed)
+        and finding.position == before.declarations[name].position
+    }
+  }
 }
