@@ -44,7 +44,12 @@ fn judge_described(
     every finding in result { finding.ruling is :undecided(_) }
   }
 
-  // So the two rules hold for every exported type that both versions define.
+  // So nothing is ruled unless each declaration is spelled where Go says that it is.
+  claim if any finding in result { finding.ruling is not :undecided(_) } {
+    positions.are_located(before, old old_api) and positions.are_located(after, old new_api)
+  }
+
+  // The two rules hold for every exported type that both versions define.
   claim if old_doubts.is_empty() and new_doubts.is_empty() {
     every name, _ in (old old_api).declarations {
       if is_kept_type(old old_api, old new_api, name) {

@@ -11,6 +11,8 @@ pub spec fn is_line_start(source: [u8], offset: Int, line: Int) -> Bool {
 }
 
 pub fn Lines.new(source: [u8]) -> Lines {
+  claim result.source == source
+
   var starts: List<Int> = [0]
   for at, byte in source {
     invariant starts.size == source[..at].count(each => each == '\n') + 1

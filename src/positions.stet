@@ -4,7 +4,7 @@ import unicode
 import ./api { Api, Declaration, Meaning, Name, Position, Type }
 import ./findings { Finding }
 import ./golang { SourcePackage }
-import ./lines { Lines }
+import ./lines { Lines, is_line_start }
 import ./outline { Role, Site }
 import ./version { parts }
 
@@ -16,13 +16,69 @@ type Confirmer {
   findings: List<Finding> = [],
 }
   claim every finding in @findings { finding.ruling is :undecided(_) }
+  claim every method { @findings.size >= (old @findings).size }
+  claim every method except [add_files] { identical(@sheets, old @sheets) }
+
+// One of the files has `name` at this line and column.
+spec fn is_spelled(packages: [SourcePackage], position: Position?, name: Str) -> Bool {
+  at = position else return false
+  any package in packages {
+    any file in package.files { file.path == at.file and spells(file.source, at, name) }
+  }
+}
+
+spec fn spells(source: [u8], at: Position, name: Str) -> Bool {
+  at.column >= 1 and any offset in 0..=source.size {
+    is_line_start(source, offset - (at.column - 1), at.line)
+      and not source[offset - (at.column - 1)..offset].has('\n')
+      and source[offset..].starts_with(name.bytes)
+  }
+}
+
+// That goes for the declaration, and for each method that's declared on it.
+spec fn is_located(packages: [SourcePackage], declaration: Declaration) -> Bool {
+  is_spelled(packages, declaration.position, declaration.name.text)
+    and if declaration.meaning is :defined(_, methods) {
+      every method in methods { is_spelled(packages, method.position, method.name.text) }
+    }
+}
+
+// What Go predeclares has no package, and no position.
+pub spec fn are_located(packages: [SourcePackage], api: Api) -> Bool {
+  every name, declaration in api.declarations {
+    name.package.is_empty() or is_located(packages, declaration)
+  }
+}
+
+spec fn Confirmer.holds(self, position: Position?, name: Str) -> Bool {
+  at = position else return false
+  @sheets.get(at.file) is some(sheet) and spells(sheet.lines.source, at, name)
+}
+
+spec fn Confirmer.holds_declaration(self, declaration: Declaration) -> Bool {
+  @holds(declaration.position, declaration.name.text)
+    and if declaration.meaning is :defined(_, methods) {
+      every method in methods { @holds(method.position, method.name.text) }
+    }
+}
+
+spec fn are_from(sheets: Map<Text, Sheet>, packages: [SourcePackage]) -> Bool {
+  every path, sheet in sheets {
+    any package in packages {
+      any file in package.files { file.path == path and file.source == sheet.lines.source }
+    }
+  }
+}
 
 // Returns a finding for each thing that the source doesn't bear out.
 pub fn confirm(api: Api, packages: [SourcePackage]) -> List<Finding> {
   claim every finding in result { finding.ruling is :undecided(_) }
+  claim if result.is_empty() { are_located(packages, api) }
 
   var confirmer = Confirmer {}
   for source in packages {
+    invariant are_from(confirmer.sheets, packages)
+
     if api.packages.get(source.id) is some(package) {
       confirmer.add_files(source)
       if package.clause is not none {
@@ -39,6 +95,13 @@ pub fn confirm(api: Api, packages: [SourcePackage]) -> List<Finding> {
   }
 
   for name, declaration in api.declarations {
+    invariant are_from(confirmer.sheets, packages)
+    invariant if confirmer.findings.is_empty() {
+      every key, done in api.declarations {
+        _rest.has(key) or key.package.is_empty() or confirmer.holds_declaration(done)
+      }
+    }
+
     if not name.package.is_empty() { confirmer.confirm_declaration(declaration) }
   }
 
@@ -47,6 +110,10 @@ pub fn confirm(api: Api, packages: [SourcePackage]) -> List<Finding> {
 
 fn Confirmer.add_files(edit self, package: SourcePackage) {
   from package
+  claim every path, sheet in @sheets {
+    (old @sheets).get(path) is some(earlier) and earlier.lines.source == sheet.lines.source
+      or any file in package.files { file.path == path and file.source == sheet.lines.source }
+  }
 
   for file in package.files {
     sites = outline.sites(file.source)
@@ -80,6 +147,8 @@ fn is_exported_at_top_level(site: Site) -> Bool {
 }
 
 fn Confirmer.confirm_declaration(edit self, declaration: Declaration) {
+  claim if @findings.is_empty() { @holds_declaration(declaration) }
+
   @expect_role(declaration.name, declaration.position, role(declaration.meaning))
   for parameter in declaration.type_parameters { @confirm_members(parameter.constraint) }
 
@@ -88,7 +157,12 @@ fn Confirmer.confirm_declaration(edit self, declaration: Declaration) {
     :function(signature) => @confirm_members(:function(signature))
     :defined(underlying, methods) => {
       @confirm_members(underlying)
-      for method in methods {
+      for at, method in methods {
+        invariant if @findings.is_empty() {
+          @holds(declaration.position, declaration.name.text)
+            and every done in methods[..at] { @holds(done.position, done.name.text) }
+        }
+
         @expect_method(declaration.name, method.name.text, method.position)
         @confirm_members(:function(method.signature))
       }
@@ -136,6 +210,8 @@ fn Confirmer.expect_method(edit self, owner: Name, name: Str, position: Position
 
 // Returns what `name` is declared as at a position, if it's declared there.
 fn Confirmer.role_at(self, position: Position?, name: Str, package: Str?) -> Role? {
+  claim if result is not none { @holds(position, name) }
+
   at = try position
   sheet = try @sheets.get(at.file)
   if package is some(id) and id != sheet.package { return none }
