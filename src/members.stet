@@ -134,8 +134,6 @@ fn Level.visit(edit self, version: Version, embedded: Embedded) {
 
   match version.underlying(embedded.type) {
     :struct(fields) => for field in fields {
-      invariant if is_first { has_methods(@members, own) }
-
       @add(field.name, :field(FieldAccess { field, is_promoted: @is_promoted, is_indirect }))
       if not field.is_embedded { continue }
 

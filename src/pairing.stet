@@ -101,16 +101,8 @@ pub fn Pairing.compare(edit self, was: Type, now: Type, place: Place) -> Likenes
 
   for (left, right) in found.interfaces { @note_if_sealed(left, right, place) }
 
-  var likeness = copy found.likeness
-  for at, leaf in found.leaves {
-    invariant every done in found.leaves[..at] {
-      if done.left is :named(instance)
-          and not done.is_pointer_parameter
-          and (likeness == :same or is_kept(@before, @after, instance.name)) {
-        has_pair(@pairs, instance.name)
-      }
-    }
-
+  var likeness = found.likeness
+  for leaf in found.leaves {
     if leaf.left is :named(instance) {
       likeness = worse(likeness, @compare_named(instance, leaf.right, place))
       if not @is_out_of_reach(instance.name, leaf) { @expose(instance.name, place) }

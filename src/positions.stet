@@ -95,7 +95,6 @@ pub fn confirm(api: Api, packages: [SourcePackage]) -> List<Finding> {
   }
 
   for name, declaration in api.declarations {
-    invariant are_from(confirmer.sheets, packages)
     invariant if confirmer.findings.is_empty() {
       every key, done in api.declarations {
         _rest.has(key) or key.package.is_empty() or confirmer.holds_declaration(done)

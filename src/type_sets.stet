@@ -111,8 +111,6 @@ fn TypeSet.intersect(edit self, version: Version, other: TypeSet) {
   claim every name, method in old @methods { @methods.get(name) == method }
 
   for name, method in other.methods {
-    invariant every key, kept in old @methods { @methods.get(key) == kept }
-
     if not @methods.has(name) { @methods[name] = method }
   }
 

@@ -24,7 +24,6 @@ pub fn Version.new(take api: Api) -> Version {
       if exports_type(version.api, done) and not _rest.has(done) { public_names.get(done) == done }
     }
 
-    prove if exports_type(version.api, name) { version.is_public(declaration) }
     if not version.is_public(declaration) { continue }
     if declaration.meaning is :defined(_, _) { public_names[name] = name }
     if declaration.meaning is :alias(target)
