@@ -72,6 +72,7 @@ exported alias. A *sealed* interface is one that has an unexported method.
 | A struct can no longer be compared with `==` | Breaking |
 | A field moves into an embedded struct, or from behind an embedded pointer | Breaking |
 | A named struct's fields are reordered, or a tag changes | Compatible |
+| A named struct no longer has just the fields of an unnamed one that the library exposes | Breaking, since callers can use one as the other. That leaves out `struct{}` |
 | Anything changes in an unnamed struct or interface | Breaking, even if it's unexported |
 | A type's underlying type changes, even from `int32` to `int64` | Breaking |
 | A type is renamed or moved, and an alias is left behind | Compatible |

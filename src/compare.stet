@@ -9,6 +9,7 @@ import ./promises { calls_removal_breaking, exports, keeps_promises, offers_pack
 import ./sealed { sealed_findings }
 import ./spelling { Scope }
 import ./subjects { Subject }
+import ./twins { twin_findings }
 import ./version { Version }
 
 pub fn compare(before: Version, after: Version) -> List<Finding> {
@@ -59,6 +60,7 @@ fn change_findings(edit pairing: Pairing) -> List<Finding> {
   claim every declaration_findings returned found { includes(result, found) }
   claim every pair_findings returned found { includes(result, found) }
   claim any merge_findings returned found { includes(result, found) }
+  claim any twin_findings returned found { includes(result, found) }
   claim any sealed_findings returned found { includes(result, found) }
   claim pairing.extends(old pairing)
 
@@ -119,7 +121,12 @@ fn change_findings(edit pairing: Pairing) -> List<Finding> {
     compared += 1
   }
 
-  found + merge_findings(pairing) + sealed_findings(pairing)
+  // Each of those types has a pair, and every pair has now been compared.
+  prove every name in names {
+    if is_kept(before, after, name) { keeps_promises(found, before.api, after.api, name) }
+  }
+
+  found + merge_findings(pairing) + twin_findings(pairing) + sealed_findings(pairing)
 }
 
 fn additions(before: Version, after: Version) -> List<Finding> {

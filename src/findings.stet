@@ -35,6 +35,7 @@ pub table Breakage        | headline: Str {
   method_removed          | "the method can no longer be selected"
   pointer_receiver        | "the method now needs a pointer receiver"
   not_comparable          | "its values can no longer be compared"
+  not_assignable          | "it no longer has the same fields as an unnamed struct"
   types_merged            | "it's now the same type as another"
   method_required         | "the method was added to an interface that outsiders can implement"
   implementer_lost        | "one of the library's types no longer implements it"
@@ -70,6 +71,7 @@ pub table account(breakage: Breakage) -> Str {
   :method_removed          => "Code that calls it, or uses the type as an interface that has it, stops compiling."
   :pointer_receiver        => "Code that uses a plain value as an interface with this method, or calls it on a map's element or a function's result, stops compiling."
   :not_comparable          => "Code that uses == on it, or uses it as a map's key, stops compiling."
+  :not_assignable          => "Code that uses one of them as the other stops compiling."
   :types_merged            => "A type switch that has a case for each of them stops compiling."
   :method_required         => "Code that uses a type of its own as this interface stops compiling, until that type has the method."
   :implementer_lost        => "Code that uses that type as this interface stops compiling."

@@ -34,6 +34,9 @@ pub type Pairing {
   // Each sealed interface that callers can meet, in the old version and the new.
   pub readonly sealed: Map<(Type, Type), Place> = Map(),
 
+  // The same for each unnamed struct.
+  pub readonly unnamed_structs: Map<(Type, Type), Place> = Map(),
+
   // Hidden types that are to be paired by name all the same.
   pinned: Set<Name>,
 
@@ -100,6 +103,7 @@ pub fn Pairing.compare(edit self, was: Type, now: Type, place: Place) -> Likenes
   if found.likeness == :different { return :different }
 
   for (left, right) in found.interfaces { @note_if_sealed(left, right, place) }
+  for both in found.structs { @unnamed_structs[both] = place }
 
   var likeness = found.likeness
   for leaf in found.leaves {

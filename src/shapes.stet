@@ -26,8 +26,9 @@ pub data Overlay {
   likeness: Likeness = :same,  // of everything but the leaves
   leaves: List<Leaf> = [],
 
-  // The unnamed interfaces that were laid over each other.
+  // The unnamed interfaces and structs that were laid over each other.
   interfaces: List<(Type, Type)> = [],
+  structs: List<(Type, Type)> = [],
 }
 
 type Walk { left: read Version, right: read Version, overlay: Overlay = Overlay {} }
@@ -100,7 +101,10 @@ fn Walk.add(edit self, left: Type, right: Type, is_pointer_parameter: Bool = fal
     (:channel(m, x), :channel(n, y)) if m == n => @add(x, y)
     (:map(j, x), :map(k, y)) => @add_all([j, x], [k, y])
     (:function(x), :function(y)) => @add_signatures(x, y)
-    (:struct(x), :struct(y)) => @add_fields(x, y)
+    (:struct(x), :struct(y)) => {
+      @overlay.structs.push((a, b))
+      @add_fields(x, y)
+    }
     (:interface(_), :interface(_)) => @add_interfaces(a, b)
     else => @note(:different)
   }
