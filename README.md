@@ -27,8 +27,8 @@ BREAKING: this release will break callers.
 ```
 
 It exits with 0 for an all-clear, 1 if anything is breaking, 3 if nothing is but something is
-undecided, and 2 if it can't run, as when a folder can't be read. A breaking change comes with an
-example unless that would need a type that callers can't name, or more than one function.
+undecided, and 2 if it can't run, as when a folder can't be read. Each breaking change says what
+calling code stops compiling, and most come with an example.
 
 **Imports** come only from the folders that you supply: the version's own, its `vendor`, and each
 `--imports`. That goes for the standard library too, so most libraries need this:
@@ -67,7 +67,8 @@ exported alias. A *sealed* interface is one that has an unexported method.
 | A constant's value or type changes, or it gains or loses a type | Breaking, but a `string`, `bool` or `complex128` may become untyped |
 | A method moves from a value receiver to a pointer receiver | Breaking. The reverse is compatible |
 | A method is added to an interface that isn't sealed | Breaking, even if the method is unexported |
-| A method is added to a sealed interface | Compatible only if each exposed type that implemented it, or that outsiders could embed to implement it, has the method |
+| A method is added to a sealed interface | Compatible only if each exposed type that implemented it, or that outsiders could embed to implement it, has the method. They can embed an alias too, or a different type for each unexported method |
+| A method is added to an interface that's only sealed by embedding another module's, such as `testing.TB` | Breaking, since outsiders can embed that too |
 | An exposed type stops implementing a sealed interface | Breaking |
 | A struct can no longer be compared with `==` | Breaking |
 | A field moves into an embedded struct, or from behind an embedded pointer | Breaking |
@@ -104,28 +105,62 @@ exported alias. A *sealed* interface is one that has an unexported method.
 - An old version with no package that callers could import.
 
 ## What's proved
-- The verdict is an all-clear just when every finding is compatible, and otherwise the report's exit
-  code isn't 0.
-- An error that Go reports in either version gives an undecided finding. Combining the targets
-  loses no finding, other than that the library is empty on some of them. The code that carries
-  findings from one of these steps to the next is only tested.
-- When two versions of an interface are compared, and the old methods are known and all exported,
-  each added method is called breaking. When two versions of a type that isn't an interface are
-  compared, so is each exported method that a value had and that now needs a pointer. Finding the
-  types to compare, and working out their methods, is only tested.
-- Putting the findings in order loses none, and puts the breaking ones first. Printing them is only
-  tested.
-- A line and column are only accepted if the name is spelled there. That it's declared there, and
-  not just mentioned, is checked on every run by code that's only tested.
+The proofs start from Go's description of each version, and take its types on trust. They're about
+runs that finish: that the program never panics or loops is only tested.
+
+- **The two "must always" rules**, for every exported type that both versions define under one name,
+  in a package that callers can import, with the same number of type parameters:
+  - If it was an interface that embedded nothing and had only exported methods, each new method that
+    it lists is called breaking.
+  - If it isn't an interface, each exported method whose receiver went from `T` to `*T` is called
+    breaking. That leaves out a type with two members of one name, which Go reports as an error.
+- **The same rules for other types**, such as aliases, hidden types and those that embed others, but
+  only once two are compared. If an interface's old methods are known and all exported, each added
+  one is called breaking. So is each exported method that a value had and that now needs a pointer.
+  Working out which methods such a type has, and which new type stands for it, is only tested.
+- **Exposed types are compared.** When a type in the API is judged to be unchanged, each named type
+  that was found in it goes on to have its members compared, unless it's a pointer parameter there.
+  Finding those named types is only tested, and so is choosing which types of a declaration to judge.
+- **Removals.** An exported declaration that's gone from a package which callers can still import is
+  called breaking, at the place where it was.
+- **No finding is lost on its way to the exit code.** Each target that's chosen or asked for is
+  judged. What comparing a package, a declaration or a type returns, on any of them, is in the
+  verdict, as are a new module path and a changed file that was found to be unbuilt. There are two
+  exceptions. The library may be empty on some targets, if not on all. And if a hidden type was
+  matched wrongly, the comparison is done again, and the findings of just one of the two count.
+- **The all-clear.** The verdict is an all-clear just when every finding is compatible. Unless it
+  only prints its help, the program exits with 0 only after that verdict, and a report that was
+  written in full. An error that Go reports in either version gives an undecided finding.
+- **Positions.** Nothing is ruled for a target unless each top-level declaration, and each method
+  that's declared on a type, is spelled at the line and column that Go gives, in a file that was
+  supplied. A position that's refused gives an undecided finding, and no other kind is then made.
+  So the rules above are for targets on which none is refused.
+- **Order.** Sorting the findings loses none, and puts the breaking ones first.
+
+## What's checked on every run
+Code that's only tested checks that a name is declared at its position, and not just spelled there.
+It also checks the positions of fields, interface methods and package clauses, and that Go has left
+out no exported declaration.
 
 The build enforces that the program only reads files, and only those that its arguments name. The
 Go code runs in a sandbox, and sees only the text that it's passed.
 
 ## What's only tested
-All the other rulings, and the Go code. Go's type checker is the tests' referee: the examples in the
-tests' findings must compile against the old version and fail against the new, and after an
-all-clear on a generated library, some 200 callers must still compile if they did before. Renaming
-parameters and moving code are tested on generated libraries too.
+All the other rulings, including those on sealed interfaces, and that renaming a parameter or moving
+code raises no alarm. Also the Go code, reading the folders, choosing the targets, telling which
+packages are internal, and turning the findings into the report's lines.
 
-Comparing all of Go's standard library with itself takes about 3 seconds. Aliases are expanded
-wherever they're used, so dozens of aliases that each use the last one twice would exhaust memory.
+- Go's type checker is the referee. The examples in the tests' findings must compile against the old
+  version and fail against the new, and their locations are looked up in the source.
+- Some 240 callers are tried on generated releases, which make up to five changes at once to a
+  library with constants, generics, an internal package and a vendored one. Each caller that stops
+  compiling has to be accounted for by a finding about a name that it reaches. Renaming and moving
+  are tried on those libraries too.
+- On generated libraries with build constraints, the report has to list just the breaking changes
+  that a model gives for each system.
+
+## Speed
+On four cores, comparing all of Go's standard library with itself takes 15 to 26 seconds for the
+three default targets, and 5 to 8 for one. Each further target takes about as long again. Aliases
+are expanded wherever they're used, so dozens of aliases that each use the last one twice would
+exhaust memory.
