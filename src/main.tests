@@ -55,6 +55,15 @@ test "what the go command leaves out of a module is left out" with scenarios {
   ]) == (0, [])
 }
 
+test "a package may be called vendor" with scenarios {
+  expect summary("old new", [
+    ("old/a.go", "package lib"),
+    ("old/api/vendor/a.go", "package vendor; var V int"),
+    ("new/a.go", "package lib"),
+    ("new/api/vendor/a.go", "package vendor"),
+  ]) == (1, ["old/api/vendor/a.go:1:21: vendor.V: it was removed"])
+}
+
 test "imports come from the module, its vendor folder and --imports" with scenarios {
   source = `package lib; import (_ "x.io/lib/sub"; _ "v.io/dep"; _ "io"; _ "m.io/mod/part")`
   files: List<(Str, [u8])> = [
