@@ -51,8 +51,11 @@ fn add_own_packages(root: Root, below: Str, edit packages: List<SourcePackage>) 
     })
   }
 
+  // A folder called vendor can be a package, but those below it are other people's.
+  if below.split('/').last() == "vendor" { return }
+
   for entry in entries {
-    is_skipped = is_hidden(entry.name) or entry.name is "testdata" | "vendor"
+    is_skipped = is_hidden(entry.name) or entry.name == "testdata"
     if entry.stat.kind == :folder and not is_skipped {
       add_own_packages(root, join(below, entry.name), edit packages)
     }
