@@ -52,3 +52,9 @@ test "nothing is described of a package with a syntax error" {
   expect library.declarations.is_empty() and library.packages["."].clause is none
   expect library.errors.map(error => error.position?.file else "") == ["other.go"]
 }
+
+test "a target doesn't have the tags of the machine that runs this" {
+  tag = each("amd64.v1", "arm64.v8.0", "goexperiment.regabiargs")
+  file = File { path: "a.go", source: concat(["//go:build {tag}\n\npackage lib"]) }
+  expect not Go.read_header(file, Target { system: "linux", architecture: "386" }).is_built
+}
