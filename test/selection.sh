@@ -23,8 +23,15 @@ for outer in . $names; do
   for inner in . $names; do declare_in "$outer/$inner" ''; done
 done
 
+# There's a target for each architecture, and a file for each tag that Go sets for one of them.
+targets=$(go tool dist list | grep -E '^(linux|js)/')
+for target in $targets; do
+  GOOS=${target%/*} GOARCH=${target#*/} go list -f '{{join context.ToolTags "\n"}}' unsafe
+done | sort -u > tags
+while read -r tag; do declare_in . "//go:build $tag"; done < tags
+
 echo 'module old' > old/go.mod
 cp -R old new
 find new -name '*.go' | while read -r file; do echo 'package lib' > "$file"; done
 
-expect_same_files linux/amd64
+for target in $targets; do expect_same_files "$target"; done
