@@ -13,6 +13,7 @@ import (
 	"go/types"
 	"io"
 	"path"
+	"slices"
 	"strconv"
 	"strings"
 )
@@ -36,13 +37,53 @@ func matches(file File, target Target) (bool, error) {
 		GOARCH:      target.Architecture,
 		Compiler:    "gc",
 		BuildTags:   target.Tags,
-		ToolTags:    build.Default.ToolTags,
+		ToolTags:    toolTags(target.Architecture),
 		ReleaseTags: build.Default.ReleaseTags,
 		OpenFile: func(string) (io.ReadCloser, error) {
 			return io.NopCloser(bytes.NewReader(file.Source)), nil
 		},
 	}
 	return context.MatchFile("", path.Base(file.Path))
+}
+
+// The processor features that the go command assumes, unless GOAMD64 or the like says otherwise.
+var featureTags = map[string][]string{
+	"386":      {"386.sse2"},
+	"amd64":    {"amd64.v1"},
+	"arm":      {"arm.5", "arm.6", "arm.7"},
+	"arm64":    {"arm64.v8.0"},
+	"mips":     {"mips.hardfloat"},
+	"mipsle":   {"mipsle.hardfloat"},
+	"mips64":   {"mips64.hardfloat"},
+	"mips64le": {"mips64le.hardfloat"},
+	"ppc64":    {"ppc64.power8"},
+	"ppc64le":  {"ppc64le.power8"},
+	"riscv64":  {"riscv64.rva20u64"},
+	"wasm":     {"wasm.satconv", "wasm.signext"},
+}
+
+// toolTags returns the tags that the go command sets. build.Default only has this machine's.
+func toolTags(architecture string) []string {
+	tags := slices.Clone(featureTags[architecture])
+	for _, tag := range build.Default.ToolTags {
+		if strings.HasPrefix(tag, "goexperiment.") && !strings.HasPrefix(tag, "goexperiment.regabi") {
+			tags = append(tags, tag)
+		}
+	}
+	if passesArgumentsInRegisters(architecture) {
+		tags = append(tags, "goexperiment.regabiwrappers", "goexperiment.regabiargs")
+	}
+	return tags
+}
+
+func passesArgumentsInRegisters(architecture string) bool {
+	switch architecture {
+	case "amd64", "arm64", "loong64", "ppc64", "ppc64le", "riscv64":
+		return true
+	case "s390x":
+		return slices.Contains(build.Default.ReleaseTags, "go1.26")
+	}
+	return false
 }
 
 // Describe type-checks the library's own packages. An import can only resolve to one of packages.
