@@ -115,6 +115,20 @@ test "a new module path or package name breaks imports, and nothing else" with s
     )
 }
 
+test "a go.mod in just one version leaves the import path in doubt" with scenarios {
+  files: List<(Str, [u8])> = [
+    ("with/go.mod", "module x.io/lib/v2"),
+    ("with/a.go", "package lib"),
+    ("without/a.go", "package lib"),
+  ]
+
+  expect summary(each("with without", "without with"), files)
+    == (
+      3,
+      ["with/go.mod:1:1: x.io/lib/v2: the other version has no go.mod, and may have another path"],
+    )
+}
+
 test "a package that go build would refuse is undecided" with scenarios {
   other = each("package other", "//go:build (\n\npackage lib", "package lib; func F[T any]() \{}")
   expect summary("old new", [
