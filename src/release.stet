@@ -125,6 +125,10 @@ fn with_targets(finding: Finding, by_target: Map<Text, Set<Finding>>) -> Finding
 }
 
 fn module_findings(before: Root, after: Root) -> List<Finding> {
+  // It stands in the way of an all-clear just when the versions don't agree on the module's path.
+  claim (before.go_mod?.path == after.go_mod?.path)
+    == every finding in result { finding.ruling is :compatible(_) }
+
   was = before.go_mod else return []
   now = after.go_mod else return []
   if was.path == now.path { return [] }
