@@ -94,6 +94,7 @@ pub table Doubt         | headline: Str {
   more_type_parameters  | "it has more type parameters, and calls may or may not be able to infer them"
   unknown_inference     | "a constraint is looser, and calls may have relied on it to infer type arguments"
   unknown_constraint    | "a constraint demands another method, which the types that it listed may or may not have"
+  unknown_module_path   | "the other version has no go.mod, and may have another path"
   not_built             | "the file changed, but isn't built for any target that was judged"
 }
 

@@ -132,6 +132,7 @@ test "a go.mod in just one version leaves the import path in doubt" with scenari
 test "a package that go build would refuse is undecided" with scenarios {
   other = each("package other", "//go:build (\n\npackage lib", "package lib; func F[T any]() \{}")
   expect summary("old new", [
+    ("old/go.mod", "module lib\ngo 1.17"),
     ("old/a.go", "package lib"),
     ("new/go.mod", "module lib\ngo 1.17"),
     ("new/a.go", "package lib"),

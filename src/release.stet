@@ -129,16 +129,26 @@ fn module_findings(before: Root, after: Root) -> List<Finding> {
   claim (before.go_mod?.path == after.go_mod?.path)
     == every finding in result { finding.ruling is :compatible(_) }
 
-  was = before.go_mod else return []
-  now = after.go_mod else return []
-  if was.path == now.path { return [] }
+  match (before.go_mod, after.go_mod) {
+    (some(was), some(now)) if was.path != now.path => [
+      Finding {
+        ruling: :breaking(:module_moved),
+        subject: was.path,
+        position: after.module_position(),
+        details: ["now: {now.path}"],
+      },
+    ]
+    (some(was), none) => [lone_module(was.path, before)]
+    (none, some(now)) => [lone_module(now.path, after)]
+    else => []
+  }
+}
 
-  [
-    Finding {
-      ruling: :breaking(:module_moved),
-      subject: was.path,
-      position: after.module_position(),
-      details: ["now: {now.path}"],
-    },
-  ]
+fn lone_module(path: Str, root: Root) -> Finding {
+  Finding {
+    ruling: :undecided(:unknown_module_path),
+    subject: path,
+    position: root.module_position(),
+    details: ["Give that version a go.mod, with the path that callers import it by."],
+  }
 }
