@@ -37,6 +37,16 @@ test "imports resolve only to supplied packages, even for the standard library" 
   expect type_of_v(describe(`import "io"; var V io.Reader`)) == :invalid
 }
 
+test "it's an error to import a command, or someone else's internal package" {
+  (path, folder) = each(
+    ("lib/cmd/main", "cmd/main"),
+    ("lib/a/internal/x", "a/internal/x"),
+    ("dep/internal/x", "dep/internal/x"),
+  )
+
+  expect errors("import _ \"{path}\"\n-- {folder}/x.go\nfunc main() \{}").size == 1
+}
+
 test "an import cycle is an error" {
   expect errors("import _ \"lib/a\"\n-- a/a.go\nimport _ \"lib\"")
     == ["could not import lib (import cycle)"]
