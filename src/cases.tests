@@ -12,7 +12,8 @@ pub fn compiles(code: Str, library: Str) -> Bool { caller_errors(code, library).
 // Returns the numbers of the lines of `code` that don't compile against the library.
 pub fn caller_errors(code: Str, library: Str) -> List<Int> {
   supplied = packages(library)
-  imports = supplied.map(package => "import \"{package.import_path}\"; ").join("")
+  importable = supplied.filter(package => not package.import_path.contains("/internal"))
+  imports = importable.map(package => "import \"{package.import_path}\"; ").join("")
   file = File { path: "caller.go", source: concat(["package caller; ", imports, code]) }
   caller = SourcePackage { id: "caller", import_path: "caller", is_own: true, files: [file] }
   Go.describe(supplied + [caller], "amd64").errors.filter_map(error => {

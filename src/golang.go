@@ -140,19 +140,41 @@ type checked struct {
 	err error
 }
 
-// Import makes checker the only importer that go/types has.
-func (c *checker) Import(importPath string) (*types.Package, error) {
+// importer is the only one that go/types has. It resolves the imports of one package.
+type importer struct {
+	checker *checker
+	from    SourcePackage
+}
+
+func (i importer) Import(importPath string) (*types.Package, error) {
 	if importPath == "unsafe" {
 		return types.Unsafe, nil
 	}
 	if importPath == "C" {
 		return nil, errors.New("code that uses cgo can't be checked")
 	}
-	source, isSupplied := c.sources[importPath]
+	source, isSupplied := i.checker.sources[importPath]
 	if !isSupplied {
 		return nil, errors.New("it isn't in the supplied folders; add one with --imports")
 	}
-	return c.load(source)
+	if i.from.IsOwn && !mayImport(i.from, importPath) {
+		return nil, errors.New("it's internal to another folder")
+	}
+	pkg, err := i.checker.load(source)
+	if err == nil && pkg.Name() == "main" {
+		return nil, errors.New("it's a command")
+	}
+	return pkg, err
+}
+
+// mayImport applies the go command's rule for internal packages, which go/types doesn't know.
+func mayImport(from SourcePackage, importPath string) bool {
+	at := strings.LastIndex("/"+importPath+"/", "/internal/")
+	if at == 0 {
+		// It's only for a library that has no module path in its import paths, as Go's own hasn't.
+		return from.ImportPath == path.Clean(from.ID)
+	}
+	return at < 0 || strings.HasPrefix(from.ImportPath+"/", importPath[:at])
 }
 
 func (c *checker) load(source SourcePackage) (*types.Package, error) {
@@ -176,7 +198,7 @@ func (c *checker) check(source SourcePackage) checked {
 	c.api.Packages[source.ID] = described
 
 	config := types.Config{
-		Importer:         c,
+		Importer:         importer{c, source},
 		Sizes:            c.sizes,
 		IgnoreFuncBodies: !source.IsOwn,
 		Error: func(err error) {

@@ -9,7 +9,9 @@ for package in bufio container/list go/ast go/types log/slog net/url slices text
   cp "$std/$package"/*.go "old/$package"
 done
 chmod -R u+w old
-printf 'module example.com/copy\n' > old/go.mod
+
+# Under any other name, it couldn't import the standard library's internal packages.
+printf 'module std\n' > old/go.mod
 
 cp -R old new
 "$PROGRAM" old new --imports "$std" > report
