@@ -222,6 +222,47 @@ test "a system can lose code whose files are all built for other systems" with s
   expect result.exit_code == 1 and result.stdout.contains("Only for plan9/amd64.")
 }
 
+test "a change to a common file can break one system's unchanged file" with scenarios {
+  embedder = `package lib; type T struct{ base }`
+  expect summary("old new", [
+    ("old/a.go", "package lib; type base int; func (base) M()"),
+    ("old/a_freebsd.go", embedder),
+    ("new/a.go", "package lib; type base int; func (*base) M()"),
+    ("new/a_freebsd.go", embedder),
+  ]) == (1, ["new/a_freebsd.go:1:19: lib.T.M: the method now needs a pointer receiver"])
+}
+
+test "a vendored file can change for just one system" with scenarios {
+  source = `package lib; import "dep"; type I = dep.I`
+  elsewhere = "//go:build !plan9\n\npackage dep; type I any"
+  (code, headlines) = summary("old new", [
+    ("old/a.go", source),
+    ("old/vendor/dep/a.go", elsewhere),
+    ("old/vendor/dep/a_plan9.go", `package dep; type I interface{}`),
+    ("new/a.go", source),
+    ("new/vendor/dep/a.go", elsewhere),
+    ("new/vendor/dep/a_plan9.go", `package dep; type I interface{ M() }`),
+  ])
+
+  expect code == 1 and headlines[0].starts_with("new/vendor/dep/a_plan9.go:1:32: dep.I.M")
+}
+
+test "a common file can start to use what an import lacks on a usual system" with scenarios {
+  expect summary("old new -I std", [
+    ("old/a.go", "package lib"),
+    ("new/a.go", `package lib; import "syscall"; var _ = syscall.Kill`),
+    ("std/syscall/a.go", "package syscall"),
+    ("std/syscall/b.go", "//go:build unix\n\npackage syscall; func Kill()"),
+  ]) == (3, ["new/a.go:1:48: the new version: it fails to type-check"])
+}
+
+test "renaming a parameter raises nothing on a less common target" with scenarios {
+  expect summary("old new", [
+    ("old/a_freebsd_arm64.go", "package lib; func F(a int)"),
+    ("new/a_freebsd_arm64.go", "package lib; func F(b int)"),
+  ]) == (0, [])
+}
+
 test "a system that the library never worked on raises nothing" with scenarios {
   common = `package lib; func F(a int) { f(a) }`
   helper = "//go:build linux || darwin || windows\n\npackage lib; func f(a int) \{}"
