@@ -8,8 +8,8 @@ import ./golang { File, Go, SourcePackage, Target }
 // `label` is what the user called the folder.
 pub data Root { folder: Path, label: Text, prefix: Text, go_mod: GoMod? }
 
-// `packages` has the files for every target.
-pub data Library { root: Root, packages: List<SourcePackage> }
+// Both lists have the files for every target. `vendored` is all that's below the vendor folder.
+pub data Library { root: Root, packages: List<SourcePackage>, vendored: List<SourcePackage> }
 
 pub data NoModulePath { file: Text }
 
@@ -31,7 +31,28 @@ pub fn Root.module_position(self) -> Position? {
 pub fn read_library(take root: Root) -> Library {
   var packages = List<SourcePackage>()
   add_own_packages(root, "", edit packages)
-  Library { root, packages }
+
+  var vendored = List<SourcePackage>()
+  if root.list("").any(entry => entry.name == "vendor" and entry.stat.kind == :folder) {
+    add_vendored_packages(root, "", edit vendored)
+  }
+
+  Library { root, packages, vendored }
+}
+
+fn add_vendored_packages(root: Root, import_path: Str, edit packages: List<SourcePackage>) {
+  below = join("vendor", import_path)
+  entries = root.list(below)
+  files = root.read_files(below, entries)
+  if not import_path.is_empty() and not files.is_empty() {
+    packages.push(SourcePackage { id: import_path, import_path, is_own: false, files })
+  }
+
+  for entry in entries {
+    if entry.stat.kind == :folder {
+      add_vendored_packages(root, join(import_path, entry.name), edit packages)
+    }
+  }
 }
 
 // Visits the folders that `go build ./...` would.

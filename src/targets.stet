@@ -1,16 +1,19 @@
 // Chooses the targets to judge a release for, so that no changed file goes unseen.
-import ./golang { File, Go, Target }
+import ./golang { File, Go, SourcePackage, Target }
 import ./sources { Library, Root }
 
 const usual: List<Text> = ["linux/amd64", "darwin/arm64", "windows/amd64"]
 
-// Between them, these and the usual ones have each system and architecture that Go builds for.
+// These are the rest of `go tool dist list`. Of two that build the same files, the first is judged.
 const others: List<Text> = [
   "linux/386", "linux/arm", "linux/arm64", "linux/loong64", "linux/mips", "linux/mipsle",
   "linux/mips64", "linux/mips64le", "linux/ppc64", "linux/ppc64le", "linux/riscv64", "linux/s390x",
   "darwin/amd64", "windows/386", "windows/arm64", "freebsd/amd64", "netbsd/amd64", "openbsd/amd64",
   "dragonfly/amd64", "solaris/amd64", "illumos/amd64", "aix/ppc64", "android/arm64", "ios/arm64",
-  "plan9/amd64", "js/wasm", "wasip1/wasm",
+  "plan9/amd64", "js/wasm", "wasip1/wasm", "android/386", "android/amd64", "android/arm",
+  "freebsd/386", "freebsd/arm", "freebsd/arm64", "ios/amd64", "netbsd/386", "netbsd/arm",
+  "netbsd/arm64", "openbsd/386", "openbsd/arm", "openbsd/arm64", "openbsd/ppc64", "openbsd/riscv64",
+  "plan9/386", "plan9/arm",
 ]
 
 // Reads a target such as linux/amd64, or with build tags linux/amd64,purego.
@@ -38,7 +41,7 @@ pub fn name(target: Target) -> Text {
 pub type Change = List<File>
 
 // Returns each usual target that builds a different set of files from the ones before it, and then
-// each other target that it takes to build a changed file, or a new combination of them.
+// each other target that it takes to build a changed file, or to build it along with other files.
 pub fn choose(
   before: Library,
   after: Library,
@@ -59,39 +62,55 @@ pub fn choose(
     }
   }
 
-  chosen + for_other_combinations(before, changes, import_roots, chosen)
+  changed = (changes + changes_in_vendor(before, after)).flat_map(files => files)
+  chosen + for_other_combinations(before, after, changed, import_roots, chosen)
 }
 
-// Code that moves between files can be lost to a target, though other targets build all of those
-// files. If the old version doesn't type-check for such a target, it has no callers there.
+// What a change does depends on the files that it's built with, even those that haven't changed.
+// If the old version doesn't type-check for a target, it has no callers there.
 fn for_other_combinations(
   before: Library,
-  changes: [Change],
+  after: Library,
+  changed: [File],
   import_roots: [Root],
   chosen: [Target],
 ) -> List<Target> {
-  var added = List<Target>(), unsupported = Set<List<Bool>>()
-  var seen = Set.of(chosen.map(target => combination(changes, target)))
-  for target in others.filter_map(name => split(name)) {
-    built = combination(changes, target)
-    if not built.has(true) or seen.has(built) { continue }
+  if changed.is_empty() { return [] }
 
-    old_files = selection(before, target)
-    if unsupported.has(old_files) { continue }
+  var added = List<Target>()
+  var seen = Map.of(chosen, target => (combination(before, changed, target), target))
+  for target in (usual + others).filter_map(name => split(name)) {
+    if chosen.has(target) or not changed.any(file => is_built(file, target)) { continue }
+
+    // The standard library differs on every target, so imports only tell the usual ones apart.
+    built = combination(before, changed, target)
+    if seen.get(built) is some(similar) {
+      if not usual.has(name(target)) { continue }
+      if gathers_same_files(before, import_roots, target, similar)
+          and gathers_same_files(after, import_roots, target, similar) {
+        continue
+      }
+    }
 
     if Go.describe(before.gather(import_roots, target), target.architecture).errors.is_empty() {
       added.push(target)
-      seen.add(built)
-    } else {
-      unsupported.add(old_files)
+      seen[built] = target
     }
   }
 
   added
 }
 
-fn combination(changes: [Change], target: Target) -> List<Bool> {
-  changes.flat_map(files => files.map(file => is_built(file, target)))
+fn combination(before: Library, changed: [File], target: Target) -> List<Bool> {
+  selection(before, target) + changed.map(file => is_built(file, target))
+}
+
+fn gathers_same_files(library: Library, import_roots: [Root], a: Target, b: Target) -> Bool {
+  paths(library.gather(import_roots, a)) == paths(library.gather(import_roots, b))
+}
+
+fn paths(packages: [SourcePackage]) -> List<Text> {
+  packages.flat_map(package => package.files.map(file => file.path))
 }
 
 // Returns a version of each changed file that has one which none of the targets builds.
@@ -119,8 +138,15 @@ fn is_built(file: File, target: Target) -> Bool { Go.read_header(file, target).i
 // Returns the files that are new, edited or gone. An edit may be to the //go:build line, so the old
 // version of the file counts too.
 pub fn changes(before: Library, after: Library) -> List<Change> {
-  was = files_by_place(before)
-  now = files_by_place(after)
+  differences(by_place(before.root, before.packages), by_place(after.root, after.packages))
+}
+
+// The library needn't import these, so it's no loss if no target builds one.
+fn changes_in_vendor(before: Library, after: Library) -> List<Change> {
+  differences(by_place(before.root, before.vendored), by_place(after.root, after.vendored))
+}
+
+fn differences(was: Map<Text, read File>, now: Map<Text, read File>) -> List<Change> {
   var changes = List<Change>()
   for place, file in now {
     match was.get(place) {
@@ -136,10 +162,10 @@ pub fn changes(before: Library, after: Library) -> List<Change> {
   changes
 }
 
-fn files_by_place(library: Library) -> Map<Text, read File> {
+fn by_place(root: Root, packages: [SourcePackage]) -> Map<Text, read File> {
   var files = Map<Text, read File>()
-  for package in library.packages {
-    for file in package.files { files[file.path.trim_prefix(library.root.label)] = file }
+  for package in packages {
+    for file in package.files { files[file.path.trim_prefix(root.label)] = file }
   }
 
   files
