@@ -137,3 +137,29 @@ test "it's undecided if a change would take type arguments to judge" {
   expect rulings(was, was.replace("apply(int)", "apply(uint)"))
     == ["undecided unknown_implementer lib.Option"]
 }
+
+test "an interface can stop implementing another module's, by no longer embedding it" {
+  other = "\n-- dep/x/x.go\ntype Expr interface\{ M(); expr() }"
+  was = "import \"dep/x\"; type E interface\{ x.Expr }{other}"
+  expect rulings(was, "type E interface\{ M() }{other}") == ["breaking seal_lost lib.E"]
+}
+
+test "a constraint or an unnamed struct can stop implementing a sealed interface" {
+  implementer = each(
+    `type C interface{ comparable; M(); seal() }`,
+    `var V struct{ a; b }; type a int; func (a) seal(); type b int; func (b) M()`,
+  )
+
+  expect rulings(
+    "type I interface\{ M(); seal() }; {implementer}",
+    "type I interface\{ M(); N(); seal() }; {implementer}",
+  ) == ["breaking implementer_lost lib.I"]
+}
+
+test "one hidden type in place of another isn't a rename, if the API still has the first" {
+  was = `type a int; type b int; type O[T any] interface{ apply(T) }; func F(O[a])`
+    + "; type S int; func (S) apply(a)"
+  expect rulings(was, was.replace("apply(a)", "apply(b)"))
+    == ["undecided unknown_implementer lib.O"]
+  expect rulings(was, was.replace("(a)", "(b)").replace("[a]", "[b]")).is_empty()
+}
