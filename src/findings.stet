@@ -39,6 +39,7 @@ pub table Breakage        | headline: Str {
   types_merged            | "it's now the same type as another"
   method_required         | "the method was added to an interface that outsiders can implement"
   implementer_lost        | "one of the library's types no longer implements it"
+  seal_lost               | "it no longer implements another module's sealed interface"
   embedding_falls_short   | "embedding one of the library's types is no longer enough to implement it"
   type_parameters_changed | "its number of type parameters changed"
   constraint_tightened    | "a type parameter's constraint is stricter"
@@ -75,6 +76,7 @@ pub table account(breakage: Breakage) -> Str {
   :types_merged            => "A type switch that has a case for each of them stops compiling."
   :method_required         => "Code that uses a type of its own as this interface stops compiling, until that type has the method."
   :implementer_lost        => "Code that uses that type as this interface stops compiling."
+  :seal_lost               => "Code that uses it as that interface stops compiling."
   :embedding_falls_short   => "Code that implements it that way, with a type of its own, stops compiling."
   :type_parameters_changed => "Code that instantiates it as before, or uses it without type arguments, stops compiling."
   :constraint_tightened    => "Code that passes a type argument which only met the old constraint stops compiling."

@@ -8,15 +8,15 @@ import ./defined_types { pair_subject }
 import ./findings { Finding }
 import ./interfaces { Side, method_subject }
 import ./members { Members, members }
-import ./pairing { Pairing }
+import ./pairing { Pairing, Place }
 import ./shapes { are_identical, match_pattern }
 import ./spelling { Scope, is_exported }
 import ./subjects { Subject }
 import ./type_sets { TypeSet, is_only_constraint, type_set }
 import ./version { Version, declared_type, mentions_parameter }
 
-type Provider { name: Text, type: Type, is_nameable: Bool, was: Members, now: Members }
-type Seal { subject: Subject, was: Side, now: Side }
+type Provider { place: Place, type: Type, can_be_embedded: Bool, was: Members, now: Members }
+type Seal { pairing: read Pairing, subject: Subject, was: Side, now: Side }
 
 // Each provider is listed under each of its unexported methods.
 type Providers = Map<Name, List<Frozen<Provider>>>
@@ -24,7 +24,8 @@ type Providers = Map<Name, List<Frozen<Provider>>>
 type Answer = no | maybe | yes
 
 pub fn sealed_findings(pairing: Pairing) -> List<Finding> {
-  if pairing.sealed.is_empty() { return [] }
+  foreign = foreign_sealed_interfaces(pairing)
+  if pairing.sealed.is_empty() and foreign.is_empty() { return [] }
 
   providers = providers_by_method(pairing)
   var found = List<Finding>()
@@ -42,10 +43,64 @@ pub fn sealed_findings(pairing: Pairing) -> List<Finding> {
       after: Scope { version: pairing.after, parameters: [] },
     }
 
-    found.append(Seal { subject, was, now }.findings(providers))
+    found.append(Seal { pairing, subject, was, now }.findings(providers))
+  }
+
+  found + foreign.flat_map(name => lost_seal_findings(pairing, providers, name))
+}
+
+// Callers can name these for themselves, though the library only embeds them or keeps them hidden.
+fn foreign_sealed_interfaces(pairing: Pairing) -> List<Name> {
+  before = pairing.before
+  exposed = Set.of(pairing.pairs.map(pair => pair.name))
+  before.api.declarations.keys().filter(name => {
+    not before.is_own(name)
+      and not exposed.has(name)
+      and before.public_name(name) is not none
+      and type_set(before, declared_type(before.declaration(name))).is_sealed()
+  })
+}
+
+// A type can only get the interface's unexported methods by embedding, so their names are enough.
+fn lost_seal_findings(pairing: Pairing, providers: Providers, interface: Name) -> List<Finding> {
+  before = pairing.before
+  was = type_set(before, declared_type(before.declaration(interface)))
+
+  // If the new version doesn't mention the interface, it's taken to be as it was.
+  demands = if pairing.after.api.declarations.get(interface) is some(declaration) {
+    seals(type_set(pairing.after, declared_type(declaration)))
+  } else {
+    seals(was)
+  }
+
+  var found = List<Finding>()
+  for provider in providers.get(seals(was)[0].name) else [] {
+    is_lost = [false, true].any(by_pointer => {
+      was.methods.all((_, method) => offers(before, provider.was, method, by_pointer) != :no)
+        and demands.any(seal => is_missing(provider.now, seal.name, by_pointer))
+    })
+
+    if not is_lost { continue }
+
+    name = Scope { version: before, parameters: [] }.qualified(interface)
+    found.push(Finding {
+      ruling: :breaking(:seal_lost),
+      subject: provider.place.name,
+      position: provider.place.position,
+      details: ["The interface is {name}."],
+    })
   }
 
   found
+}
+
+fn is_missing(members: Members, method: Name, by_pointer: Bool) -> Bool {
+  access = members.methods.get(method) else return members.is_complete
+  access.needs_pointer and not by_pointer
+}
+
+fn seals(set: TypeSet) -> List<Method> {
+  set.sorted_methods().filter(method => not is_exported(method.name))
 }
 
 fn providers_by_method(pairing: Pairing) -> Providers {
@@ -53,10 +108,10 @@ fn providers_by_method(pairing: Pairing) -> Providers {
   after = pairing.after
   var providers: Providers = Map()
   for pair in pairing.pairs {
-    name = pair_subject(before, after, pair).name
+    place = pair_subject(before, after, pair).place()
     type = declared_type(before.declaration(pair.name))
     is_nameable = before.public_name(pair.name) is not none
-    add_provider(edit providers, pairing, name, type, pair.now, is_nameable)
+    add_provider(edit providers, pairing, place, type, pair.now, is_nameable)
   }
 
   // An alias such as `type Base = *base` can be embedded, though it isn't a name for `base`.
@@ -72,7 +127,7 @@ fn providers_by_method(pairing: Pairing) -> Providers {
     add_provider(
       edit providers,
       pairing,
-      qualified,
+      Place { name: qualified, position: now.position },
       type,
       pointee(after, declared_type(now)),
       is_nameable: true,
@@ -81,15 +136,14 @@ fn providers_by_method(pairing: Pairing) -> Providers {
 
   for (was, now), place in pairing.sealed {
     if was is :interface(_) {
-      add_provider(
-        edit providers,
-        pairing,
-        "The interface in {place.name}",
-        was,
-        now,
-        is_nameable: false,
-      )
+      unnamed = Place { ..place, name: "The interface in {place.name}" }
+      add_provider(edit providers, pairing, unnamed, was, now, is_nameable: false)
     }
+  }
+
+  for (was, now), place in pairing.unnamed_structs {
+    unnamed = Place { ..place, name: "The struct in {place.name}" }
+    add_provider(edit providers, pairing, unnamed, was, now, is_nameable: false)
   }
 
   providers
@@ -98,17 +152,18 @@ fn providers_by_method(pairing: Pairing) -> Providers {
 fn add_provider(
   edit providers: Providers,
   pairing: Pairing,
-  name: Str,
+  place: Place,
   type: Type,
   new_type: Type,
   is_nameable: Bool,
 ) {
   was = members(pairing.before, type)
   keys = was.methods.keys().filter(key => not is_exported(key))
-  if keys.is_empty() or is_only_constraint(pairing.before, type) { return }
+  if keys.is_empty() { return }
 
   now = members(pairing.after, new_type)
-  provider = Frozen.of(Provider { name, type, is_nameable, was, now })
+  can_be_embedded = is_nameable and not is_only_constraint(pairing.before, type)
+  provider = Frozen.of(Provider { place, type, can_be_embedded, was, now })
   for key in keys { providers.get_or_insert(key, []).push(provider) }
 }
 
@@ -119,7 +174,7 @@ fn pointee(version: Version, type: Type) -> Type {
 
 fn Seal.findings(self, providers: Providers) -> List<Finding> {
   var found = List<Finding>()
-  for provider in providers.get(@seals()[0].name) else [] {
+  for provider in providers.get(seals(@was.set)[0].name) else [] {
     finding = @provider_finding(provider, by_pointer: false)
       else @provider_finding(provider, by_pointer: true)
       else continue
@@ -145,11 +200,6 @@ fn Seal.findings(self, providers: Providers) -> List<Finding> {
   })
 }
 
-// Returns the old version's unexported methods. There's at least one.
-fn Seal.seals(self) -> List<Method> {
-  @was.set.sorted_methods().filter(method => not is_exported(method.name))
-}
-
 // Returns the methods that a provider has to supply in the new version.
 fn Seal.demands(self) -> List<Method> {
   @now.set.sorted_methods().filter(method => {
@@ -167,7 +217,7 @@ fn Seal.provider_finding(self, provider: Provider, by_pointer: Bool) -> Finding?
     if answer == :no { did_implement = false }
   }
 
-  if not did_implement and not provider.is_nameable { return none }
+  if not did_implement and not provider.can_be_embedded { return none }
 
   var lacking = List<Text>(), is_certain = false
   for method in @demands() {
@@ -183,14 +233,14 @@ fn Seal.provider_finding(self, provider: Provider, by_pointer: Bool) -> Finding?
   names = lacking.join(", ")
   if not is_certain or did_supply == :maybe {
     return @subject.finding(:undecided(:unknown_implementer), [
-      "{star}{provider.name} may lack {names}.",
+      "{star}{provider.place.name} may lack {names}.",
     ])
   }
 
   type: Type = if by_pointer { :pointer(provider.type) } else { provider.type }
   @subject.finding(
     :breaking(if did_implement { :implementer_lost } else { :embedding_falls_short }),
-    ["{star}{provider.name} lacks {names}."],
+    ["{star}{provider.place.name} lacks {names}."],
     @example(type, did_implement),
   )
 }
@@ -199,7 +249,7 @@ fn Seal.provider_finding(self, provider: Provider, by_pointer: Bool) -> Finding?
 // do that with types which all lack `demand`.
 fn Seal.joint_finding(self, providers: Providers, demand: Method) -> Finding? {
   var names = List<Text>(), is_certain = true
-  for seal in @seals() {
+  for seal in seals(@was.set) {
     (name, is_sure) = try @source_without(demand, seal, providers.get(seal.name) else [])
     names.push_unique(name)
     is_certain = is_certain and is_sure
@@ -228,7 +278,7 @@ fn Seal.source_without(
 ) -> (Text, Bool)? {
   var possible: (Text, Bool)? = none
   for provider in providers {
-    if not provider.is_nameable { continue }
+    if not provider.can_be_embedded { continue }
 
     for by_pointer in [false, true] {
       match (
@@ -236,8 +286,8 @@ fn Seal.source_without(
         @lacks(provider, demand, by_pointer),
       ) {
         (:no, _) | (_, :no) => {}
-        (:yes, :yes) => return (provider.name, true)
-        else => possible = (provider.name, false)
+        (:yes, :yes) => return (provider.place.name, true)
+        else => possible = (provider.place.name, false)
       }
     }
   }
@@ -289,7 +339,7 @@ fn Seal.is_unchanged(self, provider: Provider, wanted: Method) -> Bool {
   new_offer = provider.now.methods.get(wanted.name) else return false
 
   // Callers can't see these signatures, so their types stay out of the real pairing.
-  var pairing = Pairing(@subject.before.version, @subject.after.version, pinned: Set())
+  var pairing = copy @pairing
   [(old_wanted, wanted), (old_offer.method, new_offer.method)].all(((was, now)) => {
     pairing.compare(:function(was.signature), :function(now.signature), @subject.place()) == :same
   })
