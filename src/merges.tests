@@ -38,3 +38,13 @@ test "a generic type can't become an alias that ignores an argument" {
   expect rulings(`type ID[T any] int`, `type id int; type ID[T any] = id`)
     == ["breaking types_merged lib.ID"]
 }
+
+test "an alias can tell two hidden types apart by a type argument" {
+  was = `type G[T any] int; type a int; type b int; type A = G[a]; type B = G[b]`
+  expect rulings(was, was.replace("G[b]", "G[a]")) == ["breaking types_merged lib.b"]
+}
+
+test "two generic types can become one for just some arguments" {
+  now = `type p[X, Y any] int; type A[T any] = p[T, int]; type B[T any] = p[int, T]`
+  expect rulings(`type A[T any] int; type B[T any] int`, now) == ["breaking types_merged lib.B"]
+}
