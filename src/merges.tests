@@ -48,3 +48,31 @@ test "two generic types can become one for just some arguments" {
   now = `type p[X, Y any] int; type A[T any] = p[T, int]; type B[T any] = p[int, T]`
   expect rulings(`type A[T any] int; type B[T any] int`, now) == ["breaking types_merged lib.B"]
 }
+
+fn expect_agrees_with_go(was: Str, now: Str, a: Str, b: Str) {
+  code = "func _(v any) \{ switch v.(type) \{ case {a}, {b}: } }"
+  expect compiles(code, was)
+  expect (now, rulings(was, now).is_empty()) == (now, compiles(code, now))
+}
+
+const wrappers: List<Text> = ["X", "*X", "func(X)", `struct{ F X }`, `interface{ M() X }`, "G[X]"]
+
+test "hidden types are merged just when Go says so, wherever an alias has them" {
+  shape = wrappers[each(0..wrappers.size)].replace("X", wrappers[each(0..wrappers.size)])
+  start = "type G[T any] int; type (a int; b int; c int); type A = {shape.replace("X", "a")}"
+  expect_agrees_with_go(
+    "{start}; type B = {shape.replace("X", "b")}",
+    "{start}; type B = {shape.replace("X", each("a", "c"))}",
+    "lib.A",
+    "lib.B",
+  )
+}
+
+test "so are generic types, wherever their parameters go" {
+  lists = ["T, int", "int, T", "*T, int", "*int, T", "[]T, int"]
+  a = "type A[T any] = p[{lists[each(0..lists.size)]}]"
+  b = "type B[T any] = p[{lists[each(0..lists.size)]}]"
+  now = "type p[X, Y any] int; {a}; {b}"
+  cases = "lib.A[int], lib.A[*int], lib.A[[]int]"
+  expect_agrees_with_go(`type A[T any] int; type B[T any] int`, now, cases, cases.replace("A", "B"))
+}
