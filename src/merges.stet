@@ -25,7 +25,8 @@ pub fn merge_findings(pairing: Pairing) -> List<Finding> {
       }
       :named(target) if keeps_its_name(pair) or not target.name.package.is_empty() => {
         edit earlier = by_target.get_or_insert(target.name, [])
-        if earlier.first_where(other => may_be_same(pairing, other.now, pair.now)) is some(other) {
+        if earlier.first_where(other => may_be_same(pairing.after, other.now, pair.now))
+            is some(other) {
           found.push(merged_with_pair(pairing, pair, other))
         }
 
@@ -40,13 +41,22 @@ pub fn merge_findings(pairing: Pairing) -> List<Finding> {
 
 // After `type A = *a; type B = *b`, a type switch can tell the two hidden types apart.
 fn names_in_aliases(version: Version) -> Set<Name> {
-  var names = Set<Name>()
+  var pending = List<Type>()
   for _, declaration in version.api.declarations {
-    :alias(target) = declaration.meaning else continue
-    if not version.is_public(declaration) { continue }
+    if declaration.meaning is :alias(target) and version.is_public(declaration) {
+      pending.push(target)
+    }
+  }
 
-    for leaf in overlay(version, target, version, target).leaves {
-      if leaf.left is :named(instance) { names.add(instance.name) }
+  var names = Set<Name>(), seen = Set<Type>()
+  while pending.pop() is some(type) {
+    if seen.has(type) { continue }
+
+    seen.add(type)
+    for leaf in overlay(version, type, version, type).leaves {
+      :named(instance) = leaf.left else continue
+      names.add(instance.name)
+      pending.extend(instance.arguments)
     }
   }
 
@@ -66,9 +76,17 @@ fn drops_a_parameter(pairing: Pairing, pair: Pair) -> Bool {
     < pairing.before.declaration(pair.name).type_parameters.size
 }
 
-// List[T] and List[int] are the same type for some T.
-fn may_be_same(pairing: Pairing, a: Type, b: Type) -> Bool {
-  match_pattern(pairing.after, a, b).0 == :same or match_pattern(pairing.after, b, a).0 == :same
+// List[T] and List[int] are the same type for some T, and so are Pair[T, int] and Pair[int, T].
+// This errs towards yes, since it lets a parameter stand for another type each time.
+fn may_be_same(version: Version, left: Type, right: Type) -> Bool {
+  a = version.resolve(left)
+  b = version.resolve(right)
+  match (a, b) {
+    (:parameter(_), _) | (_, :parameter(_)) => true
+    (:named(x), :named(y)) => x.name == y.name
+      and every at in 0..x.arguments.size { may_be_same(version, x.arguments[at], y.arguments[at]) }
+    else => match_pattern(version, a, b).0 == :same or match_pattern(version, b, a).0 == :same
+  }
 }
 
 fn merged_with_pair(pairing: Pairing, pair: Pair, other: Pair) -> Finding {
