@@ -25,3 +25,6 @@ expect flattened(`type N int; type I interface{ ~int | ~uint | bool; N | ~bool |
 expect flattened(`type I interface{ int | any }`) == `interface{}`
 expect flattened(`type I interface{ missing }`) == "incomplete"
 expect flattened(`type I interface{ J }; type J interface{ I }`) == "incomplete"
+
+expect flattened(`type J interface{ int }; type I interface{ int | J; int | J }`)
+  == `interface{ int }`
