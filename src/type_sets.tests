@@ -28,3 +28,18 @@ expect flattened(`type I interface{ J }; type J interface{ I }`) == "incomplete"
 
 expect flattened(`type J interface{ int }; type I interface{ int | J; int | J }`)
   == `interface{ int }`
+
+// Each step unites or intersects two earlier constraints.
+test "a constraint lists each type that it allows just once" (steps: [(u8, u8, Bool); 5]) {
+  var source = `type C0 interface{ int | bool }; type C1 interface{ int | uint }`
+  var allowed: List<List<Text>> = [["bool", "int"], ["int", "uint"]]
+  for (left, right, is_union) in steps {
+    (a, b) = (Int(left) % allowed.size, Int(right) % allowed.size)
+    source.add("; type C{allowed.size} interface\{ C{a} {if is_union { "|" } else { ";" }} C{b} }")
+    (x, y) = (Set.of(allowed[a]), Set.of(allowed[b]))
+    allowed.push((if is_union { x.union(y) } else { x.intersection(y) }).keys().sorted())
+  }
+
+  listed = flattened("{source}; type I C6").trim_prefix("interface\{ ").trim_suffix(" }")
+  expect listed.split_text(" | ").map(type => Text(type)).sorted() == allowed[6]
+}
