@@ -104,7 +104,7 @@ fn unite(version: Version, terms: [Term], enclosing: [Name]) -> TypeSet {
     }
   }
 
-  TypeSet { terms: if allows_any { none } else { united }, is_complete }
+  TypeSet { terms: if allows_any { none } else { distinct(united) }, is_complete }
 }
 
 fn TypeSet.intersect(edit self, version: Version, other: TypeSet) {
@@ -119,9 +119,11 @@ fn TypeSet.intersect(edit self, version: Version, other: TypeSet) {
   theirs = other.terms else return
   @terms = match @terms {
     none => theirs
-    some(ours) => ours.flat_map(a => theirs.filter_map(b => narrower(version, a, b)))
+    some(ours) => distinct(ours.flat_map(a => theirs.filter_map(b => narrower(version, a, b))))
   }
 }
+
+fn distinct(terms: [Term]) -> List<Term> { Set.of(terms).keys() }
 
 // Two terms either have no type in common, or one includes the other.
 fn narrower(version: Version, a: Term, b: Term) -> Term? {
