@@ -21,3 +21,4 @@ expect ruling("int = 1", "= 1") == "breaking type_changed"
 expect ruling(`string = "a"`, `= "a"`) == "compatible became_untyped"
 expect ruling(`string = "a"`, `= "b"`) == "compatible became_untyped, breaking value_changed"
 expect ruling("= 1", "= missing") == "undecided check_error the new version, undecided unknown_type"
+expect ruling("complex128 = 1i", "= 1i") == "breaking type_changed"
