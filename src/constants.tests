@@ -1,4 +1,4 @@
-import ./cases { rulings }
+import ./cases { compiles, rulings }
 
 fn ruling(was: Str, now: Str) -> Text {
   rulings("type T int; const C {was}", "type T int; const C {now}").join(", ").replace(" lib.C", "")
@@ -22,3 +22,27 @@ expect ruling(`string = "a"`, `= "a"`) == "compatible became_untyped"
 expect ruling(`string = "a"`, `= "b"`) == "compatible became_untyped, breaking value_changed"
 expect ruling("= 1", "= missing") == "undecided check_error the new version, undecided unknown_type"
 expect ruling("complex128 = 1i", "= 1i") == "breaking type_changed"
+
+test "a constant may lose its type just when Go says that what's made from it keeps its own" {
+  (type, value) = each(
+    ("bool", "true"),
+    ("string", `"a"`),
+    ("int", "1"),
+    ("rune", "'a'"),
+    ("float64", "1.5"),
+    ("complex128", "1i"),
+  )
+
+  var breaks = false
+  for use in ["lib.C", "lib.C + 0i", "real(lib.C) + 0i", "len(lib.C) + 0i", "!lib.C"] {
+    for wanted in [type, "float64", "int"] {
+      code = "var v = {use}; var _ {wanted} = v"
+      if compiles(code, "const C {type} = {value}") and not compiles(code, "const C = {value}") {
+        breaks = true
+      }
+    }
+  }
+
+  expect ruling("{type} = {value}", "= {value}")
+    == if breaks { "breaking type_changed" } else { "compatible became_untyped" }
+}
