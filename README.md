@@ -64,7 +64,7 @@ exported alias. A *sealed* interface is one that has an unexported method.
 | The module's path or a package's name changes, even to /v2 | Breaking |
 | A signature changes, even by gaining `...T`, or a variable's or field's type does | Breaking |
 | A function becomes a variable of the same type | Compatible. Any other change of kind is breaking |
-| A constant's value or type changes, or it gains or loses a type | Breaking, but a `string`, `bool` or `complex128` may become untyped |
+| A constant's value or type changes, or it gains or loses a type | Breaking, but a `string` or a `bool` may become untyped |
 | A method moves from a value receiver to a pointer receiver | Breaking. The reverse is compatible |
 | A method is added to an interface that isn't sealed | Breaking, even if the method is unexported |
 | A method is added to a sealed interface | Compatible only if each exposed type that implemented it, or that outsiders could embed to implement it, has the method. They can embed an alias too, or a different type for each unexported method |

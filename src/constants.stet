@@ -59,11 +59,16 @@ fn type_findings(
 
   // Nothing can mix with these to give another type, so every use means what it did.
   if new_default is some(basic) and scope.version.resolve(was) == :basic(basic) {
-    if basic is "bool" | "string" | "complex128" {
+    if basic is "bool" | "string" {
       return [subject.finding(:compatible(:became_untyped), details)]
     }
 
-    example = scope.example("v := {name} + 0i; var _ {basic} = v")
+    example = if basic == "complex128" {
+      scope.example("v := real({name}) + 0i; var _ float64 = v")
+    } else {
+      scope.example("v := {name} + 0i; var _ {basic} = v")
+    }
+
     return [subject.finding(:breaking(:type_changed), details, example)]
   }
 
