@@ -68,3 +68,17 @@ test "a target doesn't have the tags of the machine that runs this" {
   file = File { path: "a.go", source: concat(["//go:build {tag}\n\npackage lib"]) }
   expect not Go.read_header(file, Target { system: "linux", architecture: "386" }).is_built
 }
+
+// Each alias uses the last one twice, wherever `shape` has X.
+fn doubling_aliases(shape: Str, levels: Int) -> Text {
+  var source = "type a0 = int; var V a{levels}"
+  for level in 0..levels {
+    source.add("; type a{level + 1} = {shape.replace("X", "a{level}")}")
+  }
+
+  source
+}
+
+test "a type that's too large once its aliases are written out is an error" {
+  expect errors(doubling_aliases("func(X, X)", 26)).has("its type is too large to describe")
+}
