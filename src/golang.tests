@@ -82,3 +82,16 @@ fn doubling_aliases(shape: Str, levels: Int) -> Text {
 test "a type that's too large once its aliases are written out is an error" {
   expect errors(doubling_aliases("func(X, X)", 26)).has("its type is too large to describe")
 }
+
+test "however a type doubles, it's described while that's feasible, and is an error after" {
+  (levels, is_feasible) = each((8, true), (17, false))
+  source = each(
+    doubling_aliases("func(X) X", levels),
+    doubling_aliases(`struct{ A, B *X }`, levels),
+    doubling_aliases("map[*X]X", levels),
+    doubling_aliases(`interface{ M(X) X }`, levels),
+    "var V {"func(a, b ".repeat(levels)}int{")".repeat(levels)}",
+  )
+
+  expect errors(source).is_empty() == is_feasible
+}
