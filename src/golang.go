@@ -130,9 +130,12 @@ type checker struct {
 	mentioned []types.Object
 	api       Api
 
-	// The declaration that's being described, and how many types deep that has gone.
+	// The declaration that's being described, how many types deep that has gone, and how many parts
+	// the outermost of those has had so far.
 	current types.Object
 	depth   int
+	parts   int
+	excess  string // the limit that it has passed, if any
 }
 
 type checked struct {
@@ -352,18 +355,39 @@ var directions = map[types.ChanDir]Direction{
 // Stet refuses a result that's nested much deeper than this makes it.
 const maxDepth = 50
 
+// A type can double in size with each line of source, and has to be compared part by part.
+const maxParts = 100_000
+
 func (c *checker) typeOf(t types.Type) Type {
+	if c.depth == 0 {
+		c.parts, c.excess = 0, ""
+	}
+	c.parts++
 	if c.depth == maxDepth {
-		c.report(c.position(c.current.Pos()), "its type is nested too deeply to describe")
+		c.excess = "nested too deeply"
+	} else if c.parts > maxParts {
+		c.excess = "too large"
+	}
+	if c.excess != "" {
 		return TypeInvalid{}
 	}
-	c.depth++
-	defer func() { c.depth-- }()
 
+	c.depth++
+	described := c.shapeOf(t)
+	c.depth--
+	if c.depth == 0 && c.excess != "" {
+		c.report(c.position(c.current.Pos()), "its type is "+c.excess+" to describe")
+		return TypeInvalid{}
+	}
+	return described
+}
+
+func (c *checker) shapeOf(t types.Type) Type {
 	switch t := t.(type) {
 	case *types.Basic:
 		return c.basic(t)
 	case *types.Alias:
+		c.shapeOf(types.Unalias(t)) // What it stands for counts towards the limits.
 		return c.instance(t.Origin().Obj(), t.TypeArgs())
 	case *types.Named:
 		return c.instance(t.Origin().Obj(), t.TypeArgs())
