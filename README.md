@@ -27,8 +27,9 @@ BREAKING: this release will break callers.
 ```
 
 It exits with 0 for an all-clear, 1 if anything is breaking, 3 if nothing is but something is
-undecided, and 2 if it can't run, as when a folder can't be read. Each breaking change says what
-calling code stops compiling, and most come with an example.
+undecided, and 2 if it can't run, as when a folder can't be read. A crash exits with 101, as when
+Go's type checker panics or takes over a minute. Each breaking change says what calling code stops
+compiling, and most come with an example.
 
 **Imports** come only from the folders that you supply: the version's own, its `vendor`, and each
 `--imports`. That goes for the standard library too, so most libraries need this:
@@ -40,9 +41,10 @@ a package's import path is its path below the folder.
 
 **Targets.** It judges for linux/amd64. It adds darwin/arm64 and windows/amd64 if they build
 different files, and any other target that it takes to build a file that changed, in its old version
-or its new. It also adds one that builds another combination of the changed files, if the old version
-type-checks there. The verdict is only for the targets that the report lists. To choose for yourself,
-or to set build tags, repeat `--target`:
+or its new. Where the old version type-checks, it also adds each target that builds a changed file,
+even in `vendor`, along with another set of the library's files, and darwin/arm64 and windows/amd64
+if their imports differ. The verdict is only for the targets that the report lists. To choose for
+yourself, or to set build tags, repeat `--target`:
 
     out/willbreak example/old example/new --target linux/amd64 --target js/wasm,purego
 
@@ -52,6 +54,7 @@ A change is breaking if code that compiled could stop compiling. Behavior isn't 
 As in Go's own compatibility promise, these callers aren't protected: struct literals without field
 names, conversions between struct types, dot imports, `unsafe`, and structs of their own in which a
 new member makes a selector ambiguous. Nor is code that gets at a type only through type inference.
+NOTES.md asks about a few more that aren't protected today.
 
 A *hidden* type is one that callers can't name, since it's unexported or internal and has no
 exported alias. A *sealed* interface is one that has an unexported method.
@@ -69,14 +72,14 @@ exported alias. A *sealed* interface is one that has an unexported method.
 | A method is added to an interface that isn't sealed | Breaking, even if the method is unexported |
 | A method is added to a sealed interface | Compatible only if each exposed type that implemented it, or that outsiders could embed to implement it, has the method. They can embed an alias too, or a different type for each unexported method |
 | A method is added to an interface that's only sealed by embedding another module's, such as `testing.TB` | Breaking, since outsiders can embed that too |
-| An exposed type stops implementing a sealed interface | Breaking |
+| An exposed type or constraint stops implementing a sealed interface | Breaking. Another module's interface counts if the API mentions it, even just by embedding it |
 | A struct can no longer be compared with `==` | Breaking |
 | A field moves into an embedded struct, or from behind an embedded pointer | Breaking |
 | A named struct's fields are reordered, or a tag changes | Compatible |
 | A named struct no longer has just the fields of an unnamed one that the library exposes | Breaking, since callers can use one as the other. That leaves out `struct{}` |
 | Anything changes in an unnamed struct or interface | Breaking, even if it's unexported |
 | A type's underlying type changes, even from `int32` to `int64` | Breaking |
-| A type is renamed or moved, and an alias is left behind | Compatible |
+| A type is renamed or moved, and an alias is left behind | Compatible, even if it moves to another module |
 | Two types of the old API become one, or `type T int` becomes `type T = int` | Breaking, for type switches |
 | A hidden type is renamed, exported or merged | Compatible. Its members are compared as usual |
 | A hidden type that an exported alias mentions, as in `type A = *a`, is merged | Breaking, for type switches |
@@ -98,8 +101,10 @@ exported alias. A *sealed* interface is one that has an unexported method.
 | A sealed interface or its implementer changes, and only type arguments would say if they match | Undecided |
 
 ### Also undecided
-- An error in either version. That includes a missing import, and `import "C"`. What doesn't depend
-  on the error is still ruled on, except in a package that can't be parsed.
+- An error in either version. That includes a missing import, `import "C"`, and importing a command
+  or someone else's internal package. What doesn't depend on the error is still ruled on, except in
+  a package that can't be parsed.
+- A go.mod in just one of the versions, since the other's import path is then unknown.
 - A changed file that none of the targets builds.
 - A position that the source doesn't bear out. Nothing else is then ruled for that target.
 - An old version with no package that callers could import.
@@ -125,9 +130,11 @@ runs that finish: that the program never panics or loops is only tested.
   called breaking, at the place where it was.
 - **No finding is lost on its way to the exit code.** Each target that's chosen or asked for is
   judged. What comparing a package, a declaration or a type returns, on any of them, is in the
-  verdict, as are a new module path and a changed file that was found to be unbuilt. There are two
-  exceptions. The library may be empty on some targets, if not on all. And if a hidden type was
-  matched wrongly, the comparison is done again, and the findings of just one of the two count.
+  verdict, as is a changed file that was found to be unbuilt. There are two exceptions. The library
+  may be empty on some targets, if not on all. And if a hidden type was matched wrongly, the
+  comparison is done again, and the findings of just one of the two count.
+- **The module's path.** There's no all-clear if the paths that were read from the two go.mod files
+  differ, or if there's only one. Reading them is only tested.
 - **The all-clear.** The verdict is an all-clear just when every finding is compatible. Unless it
   only prints its help, the program exits with 0 only after that verdict, and a report that was
   written in full. An error that Go reports in either version gives an undecided finding.
@@ -158,6 +165,8 @@ packages are internal, and turning the findings into the report's lines.
   are tried on those libraries too.
 - On generated libraries with build constraints, the report has to list just the breaking changes
   that a model gives for each system.
+- The go command is the referee for which folders and files are built on each architecture, and for
+  which imports are allowed. Releases that matter on just one target are tried for each that it has.
 
 ## Speed
 On four cores, comparing all of Go's standard library with itself takes 15 to 26 seconds for the
