@@ -276,6 +276,18 @@ test "a system that the library never worked on raises nothing" with scenarios {
   ]) == (0, [])
 }
 
+test "a library that needs 64 bits is still judged for another such architecture" with scenarios {
+  generic = "//go:build !amd64\n\npackage lib; const _ int = 1 << 40; type I = i"
+  result = run("old new", [
+    ("old/a.go", `package lib; type i interface{}`),
+    ("old/b_linux.go", generic),
+    ("new/a.go", `package lib; type i interface{ M() }`),
+    ("new/b_linux.go", generic),
+  ])
+
+  expect result.exit_code == 1 and result.stdout.contains("Only for linux/arm64.")
+}
+
 test "a package of the library's own may be called unsafe" with scenarios {
   expect summary("lib lib", [("lib/unsafe/a.go", "package unsafe; type Pointer int")]) == (0, [])
 }

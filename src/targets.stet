@@ -1,4 +1,5 @@
 // Chooses the targets to judge a release for, so that no changed file goes unseen.
+import ./api { CheckError }
 import ./golang { File, Go, SourcePackage, Target }
 import ./sources { Library, Root }
 
@@ -77,7 +78,7 @@ fn for_other_combinations(
 ) -> List<Target> {
   if changed.is_empty() { return [] }
 
-  var added = List<Target>()
+  var added = List<Target>(), incomplete = Set<List<Bool>>()
   var seen = Map.of(chosen, target => (combination(before, changed, target), target))
   for target in (usual + others).filter_map(name => split(name)) {
     if chosen.has(target) or not changed.any(file => is_built(file, target)) { continue }
@@ -92,13 +93,31 @@ fn for_other_combinations(
       }
     }
 
-    if Go.describe(before.gather(import_roots, target), target.architecture).errors.is_empty() {
+    old_files = selection(before, target)
+    if incomplete.has(old_files) { continue }
+
+    errors = Go.describe(before.gather(import_roots, target), target.architecture).errors
+    if errors.is_empty() {
       added.push(target)
       seen[built] = target
+    } else if lacks_own_name(before, errors) {
+      incomplete.add(old_files)
     }
   }
 
   added
+}
+
+// Unlike an error that's due to an import or a word size, this one holds for every target that
+// builds the same files, so there's no need to type-check those too.
+fn lacks_own_name(library: Library, errors: [CheckError]) -> Bool {
+  own = Set.of(paths(library.packages))
+  errors.any(error => {
+    error.message.strip_prefix("undefined: ") is some(missing)
+      and not missing.contains(".")
+      and error.position is some(at)
+      and own.has(at.file)
+  })
 }
 
 fn combination(before: Library, changed: [File], target: Target) -> List<Bool> {
