@@ -92,3 +92,8 @@ test "a type that's nested absurdly deep is undecided" {
   found = judge(nested, nested, "amd64")
   expect not found.is_empty() and found.all(finding => finding.ruling is :undecided(_))
 }
+
+test "a constraint that lists a pointer to itself is undecided" {
+  source = packages(`type I interface{ *interface{ I }; *interface{ I } }`)
+  expect judge(source, source, "amd64")[0].ruling == :undecided(:check_error)
+}
