@@ -97,3 +97,23 @@ test "a constraint that lists a pointer to itself is undecided" {
   source = packages(`type I interface{ *interface{ I }; *interface{ I } }`)
   expect judge(source, source, "amd64")[0].ruling == :undecided(:check_error)
 }
+
+test "so is one that's in any other place where a value's type belongs" {
+  shape = each(
+    "*X",
+    "[]X",
+    "[1]*X",
+    "map[int]X",
+    "chan X",
+    "func(X)",
+    "func() X",
+    `*struct{ A X }`,
+    "G[X]",
+  )
+
+  term = shape.replace("X", each(`interface{ I }`, "A"))
+  source =
+    packages("type G[T any] int; type I interface\{ {term}; {term} }; type A = interface\{ I }")
+  found = judge(source, source, "amd64")
+  expect not found.is_empty() and found.all(finding => finding.ruling is :undecided(_))
+}
