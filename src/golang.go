@@ -341,7 +341,7 @@ func (c *checker) method(method *types.Func) Method {
 
 func (c *checker) signature(s *types.Signature) Signature {
 	typesOf := func(tuple *types.Tuple) []Type {
-		return collect(tuple.Len(), func(i int) Type { return c.typeOf(tuple.At(i).Type()) })
+		return collect(tuple.Len(), func(i int) Type { return c.valueTypeOf(tuple.At(i).Type()) })
 	}
 	return Signature{typesOf(s.Params()), typesOf(s.Results()), s.Variadic()}
 }
@@ -382,6 +382,14 @@ func (c *checker) typeOf(t types.Type) Type {
 	return described
 }
 
+// Go reports an error if a value's type is a constraint. An unnamed one could lead back to itself.
+func (c *checker) valueTypeOf(t types.Type) Type {
+	if unnamed, isInterface := types.Unalias(t).(*types.Interface); isInterface && !unnamed.IsMethodSet() {
+		return TypeInvalid{}
+	}
+	return c.typeOf(t)
+}
+
 func (c *checker) shapeOf(t types.Type) Type {
 	switch t := t.(type) {
 	case *types.Basic:
@@ -397,18 +405,18 @@ func (c *checker) shapeOf(t types.Type) Type {
 		}
 		return TypeParameter{t.Index()}
 	case *types.Pointer:
-		return TypePointer{c.typeOf(t.Elem())}
+		return TypePointer{c.valueTypeOf(t.Elem())}
 	case *types.Slice:
-		return TypeSlice{c.typeOf(t.Elem())}
+		return TypeSlice{c.valueTypeOf(t.Elem())}
 	case *types.Array:
 		if t.Len() < 0 {
 			return TypeInvalid{}
 		}
-		return TypeArray{Length: int(t.Len()), Item: c.typeOf(t.Elem())}
+		return TypeArray{Length: int(t.Len()), Item: c.valueTypeOf(t.Elem())}
 	case *types.Map:
-		return TypeMap{Key: c.typeOf(t.Key()), Value: c.typeOf(t.Elem())}
+		return TypeMap{Key: c.valueTypeOf(t.Key()), Value: c.valueTypeOf(t.Elem())}
 	case *types.Chan:
-		return TypeChannel{Direction: directions[t.Dir()], Item: c.typeOf(t.Elem())}
+		return TypeChannel{Direction: directions[t.Dir()], Item: c.valueTypeOf(t.Elem())}
 	case *types.Signature:
 		return TypeFunction{c.signature(t)}
 	case *types.Struct:
@@ -445,7 +453,7 @@ func (c *checker) instance(object types.Object, arguments *types.TypeList) Type 
 	}
 	return TypeNamed{Instance{
 		Name:      c.mention(object),
-		Arguments: collect(arguments.Len(), func(i int) Type { return c.typeOf(arguments.At(i)) }),
+		Arguments: collect(arguments.Len(), func(i int) Type { return c.valueTypeOf(arguments.At(i)) }),
 	}}
 }
 
@@ -454,7 +462,7 @@ func (c *checker) field(s *types.Struct, i int) Field {
 	if tag != "" {
 		tag = strconv.Quote(tag)
 	}
-	return Field{memberName(field), c.typeOf(field.Type()), field.Embedded(), tag, c.position(field.Pos())}
+	return Field{memberName(field), c.valueTypeOf(field.Type()), field.Embedded(), tag, c.position(field.Pos())}
 }
 
 func valueOf(value constant.Value) *Value {
