@@ -128,11 +128,12 @@ runs that finish: that the program never panics or loops is only tested.
   Finding those named types is only tested, and so is choosing which types of a declaration to judge.
 - **Removals.** An exported declaration that's gone from a package which callers can still import is
   called breaking, at the place where it was.
-- **No finding is lost on its way to the exit code.** Each target that's chosen or asked for is
-  judged. What comparing a package, a declaration or a type returns, on any of them, is in the
-  verdict, as is a changed file that was found to be unbuilt. There are two exceptions. The library
-  may be empty on some targets, if not on all. And if a hidden type was matched wrongly, the
-  comparison is done again, and the findings of just one of the two count.
+- **No finding is lost on its way to the exit code.** There are as many comparisons as targets, and
+  each is of the old version with the new, both gathered for one target. That each target gets its
+  turn is only tested. What comparing a package, a declaration or a type returns is in the verdict,
+  with its location, as is a changed file that was found to be unbuilt. There are two exceptions.
+  The library may be empty on some targets, if not on all. And if a hidden type was matched wrongly,
+  the comparison is done again, and the findings of just one of the two count.
 - **The module's path.** There's no all-clear if the paths that were read from the two go.mod files
   differ, or if there's only one. Reading them is only tested.
 - **The all-clear.** The verdict is an all-clear just when every finding is compatible. Unless it

@@ -29,6 +29,18 @@ pub fn judge_release(
     }
   }
 
+  // It's the old version that's compared with the new, both as they're built for one target.
+  claim before judge(old_source, new_source, architecture) {
+    any Library.gather(first, _, target) returned old_files {
+      identical(first, before)
+        and old_files == old_source
+        and target.architecture == architecture
+        and any Library.gather(second, _, same) returned new_files {
+          identical(second, after) and new_files == new_source and same == target
+        }
+    }
+  }
+
   claim if succeeds {
     includes(result.findings, module_findings(before.root, after.root))
   }
@@ -79,9 +91,12 @@ pub fn judge_release(
 
 // The details may have changed, to say which targets it holds for.
 spec fn is_carried(finding: Finding, found: [Finding]) -> Bool {
-  finding.ruling == :undecided(:nothing_to_compare) or any kept in found {
-    kept.ruling == finding.ruling and kept.subject == finding.subject
-  }
+  finding.ruling == :undecided(:nothing_to_compare)
+    or any kept in found { is_same_change(kept, finding) }
+}
+
+spec fn is_same_change(a: Finding, b: Finding) -> Bool {
+  a.ruling == b.ruling and a.subject == b.subject and a.position == b.position
 }
 
 // Lists each finding once, and says so if it's only for some targets.
@@ -112,7 +127,7 @@ fn combine(by_target: Map<Text, Set<Finding>>) -> List<Finding> {
 
 fn with_targets(finding: Finding, by_target: Map<Text, Set<Finding>>) -> Finding? {
   claim finding.ruling == :undecided(:nothing_to_compare)
-    or result is some(kept) and kept.ruling == finding.ruling and kept.subject == finding.subject
+    or result is some(kept) and is_same_change(kept, finding)
   claim if every _, findings in by_target { findings.has(finding) } { result == finding }
 
   names = by_target.keys().filter(name => by_target[name].has(finding))
