@@ -292,6 +292,84 @@ test "a package of the library's own may be called unsafe" with scenarios {
   expect summary("lib lib", [("lib/unsafe/a.go", "package unsafe; type Pointer int")]) == (0, [])
 }
 
+// Both versions have the files, but for one piece of text that's replaced in the new one.
+fn run_edit(files: [(Str, Str)], was: Str, now: Str, options: Str = "") -> CommandResult {
+  var both = Map<Text, Text>()
+  for (path, source) in files {
+    both["old/{path}"] = source
+    both["new/{path}"] = source.replace(was, now)
+  }
+
+  var given = List<(Str, [u8])>()
+  for path, source in both { given.push((path, source)) }
+  run("old new {options}", given)
+}
+
+// Returns the exit code, and the targets that the report lists.
+fn outcome(result: CommandResult) -> (Int, Text) {
+  rest = result.stdout.cut_text("Judged for ").1 else panic("there's no report")
+  (Int(result.exit_code), rest.cut('\n').0)
+}
+
+fn behind(constraint: Str, code: Str) -> Text { "//go:build {constraint}\n\npackage lib; {code}" }
+
+const hidden_type = `package lib; type k struct{}; func (k) M() {}`
+
+test "a change to a common file can break a build tag's unchanged file" with scenarios {
+  alias = behind("extra", "type K = k")
+  expect run_edit([("lib.go", hidden_type), ("extra.go", alias)], "(k)", "(*k)") == CommandResult {
+    exit_code: 1,
+    stdout: `
+      Breaking changes (1)
+        new/lib.go:1:41: lib.K.M: the method now needs a pointer receiver
+            Only for linux/amd64,extra.
+            Code that uses a plain value as an interface with this method, or calls it on a map's element or a function's result, stops compiling.
+            For example: func _(v lib.K) { var _ interface{ M() } = v }
+
+      Judged for linux/amd64 linux/amd64,extra
+      BREAKING: this release will break callers.
+
+      `,
+  }
+}
+
+test "a file isn't a script if a tag other than ignore builds it" with scenarios {
+  source = behind("ignore || extra", `type I interface{ M() }`)
+  result = run_edit([("lib.go", "package lib"), ("extra.go", source)], "M()", "M(); N()")
+  expect outcome(result) == (1, "linux/amd64 linux/amd64,extra")
+  expect result.stdout.contains("new/extra.go:3:37: lib.I.N: the method was added to an interface")
+}
+
+test "renaming a parameter behind a tag raises nothing, and nor does tools.go" with scenarios {
+  fast = behind("!purego", `func sum(b []byte) int { return cap(b) }`)
+  pure = behind("purego", `func sum(arg []byte) int { return len(arg) }`)
+  tools = behind("tools", `import _ "example.com/gen/cmd/gen"`)
+  files: List<(Str, Str)> = [
+    ("lib.go", `package lib; func Sum(arg []byte) int { return sum(arg) }`),
+    ("fast.go", fast),
+    ("pure.go", pure),
+    ("tools.go", tools),
+  ]
+
+  expect outcome(run_edit(files, "arg", "data")) == (0, "linux/amd64 linux/amd64,purego")
+}
+
+test "a file may need several tags and another system" with scenarios {
+  source = behind("windows && trace && debug", `func Dump() {}`)
+  result = run_edit([("lib.go", "package lib"), ("dump.go", source)], "Dump", "dump")
+  expect outcome(result) == (1, "linux/amd64 windows/amd64,debug,trace")
+  expect result.stdout.contains(
+    "lib.Dump: it was removed\n      Only for windows/amd64,debug,trace."
+  )
+}
+
+test "a tag may switch a file off" with scenarios {
+  files: List<(Str, Str)> = [("lib.go", "package lib"), ("b.go", `package lib; func B() {}`)]
+  result = run_edit(files, "package lib; ", behind("!tiny", ""))
+  expect outcome(result) == (1, "linux/amd64 linux/amd64,tiny")
+  expect result.stdout.contains("lib.B: it was removed\n      Only for linux/amd64,tiny.")
+}
+
 // netbsd stands for each system that no constraint below names.
 type System = linux | windows | freebsd | plan9 | netbsd
 
