@@ -488,3 +488,56 @@ test "the report has just the changes that break callers on some system, each wh
   expect listed == expected
   expect result.exit_code == if expected.is_empty() { 0 } else { 1 }
 }
+
+type Word = linux | windows | ignore | a | b | c
+data Literal { word: Word, is_negated: Bool }
+
+// A build constraint, which is an "or" of "and"s, or else an "and" of "or"s.
+data Formula { groups: [[Literal; 2]; 2], is_or_of_ands: Bool }
+
+fn Formula.line(self) -> Text {
+  (outer, inner) = if @is_or_of_ands { (" || ", " && ") } else { (" && ", " || ") }
+  @groups
+    .map(group => {
+      words = group.map(literal => "{if literal.is_negated { "!" } else { "" }}{literal.word.name}")
+      "({words.join(inner)})"
+    })
+    .join(outer)
+}
+
+fn Formula.holds(self, set: [Word]) -> Bool {
+  counts = @groups.map(group => group.count(literal => set.has(literal.word) != literal.is_negated))
+  if @is_or_of_ands { counts.has(2) } else { not counts.has(0) }
+}
+
+// Tries each system with every mix of the tags.
+fn Formula.has_callers(self) -> Bool {
+  var callers: List<List<Word>> = [[:linux], [:windows], []]
+  for tag in [Word.a, :b, :c] { callers += callers.map(set => set + [tag]) }
+  callers.any(set => @holds(set))
+}
+
+test "whatever it takes to build a file, the rules hold just if some caller can" (formula: Formula)
+    with scenarios {
+  set_time_limit(120s)
+  breaking: u8 = if formula.has_callers() { 1 } else { 0 }
+
+  alias = behind(formula.line(), "type K = k")
+  expect run_edit([("a.go", hidden_type), ("b.go", alias)], "(k)", "(*k)").exit_code == breaking
+
+  method = behind(formula.line(), `func (T) M() {}`)
+  vendored: List<(Str, Str)> = [
+    ("a.go", `package lib; import dep "dep"; var V dep.T`),
+    ("vendor/dep/a.go", "package lib; type T int"),
+    ("vendor/dep/b.go", method),
+  ]
+
+  expect run_edit(vendored, "(T)", "(*T)").exit_code == breaking
+
+  interface = behind(formula.line(), `type I interface{ M(arg int) }`)
+  files: List<(Str, Str)> = [("a.go", "package lib"), ("b.go", interface)]
+  if formula.has_callers() {
+    expect run_edit(files, "M(", "N(); M(").exit_code == 1
+    expect run_edit(files, "arg", "renamed").exit_code == 0
+  }
+}
