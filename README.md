@@ -43,8 +43,18 @@ a package's import path is its path below the folder.
 different files, and any other target that it takes to build a file that changed, in its old version
 or its new. Where the old version type-checks, it also adds each target that builds a changed file,
 even in `vendor`, along with another set of the library's files, and darwin/arm64 and windows/amd64
-if their imports differ. The verdict is only for the targets that the report lists. To choose for
-yourself, or to set build tags, repeat `--target`:
+if their imports differ.
+
+**Build tags.** For each of the library's files, in either version, and each changed file in
+`vendor`, it tries each tag that the `//go:build` line names, and the fewest that the file needs
+together, with ties going alphabetically. It tries them on the first target where they switch that
+file on or off, and adds that target on the same terms as any other, so an unchanged tools.go raises
+no alarm. It never sets `ignore`, or the name of a system, an architecture or a Go version. Targets
+with tags are listed last, alphabetically.
+
+The verdict is only for the targets that the report lists. Other mixes of tags, the same tags on
+another system, and other word sizes still need `--target`. Only the targets that you name are then
+judged:
 
     out/willbreak example/old example/new --target linux/amd64 --target js/wasm,purego
 

@@ -6,6 +6,7 @@ import (
 	"errors"
 	"go/ast"
 	"go/build"
+	"go/build/constraint"
 	"go/constant"
 	"go/parser"
 	"go/scanner"
@@ -44,6 +45,50 @@ func matches(file File, target Target) (bool, error) {
 		},
 	}
 	return context.MatchFile("", path.Base(file.Path))
+}
+
+// ReadConstraint falls back on // +build lines if there's no //go:build line, as go/build does.
+func ReadConstraint(file File) []Clause {
+	var comments scanner.Scanner
+	comments.Init(token.NewFileSet().AddFile("", -1, len(file.Source)), file.Source, nil, scanner.ScanComments)
+	var whole constraint.Expr
+	for _, kind, text := comments.Scan(); kind == token.COMMENT; _, kind, text = comments.Scan() {
+		line, err := constraint.Parse(text)
+		switch {
+		case err != nil: // It's some other comment.
+		case constraint.IsGoBuild(text):
+			return appendClauses(nil, line, true)
+		case whole == nil:
+			whole = line
+		default:
+			whole = &constraint.AndExpr{X: whole, Y: line}
+		}
+	}
+	return appendClauses(nil, whole, true)
+}
+
+// appendClauses ends the list with a clause which says that expr has the wanted value.
+func appendClauses(clauses []Clause, expr constraint.Expr, wanted bool) []Clause {
+	join := func(x, y constraint.Expr, needsBoth bool) []Clause {
+		clauses = appendClauses(clauses, x, wanted)
+		left := len(clauses) - 1
+		clauses = appendClauses(clauses, y, wanted)
+		if needsBoth {
+			return append(clauses, ClauseBoth{Left: left, Right: len(clauses) - 1})
+		}
+		return append(clauses, ClauseEither{Left: left, Right: len(clauses) - 1})
+	}
+	switch expr := expr.(type) {
+	case *constraint.TagExpr:
+		return append(clauses, ClauseTag{Name: expr.Tag, IsSet: wanted})
+	case *constraint.NotExpr:
+		return appendClauses(clauses, expr.X, !wanted)
+	case *constraint.AndExpr:
+		return join(expr.X, expr.Y, wanted)
+	case *constraint.OrExpr:
+		return join(expr.X, expr.Y, !wanted)
+	}
+	return clauses
 }
 
 // The processor features that the go command assumes, unless GOAMD64 or the like says otherwise.

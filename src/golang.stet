@@ -22,9 +22,21 @@ pub data Target { system: Text, architecture: Text, tags: List<Text> = [] }
 // `is_built` says whether the file's name and its //go:build line let it be built for a target.
 pub data Header { is_built: Bool, imports: List<Text> }
 
+// A part of a build constraint, with each "not" moved onto the tags. The numbers are the positions
+// of earlier parts in the same list.
+pub type Clause =
+  | tag(name: Text, is_set: Bool)
+  | both(left: Int, right: Int)
+  | either(left: Int, right: Int)
+
 pub port Go {
   read_header(file: File, target: Target) readonly -> Header
+
+  // The last clause is the whole constraint. There are none if the file has no valid one.
+  read_constraint(file: File) readonly -> List<Clause>
 
   // Type-checks the library's own packages. An import can only resolve to one of `packages`.
   describe(packages: [SourcePackage], architecture: Str) readonly -> Api
 }
+
+pub fn is_built(file: File, target: Target) -> Bool { Go.read_header(file, target).is_built }

@@ -170,7 +170,7 @@ test "moving a function between one system's files raises nothing" with scenario
   expect summary("old new", [("old/a_plan9.go", source), ("new/b_plan9.go", source)]) == (0, [])
 }
 
-test "a changed file that no target builds is undecided" with scenarios {
+test "a changed file that none of the named targets builds is undecided" with scenarios {
   files: List<(Str, [u8])> = [
     ("old/a.go", "package lib"),
     ("old/b.go", "//go:build extra\n\npackage lib; var V int"),
@@ -179,7 +179,7 @@ test "a changed file that no target builds is undecided" with scenarios {
   ]
 
   expect summary("old old", files) == (0, [])
-  expect summary("old new", files)
+  expect summary("old new --target linux/amd64", files)
     == (3, ["new/b.go: the file changed, but isn't built for any target that was judged"])
   expect summary("old new --target linux/amd64,extra", files)
     == (1, ["old/b.go:3:18: lib.V: it was removed"])
@@ -199,12 +199,12 @@ fn with_constraints(was: Str, now: Str) -> (Int, List<Text>) {
 
 test "an edit to a //go:build line is judged for what used to build the file" with scenarios {
   now = each("linux", "ignore")
-  (code, headlines) = with_constraints("plan9", now)
+  (code, headlines) = with_constraints(each("plan9", "windows && extra"), now)
   expect code == 1 and headlines[0] == "old/b.go:3:19: lib.F: it was removed"
 
-  (tagged_code, tagged_headlines) = with_constraints("extra", now)
-  expect tagged_code == 3
-    and tagged_headlines[0]
+  (unbuilt_code, unbuilt_headlines) = with_constraints("!go1.21", now)
+  expect unbuilt_code == 3
+    and unbuilt_headlines[0]
       == "old/b.go: the file changed, but isn't built for any target that was judged"
 }
 
@@ -368,6 +368,44 @@ test "a tag may switch a file off" with scenarios {
   result = run_edit(files, "package lib; ", behind("!tiny", ""))
   expect outcome(result) == (1, "linux/amd64 linux/amd64,tiny")
   expect result.stdout.contains("lib.B: it was removed\n      Only for linux/amd64,tiny.")
+}
+
+test "tags are tried on the first target where they switch a file" with scenarios {
+  (constraint, added) = each(
+    ("b || a", " linux/amd64,a"),
+    ("(d && c) || (b && e) || (a && b && c)", " linux/amd64,b,e"),
+    ("(linux && a && b && c) || (plan9 && y && z)", " plan9/amd64,y,z"),
+    ("!linux && cgo", " darwin/arm64,cgo"),
+    ("unix && go1.18 && gc && a && b", " linux/amd64,a,b"),
+    ("ignore || zos || sparc64 || go1.999 || (windows && unix)", ""),
+  )
+
+  source = behind(constraint, "")
+  result = run_edit([("a.go", "package lib; var was int"), ("b.go", source)], "was", "now")
+  expect outcome(result) == (0, "linux/amd64{added}")
+}
+
+test "targets with tags are listed last, alphabetically, unless some are named" with scenarios {
+  (z, a, y) = (behind("z", "var was int"), behind("a", ""), behind("darwin && y", ""))
+  files: List<(Str, Str)> = [
+    ("lib.go", `package lib; func F(was int) {}`),
+    ("lib_plan9.go", "package lib"),
+    ("1.go", z),
+    ("2.go", a),
+    ("3.go", y),
+  ]
+
+  expect outcome(run_edit(files, "was", "now"))
+    == (0, "linux/amd64 plan9/amd64 darwin/arm64,y linux/amd64,a linux/amd64,z")
+  expect outcome(run_edit(files, "was", "now", "--target js/wasm,z,a --target linux/arm"))
+    == (0, "js/wasm,z,a linux/arm")
+}
+
+test "another file's broken target isn't the one that's used for a changed file" with scenarios {
+  changed = behind("purego", `func F(was int) {}`)
+  broken = behind("{each("aix", "a")} && purego", "var _ = missing")
+  result = run_edit([("a.go", "package lib"), ("b.go", broken), ("c.go", changed)], "was", "now")
+  expect outcome(result) == (0, "linux/amd64 linux/amd64,purego")
 }
 
 // netbsd stands for each system that no constraint below names.

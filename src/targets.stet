@@ -1,7 +1,8 @@
 // Chooses the targets to judge a release for, so that no changed file goes unseen.
 import ./api { CheckError }
-import ./golang { File, Go, SourcePackage, Target }
+import ./golang { File, Go, SourcePackage, Target, is_built }
 import ./sources { Library, Root }
+import ./tags { switching_targets }
 
 const usual: List<Text> = ["linux/amd64", "darwin/arm64", "windows/amd64"]
 
@@ -17,10 +18,11 @@ const others: List<Text> = [
   "plan9/386", "plan9/arm",
 ]
 
+const known: List<Target> = (usual + others).filter_map(name => split(name))
+
 // Reads a target such as linux/amd64, or with build tags linux/amd64,purego.
 pub fn parse(text: Str) -> Target? {
   target = try split(text)
-  known = (usual + others).filter_map(name => split(name))
   is_valid = known.any(each => each.system == target.system)
     and known.any(each => each.architecture == target.architecture)
     and not target.tags.has("")
@@ -43,6 +45,7 @@ pub type Change = List<File>
 
 // Returns each usual target that builds a different set of files from the ones before it, and then
 // each other target that it takes to build a changed file, or to build it along with other files.
+// Those with tags come last, alphabetically.
 pub fn choose(
   before: Library,
   after: Library,
@@ -54,17 +57,30 @@ pub fn choose(
     _ = by_files.get_or_insert(selection(before, target) + selection(after, target), target)
   }
 
+  changed = (changes + changes_in_vendor(before, after)).flat_map(files => files)
+  if changed.is_empty() { return by_files.values() }
+
+  candidates = known + with_tags(before.packages.flat_map(package => package.files) + changed)
   var chosen = by_files.values()
   var remaining = changes.flat_map(files => files.filter(file => is_unseen(file, chosen)))
-  for target in others.filter_map(name => split(name)) {
+  for target in candidates {
     if remaining.any(file => is_built(file, target)) {
       remaining.retain(file => not is_built(file, target))
       chosen.push(target)
     }
   }
 
-  changed = (changes + changes_in_vendor(before, after)).flat_map(files => files)
-  chosen + for_other_combinations(before, after, changed, import_roots, chosen)
+  chosen += for_other_combinations(before, after, changed, import_roots, candidates, chosen)
+  chosen.sorted_by(target => if target.tags.is_empty() { "" } else { name(target) })
+}
+
+// Of two that build a changed file, the first is judged. So the usual systems and the fewest tags
+// come first, since those are the likeliest to type-check.
+fn with_tags(files: [File]) -> List<Target> {
+  found = Set.of(files.flat_map(file => switching_targets(file, known)))
+    .keys()
+    .sorted_by(target => (target.tags.size, target.tags[..]))
+  known.flat_map(platform => found.filter(target => Target { ..target, tags: [] } == platform))
 }
 
 // What a change does depends on the files that it's built with, even those that haven't changed.
@@ -74,13 +90,12 @@ fn for_other_combinations(
   after: Library,
   changed: [File],
   import_roots: [Root],
+  candidates: [Target],
   chosen: [Target],
 ) -> List<Target> {
-  if changed.is_empty() { return [] }
-
   var added = List<Target>(), incomplete = Set<List<Bool>>()
   var seen = Map.of(chosen, target => (combination(before, changed, target), target))
-  for target in (usual + others).filter_map(name => split(name)) {
+  for target in candidates {
     if chosen.has(target) or not changed.any(file => is_built(file, target)) { continue }
 
     // The standard library differs on every target, so imports only tell the usual ones apart.
@@ -143,16 +158,17 @@ fn is_unseen(file: File, targets: [Target]) -> Bool {
 
 // A file that's marked `//go:build ignore` is never part of its package.
 fn is_script(file: File) -> Bool {
-  known = (usual + others).filter_map(name => split(name))
   known.any(target => is_built(file, Target { ..target, tags: ["ignore"] }))
-    and not known.any(target => is_built(file, target))
+    and not can_be_built(file)
+}
+
+fn can_be_built(file: File) -> Bool {
+  (known + switching_targets(file, known)).any(target => is_built(file, target))
 }
 
 fn selection(library: Library, target: Target) -> List<Bool> {
   library.packages.flat_map(package => package.files.map(file => is_built(file, target)))
 }
-
-fn is_built(file: File, target: Target) -> Bool { Go.read_header(file, target).is_built }
 
 // Returns the files that are new, edited or gone. An edit may be to the //go:build line, so the old
 // version of the file counts too.
