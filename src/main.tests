@@ -408,6 +408,22 @@ test "another file's broken target isn't the one that's used for a changed file"
   expect outcome(result) == (0, "linux/amd64 linux/amd64,purego")
 }
 
+test "a changed file that no target could build has to be checked by hand" with scenarios {
+  shim = behind("!go1.21", `func Min(a, b int) int { return a }`)
+  expect run_edit([("lib.go", "package lib"), ("shim.go", shim)], "int", "int64") == CommandResult {
+    exit_code: 3,
+    stdout: `
+      Undecided (1)
+        new/shim.go: the file changed, but isn't built for any target that was judged
+            No target builds it, so check it by hand.
+
+      Judged for linux/amd64
+      UNDECIDED: this release may break callers.
+
+      `,
+  }
+}
+
 // netbsd stands for each system that no constraint below names.
 type System = linux | windows | freebsd | plan9 | netbsd
 
