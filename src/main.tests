@@ -595,3 +595,13 @@ test "whatever it takes to build a file, the rules hold just if some caller can"
     expect run_edit(files, "arg", "renamed").exit_code == 0
   }
 }
+
+test "the advice is to name a target just if there's one that builds the file" (formula: Formula)
+    with scenarios {
+  source = behind("({formula.line()}) && extra", "var was int")
+  files: List<(Str, Str)> = [("a.go", "package lib"), ("b.go", source)]
+  result = run_edit(files, "was", "now", "--target linux/amd64")
+  expect result.exit_code == 3
+  expect result.stdout.contains("Name a target that builds it") == formula.has_callers()
+  expect result.stdout.contains("check it by hand") == not formula.has_callers()
+}
