@@ -1,6 +1,6 @@
 // Judges a whole release: its module, and then its packages for each target.
 import ./findings { Finding, includes }
-import ./golang { Target }
+import ./golang { File, Target }
 import ./judge { judge }
 import ./sources { Library, Root }
 import ./targets
@@ -80,13 +80,18 @@ pub fn judge_release(
     ruling: :undecided(:not_built),
     subject: file.path,
     position: none,
-    details: ["Name a target that builds it, as in --target linux/amd64,TAG."],
+    details: [advice_for_unbuilt(file)],
   })
 
   Judgment {
     findings: module_findings(before.root, after.root) + combine(by_target) + unseen,
     targets: by_target.keys(),
   }
+}
+
+fn advice_for_unbuilt(file: File) -> Text {
+  if not targets.can_be_built(file) { return "No target builds it, so check it by hand." }
+  "Name a target that builds it, as in --target linux/amd64,TAG."
 }
 
 // The details may have changed, to say which targets it holds for.

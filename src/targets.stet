@@ -162,7 +162,8 @@ fn is_script(file: File) -> Bool {
     and not can_be_built(file)
 }
 
-fn can_be_built(file: File) -> Bool {
+// That's by a known target, with any tags that `choose` would try for the file.
+pub fn can_be_built(file: File) -> Bool {
   (known + switching_targets(file, known)).any(target => is_built(file, target))
 }
 
