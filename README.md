@@ -64,7 +64,13 @@ A change is breaking if code that compiled could stop compiling. Behavior isn't 
 As in Go's own compatibility promise, these callers aren't protected: struct literals without field
 names, conversions between struct types, dot imports, `unsafe`, and structs of their own in which a
 new member makes a selector ambiguous. Nor is code that gets at a type only through type inference.
-NOTES.md asks about a few more that aren't protected today.
+These six rare kinds of caller can also stop compiling after an all-clear:
+- A type switch on both `lib.R` and `io.Reader`, once `R` is an alias of that.
+- An importer of a folder such as `_x` or `testdata`, which `go build ./...` skips.
+- An interface that embeds a sealed one, and has a method whose name that one then gains.
+- A struct that holds a `lib.G` of itself, once an unexported field of `G` goes from `*T` to `T`.
+- Generic code that uses `==` under `lib.T | int`, once `T` gains an unexported interface field.
+- Code that passes an unnamed struct of its own as one of the library's, once that gains a field.
 
 A *hidden* type is one that callers can't name, since it's unexported or internal and has no
 exported alias. A *sealed* interface is one that has an unexported method.
@@ -115,7 +121,8 @@ exported alias. A *sealed* interface is one that has an unexported method.
   or someone else's internal package. What doesn't depend on the error is still ruled on, except in
   a package that can't be parsed.
 - A go.mod in just one of the versions, since the other's import path is then unknown.
-- A changed file that none of the targets builds.
+- A changed file that none of the targets builds. If no target could, as with `//go:build !go1.21`,
+  the report says to check it by hand.
 - A position that the source doesn't bear out. Nothing else is then ruled for that target.
 - An old version with no package that callers could import.
 
