@@ -140,6 +140,33 @@ test "a package that go build would refuse is undecided" with scenarios {
   ]).0 == 3
 }
 
+test "a function needs a body, unless there's assembly" with scenarios {
+  source = "package lib\nfunc A() \{}"
+  expect run_edit([("lib.go", source), ("lib_amd64.s", "")], ` {}`, "").exit_code == 0
+  expect run_edit([("lib.go", source)], ` {}`, "") == CommandResult {
+    exit_code: 3,
+    stdout: `
+      Undecided (1)
+        new/lib.go:2:6: the new version: it fails to type-check
+            missing function body
+
+      Judged for linux/amd64
+      UNDECIDED: this release may break callers.
+
+      `,
+  }
+}
+
+test "one architecture may lose its assembly, though no Go file changes" with scenarios {
+  expect summary("old new", [
+    ("old/a.go", "package lib; func A()"),
+    ("old/a_amd64.s", ""),
+    ("old/a_s390x.s", ""),
+    ("new/a.go", "package lib; func A()"),
+    ("new/a_amd64.s", ""),
+  ]) == (3, ["new/a.go:1:19: the new version: it fails to type-check"])
+}
+
 test "a folder with no library in it gets no all-clear" with scenarios {
   expect summary("old old", [("old/a.go", "package main; func main() \{}")])
     == (3, ["the old version: it has no package that callers could import"])
