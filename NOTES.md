@@ -6,6 +6,9 @@
   takes `--target windows/amd64,extra` to see. Trying them all would multiply the time.
 - **Are vendored files among "the library's files" whose tags are tried?** We say that those which
   changed are, since rules 2 and 3 could otherwise be broken through one.
+- **Should new assembly add targets?** If `func A() {}` becomes `func A()` with only a_amd64.s,
+  callers on arm64 break. What `go build` accepts with assembly has to pass, so that's an all-clear
+  for linux/amd64, and it takes `--target` to see the rest.
 
 ## Rules that must always hold
 1. I never get an all-clear while anything is breaking, fails to type-check or couldn't be judged. What
@@ -50,5 +53,8 @@
 - A finding that holds for only some of the targets says which.
 - A type is undecided if, with its aliases written out, it's more than 50 levels deep or has more
   than 100,000 parts.
-- A function with no body is taken to be written in assembly.
+- A function needs a body, unless its package has a `.s` or `.syso` file for that target, or it has
+  `//go:linkname` or `//go:wasmimport`. As in `go build`, nothing checks that the assembly defines it.
+- An assembly file that's gone counts as a changed file when targets are added where the old version
+  type-checks. Otherwise assembly plays no part in choosing targets.
 - A library with no go.mod, or whose module is `std`, may import Go's own internal packages.

@@ -117,9 +117,9 @@ exported alias. A *sealed* interface is one that has an unexported method.
 | A sealed interface or its implementer changes, and only type arguments would say if they match | Undecided |
 
 ### Also undecided
-- An error in either version. That includes a missing import, `import "C"`, and importing a command
-  or someone else's internal package. What doesn't depend on the error is still ruled on, except in
-  a package that can't be parsed.
+- An error in either version. That includes a missing import, a missing function body,
+  `import "C"`, and importing a command or someone else's internal package. What doesn't depend on
+  the error is still ruled on, except in a package that can't be parsed.
 - A go.mod in just one of the versions, since the other's import path is then unknown.
 - A changed file that none of the targets builds. If no target could, as with `//go:build !go1.21`,
   the report says to check it by hand.

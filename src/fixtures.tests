@@ -3,7 +3,8 @@ import ./api { Api, Name, Type }
 import ./golang { File, Go, SourcePackage }
 
 // `source` is lib.go without its package clause. A line such as `-- sub/a.go` starts another file,
-// which is given a clause too. Folders below dep/ are other people's packages.
+// which is given a clause too. Folders below dep/ are other people's packages. Each package has
+// assembly, so that its functions need no bodies.
 pub fn packages(source: Str) -> List<SourcePackage> {
   var by_folder = Map<Text, SourcePackage>()
   for piece in "lib.go\n{source}".split_text("\n-- ") {
@@ -14,7 +15,14 @@ pub fn packages(source: Str) -> List<SourcePackage> {
     import_path: Text = if is_own { folder } else { before }
     id: Text = if is_own { ".{folder.trim_prefix("lib")}" } else { import_path }
     clause = "package {folder.cut_last('/').1 else "lib"}; "
-    edit package = by_folder.get_or_insert(id, SourcePackage { id, import_path, is_own, files: [] })
+    edit package = by_folder.get_or_insert(id, SourcePackage {
+      id,
+      import_path,
+      is_own,
+      files: [],
+      assembly: [File { path: "a.s", source: [] }],
+    })
+
     package.files.push(File { path, source: concat([clause, body else ""]) })
   }
 

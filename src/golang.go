@@ -15,6 +15,7 @@ import (
 	"io"
 	"path"
 	"slices"
+	"sort"
 	"strconv"
 	"strings"
 )
@@ -134,6 +135,7 @@ func passesArgumentsInRegisters(architecture string) bool {
 // Describe type-checks the library's own packages. An import can only resolve to one of packages.
 func Describe(packages []SourcePackage, architecture string) Api {
 	c := checker{
+		isWasm:  architecture == "wasm",
 		files:   token.NewFileSet(),
 		sizes:   types.SizesFor("gc", architecture),
 		sources: map[string]SourcePackage{},
@@ -167,6 +169,7 @@ func Describe(packages []SourcePackage, architecture string) Api {
 }
 
 type checker struct {
+	isWasm    bool
 	files     *token.FileSet
 	sizes     types.Sizes
 	sources   map[string]SourcePackage // by import path
@@ -260,7 +263,83 @@ func (c *checker) check(source SourcePackage) checked {
 	// config.Error has been given every error, and what did check is still worth describing.
 	pkg, _ := config.Check(source.ID, c.files, files, nil)
 	pkg.MarkComplete()
+	if source.IsOwn {
+		c.reportMissingBodies(source, files)
+	}
 	return checked{pkg: pkg}
+}
+
+// The go command never compiles unsafe, and lets the runtime give bodies to the rest of these.
+var standardWithoutBodies = []string{
+	"bytes", "internal/poll", "net", "os", "runtime/metrics", "runtime/pprof", "runtime/trace",
+	"sync", "syscall", "time", "unsafe",
+}
+
+func hasBodiesElsewhere(source SourcePackage, files []*ast.File) bool {
+	return len(source.Assembly) > 0 ||
+		slices.ContainsFunc(files, func(file *ast.File) bool { return imports(file, "C") }) ||
+		source.ModulePath == "std" && slices.Contains(standardWithoutBodies, source.ImportPath)
+}
+
+func imports(file *ast.File, importPath string) bool {
+	return slices.ContainsFunc(file.Imports, func(spec *ast.ImportSpec) bool {
+		written, _ := strconv.Unquote(spec.Path.Value)
+		return written == importPath
+	})
+}
+
+// reportMissingBodies applies a rule of the compiler's, which go/types only applies to init and to
+// generic functions.
+func (c *checker) reportMissingBodies(source SourcePackage, files []*ast.File) {
+	isAllGo, linked := !hasBodiesElsewhere(source, files), linkedNames(files)
+	for _, file := range files {
+		previous := file.Name.End()
+		for _, declaration := range file.Decls {
+			if f, isFunction := declaration.(*ast.FuncDecl); isFunction && f.Body == nil {
+				name := f.Name.Name
+				needsBody := isAllGo && name != "_" || name == "init"
+				isReported := f.Recv == nil && (name == "init" || f.Type.TypeParams != nil)
+				isExternal := f.Recv == nil && linked[name] || c.isWasm && hasWasmImport(file, previous, f.Pos())
+				if needsBody && !isReported && !isExternal {
+					c.report(c.position(f.Name.Pos()), "missing function body")
+				}
+			}
+			previous = declaration.End()
+		}
+	}
+}
+
+// A //go:linkname may be anywhere in the package, so long as its file imports unsafe.
+func linkedNames(files []*ast.File) map[string]bool {
+	names := map[string]bool{}
+	for _, file := range files {
+		for _, arguments := range directives(file.Comments, "linkname") {
+			if imports(file, "unsafe") && (len(arguments) == 1 || len(arguments) == 2) {
+				names[arguments[0]] = true
+			}
+		}
+	}
+	return names
+}
+
+func hasWasmImport(file *ast.File, from, to token.Pos) bool {
+	firstAfter := func(pos token.Pos) int {
+		return sort.Search(len(file.Comments), func(i int) bool { return file.Comments[i].Pos() >= pos })
+	}
+	found := directives(file.Comments[firstAfter(from):firstAfter(to)], "wasmimport")
+	return slices.ContainsFunc(found, func(arguments []string) bool { return len(arguments) == 2 })
+}
+
+// directives returns the arguments of each //go:name among the comments.
+func directives(groups []*ast.CommentGroup, name string) (found [][]string) {
+	for _, group := range groups {
+		for _, comment := range group.List {
+			if arguments, isDirective := strings.CutPrefix(comment.Text, "//go:"+name+" "); isDirective {
+				found = append(found, strings.Fields(arguments))
+			}
+		}
+	}
+	return found
 }
 
 // parse gives up on a package if a file is broken or names another package, since declarations
@@ -268,7 +347,7 @@ func (c *checker) check(source SourcePackage) checked {
 func (c *checker) parse(source SourcePackage) (files []*ast.File, isParsed bool) {
 	for _, file := range source.Files {
 		start := c.files.Base()
-		tree, err := parser.ParseFile(c.files, file.Path, file.Source, parser.SkipObjectResolution)
+		tree, err := parser.ParseFile(c.files, file.Path, file.Source, parser.SkipObjectResolution|parser.ParseComments)
 		_, constraintErr := matches(file, Target{System: "linux", Architecture: "amd64"})
 		switch {
 		case err != nil:

@@ -12,8 +12,12 @@ pub data SourcePackage {
   id: Text,
   import_path: Text,
   is_own: Bool,
-  go_version: Text = "",  // as in go.mod, or empty for the latest
   files: List<File>,
+
+  // The rest are only given for the library's own packages.
+  module_path: Text = "",     // as in go.mod, or empty if there's none
+  go_version: Text = "",      // as in go.mod, or empty for the latest
+  assembly: List<File> = [],  // its .s and .syso files
 }
 
 // What a program is built for, such as linux and amd64, with any build tags.

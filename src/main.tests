@@ -252,9 +252,9 @@ test "a system can lose code whose files are all built for other systems" with s
 test "a change to a common file can break one system's unchanged file" with scenarios {
   embedder = `package lib; type T struct{ base }`
   expect summary("old new", [
-    ("old/a.go", "package lib; type base int; func (base) M()"),
+    ("old/a.go", `package lib; type base int; func (base) M() {}`),
     ("old/a_freebsd.go", embedder),
-    ("new/a.go", "package lib; type base int; func (*base) M()"),
+    ("new/a.go", `package lib; type base int; func (*base) M() {}`),
     ("new/a_freebsd.go", embedder),
   ]) == (1, ["new/a_freebsd.go:1:19: lib.T.M: the method now needs a pointer receiver"])
 }
@@ -285,8 +285,8 @@ test "a common file can start to use what an import lacks on a usual system" wit
 
 test "renaming a parameter raises nothing on a less common target" with scenarios {
   expect summary("old new", [
-    ("old/a_freebsd_arm64.go", "package lib; func F(a int)"),
-    ("new/a_freebsd_arm64.go", "package lib; func F(b int)"),
+    ("old/a_freebsd_arm64.go", `package lib; func F(a int) {}`),
+    ("new/a_freebsd_arm64.go", `package lib; func F(b int) {}`),
   ]) == (0, [])
 }
 
@@ -480,10 +480,10 @@ table builds(constraint: Constraint, system: System) -> Bool {
 }
 
 // Going from `lax` to `strict` is breaking. For I, so is the reverse.
-table Item  | text: Str | lax: Str                   | strict: Str {
-  function  | "F"       | "func F(a int)"            | "func F(renamed int)"
-  method    | "T"       | `type T int; func (T) M()` | `type T int; func (*T) M()`
-  interface | "I"       | `type I interface{}`       | `type I interface{ M() }`
+table Item  | text: Str | lax: Str                      | strict: Str {
+  function  | "F"       | `func F(a int) {}`            | `func F(renamed int) {}`
+  method    | "T"       | `type T int; func (T) M() {}` | `type T int; func (*T) M() {}`
+  interface | "I"       | `type I interface{}`          | `type I interface{ M() }`
 }
 
 type FileNumber = Int where 0 <= it < 3

@@ -2,7 +2,7 @@
 import io
 import ./api { Position }
 import ./go_mod { GoMod }
-import ./golang { File, Go, SourcePackage, Target }
+import ./golang { File, Go, SourcePackage, Target, is_built }
 
 // A folder of packages. Each one's import path is `prefix` and then its path below the folder.
 // `label` is what the user called the folder.
@@ -43,7 +43,7 @@ pub fn read_library(take root: Root) -> Library {
 fn add_vendored_packages(root: Root, import_path: Str, edit packages: List<SourcePackage>) {
   below = join("vendor", import_path)
   entries = root.list(below)
-  files = root.read_files(below, entries)
+  files = root.read_files(below, entries, is_source)
   if not import_path.is_empty() and not files.is_empty() {
     packages.push(SourcePackage { id: import_path, import_path, is_own: false, files })
   }
@@ -60,15 +60,17 @@ fn add_own_packages(root: Root, below: Str, edit packages: List<SourcePackage>) 
   entries = root.list(below)
   if not below.is_empty() and entries.any(entry => entry.name == "go.mod") { return }
 
-  files = root.read_files(below, entries)
+  files = root.read_files(below, entries, is_source)
   import_path = join(root.prefix, below)
   if not files.is_empty() {
     packages.push(SourcePackage {
       id: join(".", below),
       import_path: if import_path.is_empty() { "." } else { import_path },
       is_own: true,
-      go_version: root.go_mod?.go_version else "",
       files,
+      module_path: root.go_mod?.path else "",
+      go_version: root.go_mod?.go_version else "",
+      assembly: root.read_files(below, entries, is_assembly),
     })
   }
 
@@ -89,7 +91,8 @@ pub fn Library.gather(self, import_roots: [Root], target: Target) -> List<Source
   var gathered = List<SourcePackage>(), imports = Set<Text>()
   for package in @packages {
     files = built_files(package.files, target, is_own: true, edit imports)
-    if not files.is_empty() { gathered.push(SourcePackage { ..package, files }) }
+    assembly = package.assembly.filter(file => is_built(file, target))
+    if not files.is_empty() { gathered.push(SourcePackage { ..package, files, assembly }) }
   }
 
   var seen = Set.of(@packages.map(package => package.import_path) + ["unsafe"])
@@ -132,7 +135,7 @@ fn find_import(library: Root, import_roots: [Root], import_path: Str) -> List<Fi
       if root.folder.inside(below) is none and not below.is_empty() { continue }
 
       entries = root.list(below) catch io.Error { reason: :missing | :not_folder, .. } { [] }
-      files = root.read_files(below, entries)
+      files = root.read_files(below, entries, is_source)
       if not files.is_empty() { return files }
     }
   }
@@ -156,8 +159,13 @@ fn Root.path(self, below: Str) -> Path {
 
 fn Root.list(self, below: Str) -> List<io.Entry> { io.list(@path(below)) }
 
-fn Root.read_files(self, below: Str, entries: [io.Entry]) -> List<File> {
-  entries.filter(entry => entry.stat.kind != :folder and is_source(entry.name)).map(entry => {
+fn Root.read_files(
+  self,
+  below: Str,
+  entries: [io.Entry],
+  is_wanted: fn(Str) -> Bool,
+) -> List<File> {
+  entries.filter(entry => entry.stat.kind != :folder and is_wanted(entry.name)).map(entry => {
     name = join(below, entry.name)
     File { path: "{@label}/{name}", source: io.read(@path(name)) }
   })
@@ -165,6 +173,10 @@ fn Root.read_files(self, below: Str, entries: [io.Entry]) -> List<File> {
 
 fn is_source(name: Str) -> Bool {
   name.ends_with(".go") and not name.ends_with("_test.go") and not is_hidden(name)
+}
+
+fn is_assembly(name: Str) -> Bool {
+  (name.ends_with(".s") or name.ends_with(".syso")) and not is_hidden(name)
 }
 
 fn is_hidden(name: Str) -> Bool { name.starts_with(".") or name.starts_with("_") }

@@ -58,6 +58,7 @@ pub fn choose(
   }
 
   changed = (changes + changes_in_vendor(before, after)).flat_map(files => files)
+    + lost_assembly(before, after)
   if changed.is_empty() { return by_files.values() }
 
   candidates = known + with_tags(before.packages.flat_map(package => package.files) + changed)
@@ -180,6 +181,17 @@ pub fn changes(before: Library, after: Library) -> List<Change> {
 // The library needn't import these, so it's no loss if no target builds one.
 fn changes_in_vendor(before: Library, after: Library) -> List<Change> {
   differences(by_place(before.root, before.vendored), by_place(after.root, after.vendored))
+}
+
+// A function may have lost its body with one of these.
+fn lost_assembly(before: Library, after: Library) -> List<File> {
+  kept = Set.of(after.packages.flat_map(package => {
+    package.assembly.map(file => Text(file.path.trim_prefix(after.root.label)))
+  }))
+
+  before.packages.flat_map(package => {
+    package.assembly.filter(file => not kept.has(file.path.trim_prefix(before.root.label)))
+  })
 }
 
 fn differences(was: Map<Text, read File>, now: Map<Text, read File>) -> List<Change> {

@@ -19,9 +19,9 @@ expect_status() {
 }
 
 for port in $(go tool dist list | tr / _); do
-  expect_status 0 's/first/second/' "a_$port.go" 'func F(first int)'
+  expect_status 0 's/first/second/' "a_$port.go" 'func F(first int) {}'
   expect_status 1 's/M()/M(); N()/' a.go 'type i interface{ M() }' "a_$port.go" 'type I = i'
-  expect_status 3 's/func f/func g/' a.go 'func f()' "a_$port.go" 'var _ = f'
+  expect_status 3 's/func f/func g/' a.go 'func f() {}' "a_$port.go" 'var _ = f'
   expect_status 1 's/(T)/(*T)/' a.go 'import dep "dep"; var V dep.T' \
     vendor/dep/a.go 'type T int' "vendor/dep/a_$port.go" 'func (T) M()'
 done

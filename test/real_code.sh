@@ -37,3 +37,10 @@ status=0
 test $status = 1
 test "$(head -n 2 report)" = "Breaking changes (1)
   new/container/list/list.go:$line:16: list.List.Len: it gained a variadic parameter"
+
+# These have functions whose bodies are in assembly, or are supplied by the runtime or the compiler.
+mkdir runtime_parts
+for package in bytes math os sync syscall time unsafe; do cp -R "$std/$package" runtime_parts; done
+chmod -R u+w runtime_parts
+cp old/go.mod runtime_parts
+"$PROGRAM" runtime_parts runtime_parts --imports "$std" --target linux/amd64 > report
