@@ -99,6 +99,15 @@ test "an import that leads out of the folders, or to C, is undecided" with scena
   ]) == (3, ["new/a.go:1:21: the new version: it fails to type-check"])
 }
 
+test "a library with no go.mod can't import Go's internal packages" with scenarios {
+  expect summary("old new -I std", [
+    ("old/a.go", "package lib"),
+    ("new/a.go", `package lib; import _ "internal/abi"`),
+    ("std/go.mod", "module std"),
+    ("std/internal/abi/a.go", "package abi"),
+  ]) == (3, ["new/a.go:1:23: the new version: it fails to type-check"])
+}
+
 test "a new module path or package name breaks imports, and nothing else" with scenarios {
   expect summary("old new", [
     ("old/go.mod", "module x.io/lib"),
