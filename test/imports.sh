@@ -26,3 +26,24 @@ for folder in $folders; do
   done
   rm "new/$folder/b.go"
 done
+
+# With no go.mod, a library's import paths look like Go's own. It may import just what it could as a
+# module, which is its own internal packages and none of Go's.
+for folder in . log log/more; do
+  for path in internal/goarch log/internal unicode/utf8 OWN/internal/x OWN/log/internal/x; do
+    rm -rf module bare
+    for own in "$folder" internal/x log/internal/x; do
+      mkdir -p "module/$own" "bare/$own"
+      echo 'package lib' | tee "module/$own/a.go" > "bare/$own/a.go"
+    done
+    echo 'module OWN' > module/go.mod
+    echo "package lib; import _ \"$path\"" > "module/$folder/b.go"
+    echo "package lib; import _ \"${path#OWN/}\"" > "bare/$folder/b.go"
+
+    wanted=0
+    (cd module && go build "./$folder" 2> ../errors) || wanted=3
+    status=0
+    "$PROGRAM" bare bare --imports "$std" --target linux/amd64 > report || status=$?
+    test $status = $wanted || { echo "bare $folder imports $path: $status, not $wanted"; exit 1; }
+  done
+done
