@@ -57,4 +57,5 @@
   `//go:linkname` or `//go:wasmimport`. As in `go build`, nothing checks that the assembly defines it.
 - An assembly file that's gone counts as a changed file when targets are added where the old version
   type-checks. Otherwise assembly plays no part in choosing targets.
-- A library with no go.mod, or whose module is `std`, may import Go's own internal packages.
+- A library whose module is `std` may import Go's own internal packages. One with no go.mod may
+  import no internal packages but its own.

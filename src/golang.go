@@ -208,7 +208,7 @@ func (i importer) Import(importPath string) (*types.Package, error) {
 	if !isSupplied {
 		return nil, errors.New("it isn't in the supplied folders; add one with --imports")
 	}
-	if i.from.IsOwn && !mayImport(i.from, importPath) {
+	if i.from.IsOwn && !mayImport(i.from, source) {
 		return nil, errors.New("it's internal to another folder")
 	}
 	pkg, err := i.checker.load(source)
@@ -219,13 +219,17 @@ func (i importer) Import(importPath string) (*types.Package, error) {
 }
 
 // mayImport applies the go command's rule for internal packages, which go/types doesn't know.
-func mayImport(from SourcePackage, importPath string) bool {
-	at := strings.LastIndex("/"+importPath+"/", "/internal/")
-	if at == 0 {
-		// It's only for a library that has no module path in its import paths, as Go's own hasn't.
-		return from.ImportPath == path.Clean(from.ID)
+func mayImport(from, imported SourcePackage) bool {
+	at := strings.LastIndex("/"+imported.ImportPath+"/", "/internal/")
+	switch {
+	case at < 0:
+		return true
+	case from.ModulePath == "" && !imported.IsOwn:
+		return false // With no go.mod, a likeness between their paths means nothing.
+	case at == 0:
+		return imported.IsOwn || from.ModulePath == "std"
 	}
-	return at < 0 || strings.HasPrefix(from.ImportPath+"/", importPath[:at])
+	return strings.HasPrefix(from.ImportPath+"/", imported.ImportPath[:at])
 }
 
 func (c *checker) load(source SourcePackage) (*types.Package, error) {
