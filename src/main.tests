@@ -55,6 +55,16 @@ test "what the go command leaves out of a module is left out" with scenarios {
   ]) == (0, [])
 }
 
+test "a file of package documentation is skipped, even if it changes" with scenarios {
+  notes = "// Notes for readers.\npackage documentation\n"
+  expect summary("old new", [
+    ("old/lib.go", "package lib\nfunc A() \{}"),
+    ("old/doc.go", notes),
+    ("new/lib.go", "package lib\nfunc A() \{}\nfunc B() \{}"),
+    ("new/doc.go", each(notes, "package documentation\n\nMore notes.")),
+  ]) == (0, ["new/lib.go:3:6: lib.B: it was added"])
+}
+
 test "a package may be called vendor" with scenarios {
   expect summary("old new", [
     ("old/a.go", "package lib"),
