@@ -7,7 +7,7 @@ count=0
 declare_in() {
   count=$((count + 1))
   mkdir -p "old/$1"
-  printf '%s\n\npackage lib\nvar V%d int\n' "$2" $count > "old/$1/f$count.go"
+  printf '%s\n\npackage %s\nvar V%d int\n' "$2" "${3:-lib}" $count > "old/$1/f$count.go"
 }
 
 expect_same_files() {
@@ -23,6 +23,11 @@ for outer in . $names; do
   for inner in . $names; do declare_in "$outer/$inner" ''; done
 done
 
+# A package's name may matter too, whether it's alone in its folder or not.
+for name in documentation documentations doc ignore; do declare_in "named/$name" '' $name; done
+declare_in . '' documentation
+declare_in . '//go:build arm' documentation
+
 # There's a target for each architecture, and a file for each tag that Go sets for one of them.
 targets=$(go tool dist list | grep -E '^(linux|js)/')
 for target in $targets; do
@@ -32,6 +37,6 @@ while read -r tag; do declare_in . "//go:build $tag"; done < tags
 
 echo 'module old' > old/go.mod
 cp -R old new
-find new -name '*.go' | while read -r file; do echo 'package lib' > "$file"; done
+find new -name '*.go' | while read -r file; do sed /^var/d "old/${file#new/}" > "$file"; done
 
 for target in $targets; do expect_same_files "$target"; done
