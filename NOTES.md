@@ -38,8 +38,9 @@
   `//go:build` line.
 - Of two targets with tags that build the same files, the one that's judged is on the earlier
   system, or else has fewer tags, or else is first alphabetically.
-- Test files, files that only `ignore` builds, names that start with `.` or `_`, `testdata`,
-  nested modules, linked folders and the folders below a `vendor` aren't part of the library.
+- Test files, files that only `ignore` builds, files of `package documentation`, names that start
+  with `.` or `_`, `testdata`, nested modules, linked folders and the folders below a `vendor` aren't
+  part of the library.
 - A link that has to be followed, and leads out of the supplied folders, ends the run with 2.
 - Commands and internal packages aren't compared, but they have to type-check.
 - Packages are matched by their folder, so a new module path is one finding, and not one for each.

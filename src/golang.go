@@ -23,8 +23,11 @@ import (
 // ReadHeader takes a broken file for one that's built, so that Describe reports what's wrong.
 func ReadHeader(file File, target Target) Header {
 	isBuilt, err := matches(file, target)
+	tree, syntaxErr := parser.ParseFile(token.NewFileSet(), file.Path, file.Source, parser.ImportsOnly)
+	if err == nil && syntaxErr == nil && tree.Name.Name == "documentation" {
+		return Header{IsDocumentation: true}
+	}
 	header := Header{IsBuilt: isBuilt || err != nil}
-	tree, _ := parser.ParseFile(token.NewFileSet(), file.Path, file.Source, parser.ImportsOnly)
 	for _, spec := range tree.Imports {
 		if importPath, err := strconv.Unquote(spec.Path.Value); err == nil {
 			header.Imports = append(header.Imports, strings.ToValidUTF8(importPath, "?"))

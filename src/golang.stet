@@ -24,7 +24,8 @@ pub data SourcePackage {
 pub data Target { system: Text, architecture: Text, tags: List<Text> = [] }
 
 // `is_built` says whether the file's name and its //go:build line let it be built for a target.
-pub data Header { is_built: Bool, imports: List<Text> }
+// The go command skips a file that says `package documentation`, so no target builds that.
+pub data Header { is_built: Bool, is_documentation: Bool, imports: List<Text> }
 
 // A part of a build constraint, with each "not" moved onto the tags. The numbers are the positions
 // of earlier parts in the same list.

@@ -154,8 +154,12 @@ pub fn unbuilt(changes: [Change], targets: [Target]) -> List<File> {
 }
 
 fn is_unseen(file: File, targets: [Target]) -> Bool {
-  not targets.any(target => is_built(file, target)) and not is_script(file)
+  not targets.any(target => is_built(file, target))
+    and not is_documentation(file)
+    and not is_script(file)
 }
+
+fn is_documentation(file: File) -> Bool { Go.read_header(file, known[0]).is_documentation }
 
 // A file that's marked `//go:build ignore` is never part of its package.
 fn is_script(file: File) -> Bool {
