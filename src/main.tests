@@ -1,4 +1,5 @@
 // These tests run the real main on a simulated disk.
+import sim
 import server/scenarios { CommandResult, run_command }
 
 fn run(arguments: Str, files: [(Str, [u8])]) -> CommandResult {
@@ -468,6 +469,12 @@ test "a changed file that no target could build has to be checked by hand" with 
 
       `,
   }
+}
+
+test "there's a verdict even if Go's type checker panics" with scenarios {
+  sim.allow_panics(1)
+  result = run_edit([("a.go", "package lib; type T int")], "T int", "T[P T[P]] = P")
+  expect result.exit_code == 3 and outcome(result).1 == "linux/amd64"
 }
 
 // netbsd stands for each system that no constraint below names.
