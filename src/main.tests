@@ -477,6 +477,28 @@ test "there's a verdict even if Go's type checker panics" with scenarios {
   expect result.exit_code == 3 and outcome(result).1 == "linux/amd64"
 }
 
+// If the file is the same in both versions, Go may be asked about it just to choose the targets.
+test "wherever Go panics, what's been found is kept and no more is tried" with scenarios {
+  sim.allow_panics(1)
+  (constraint, target) =
+    each(("windows", "windows/amd64"), ("plan9", "plan9/amd64"), ("extra", "linux/amd64,extra"))
+  (good, bad) = ("type T int", "type T[P T[P]] = P")
+  (was, now, version) = each((bad, good, "old"), (good, bad, "new"), (bad, bad, "old"))
+  (old_file, new_file) = (behind(constraint, was), behind(constraint, now))
+  later = behind("later", bad)
+  result = run("old new", [
+    ("old/a.go", "package lib; var V int"),
+    ("old/b.go", old_file),
+    ("new/a.go", "package lib"),
+    ("new/b.go", new_file),
+    ("new/c.go", later),
+  ])
+
+  expect result.exit_code == 1 and outcome(result).1 == "linux/amd64 {target}"
+  expect result.stdout.contains("old/a.go:1:18: lib.V: it was removed")
+  expect result.stdout.contains("Undecided (1)\n  the {version} version for {target}: ")
+}
+
 // netbsd stands for each system that no constraint below names.
 type System = linux | windows | freebsd | plan9 | netbsd
 
