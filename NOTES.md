@@ -36,8 +36,11 @@
   undecided until its author gives `--target`.
 - `unix` counts as a system's name, and `cgo` as a tag. `// +build` lines count if a file has no
   `//go:build` line.
-- Of two targets with tags that build the same files, the one that's judged is on the earlier
-  system, or else has fewer tags, or else is first alphabetically.
+- If a changed file needs a target with tags and several would do, it gets the one on the earliest
+  system, then with the fewest tags, then first alphabetically.
+- The target on which Go gave no answer is the last that's listed, even if the old version was only
+  being checked to see whether it has callers there. Nothing else is reported for that target. A
+  stack overflow or a check that's given up on also leaves a message on standard error.
 - Test files, files that only `ignore` builds, files of `package documentation`, names that start
   with `.` or `_`, `testdata`, nested modules, linked folders and the folders below a `vendor` aren't
   part of the library.

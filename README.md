@@ -27,9 +27,8 @@ BREAKING: this release will break callers.
 ```
 
 It exits with 0 for an all-clear, 1 if anything is breaking, 3 if nothing is but something is
-undecided, and 2 if it can't run, as when a folder can't be read. A crash exits with 101, as when
-Go's type checker panics or takes over a minute. Each breaking change says what calling code stops
-compiling, and most come with an example.
+undecided, and 2 if it can't run, as when a folder can't be read. Each breaking change says what
+calling code stops compiling, and most come with an example.
 
 **Imports** come only from the folders that you supply: the version's own, its `vendor`, and each
 `--imports`. That goes for the standard library too, so most libraries need this:
@@ -120,6 +119,8 @@ exported alias. A *sealed* interface is one that has an unexported method.
 - An error in either version. That includes a missing import, a missing function body,
   `import "C"`, and importing a command or someone else's internal package. What doesn't depend on
   the error is still ruled on, except in a package that can't be parsed.
+- A version that Go's type checker crashes on, or hasn't finished within a minute. The finding names
+  the version and the target. No more targets are tried, and what's been found is kept.
 - A go.mod in just one of the versions, since the other's import path is then unknown.
 - A changed file that none of the targets builds. If no target could, as with `//go:build !go1.21`,
   the report says to check it by hand.
@@ -145,17 +146,21 @@ runs that finish: that the program never panics or loops is only tested.
   Finding those named types is only tested, and so is choosing which types of a declaration to judge.
 - **Removals.** An exported declaration that's gone from a package which callers can still import is
   called breaking, at the place where it was.
-- **No finding is lost on its way to the exit code.** There are as many comparisons as targets, and
-  each is of the old version with the new, both gathered for one target. That each target gets its
-  turn is only tested. What comparing a package, a declaration or a type returns is in the verdict,
-  with its location, as is a changed file that was found to be unbuilt. There are two exceptions.
-  The library may be empty on some targets, if not on all. And if a hidden type was matched wrongly,
-  the comparison is done again, and the findings of just one of the two count.
+- **No finding is lost on its way to the exit code.** So long as Go answers, there are as many
+  comparisons as targets. Each is of the old version with the new, both gathered for one target. That
+  each target gets its turn is only tested. What comparing a package, a declaration or a type returns
+  is in the verdict, with its location, as is a changed file that was found to be unbuilt. There are
+  two exceptions. The library may be empty on some targets, if not on all. And if a hidden type was
+  matched wrongly, the comparison is done again, and the findings of just one of the two count.
+- **No answer from Go.** Once a type check has been given up on, no other is started, and there's an
+  undecided finding. Noticing the crash or the end of the minute is only tested, and so is naming the
+  right version and target.
 - **The module's path.** There's no all-clear if the paths that were read from the two go.mod files
   differ, or if there's only one. Reading them is only tested.
 - **The all-clear.** The verdict is an all-clear just when every finding is compatible. Unless it
   only prints its help, the program exits with 0 only after that verdict, and a report that was
-  written in full. An error that Go reports in either version gives an undecided finding.
+  written in full. An error that Go reports in either version gives an undecided finding, if
+  it's for a target that's judged.
 - **Positions.** Nothing is ruled for a target unless each top-level declaration, and each method
   that's declared on a type, is spelled at the line and column that Go gives, in a file that was
   supplied. A position that's refused gives an undecided finding, and no other kind is then made.
@@ -172,8 +177,8 @@ Go code runs in a sandbox, and sees only the text that it's passed.
 
 ## What's only tested
 All the other rulings, including those on sealed interfaces, and that renaming a parameter or moving
-code raises no alarm. Also the Go code, reading the folders, choosing the targets, telling which
-packages are internal, and turning the findings into the report's lines.
+code raises no alarm. Also the Go code, reading the folders, choosing the targets and tags, telling
+which packages are internal, and turning the findings into the report's lines.
 
 - Go's type checker is the referee. The examples in the tests' findings must compile against the old
   version and fail against the new, and their locations are looked up in the source.
@@ -182,9 +187,12 @@ packages are internal, and turning the findings into the report's lines.
   compiling has to be accounted for by a finding about a name that it reaches. Renaming and moving
   are tried on those libraries too.
 - On generated libraries with build constraints, the report has to list just the breaking changes
-  that a model gives for each system.
-- The go command is the referee for which folders and files are built on each architecture, and for
-  which imports are allowed. Releases that matter on just one target are tried for each that it has.
+  that a model gives for each system. The two "must always" rules, and renaming a parameter, are
+  tried behind generated mixes of systems and tags.
+- The go command is the referee for which folders and files are built on each architecture, which
+  imports are allowed, and which functions need a body. Releases that matter on just one target are
+  tried for each that it has.
+- slow/no_answer.sh waits out the minute on code that Go never finishes. `stet test` doesn't run it.
 
 ## Speed
 On four cores, comparing all of Go's standard library with itself takes 15 to 26 seconds for the

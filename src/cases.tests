@@ -1,9 +1,10 @@
 // Judges a pair of fixtures. Has Go's type checker try the examples in the findings, and looks up
 // their locations in the source.
 import ./api { Position }
+import ./checker
 import ./findings { Finding }
 import ./fixtures { packages }
-import ./golang { File, Go, SourcePackage }
+import ./golang { File, SourcePackage }
 import ./judge { judge }
 
 // Returns whether `code`, in a package of its own, compiles against the library.
@@ -16,7 +17,7 @@ pub fn caller_errors(code: Str, library: Str) -> List<Int> {
   imports = importable.map(package => "import \"{package.import_path}\"; ").join("")
   file = File { path: "caller.go", source: concat(["package caller; ", imports, code]) }
   caller = SourcePackage { id: "caller", import_path: "caller", is_own: true, files: [file] }
-  Go.describe(supplied + [caller], "amd64").errors.filter_map(error => {
+  checker.describe(supplied + [caller], "amd64", "the caller").errors.filter_map(error => {
     at = try error.position
     if at.file == file.path and not error.message.contains("imported") { at.line } else { none }
   })

@@ -86,6 +86,7 @@ pub table account(breakage: Breakage) -> Str {
 
 pub table Doubt         | headline: Str {
   check_error           | "it fails to type-check"
+  no_answer             | "it couldn't be type-checked"
   wrong_position        | "the source doesn't declare it where Go says"
   not_described         | "Go didn't describe it"
   nothing_to_compare    | "it has no package that callers could import"

@@ -1,6 +1,7 @@
 // Makes libraries for tests from short pieces of Go.
 import ./api { Api, Name, Type }
-import ./golang { File, Go, SourcePackage }
+import ./checker
+import ./golang { File, SourcePackage }
 
 // `source` is lib.go without its package clause. A line such as `-- sub/a.go` starts another file,
 // which is given a clause too. Folders below dep/ are other people's packages. Each package has
@@ -29,7 +30,7 @@ pub fn packages(source: Str) -> List<SourcePackage> {
   by_folder.values()
 }
 
-pub fn describe(source: Str) -> Api { Go.describe(packages(source), "amd64") }
+pub fn describe(source: Str) -> Api { checker.describe(packages(source), "amd64", "the fixture") }
 
 pub fn own(text: Str) -> Name { Name { package: ".", text } }
 

@@ -3,6 +3,7 @@ package main
 
 import (
 	"bytes"
+	"context"
 	"errors"
 	"go/ast"
 	"go/build"
@@ -37,7 +38,7 @@ func ReadHeader(file File, target Target) Header {
 }
 
 func matches(file File, target Target) (bool, error) {
-	context := build.Context{
+	settings := build.Context{
 		GOOS:        target.System,
 		GOARCH:      target.Architecture,
 		Compiler:    "gc",
@@ -48,7 +49,7 @@ func matches(file File, target Target) (bool, error) {
 			return io.NopCloser(bytes.NewReader(file.Source)), nil
 		},
 	}
-	return context.MatchFile("", path.Base(file.Path))
+	return settings.MatchFile("", path.Base(file.Path))
 }
 
 // ReadConstraint falls back on // +build lines if there's no //go:build line, as go/build does.
@@ -136,7 +137,13 @@ func passesArgumentsInRegisters(architecture string) bool {
 }
 
 // Describe type-checks the library's own packages. An import can only resolve to one of packages.
-func Describe(packages []SourcePackage, architecture string) Api {
+// go/types can't be interrupted, so a call that's been given up on runs until the program ends.
+func Describe(_ context.Context, packages []SourcePackage, architecture string) (_ Api, err error) {
+	defer func() {
+		if recover() != nil {
+			err = errors.New("the type checker panicked")
+		}
+	}()
 	c := checker{
 		isWasm:  architecture == "wasm",
 		files:   token.NewFileSet(),
@@ -168,7 +175,7 @@ func Describe(packages []SourcePackage, architecture string) Api {
 		declaration := c.declaration(c.mentioned[i])
 		c.api.Declarations[declaration.Name] = declaration
 	}
-	return c.api
+	return c.api, nil
 }
 
 type checker struct {

@@ -2,6 +2,7 @@
 //
 // The Go code runs in a sandbox with no access to the user's files, and sees only the text that's
 // passed to it. It describes one version at a time, and never compares two.
+import glue
 import ./api { Api }
 
 pub data File { path: Text, source: List<u8> }
@@ -41,7 +42,8 @@ pub port Go {
   read_constraint(file: File) readonly -> List<Clause>
 
   // Type-checks the library's own packages. An import can only resolve to one of `packages`.
-  describe(packages: [SourcePackage], architecture: Str) readonly -> Api
+  describe(packages: [SourcePackage], architecture: Str) readonly within 1m
+    -> ok(Api) | failed(glue.LibraryError)
 }
 
 pub fn is_built(file: File, target: Target) -> Bool { Go.read_header(file, target).is_built }

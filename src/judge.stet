@@ -1,23 +1,29 @@
 // Takes two versions from source text to findings.
 import ./api { Api }
+import ./checker
 import ./compare
 import ./findings { Finding, includes }
-import ./golang { Go, SourcePackage }
+import ./golang { SourcePackage }
 import ./positions
 import ./promises { calls_removal_breaking, is_kept_type, keeps_promises }
 import ./version { Version }
 
 pub fn judge(before: [SourcePackage], after: [SourcePackage], architecture: Str) -> List<Finding> {
-  claim any judge_described(old_api, old_source, new_api, new_source) returned found {
-    found == result
-      and old_source == before
-      and new_source == after
-      and (any Go.describe(source, _) returned api { source == before and api == old_api })
-      and (any Go.describe(source, _) returned api { source == after and api == new_api })
+  claim succeeds or checker.describe failed _
+  claim if succeeds {
+    any judge_described(old_api, old_source, new_api, new_source) returned found {
+      found == result
+        and old_source == before
+        and new_source == after
+        and (any checker.describe(source, _, _) returned api {
+          source == before and api == old_api
+        })
+        and (any checker.describe(source, _, _) returned api { source == after and api == new_api })
+    }
   }
 
-  old_api = Go.describe(before, architecture)
-  new_api = Go.describe(after, architecture)
+  old_api = checker.describe(before, architecture, "the old version")
+  new_api = checker.describe(after, architecture, "the new version")
   judge_described(old_api, before, new_api, after)
 }
 

@@ -1,5 +1,4 @@
 // These tests run the real main on a simulated disk.
-import sim
 import server/scenarios { CommandResult, run_command }
 
 fn run(arguments: Str, files: [(Str, [u8])]) -> CommandResult {
@@ -472,14 +471,12 @@ test "a changed file that no target could build has to be checked by hand" with 
 }
 
 test "there's a verdict even if Go's type checker panics" with scenarios {
-  sim.allow_panics(1)
   result = run_edit([("a.go", "package lib; type T int")], "T int", "T[P T[P]] = P")
   expect result.exit_code == 3 and outcome(result).1 == "linux/amd64"
 }
 
 // If the file is the same in both versions, Go may be asked about it just to choose the targets.
 test "wherever Go panics, what's been found is kept and no more is tried" with scenarios {
-  sim.allow_panics(1)
   (constraint, target) =
     each(("windows", "windows/amd64"), ("plan9", "plan9/amd64"), ("extra", "linux/amd64,extra"))
   (good, bad) = ("type T int", "type T[P T[P]] = P")

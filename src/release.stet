@@ -1,9 +1,10 @@
 // Judges a whole release: its module, and then its packages for each target.
+import ./checker { NoAnswer }
 import ./findings { Finding, includes }
 import ./golang { File, Target }
 import ./judge { judge }
 import ./sources { Library, Root }
-import ./targets
+import ./targets { Plan }
 
 pub data Judgment { findings: List<Finding>, targets: List<Text> }
 
@@ -14,15 +15,23 @@ pub fn judge_release(
   import_roots: [Root],
   requested: [Target],
 ) -> Judgment {
-  // No target is skipped, and nothing that's found is lost.
-  claim if succeeds {
+  // No target is skipped while Go answers.
+  claim if succeeds and not (checker.describe failed _) {
     if requested.is_empty() {
-      any targets.choose returned chosen { judge.judge.calls.size == chosen.size }
+      (any targets.choose returned plan { Plan.admit.calls.size == plan.targets.size })
+        and judge.judge.calls.size == Plan.admit.calls.count(call => call.result == true)
     } else {
       judge.judge.calls.size == requested.size
     }
   }
 
+  // Once it doesn't, it's asked for no more, and there's no all-clear.
+  claim before checker.describe(_, _, _) { not (checker.describe failed _) }
+  claim if succeeds and checker.describe failed _ {
+    any finding in result.findings { finding.ruling == :undecided(:no_answer) }
+  }
+
+  // Nothing that's found is lost.
   claim if succeeds {
     every judge returned found {
       every finding in found { is_carried(finding, result.findings) }
@@ -56,32 +65,49 @@ pub fn judge_release(
   }
 
   changes = targets.changes(before, after)
-  chosen = if requested.is_empty() {
-    targets.choose(before, after, changes, import_roots)
+  var plan = if requested.is_empty() {
+    targets.choose(before, after, changes)
   } else {
-    copy requested
+    Plan.of(requested)
   }
 
+  // This asks Go too, so it comes first. A check that's been given up on could crash Go at any
+  // time.
+  unseen = unbuilt_findings(targets.unbuilt(changes, plan.needed))
+
   var by_target = Map<Text, Set<Finding>>()
-  for target in chosen {
+  considered = copy plan.targets
+  for at, target in considered {
+    invariant not (checker.describe failed _)
+    invariant Plan.admit.calls.size == at
+    invariant judge.judge.calls.size == Plan.admit.calls.count(call => call.result == true)
+    invariant if not requested.is_empty() {
+      plan.needed == requested and judge.judge.calls.size == at
+    }
+
     invariant every judge returned found {
       every finding in found {
         any _, findings in by_target { findings.has(finding) }
       }
     }
 
-    was = before.gather(import_roots, target)
-    now = after.gather(import_roots, target)
-    found = judge(was, now, target.architecture)
+    found = {
+      if not plan.admit(target, before, after, import_roots) { continue }
+
+      was = before.gather(import_roots, target)
+      now = after.gather(import_roots, target)
+      judge(was, now, target.architecture)
+    } catch NoAnswer(failure) {
+      by_target.get_or_insert(targets.name(target), Set()).add(unanswered(failure, target))
+      prove any _, findings in by_target {
+        any finding in findings { finding.ruling == :undecided(:no_answer) }
+      }
+
+      break
+    }
+
     by_target.get_or_insert(targets.name(target), Set()).extend(found)
   }
-
-  unseen = targets.unbuilt(changes, chosen).map(file => Finding {
-    ruling: :undecided(:not_built),
-    subject: file.path,
-    position: none,
-    details: [advice_for_unbuilt(file)],
-  })
 
   Judgment {
     findings: module_findings(before.root, after.root) + combine(by_target) + unseen,
@@ -89,9 +115,39 @@ pub fn judge_release(
   }
 }
 
-fn advice_for_unbuilt(file: File) -> Text {
-  if not targets.can_be_built(file) { return "No target builds it, so check it by hand." }
-  "Name a target that builds it, as in --target linux/amd64,TAG."
+fn unanswered(failure: NoAnswer, target: Target) -> Finding {
+  Finding {
+    ruling: :undecided(:no_answer),
+    subject: "{failure.version} for {targets.name(target)}",
+    position: none,
+    details: ["{failure.cause.text}, so no more targets were tried."],
+  }
+}
+
+fn unbuilt_findings(files: [File]) -> List<Finding> {
+  claim every file in files {
+    any finding in result {
+      finding.ruling == :undecided(:not_built) and finding.subject == file.path
+    }
+  }
+
+  var found = List<Finding>()
+  for file in files {
+    advice: Text = if targets.can_be_built(file) {
+      "Name a target that builds it, as in --target linux/amd64,TAG."
+    } else {
+      "No target builds it, so check it by hand."
+    }
+
+    found.push(Finding {
+      ruling: :undecided(:not_built),
+      subject: file.path,
+      position: none,
+      details: [advice],
+    })
+  }
+
+  found
 }
 
 // The details may have changed, to say which targets it holds for.

@@ -1,5 +1,6 @@
 // Chooses the targets to judge a release for, so that no changed file goes unseen.
 import ./api { CheckError }
+import ./checker
 import ./golang { File, Go, SourcePackage, Target, is_built }
 import ./sources { Library, Root }
 import ./tags { switching_targets }
@@ -43,36 +44,45 @@ pub fn name(target: Target) -> Text {
 // The versions of one changed file: the new and then the old, or just the one that there is.
 pub type Change = List<File>
 
-// Returns each usual target that builds a different set of files from the ones before it, and then
-// each other target that it takes to build a changed file, or to build it along with other files.
-// Those with tags come last, alphabetically.
-pub fn choose(
-  before: Library,
-  after: Library,
-  changes: [Change],
-  import_roots: [Root],
-) -> List<Target> {
+// The targets to consider, in the report's order. Those that are `needed` are always judged. It
+// takes a type check to say if another is, so that waits for its turn, in case Go gives no answer.
+pub type Plan {
+  pub readonly targets: List<Target>,
+  pub readonly needed: List<Target>,
+  changed: List<File> = [],
+  seen: Map<List<Bool>, Target> = Map(),  // a target that's judged, for each combination
+  incomplete: Set<List<Bool>> = Set(),    // selections of the old version that lack a name
+}
+
+pub fn Plan.of(requested: [Target]) -> Plan { Plan { targets: requested, needed: requested } }
+
+// A usual target is needed if it builds a different set of files from the ones before it, and any
+// other if it takes that to build a changed file. Those with tags come last, alphabetically.
+pub fn choose(before: Library, after: Library, changes: [Change]) -> Plan {
   var by_files = Map<List<Bool>, Target>()
   for target in usual.filter_map(name => split(name)) {
     _ = by_files.get_or_insert(selection(before, target) + selection(after, target), target)
   }
 
+  var needed = by_files.values()
   changed = (changes + changes_in_vendor(before, after)).flat_map(files => files)
     + lost_assembly(before, after)
-  if changed.is_empty() { return by_files.values() }
+  if changed.is_empty() { return Plan.of(needed) }
 
   candidates = known + with_tags(before.packages.flat_map(package => package.files) + changed)
-  var chosen = by_files.values()
-  var remaining = changes.flat_map(files => files.filter(file => is_unseen(file, chosen)))
+  var remaining = changes.flat_map(files => files.filter(file => is_unseen(file, needed)))
   for target in candidates {
     if remaining.any(file => is_built(file, target)) {
       remaining.retain(file => not is_built(file, target))
-      chosen.push(target)
+      needed.push(target)
     }
   }
 
-  chosen += for_other_combinations(before, after, changed, import_roots, candidates, chosen)
-  chosen.sorted_by(target => if target.tags.is_empty() { "" } else { name(target) })
+  targets = (needed + candidates.filter(target => not needed.has(target))).sorted_by(
+    target => if target.tags.is_empty() { "" } else { name(target) }
+  )
+  seen = Map.of(needed, target => (combination(before, changed, target), target))
+  Plan { targets, needed, changed, seen }
 }
 
 // Of two that build a changed file, the first is judged. So the usual systems and the fewest tags
@@ -86,42 +96,41 @@ fn with_tags(files: [File]) -> List<Target> {
 
 // What a change does depends on the files that it's built with, even those that haven't changed.
 // If the old version doesn't type-check for a target, it has no callers there.
-fn for_other_combinations(
+pub fn Plan.admit(
+  edit self,
+  target: Target,
   before: Library,
   after: Library,
-  changed: [File],
   import_roots: [Root],
-  candidates: [Target],
-  chosen: [Target],
-) -> List<Target> {
-  var added = List<Target>(), incomplete = Set<List<Bool>>()
-  var seen = Map.of(chosen, target => (combination(before, changed, target), target))
-  for target in candidates {
-    if chosen.has(target) or not changed.any(file => is_built(file, target)) { continue }
+) -> Bool {
+  claim if @needed.has(target) { succeeds and result }
+  claim @needed == old @needed
 
-    // The standard library differs on every target, so imports only tell the usual ones apart.
-    built = combination(before, changed, target)
-    if seen.get(built) is some(similar) {
-      if not usual.has(name(target)) { continue }
-      if gathers_same_files(before, import_roots, target, similar)
-          and gathers_same_files(after, import_roots, target, similar) {
-        continue
-      }
-    }
+  if @needed.has(target) { return true }
+  if not @changed.any(file => is_built(file, target)) { return false }
 
-    old_files = selection(before, target)
-    if incomplete.has(old_files) { continue }
-
-    errors = Go.describe(before.gather(import_roots, target), target.architecture).errors
-    if errors.is_empty() {
-      added.push(target)
-      seen[built] = target
-    } else if lacks_own_name(before, errors) {
-      incomplete.add(old_files)
+  // The standard library differs on every target, so imports only tell the usual ones apart.
+  built = combination(before, @changed, target)
+  if @seen.get(built) is some(similar) {
+    if not usual.has(name(target)) { return false }
+    if gathers_same_files(before, import_roots, target, similar)
+        and gathers_same_files(after, import_roots, target, similar) {
+      return false
     }
   }
 
-  added
+  old_files = selection(before, target)
+  if @incomplete.has(old_files) { return false }
+
+  old_source = before.gather(import_roots, target)
+  errors = checker.describe(old_source, target.architecture, "the old version").errors
+  if errors.is_empty() {
+    @seen[built] = target
+  } else if lacks_own_name(before, errors) {
+    @incomplete.add(old_files)
+  }
+
+  errors.is_empty()
 }
 
 // Unlike an error that's due to an import or a word size, this one holds for every target that
