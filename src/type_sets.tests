@@ -43,3 +43,28 @@ test "a constraint lists each type that it allows just once" (steps: [(u8, u8, B
   listed = flattened("{source}; type I C6").trim_prefix("interface\{ ").trim_suffix(" }")
   expect listed.split_text(" | ").map(type => Text(type)).sorted() == allowed[6]
 }
+
+// Each level reaches the last, X#, by two routes. Go would take too long over that, so it describes
+// each level on top of `base`, and they're stacked afterwards.
+fn stacked_set(base: Str, level: Str) -> TypeSet {
+  var source = "type I0 interface\{ {base} }"
+  for number in 1..=40 {
+    source.add("; type X{number} = I0; {level.replace("#", "{number}")}")
+  }
+
+  var api = describe(source)
+  expect api.errors.is_empty()
+  for number in 1..=40 {
+    below = declared_type(api.declarations[own("I{number - 1}")])
+    api.declarations[own("X{number}")].meaning = :alias(below)
+  }
+
+  version = Version(api)
+  type_set(version, declared_type(version.declaration(own("I40"))))
+}
+
+test "interfaces may embed one another by two routes at each of many levels" {
+  level = `type (A# interface{ X# }; B# interface{ X# }; I# interface{ A#; B# })`
+  set = stacked_set("M()", level)
+  expect set.is_complete and set.methods.keys().map(name => name.text) == ["M"]
+}
