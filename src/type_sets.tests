@@ -68,3 +68,17 @@ test "interfaces may embed one another by two routes at each of many levels" {
   set = stacked_set("M()", level)
   expect set.is_complete and set.methods.keys().map(name => name.text) == ["M"]
 }
+
+test "that goes for each kind of route" {
+  set = stacked_set(
+    "int",
+    each(
+      `type I# interface{ X#; X# }`,
+      `type I# interface{ X# | X# }`,
+      `type I# = interface{ X#; interface{ X# } }`,
+      `type (G#[T any] interface{ X# }; I# interface{ G#[int] | G#[bool] })`,
+    ),
+  )
+
+  expect set.is_complete and set.terms == [Term { has_tilde: false, type: :basic("int") }]
+}
