@@ -1,5 +1,5 @@
 // Works out what an interface demands, by following everything that it embeds.
-import ./api { Interface, Method, Name, Term, Type }
+import ./api { Instance, Interface, Method, Name, Term, Type }
 import ./promises { lists }
 import ./shapes { are_identical }
 import ./spelling { is_exported }
@@ -44,7 +44,8 @@ pub fn type_set(version: Version, type: Type) -> TypeSet {
     result.reflects(written)
   }
 
-  flatten(version, type, [])
+  var finished = Finished {}
+  flatten(version, type, [], edit finished)
 }
 
 // An interface that lists types, or embeds `comparable`, can't be the type of a value.
@@ -55,12 +56,23 @@ pub fn is_only_constraint(version: Version, type: Type) -> Bool {
   set.terms is not none or set.is_comparable
 }
 
+// The routes to an interface can double at each level of embedding, so none is followed more than
+// twice. Most are only reached once, and their sets aren't worth copying.
+type Finished { once: Set<Instance> = Set(), twice: Map<Instance, TypeSet> = Map() }
+
+fn Finished.add(edit self, interface: Instance, set: TypeSet) {
+  if @once.has(interface) { @twice[interface] = set } else { @once.add(interface) }
+}
+
 // `enclosing` stops at an interface that embeds itself, which is an error in the source.
-fn flatten(version: Version, type: Type, enclosing: [Name]) -> TypeSet {
+fn flatten(version: Version, type: Type, enclosing: [Name], edit finished: Finished) -> TypeSet {
   claim if enclosing.is_empty()
+      and (old finished).twice.is_empty()
       and version.meaning(type) is some(:defined(:interface(written), _)) {
     result.reflects(written)
   }
+
+  if type is :named(written) and finished.twice.get(written) is some(set) { return set }
 
   var inside = copy enclosing
   if version.resolve(type) is :named(instance) {
@@ -70,7 +82,7 @@ fn flatten(version: Version, type: Type, enclosing: [Name]) -> TypeSet {
 
   match version.underlying(type) {
     :invalid => TypeSet { is_complete: false }
-    :union(terms) => unite(version, terms, inside)
+    :union(terms) => unite(version, terms, inside, edit finished)
     :interface(interface) => {
       var set = TypeSet {
         methods: Map.of(interface.methods, method => (method.name, method)),
@@ -80,9 +92,10 @@ fn flatten(version: Version, type: Type, enclosing: [Name]) -> TypeSet {
       for embedded in interface.embedded {
         invariant set.reflects(interface)
 
-        set.intersect(version, flatten(version, embedded, inside))
+        set.intersect(version, flatten(version, embedded, inside, edit finished))
       }
 
+      if type is :named(written) { finished.add(written, set) }
       set
     }
     else => TypeSet { terms: [Term { has_tilde: false, type }] }
@@ -90,10 +103,10 @@ fn flatten(version: Version, type: Type, enclosing: [Name]) -> TypeSet {
 }
 
 // Go doesn't allow methods or `comparable` in a union's interfaces, so only their terms matter.
-fn unite(version: Version, terms: [Term], enclosing: [Name]) -> TypeSet {
+fn unite(version: Version, terms: [Term], enclosing: [Name], edit finished: Finished) -> TypeSet {
   var united = List<Term>(), allows_any = false, is_complete = true
   for term in terms {
-    set = flatten(version, term.type, enclosing)
+    set = flatten(version, term.type, enclosing, edit finished)
     is_complete = is_complete and set.is_complete
     if term.has_tilde {
       united.push(term)
