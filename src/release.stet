@@ -86,9 +86,7 @@ pub fn judge_release(
     }
 
     invariant every judge returned found {
-      every finding in found {
-        any _, findings in by_target { findings.has(finding) }
-      }
+      every finding in found { is_recorded(finding, by_target) }
     }
 
     found = {
@@ -98,7 +96,7 @@ pub fn judge_release(
       now = after.gather(import_roots, target)
       judge(was, now, target.architecture)
     } catch NoAnswer(failure) {
-      by_target.get_or_insert(targets.name(target), Set()).add(unanswered(failure, target))
+      record([unanswered(failure, target)], target, edit by_target)
       prove any _, findings in by_target {
         any finding in findings { finding.ruling == :undecided(:no_answer) }
       }
@@ -106,13 +104,26 @@ pub fn judge_release(
       break
     }
 
-    by_target.get_or_insert(targets.name(target), Set()).extend(found)
+    record(found, target, edit by_target)
   }
 
   Judgment {
     findings: module_findings(before.root, after.root) + combine(by_target) + unseen,
     targets: by_target.keys(),
   }
+}
+
+spec fn is_recorded(finding: Finding, by_target: Map<Text, Set<Finding>>) -> Bool {
+  any _, findings in by_target { findings.has(finding) }
+}
+
+fn record(found: [Finding], target: Target, edit by_target: Map<Text, Set<Finding>>) {
+  claim every finding in found { is_recorded(finding, by_target) }
+  claim every finding: Finding {
+    if is_recorded(finding, old by_target) { is_recorded(finding, by_target) }
+  }
+
+  by_target.get_or_insert(targets.name(target), Set()).extend(found)
 }
 
 fn unanswered(failure: NoAnswer, target: Target) -> Finding {
