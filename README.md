@@ -197,9 +197,9 @@ which packages are internal, and turning the findings into the report's lines.
 ## Speed
 On four cores, comparing all of Go's standard library with itself takes 15 to 26 seconds for the
 three default targets, and 5 to 8 for one. Each further target takes about as long again, and ruling
-one out takes half that, so with one common file edited it's nearly three minutes. A small library
-that imports net/http takes about 11 seconds, or 2 with one `--target`.
+one out takes half that, so with one common file edited, and its many tags to try, it's over five
+minutes. A small library that imports net/http takes about 10 seconds, or 2 with one `--target`.
 
 Long chains of embedding are slow: 1,000 structs take 3 seconds, and 300 interfaces take 2, but 1,000
 take over 20. Go's own checker can take over a minute on interfaces that embed one another by two
-routes at each of some 20 levels.
+routes at each of some 23 levels, and they're then undecided.
