@@ -11,8 +11,8 @@
   for linux/amd64, and it takes `--target` to see the rest.
 
 ## Rules that must always hold
-1. I never get an all-clear while anything is breaking, fails to type-check or couldn't be judged. What
-   couldn't be judged is shown as undecided.
+1. I never get an all-clear while anything is breaking, fails to type-check or couldn't be judged.
+   What couldn't be judged is shown as undecided.
 2. Adding a method to an interface that outsiders can implement is always called breaking, even if
    it takes a build tag to see it.
 3. Moving a method from a value receiver to a pointer receiver is always called breaking, even if it
@@ -41,9 +41,9 @@
 - The target on which Go gave no answer is the last that's listed, even if the old version was only
   being checked to see whether it has callers there. Nothing else is reported for that target. A
   stack overflow or a check that's given up on also leaves a message on standard error.
-- Test files, files that only `ignore` builds, files of `package documentation`, names that start
-  with `.` or `_`, `testdata`, nested modules, linked folders and the folders below a `vendor` aren't
-  part of the library.
+- Test files, files that need just `ignore`, files of `package documentation`, names that start
+  with `.` or `_`, `testdata`, nested modules, linked folders and the folders below a `vendor`
+  aren't part of the library. A changed file under `ignore && extra` is undecided.
 - A link that has to be followed, and leads out of the supplied folders, ends the run with 2.
 - Commands and internal packages aren't compared, but they have to type-check.
 - Packages are matched by their folder, so a new module path is one finding, and not one for each.
