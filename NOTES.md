@@ -1,27 +1,28 @@
 # Notes
 
 ## Open questions about the spec
-- **Should a tag be tried on each system that's judged?** It's only tried on the first target where
-  it switches a file. So a change in k_windows.go that only shows through a `//go:build extra` file
-  takes `--target windows/amd64,extra` to see. Trying them all would multiply the time.
-- **Are vendored files among "the library's files" whose tags are tried?** We say that those which
-  changed are, since rules 2 and 3 could otherwise be broken through one.
-- **Should new assembly add targets?** If `func A() {}` becomes `func A()` with only a_amd64.s,
-  callers on arm64 break. What `go build` accepts with assembly has to pass, so that's an all-clear
-  for linux/amd64, and it takes `--target` to see the rest.
+- **Is a target judged if the old version needs a missing module there?** Nobody can tell whether it
+  type-checks, so we say yes, and the release is undecided. Otherwise a gap in the cache could give
+  an all-clear. The exception is a tag for a file that has only imports, such as tools.go.
+- **Does a module that only one version requires add targets and tags?** It hasn't two versions to
+  compare. We say that its imported files count as changed, as they would in `vendor`, since rules 2
+  and 3 could otherwise be broken by a move to /v2.
 
 ## Rules that must always hold
 1. I never get an all-clear while anything is breaking, fails to type-check or couldn't be judged.
    What couldn't be judged is shown as undecided.
 2. Adding a method to an interface that outsiders can implement is always called breaking, even if
-   it takes a build tag to see it.
+   it takes a build tag to see it, or only a requirement changed.
 3. Moving a method from a value receiver to a pointer receiver is always called breaking, even if it
-   takes a build tag to see it.
+   takes a build tag to see it, or only a requirement changed.
 4. Renaming a parameter, or moving a function to another file, never raises an alarm. That holds
    behind a build tag too, where that code type-checks.
 5. The location of a change really holds the declaration that the report names.
 6. Breaking changes come first, none is left out, and each says what calling code stops compiling.
-7. Imports come only from the folders that I supplied, and none of my files is changed.
+7. Imports come only from the folders that I supplied. Whatever a go.mod says, nothing is read
+   outside them, and nothing is fetched or written.
+8. With `--modules`, each version is judged with exactly the module versions that its own go.mod
+   requires. If one that's needed is missing, no other copy stands in, and there's no all-clear.
 
 ## Other rules
 - The standard library counts only if it's supplied, with `--imports`.
@@ -36,6 +37,9 @@
   undecided until its author gives `--target`.
 - `unix` counts as a system's name, and `cgo` as a tag. `// +build` lines count if a file has no
   `//go:build` line.
+- A tag is tried on just its first target. So a change in k_windows.go that only shows through a
+  `//go:build extra` file takes `--target windows/amd64,extra` to see.
+- Changed vendored files have their tags tried.
 - If a changed file needs a target with tags and several would do, it gets the one on the earliest
   system, then with the fewest tags, then first alphabetically.
 - The target on which Go gave no answer is the last that's listed, even if the old version was only
@@ -47,7 +51,8 @@
 - A link that has to be followed, and leads out of the supplied folders, ends the run with 2.
 - Commands and internal packages aren't compared, but they have to type-check.
 - Packages are matched by their folder, so a new module path is one finding, and not one for each.
-- With no go.mod, a package's import path is its folder's path. go.mod's `replace` lines are ignored.
+- With no go.mod, a package's import path is its folder's path. go.mod's `replace` and `exclude`
+  lines are ignored.
 - A changed or added thing is located in the new version, and a removed one in the old. A promoted
   member is located at the type that offers it, and its own declaration is given below that.
 - If the only signature that leads to a hidden type changes, the type's own changes are listed too,
@@ -59,7 +64,27 @@
   than 100,000 parts.
 - A function needs a body, unless its package has a `.s` or `.syso` file for that target, or it has
   `//go:linkname` or `//go:wasmimport`. As in `go build`, nothing checks that the assembly defines it.
-- An assembly file that's gone counts as a changed file when targets are added where the old version
-  type-checks. Otherwise assembly plays no part in choosing targets.
+- An assembly file that's added or gone counts as a changed file when targets are added where the
+  old version type-checks. So replacing a body with assembly for amd64 alone is undecided. Otherwise
+  assembly plays no part in choosing targets.
 - A library whose module is `std` may import Go's own internal packages. One with no go.mod may
   import no internal packages but its own.
+- Where "was" and "now" would read the same, every package in their types is written by import path.
+  The top package of a library with no go.mod keeps its name. Examples use names.
+
+### With `--modules`
+- A requirement that isn't a path and a version, or a module that's required at two versions, ends
+  the run with 2, naming the go.mod and the line. A version looks like `v1.2.3`, so `latest` isn't
+  one. The same requirement may be given twice.
+- A package that its module lacks is an import error. No module with a shorter path is tried.
+- The standard library is an `--imports` folder whose go.mod says `module std`.
+- A missing module gets one finding for each go.mod that needs it, at the required path and before
+  the other undecided findings. It replaces the errors of those imports, and of names that only they
+  could have declared.
+- The `Requires` lines are sorted by path. The two versions needn't import the module on the same
+  judged target.
+- Modules' files are compared by import path, so a package may move to another module. If a
+  requirement changed and either version of the module is missing, the files that import it count as
+  changed. Copies in `vendor` that neither version can use add no targets.
+- A package is imported "on some target" if, on one system and architecture, each file on the way to
+  it is built with some tags. They needn't be the same tags for each file.
