@@ -186,6 +186,22 @@ test "one architecture may lose its assembly, though no Go file changes" with sc
   ]) == (3, ["new/a.go:1:19: the new version: it fails to type-check"])
 }
 
+test "a body that's replaced with assembly is undecided, unless every target has some"
+    with scenarios {
+  (assembly, exit_code, targets) =
+    each(("new/a_amd64.s", 3, "linux/amd64 darwin/arm64"), ("new/a.s", 0, "linux/amd64"))
+
+  result = run("old new", [
+    ("old/a.go", `package lib; func A() {}`),
+    ("new/a.go", "package lib; func A()"),
+    (assembly, ""),
+  ])
+
+  expect outcome(result) == (exit_code, targets)
+  expect result.stdout.contains("missing function body\n      Only for darwin/arm64.")
+    == (exit_code == 3)
+}
+
 test "a folder with no library in it gets no all-clear" with scenarios {
   expect summary("old old", [("old/a.go", "package main; func main() \{}")])
     == (3, ["the old version: it has no package that callers could import"])

@@ -66,7 +66,8 @@ pub fn choose(before: Library, after: Library, changes: [Change]) -> Plan {
 
   var needed = by_files.values()
   changed = (changes + changes_in_vendor(before, after)).flat_map(files => files)
-    + lost_assembly(before, after)
+    + assembly_only_in(before, after)
+    + assembly_only_in(after, before)
   if changed.is_empty() { return Plan.of(needed) }
 
   candidates = known + with_tags(before.packages.flat_map(package => package.files) + changed)
@@ -196,14 +197,14 @@ fn changes_in_vendor(before: Library, after: Library) -> List<Change> {
   differences(by_place(before.root, before.vendored), by_place(after.root, after.vendored))
 }
 
-// A function may have lost its body with one of these.
-fn lost_assembly(before: Library, after: Library) -> List<File> {
-  kept = Set.of(after.packages.flat_map(package => {
-    package.assembly.map(file => Text(file.path.trim_prefix(after.root.label)))
+// A function may have lost its body with one of these, or now have one only where it's built.
+fn assembly_only_in(library: Library, other: Library) -> List<File> {
+  in_other = Set.of(other.packages.flat_map(package => {
+    package.assembly.map(file => Text(file.path.trim_prefix(other.root.label)))
   }))
 
-  before.packages.flat_map(package => {
-    package.assembly.filter(file => not kept.has(file.path.trim_prefix(before.root.label)))
+  library.packages.flat_map(package => {
+    package.assembly.filter(file => not in_other.has(file.path.trim_prefix(library.root.label)))
   })
 }
 
