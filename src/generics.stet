@@ -170,10 +170,10 @@ fn spelled_out(scope: Scope) -> List<DeclaredParameter> {
 }
 
 fn parameter_details(subject: Subject) -> List<Text> {
-  [
-    "was: {subject.name}{subject.before.spell_parameters()}",
-    "now: {subject.name}{subject.after.spell_parameters()}",
-  ]
+  subject.contrast(
+    scope => subject.name + scope.spell_parameters(),
+    scope => subject.name + scope.spell_parameters(),
+  )
 }
 
 fn instantiation(scope: Scope, was: Declaration) -> Text? {

@@ -134,6 +134,20 @@ test "a new module path or package name breaks imports, and nothing else" with s
     )
 }
 
+test "the library's own packages are written by import path too, if they have one" with scenarios {
+  (go_mod, own) = each(("go.mod", "x.io/lib"), ("README", "lib"))
+  files: List<(Str, Str)> = [
+    (go_mod, "module x.io/lib"),
+    ("a.go", `package lib; import "one/dep"; type T int; func F(T, dep.T) {}`),
+    ("vendor/one/dep/a.go", "package dep; type T int"),
+    ("vendor/two/dep/a.go", "package dep; type T int"),
+  ]
+
+  lines = run_edit(files, "one", "two").stdout.lines().map(line => Text(line.trim()))
+  expect lines[2..4] == ["was: func({own}.T, one/dep.T)", "now: func({own}.T, two/dep.T)"]
+  expect lines[5] == `For example: func _() { var _ func(lib.T, dep.T) = lib.F }`
+}
+
 test "a go.mod in just one version leaves the import path in doubt" with scenarios {
   files: List<(Str, [u8])> = [
     ("with/go.mod", "module x.io/lib/v2"),

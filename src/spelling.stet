@@ -4,7 +4,8 @@ import ./type_sets { is_only_constraint }
 import ./version { Version, parts }
 
 // The place where Go is written: a version, and the type parameters that are in scope.
-pub data Scope { version: read Version, parameters: [DeclaredParameter] }
+// `by_path` writes each package by its import path, which is no longer Go.
+pub data Scope { version: read Version, parameters: [DeclaredParameter], by_path: Bool = false }
 
 // Aliases are followed, so that two different types seldom look alike.
 pub fn Scope.spell(self, type: Type) -> Text {
@@ -33,7 +34,11 @@ pub fn Scope.spell(self, type: Type) -> Text {
 
 pub fn Scope.qualified(self, name: Name) -> Text {
   if name.package.is_empty() { return name.text }
-  "{@version.api.packages[name.package].name}.{name.text}"
+
+  // With no go.mod, the library's top package has no import path to speak of.
+  package = @version.api.packages[name.package]
+  uses_path = @by_path and package.import_path != "."
+  "{if uses_path { package.import_path } else { package.name }}.{name.text}"
 }
 
 pub fn Scope.spell_method(self, method: Method) -> Text {

@@ -37,7 +37,13 @@ pub fn Subject.finding(
 }
 
 pub fn Subject.was_and_now(self, was: Type, now: Type) -> List<Text> {
-  ["was: {@before.spell(was)}", "now: {@after.spell(now)}"]
+  @contrast(scope => scope.spell(was), scope => scope.spell(now))
+}
+
+// Two packages may have one name, so if the lines would read the same, they get import paths.
+pub fn Subject.contrast(self, was: fn(Scope) -> Text, now: fn(Scope) -> Text) -> List<Text> {
+  by_path = was(@before) == now(@after)
+  ["was: {was(Scope { ..@before, by_path })}", "now: {now(Scope { ..@after, by_path })}"]
 }
 
 // Returns the finding, if any, for two types that have to be the same.
