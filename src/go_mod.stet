@@ -7,7 +7,7 @@ pub data GoMod { path: Text, line: Int, go_version: Text }
 // `position` is that of the path.
 pub data Requirement { path: Text, version: Text, position: Position }
 
-pub table Fault | text: Str {
+pub table Fault | text: LogLine {
   malformed     | "a requirement has to be a module's path and a version"
   two_versions  | "this module is already required at another version"
 }

@@ -1,12 +1,13 @@
-// willbreak [--imports FOLDER]... [--target OS/ARCH[,TAG]...]... OLD NEW
+// willbreak [--imports FOLDER]... [--modules FOLDER]... [--target OS/ARCH[,TAG]...]... OLD NEW
 //
 // Exits with 0 for an all-clear, 1 if callers break, 3 if that's undecided, and 2 if it can't run.
 import cli
 import io
+import ./go_mod { BadRequirement }
 import ./judge
 import ./release { Judgment, judge_release }
 import ./report
-import ./sources { NoModulePath, open_root, read_library }
+import ./sources { NoModulePath, open_cache, open_root, read_library }
 import ./targets
 
 // Compares two versions of a Go library, and says which exported changes break callers.
@@ -14,20 +15,26 @@ data Options {
   before: cli.File,           // the folder with the old version
   after: cli.File,            // the folder with the new version
   imports: List<cli.File>,    // a folder of packages that it imports, such as Go's own src folder
+  modules: List<cli.File>,    // a module cache, which has the modules that each go.mod requires
   targets: List<TargetName>,  // judge for this target, such as linux/amd64 or js/wasm,purego
 }
 
 type TargetName = Text where targets.parse(it) is not none, "isn't a target, such as linux/amd64"
 
 Options is cli.Cli {
-  before as "OLD", after as "NEW", imports as "-I --imports FOLDER", targets as "--target OS/ARCH"
+  before as "OLD",
+  after as "NEW",
+  imports as "-I --imports FOLDER",
+  modules as "--modules FOLDER",
+  targets as "--target OS/ARCH"
 }
 
 const trouble: u8 = 2
 
 fn find(options: Options) -> Judgment {
-  before = read_library(open_root(options.before.path(), options.before.text()))
-  after = read_library(open_root(options.after.path(), options.after.text()))
+  caches = options.modules.map(folder => open_cache(folder.path(), folder.text()))
+  before = read_library(open_root(options.before.path(), options.before.text()), caches)
+  after = read_library(open_root(options.after.path(), options.after.text()), caches)
   import_roots = options.imports.map(folder => open_root(folder.path(), folder.text()))
   requested = options.targets.map(name => targets.parse(name) else panic("it's a TargetName"))
   judge_release(before, after, import_roots, requested)
@@ -76,6 +83,8 @@ fn main() -> u8 {
     return match e {
       io.Error(error) => io.report(trouble, "willbreak: {error}")
       NoModulePath(go_mod) => io.report(trouble, "willbreak: {go_mod.file} has no module path")
+      BadRequirement(bad) =>
+        io.report(trouble, "willbreak: {bad.file}:{bad.line}: {bad.fault.text}")
     }
   }
 

@@ -707,3 +707,217 @@ test "the advice is to name a target just if there's one that builds the file" (
   expect result.stdout.contains("Name a target that builds it") == formula.has_callers()
   expect result.stdout.contains("check it by hand") == not formula.has_callers()
 }
+
+// What follows is about --modules.
+
+type Files = List<(Text, Text)>
+
+fn run_files(arguments: Str, files: Files) -> CommandResult {
+  var given = List<(Str, [u8])>()
+  for (path, source) in files { given.push((path, source)) }
+  run(arguments, given)
+}
+
+// A requirement's first line is the fifth.
+fn go_mod_with(requirements: Str) -> Text {
+  "module example.com/lib\n\ngo 1.24\n\n{requirements}\n"
+}
+
+// Both versions have the `common` files, and only their requirements differ.
+fn requiring(was: Str, now: Str, common: Files) -> Files {
+  var files: Files = [("old/go.mod", go_mod_with(was)), ("new/go.mod", go_mod_with(now))]
+  for (path, source) in common { files += [("old/{path}", source), ("new/{path}", source)] }
+  files
+}
+
+const old_dep = "require example.com/dep v1.0.0"
+const new_dep = "require example.com/dep v1.1.0"
+
+fn using_dep(code: Str) -> Text { "package lib\nimport \"example.com/dep\"\n{code}\n" }
+
+// Returns a file of example.com/dep in each of its two versions.
+fn in_dep(name: Str, was: Str, now: Str) -> Files {
+  [("mods/example.com/dep@v1.0.0/{name}", was), ("mods/example.com/dep@v1.1.0/{name}", now)]
+}
+
+fn dep_gains_method() -> Files {
+  requiring(old_dep, new_dep, [("lib.go", using_dep(`type Store interface{ dep.Getter }`))])
+    + in_dep(
+      "dep.go",
+      "package dep\ntype Getter interface\{ Get() }\n",
+      "package dep\ntype Getter interface\{ Get(); Close() }\n",
+    )
+}
+
+test "a new requirement alone can add a method to an interface" with scenarios {
+  expect run_files("old new --modules mods", dep_gains_method()) == CommandResult {
+    exit_code: 1,
+    stdout: `
+      Breaking changes (1)
+        new/lib.go:3:6: lib.Store.Close: the method was added to an interface that outsiders can implement
+            It comes by embedding from mods/example.com/dep@v1.1.0/dep.go:2:31.
+            Code that uses a type of its own as this interface stops compiling, until that type has the method.
+            For example: func _(v interface{ Get() }) { var _ lib.Store = v }
+
+      Judged for linux/amd64
+      BREAKING: this release will break callers.
+
+      `,
+  }
+}
+
+test "a module's own imports go by the library's go.mod, and the first cache wins" with scenarios {
+  block = "require (\n\texample.com/dep v1.0.0\n\texample.com/netCo/wire VERSION // indirect\n)"
+  by_value = "package wire\ntype Conn struct\{}\nfunc (Conn) Ping() \{}\n"
+  by_pointer = by_value.replace("(Conn)", "(*Conn)")
+  library = requiring(block.replace("VERSION", "v0.3.0"), block.replace("VERSION", "v0.4.0-RC1"), [
+    ("lib.go", using_dep("var Default = dep.Dial()")),
+  ])
+
+  others: Files = [
+    (
+      "mods/example.com/dep@v1.0.0/go.mod",
+      "module example.com/dep\nrequire example.com/netCo/wire v0.3.0",
+    ),
+    (
+      "mods/example.com/dep@v1.0.0/dep.go",
+      `package dep; import "example.com/netCo/wire"; func Dial() wire.Conn { return wire.Conn{} }`,
+    ),
+    ("mods/example.com/net!co/wire@v0.3.0/wire.go", by_value),
+    ("more/example.com/net!co/wire@v0.3.0/wire.go", by_pointer),
+    ("more/example.com/net!co/wire@v0.4.0-!r!c1/wire.go", by_pointer),
+    ("stale/example.com/netCo/wire/wire.go", by_value),
+  ]
+
+  expect run_files("old new --modules mods --modules more --imports stale", library + others)
+    == CommandResult {
+      exit_code: 1,
+      stdout: `
+        Breaking changes (1)
+          more/example.com/net!co/wire@v0.4.0-!r!c1/wire.go:3:14: wire.Conn.Ping: the method now needs a pointer receiver
+              Code that uses a plain value as an interface with this method, or calls it on a map's element or a function's result, stops compiling.
+              For example: func _(v wire.Conn) { var _ interface{ Ping() } = v }
+
+        Judged for linux/amd64
+        BREAKING: this release will break callers.
+
+        `,
+    }
+}
+
+test "replace is ignored, and so is what the library doesn't import or expose" with scenarios {
+  library = requiring(
+    "{old_dep}\nrequire example.com/assert v1.0.0",
+    "{new_dep}\nrequire example.com/assert v1.2.0\n\nreplace example.com/dep => ../fork",
+    [("lib.go", using_dep(`func Size() int { return dep.Size() }`))],
+  )
+
+  dep = in_dep(
+    "dep.go",
+    `package dep; func Size() int { return 1 }; func Gone() {}`,
+    `package dep; func Size() int { return 2 }`,
+  )
+
+  others: Files = [
+    ("fork/go.mod", "module example.com/dep"),
+    ("fork/dep.go", "package dep"),
+    ("mods/example.com/dep@v1.1.0/extra/extra_windows.go", "package extra; var X = missing"),
+  ]
+
+  expect run_files("old new --modules mods", library + dep + others) == CommandResult {
+    stdout: `
+      Nothing that's exported has changed.
+      Judged for linux/amd64
+      ALL CLEAR: this release won't break callers.
+
+      `,
+  }
+}
+
+test "a move to /v2 of a module is told by import path" with scenarios {
+  source = using_dep(`func Open() dep.Conn { return dep.Conn{} }`)
+  files: Files = [
+    ("old/lib.go", source),
+    ("new/lib.go", source.replace("/dep", "/dep/v2")),
+    ("mods/example.com/dep@v1.0.0/dep.go", `package dep; type Conn struct{}`),
+    ("mods/example.com/dep/v2@v2.0.0/dep.go", `package dep; type Conn struct{}`),
+  ]
+
+  go_mods = requiring(old_dep, "{old_dep}\nrequire example.com/dep/v2 v2.0.0", [])
+  expect run_files("old new --modules mods", go_mods + files) == CommandResult {
+    exit_code: 1,
+    stdout: `
+      Breaking changes (1)
+        new/lib.go:3:6: lib.Open: its results changed
+            was: func() example.com/dep.Conn
+            now: func() example.com/dep/v2.Conn
+            Code that uses the old results, or uses it as a function of the old type, stops compiling.
+            For example: func _() { var _ func() dep.Conn = lib.Open }
+
+      Judged for linux/amd64
+      BREAKING: this release will break callers.
+
+      `,
+  }
+}
+
+test "the library's own packages come before a module, and other imports are found as ever"
+    with scenarios {
+  required = "require example.com v1.0.0\nrequire example.com/lib/nested v1.0.0"
+  source = `
+    package lib
+    import ("example.com/lib/own"; "example.com/lib/nested"; "v.io"; "i.io")
+    var _ = own.Right + nested.Right + v.Right + i.Right
+    `
+
+  library = requiring(required, required, [
+    ("lib.go", source),
+    ("own/a.go", "package own; const Right = 1"),
+    ("nested/go.mod", "module example.com/lib/nested"),
+    ("nested/a.go", "package nested"),
+    ("vendor/v.io/a.go", "package v; const Right = 1"),
+  ])
+
+  others: Files = [
+    ("mods/example.com@v1.0.0/lib/own/a.go", "package own"),
+    ("mods/example.com@v1.0.0/lib/nested/a.go", "package nested"),
+    ("mods/example.com/lib/nested@v1.0.0/a.go", "package nested; const Right = 1"),
+    ("more/i.io/a.go", "package i; const Right = 1"),
+  ]
+
+  expect run_files("old new --modules mods -I more", library + others).exit_code == 0
+}
+
+test "no other copy stands in for a package that its module lacks" with scenarios {
+  import_path =
+    "example.com/dep/{each("sub", "../dep@v1.1.0/sub", "../../../more/example.com/dep/sub", "")}"
+  library = requiring(old_dep, old_dep, [
+    ("lib.go", "package lib; import _ \"{import_path}\""),
+    ("vendor/example.com/dep/sub/a.go", "package sub"),
+  ])
+
+  others: Files = [
+    ("mods/example.com/dep@v1.0.0/a.go", "package dep"),
+    ("mods/example.com/dep@v1.1.0/sub/a.go", "package sub"),
+    ("more/example.com/dep@v1.0.0/sub/a.go", "package sub"),
+    ("more/example.com/dep/sub/a.go", "package sub"),
+  ]
+
+  result = run_files("old new --modules mods --modules more -I more", library + others)
+  expect result.exit_code == 3 and result.stdout.contains("could not import {import_path} (")
+}
+
+test "a bad requirement ends the run with 2, but only with --modules" with scenarios {
+  (line, message) = each(
+    (new_dep, "this module is already required at another version"),
+    ("require ../outside v1.0.0", "a requirement has to be a module's path and a version"),
+  )
+
+  files = requiring(old_dep, "{old_dep}\n{line}", [("lib.go", "package lib")])
+    + in_dep("dep.go", "package dep", "package dep")
+  expect run_files("old new --modules mods", files)
+    == CommandResult { exit_code: 2, stderr: "willbreak: new/go.mod:6: {message}\n" }
+  expect run_files("old new", files).exit_code == 0
+  expect run_files("old old --modules nowhere", files)
+    == CommandResult { exit_code: 2, stderr: "willbreak: \"nowhere\": no such file or folder\n" }
+}

@@ -1,15 +1,22 @@
 // Reads the supplied folders, and finds in them the packages that a library imports.
 import io
 import ./api { Position }
-import ./go_mod { GoMod }
+import ./go_mod { GoMod, Requirement }
 import ./golang { File, Go, SourcePackage, Target, is_built }
+import ./modules { cache_folder, owner }
 
 // A folder of packages. Each one's import path is `prefix` and then its path below the folder.
 // `label` is what the user called the folder.
 pub data Root { folder: Path, label: Text, prefix: Text, go_mod: GoMod? }
 
-// Both lists have the files for every target. `vendored` is all that's below the vendor folder.
-pub data Library { root: Root, packages: List<SourcePackage>, vendored: List<SourcePackage> }
+// The packages have the files for every target.
+pub data Library {
+  root: Root,
+  packages: List<SourcePackage>,
+  vendored: List<SourcePackage>,     // all that's below the vendor folder
+  caches: List<Root>,                // the --modules folders
+  required: Map<Text, Requirement>,  // by path, and empty if there are no caches
+}
 
 pub data NoModulePath { file: Text }
 
@@ -24,11 +31,23 @@ pub fn open_root(folder: Path, label: Str) -> Root {
   Root { ..root, prefix: if go_mod.path == "std" { "" } else { go_mod.path }, go_mod }
 }
 
+// A cache may be huge, so this only sees that it's there. Its packages are read as they're
+// imported.
+pub fn open_cache(folder: Path, label: Str) -> Root {
+  _ = io.list_names(folder)
+  Root { folder, label: label.trim_suffix("/"), prefix: "", go_mod: none }
+}
+
 pub fn Root.module_position(self) -> Position? {
   Position { file: "{@label}/go.mod", line: (try @go_mod).line, column: 1 }
 }
 
-pub fn read_library(take root: Root) -> Library {
+pub fn read_library(take root: Root, caches: [Root]) -> Library {
+  var required = Map<Text, Requirement>()
+  if not caches.is_empty() and root.go_mod is not none {
+    required = go_mod.requirements(io.read_text("{root.folder}/go.mod"), "{root.label}/go.mod")
+  }
+
   var packages = List<SourcePackage>()
   add_own_packages(root, "", edit packages)
 
@@ -37,7 +56,7 @@ pub fn read_library(take root: Root) -> Library {
     add_vendored_packages(root, "", edit vendored)
   }
 
-  Library { root, packages, vendored }
+  Library { root, packages, vendored, caches, required }
 }
 
 fn add_vendored_packages(root: Root, import_path: Str, edit packages: List<SourcePackage>) {
@@ -85,8 +104,8 @@ fn add_own_packages(root: Root, below: Str, edit packages: List<SourcePackage>) 
   }
 }
 
-// Returns the library's packages as they're built for a target, and then all that they import
-// from `import_roots`. An import that isn't there is left for the type checker to report.
+// Returns the library's packages as they're built for a target, and then all that they import.
+// An import that can't be found is left for the type checker to report.
 pub fn Library.gather(self, import_roots: [Root], target: Target) -> List<SourcePackage> {
   var gathered = List<SourcePackage>(), imports = Set<Text>()
   for package in @packages {
@@ -101,11 +120,9 @@ pub fn Library.gather(self, import_roots: [Root], target: Target) -> List<Source
       if seen.has(import_path) { continue }
 
       seen.add(import_path)
-      found = find_import(@root, import_roots, import_path)
-      files = built_files(found, target, is_own: false, edit imports)
-      if not files.is_empty() {
-        gathered.push(SourcePackage { id: import_path, import_path, is_own: false, files })
-      }
+      found = @find(import_roots, import_path)
+      files = built_files(found.files, target, is_own: false, edit imports)
+      if not files.is_empty() { gathered.push(SourcePackage { ..found, files }) }
     }
   }
 
@@ -127,20 +144,45 @@ fn built_files(files: [File], target: Target, is_own: Bool, edit imports: Set<Te
   built
 }
 
+// Returns a package that isn't the library's own, with its files for every target.
+fn Library.find(self, import_roots: [Root], import_path: Str) -> SourcePackage {
+  files = match owner(@required, import_path) {
+    some(module) => find_in_module(@caches, module, import_path)
+    none => find_import(@root, import_roots, import_path)
+  }
+
+  SourcePackage { id: import_path, import_path, is_own: false, files }
+}
+
+// The first cache that has the module wins, even if the package isn't in it.
+fn find_in_module(caches: [Root], module: Requirement, import_path: Str) -> List<File> {
+  folder = cache_folder(module)
+  cache = caches.first_where(each => each.has_folder(folder)) else return []
+  cache.read_package(folder + import_path.trim_prefix(module.path))
+}
+
 // Each root is tried in turn, and then its vendor folder.
 fn find_import(library: Root, import_roots: [Root], import_path: Str) -> List<File> {
   for root in [library] + import_roots {
     for below in root.places_for(import_path) {
-      // An import path is data, and mustn't lead out of the folder.
-      if root.folder.inside(below) is none and not below.is_empty() { continue }
-
-      entries = root.list(below) catch io.Error { reason: :missing | :not_folder, .. } { [] }
-      files = root.read_files(below, entries, is_source)
+      files = root.read_package(below)
       if not files.is_empty() { return files }
     }
   }
 
   []
+}
+
+fn Root.has_folder(self, below: Str) -> Bool {
+  @folder.inside(below) is some(path) and io.stat(path)?.kind == :folder
+}
+
+fn Root.read_package(self, below: Str) -> List<File> {
+  // An import path is data, and mustn't lead out of the folder.
+  if @folder.inside(below) is none and not below.is_empty() { return [] }
+
+  entries = @list(below) catch io.Error { reason: :missing | :not_folder, .. } { [] }
+  @read_files(below, entries, is_source)
 }
 
 fn Root.places_for(self, import_path: Str) -> List<Text> {
