@@ -183,7 +183,7 @@ type checker struct {
 	files     *token.FileSet
 	sizes     types.Sizes
 	sources   map[string]SourcePackage // by import path
-	results   map[string]checked       // by import path
+	results   map[string]checked       // by id
 	seen      map[types.Object]bool
 	mentioned []types.Object
 	api       Api
@@ -214,8 +214,11 @@ func (i importer) Import(importPath string) (*types.Package, error) {
 	if importPath == "C" {
 		return nil, errors.New("code that uses cgo can't be checked")
 	}
-	source, isSupplied := i.checker.sources[importPath]
-	if !isSupplied {
+	source := i.checker.sources[importPath]
+	if vendored, isVendored := i.checker.sources["vendor/"+importPath]; isVendored && i.from.IsStandard {
+		source = vendored
+	}
+	if len(source.Files) == 0 {
 		return nil, errors.New("it isn't in the supplied folders; add one with --imports")
 	}
 	if i.from.IsOwn && !mayImport(i.from, source) {
@@ -243,12 +246,12 @@ func mayImport(from, imported SourcePackage) bool {
 }
 
 func (c *checker) load(source SourcePackage) (*types.Package, error) {
-	importPath := source.ImportPath
-	if _, isStarted := c.results[importPath]; !isStarted {
-		c.results[importPath] = checked{err: errors.New("import cycle")}
-		c.results[importPath] = c.check(source)
+	id := source.ID
+	if _, isStarted := c.results[id]; !isStarted {
+		c.results[id] = checked{err: errors.New("import cycle")}
+		c.results[id] = c.check(source)
 	}
-	return c.results[importPath].pkg, c.results[importPath].err
+	return c.results[id].pkg, c.results[id].err
 }
 
 func (c *checker) check(source SourcePackage) checked {

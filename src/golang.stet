@@ -8,12 +8,14 @@ import ./api { Api }
 pub data File { path: Text, source: List<u8> }
 
 // `id` is what matches a package across versions. It's the folder, as in . or ./sub, for one of
-// the library's own, so that it survives a change of module path. For others it's the import path.
+// the library's own, so that it survives a change of module path. For others it's the import path,
+// or with --modules, vendor/PATH for a copy in the standard library.
 pub data SourcePackage {
   id: Text,
   import_path: Text,
   is_own: Bool,
-  files: List<File>,
+  files: List<File>,          // empty if it wasn't found, or isn't built
+  is_standard: Bool = false,  // if so, it imports PATH from vendor/PATH where there is one
 
   // The rest are only given for the library's own packages.
   module_path: Text = "",     // as in go.mod, or empty if there's none

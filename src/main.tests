@@ -921,3 +921,61 @@ test "a bad requirement ends the run with 2, but only with --modules" with scena
   expect run_files("old old --modules nowhere", files)
     == CommandResult { exit_code: 2, stderr: "willbreak: \"nowhere\": no such file or folder\n" }
 }
+
+const standard_library: Files = [
+  ("std/go.mod", "module std"),
+  (
+    "std/net/net.go",
+    `package net; import "golang.org/x/net/dns"; type Answer struct{ Header dns.Header }`,
+  ),
+  ("std/vendor/golang.org/x/net/dns/dns.go", `package dns; type Header struct{}`),
+]
+
+const x_net = "require golang.org/x/net v0.1.0"
+
+test "the standard library keeps its own vendored copies" with scenarios {
+  source = `
+    package lib
+    import "net"
+    import "golang.org/x/net/dns"
+    var Last dns.Question
+    func Look() net.Answer { return net.Answer{} }
+    `
+
+  files: Files = [
+    ("old/lib.go", source),
+    ("new/lib.go", "{source}\nfunc Flush() \{}"),
+    ("mods/golang.org/x/net@v0.1.0/dns/dns.go", `package dns; type Question struct{}`),
+  ]
+
+  go_mods = requiring(x_net, x_net, [])
+  expect run_files("old new --modules mods --imports std", go_mods + files + standard_library)
+    == CommandResult {
+      stdout: `
+        Compatible changes (1)
+          new/lib.go:6:6: lib.Flush: it was added
+
+        Judged for linux/amd64
+        ALL CLEAR: this release won't break callers.
+
+        `,
+    }
+}
+
+test "it keeps them whatever other copies there are, and needs no module for them" with scenarios {
+  library: Files = [
+    ("lib.go", `package lib; import "net"; var V net.Answer`),
+    ("vendor/golang.org/x/net/dns/dns.go", "package dns"),
+  ]
+
+  others: Files = [("more/vendor/golang.org/x/net/dns/dns.go", "package dns")]
+  files = requiring(each("", x_net), x_net, library) + others + standard_library
+  expect run_files("old new --modules more -I more -I std", files).exit_code == 0
+}
+
+test "an import that no module claims may still be the standard library's copy" with scenarios {
+  source =
+    `package lib; import ("net"; "golang.org/x/net/dns"); var V dns.Header = net.Answer{}.Header`
+  files = requiring("", "", [("lib.go", source)]) + standard_library
+  expect run_files("old new --modules old -I std", files).exit_code == 0
+}

@@ -121,8 +121,14 @@ pub fn Library.gather(self, import_roots: [Root], target: Target) -> List<Source
 
       seen.add(import_path)
       found = @find(import_roots, import_path)
-      files = built_files(found.files, target, is_own: false, edit imports)
-      if not files.is_empty() { gathered.push(SourcePackage { ..found, files }) }
+      var written = Set<Text>()
+      files = built_files(found.files, target, is_own: false, edit written)
+      for path in written {
+        is_vendored = found.is_standard and vendoring_root(import_roots, path) is not none
+        imports.add(if is_vendored { "vendor/{path}" } else { path })
+      }
+
+      gathered.push(SourcePackage { ..found, files })
     }
   }
 
@@ -144,15 +150,38 @@ fn built_files(files: [File], target: Target, is_own: Bool, edit imports: Set<Te
   built
 }
 
-// Returns a package that isn't the library's own, with its files for every target.
+// Returns a package that isn't the library's own, with its files for every target. It has none if
+// it can't be found.
 fn Library.find(self, import_roots: [Root], import_path: Str) -> SourcePackage {
-  files = match owner(@required, import_path) {
-    some(module) => find_in_module(@caches, module, import_path)
-    none => find_import(@root, import_roots, import_path)
+  package = SourcePackage { id: import_path, import_path, is_own: false, files: [] }
+  if owner(@required, import_path) is some(module) {
+    return SourcePackage { ..package, files: find_in_module(@caches, module, import_path) }
   }
 
-  SourcePackage { id: import_path, import_path, is_own: false, files }
+  (root, below, files) =
+    find_import(@roots_for(import_roots, import_path), import_path) else return package
+
+  // The standard library's vendored copies go by their folders, to tell them from a module's.
+  is_standard = not @caches.is_empty() and root.is_standard()
+  SourcePackage { ..package, id: if is_standard { below } else { import_path }, files, is_standard }
 }
+
+fn Library.roots_for(self, import_roots: [Root], import_path: Str) -> List<Root> {
+  if not @caches.is_empty()
+      and import_path.strip_prefix("vendor/") is some(path)
+      and vendoring_root(import_roots, path) is some(standard) {
+    return [standard]
+  }
+
+  [@root] + import_roots
+}
+
+// Returns the standard library, if it has its own copy of the package.
+fn vendoring_root(import_roots: [Root], import_path: Str) -> read Root? {
+  import_roots.first_where(root => root.is_standard() and root.has_folder("vendor/{import_path}"))
+}
+
+fn Root.is_standard(self) -> Bool { @go_mod?.path == "std" }
 
 // The first cache that has the module wins, even if the package isn't in it.
 fn find_in_module(caches: [Root], module: Requirement, import_path: Str) -> List<File> {
@@ -161,16 +190,16 @@ fn find_in_module(caches: [Root], module: Requirement, import_path: Str) -> List
   cache.read_package(folder + import_path.trim_prefix(module.path))
 }
 
-// Each root is tried in turn, and then its vendor folder.
-fn find_import(library: Root, import_roots: [Root], import_path: Str) -> List<File> {
-  for root in [library] + import_roots {
+// Each root is tried in turn, and then its vendor folder. Also returns where the files were.
+fn find_import(roots: [Root], import_path: Str) -> (Root, Text, List<File>)? {
+  for root in roots {
     for below in root.places_for(import_path) {
       files = root.read_package(below)
-      if not files.is_empty() { return files }
+      if not files.is_empty() { return (root, below, files) }
     }
   }
 
-  []
+  none
 }
 
 fn Root.has_folder(self, below: Str) -> Bool {
