@@ -3,7 +3,7 @@
 ## Open questions about the spec
 - **Is a target judged if the old version needs a missing module there?** Nobody can tell whether it
   type-checks, so we say yes, and the release is undecided. Otherwise a gap in the cache could give
-  an all-clear. The exception is a tag for a file that has only imports, such as tools.go.
+  an all-clear. The exception is a tag whose files have only imports, such as tools.go.
 - **Does a module that only one version requires add targets and tags?** It hasn't two versions to
   compare. We say that its imported files count as changed, as they would in `vendor`, since rules 2
   and 3 could otherwise be broken by a move to /v2.

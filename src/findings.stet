@@ -85,6 +85,7 @@ pub table account(breakage: Breakage) -> Str {
 }
 
 pub table Doubt         | headline: Str {
+  module_missing        | "the module wasn't supplied"
   check_error           | "it fails to type-check"
   no_answer             | "it couldn't be type-checked"
   wrong_position        | "the source doesn't declare it where Go says"

@@ -214,10 +214,7 @@ func (i importer) Import(importPath string) (*types.Package, error) {
 	if importPath == "C" {
 		return nil, errors.New("code that uses cgo can't be checked")
 	}
-	source := i.checker.sources[importPath]
-	if vendored, isVendored := i.checker.sources["vendor/"+importPath]; isVendored && i.from.IsStandard {
-		source = vendored
-	}
+	source := i.find(importPath)
 	if len(source.Files) == 0 {
 		return nil, errors.New("it isn't in the supplied folders; add one with --imports")
 	}
@@ -229,6 +226,43 @@ func (i importer) Import(importPath string) (*types.Package, error) {
 		return nil, errors.New("it's a command")
 	}
 	return pkg, err
+}
+
+func (i importer) find(importPath string) SourcePackage {
+	if vendored, isVendored := i.checker.sources["vendor/"+importPath]; isVendored && i.from.IsStandard {
+		return vendored
+	}
+	return i.checker.sources[importPath]
+}
+
+// dueToMissingModules returns how each error starts that a missing module may cause, by position.
+// Besides the import, that's any name that it could have declared, since a package needn't be
+// called what its path ends with.
+func (i importer) dueToMissingModules(files []*ast.File) map[token.Pos]string {
+	starts := map[token.Pos]string{}
+	for _, file := range files {
+		hasUnnamed, hasDot := false, false
+		for _, spec := range file.Imports {
+			if importPath, _ := strconv.Unquote(spec.Path.Value); i.find(importPath).IsMissing {
+				starts[spec.Path.Pos()] = ""
+				hasUnnamed = hasUnnamed || spec.Name == nil
+				hasDot = hasDot || spec.Name != nil && spec.Name.Name == "."
+			}
+		}
+		if !hasUnnamed && !hasDot {
+			continue
+		}
+		for node := range ast.Preorder(file) {
+			if selector, isSelector := node.(*ast.SelectorExpr); isSelector && hasUnnamed {
+				if name, isName := selector.X.(*ast.Ident); isName {
+					starts[name.Pos()] = "undefined: " + name.Name
+				}
+			} else if name, isName := node.(*ast.Ident); isName && hasDot && name.IsExported() {
+				starts[name.Pos()] = "undefined: " + name.Name
+			}
+		}
+	}
+	return starts
 }
 
 // mayImport applies the go command's rule for internal packages, which go/types doesn't know.
@@ -265,13 +299,16 @@ func (c *checker) check(source SourcePackage) checked {
 	described.Clause = c.position(files[0].Name.Pos())
 	c.api.Packages[source.ID] = described
 
+	excused := importer{c, source}.dueToMissingModules(files)
 	config := types.Config{
 		Importer:         importer{c, source},
 		Sizes:            c.sizes,
 		IgnoreFuncBodies: !source.IsOwn,
 		Error: func(err error) {
 			problem := err.(types.Error)
-			c.report(c.position(problem.Pos), problem.Msg)
+			if start, isExcused := excused[problem.Pos]; !isExcused || !strings.HasPrefix(problem.Msg, start) {
+				c.report(c.position(problem.Pos), problem.Msg)
+			}
 		},
 	}
 	if source.GoVersion != "" {

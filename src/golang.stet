@@ -4,6 +4,7 @@
 // passed to it. It describes one version at a time, and never compares two.
 import glue
 import ./api { Api }
+import ./go_mod { Requirement }
 
 pub data File { path: Text, source: List<u8> }
 
@@ -16,6 +17,10 @@ pub data SourcePackage {
   is_own: Bool,
   files: List<File>,          // empty if it wasn't found, or isn't built
   is_standard: Bool = false,  // if so, it imports PATH from vendor/PATH where there is one
+
+  // The required module that it belongs to. If that's missing, Go leaves it to us to say so.
+  module: Requirement? = none,
+  is_missing: Bool = false,
 
   // The rest are only given for the library's own packages.
   module_path: Text = "",     // as in go.mod, or empty if there's none

@@ -70,13 +70,27 @@ fn judge_described(
     }
   }
 
-  errors = check_errors(old_api, "the old version") + check_errors(new_api, "the new version")
+  errors = missing_modules(before)
+    + missing_modules(after)
+    + check_errors(old_api, "the old version")
+    + check_errors(new_api, "the new version")
 
   // Nothing is ruled on the strength of a description that the source contradicts.
   unconfirmed = positions.confirm(old_api, before) + positions.confirm(new_api, after)
   if not unconfirmed.is_empty() { return errors + unconfirmed }
 
   errors + compare.compare(Version(old_api), Version(new_api))
+}
+
+// Returns one finding for each module, however many of its packages are imported.
+fn missing_modules(packages: [SourcePackage]) -> List<Finding> {
+  missing = packages.filter_map(package => if package.is_missing { package.module } else { none })
+  Set.of(missing).keys().sorted_by(module => module.position.line).map(module => Finding {
+    ruling: :undecided(:module_missing),
+    subject: "{module.path}@{module.version}",
+    position: module.position,
+    details: ["Fetch it with go mod download, or add a folder that has it with --modules."],
+  })
 }
 
 fn check_errors(api: Api, subject: Str) -> List<Finding> {

@@ -9,7 +9,10 @@ fn run(arguments: Str, files: [(Str, [u8])]) -> CommandResult {
 
 // Returns the exit code, and the first line of each finding.
 fn summary(arguments: Str, files: [(Str, [u8])]) -> (Int, List<Text>) {
-  result = run(arguments, files)
+  summarize(run(arguments, files))
+}
+
+fn summarize(result: CommandResult) -> (Int, List<Text>) {
   expect result.stderr == ""
   headlines = result.stdout.lines().filter(line => line.starts_with("  ") and line[2] != ' ')
   (Int(result.exit_code), headlines.map(line => Text(line.trim())))
@@ -978,4 +981,109 @@ test "an import that no module claims may still be the standard library's copy" 
     `package lib; import ("net"; "golang.org/x/net/dns"); var V dns.Header = net.Answer{}.Header`
   files = requiring("", "", [("lib.go", source)]) + standard_library
   expect run_files("old new --modules old -I std", files).exit_code == 0
+}
+
+test "a missing module is one finding, no copy stands in, and the rest is ruled on" with scenarios {
+  dep = `package dep; func Size() int { return 1 }`
+  library = requiring(old_dep, new_dep, [
+    ("lib.go", using_dep(`func Size() int { return dep.Size() }`)),
+    ("vendor/example.com/dep/dep.go", dep),
+  ])
+
+  others: Files = [
+    ("new/twice.go", using_dep(`func Twice() int { return 2 * dep.Size() }`)),
+    ("mods/example.com/dep@v1.0.0/dep.go", dep),
+    ("mods/example.com/dep/dep.go", dep),
+  ]
+
+  expect run_files("old new --modules mods{each("", " -I mods")}", library + others)
+    == CommandResult {
+      exit_code: 3,
+      stdout: `
+        Undecided (1)
+          new/go.mod:5:9: example.com/dep@v1.1.0: the module wasn't supplied
+              Fetch it with go mod download, or add a folder that has it with --modules.
+
+        Compatible changes (1)
+          new/twice.go:3:6: lib.Twice: it was added
+
+        Judged for linux/amd64
+        UNDECIDED: this release may break callers.
+
+        `,
+    }
+}
+
+test "it replaces the errors of any kind of import, and no others" with scenarios {
+  code = each(
+    `import "a.io/v2"; var v a.T`,
+    `import ("a.io/v2"; "a.io/v2/sub/v2"); var v = a.F(sub.V)`,
+    `import "a.io/v2/go-yaml"; func f() { yaml.Marshal() }`,
+    `import named "a.io/v2"; var v named.T`,
+    `import . "a.io/v2"; var v T`,
+    `import _ "a.io/v2"`,
+  )
+
+  required = "require a.io/v2 v2.0.0"
+  files = requiring(required, required, [("lib.go", "package lib; {code}\nvar _ = typo")])
+  expect summarize(run_files("old new --modules old", files))
+    == (
+      3,
+      [
+        "old/go.mod:5:9: a.io/v2@v2.0.0: the module wasn't supplied",
+        "new/go.mod:5:9: a.io/v2@v2.0.0: the module wasn't supplied",
+        "old/lib.go:2:9: the old version: it fails to type-check",
+        "new/lib.go:2:9: the new version: it fails to type-check",
+      ],
+    )
+}
+
+test "it comes first, even if it's needed indirectly, and just for a later target" with scenarios {
+  required = "{old_dep}\nrequire example.com/wire v1.0.0"
+  files: Files = [
+    ("old/a.go", "package lib; var _ = typo"),
+    ("new/go.mod", go_mod_with(required)),
+    ("new/a.go", "package lib"),
+    ("new/a_windows.go", `package lib; import _ "example.com/dep"`),
+    ("mods/example.com/dep@v1.0.0/a.go", `package dep; import _ "example.com/wire"`),
+  ]
+
+  others: List<Text> = [
+    "new/go.mod:1:1: example.com/lib: the other version has no go.mod, and may have another path",
+    "old/a.go:1:22: the old version: it fails to type-check",
+  ]
+
+  result = run_files("old new --modules mods", files)
+  expect summarize(result)
+    == (3, ["new/go.mod:6:9: example.com/wire@v1.0.0: the module wasn't supplied"] + others)
+  expect result.stdout.contains("--modules.\n      Only for windows/amd64.")
+
+  unbuilt = "new/a_windows.go: the file changed, but isn't built for any target that was judged"
+  expect summarize(run_files("old new --modules mods --target linux/amd64", files))
+    == (3, others + [unbuilt])
+}
+
+test "a target isn't passed over because the old version's module is missing" with scenarios {
+  (constraint, target) = each(("plan9", "plan9/amd64"), ("extra", "linux/amd64,extra"))
+  source = behind(constraint, `import "example.com/dep"; type K = k; var v dep.T`)
+  go_mod = go_mod_with(old_dep)
+  files: List<(Str, Str)> = [("go.mod", go_mod), ("a.go", hidden_type), ("b.go", source)]
+  result = run_edit(files, "(k)", "(*k)", "--modules old")
+  expect outcome(result) == (1, "linux/amd64 {target}")
+  expect result.stdout.contains("old/go.mod:5:9: example.com/dep@v1.0.0: the module wasn't")
+}
+
+test "but an unchanged tools.go raises nothing, unless its tag has other uses" with scenarios {
+  tools = behind("tools", `import _ "example.com/dep/cmd/gen"`)
+  go_mod = go_mod_with(old_dep)
+  files: List<(Str, Str)> = [
+    ("go.mod", go_mod),
+    ("a.go", `package lib; func F(was int) {}`),
+    ("tools.go", tools),
+  ]
+  expect outcome(run_edit(files, "was", "now", "--modules old")) == (0, "linux/amd64")
+
+  other = behind("tools", "var V int")
+  expect outcome(run_edit(files + [("other.go", other)], "was", "now", "--modules old"))
+    == (3, "linux/amd64 linux/amd64,tools")
 }

@@ -28,7 +28,8 @@ table section(ruling: Ruling) -> Int {
   :compatible(_) => 2
 }
 
-// Findings of one sort stay in the order that they were found.
+// A missing module may explain the other undecided findings, so it leads them. Otherwise findings
+// of one sort stay in the order that they were found.
 fn breaking_first(findings: [Finding]) -> List<Finding> {
   claim is_permutation(result, findings)
   claim every later in 0..result.size {
@@ -37,7 +38,9 @@ fn breaking_first(findings: [Finding]) -> List<Finding> {
     }
   }
 
-  findings.sorted_by(finding => section(finding.ruling))
+  findings.sorted_by(
+    finding => (section(finding.ruling), finding.ruling != :undecided(:module_missing))
+  )
 }
 
 pub fn write(findings: [Finding], targets: [Text]) -> Text {

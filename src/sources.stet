@@ -155,7 +155,8 @@ fn built_files(files: [File], target: Target, is_own: Bool, edit imports: Set<Te
 fn Library.find(self, import_roots: [Root], import_path: Str) -> SourcePackage {
   package = SourcePackage { id: import_path, import_path, is_own: false, files: [] }
   if owner(@required, import_path) is some(module) {
-    return SourcePackage { ..package, files: find_in_module(@caches, module, import_path) }
+    files = find_in_module(@caches, module, import_path)
+    return SourcePackage { ..package, files: files else [], module, is_missing: files is none }
   }
 
   (root, below, files) =
@@ -183,10 +184,11 @@ fn vendoring_root(import_roots: [Root], import_path: Str) -> read Root? {
 
 fn Root.is_standard(self) -> Bool { @go_mod?.path == "std" }
 
-// The first cache that has the module wins, even if the package isn't in it.
-fn find_in_module(caches: [Root], module: Requirement, import_path: Str) -> List<File> {
+// The first cache that has the module wins, even if the package isn't in it. Returns none if no
+// cache has the module.
+fn find_in_module(caches: [Root], module: Requirement, import_path: Str) -> List<File>? {
   folder = cache_folder(module)
-  cache = caches.first_where(each => each.has_folder(folder)) else return []
+  cache = try caches.first_where(each => each.has_folder(folder))
   cache.read_package(folder + import_path.trim_prefix(module.path))
 }
 

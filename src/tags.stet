@@ -46,6 +46,6 @@ fn needed_tags(file: File, constraint: Constraint, platform: Target) -> List<Tex
   if is_built(file, Target { ..platform, tags }) { tags } else { none }
 }
 
-fn switches(tags: [Text], file: File, platform: Target) -> Bool {
+pub fn switches(tags: [Text], file: File, platform: Target) -> Bool {
   is_built(file, Target { ..platform, tags }) != is_built(file, platform)
 }

@@ -2,8 +2,9 @@
 import ./api { CheckError }
 import ./checker
 import ./golang { File, Go, SourcePackage, Target, is_built }
+import ./outline
 import ./sources { Library, Root }
-import ./tags { switching_targets }
+import ./tags { switches, switching_targets }
 
 const usual: List<Text> = ["linux/amd64", "darwin/arm64", "windows/amd64"]
 
@@ -96,7 +97,8 @@ fn with_tags(files: [File]) -> List<Target> {
 }
 
 // What a change does depends on the files that it's built with, even those that haven't changed.
-// If the old version doesn't type-check for a target, it has no callers there.
+// If the old version doesn't type-check for a target, it has no callers there. A missing module
+// isn't one of Go's errors, so it doesn't rule a target out.
 pub fn Plan.admit(
   edit self,
   target: Target,
@@ -124,6 +126,8 @@ pub fn Plan.admit(
   if @incomplete.has(old_files) { return false }
 
   old_source = before.gather(import_roots, target)
+  if lacks_tool(before, old_source, target) { return false }
+
   errors = checker.describe(old_source, target.architecture, "the old version").errors
   if errors.is_empty() {
     @seen[built] = target
@@ -132,6 +136,20 @@ pub fn Plan.admit(
   }
 
   errors.is_empty()
+}
+
+// A tag whose files declare nothing, like tools.go, is there to import commands. Those files
+// wouldn't type-check even if their modules were supplied.
+fn lacks_tool(library: Library, gathered: [SourcePackage], target: Target) -> Bool {
+  missing = gathered.filter(package => package.is_missing).map(package => package.import_path)
+  if missing.is_empty() { return false }
+
+  switched = library.packages.flat_map(package => {
+    package.files.filter(file => switches(target.tags, file, Target { ..target, tags: [] }))
+  })
+
+  switched.all(file => outline.sites(file.source).all((_, site) => site.role == :package))
+    and switched.any(file => Go.read_header(file, target).imports.any(path => missing.has(path)))
 }
 
 // Unlike an error that's due to an import or a word size, this one holds for every target that
