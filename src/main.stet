@@ -47,13 +47,13 @@ fn conclude(judgment: Judgment) -> u8 {
   }
 
   claim if result != trouble {
-    io.printed() == report.write(judgment.findings, judgment.targets).bytes
+    io.printed() == report.write(judgment.findings, judgment.targets, judgment.bumps).bytes
       and result == report.verdict(judgment.findings).exit_code
   }
 
   claim result != trouble or io.write_stdout failed _
 
-  io.write_stdout(report.write(judgment.findings, judgment.targets)) catch e {
+  io.write_stdout(report.write(judgment.findings, judgment.targets, judgment.bumps)) catch e {
     return io.report(trouble, "willbreak: the report was lost: {e}")
   }
 

@@ -762,6 +762,7 @@ test "a new requirement alone can add a method to an interface" with scenarios {
             Code that uses a type of its own as this interface stops compiling, until that type has the method.
             For example: func _(v interface{ Get() }) { var _ lib.Store = v }
 
+      Requires example.com/dep v1.1.0 (was v1.0.0)
       Judged for linux/amd64
       BREAKING: this release will break callers.
 
@@ -801,6 +802,7 @@ test "a module's own imports go by the library's go.mod, and the first cache win
               Code that uses a plain value as an interface with this method, or calls it on a map's element or a function's result, stops compiling.
               For example: func _(v wire.Conn) { var _ interface{ Ping() } = v }
 
+        Requires example.com/netCo/wire v0.4.0-RC1 (was v0.3.0)
         Judged for linux/amd64
         BREAKING: this release will break callers.
 
@@ -830,6 +832,7 @@ test "replace is ignored, and so is what the library doesn't import or expose" w
   expect run_files("old new --modules mods", library + dep + others) == CommandResult {
     stdout: `
       Nothing that's exported has changed.
+      Requires example.com/dep v1.1.0 (was v1.0.0)
       Judged for linux/amd64
       ALL CLEAR: this release won't break callers.
 
@@ -1007,6 +1010,7 @@ test "a missing module is one finding, no copy stands in, and the rest is ruled 
         Compatible changes (1)
           new/twice.go:3:6: lib.Twice: it was added
 
+        Requires example.com/dep v1.1.0 (was v1.0.0)
         Judged for linux/amd64
         UNDECIDED: this release may break callers.
 
@@ -1086,4 +1090,34 @@ test "but an unchanged tools.go raises nothing, unless its tag has other uses" w
   other = behind("tools", "var V int")
   expect outcome(run_edit(files + [("other.go", other)], "was", "now", "--modules old"))
     == (3, "linux/amd64 linux/amd64,tools")
+}
+
+test "a new requirement is listed if both versions import it on a judged target" with scenarios {
+  var go_mod = "module example.com/lib", others = List<(Text, Text)>()
+  for name in ["z", "a/b", "a-b", "indirect", "windows", "dropped", "unused"] {
+    go_mod.add("\nrequire {name} v1.0.0")
+    code = if name == "z" { `import _ "indirect"` } else { "" }
+    for version in ["v1.0.0", "v1.1.0"] {
+      others.push(("mods/{name}@{version}/a.go", "package dep; {code}"))
+    }
+  }
+
+  imports = `package lib; import (_ "z"; _ "a/b"; _ "a-b")`
+  files: Files = [
+    ("old/go.mod", go_mod),
+    ("old/a.go", imports + `; import _ "dropped"`),
+    ("old/a_windows.go", `package lib; import _ "windows"`),
+    ("new/go.mod", go_mod.replace("v1.0.0", "v1.1.0")),
+    ("new/a.go", imports),
+    ("new/a_windows.go", `package lib; import _ "windows"`),
+  ]
+
+  (options, on_windows) = each(("", true), (" --target linux/amd64", false))
+  var listed: List<Text> = ["a-b", "a/b", "indirect", "windows", "z"]
+  listed.retain(name => on_windows or name != "windows")
+
+  result = run_files("old new --modules mods{options}", files + others)
+  expect result.exit_code == 0
+  expect result.stdout.lines().filter(line => line.starts_with("Requires")).map(line => Text(line))
+    == listed.map(name => "Requires {name} v1.1.0 (was v1.0.0)")
 }

@@ -20,3 +20,21 @@ pub fn cache_folder(module: Requirement) -> Text {
     .map(c => if c is 'A'..='Z' { "!{c.lower_ascii()}" } else { "{c}" })
     .join("")
 }
+
+// A module that's required at one version in the old go.mod, and at another in the new.
+pub data Bump { path: Text, was: Text, now: Text }
+
+// Returns the modules that both have, at different versions, sorted by path.
+pub fn bumps(before: Set<Requirement>, after: Set<Requirement>) -> List<Bump> {
+  old_versions = Map.of(before.keys(), module => (module.path, module.version))
+  after
+    .filter_map(module => {
+      was = try old_versions.get(module.path)
+      if was == module.version {
+        none
+      } else {
+        Bump { path: module.path, was, now: module.version }
+      }
+    })
+    .sorted_by(bump => bump.path[..])
+}

@@ -1,12 +1,14 @@
 // Judges a whole release: its module, and then its packages for each target.
 import ./checker { NoAnswer }
 import ./findings { Finding, includes }
+import ./go_mod { Requirement }
 import ./golang { File, Target }
 import ./judge { judge }
+import ./modules { Bump }
 import ./sources { Library, Root }
 import ./targets { Plan }
 
-pub data Judgment { findings: List<Finding>, targets: List<Text> }
+pub data Judgment { findings: List<Finding>, targets: List<Text>, bumps: List<Bump> }
 
 // If no targets are `requested`, they're chosen to cover what changed.
 pub fn judge_release(
@@ -76,6 +78,7 @@ pub fn judge_release(
   unseen = unbuilt_findings(targets.unbuilt(changes, plan.needed))
 
   var by_target = Map<Text, Set<Finding>>()
+  var old_modules = Set<Requirement>(), new_modules = Set<Requirement>()
   considered = copy plan.targets
   for at, target in considered {
     invariant not (checker.describe failed _)
@@ -94,6 +97,8 @@ pub fn judge_release(
 
       was = before.gather(import_roots, target)
       now = after.gather(import_roots, target)
+      old_modules.extend(was.filter_map(package => package.module))
+      new_modules.extend(now.filter_map(package => package.module))
       judge(was, now, target.architecture)
     } catch NoAnswer(failure) {
       record([unanswered(failure, target)], target, edit by_target)
@@ -110,6 +115,7 @@ pub fn judge_release(
   Judgment {
     findings: module_findings(before.root, after.root) + combine(by_target) + unseen,
     targets: by_target.keys(),
+    bumps: modules.bumps(old_modules, new_modules),
   }
 }
 

@@ -2,6 +2,7 @@
 import printf
 import ./api { Position }
 import ./findings { Finding, Ruling, account }
+import ./modules { Bump }
 
 pub table Verdict | exit_code: u8 | text: Str {
   all_clear       | 0             | "ALL CLEAR: this release won't break callers."
@@ -43,7 +44,7 @@ fn breaking_first(findings: [Finding]) -> List<Finding> {
   )
 }
 
-pub fn write(findings: [Finding], targets: [Text]) -> Text {
+pub fn write(findings: [Finding], targets: [Text], bumps: [Bump] = []) -> Text {
   var lines = List<Text>()
   ordered = breaking_first(findings)
   for group in ordered.chunks_by(finding => section(finding.ruling)) {
@@ -53,6 +54,10 @@ pub fn write(findings: [Finding], targets: [Text]) -> Text {
   }
 
   if findings.is_empty() { lines.push("Nothing that's exported has changed.") }
+  for bump in bumps {
+    lines.push("Requires {bump.path} {bump.now} (was {bump.was})")
+  }
+
   lines.push("Judged for {targets.join(" ")}")
   lines.push(verdict(findings).text)
 
