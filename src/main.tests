@@ -1121,3 +1121,91 @@ test "a new requirement is listed if both versions import it on a judged target"
   expect result.stdout.lines().filter(line => line.starts_with("Requires")).map(line => Text(line))
     == listed.map(name => "Requires {name} v1.1.0 (was v1.0.0)")
 }
+
+test "a module's file can change for just one system" with scenarios {
+  handle = "package dep\nfunc (Conn) Handle() \{}\n"
+  files = requiring(old_dep, new_dep, [
+    ("lib.go", using_dep(`func Open() dep.Conn { return dep.Conn{} }`)),
+  ])
+    + in_dep("dep.go", `package dep; type Conn struct{}`, `package dep; type Conn struct{}`)
+    + in_dep("dep_windows.go", handle, handle.replace("(Conn)", "(*Conn)"))
+
+  expect run_files("old new --modules mods", files) == CommandResult {
+    exit_code: 1,
+    stdout: `
+      Breaking changes (1)
+        mods/example.com/dep@v1.1.0/dep_windows.go:2:14: dep.Conn.Handle: the method now needs a pointer receiver
+            Only for windows/amd64.
+            Code that uses a plain value as an interface with this method, or calls it on a map's element or a function's result, stops compiling.
+            For example: func _(v dep.Conn) { var _ interface{ Handle() } = v }
+
+      Requires example.com/dep v1.1.0 (was v1.0.0)
+      Judged for linux/amd64 windows/amd64
+      BREAKING: this release will break callers.
+
+      `,
+  }
+}
+
+// The library imports dep, and that imports dep/sub, where a file for plan9 changes.
+fn outcome_through(outer: Str, inner: Str, also: Str = "") -> (Int, Text) {
+  import_sub = behind(inner, `import _ "example.com/dep/sub"; ` + also)
+  library = requiring(old_dep, new_dep, [
+    ("a.go", "package lib"),
+    ("b.go", behind(outer, `import _ "example.com/dep"`)),
+  ])
+
+  dep = in_dep("a.go", "package lib", "package lib")
+    + in_dep("b.go", import_sub, import_sub)
+    + in_dep("sub/a.go", "package sub", "package sub")
+    + in_dep("sub/a_plan9.go", "package sub", "package sub; var V int")
+
+  outcome(run_files("old new --modules mods", library + dep))
+}
+
+test "a module's package adds targets if it's imported on some target" with scenarios {
+  (outer, inner) = each(("gc", "gc"), ("freebsd", "!linux"), ("a && b", "js && c"))
+  expect outcome_through(outer, inner) == (0, "linux/amd64 plan9/amd64")
+}
+
+test "a package that no target imports adds none" with scenarios {
+  expect outcome_through("gc", "ignore") == (0, "linux/amd64")
+  expect outcome_through("ignore", "gc") == (0, "linux/amd64")
+  expect outcome_through("freebsd", "!freebsd") == (0, "linux/amd64")
+  expect outcome_through("gc", "gc", also: `import "C"`) == (0, "linux/amd64")
+}
+
+test "nor does a vendored copy of a required module" with scenarios {
+  library = requiring(old_dep, old_dep, [("a.go", "package lib")])
+  copied: Files = [("new/vendor/example.com/dep/a_plan9.go", "package dep")]
+  expect outcome(run_files("old new --modules old", library + copied)) == (0, "linux/amd64")
+  expect outcome(run_files("old new", library + copied)) == (0, "linux/amd64 plan9/amd64")
+}
+
+test "a package is followed into another module" with scenarios {
+  source = `package lib; import "example.com/dep/sub"; var V sub.T`
+  library = requiring(old_dep, "{old_dep}\nrequire example.com/dep/sub v1.0.0", [("a.go", source)])
+  others: Files = [
+    ("mods/example.com/dep@v1.0.0/sub/a.go", "package sub; type T int"),
+    ("mods/example.com/dep@v1.0.0/sub/a_plan9.go", `package sub; func (T) M() {}`),
+    ("mods/example.com/dep/sub@v1.0.0/a.go", "package sub; type T int"),
+    ("mods/example.com/dep/sub@v1.0.0/a_plan9.go", `package sub; func (*T) M() {}`),
+  ]
+
+  expect outcome(run_files("old new --modules mods", library + others))
+    == (1, "linux/amd64 plan9/amd64")
+}
+
+test "a changed requirement that's missing gets no all-clear, whichever target imports it"
+    with scenarios {
+  (constraint, target) = each(("plan9", "plan9/amd64"), ("extra", "linux/amd64,extra"))
+  library = requiring(old_dep, new_dep, [
+    ("a.go", "package lib"),
+    ("b.go", behind(constraint, `import "example.com/dep"; type I = dep.I`)),
+  ])
+
+  present = "mods/example.com/dep@{each("v1.0.0", "v1.1.0", "v1.2.0")}/a.go"
+  result = run_files("old new --modules mods", library + [(present, "package dep; type I any")])
+  expect outcome(result) == (3, "linux/amd64 {target}")
+  expect summarize(result).1[0].ends_with("the module wasn't supplied")
+}

@@ -68,7 +68,7 @@ pub fn judge_release(
 
   changes = targets.changes(before, after)
   var plan = if requested.is_empty() {
-    targets.choose(before, after, changes)
+    targets.choose(before, after, import_roots, changes)
   } else {
     Plan.of(requested)
   }

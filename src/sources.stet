@@ -152,7 +152,7 @@ fn built_files(files: [File], target: Target, is_own: Bool, edit imports: Set<Te
 
 // Returns a package that isn't the library's own, with its files for every target. It has none if
 // it can't be found.
-fn Library.find(self, import_roots: [Root], import_path: Str) -> SourcePackage {
+pub fn Library.find(self, import_roots: [Root], import_path: Str) -> SourcePackage {
   package = SourcePackage { id: import_path, import_path, is_own: false, files: [] }
   if owner(@required, import_path) is some(module) {
     files = find_in_module(@caches, module, import_path)

@@ -31,6 +31,10 @@ pub fn switching_targets(file: File, platforms: [Target]) -> List<Target> {
   })
 }
 
+pub fn builds_with_some_tags(file: File, platform: Target) -> Bool {
+  is_built(file, platform) or needed_tags(file, read_constraint(file), platform) is not none
+}
+
 // Returns none if no tags build the file there, which may be because of its name.
 fn needed_tags(file: File, constraint: Constraint, platform: Target) -> List<Text>? {
   var rest = copy constraint

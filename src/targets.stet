@@ -2,7 +2,9 @@
 import ./api { CheckError }
 import ./checker
 import ./golang { File, Go, SourcePackage, Target, is_built }
+import ./modules { owner }
 import ./outline
+import ./reach { Reach }
 import ./sources { Library, Root }
 import ./tags { switches, switching_targets }
 
@@ -59,7 +61,7 @@ pub fn Plan.of(requested: [Target]) -> Plan { Plan { targets: requested, needed:
 
 // A usual target is needed if it builds a different set of files from the ones before it, and any
 // other if it takes that to build a changed file. Those with tags come last, alphabetically.
-pub fn choose(before: Library, after: Library, changes: [Change]) -> Plan {
+pub fn choose(before: Library, after: Library, import_roots: [Root], changes: [Change]) -> Plan {
   var by_files = Map<List<Bool>, Target>()
   for target in usual.filter_map(name => split(name)) {
     _ = by_files.get_or_insert(selection(before, target) + selection(after, target), target)
@@ -67,6 +69,7 @@ pub fn choose(before: Library, after: Library, changes: [Change]) -> Plan {
 
   var needed = by_files.values()
   changed = (changes + changes_in_vendor(before, after)).flat_map(files => files)
+    + changed_in_modules(before, after, import_roots)
     + assembly_only_in(before, after)
     + assembly_only_in(after, before)
   if changed.is_empty() { return Plan.of(needed) }
@@ -212,7 +215,42 @@ pub fn changes(before: Library, after: Library) -> List<Change> {
 
 // The library needn't import these, so it's no loss if no target builds one.
 fn changes_in_vendor(before: Library, after: Library) -> List<Change> {
-  differences(by_place(before.root, before.vendored), by_place(after.root, after.vendored))
+  was = before.vendored.filter(package => may_use_vendored(before, after, package.import_path))
+  now = after.vendored.filter(package => may_use_vendored(before, after, package.import_path))
+  differences(by_place(before.root, was), by_place(after.root, now))
+}
+
+fn may_use_vendored(before: Library, after: Library, import_path: Str) -> Bool {
+  owner(before.required, import_path) is none or owner(after.required, import_path) is none
+}
+
+// Returns the files that differ in the imported packages whose requirement changed. If the module
+// is missing then any of them may, so the files that import it are returned in their place.
+fn changed_in_modules(before: Library, after: Library, import_roots: [Root]) -> List<File> {
+  required = before.required.keys() + after.required.keys()
+  if required.all(path => has_same_module(before, after, path)) { return [] }
+
+  reaches = [Reach(before, import_roots, known), Reach(after, import_roots, known)]
+  var changed = List<File>(), unknown = Set<Text>()
+  for import_path in Set.of(reaches.flat_map(reach => reach.imported())) {
+    if has_same_module(before, after, import_path) { continue }
+
+    was = before.find(import_roots, import_path)
+    now = after.find(import_roots, import_path)
+    if was.is_missing or now.is_missing {
+      unknown.add(import_path)
+    } else {
+      changed += differences(by_name(was.files), by_name(now.files)).flat_map(files => files)
+    }
+  }
+
+  changed + reaches.flat_map(reach => reach.files_importing(unknown))
+}
+
+fn has_same_module(before: Library, after: Library, import_path: Str) -> Bool {
+  was = owner(before.required, import_path)
+  now = owner(after.required, import_path)
+  was?.path == now?.path and was?.version == now?.version
 }
 
 // A function may have lost its body with one of these, or now have one only where it's built.
@@ -249,6 +287,12 @@ fn by_place(root: Root, packages: [SourcePackage]) -> Map<Text, read File> {
   }
 
   files
+}
+
+fn by_name(files: [File]) -> Map<Text, read File> {
+  var named = Map<Text, read File>()
+  for file in files { named[file.path.cut_last('/').1 else file.path] = file }
+  named
 }
 
 expect parse("linux/arm64,purego")
