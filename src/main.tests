@@ -1209,3 +1209,27 @@ test "a changed requirement that's missing gets no all-clear, whichever target i
   expect outcome(result) == (3, "linux/amd64 {target}")
   expect summarize(result).1[0].ends_with("the module wasn't supplied")
 }
+
+test "a module is judged just as a vendored copy of it is" (formula: Formula, item: Item)
+    with scenarios {
+  set_time_limit(120s)
+  library = `package lib; import dep "example.com/dep"; var V dep.Root`
+  root = "package lib; type Root int"
+
+  // The item is only exposed where the formula holds.
+  exposure = if item == :function { "" } else { "; func (Root) Get() (_ {item.text}) \{ return }" }
+  (was, now) =
+    (behind(formula.line(), item.lax + exposure), behind(formula.line(), item.strict + exposure))
+  dep = in_dep("a.go", root, root) + in_dep("b.go", was, now)
+  vendored = dep.map(((path, source)) => {
+    place = path.replace("mods/example.com/dep@v1.0.0", "old/vendor/example.com/dep")
+    (place.replace("mods/example.com/dep@v1.1.0", "new/vendor/example.com/dep"), source)
+  })
+
+  files = requiring(old_dep, new_dep, [("a.go", library)])
+  result = run_files("old new --modules mods", files + dep)
+  expect result.exit_code == if item != :function and formula.has_callers() { 1 } else { 0 }
+  expect result.stdout.replace("Requires example.com/dep v1.1.0 (was v1.0.0)\n", "")
+    == run_files("old new", files + vendored).stdout
+      .replace("new/vendor/example.com/dep", "mods/example.com/dep@v1.1.0")
+}
