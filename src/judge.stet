@@ -38,6 +38,9 @@ fn judge_described(
     any finding in result { finding.ruling is :undecided(_) }
   }
 
+  // Nor is a missing module, though Go says nothing of it.
+  claim reports_missing(result, before) and reports_missing(result, after)
+
   // Nor is a position that the source contradicts. If there's none, the versions are compared.
   spec old_doubts = positions.confirm(old old_api, before)
   spec new_doubts = positions.confirm(old new_api, after)
@@ -82,8 +85,21 @@ fn judge_described(
   errors + compare.compare(Version(old_api), Version(new_api))
 }
 
+spec fn reports_missing(found: [Finding], packages: [SourcePackage]) -> Bool {
+  every package in packages {
+    if package.is_missing and package.module is some(module) {
+      any finding in found {
+        finding.ruling == :undecided(:module_missing) and finding.position == module.position
+      }
+    }
+  }
+}
+
 // Returns one finding for each module, however many of its packages are imported.
 fn missing_modules(packages: [SourcePackage]) -> List<Finding> {
+  claim reports_missing(result, packages)
+  claim every finding in result { finding.ruling is :undecided(_) }
+
   missing = packages.filter_map(package => if package.is_missing { package.module } else { none })
   Set.of(missing).keys().sorted_by(module => module.position.line).map(module => Finding {
     ruling: :undecided(:module_missing),

@@ -1,8 +1,26 @@
 // Says which required module an import belongs to, and where Go's module cache keeps that.
 import ./go_mod { Requirement }
 
+// The first `size` bytes of the import path are whole elements, and are a required module's path.
+spec fn matches(required: Map<Text, Requirement>, import_path: Str, size: Int) -> Bool {
+  0 <= size <= import_path.size
+    and (size == import_path.size or import_path[size] == '/')
+    and required.has(import_path[..size])
+}
+
 // Returns the module with the longest path that matches, by whole elements.
 pub fn owner(required: Map<Text, Requirement>, import_path: Str) -> Requirement? {
+  claim (result is none)
+    == every size in 0..=import_path.size { not matches(required, import_path, size) }
+
+  claim every size in 0..=import_path.size {
+    if matches(required, import_path, size) and every longer in size + 1..=import_path.size {
+      not matches(required, import_path, longer)
+    } {
+      result == required.get(import_path[..size])
+    }
+  }
+
   if required.get(import_path) is some(module) { return module }
 
   for end in reverse 0..import_path.size {

@@ -39,6 +39,14 @@ fn breaking_first(findings: [Finding]) -> List<Finding> {
     }
   }
 
+  claim every later in 0..result.size {
+    every earlier in 0..later {
+      if result[later].ruling == :undecided(:module_missing) {
+        result[earlier].ruling is :breaking(_) | :undecided(:module_missing)
+      }
+    }
+  }
+
   findings.sorted_by(
     finding => (section(finding.ruling), finding.ruling != :undecided(:module_missing))
   )

@@ -153,6 +153,17 @@ fn built_files(files: [File], target: Target, is_own: Bool, edit imports: Set<Te
 // Returns a package that isn't the library's own, with its files for every target. It has none if
 // it can't be found.
 pub fn Library.find(self, import_roots: [Root], import_path: Str) -> SourcePackage {
+  // No other copy stands in for a required module, even if that's missing.
+  claim if succeeds and owner(@required, import_path) is some(module) {
+    find_import never called
+      and result.module == module
+      and any find_in_module(_, wanted, _) returned files {
+        wanted == module
+          and result.is_missing == (files is none)
+          and result.files == (files else [])
+      }
+  }
+
   package = SourcePackage { id: import_path, import_path, is_own: false, files: [] }
   if owner(@required, import_path) is some(module) {
     files = find_in_module(@caches, module, import_path)
