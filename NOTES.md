@@ -7,6 +7,9 @@
 - **Does a module that only one version requires add targets and tags?** It hasn't two versions to
   compare. We say that its imported files count as changed, as they would in `vendor`, since rules 2
   and 3 could otherwise be broken by a move to /v2.
+- **Should a module's unchanged files add targets and tags?** As in `vendor`, they don't. So a
+  change to its common file that only shows through its own unchanged `//go:build extra` or plan9
+  file takes `--target` to see, which falls short of rules 2 and 3.
 
 ## Rules that must always hold
 1. I never get an all-clear while anything is breaking, fails to type-check or couldn't be judged.

@@ -31,25 +31,43 @@ undecided, and 2 if it can't run, as when a folder can't be read. Each breaking 
 calling code stops compiling, and most come with an example.
 
 **Imports** come only from the folders that you supply: the version's own, its `vendor`, and each
-`--imports`. That goes for the standard library too, so most libraries need this:
+`--imports` or `--modules`. That goes for the standard library too, so most libraries need this:
 
     out/willbreak example/old example/new --imports "$(go env GOROOT)/src"
 
 An `--imports` folder with a go.mod is that module, as one in Go's module cache is. In any other,
 a package's import path is its path below the folder.
 
+**Modules.** A new version of a dependency can break callers by itself. To judge each version with
+the modules that its own go.mod requires, run `go mod download` in both, and supply the cache:
+
+    out/willbreak old new --imports "$(go env GOROOT)/src" --modules "$(go env GOMODCACHE)"
+
+- Any folder that's laid out like the cache will do: a module is at `FOLDER/PATH@VERSION`, with each
+  capital written as `!` and its small letter. If there are several, the first that has it wins.
+- An import that isn't one of the library's own packages belongs to the required module with the
+  longest matching path. Neither `vendor` nor `--imports` stands in for that. Other imports are
+  found as above, and the standard library keeps its own vendored copies.
+- Only the library's own `require` lines count, including indirect ones. **Other modules'
+  requirements aren't followed,** so go.mod has to list them all, as `go mod tidy` has done since
+  Go 1.17. Callers never see `replace` or `exclude`, so those are ignored.
+- A module that's missing is undecided, if an import on a judged target needs it.
+- If both versions import a module, and require different versions of it, the report has a line such
+  as `Requires example.com/dep v1.1.0 (was v1.0.0)`. That doesn't affect the verdict.
+
 **Targets.** It judges for linux/amd64. It adds darwin/arm64 and windows/amd64 if they build
 different files, and any other target that it takes to build a file that changed, in its old version
 or its new. Where the old version type-checks, it also adds each target that builds a changed file,
 even in `vendor`, along with another set of the library's files, and darwin/arm64 and windows/amd64
-if their imports differ.
+if their imports differ. An assembly file that's added or gone counts there as a changed file. So
+does a file that differs between a module's two versions, if its package is imported on some target.
 
 **Build tags.** For each of the library's files, in either version, and each changed file in
-`vendor`, it tries each tag that the `//go:build` line names, and the fewest that the file needs
-together, with ties going alphabetically. It tries them on the first target where they switch that
-file on or off, and adds that target on the same terms as any other, so an unchanged tools.go raises
-no alarm. It never sets `ignore`, or the name of a system, an architecture or a Go version. Targets
-with tags are listed last, alphabetically.
+`vendor` or an imported module, it tries each tag that the `//go:build` line names, and the fewest
+that the file needs together, with ties going alphabetically. It tries them on the first target
+where they switch that file on or off, and adds that target on the same terms as any other, so an
+unchanged tools.go raises no alarm. It never sets `ignore`, or the name of a system, an architecture
+or a Go version. Targets with tags are listed last, alphabetically.
 
 The verdict is only for the targets that the report lists. Other mixes of tags, the same tags on
 another system, and other word sizes still need `--target`. Only the targets that you name are then
@@ -100,8 +118,8 @@ exported alias. A *sealed* interface is one that has an unexported method.
 | A hidden type that an exported alias mentions, as in `type A = *a`, is merged | Breaking, for type switches |
 | A hidden type is split in two, or replaced by an unnamed type | Breaking |
 | A hidden struct changes, and is only ever a pointer parameter, as in `func(*config)` | Not a change |
-| Another module's type changes in `vendor`, and the library exposes it | As for the library's own |
-| The `go` line or the requirements in go.mod change | Not judged |
+| Another module's type changes, in `vendor` or with `--modules`, and the library exposes it | As for the library's own |
+| The `go` line or the requirements in go.mod change | Not judged in itself. With `--modules`, what a new requirement does to the API is |
 
 ### Generics
 | Change | Ruling |
@@ -119,6 +137,7 @@ exported alias. A *sealed* interface is one that has an unexported method.
 - An error in either version. That includes a missing import, a missing function body,
   `import "C"`, and importing a command or someone else's internal package. What doesn't depend on
   the error is still ruled on, except in a package that can't be parsed.
+- With `--modules`, a required module that's imported and wasn't supplied.
 - A version that Go's type checker crashes on, or hasn't finished within a minute. The finding names
   the version and the target. No more targets are tried, and what's been found is kept.
 - A go.mod in just one of the versions, since the other's import path is then unknown.
@@ -157,6 +176,11 @@ runs that finish: that the program never panics or loops is only tested.
   right version and target.
 - **The module's path.** There's no all-clear if the paths that were read from the two go.mod files
   differ, or if there's only one. Reading them is only tested.
+- **Required modules.** Looking up an import picks the required module with the longest matching
+  path, by whole elements. If there's one, the import isn't looked for in `vendor` or `--imports`. A
+  gathered package whose module is missing gives an undecided finding at the requirement, if Go
+  answers for that target. Reading the requirements, finding a module's folder and gathering every
+  import are only tested.
 - **The all-clear.** The verdict is an all-clear just when every finding is compatible. Unless it
   only prints its help, the program exits with 0 only after that verdict, and a report that was
   written in full. An error that Go reports in either version gives an undecided finding, if
@@ -165,7 +189,8 @@ runs that finish: that the program never panics or loops is only tested.
   that's declared on a type, is spelled at the line and column that Go gives, in a file that was
   supplied. A position that's refused gives an undecided finding, and no other kind is then made.
   So the rules above are for targets on which none is refused.
-- **Order.** Sorting the findings loses none, and puts the breaking ones first.
+- **Order.** Sorting the findings loses none, and puts the breaking ones first, and then the missing
+  modules.
 
 ## What's checked on every run
 Code that's only tested checks that a name is declared at its position, and not just spelled there.
@@ -178,7 +203,7 @@ Go code runs in a sandbox, and sees only the text that it's passed.
 ## What's only tested
 All the other rulings, including those on sealed interfaces, and that renaming a parameter or moving
 code raises no alarm. Also the Go code, reading the folders, choosing the targets and tags, telling
-which packages are internal, and turning the findings into the report's lines.
+which packages are internal, the `Requires` lines, and turning the findings into the report's lines.
 
 - Go's type checker is the referee. The examples in the tests' findings must compile against the old
   version and fail against the new, and their locations are looked up in the source.
@@ -189,6 +214,8 @@ which packages are internal, and turning the findings into the report's lines.
 - On generated libraries with build constraints, the report has to list just the breaking changes
   that a model gives for each system. The two "must always" rules, and renaming a parameter, are
   tried behind generated mixes of systems and tags.
+- A module whose change is behind a generated mix of systems and tags has to get the same report as
+  a vendored copy of it.
 - The go command is the referee for which folders and files are built on each architecture, which
   imports are allowed, and which functions need a body. Releases that matter on just one target are
   tried for each that it has.
@@ -199,6 +226,11 @@ On four cores, comparing all of Go's standard library with itself takes 15 to 26
 three default targets, and 5 to 8 for one. Each further target takes about as long again, and ruling
 one out takes half that, so with one common file edited, and its many tags to try, it's over five
 minutes. A small library that imports net/http takes about 10 seconds, or 2 with one `--target`.
+
+The size of a module cache makes no difference, since only imported packages are read. A library
+that imports net/http and parts of eight real modules takes 5 seconds, or 20 if a common file of
+theirs differs. If every file of golang.org/x/sys/unix differs, that adds some 40 targets, and takes
+4 minutes.
 
 Long chains of embedding are slow: 1,000 structs take 3 seconds, and 300 interfaces take 2, but 1,000
 take over 20. Go's own checker can take over a minute on interfaces that embed one another by two
