@@ -1,15 +1,12 @@
 # Notes
 
 ## Open questions about the spec
-- **Is a target judged if the old version needs a missing module there?** Nobody can tell whether it
-  type-checks, so we say yes, and the release is undecided. Otherwise a gap in the cache could give
-  an all-clear. The exception is a tag whose files have only imports, such as tools.go.
-- **Does a module that only one version requires add targets and tags?** It hasn't two versions to
-  compare. We say that its imported files count as changed, as they would in `vendor`, since rules 2
-  and 3 could otherwise be broken by a move to /v2.
-- **Should a module's unchanged files add targets and tags?** As in `vendor`, they don't. So a
-  change to its common file that only shows through its own unchanged `//go:build extra` or plan9
-  file takes `--target` to see, which falls short of rules 2 and 3.
+- **Does a skipped package have to type-check?** The ticket leaves out what its importers would
+  lose, but rule 1 allows no all-clear while anything fails to type-check or couldn't be judged. We
+  keep rule 1. So an error, a missing module or an unbuilt changed file there is still undecided, as
+  it is in an internal package.
+- **Do rules 2 and 3 cover a type that only a skipped package offers?** We say no, since only code
+  that has no promise could notice. They do cover any of its types that another package exposes.
 
 ## Rules that must always hold
 1. I never get an all-clear while anything is breaking, fails to type-check or couldn't be judged.
@@ -26,6 +23,9 @@
    outside them, and nothing is fetched or written.
 8. With `--modules`, each version is judged with exactly the module versions that its own go.mod
    requires. If one that's needed is missing, no other copy stands in, and there's no all-clear.
+9. A report made with `--skip` always says which folders were skipped.
+10. `--skip` only withdraws the promise to code that imports a skipped package. These rules hold for
+    all other callers, and without `--skip` it changes no report or exit code.
 
 ## Other rules
 - The standard library counts only if it's supplied, with `--imports`.
@@ -43,6 +43,8 @@
 - A tag is tried on just its first target. So a change in k_windows.go that only shows through a
   `//go:build extra` file takes `--target windows/amd64,extra` to see.
 - Changed vendored files have their tags tried.
+- Unchanged files in a module or in `vendor` add no tags, and no targets beyond the usual three. So
+  a change that only shows through one of those takes `--target` to see, even under rules 2 and 3.
 - If a changed file needs a target with tags and several would do, it gets the one on the earliest
   system, then with the fewest tags, then first alphabetically.
 - The target on which Go gave no answer is the last that's listed, even if the old version was only
@@ -84,6 +86,9 @@
 - A missing module gets one finding for each go.mod that needs it, at the required path and before
   the other undecided findings. It replaces the errors of those imports, and of names that only they
   could have declared.
+- A target where the old version needs a missing module is judged, and is undecided. The exception
+  is a tag whose files have only imports, such as tools.go.
+- A module that only one version requires adds targets and tags: its imported files count as changed.
 - The `Requires` lines are sorted by path. The two versions needn't import the module on the same
   judged target.
 - Modules' files are compared by import path, so a package may move to another module. If a
@@ -91,3 +96,14 @@
   changed. Copies in `vendor` that neither version can use add no targets.
 - A package is imported "on some target" if, on one system and architecture, each file on the way to
   it is built with some tags. They needn't be the same tags for each file.
+
+### With `--skip`
+- A skipped package's types are hidden, as an internal package's are. Those that the other packages
+  expose are compared, and no example imports a skipped package.
+- Any number of leading `./` and trailing `/` are dropped. Nothing else is tidied, so `x/../exp`
+  covers no package. If several folders are refused, the first that was given is named.
+- A folder may cover just commands, internal packages or packages that no judged target builds. One
+  whose files aren't part of the library covers no package.
+- A folder is listed even if it's below another that's skipped.
+- Skipping every package that the old version has isn't undecided in itself.
+- A module that only skipped packages import still gets its `Requires` line.
