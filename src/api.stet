@@ -69,7 +69,13 @@ pub data Declaration {
 
 // `clause` is where the package's name is declared. A package that couldn't be parsed has none,
 // and nothing is known about its name or its declarations.
-pub data Package { import_path: Text, name: Text, is_own: Bool, clause: Position? }
+pub data Package {
+  import_path: Text,
+  name: Text,
+  is_own: Bool,
+  is_skipped: Bool,
+  clause: Position?,
+}
 
 pub data CheckError { position: Position?, message: Text }
 

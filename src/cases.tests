@@ -13,7 +13,10 @@ pub fn compiles(code: Str, library: Str) -> Bool { caller_errors(code, library).
 // Returns the numbers of the lines of `code` that don't compile against the library.
 pub fn caller_errors(code: Str, library: Str) -> List<Int> {
   supplied = packages(library)
-  importable = supplied.filter(package => not package.import_path.contains("/internal"))
+  importable = supplied.filter(package => {
+    not package.import_path.contains("/internal") and not package.is_skipped
+  })
+
   imports = importable.map(package => "import \"{package.import_path}\"; ").join("")
   file = File { path: "caller.go", source: concat(["package caller; ", imports, code]) }
   caller = SourcePackage { id: "caller", import_path: "caller", is_own: true, files: [file] }

@@ -148,7 +148,7 @@ fn additions(before: Version, after: Version) -> List<Finding> {
 // A package that couldn't be parsed has no name, so it isn't taken for a command.
 fn public_package(version: Version, id: Str) -> read Package? {
   package = try version.api.packages.get(id)
-  if package.is_own and version.is_importable(id) { package } else { none }
+  if package.is_own and version.is_promised(id) { package } else { none }
 }
 
 fn public_package_ids(version: Version) -> List<Text> {
@@ -157,7 +157,9 @@ fn public_package_ids(version: Version) -> List<Text> {
 
 fn package_findings(before: Version, after: Version) -> List<Finding> {
   var found = List<Finding>()
-  if public_package_ids(before).is_empty() {
+
+  // This is to catch a folder that holds no library, so a skipped package counts.
+  if not before.api.packages.any((id, package) => package.is_own and before.is_importable(id)) {
     found.push(Finding {
       ruling: :undecided(:nothing_to_compare),
       subject: "the old version",

@@ -4,8 +4,8 @@ import ./checker
 import ./golang { File, SourcePackage }
 
 // `source` is lib.go without its package clause. A line such as `-- sub/a.go` starts another file,
-// which is given a clause too. Folders below dep/ are other people's packages. Each package has
-// assembly, so that its functions need no bodies.
+// which is given a clause too. Folders below dep/ are other people's packages, and exp/ is skipped.
+// Each package has assembly, so that its functions need no bodies.
 pub fn packages(source: Str) -> List<SourcePackage> {
   var by_folder = Map<Text, SourcePackage>()
   for piece in "lib.go\n{source}".split_text("\n-- ") {
@@ -22,6 +22,7 @@ pub fn packages(source: Str) -> List<SourcePackage> {
       is_own,
       files: [],
       assembly: [File { path: "a.s", source: [] }],
+      is_skipped: path.starts_with("exp/"),
     })
 
     package.files.push(File { path, source: concat([clause, body else ""]) })

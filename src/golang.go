@@ -289,7 +289,7 @@ func (c *checker) load(source SourcePackage) (*types.Package, error) {
 }
 
 func (c *checker) check(source SourcePackage) checked {
-	described := Package{ImportPath: source.ImportPath, IsOwn: source.IsOwn}
+	described := Package{ImportPath: source.ImportPath, IsOwn: source.IsOwn, IsSkipped: source.IsSkipped}
 	files, isParsed := c.parse(source)
 	if !isParsed {
 		c.api.Packages[source.ID] = described

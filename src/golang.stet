@@ -26,6 +26,7 @@ pub data SourcePackage {
   module_path: Text = "",     // as in go.mod, or empty if there's none
   go_version: Text = "",      // as in go.mod, or empty for the latest
   assembly: List<File> = [],  // its .s and .syso files
+  is_skipped: Bool = false,   // if so, code that imports it has no promise
 }
 
 // What a program is built for, such as linux and amd64, with any build tags.

@@ -84,11 +84,12 @@ pub spec fn exports(api: Api, name: Name) -> Bool {
   declaration.name == name and declaration.is_exported and offers_package(api, name.package)
 }
 
-// The package is one of the library's own, could be parsed, and can be imported.
+// The package is one of the library's own, could be parsed, can be imported and isn't skipped.
 pub spec fn offers_package(api: Api, id: Str) -> Bool {
   package = api.packages.get(id) else return false
   not id.is_empty()
     and package.is_own
+    and not package.is_skipped
     and package.clause is not none
     and package.name != "main"
     and not is_internal(id)

@@ -57,6 +57,11 @@ pub fn Version.is_importable(self, id: Str) -> Bool {
   @api.packages[id].name != "main" and not is_internal(id)
 }
 
+// Code that imports a skipped package isn't a caller, so the package is as good as internal.
+pub fn Version.is_promised(self, id: Str) -> Bool {
+  @is_importable(id) and not @api.packages[id].is_skipped
+}
+
 pub fn is_internal(id: Str) -> Bool { id.split('/').has("internal") }
 
 expect ["./internal", "./a/internal/b", "internal/abi"].all(id => is_internal(id))
@@ -64,7 +69,7 @@ expect not [".", "./a", "./internals", "./a_internal/b"].any(id => is_internal(i
 
 pub fn Version.is_public(self, declaration: Declaration) -> Bool {
   package = declaration.name.package
-  package.is_empty() or (declaration.is_exported and @is_importable(package))
+  package.is_empty() or (declaration.is_exported and @is_promised(package))
 }
 
 pub fn Version.is_own(self, name: Name) -> Bool { @api.packages.get(name.package)?.is_own == true }
