@@ -1233,3 +1233,193 @@ test "a module is judged just as a vendored copy of it is" (formula: Formula, it
     == run_files("old new", files + vendored).stdout
       .replace("new/vendor/example.com/dep", "mods/example.com/dep@v1.1.0")
 }
+
+// What follows is about --skip.
+
+// Each file is given a package clause, and each of its declarations follows a blank line.
+fn versions(was: [(Str, List<Text>)], now: [(Str, List<Text>)]) -> Files {
+  var files = requiring("", "", [])
+  for (version, sources) in [("old", was), ("new", now)] {
+    for (path, declarations) in sources {
+      name = "lib/{path}".split('/').list().last_items(2)[0]
+      files.push(("{version}/{path}", "package {name}\n\n{declarations.join("\n\n")}\n"))
+    }
+  }
+
+  files
+}
+
+test "changes to a skipped package are left out" with scenarios {
+  files = versions(
+    [
+      ("lib.go", [`func Open() {}`]),
+      ("exp/exp.go", ["const Limit = 1", `func Run(n int) {}`, `func Stop() {}`]),
+    ],
+    [
+      ("lib.go", [`func Open() {}`]),
+      ("exp/exp.go", ["const Limit = 2", `func Run(n string) {}`, `func Start() {}`]),
+    ],
+  )
+
+  expect run_files("old new", files).exit_code == 1
+  expect run_files("old new --skip exp", files) == CommandResult {
+    stdout: `
+      Outside the skipped packages, nothing that's exported has changed.
+      Skipped exp
+      Judged for linux/amd64
+      ALL CLEAR: this release won't break callers.
+
+      `,
+  }
+}
+
+test "a folder covers what's in and below it, by whole elements" with scenarios {
+  keep = `func Keep() {}`
+  files = versions(
+    [
+      ("lib.go", [`func Open() {}`]),
+      ("exp/a.go", [keep, `func A() {}`]),
+      ("exp/fast/a.go", [keep, `func B() {}`]),
+      ("expr/a.go", [keep, `func C() {}`]),
+      ("x/exp/a.go", [keep, `func D() {}`]),
+    ],
+    [
+      ("lib.go", [`func Open() {}`]),
+      ("exp/a.go", [keep]),
+      ("exp/fast/a.go", [keep]),
+      ("expr/a.go", [keep]),
+      ("x/exp/a.go", [keep]),
+    ],
+  )
+
+  expect run_files("old new --skip exp", files) == CommandResult {
+    exit_code: 1,
+    stdout: `
+      Breaking changes (2)
+        old/expr/a.go:5:6: expr.C: it was removed
+            Any code that names it stops compiling.
+            For example: func _() { _ = expr.C }
+        old/x/exp/a.go:5:6: exp.D: it was removed
+            Any code that names it stops compiling.
+            For example: func _() { _ = exp.D }
+
+      Skipped exp
+      Judged for linux/amd64
+      BREAKING: this release will break callers.
+
+      `,
+  }
+}
+
+test "each folder is listed once, and may be in just one version" with scenarios {
+  files = versions(
+    [("lib.go", [`func Open() {}`]), ("x/alpha/a.go", [`func Try() {}`])],
+    [("lib.go", [`func Open() {}`, `func Close() {}`]), ("exp/fast/f.go", [`func Sum() {}`])],
+  )
+
+  expect run_files("old new --skip ./x/alpha/ --skip exp/ --skip exp", files) == CommandResult {
+    stdout: `
+      Compatible changes (1)
+        new/lib.go:5:6: lib.Close: it was added
+
+      Skipped exp x/alpha
+      Judged for linux/amd64
+      ALL CLEAR: this release won't break callers.
+
+      `,
+  }
+}
+
+test "a move into a skipped package is a removal, and one out of it an addition" with scenarios {
+  files = versions(
+    [("lib.go", [`func Open() {}`, `func Tune() {}`]), ("exp/exp.go", [`func Dial() {}`])],
+    [("lib.go", [`func Open() {}`, `func Dial() {}`]), ("exp/exp.go", [`func Tune() {}`])],
+  )
+
+  expect run_files("old new --skip exp", files) == CommandResult {
+    exit_code: 1,
+    stdout: `
+      Breaking changes (1)
+        old/lib.go:5:6: lib.Tune: it was removed
+            Any code that names it stops compiling.
+            For example: func _() { _ = lib.Tune }
+
+      Compatible changes (1)
+        new/lib.go:5:6: lib.Dial: it was added
+
+      Skipped exp
+      Judged for linux/amd64
+      BREAKING: this release will break callers.
+
+      `,
+  }
+}
+
+test "a skipped package still adds targets, and is listed after the requirements" with scenarios {
+  dep = "package dep\nfunc Init() \{}"
+  files = requiring(old_dep, new_dep, [
+    ("lib.go", using_dep(`func Open() { dep.Init() }`)),
+    ("exp/exp.go", `package exp; func Run() {}`),
+  ]) + in_dep("dep.go", dep, dep)
+
+  pipes: Files = [
+    ("old/exp/pipe_windows.go", `package exp; func Pipe() {}`),
+    ("new/exp/pipe_windows.go", `package exp; func Pipe(name string) {}`),
+  ]
+
+  expect run_files("old new --skip exp --modules mods", files + pipes) == CommandResult {
+    stdout: `
+      Outside the skipped packages, nothing that's exported has changed.
+      Requires example.com/dep v1.1.0 (was v1.0.0)
+      Skipped exp
+      Judged for linux/amd64 windows/amd64
+      ALL CLEAR: this release won't break callers.
+
+      `,
+  }
+}
+
+test "the top, or a folder that covers no package, ends the run with 2" with scenarios {
+  files = requiring("", "", [
+    ("lib.go", "package lib"),
+    ("exp/exp.go", "package exp"),
+    ("testdata/a.go", "package a"),
+    ("tests/a_test.go", "package a"),
+    ("nested/go.mod", "module nested"),
+    ("nested/a.go", "package a"),
+    ("vendor/dep/a.go", "package dep"),
+    ("scripts/a.go", behind("ignore", "")),
+    ("notes/a.go", "package documentation"),
+  ])
+
+  given = each(
+    "./",
+    ".",
+    "./.",
+    "epx",
+    "./epx/",
+    "ex",
+    "Exp",
+    "/exp",
+    "exp/exp.go",
+    "old/exp",
+    "../old/exp",
+    `exp\fast`,
+    "testdata",
+    "tests",
+    "nested",
+    "vendor",
+    "dep",
+    "scripts",
+    "notes",
+  )
+
+  fault: Str = if given is "./" | "." | "./." {
+    "is the library's top"
+  } else {
+    "covers no package in either version"
+  }
+
+  expect run_files("old new --skip exp --skip '{given}' --skip zz", files)
+    == CommandResult { exit_code: 2, stderr: "willbreak: --skip '{given}' {fault}\n" }
+}

@@ -52,7 +52,12 @@ fn breaking_first(findings: [Finding]) -> List<Finding> {
   )
 }
 
-pub fn write(findings: [Finding], targets: [Text], bumps: [Bump] = []) -> Text {
+pub fn write(
+  findings: [Finding],
+  targets: [Text],
+  bumps: [Bump] = [],
+  skipped: [Text] = [],
+) -> Text {
   var lines = List<Text>()
   ordered = breaking_first(findings)
   for group in ordered.chunks_by(finding => section(finding.ruling)) {
@@ -61,11 +66,21 @@ pub fn write(findings: [Finding], targets: [Text], bumps: [Bump] = []) -> Text {
     lines.push("")
   }
 
-  if findings.is_empty() { lines.push("Nothing that's exported has changed.") }
+  if findings.is_empty() {
+    nothing: Str = if skipped.is_empty() {
+      "Nothing"
+    } else {
+      "Outside the skipped packages, nothing"
+    }
+
+    lines.push("{nothing} that's exported has changed.")
+  }
+
   for bump in bumps {
     lines.push("Requires {bump.path} {bump.now} (was {bump.was})")
   }
 
+  if not skipped.is_empty() { lines.push("Skipped {skipped.join(" ")}") }
   lines.push("Judged for {targets.join(" ")}")
   lines.push(verdict(findings).text)
 

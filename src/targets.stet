@@ -185,10 +185,11 @@ pub fn unbuilt(changes: [Change], targets: [Target]) -> List<File> {
 }
 
 fn is_unseen(file: File, targets: [Target]) -> Bool {
-  not targets.any(target => is_built(file, target))
-    and not is_documentation(file)
-    and not is_script(file)
+  not targets.any(target => is_built(file, target)) and not is_left_out(file)
 }
+
+// Such a file isn't part of the library.
+pub fn is_left_out(file: File) -> Bool { is_documentation(file) or is_script(file) }
 
 fn is_documentation(file: File) -> Bool { Go.read_header(file, known[0]).is_documentation }
 

@@ -1,0 +1,56 @@
+// Says which of the library's packages the --skip folders cover.
+import ./sources { Library }
+import ./targets { is_left_out }
+
+pub table Fault | text: LogLine {
+  is_top        | "is the library's top"
+  covers_none   | "covers no package in either version"
+}
+
+pub data BadSkip { given: Text, fault: Fault }
+
+// Returns each folder once, in order.
+pub fn folders(given: [Text]) -> List<Text> {
+  Set.of(given.map(text => Text(tidy(text)))).keys().sorted()
+}
+
+fn tidy(given: Str) -> Str {
+  var folder = given
+  while folder.strip_prefix("./") is some(rest) { folder = rest }
+  while folder.strip_suffix("/") is some(rest) { folder = rest }
+  folder
+}
+
+// `id` is one of the library's own packages, such as ./exp/fast.
+fn covers(folder: Str, id: Str) -> Bool { "{id}/".starts_with("./{folder}/") }
+
+pub fn mark(take library: Library, skipped: [Text]) -> Library {
+  for edit package in library.packages {
+    package.is_skipped = skipped.any(folder => covers(folder, package.id))
+  }
+
+  library
+}
+
+// Fails at the first folder that's likely to be a typo.
+pub fn check(given: [Text], before: Library, after: Library) {
+  for text in given {
+    folder = tidy(text)
+    if folder is "" | "." { fail BadSkip { given: text, fault: :is_top } }
+    if not has_package(before, folder) and not has_package(after, folder) {
+      fail BadSkip { given: text, fault: :covers_none }
+    }
+  }
+}
+
+fn has_package(library: Library, folder: Str) -> Bool {
+  library.packages.any(package => {
+    covers(folder, package.id) and not package.files.all(file => is_left_out(file))
+  })
+}
+
+expect folders(["x/b/", "./exp", "exp//", "././x-a", "Z", "exp/fast", ".x"])
+  == [".x", "Z", "exp", "exp/fast", "x-a", "x/b"]
+
+expect ["./exp", "./exp/fast"].all(id => covers("exp", id))
+expect not [".", "./ex", "./expr", "./x/exp"].any(id => covers("exp", id))
