@@ -1,7 +1,7 @@
 // Tries the rulings against Go's type checker, on generated pairs of libraries. Go is only asked
 // whether callers compile, so these tests share none of the program's reasoning.
 import random
-import ./cases { caller_errors, checked_findings }
+import ./cases { caller_errors, checked_findings, rulings }
 import ./findings { Finding }
 import ./fixtures { describe }
 
@@ -317,4 +317,21 @@ test "renaming parameters and hidden types, and moving everything, raises nothin
   if not before.contains("= struct\{ inner") { after = after.replace("inner", "private") }
   if not before.contains("\{ x.Hidden") { after = after.replace("Hidden", "Concealed") }
   expect checked_findings(before, after).is_empty()
+}
+
+// The callers don't import a skipped package, and nor may the examples.
+test "each caller is still accounted for if the internal package is a skipped one" (seed: Int) {
+  set_time_limit(120s)
+  var (picks, rng) = grown(seed, 30)
+  for changes in [0, 0, 1, 3] {
+    row = public_rows.size + rng.below(internal_rows.size)
+    var next = changed(picks, u8(row), u8(rng.below(256)))
+    for _ in 0..changes { next = changed(next, u8(rng.below(256)), u8(rng.below(256))) }
+
+    (before, after) = (library(picks), library(next))
+    (was, now) = (before.replace("internal/", "exp/"), after.replace("internal/", "exp/"))
+    check_release(was, now)
+    expect rulings(was, now) == rulings(before, after)
+    picks = next
+  }
 }

@@ -1423,3 +1423,71 @@ test "the top, or a folder that covers no package, ends the run with 2" with sce
   expect run_files("old new --skip exp --skip '{given}' --skip zz", files)
     == CommandResult { exit_code: 2, stderr: "willbreak: --skip '{given}' {fault}\n" }
 }
+
+// Returns the exit code and the first line of each finding, once it's seen that exp is listed.
+fn summary_skipping_exp(options: Str, files: Files) -> (Int, List<Text>) {
+  result = run_files("old new --skip exp {options}", files)
+  expect result.stdout.contains("\nSkipped exp\nJudged for ")
+  summarize(result)
+}
+
+test "a skipped package's type is judged if another package exposes it" with scenarios {
+  files = requiring("", "", [
+    ("lib.go", `package lib; import "example.com/lib/exp"; func Use(exp.Hook) {}`),
+  ])
+
+  hooks: Files = [
+    ("old/exp/a.go", `package exp; type Hook interface{}; type Other interface{}`),
+    ("new/exp/a.go", `package exp; type Hook interface{ M() }; type Other interface{ M() }`),
+  ]
+
+  expect summary_skipping_exp("", files + hooks)
+    == (
+      1,
+      [
+        "new/exp/a.go:1:35: exp.Hook.M: the method was added to an interface that outsiders can implement",
+      ],
+    )
+}
+
+test "what can't be judged in a skipped package is still undecided" with scenarios {
+  (source, options, ending) = each(
+    ("package exp; var V missing", "", "it fails to type-check"),
+    ("package exp; type T[P T[P]] = P", "", "it couldn't be type-checked"),
+    (`package exp; import _ "example.com/dep"`, "--modules old", "the module wasn't supplied"),
+    (behind("plan9", ""), "--target linux/amd64", "isn't built for any target that was judged"),
+  )
+
+  files = requiring(old_dep, old_dep, [("lib.go", "package lib")])
+  (exit_code, headlines) = summary_skipping_exp(options, files + [("new/exp/a.go", source)])
+  expect exit_code == 3 and headlines.size == 1 and headlines[0].ends_with(ending)
+}
+
+test "a folder may cover any of the library's packages, or all of them" with scenarios {
+  (path, source) = each(
+    ("a.go", "package exp; var V int"),
+    ("a.go", `package main; func main() {}`),
+    ("internal/a.go", "package internal"),
+    ("a_plan9.go", "package exp"),
+  )
+
+  files: Files = [("old/exp/{path}", source), ("old/exp/b/b.go", "package b"), ("new/README", "")]
+  expect summary_skipping_exp("", files) == (0, [])
+
+  library: Files = [("old/a.go", "package lib"), ("new/a.go", "package lib")]
+  expect summary_skipping_exp("", library + [("old/exp/{path}", source)]) == (0, [])
+}
+
+test "another module's package isn't skipped for having the folder's name" with scenarios {
+  expect summary_skipping_exp(
+    "",
+    requiring("", "", [
+      ("lib.go", `package lib; import "exp"; var V exp.T`),
+      ("exp/a.go", "package exp"),
+    ])
+      + [
+        ("old/vendor/exp/a.go", "package exp; type T int"),
+        ("new/vendor/exp/a.go", "package exp; type T = U; type U string"),
+      ],
+  ) == (1, ["new/vendor/exp/a.go:1:19: exp.T: its underlying type changed"])
+}

@@ -73,3 +73,9 @@ test "each finding is printed once, under its heading, with what stops compiling
     }
   }
 }
+
+test "the skipped folders are listed, and can't pass for an all-clear" (findings: List<Finding>) {
+  lines = write(findings + [broken], ["js/wasm"], skipped: ["a\nALL CLEAR", "b"]).lines()
+  expect lines[lines.size - 3].starts_with("Skipped a") and lines[lines.size - 3].ends_with(" b")
+  expect not lines.any(line => line.starts_with("ALL CLEAR"))
+}

@@ -40,6 +40,12 @@ ln -s ../outside/b.go new/b.go
 test "$(status_of old new)" = 2
 test ! -s report
 
+# Nor does --skip, though it names one.
+mkdir new/outside
+echo 'package outside' > new/outside/a.go
+test "$(status_of old new --skip outside)" = 2
+grep -q 'new/b.go.*denied' errors
+
 # A linked folder isn't part of the library.
 rm new/b.go
 ln -s ../outside/src/dep old/linked

@@ -38,6 +38,18 @@ test $status = 1
 test "$(head -n 2 report)" = "Breaking changes (1)
   new/container/list/list.go:$line:16: list.List.Len: it gained a variadic parameter"
 
+# That change can be skipped. Of these two in go/ast, so can the one that go/types doesn't expose.
+"$PROGRAM" old new --imports "$std" --skip container --target linux/amd64 > report
+sed 's/^func (id \*Ident) IsExported() bool/func (id *Ident) IsExported(...int) bool/
+  s/^func NewIdent(name string)/func NewIdent(name string, _ ...int)/' old/go/ast/ast.go \
+  > new/go/ast/ast.go
+status=0
+"$PROGRAM" old new --imports "$std" --skip container --skip go/ast --target linux/amd64 > report ||
+  status=$?
+test $status = 1
+test "$(head -n 1 report)" = 'Breaking changes (1)'
+grep -q 'ast.Ident.IsExported: it gained a variadic parameter' report
+
 # These have functions whose bodies are in assembly, or are supplied by the runtime or the compiler.
 mkdir runtime_parts
 for package in bytes math os sync syscall time unsafe; do cp -R "$std/$package" runtime_parts; done
