@@ -212,6 +212,8 @@ fn exported_names(version: Version, other: Version) -> List<Name> {
     if exports(version.api, name) and offers_package(other.api, name.package) { result.has(name) }
   }
 
+  claim every name in result { not version.api.packages[name.package].is_skipped }
+
   version.api.declarations.keys()
     .filter(name => {
       version.declaration(name).is_exported

@@ -86,6 +86,11 @@ fn main() -> u8 {
     }
   }
 
+  // The folders that the report lists are the ones that were skipped.
+  claim before conclude(_, listed) {
+    every skips.mark(_, folders) returned _ { folders == listed }
+  }
+
   options = cli.read<Options>("willbreak") catch e { return cli.report(e) }
   skipped = skips.folders(options.skips)
   judgment = find(options, skipped) catch e {

@@ -58,6 +58,11 @@ pub fn write(
   bumps: [Bump] = [],
   skipped: [Text] = [],
 ) -> Text {
+  // Whatever the findings are, it says which folders were skipped.
+  claim if not skipped.is_empty() {
+    result.contains(printf.replace_control_chars("Skipped {skipped.join(" ")}") + "\n")
+  }
+
   var lines = List<Text>()
   ordered = breaking_first(findings)
   for group in ordered.chunks_by(finding => section(finding.ruling)) {

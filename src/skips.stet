@@ -1,4 +1,5 @@
 // Says which of the library's packages the --skip folders cover.
+import ./golang { SourcePackage }
 import ./sources { Library }
 import ./targets { is_left_out }
 
@@ -11,6 +12,11 @@ pub data BadSkip { given: Text, fault: Fault }
 
 // Returns each folder once, in order.
 pub fn folders(given: [Text]) -> List<Text> {
+  claim every text in given { result.has(tidy(text)) }
+  claim every folder in result {
+    any text in given { tidy(text) == folder }
+  }
+
   Set.of(given.map(text => Text(tidy(text)))).keys().sorted()
 }
 
@@ -22,9 +28,27 @@ fn tidy(given: Str) -> Str {
 }
 
 // `id` is one of the library's own packages, such as ./exp/fast.
-fn covers(folder: Str, id: Str) -> Bool { "{id}/".starts_with("./{folder}/") }
+fn covers(folder: Str, id: Str) -> Bool {
+  claim result == is_within(id, folder)
+
+  "{id}/".starts_with("./{folder}/")
+}
+
+spec fn is_within(id: Str, folder: Str) -> Bool {
+  id == "./{folder}" or id.starts_with("./{folder}/")
+}
 
 pub fn mark(take library: Library, skipped: [Text]) -> Library {
+  // Just the packages in those folders lose their promise, and nothing else changes.
+  claim identical(result, Library { ..old library, packages: result.packages })
+  claim result.packages.size == (old library).packages.size
+  claim every at in 0..result.packages.size {
+    result.packages[at] == SourcePackage {
+      ..(old library).packages[at],
+      is_skipped: skipped.any(folder => is_within((old library).packages[at].id, folder)),
+    }
+  }
+
   for edit package in library.packages {
     package.is_skipped = skipped.any(folder => covers(folder, package.id))
   }
