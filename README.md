@@ -55,6 +55,20 @@ the modules that its own go.mod requires, run `go mod download` in both, and sup
 - If both versions import a module, and require different versions of it, the report has a line such
   as `Requires example.com/dep v1.1.0 (was v1.0.0)`. That doesn't affect the verdict.
 
+**Skipping packages.** If some of your packages are free to change, name their folders:
+
+    out/willbreak old new --skip exp --skip x/alpha
+
+- A folder is a path below the library's top. It covers the packages in and below it, in both
+  versions, so `exp` covers `exp/fast`, but not `expr` or `x/exp`. The top itself, or a folder that
+  covers no package in either version, ends the run with 2.
+- What code that imports a skipped package would gain or lose is left out of the report and the
+  verdict. The report has a line such as `Skipped exp x/alpha`.
+- **Other callers keep every promise.** A skipped package is treated as an internal one, so if
+  `lib.Open` returns an `exp.Conn`, a change to `Conn` can still be breaking.
+- Skipped packages still have to type-check, and still count in choosing targets. An error, a missing
+  module or an unbuilt changed file in one is undecided.
+
 **Targets.** It judges for linux/amd64. It adds darwin/arm64 and windows/amd64 if they build
 different files, and any other target that it takes to build a file that changed, in its old version
 or its new. Where the old version type-checks, it also adds each target that builds a changed file,
@@ -68,6 +82,10 @@ that the file needs together, with ties going alphabetically. It tries them on t
 where they switch that file on or off, and adds that target on the same terms as any other, so an
 unchanged tools.go raises no alarm. It never sets `ignore`, or the name of a system, an architecture
 or a Go version. Targets with tags are listed last, alphabetically.
+
+**Unchanged files in a module or in `vendor` add no tags, and no targets beyond the usual three.** So
+a change that only shows through one of those, such as a plan9 or `//go:build extra` file, can get an
+all-clear. `--target` gets past that limit, as in `--target linux/amd64,extra`.
 
 The verdict is only for the targets that the report lists. Other mixes of tags, the same tags on
 another system, and other word sizes still need `--target`. Only the targets that you name are then
@@ -89,8 +107,8 @@ These six rare kinds of caller can also stop compiling after an all-clear:
 - Generic code that uses `==` under `lib.T | int`, once `T` gains an unexported interface field.
 - Code that passes an unnamed struct of its own as one of the library's, once that gains a field.
 
-A *hidden* type is one that callers can't name, since it's unexported or internal and has no
-exported alias. A *sealed* interface is one that has an unexported method.
+A *hidden* type is one that callers can't name, since it's unexported, internal or skipped, and has no
+exported alias outside such packages. A *sealed* interface is one that has an unexported method.
 
 | Change | Ruling |
 |-|-|
@@ -144,11 +162,12 @@ exported alias. A *sealed* interface is one that has an unexported method.
 - A changed file that none of the targets builds. If no target could, as with `//go:build !go1.21`,
   the report says to check it by hand.
 - A position that the source doesn't bear out. Nothing else is then ruled for that target.
-- An old version with no package that callers could import.
+- An old version with no package that callers could import. A skipped one counts here.
 
 ## What's proved
 The proofs start from Go's description of each version, and take its types on trust. They're about
-runs that finish: that the program never panics or loops is only tested.
+runs that finish: that the program never panics or loops is only tested. Below, a package that's
+skipped isn't one that callers can import.
 
 - **The two "must always" rules**, for every exported type that both versions define under one name,
   in a package that callers can import, with the same number of type parameters:
@@ -181,6 +200,11 @@ runs that finish: that the program never panics or loops is only tested.
   gathered package whose module is missing gives an undecided finding at the requirement, if Go
   answers for that target. Reading the requirements, finding a module's folder and gathering every
   import are only tested.
+- **Skipped packages.** A package is marked as skipped just if it's in or below one of the folders,
+  by whole elements. Whatever the findings are, the report has the line that lists those folders. No
+  declaration of a skipped package is among the names that are compared. Tidying and refusing
+  folders, carrying the mark through Go's description, and leaving out whole packages and the types
+  that nothing else exposes are only tested.
 - **The all-clear.** The verdict is an all-clear just when every finding is compatible. Unless it
   only prints its help, the program exits with 0 only after that verdict, and a report that was
   written in full. An error that Go reports in either version gives an undecided finding, if
@@ -210,7 +234,7 @@ which packages are internal, the `Requires` lines, and turning the findings into
 - Some 240 callers are tried on generated releases, which make up to five changes at once to a
   library with constants, generics, an internal package and a vendored one. Each caller that stops
   compiling has to be accounted for by a finding about a name that it reaches. Renaming and moving
-  are tried on those libraries too.
+  are tried on those libraries too, and so is skipping a package in place of making it internal.
 - On generated libraries with build constraints, the report has to list just the breaking changes
   that a model gives for each system. The two "must always" rules, and renaming a parameter, are
   tried behind generated mixes of systems and tags.
