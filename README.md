@@ -165,54 +165,60 @@ exported alias outside such packages. A *sealed* interface is one that has an un
 - An old version with no package that callers could import. A skipped one counts here.
 
 ## What's proved
-The proofs start from Go's description of each version, and take its types on trust. They're about
-runs that finish: that the program never panics or loops is only tested. Below, a package that's
-skipped isn't one that callers can import.
+These limits apply to every rule below:
+- The proofs start from Go's description of each version, and take its types on trust.
+- They cover only the targets that are judged, and choosing those is only tested. A target on which
+  any of the old version fails to type-check may be left out without a word. So read the report's
+  "Judged for" line, and give `--target` if one that you care about isn't there.
+- It's only tested that the two folders are passed on as old and new, that `--skip` is applied to
+  both, and that the program never panics or loops.
 
-- **The two "must always" rules**, for every exported type that both versions define under one name,
-  in a package that callers can import, with the same number of type parameters:
+A *public* package is one that callers can import, and that isn't skipped.
+
+- **The two "must always" rules** hold for each exported type of a public package, if both versions
+  define it under one name, with the same number of type parameters:
   - If it was an interface that embedded nothing and had only exported methods, each new method that
     it lists is called breaking.
   - If it isn't an interface, each exported method whose receiver went from `T` to `*T` is called
     breaking. That leaves out a type with two members of one name, which Go reports as an error.
-- **The same rules for other types**, such as aliases, hidden types and those that embed others, but
-  only once two are compared. If an interface's old methods are known and all exported, each added
-  one is called breaking. So is each exported method that a value had and that now needs a pointer.
-  Working out which methods such a type has, and which new type stands for it, is only tested.
-- **Exposed types are compared.** When a type in the API is judged to be unchanged, each named type
-  that was found in it goes on to have its members compared, unless it's a pointer parameter there.
-  Finding those named types is only tested, and so is choosing which types of a declaration to judge.
-- **Removals.** An exported declaration that's gone from a package which callers can still import is
-  called breaking, at the place where it was.
-- **No finding is lost on its way to the exit code.** So long as Go answers, there are as many
-  comparisons as targets. Each is of the old version with the new, both gathered for one target. That
-  each target gets its turn is only tested. What comparing a package, a declaration or a type returns
-  is in the verdict, with its location, as is a changed file that was found to be unbuilt. There are
-  two exceptions. The library may be empty on some targets, if not on all. And if a hidden type was
-  matched wrongly, the comparison is done again, and the findings of just one of the two count.
+- **The same rules for other types,** such as aliases, hidden types and those that embed others, hold
+  once an old type has been matched with a new one. If an interface's old methods are known and all
+  exported, each added one is called breaking. So is each exported method that a value had and that
+  now needs a pointer. Matching such types, and working out their methods, are only tested.
+- **Exposed types are compared.** If a signature or another type is judged to be unchanged, each named
+  type that was found in it has its members compared, unless it's a pointer parameter there. Finding
+  those named types is only tested, and so is choosing which types of a declaration to judge.
+- **Removals.** An exported function, type, variable or constant that's gone from a package which is
+  still public is called breaking, at the place where it was. Removing a method, a field or a whole
+  package is only tested.
+- **No finding is lost.** Whatever is found in comparing a package, a declaration or a type counts in
+  the verdict, and keeps its location. A changed file that's found to be unbuilt counts too. Each
+  comparison is of the two versions as they're built for one target, but that each target gets its
+  turn is only tested. Two things are dropped on purpose: a finding that the library is empty, unless
+  it's so on every target, and a first try at a comparison, if a hidden type was matched wrongly.
 - **No answer from Go.** Once a type check has been given up on, no other is started, and there's an
   undecided finding. Noticing the crash or the end of the minute is only tested, and so is naming the
   right version and target.
 - **The module's path.** There's no all-clear if the paths that were read from the two go.mod files
   differ, or if there's only one. Reading them is only tested.
-- **Required modules.** Looking up an import picks the required module with the longest matching
-  path, by whole elements. If there's one, the import isn't looked for in `vendor` or `--imports`. A
-  gathered package whose module is missing gives an undecided finding at the requirement, if Go
-  answers for that target. Reading the requirements, finding a module's folder and gathering every
-  import are only tested.
+- **Required modules.** With `--modules`, an import gets the required module with the longest matching
+  path, by whole elements, and then isn't looked for in `vendor` or `--imports`. If that module is
+  missing, and Go answers, there's an undecided finding at the requirement. Reading the requirements,
+  finding a module's folder and following every import are only tested.
 - **Skipped packages.** A package is marked as skipped just if it's in or below one of the folders,
-  by whole elements. Whatever the findings are, the report has the line that lists those folders. No
-  declaration of a skipped package is among the names that are compared. Tidying and refusing
-  folders, carrying the mark through Go's description, and leaving out whole packages and the types
-  that nothing else exposes are only tested.
-- **The all-clear.** The verdict is an all-clear just when every finding is compatible. Unless it
-  only prints its help, the program exits with 0 only after that verdict, and a report that was
-  written in full. An error that Go reports in either version gives an undecided finding, if
-  it's for a target that's judged.
-- **Positions.** Nothing is ruled for a target unless each top-level declaration, and each method
-  that's declared on a type, is spelled at the line and column that Go gives, in a file that was
-  supplied. A position that's refused gives an undecided finding, and no other kind is then made.
-  So the rules above are for targets on which none is refused.
+  by whole elements. The report always has the line that lists those folders. No declaration of a
+  skipped package is among the names that are compared. Tidying and refusing folders, carrying the
+  mark through Go's description, and leaving out whole packages and the types that nothing else
+  exposes are only tested.
+- **The all-clear.** The verdict is an all-clear just when every finding is compatible. An error that
+  Go reports on a judged target, in either version, gives an undecided finding. Once the program has
+  accepted its arguments, it exits with 0 only if it judged the release, and every finding is
+  compatible. Printing the report gives the verdict's exit code, or 2 if it can't all be written.
+  That the program ends with that step, and returns that code, is only tested.
+- **Positions.** Each top-level declaration that Go describes, and each method that's declared on
+  one, has to be spelled at the line and column that Go gives, in a file that was supplied. If a
+  position is refused, that target gets undecided findings and no others, in place of the rulings
+  above. Except for removals, it's only tested that a finding is given the right position.
 - **Order.** Sorting the findings loses none, and puts the breaking ones first, and then the missing
   modules.
 
