@@ -96,3 +96,114 @@ And each of these raised an alarm, though I could find no caller that breaks:
 - An unchanged cgo package under `--skip` is undecided, as the first question in NOTES.md says.
 - `func New() *list[int]` becoming `func New() *List`, with the same fields, is BREAKING. For a hidden
   type that isn't generic, that's compatible.
+
+## 2027-01-07, a second review, at 8dcc373
+The code is the same, so the bugs above stand. This time I generated some 50,000 small releases that
+mix aliases, embedding, hidden types, sealed interfaces and generics. go/types tried generated
+callers on 10,000 that got an all-clear, and the report's own examples on 15,000 others. I also tried
+some 60 pairs by hand: constraints that list types, nested modules, imports with two copies, odd
+go.mod files and the toolchain's own tags. There was no panic. A library of 15,000 files took 41 s,
+and one with a 40 MB file took 5.
+
+The go.mod and the command are as above. `go build` confirmed each caller that's given here.
+
+### Bugs
+**1. A member that becomes ambiguous in one of the library's unnamed structs gets an all-clear.**
+The new version adds `func (Log) Close() {}` to this:
+
+    type Log struct{}
+    type DB struct{}
+    func (DB) Close() {}
+    var Default struct{ Log; DB }
+
+- Right: BREAKING. `lib.Default.Close()` fails with "ambiguous selector". README.md calls that
+  breaking, and only leaves out callers' own structs.
+- Seen: "lib.Log.Close: it was added", ALL CLEAR, exit 0.
+- It's the same for `type App = struct{ Log; DB }`, and for `lib.List()[0].ID`, where `List` returns
+  `[]struct{ User; Team }` and `Team` gains an `ID` too. With a named struct it's rightly BREAKING.
+
+**2. Renaming a parameter is BREAKING, if a constraint lists pointers to hidden types.** The new
+version renames `x` to `y`:
+
+    type a struct{ X int }
+    type b struct{ Y int }
+    func F[T *a | *b](x T) {}
+
+- Right: ALL CLEAR, by SPEC.md and rule 4.
+- Seen: "lib.b.Y: the field can no longer be selected", "In its place there's now lib.a", BREAKING,
+  exit 1. It also says that the constraint is looser, and that `b.X` was added.
+- Two identical versions get the same, so no release of such a library can pass. That goes for
+  `[]a | []b` and `type Node interface{ *a | *b }` too, and for types that are internal or skipped.
+  Adding functions that return `*a` and `*b` to both versions made it ALL CLEAR.
+- With plain `a | b`, renaming `b` to `d` is BREAKING, though README.md calls that compatible.
+
+**3. A release that imports a package which is no longer in its module gets an all-clear.** a.go
+imports `ex.com/lib/internal/x` and calls `x.G()`. The new version only adds internal/x/go.mod, with
+`module ex.com/lib/internal/x`, and doesn't require that module.
+
+- Right: undecided, by rule 1, since NOTES.md says that a nested module isn't part of the library.
+  Every caller fails, as the module "does not contain package ex.com/lib/internal/x".
+- Seen: "Nothing that's exported has changed", ALL CLEAR, exit 0.
+- It's the same if the new version deletes internal/x by mistake, and a GOPATH-like `--imports`
+  folder still has a copy of the library.
+
+**4. A generic sealed interface whose method starts to use its type parameter gets an all-clear.**
+The new version changes `apply()` to `apply(T)`:
+
+    type Opt[T any] interface{ apply() }
+    func Verbose() Opt[any] { return nil }
+    func Run(Opt[int]) {}
+
+- Right: BREAKING, or undecided as README.md has it where "only type arguments would say". The plain
+  call `lib.Run(lib.Verbose())` stops compiling.
+- Seen: "Nothing that's exported has changed", ALL CLEAR, exit 0.
+
+**5. A variable's type changes and gets an all-clear, if a dependency names it by an alias.** dep is
+supplied by `--imports`, and has `type A = i.A` and `func NewA() i.A`, where `i` is its internal
+package and `A` is an empty struct. It has the same for `B`. The library's `var V = dep.NewA()`
+becomes `var V = dep.NewB()`.
+
+- Right: BREAKING. `var _ dep.A = lib.V` stops compiling. The type has an exported alias, so it isn't
+  hidden by README.md's definition.
+- Seen: "Nothing that's exported has changed", ALL CLEAR, exit 0.
+
+**6. Loosening a constraint that embeds a sealed interface is BREAKING.** Both versions have
+`type Node interface{ node() }`, and `func Index[T interface{ Node; comparable }](x []T) {}` becomes
+`func Index[T comparable](x []T) {}`.
+
+- Right: compatible, by README.md. Every type argument that was allowed still is.
+- Seen: "lib.Node: one of the library's types no longer implements it", "The interface in lib.Index
+  lacks node", BREAKING, exit 1.
+
+**7. A missing import can make identical versions BREAKING.** Both have `import "time"` and
+`func F[S ~[]time.Duration](x S) {}`, and `--imports` is forgotten.
+
+- Right: undecided, exit 3. SPEC.md says so of anything that fails to type-check.
+- Seen: "a type parameter's constraint is stricter", from `~[]?` to `~[]?`, BREAKING, exit 1.
+
+**8. Without `--modules`, the library's `vendor` replaces the standard library's own copies.** Both
+versions import net/http, and vendor a golang.org/x/net/http2/hpack that differs from Go's. Mine had
+just `type Old int`, so this is rare.
+
+- Right: ALL CLEAR. Go builds the library, since net/http keeps its own copy.
+- Seen: UNDECIDED, exit 3, with 20 findings such as "undefined: hpack.Decoder" in Go's h2_bundle.go.
+
+### For the owner to decide
+Each of these got ALL CLEAR, and isn't plainly among the exceptions in README.md:
+- A caller has `type My lib.T` with a method `Name`, and stops compiling once `T` gains a field `Name`.
+- A caller's struct embeds a sealed interface and has its own `Close()`. It stops implementing the
+  interface once that gains `Close() error`.
+- Go refuses the release for a file's name, as with `A.go` beside `a.go`, or `+b.go`.
+
+And each of these raised an alarm, or refused to run, though Go builds it:
+- Moving a package into a module of its own at the same import path, which the library then requires,
+  is BREAKING even with `--modules`. "was" and "now" both read `func() ex.com/lib/sub.T`.
+- Renaming a parameter in a `//go:build !go1.21` fallback is undecided, and no option gets past that.
+  README.md says so, but SPEC.md says "never". It's also undecided behind `//go:build gccgo`, if the
+  library imports net/http.
+- go.mod's `ignore ./tpl` isn't heeded, so a template there that's named t.go is undecided.
+- A Latin-1 letter in one of go.mod's comments ends the run with 2.
+
+Two smaller things. With no go.mod, a folder called `errors` takes the place of Go's package, even
+for `fmt`, which gave 74 undecided findings. And a changed constant can read the same in "was" and
+"now", as 3.14159265 and 3.14159266 do, or two strings that differ after 70 characters.
