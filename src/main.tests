@@ -1491,3 +1491,111 @@ test "another module's package isn't skipped for having the folder's name" with 
       ],
   ) == (1, ["new/vendor/exp/a.go:1:19: exp.T: its underlying type changed"])
 }
+
+// What follows is about packages whose old version fails on a target.
+
+const std_with_flock: Files = [
+  ("std/go.mod", "module std"),
+  ("std/syscall/syscall.go", `package syscall; func Getpid() int { return 1 }`),
+  ("std/syscall/flock.go", "//go:build unix\n\npackage syscall; func Flock(fd, how int) \{}"),
+]
+
+fn beside_lock_command(was: Str, now: Str) -> CommandResult {
+  command = `package main; import "syscall"; func main() { syscall.Flock(0, 0) }`
+  library: Files = [("old/lib.go", "package lib\n\n{was}"), ("new/lib.go", "package lib\n\n{now}")]
+  files = requiring("", "", [("cmd/lock/main.go", command)]) + library + std_with_flock
+  run_files("old new --imports std", files)
+}
+
+test "a command that fails on Windows doesn't hide that the library now does" with scenarios {
+  now = "import \"syscall\"\n\nfunc F() \{ syscall.Flock(0, 0) }"
+  expect beside_lock_command(`func F() {}`, now) == CommandResult {
+    exit_code: 3,
+    stdout: `
+      Undecided (1)
+        new/lib.go:5:20: the new version: it fails to type-check
+            undefined: syscall.Flock
+            Only for windows/amd64.
+
+      Judged for linux/amd64 windows/amd64
+      UNDECIDED: this release may break callers.
+
+      `,
+  }
+}
+
+test "nor does that command raise an alarm there" with scenarios {
+  was = `import "syscall"; func F(a int) int { return syscall.Getpid() }`
+  expect beside_lock_command(was, was.replace("(a", "(b")) == CommandResult {
+    stdout: `
+      Nothing that's exported has changed.
+      Judged for linux/amd64 windows/amd64
+      ALL CLEAR: this release won't break callers.
+
+      `,
+  }
+}
+
+// The library's interface `base` gains a method, and all the `common` files stay as they are.
+fn base_gains_method(common: Files) -> Files {
+  requiring("", "", common) + [
+    ("old/lib.go", "package lib\n\ntype base interface\{ A() }\n"),
+    ("new/lib.go", "package lib\n\ntype base interface\{ A(); B() }\n"),
+  ]
+}
+
+fn hook_file(tag: Str, import_line: Str = "") -> (Text, Text) {
+  ("hook.go", "//go:build {tag}\n\npackage lib\n\n{import_line}type Hook interface\{ base }\n")
+}
+
+// The report's first section, if hook.go is behind the tag and declares Hook on that line.
+fn broken_hook(tag: Str, line: Int) -> Text {
+  """
+    Breaking changes (1)
+      new/hook.go:{line}:6: lib.Hook.B: the method was added to an interface that outsiders can implement
+          It comes by embedding from new/lib.go:3:27.
+          Only for linux/amd64,{tag}.
+          Code that uses a type of its own as this interface stops compiling, until that type has the method.
+          For example: func _(v interface\{ A() }) \{ var _ lib.Hook = v }
+
+
+    """
+}
+
+test "a command's import doesn't hide a break behind a tag" with scenarios {
+  files = base_gains_method([
+    hook_file("extra"),
+    ("cmd/t/main.go", `package main; func main() {}`),
+    ("cmd/t/extra.go", "//go:build extra\n\npackage main; import _ \"other.org/dep\""),
+  ])
+
+  expect run_files("old new", files) == CommandResult {
+    exit_code: 1,
+    stdout: broken_hook("extra", 5) + `
+      Judged for linux/amd64 linux/amd64,extra
+      BREAKING: this release will break callers.
+
+      `,
+  }
+}
+
+test "a public package that only lacks an import is judged, and that's undecided" with scenarios {
+  (path, source) = hook_file("extra", "import \"io\"\n\n")
+  files = base_gains_method([(path, "{source}\nvar _ io.Reader\n")])
+  expect run_files("old new", files) == CommandResult {
+    exit_code: 1,
+    stdout: broken_hook("extra", 7) + `
+      Undecided (2)
+        old/hook.go:5:8: the old version: it fails to type-check
+            could not import io (it isn't in the supplied folders; add one with --imports)
+            Only for linux/amd64,extra.
+        new/hook.go:5:8: the new version: it fails to type-check
+            could not import io (it isn't in the supplied folders; add one with --imports)
+            Only for linux/amd64,extra.
+
+      Judged for linux/amd64 linux/amd64,extra
+      BREAKING: this release will break callers.
+
+      `,
+  }
+}
