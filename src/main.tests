@@ -1,4 +1,5 @@
 // These tests run the real main on a simulated disk.
+import random
 import server/scenarios { CommandResult, run_command }
 
 fn run(arguments: Str, files: [(Str, [u8])]) -> CommandResult {
@@ -1598,4 +1599,175 @@ test "a public package that only lacks an import is judged, and that's undecided
 
       `,
   }
+}
+
+// What may be wrong with a package on one target. `is_fatal` says that Go would refuse it too.
+table Flaw       | is_fatal: Bool | code: Str {
+  lacks_name     | true           | `var _ = missing`
+  mistyped       | true           | `var _ int = "text"`
+  unparsed       | true           | `func (`
+  unbuilt_import | true           | `import _ "dep/elsewhere"`
+  broken_import  | true           | `import _ "dep/broken"`
+  lacks_both     | true           | `import "io"; func _(io.Reader) { missing() }`
+  mistyped_too   | true           | `import "io"; var _ io.Reader; var _ int = "text"`
+  unsupplied     | false          | `import "io"; var _ io.Reader`
+  other_name     | false          | `import "x.io/go-yaml"; var _ = yaml.Version`
+  dot_import     | false          | `import . "io"; var _ Reader`
+  embedded       | false          | `import "sync"; type l struct{ sync.Mutex }; var _ = v.Lock; var v l`
+  indirect       | false          | `import "dep/writes"; func _(w writes.Writer) { w.Write(nil) }`
+}
+
+// A package may import those that come after it.
+table Part | folder: Str  | clause: Str | is_public: Bool {
+  command  | "cmd/t"      | "main"      | false
+  first    | "first"      | "first"     | true
+  skipped  | "exp"        | "exp"       | false
+  second   | "second"     | "second"    | true
+  inner    | "internal/x" | "x"         | false
+}
+
+type Edit = nothing | adds_method | drops_helper
+data Drawn { flaw: Flaw?, change: Edit, old_imports: List<Part>, new_imports: List<Part> }
+
+fn draw(part: Part, edit rng: random.Rng) -> Drawn {
+  later = Part.all.filter(other => Int(other) > Int(part))
+  old_imports = later.filter(_ => rng.below(5) == 0)
+  Drawn {
+    flaw: Flaw.all.get(rng.below(3 * Flaw.all.size)),
+    change: Edit.all.get(rng.below(5)) else :nothing,
+    new_imports: if rng.below(3) == 0 { later.filter(_ => rng.below(2) == 0) } else { old_imports },
+    old_imports,
+  }
+}
+
+// Only a.go changes, and only b.go is behind the constraint.
+fn drawn_files(parts: [Drawn], constraint: Str) -> Files {
+  var files = requiring("", "", [
+    ("vendor/dep/elsewhere/a.go", behind("!{constraint}", "")),
+    ("vendor/dep/broken/a.go", "package broken; var V missing"),
+    ("vendor/dep/writes/a.go", `package writes; import "io"; type Writer interface{ io.Writer }`),
+  ])
+
+  for part in Part.all {
+    drawn = parts[Int(part)]
+    for (version, imports, change) in [
+      ("old", drawn.old_imports, Edit.nothing),
+      ("new", drawn.new_imports, drawn.change),
+    ] {
+      var common = "package {part.clause} // {version}\n"
+      for other in imports { common.add("import _ \"example.com/lib/{other.folder}\"\n") }
+      common.add("type base interface\{ {if change == :adds_method { "M()" } else { "" }} }\n")
+      if change != :drops_helper { common.add("var helper int\n") }
+
+      special = "//go:build {constraint}\n\npackage {part.clause}\n{drawn.flaw?.code else ""}\n"
+      files.push(("{version}/{part.folder}/a.go", common))
+      files.push(("{version}/{part.folder}/b.go", special + "type Hook base; var _ = helper"))
+    }
+  }
+
+  files
+}
+
+// Returns what's compiled along with a package, including itself.
+fn compiled(parts: [Drawn], part: Part, is_new: Bool) -> List<Drawn> {
+  drawn = parts[Int(part)]
+  imports = if is_new { drawn.new_imports } else { drawn.old_imports }
+  [drawn] + imports.flat_map(other => compiled(parts, other, is_new))
+}
+
+test "each package is judged on a target just if it may have callers there" (seed: Int)
+    with scenarios {
+  set_time_limit(120s)
+  var rng = random.new(seed)
+  for (constraint, target) in [("extra", "linux/amd64,extra"), ("plan9", "plan9/amd64")] {
+    parts = Part.all.map(part => draw(part, edit rng))
+    var judged = Part.all.filter(part => {
+      flaws = compiled(parts, part, is_new: false).filter_map(drawn => drawn.flaw)
+      flaws.all(flaw => part.is_public and not flaw.is_fatal)
+    })
+
+    if not judged.any(part => part.is_public) { judged.clear() }
+    broken = judged.filter(part => part.is_public and parts[Int(part)].change == :adds_method)
+    is_undecided = judged.any(part => {
+      compiled(parts, part, is_new: false).any(drawn => drawn.flaw is not none)
+        or compiled(parts, part, is_new: true)
+          .any(drawn => drawn.flaw is not none or drawn.change == :drops_helper)
+    })
+
+    result = run_files("old new --skip exp", drawn_files(parts, constraint))
+    changes = summarize(result).1.filter(line => not line.ends_with("it fails to type-check"))
+    expect (parts, changes.map(line => Text(line.words().list()[1])))
+      == (parts, broken.map(part => "{part.clause}.Hook.M:"))
+    expect (parts, result.stdout.contains("Undecided (")) == (parts, is_undecided)
+    expect (parts, outcome(result).1.ends_with(target)) == (parts, not judged.is_empty())
+  }
+}
+
+test "a package that fails on one target is judged on the next that builds the same files"
+    with scenarios {
+  code = each(
+    "const _ int = 1 << 40",
+    `import "dep"; var _ dep.Word`,
+    `import . "dep"; var _ Word`,
+    `import "x.io/go-yaml"; var _ = yaml.V; const _ int = 1 << 40`,
+  )
+
+  hook = behind("linux && !amd64", "{code}; type Hook base")
+  files = base_gains_method([
+    ("hook.go", hook),
+    ("other/a.go", "package other"),
+    ("vendor/dep/a.go", "package dep"),
+    ("vendor/dep/a_arm64.go", "package dep; type Word int"),
+    ("cmd/a.go", "package main"),
+    ("cmd/b.go", "//go:build linux && !amd64\n\npackage main; {each("", "var _ = missing")}"),
+  ])
+
+  expect outcome(run_files("old new", files)) == (1, "linux/amd64 linux/386 linux/arm64")
+}
+
+test "a tag whose files have only imports adds no target if one of those fails" with scenarios {
+  path = each("x.io/unsupplied", "example.com/lib/cmd", "dep/broken", "dep/lacking", "C")
+  folder = each("", "tools/", "cmd/")
+  clause = if folder == "cmd/" { "main" } else { "lib" }
+  files = base_gains_method([
+    ("{folder}tools.go", "//go:build tools\n\npackage {clause}; import _ \"{path}\""),
+    ("other/a.go", "package other"),
+    ("cmd/a.go", "package main"),
+    ("vendor/dep/broken/a.go", "package broken; var V missing"),
+    ("vendor/dep/lacking/a.go", `package lacking; import _ "io"`),
+  ])
+
+  expect outcome(run_files("old new", files)) == (0, "linux/amd64")
+}
+
+test "such a file doesn't hide what else the new version puts behind its tag" with scenarios {
+  files = requiring("", "", [
+    ("lib.go", "package lib"),
+    ("cmd/tools.go", "//go:build extra\n\npackage main; import _ \"x.io/unsupplied\""),
+  ])
+
+  moved: Files = [
+    ("old/v.go", "package lib; var V int"),
+    ("new/v.go", behind("!extra", "var V int")),
+  ]
+  expect outcome(run_files("old new", files + moved)) == (1, "linux/amd64 linux/amd64,extra")
+}
+
+test "a missing module is reported even if just a command needs it there" with scenarios {
+  files = requiring(old_dep, old_dep, [
+    ("cmd/a.go", "//go:build extra\n\npackage main; import \"example.com/dep\"; var _ dep.T"),
+  ])
+
+  // The library itself may not even be built there.
+  source = behind(each("gc", "!extra"), "var was int")
+  edited: Files = [
+    ("old/lib.go", source),
+    ("new/lib.go", source),
+    ("old/cmd/b.go", "package main"),
+    ("new/cmd/b.go", "package main // edited"),
+  ]
+
+  result = run_files("old new --modules old", files + edited)
+  expect outcome(result) == (3, "linux/amd64 linux/amd64,extra")
+  expect summarize(result).1[0].ends_with("the module wasn't supplied")
 }
