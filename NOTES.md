@@ -1,12 +1,9 @@
 # Notes
 
 ## Open questions about the spec
-- **Does a skipped package have to type-check?** The ticket leaves out what its importers would
-  lose, but rule 1 allows no all-clear while anything fails to type-check or couldn't be judged. We
-  keep rule 1. So an error, a missing module or an unbuilt changed file there is still undecided, as
-  it is in an internal package.
-- **Do rules 2 and 3 cover a type that only a skipped package offers?** We say no, since only code
-  that has no promise could notice. They do cover any of its types that another package exposes.
+- **May a tag whose files have only imports hide a break?** If one of those imports fails, the tag
+  adds no target, as the ticket says. Rule 11 could then be broken by another package's file with
+  that tag, whose import starts to fail only there. We go by the ticket, as the more exact rule.
 
 ## Rules that must always hold
 1. I never get an all-clear while anything is breaking, fails to type-check or couldn't be judged.
@@ -26,6 +23,7 @@
 9. A report made with `--skip` always says which folders were skipped.
 10. `--skip` only withdraws the promise to code that imports a skipped package. These rules hold for
     all other callers, and without `--skip` it changes no report or exit code.
+11. An error in a package that a caller doesn't import never hides a break from that caller.
 
 ## Other rules
 - The standard library counts only if it's supplied, with `--imports`.
@@ -47,6 +45,18 @@
   a change that only shows through one of those takes `--target` to see, even under rules 2 and 3.
 - If a changed file needs a target with tags and several would do, it gets the one on the earliest
   system, then with the fewest tags, then first alphabetically.
+- Where targets go by package:
+  - One on which nothing of the old version fails is added even if no public package is built there.
+    Otherwise it's the old version that must have a public package to judge.
+  - A package that only the new version builds there is judged.
+  - One that has no callers is treated as internal if a judged package starts to import it. Only its
+    new version's errors are reported.
+  - Of the targets that build the same files, a later one is added if it has a package to judge that
+    the earlier ones left out.
+  - An import that was supplied, but has no files for that target, is an ordinary error.
+  - An error is put down to an import that wasn't supplied if it's in a declaration that leads to
+    that import, directly or not. An undefined name only is if the import could have declared it.
+  - In asking whether a tag's files have only imports, changed files count in both versions.
 - The target on which Go gave no answer is the last that's listed, even if the old version was only
   being checked to see whether it has callers there. Nothing else is reported for that target. A
   stack overflow or a check that's given up on also leaves a message on standard error.
@@ -70,7 +80,7 @@
 - A function needs a body, unless its package has a `.s` or `.syso` file for that target, or it has
   `//go:linkname` or `//go:wasmimport`. As in `go build`, nothing checks that the assembly defines it.
 - An assembly file that's added or gone counts as a changed file when targets are added where the
-  old version type-checks. So replacing a body with assembly for amd64 alone is undecided. Otherwise
+  old version has callers. So replacing a body with assembly for amd64 alone is undecided. Otherwise
   assembly plays no part in choosing targets.
 - A library whose module is `std` may import Go's own internal packages. One with no go.mod may
   import no internal packages but its own.
@@ -100,6 +110,7 @@
 ### With `--skip`
 - A skipped package's types are hidden, as an internal package's are. Those that the other packages
   expose are compared, and no example imports a skipped package.
+- Rules 2 and 3 don't cover a type that only a skipped package offers.
 - Any number of leading `./` and trailing `/` are dropped. Nothing else is tidied, so `x/../exp`
   covers no package. If several folders are refused, the first that was given is named.
 - A folder may cover just commands, internal packages or packages that no judged target builds. One

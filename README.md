@@ -71,17 +71,25 @@ the modules that its own go.mod requires, run `go mod download` in both, and sup
 
 **Targets.** It judges for linux/amd64. It adds darwin/arm64 and windows/amd64 if they build
 different files, and any other target that it takes to build a file that changed, in its old version
-or its new. Where the old version type-checks, it also adds each target that builds a changed file,
+or its new. Where the old version has callers, it also adds each target that builds a changed file,
 even in `vendor`, along with another set of the library's files, and darwin/arm64 and windows/amd64
 if their imports differ. An assembly file that's added or gone counts there as a changed file. So
 does a file that differs between a module's two versions, if its package is imported on some target.
 
+Whether the old version has callers on such a target goes by package:
+- A package that fails to type-check there, or imports one that does, has none. It raises no alarm
+  there, unless the new version of a package that's judged imports it.
+- The other packages are judged, and the target is listed, if one of them is public.
+- If all that stops a public package is an import that wasn't supplied, it may have callers. It's
+  judged, and the import is undecided.
+
 **Build tags.** For each of the library's files, in either version, and each changed file in
 `vendor` or an imported module, it tries each tag that the `//go:build` line names, and the fewest
 that the file needs together, with ties going alphabetically. It tries them on the first target
-where they switch that file on or off, and adds that target on the same terms as any other, so an
-unchanged tools.go raises no alarm. It never sets `ignore`, or the name of a system, an architecture
-or a Go version. Targets with tags are listed last, alphabetically.
+where they switch that file on or off, and adds that target on the same terms as any other. But a
+tag whose files have only imports, one of which fails, adds none, so an unchanged tools.go raises no
+alarm. It never sets `ignore`, or the name of a system, an architecture or a Go version. Targets with
+tags are listed last, alphabetically.
 
 **Unchanged files in a module or in `vendor` add no tags, and no targets beyond the usual three.** So
 a change that only shows through one of those, such as a plan9 or `//go:build extra` file, can get an
@@ -167,9 +175,9 @@ exported alias outside such packages. A *sealed* interface is one that has an un
 ## What's proved
 These limits apply to every rule below:
 - The proofs start from Go's description of each version, and take its types on trust.
-- They cover only the targets that are judged, and choosing those is only tested. A target on which
-  any of the old version fails to type-check may be left out without a word. So read the report's
-  "Judged for" line, and give `--target` if one that you care about isn't there.
+- They cover only the targets and packages that are judged, and choosing those is only tested. A
+  package whose old version fails to type-check on a target may be left out there without a word,
+  even if the target is listed. Nothing is left out of a target that you name with `--target`.
 - It's only tested that the two folders are passed on as old and new, that `--skip` is applied to
   both, and that the program never panics or loops.
 
@@ -244,6 +252,8 @@ which packages are internal, the `Requires` lines, and turning the findings into
 - On generated libraries with build constraints, the report has to list just the breaking changes
   that a model gives for each system. The two "must always" rules, and renaming a parameter, are
   tried behind generated mixes of systems and tags.
+- On generated libraries whose packages import one another, and fail in various ways on one target,
+  the report has to have just the breaks, the doubt and the target that a model gives.
 - A module whose change is behind a generated mix of systems and tags has to get the same report as
   a vendored copy of it.
 - The go command is the referee for which folders and files are built on each architecture, which

@@ -67,6 +67,14 @@ pub data Declaration {
   meaning: Meaning,
 }
 
+// Whether a package type-checks, along with all that it imports. The worst that applies is given.
+// A missing module isn't one of Go's errors.
+pub type Health =
+  | sound
+  | lacks_import  // Each error may be due to an import that wasn't supplied.
+  | failing
+  | lacks_own_name  // It fails on any target that builds the same files of the library.
+
 // `clause` is where the package's name is declared. A package that couldn't be parsed has none,
 // and nothing is known about its name or its declarations.
 pub data Package {
@@ -75,6 +83,7 @@ pub data Package {
   is_own: Bool,
   is_skipped: Bool,
   clause: Position?,
+  health: Health,
 }
 
 pub data CheckError { position: Position?, message: Text }

@@ -197,9 +197,23 @@ type checker struct {
 }
 
 type checked struct {
-	pkg *types.Package
-	err error
+	pkg     *types.Package
+	err     error
+	health  healthRank
+	hasGaps bool // Something that it imports, directly or not, isn't here to be read.
 }
+
+// The greater is the worse.
+type healthRank int
+
+const (
+	sound healthRank = iota
+	lacksImport
+	failing
+	lacksOwnName
+)
+
+var healths = []Health{HealthSound, HealthLacksImport, HealthFailing, HealthLacksOwnName}
 
 // importer is the only one that go/types has. It resolves the imports of one package.
 type importer struct {
@@ -235,18 +249,33 @@ func (i importer) find(importPath string) SourcePackage {
 	return i.checker.sources[importPath]
 }
 
-// dueToMissingModules returns how each error starts that a missing module may cause, by position.
-// Besides the import, that's any name that it could have declared, since a package needn't be
-// called what its path ends with.
-func (i importer) dueToMissingModules(files []*ast.File) map[token.Pos]string {
-	starts := map[token.Pos]string{}
+func (i importer) isMissing(importPath string) bool { return i.find(importPath).IsMissing }
+
+// isAbsent says that the go command may well find the import, though we can't.
+func (i importer) isAbsent(importPath string) bool {
+	return importPath == "C" || i.find(importPath).IsUnsupplied || i.isMissing(importPath)
+}
+
+// errorStarts has how each of some errors starts, by position.
+type errorStarts map[token.Pos]string
+
+func (starts errorStarts) has(problem types.Error) bool {
+	start, isListed := starts[problem.Pos]
+	return isListed && strings.HasPrefix(problem.Msg, start)
+}
+
+// dueToImports returns the errors that come straight from the lack of some imports. Besides the
+// import, that's any name that it could have declared, since a package needn't be called what its
+// path ends with.
+func dueToImports(files []*ast.File, isLacking func(importPath string) bool) errorStarts {
+	starts := errorStarts{}
 	for _, file := range files {
 		hasUnnamed, hasDot := false, false
 		for _, spec := range file.Imports {
-			if importPath, _ := strconv.Unquote(spec.Path.Value); i.find(importPath).IsMissing {
+			if isLacking(pathOf(spec)) {
 				starts[spec.Path.Pos()] = ""
 				hasUnnamed = hasUnnamed || spec.Name == nil
-				hasDot = hasDot || spec.Name != nil && spec.Name.Name == "."
+				hasDot = hasDot || isDot(spec)
 			}
 		}
 		if !hasUnnamed && !hasDot {
@@ -263,6 +292,133 @@ func (i importer) dueToMissingModules(files []*ast.File) map[token.Pos]string {
 		}
 	}
 	return starts
+}
+
+func pathOf(spec *ast.ImportSpec) string {
+	importPath, _ := strconv.Unquote(spec.Path.Value)
+	return importPath
+}
+
+func isDot(spec *ast.ImportSpec) bool { return spec.Name != nil && spec.Name.Name == "." }
+
+// diagnose tells the errors that the go command would report too from those that it may not.
+func (i importer) diagnose(files []*ast.File, problems []types.Error, excused errorStarts) (result checked) {
+	var gaps []string // the names that stand for something we can't wholly read
+	hasDot := false
+	for _, file := range files {
+		for _, spec := range file.Imports {
+			imported := i.checker.results[i.find(pathOf(spec)).ID]
+			result.health = max(result.health, imported.health)
+			hasDot = hasDot || isDot(spec)
+			if imported.hasGaps || i.isAbsent(pathOf(spec)) {
+				result.hasGaps = true
+				gaps = append(gaps, importedNames(spec, imported.pkg)...)
+			}
+		}
+	}
+	if len(problems) == 0 {
+		return result
+	}
+
+	direct := dueToImports(files, i.isAbsent)
+	for _, problem := range problems {
+		if direct.has(problem) {
+			gaps = append(gaps, strings.TrimPrefix(problem.Msg, "undefined: "))
+		}
+	}
+	doubtful := leadingTo(files, gaps)
+	for _, problem := range problems {
+		name, isUndefined := strings.CutPrefix(problem.Msg, "undefined: ")
+		isInside := func(node ast.Decl) bool { return node.Pos() <= problem.Pos && problem.Pos < node.End() }
+		health := failing
+		switch {
+		case excused.has(problem):
+			health = sound
+		case direct.has(problem):
+			health = lacksImport
+		case isUndefined && !strings.Contains(name, ".") && !hasDot:
+			health = lacksOwnName
+		case isUndefined || strings.HasPrefix(problem.Msg, "could not import "):
+		case slices.ContainsFunc(doubtful, isInside):
+			health = lacksImport
+		}
+		result.health = max(result.health, health)
+	}
+	return result
+}
+
+// importedNames returns what an import declares in its file. pkg is nil if it wasn't found.
+func importedNames(spec *ast.ImportSpec, pkg *types.Package) []string {
+	switch {
+	case isDot(spec) && pkg != nil:
+		return pkg.Scope().Names()
+	case spec.Name != nil:
+		return []string{spec.Name.Name}
+	case pkg != nil:
+		return []string{pkg.Name()}
+	}
+	return []string{path.Base(pathOf(spec))}
+}
+
+// leadingTo returns the declarations that mention one of the names, or another such declaration. A
+// gap can cause almost any error in those, as when a struct lacks the methods that it would embed.
+// It can make an import look unused too.
+func leadingTo(files []*ast.File, names []string) (found []ast.Decl) {
+	users := map[string][]ast.Decl{}
+	for _, file := range files {
+		for _, declaration := range file.Decls {
+			if group, isGroup := declaration.(*ast.GenDecl); isGroup && group.Tok == token.IMPORT && len(names) > 0 {
+				found = append(found, declaration)
+			}
+			for _, name := range namesIn(declaration) {
+				users[name] = append(users[name], declaration)
+			}
+		}
+	}
+	isFound := map[ast.Decl]bool{}
+	for i := 0; i < len(names); i++ {
+		for _, declaration := range users[names[i]] {
+			if !isFound[declaration] {
+				isFound[declaration] = true
+				found = append(found, declaration)
+				names = append(names, declaredNames(declaration)...)
+			}
+		}
+		delete(users, names[i])
+	}
+	return found
+}
+
+func namesIn(root ast.Node) (names []string) {
+	for node := range ast.Preorder(root) {
+		if name, isName := node.(*ast.Ident); isName && name.Name != "_" {
+			names = append(names, name.Name)
+		}
+	}
+	return names
+}
+
+// A method counts as a part of its receiver's type.
+func declaredNames(declaration ast.Decl) (names []string) {
+	switch declaration := declaration.(type) {
+	case *ast.FuncDecl:
+		if declaration.Recv.NumFields() > 0 {
+			return namesIn(declaration.Recv.List[0].Type)
+		}
+		return namesIn(declaration.Name)
+	case *ast.GenDecl:
+		for _, spec := range declaration.Specs {
+			switch spec := spec.(type) {
+			case *ast.TypeSpec:
+				names = append(names, spec.Name.Name)
+			case *ast.ValueSpec:
+				for _, name := range spec.Names {
+					names = append(names, name.Name)
+				}
+			}
+		}
+	}
+	return names
 }
 
 // mayImport applies the go command's rule for internal packages, which go/types doesn't know.
@@ -292,21 +448,24 @@ func (c *checker) check(source SourcePackage) checked {
 	described := Package{ImportPath: source.ImportPath, IsOwn: source.IsOwn, IsSkipped: source.IsSkipped}
 	files, isParsed := c.parse(source)
 	if !isParsed {
+		described.Health = HealthFailing
 		c.api.Packages[source.ID] = described
-		return checked{err: errors.New("it couldn't be parsed")}
+		return checked{err: errors.New("it couldn't be parsed"), health: failing}
 	}
 	described.Name = files[0].Name.Name
 	described.Clause = c.position(files[0].Name.Pos())
-	c.api.Packages[source.ID] = described
 
-	excused := importer{c, source}.dueToMissingModules(files)
+	from := importer{c, source}
+	excused := dueToImports(files, from.isMissing)
+	var problems []types.Error
 	config := types.Config{
-		Importer:         importer{c, source},
+		Importer:         from,
 		Sizes:            c.sizes,
 		IgnoreFuncBodies: !source.IsOwn,
 		Error: func(err error) {
 			problem := err.(types.Error)
-			if start, isExcused := excused[problem.Pos]; !isExcused || !strings.HasPrefix(problem.Msg, start) {
+			problems = append(problems, problem)
+			if !excused.has(problem) {
 				c.report(c.position(problem.Pos), problem.Msg)
 			}
 		},
@@ -317,10 +476,16 @@ func (c *checker) check(source SourcePackage) checked {
 	// config.Error has been given every error, and what did check is still worth describing.
 	pkg, _ := config.Check(source.ID, c.files, files, nil)
 	pkg.MarkComplete()
-	if source.IsOwn {
-		c.reportMissingBodies(source, files)
+	result := from.diagnose(files, problems, excused)
+	result.pkg = pkg
+	if !source.IsOwn {
+		result.health = min(result.health, failing) // Another target may give it other files.
+	} else if c.reportMissingBodies(source, files) {
+		result.health = max(result.health, failing)
 	}
-	return checked{pkg: pkg}
+	described.Health = healths[result.health]
+	c.api.Packages[source.ID] = described
+	return result
 }
 
 // The go command never compiles unsafe, and lets the runtime give bodies to the rest of these.
@@ -336,15 +501,12 @@ func hasBodiesElsewhere(source SourcePackage, files []*ast.File) bool {
 }
 
 func imports(file *ast.File, importPath string) bool {
-	return slices.ContainsFunc(file.Imports, func(spec *ast.ImportSpec) bool {
-		written, _ := strconv.Unquote(spec.Path.Value)
-		return written == importPath
-	})
+	return slices.ContainsFunc(file.Imports, func(spec *ast.ImportSpec) bool { return pathOf(spec) == importPath })
 }
 
 // reportMissingBodies applies a rule of the compiler's, which go/types only applies to init and to
 // generic functions.
-func (c *checker) reportMissingBodies(source SourcePackage, files []*ast.File) {
+func (c *checker) reportMissingBodies(source SourcePackage, files []*ast.File) (foundAny bool) {
 	isAllGo, linked := !hasBodiesElsewhere(source, files), linkedNames(files)
 	for _, file := range files {
 		previous := file.Name.End()
@@ -356,11 +518,13 @@ func (c *checker) reportMissingBodies(source SourcePackage, files []*ast.File) {
 				isExternal := f.Recv == nil && linked[name] || c.isWasm && hasWasmImport(file, previous, f.Pos())
 				if needsBody && !isReported && !isExternal {
 					c.report(c.position(f.Name.Pos()), "missing function body")
+					foundAny = true
 				}
 			}
 			previous = declaration.End()
 		}
 	}
+	return foundAny
 }
 
 // A //go:linkname may be anywhere in the package, so long as its file imports unsafe.

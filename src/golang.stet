@@ -15,8 +15,9 @@ pub data SourcePackage {
   id: Text,
   import_path: Text,
   is_own: Bool,
-  files: List<File>,          // empty if it wasn't found, or isn't built
-  is_standard: Bool = false,  // if so, it imports PATH from vendor/PATH where there is one
+  files: List<File>,            // empty if it wasn't found, or isn't built
+  is_unsupplied: Bool = false,  // if so, none of the supplied folders has it
+  is_standard: Bool = false,    // if so, it imports PATH from vendor/PATH where there is one
 
   // The required module that it belongs to. If that's missing, Go leaves it to us to say so.
   module: Requirement? = none,
@@ -26,7 +27,7 @@ pub data SourcePackage {
   module_path: Text = "",     // as in go.mod, or empty if there's none
   go_version: Text = "",      // as in go.mod, or empty for the latest
   assembly: List<File> = [],  // its .s and .syso files
-  is_skipped: Bool = false,   // if so, code that imports it has no promise
+  is_skipped: Bool = false,   // if so, code that imports it has no promise on this target
 }
 
 // What a program is built for, such as linux and amd64, with any build tags.

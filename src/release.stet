@@ -21,7 +21,7 @@ pub fn judge_release(
   claim if succeeds and not (checker.describe failed _) {
     if requested.is_empty() {
       (any targets.choose returned plan { Plan.admit.calls.size == plan.targets.size })
-        and judge.judge.calls.size == Plan.admit.calls.count(call => call.result == true)
+        and judge.judge.calls.size == Plan.admit.calls.count(call => call.result is not none)
     } else {
       judge.judge.calls.size == requested.size
     }
@@ -40,14 +40,22 @@ pub fn judge_release(
     }
   }
 
-  // It's the old version that's compared with the new, both as they're built for one target.
+  // It's the old version that's compared with the new, both as they're built for one target. Only
+  // what the plan says is left out, and that's nothing if the target was requested.
   claim before judge(old_source, new_source, architecture) {
-    any Library.gather(first, _, target) returned old_files {
+    any Library.gather(first, _, target, left_out) returned old_files {
       identical(first, before)
         and old_files == old_source
         and target.architecture == architecture
-        and any Library.gather(second, _, same) returned new_files {
-          identical(second, after) and new_files == new_source and same == target
+        and (requested.is_empty() or left_out.is_empty())
+        and (any Plan.admit(_, admitted, _, _, _) returned answer {
+          admitted == target and answer == left_out
+        })
+        and any Library.gather(second, _, same, also_left_out) returned new_files {
+          identical(second, after)
+            and new_files == new_source
+            and same == target
+            and also_left_out == left_out
         }
     }
   }
@@ -83,7 +91,7 @@ pub fn judge_release(
   for at, target in considered {
     invariant not (checker.describe failed _)
     invariant Plan.admit.calls.size == at
-    invariant judge.judge.calls.size == Plan.admit.calls.count(call => call.result == true)
+    invariant judge.judge.calls.size == Plan.admit.calls.count(call => call.result is not none)
     invariant if not requested.is_empty() {
       plan.needed == requested and judge.judge.calls.size == at
     }
@@ -93,10 +101,9 @@ pub fn judge_release(
     }
 
     found = {
-      if not plan.admit(target, before, after, import_roots) { continue }
-
-      was = before.gather(import_roots, target)
-      now = after.gather(import_roots, target)
+      left_out = plan.admit(target, before, after, import_roots) else continue
+      was = before.gather(import_roots, target, left_out)
+      now = after.gather(import_roots, target, left_out)
       old_modules.extend(was.filter_map(package => package.module))
       new_modules.extend(now.filter_map(package => package.module))
       judge(was, now, target.architecture)

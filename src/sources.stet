@@ -105,21 +105,36 @@ fn add_own_packages(root: Root, below: Str, edit packages: List<SourcePackage>) 
 }
 
 // Returns the library's packages as they're built for a target, and then all that they import.
-// An import that can't be found is left for the type checker to report.
-pub fn Library.gather(self, import_roots: [Root], target: Target) -> List<SourcePackage> {
-  var gathered = List<SourcePackage>(), imports = Set<Text>()
+// An import that can't be found is left for the type checker to report. A package whose id is in
+// `left_out` only counts as an import, and has no promise.
+pub fn Library.gather(
+  self,
+  import_roots: [Root],
+  target: Target,
+  left_out: Set<Text> = Set(),
+) -> List<SourcePackage> {
+  var gathered = List<SourcePackage>(), imports = Set<Text>(), seen = Set<Text>()
+  seen.add("unsafe")
   for package in @packages {
-    files = built_files(package.files, target, is_own: true, edit imports)
-    assembly = package.assembly.filter(file => is_built(file, target))
-    if not files.is_empty() { gathered.push(SourcePackage { ..package, files, assembly }) }
+    if left_out.has(package.id) { continue }
+
+    seen.add(package.import_path)
+    if built_own(package, target, edit imports) is some(built) { gathered.push(built) }
   }
 
-  var seen = Set.of(@packages.map(package => package.import_path) + ["unsafe"])
   while not imports.is_empty() {
     for import_path in replace(edit imports, Set()) {
       if seen.has(import_path) { continue }
 
       seen.add(import_path)
+      if @packages.first_where(package => package.import_path == import_path) is some(own) {
+        if built_own(own, target, edit imports) is some(built) {
+          gathered.push(SourcePackage { ..built, is_skipped: true })
+        }
+
+        continue
+      }
+
       found = @find(import_roots, import_path)
       var written = Set<Text>()
       files = built_files(found.files, target, is_own: false, edit written)
@@ -133,6 +148,14 @@ pub fn Library.gather(self, import_roots: [Root], target: Target) -> List<Source
   }
 
   gathered
+}
+
+fn built_own(package: SourcePackage, target: Target, edit imports: Set<Text>) -> SourcePackage? {
+  files = built_files(package.files, target, is_own: true, edit imports)
+  if files.is_empty() { return none }
+
+  assembly = package.assembly.filter(file => is_built(file, target))
+  SourcePackage { ..package, files, assembly }
 }
 
 // There's no C compiler here, so other people's packages are taken as they're built without cgo.
@@ -170,8 +193,8 @@ pub fn Library.find(self, import_roots: [Root], import_path: Str) -> SourcePacka
     return SourcePackage { ..package, files: files else [], module, is_missing: files is none }
   }
 
-  (root, below, files) =
-    find_import(@roots_for(import_roots, import_path), import_path) else return package
+  (root, below, files) = find_import(@roots_for(import_roots, import_path), import_path)
+    else return SourcePackage { ..package, is_unsupplied: true }
 
   // The standard library's vendored copies go by their folders, to tell them from a module's.
   is_standard = not @caches.is_empty() and root.is_standard()

@@ -1,5 +1,5 @@
 // Chooses the targets to judge a release for, so that no changed file goes unseen.
-import ./api { CheckError }
+import ./api { Health }
 import ./checker
 import ./golang { File, Go, SourcePackage, Target, is_built }
 import ./modules { owner }
@@ -7,6 +7,7 @@ import ./outline
 import ./reach { Reach }
 import ./sources { Library, Root }
 import ./tags { switches, switching_targets }
+import ./version { Version }
 
 const usual: List<Text> = ["linux/amd64", "darwin/arm64", "windows/amd64"]
 
@@ -53,9 +54,12 @@ pub type Plan {
   pub readonly targets: List<Target>,
   pub readonly needed: List<Target>,
   changed: List<File> = [],
-  seen: Map<List<Bool>, Target> = Map(),  // a target that's judged, for each combination
-  incomplete: Set<List<Bool>> = Set(),    // selections of the old version that lack a name
+  seen: Map<List<Bool>, Judged> = Map(),  // by combination
+  incomplete: Set<List<Bool>> = Set(),    // old selections whose public packages all lack a name
 }
+
+// A target that's judged, and the packages that it left out but a similar one may not.
+data Judged { target: Target, awaited: Set<Text> = Set() }
 
 pub fn Plan.of(requested: [Target]) -> Plan { Plan { targets: requested, needed: requested } }
 
@@ -86,7 +90,7 @@ pub fn choose(before: Library, after: Library, import_roots: [Root], changes: [C
   targets = (needed + candidates.filter(target => not needed.has(target))).sorted_by(
     target => if target.tags.is_empty() { "" } else { name(target) }
   )
-  seen = Map.of(needed, target => (combination(before, changed, target), target))
+  seen = Map.of(needed, target => (combination(before, changed, target), Judged { target }))
   Plan { targets, needed, changed, seen }
 }
 
@@ -100,71 +104,95 @@ fn with_tags(files: [File]) -> List<Target> {
 }
 
 // What a change does depends on the files that it's built with, even those that haven't changed.
-// If the old version doesn't type-check for a target, it has no callers there. A missing module
-// isn't one of Go's errors, so it doesn't rule a target out.
+// Returns none if the target isn't to be judged, and otherwise the ids of the packages to leave
+// out.
 pub fn Plan.admit(
   edit self,
   target: Target,
   before: Library,
   after: Library,
   import_roots: [Root],
-) -> Bool {
-  claim if @needed.has(target) { succeeds and result }
+) -> Set<Text>? {
+  claim if @needed.has(target) {
+    succeeds and result is some(left_out) and left_out.is_empty()
+  }
+
   claim @needed == old @needed
 
-  if @needed.has(target) { return true }
-  if not @changed.any(file => is_built(file, target)) { return false }
+  if @needed.has(target) { return Set() }
+  if not @changed.any(file => is_built(file, target)) { return none }
 
   // The standard library differs on every target, so imports only tell the usual ones apart.
   built = combination(before, @changed, target)
-  if @seen.get(built) is some(similar) {
-    if not usual.has(name(target)) { return false }
-    if gathers_same_files(before, import_roots, target, similar)
-        and gathers_same_files(after, import_roots, target, similar) {
-      return false
-    }
-  }
+  similar = copy @seen.get(built)
+  is_repeat = similar is some(judged)
+    and (not usual.has(name(target))
+      or gathers_same_files(before, import_roots, target, judged.target)
+        and gathers_same_files(after, import_roots, target, judged.target))
+  if is_repeat and similar?.awaited.is_empty() == true { return none }
 
   old_files = selection(before, target)
-  if @incomplete.has(old_files) { return false }
+  if @incomplete.has(old_files) { return none }
 
   old_source = before.gather(import_roots, target)
-  if lacks_tool(before, old_source, target) { return false }
+  Survey { public, left_out, hopeless } =
+    try survey(old_source, tool_files(before, @changed, target), target)
+  if not hopeless.is_empty() and hopeless.has_all(public) { @incomplete.add(old_files) }
+  if not left_out.is_empty() and left_out.has_all(public) { return none }
 
-  errors = checker.describe(old_source, target.architecture, "the old version").errors
-  if errors.is_empty() {
-    @seen[built] = target
-  } else if lacks_own_name(before, errors) {
-    @incomplete.add(old_files)
+  var awaited = left_out.difference(hopeless)
+  if similar is some(judged) {
+    if is_repeat and left_out.has_all(judged.awaited) { return none }
+    awaited.retain_all(judged.awaited)
   }
 
-  errors.is_empty()
+  @seen[built] = Judged { target, awaited }
+  left_out
 }
 
-// A tag whose files declare nothing, like tools.go, is there to import commands. Those files
-// wouldn't type-check even if their modules were supplied.
-fn lacks_tool(library: Library, gathered: [SourcePackage], target: Target) -> Bool {
-  missing = gathered.filter(package => package.is_missing).map(package => package.import_path)
-  if missing.is_empty() { return false }
+// The ids of some of the old version's packages on one target. Those that are `left_out` have no
+// callers there. The `hopeless` ones have none on any target that builds the same files.
+data Survey { public: Set<Text>, left_out: Set<Text>, hopeless: Set<Text> }
 
-  switched = library.packages.flat_map(package => {
-    package.files.filter(file => switches(target.tags, file, Target { ..target, tags: [] }))
-  })
+// Returns none if an import of one of the `tools` fails. Otherwise a missing module, which isn't
+// one of Go's errors, rules nothing out.
+fn survey(old_source: [SourcePackage], tools: [File], target: Target) -> Survey? {
+  import_paths = tools.flat_map(file => Go.read_header(file, target).imports)
+  imported = old_source.filter(package => import_paths.has(package.import_path))
+  if imported.any(package => package.is_missing) { return none }
 
-  switched.all(file => outline.sites(file.source).all((_, site) => site.role == :package))
-    and switched.any(file => Go.read_header(file, target).imports.any(path => missing.has(path)))
+  version = Version(checker.describe(old_source, target.architecture, "the old version"))
+  packages = version.api.packages
+  if version.api.errors.any(error => tools.any(file => error.position?.file == file.path))
+      or imported.any(package => packages.get(package.id)?.health is not (none | some(:sound))) {
+    return none
+  }
+
+  own = Set.of(packages.keys().filter(id => packages[id].is_own))
+  public = own.filter(id => version.is_promised(id))
+  left_out = own.filter(id => not may_have_callers(packages[id].health, public.has(id)))
+  Survey { public, left_out, hopeless: own.filter(id => packages[id].health == :lacks_own_name) }
 }
 
-// Unlike an error that's due to an import or a word size, this one holds for every target that
-// builds the same files, so there's no need to type-check those too.
-fn lacks_own_name(library: Library, errors: [CheckError]) -> Bool {
-  own = Set.of(paths(library.packages))
-  errors.any(error => {
-    error.message.strip_prefix("undefined: ") is some(missing)
-      and not missing.contains(".")
-      and error.position is some(at)
-      and own.has(at.file)
-  })
+table may_have_callers(health: Health, is_public: Bool) -> Bool {
+  :sound        | _    => true
+  :lacks_import | true => true
+  _             | _    => false
+}
+
+// A tag whose files declare nothing, like tools.go, is there to import commands, so they wouldn't
+// type-check even if those were supplied. Returns the files, if that's all that the tags switch.
+fn tool_files(before: Library, changed: [File], target: Target) -> List<File> {
+  if target.tags.is_empty() { return [] }
+
+  switched = (before.packages.flat_map(package => package.files) + changed).filter(
+    file => switches(target.tags, file, Target { ..target, tags: [] })
+  )
+  if switched.any(file => outline.sites(file.source).any((_, site) => site.role != :package)) {
+    return []
+  }
+
+  switched.filter(file => is_built(file, target))
 }
 
 fn combination(before: Library, changed: [File], target: Target) -> List<Bool> {
