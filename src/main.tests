@@ -1771,3 +1771,52 @@ test "a missing module is reported even if just a command needs it there" with s
   expect outcome(result) == (3, "linux/amd64 linux/amd64,extra")
   expect summarize(result).1[0].ends_with("the module wasn't supplied")
 }
+
+// What follows is about cgo.
+
+test "a break in a file that imports C is found, and the import is undecided" with scenarios {
+  files = base_gains_method([hook_file("cgo", "import \"C\"\n\n")])
+  expect run_files("old new", files) == CommandResult {
+    exit_code: 1,
+    stdout: broken_hook("cgo", 7) + `
+      Undecided (2)
+        old/hook.go:5:8: the old version: it fails to type-check
+            could not import C (code that uses cgo can't be checked)
+            Only for linux/amd64,cgo.
+        new/hook.go:5:8: the new version: it fails to type-check
+            could not import C (code that uses cgo can't be checked)
+            Only for linux/amd64,cgo.
+
+      Judged for linux/amd64 linux/amd64,cgo
+      BREAKING: this release will break callers.
+
+      `,
+  }
+
+  expect outcome(run_files("old new --target linux/amd64", files)) == (0, "linux/amd64")
+}
+
+test "a break behind the cgo tag is found though the library imports net" with scenarios {
+  dial = `package lib; import "net"; func Dial() int { return net.Lookup() }`
+  std: Files = [
+    ("std/go.mod", "module std"),
+    ("std/net/net.go", `package net; func Lookup() int { return lookup() }`),
+    ("std/net/cgo_stub.go", "//go:build !cgo\n\npackage net; func lookup() int \{ return 0 }"),
+    (
+      "std/net/cgo_unix.go",
+      "//go:build cgo\n\npackage net; "
+        + `type answer struct{ code _C_int }; func lookup() int { return int(answer{}.code) }`,
+    ),
+    ("std/net/cgo_unix_cgo.go", "//go:build cgo\n\npackage net; import \"C\"; type _C_int = C.int"),
+  ]
+
+  files = base_gains_method([hook_file("cgo"), ("dial.go", dial)])
+  expect run_files("old new --imports std", files + std) == CommandResult {
+    exit_code: 1,
+    stdout: broken_hook("cgo", 5) + `
+      Judged for linux/amd64 linux/amd64,cgo
+      BREAKING: this release will break callers.
+
+      `,
+  }
+}
