@@ -1820,3 +1820,70 @@ test "a break behind the cgo tag is found though the library imports net" with s
       `,
   }
 }
+
+// Ways for someone else's package to use C: the code of a file that imports it, and of one that
+// only needs the cgo tag. Without cgo, another file declares Size.
+table CgoUser | with_c: Str            | beside_c: Str {
+  replaced    | "func Size()"          | ""
+  helped      | "type count = C.int"   | "func Size(); var n count"
+  extended    | "type conn [1]C.int"   | "func Size(); func (conn) M()"
+  measured    | "const most = C.MOST"  | "func Size(); var b [most]byte"
+  embedded    | "type handle C.handle" | `func Size(); type t struct{ handle }`
+}
+
+fn CgoUser.files(self, folder: Str) -> Files {
+  var files: Files = [
+    ("{folder}/a.go", "package lib; type T int"),
+    ("{folder}/c.go", behind("cgo", "import \"C\"; {@with_c}")),
+    ("{folder}/none.go", behind("!cgo", "func Size()")),
+  ]
+
+  if not @beside_c.is_empty() { files.push(("{folder}/beside.go", behind("cgo", @beside_c))) }
+  files
+}
+
+test "however an import uses C, the library's cgo build is judged, with no errors" with scenarios {
+  (folder, options) = each(("std/dep", "-I std"), ("std/dep@v1.0.0", "--modules std"))
+  user = each(CgoUser.all)
+  (change, exit_code) = each(("M(renamed int)", 0), ("M(arg int); N()", 1))
+  library = requiring("require dep v1.0.0", "require dep v1.0.0", [
+    ("use.go", `package lib; import dep "dep"; var Size = dep.Size`),
+    ("hook.go", behind("cgo", "type Hook base")),
+  ])
+
+  edited: Files = [
+    ("old/lib.go", `package lib; type base interface{ M(arg int) }`),
+    ("new/lib.go", "package lib; type base interface\{ {change} }"),
+  ]
+
+  result = run_files("old new {options}", library + edited + user.files(folder))
+  expect outcome(result) == (exit_code, "linux/amd64 linux/amd64,cgo")
+  expect not result.stdout.contains("Undecided")
+}
+
+test "an import's change is still found in a file that needs cgo but no C" with scenarios {
+  method = behind("cgo", "func (T) M()")
+  files = each(CgoUser.all).files("vendor/dep")
+    + [("vendor/dep/m.go", method), ("a.go", `package lib; import dep "dep"; var V dep.T`)]
+  result = run_edit(files.map(((path, source)) => (path[..], source[..])), "(T)", "(*T)")
+  expect outcome(result) == (1, "linux/amd64 linux/amd64,cgo")
+}
+
+test "if the library needs what only an import's C files declare, that's undecided" with scenarios {
+  (with_c, beside_c, use) = each(
+    ("func Open()", "", "dep.Open"),
+    ("func Open()", "var V int", "dep.Open"),
+    ("func (T) Open()", "var V int", "dep.T.Open"),
+  )
+
+  var dep: Files = [("vendor/dep/c.go", behind("cgo", "import \"C\"; {with_c}"))]
+  if each(true, false) or use != "dep.Open" {
+    dep.push(("vendor/dep/a.go", "package lib; type T int"))
+  }
+
+  if not beside_c.is_empty() { dep.push(("vendor/dep/beside.go", behind("cgo", beside_c))) }
+  hook = behind("cgo", "import dep \"dep\"; type Hook base; var _ = {use}")
+  result = run_files("old new", base_gains_method(dep + [("hook.go", hook)]))
+  expect outcome(result) == (1, "linux/amd64 linux/amd64,cgo")
+  expect result.stdout.contains("Undecided (2)")
+}
