@@ -73,7 +73,11 @@
 - If the only signature that leads to a hidden type changes, the type's own changes are listed too,
   provided that both signatures mention it by the same name.
 - Locations are in the real file, whatever `//line` comments say, and columns count bytes.
-- Other modules' function bodies aren't checked, and their cgo files are left out.
+- Other modules' function bodies aren't checked, and their files that import C are left out. With
+  the `cgo` tag, such a package is taken as it's built without cgo, unless some of its other files
+  need that tag. Then it keeps them, and it's no error that they use names from the C files.
+- What only an import's C files declare counts as an import that wasn't supplied, with the `cgo` tag.
+  So does a package that has no other files, on any target.
 - A finding that holds for only some of the targets says which.
 - A type is undecided if, with its aliases written out, it's more than 50 levels deep or has more
   than 100,000 parts.

@@ -95,6 +95,12 @@ tags are listed last, alphabetically.
 a change that only shows through one of those, such as a plan9 or `//go:build extra` file, can get an
 all-clear. `--target` gets past that limit, as in `--target linux/amd64,extra`.
 
+**cgo** is a tag like any other, and `import "C"` is undecided, like any import that wasn't supplied.
+So a library with such a file behind `//go:build cgo` is still judged with that tag, but gets no
+all-clear for a change that's built along with it. `--target linux/amd64` leaves the file out, since
+a target only has the tags that you name, and then says nothing of the cgo build. That doesn't work
+if the file has changed, or if it has no such `//go:build` line.
+
 The verdict is only for the targets that the report lists. Other mixes of tags, the same tags on
 another system, and other word sizes still need `--target`. Only the targets that you name are then
 judged:
@@ -256,6 +262,7 @@ which packages are internal, the `Requires` lines, and turning the findings into
   the report has to have just the breaks, the doubt and the target that a model gives.
 - A module whose change is behind a generated mix of systems and tags has to get the same report as
   a vendored copy of it.
+- A library's cgo build is tried on each system, with Go's own packages that use C as its imports.
 - The go command is the referee for which folders and files are built on each architecture, which
   imports are allowed, and which functions need a body. Releases that matter on just one target are
   tried for each that it has.

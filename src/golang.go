@@ -200,7 +200,7 @@ type checked struct {
 	pkg     *types.Package
 	err     error
 	health  healthRank
-	hasGaps bool // Something that it imports, directly or not, isn't here to be read.
+	hasGaps bool // Some of it, or of what it imports, directly or not, isn't here to be read.
 }
 
 // The greater is the worse.
@@ -287,11 +287,28 @@ func dueToImports(files []*ast.File, isLacking func(importPath string) bool) err
 					starts[name.Pos()] = "undefined: " + name.Name
 				}
 			} else if name, isName := node.(*ast.Ident); isName && hasDot && name.IsExported() {
-				starts[name.Pos()] = "undefined: " + name.Name
+				starts[name.Pos()] = "undefined"
 			}
 		}
 	}
 	return starts
+}
+
+// addUndefined adds the error that each use of the names would give, with or without a package.
+func (starts errorStarts) addUndefined(files []*ast.File, names []string) {
+	if len(names) == 0 {
+		return
+	}
+	sorted := slices.Sorted(slices.Values(names))
+	for _, file := range files {
+		for node := range ast.Preorder(file) {
+			if name, isName := node.(*ast.Ident); isName {
+				if _, isListed := slices.BinarySearch(sorted, name.Name); isListed {
+					starts[name.Pos()] = "undefined"
+				}
+			}
+		}
+	}
 }
 
 func pathOf(spec *ast.ImportSpec) string {
@@ -303,11 +320,15 @@ func isDot(spec *ast.ImportSpec) bool { return spec.Name != nil && spec.Name.Nam
 
 // diagnose tells the errors that the go command would report too from those that it may not.
 func (i importer) diagnose(files []*ast.File, problems []types.Error, excused errorStarts) (result checked) {
-	var gaps []string // the names that stand for something we can't wholly read
+	gaps := slices.Clone(i.from.CgoNames) // the names that stand for something we can't wholly read
+	result.hasGaps = len(gaps) > 0
+	var cgoNames []string
 	hasDot := false
 	for _, file := range files {
 		for _, spec := range file.Imports {
-			imported := i.checker.results[i.find(pathOf(spec)).ID]
+			source := i.find(pathOf(spec))
+			imported := i.checker.results[source.ID]
+			cgoNames = append(cgoNames, source.CgoNames...)
 			result.health = max(result.health, imported.health)
 			hasDot = hasDot || isDot(spec)
 			if imported.hasGaps || i.isAbsent(pathOf(spec)) {
@@ -321,14 +342,15 @@ func (i importer) diagnose(files []*ast.File, problems []types.Error, excused er
 	}
 
 	direct := dueToImports(files, i.isAbsent)
+	direct.addUndefined(files, cgoNames)
 	for _, problem := range problems {
 		if direct.has(problem) {
-			gaps = append(gaps, strings.TrimPrefix(problem.Msg, "undefined: "))
+			gaps = append(gaps, undefinedName(problem))
 		}
 	}
 	doubtful := leadingTo(files, gaps)
 	for _, problem := range problems {
-		name, isUndefined := strings.CutPrefix(problem.Msg, "undefined: ")
+		name := undefinedName(problem)
 		isInside := func(node ast.Decl) bool { return node.Pos() <= problem.Pos && problem.Pos < node.End() }
 		health := failing
 		switch {
@@ -336,15 +358,26 @@ func (i importer) diagnose(files []*ast.File, problems []types.Error, excused er
 			health = sound
 		case direct.has(problem):
 			health = lacksImport
-		case isUndefined && !strings.Contains(name, ".") && !hasDot:
+		case name != "" && !strings.Contains(name, ".") && !hasDot:
 			health = lacksOwnName
-		case isUndefined || strings.HasPrefix(problem.Msg, "could not import "):
+		case name != "" || strings.HasPrefix(problem.Msg, "could not import "): // No gap explains these.
 		case slices.ContainsFunc(doubtful, isInside):
 			health = lacksImport
 		}
 		result.health = max(result.health, health)
 	}
 	return result
+}
+
+// undefinedName returns the name that an error says is undefined, or else nothing.
+func undefinedName(problem types.Error) string {
+	for _, start := range []string{"undefined: ", "undefined array length "} {
+		if rest, isUndefined := strings.CutPrefix(problem.Msg, start); isUndefined {
+			name, _, _ := strings.Cut(rest, " ")
+			return name
+		}
+	}
+	return ""
 }
 
 // importedNames returns what an import declares in its file. pkg is nil if it wasn't found.
@@ -457,6 +490,7 @@ func (c *checker) check(source SourcePackage) checked {
 
 	from := importer{c, source}
 	excused := dueToImports(files, from.isMissing)
+	excused.addUndefined(files, source.CgoNames)
 	var problems []types.Error
 	config := types.Config{
 		Importer:         from,

@@ -16,7 +16,8 @@ pub data SourcePackage {
   import_path: Text,
   is_own: Bool,
   files: List<File>,            // empty if it wasn't found, or isn't built
-  is_unsupplied: Bool = false,  // if so, none of the supplied folders has it
+  is_unsupplied: Bool = false,  // if so, no supplied folder has it, or all its files import C
+  cgo_names: List<Text> = [],   // with the cgo tag, what its files that import C would declare
   is_standard: Bool = false,    // if so, it imports PATH from vendor/PATH where there is one
 
   // The required module that it belongs to. If that's missing, Go leaves it to us to say so.

@@ -1612,7 +1612,7 @@ table Flaw       | is_fatal: Bool | code: Str {
   mistyped_too   | true           | `import "io"; var _ io.Reader; var _ int = "text"`
   unsupplied     | false          | `import "io"; var _ io.Reader`
   other_name     | false          | `import "x.io/go-yaml"; var _ = yaml.Version`
-  dot_import     | false          | `import . "io"; var _ Reader`
+  dot_import     | false          | `import . "io"; var _ Reader; var _ [SeekEnd]int`
   embedded       | false          | `import "sync"; type l struct{ sync.Mutex }; var _ = v.Lock; var v l`
   indirect       | false          | `import "dep/writes"; func _(w writes.Writer) { w.Write(nil) }`
 }

@@ -4,6 +4,7 @@ import ./api { Position }
 import ./go_mod { GoMod, Requirement }
 import ./golang { File, Go, SourcePackage, Target, is_built }
 import ./modules { cache_folder, owner }
+import ./outline
 
 // A folder of packages. Each one's import path is `prefix` and then its path below the folder.
 // `label` is what the user called the folder.
@@ -137,36 +138,69 @@ pub fn Library.gather(
 
       found = @find(import_roots, import_path)
       var written = Set<Text>()
-      files = built_files(found.files, target, is_own: false, edit written)
+      built = built_import(found, target, edit written)
       for path in written {
         is_vendored = found.is_standard and vendoring_root(import_roots, path) is not none
         imports.add(if is_vendored { "vendor/{path}" } else { path })
       }
 
-      gathered.push(SourcePackage { ..found, files })
+      gathered.push(built)
     }
   }
 
   gathered
 }
 
+// The library's own cgo files are kept, so that they fail to type-check and can't go unnoticed.
 fn built_own(package: SourcePackage, target: Target, edit imports: Set<Text>) -> SourcePackage? {
-  files = built_files(package.files, target, is_own: true, edit imports)
+  var files = List<File>()
+  for file in package.files {
+    header = Go.read_header(file, target)
+    if header.is_built {
+      files.push(file)
+      imports.extend(header.imports)
+    }
+  }
+
   if files.is_empty() { return none }
 
   assembly = package.assembly.filter(file => is_built(file, target))
   SourcePackage { ..package, files, assembly }
 }
 
-// There's no C compiler here, so other people's packages are taken as they're built without cgo.
-// The library's own cgo files are kept, so that they fail to type-check and can't go unnoticed.
-fn built_files(files: [File], target: Target, is_own: Bool, edit imports: Set<Text>) -> List<File> {
-  var built = List<File>()
+// There's no C compiler here, so other people's cgo files are left out. With the cgo tag, such a
+// package is taken as it's built without cgo, unless that would lose other files too.
+fn built_import(package: SourcePackage, target: Target, edit imports: Set<Text>) -> SourcePackage {
+  var built = Selection(package.files, target), cgo_names = List<Text>()
+  uses_c = not built.with_c.is_empty()
+  if uses_c and target.tags.has("cgo") {
+    cgo_names =
+      built.with_c.flat_map(file => outline.sites(file.source).map((_, site) => site.name))
+    without_cgo = Target { ..target, tags: target.tags.filter(tag => tag != "cgo") }
+    if built.files.all(file => is_built(file, without_cgo)) {
+      built = Selection(package.files, without_cgo)
+    }
+  }
+
+  imports.extend(built.imports)
+  is_unsupplied = package.is_unsupplied or uses_c and built.files.is_empty()
+  SourcePackage { ..package, files: built.files, cgo_names, is_unsupplied }
+}
+
+// The files that a target builds, with their imports. Those that import C are kept apart.
+data Selection { files: List<File> = [], imports: List<Text> = [], with_c: List<File> = [] }
+
+fn Selection.new(files: [File], target: Target) -> Selection {
+  var built = Selection {}
   for file in files {
     header = Go.read_header(file, target)
-    if header.is_built and (is_own or not header.imports.has("C")) {
-      built.push(file)
-      imports.extend(header.imports)
+    if not header.is_built { continue }
+
+    if header.imports.has("C") {
+      built.with_c.push(file)
+    } else {
+      built.files.push(file)
+      built.imports.extend(header.imports)
     }
   }
 
