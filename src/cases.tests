@@ -46,8 +46,8 @@ fn is_well_located(finding: Finding, before: Str, after: Str) -> Bool {
   names = finding.subject.split_in(separators).list()
   has_note = finding.details.any(line => line.starts_with("In its place"))
   is_promoted = finding.details.any(line => line.starts_with("It comes by embedding"))
-  is_on_owner =
-    names.size == 3 and (is_promoted or names[2] == "Error" and word_at(after, at) != "Error")
+  is_on_owner = names.size >= 3 and is_promoted
+    or names.size == 3 and names[2] == "Error" and word_at(after, at) != "Error"
   is_member = names.size == 3 and not is_on_owner
   is_gone = finding.ruling is :breaking(:removed | :package_removed)
     or is_member and finding.ruling is :breaking(:field_removed | :method_removed)
