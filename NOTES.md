@@ -70,6 +70,8 @@
   lines are ignored.
 - A changed or added thing is located in the new version, and a removed one in the old. A promoted
   member is located at the type that offers it, and its own declaration is given below that.
+- An unnamed struct's members count wherever the struct is compared, even as a parameter. A change
+  that's reported of a type which it embeds isn't reported of the struct too.
 - If the only signature that leads to a hidden type changes, the type's own changes are listed too,
   provided that both signatures mention it by the same name.
 - Locations are in the real file, whatever `//line` comments say, and columns count bytes.

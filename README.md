@@ -143,6 +143,7 @@ exported alias outside such packages. A *sealed* interface is one that has an un
 | A named struct's fields are reordered, or a tag changes | Compatible |
 | A named struct no longer has just the fields of an unnamed one that the library exposes | Breaking, since callers can use one as the other. That leaves out `struct{}` |
 | Anything changes in an unnamed struct or interface | Breaking, even if it's unexported |
+| A promoted member of an unnamed struct becomes ambiguous, or is hidden by another | As for a named struct. The finding names a declaration that leads to it |
 | A type's underlying type changes, even from `int32` to `int64` | Breaking |
 | A type is renamed or moved, and an alias is left behind | Compatible, even if it moves to another module |
 | Two types of the old API become one, or `type T int` becomes `type T = int` | Breaking, for type switches |
@@ -255,6 +256,7 @@ which packages are internal, the `Requires` lines, and turning the findings into
   library with constants, generics, an internal package and a vendored one. Each caller that stops
   compiling has to be accounted for by a finding about a name that it reaches. Renaming and moving
   are tried on those libraries too, and so is skipping a package in place of making it internal.
+- Generated unnamed structs have to get the same breaking rulings as named ones.
 - On generated libraries with build constraints, the report has to list just the breaking changes
   that a model gives for each system. The two "must always" rules, and renaming a parameter, are
   tried behind generated mixes of systems and tags.

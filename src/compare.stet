@@ -10,6 +10,7 @@ import ./sealed { sealed_findings }
 import ./spelling { Scope }
 import ./subjects { Subject }
 import ./twins { twin_findings }
+import ./unnamed_structs { unnamed_struct_findings }
 import ./version { Version }
 
 pub fn compare(before: Version, after: Version) -> List<Finding> {
@@ -61,6 +62,7 @@ fn change_findings(edit pairing: Pairing) -> List<Finding> {
   claim every pair_findings returned found { includes(result, found) }
   claim any merge_findings returned found { includes(result, found) }
   claim any twin_findings returned found { includes(result, found) }
+  claim any unnamed_struct_findings returned found { includes(result, found) }
   claim any sealed_findings returned found { includes(result, found) }
   claim pairing.extends(old pairing)
 
@@ -126,7 +128,11 @@ fn change_findings(edit pairing: Pairing) -> List<Finding> {
     if is_kept(before, after, name) { keeps_promises(found, before.api, after.api, name) }
   }
 
-  found + merge_findings(pairing) + twin_findings(pairing) + sealed_findings(pairing)
+  found
+    + merge_findings(pairing)
+    + twin_findings(pairing)
+    + unnamed_struct_findings(pairing)
+    + sealed_findings(pairing)
 }
 
 fn additions(before: Version, after: Version) -> List<Finding> {

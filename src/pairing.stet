@@ -4,7 +4,7 @@
 // renamed without their noticing, so it stands for the type that's first found in its place.
 // Comparing two types only pairs the named types in them. Each pair's members are compared later,
 // and once, which is how recursive types come to an end.
-import ./api { Instance, Name, Position, Type }
+import ./api { DeclaredParameter, Instance, Name, Position, Type }
 import ./promises { is_kept_type }
 import ./shapes { Leaf, Likeness, match_pattern, overlay, worse }
 import ./spelling { Scope }
@@ -19,8 +19,13 @@ pub data Pair {
   is_by_name: Bool,
 }
 
-// The declaration or member that's being compared.
-pub data Place { name: Text, position: Position? }
+// The declaration or member that's being compared, and the type parameters that are in scope there.
+pub data Place {
+  name: Text,
+  position: Position?,
+  old_parameters: List<DeclaredParameter> = [],
+  new_parameters: List<DeclaredParameter> = [],
+}
 
 pub type Pairing {
   pub readonly before: read Version,

@@ -119,7 +119,7 @@ fn providers_by_method(pairing: Pairing) -> Providers {
     if was.meaning is not :alias(_) or not before.is_public(was) { continue }
 
     now = after.api.declarations.get(name) else continue
-    type = pointee(before, declared_type(was))
+    type = before.pointee(declared_type(was))
     has_own_name = type is :named(instance) and before.public_name(instance.name) is not none
     if has_own_name or now.meaning is not (:alias(_) | :defined(_, _)) { continue }
 
@@ -129,20 +129,20 @@ fn providers_by_method(pairing: Pairing) -> Providers {
       pairing,
       Place { name: qualified, position: now.position },
       type,
-      pointee(after, declared_type(now)),
+      after.pointee(declared_type(now)),
       is_nameable: true,
     )
   }
 
   for (was, now), place in pairing.sealed {
     if was is :interface(_) {
-      unnamed = Place { ..place, name: "The interface in {place.name}" }
+      unnamed = Place { name: "The interface in {place.name}", position: place.position }
       add_provider(edit providers, pairing, unnamed, was, now, is_nameable: false)
     }
   }
 
   for (was, now), place in pairing.unnamed_structs {
-    unnamed = Place { ..place, name: "The struct in {place.name}" }
+    unnamed = Place { name: "The struct in {place.name}", position: place.position }
     add_provider(edit providers, pairing, unnamed, was, now, is_nameable: false)
   }
 
@@ -165,11 +165,6 @@ fn add_provider(
   can_be_embedded = is_nameable and not is_only_constraint(pairing.before, type)
   provider = Frozen.of(Provider { place, type, can_be_embedded, was, now })
   for key in keys { providers.get_or_insert(key, []).push(provider) }
-}
-
-fn pointee(version: Version, type: Type) -> Type {
-  resolved = version.resolve(type)
-  if resolved is :pointer(item) { version.resolve(item) } else { resolved }
 }
 
 fn Seal.findings(self, providers: Providers) -> List<Finding> {

@@ -1,5 +1,6 @@
 // Lays one type over another, through aliases and embedded interfaces, down to the named types.
 import ./api { Field, Signature, Type }
+import ./spelling { is_exported }
 import ./type_sets { type_set }
 import ./version { Version }
 
@@ -26,7 +27,8 @@ pub data Overlay {
   likeness: Likeness = :same,  // of everything but the leaves
   leaves: List<Leaf> = [],
 
-  // The unnamed interfaces and structs that were laid over each other.
+  // The unnamed interfaces and structs that were laid over each other. A struct in an unexported
+  // field is out of callers' reach, and isn't listed.
   interfaces: List<(Type, Type)> = [],
   structs: List<(Type, Type)> = [],
 }
@@ -136,7 +138,9 @@ fn Walk.add_fields(edit self, a: [Field], b: [Field]) {
   for at, x in a {
     y = b[at]
     if (x.name, x.is_embedded, x.tag) != (y.name, y.is_embedded, y.tag) { @note(:different) }
+    structs_so_far = @overlay.structs.size
     @add(x.type, y.type)
+    if not is_exported(x.name) and not x.is_embedded { @overlay.structs.truncate(structs_so_far) }
   }
 }
 

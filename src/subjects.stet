@@ -25,7 +25,14 @@ pub fn Subject.member(self, member: Name, position: Position?, is_promoted: Bool
   subject
 }
 
-pub fn Subject.place(self) -> Place { Place { name: @name, position: @position } }
+pub fn Subject.place(self) -> Place {
+  Place {
+    name: @name,
+    position: @position,
+    old_parameters: @before.parameters,
+    new_parameters: @after.parameters,
+  }
+}
 
 pub fn Subject.finding(
   self,

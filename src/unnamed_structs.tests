@@ -118,6 +118,7 @@ test "a struct that callers can't reach raises nothing" {
   code = each(
     "var v X",
     `type S struct{ in X }`,
+    `var V struct{ in X }`,
     `type config struct{ In X }; func Use(*config)`,
     "type S int; func (S) get() X",
   )

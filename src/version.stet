@@ -92,6 +92,12 @@ pub fn Version.underlying(self, type: Type) -> Type {
   substitute(underlying, instance.arguments)
 }
 
+// Returns what the type points to, or else the type itself, with aliases followed.
+pub fn Version.pointee(self, type: Type) -> Type {
+  resolved = @resolve(type)
+  if resolved is :pointer(item) { @resolve(item) } else { resolved }
+}
+
 // Returns the methods that are declared with this type as their receiver.
 pub fn Version.declared_methods(self, type: Type) -> List<Method> {
   claim if @meaning(type) is some(:defined(_, written)) { are_same_methods(written, result) }
