@@ -105,3 +105,20 @@ test "a sealed constraint may gain a method only if the library's types have it"
   expect rulings(was, now) == ["breaking implementer_lost lib.F"]
   expect rulings(was, "{now}; func (A) N()").all(line => line.starts_with("compatible"))
 }
+
+test "a constraint may list pointers to hidden types" {
+  was = `
+    type a struct{ X int }; type b struct{ Y int }
+    type Node interface{ []a | []b }
+    func F[T *a | *b](x T) {}
+    `
+
+  now = each(
+    was,
+    was.replace("(x T)", "(y T)"),
+    was.replace("b ", "d ").replace("b]", "d]"),
+    was.replace("*a | *b", "*b | *a").replace("[]a | []b", "[]b | []a"),
+  )
+
+  expect rulings(was, now).is_empty()
+}
