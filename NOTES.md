@@ -24,6 +24,7 @@
 10. `--skip` only withdraws the promise to code that imports a skipped package. These rules hold for
     all other callers, and without `--skip` it changes no report or exit code.
 11. An error in a package that a caller doesn't import never hides a break from that caller.
+12. Two identical versions that type-check are never BREAKING.
 
 ## Other rules
 - The standard library counts only if it's supplied, with `--imports`.
@@ -72,6 +73,9 @@
   member is located at the type that offers it, and its own declaration is given below that.
 - An unnamed struct's members count wherever the struct is compared, even as a parameter. A change
   that's reported of a type which it embeds isn't reported of the struct too.
+- A hidden type in a constraint's list is matched by its name, or else by where else it's used, by
+  its members and lastly by its place in the list. So if several that have the same members are
+  renamed, and the list changes too, they can be mismatched, and raise a false alarm.
 - If the only signature that leads to a hidden type changes, the type's own changes are listed too,
   provided that both signatures mention it by the same name.
 - Locations are in the real file, whatever `//line` comments say, and columns count bytes.

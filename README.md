@@ -159,6 +159,7 @@ exported alias outside such packages. A *sealed* interface is one that has an un
 |-|-|
 | A function or type becomes generic, or loses a type parameter, or a type gains one | Breaking |
 | A generic function gains a type parameter | Undecided, since calls may infer it |
+| A constraint's terms are reordered, or a hidden type in them is renamed | Not a change |
 | A constraint is tightened | Breaking |
 | A constraint is loosened | Compatible, but undecided if calls may have inferred types from it |
 | A constraint that lists types gains a method | Breaking if it has a term such as `~int`, and otherwise undecided |
@@ -256,7 +257,8 @@ which packages are internal, the `Requires` lines, and turning the findings into
   library with constants, generics, an internal package and a vendored one. Each caller that stops
   compiling has to be accounted for by a finding about a name that it reaches. Renaming and moving
   are tried on those libraries too, and so is skipping a package in place of making it internal.
-- Generated unnamed structs have to get the same breaking rulings as named ones.
+- Generated unnamed structs have to get the same breaking rulings as named ones. Generated
+  constraints that list hidden types must raise nothing if they're the same, renamed or reordered.
 - On generated libraries with build constraints, the report has to list just the breaking changes
   that a model gives for each system. The two "must always" rules, and renaming a parameter, are
   tried behind generated mixes of systems and tags.

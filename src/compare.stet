@@ -29,10 +29,11 @@ pub fn compare(before: Version, after: Version) -> List<Finding> {
       and includes(result, found)
   }
 
-  var pairing = Pairing(before, after, pinned: Set())
+  var pairing = Pairing(before, after, pinned: Map())
   var changes = change_findings(edit pairing)
 
-  // If a hidden type kept its name in some places, the blame belongs where it didn't.
+  // If a hidden type kept its name in some places, the blame belongs where it didn't. If it was
+  // paired by a wrong guess, there may be none.
   if not pairing.mistaken.is_empty() {
     var second = Pairing(before, after, pinned: pairing.mistaken)
     changes = change_findings(edit second)

@@ -5,11 +5,9 @@ import ./findings { Finding, Ruling }
 import ./pairing { Pairing, Place }
 import ./spelling { Scope, is_exported }
 import ./subjects { Subject }
+import ./terms { Shift, terms_shift }
 import ./type_sets { TypeSet, type_set }
 import ./version { mentions_parameter }
-
-// A change may shut out some types and let in others.
-pub data Shift { is_narrower: Bool = false, is_wider: Bool = false }
 
 // This is for two functions, or two types, that don't have the same number of type parameters.
 pub fn count_finding(subject: Subject, was: Declaration, now: Declaration) -> Finding {
@@ -129,37 +127,6 @@ pub fn types_shift(edit pairing: Pairing, place: Place, was: TypeSet, now: TypeS
     is_wider: listed.is_wider
       or was.is_comparable and not allows_only_comparable(pairing.after, now),
   }
-}
-
-fn terms_shift(edit pairing: Pairing, place: Place, was: [Term], now: [Term]) -> Shift {
-  before = pairing.before
-  after = pairing.after
-  var is_narrower = false, was_allowed = List.filled(now.size, false)
-  for term in was {
-    // A hidden type is paired with the first that it's compared to, so try its namesake first.
-    order =
-      List.filled_by(now.size, at => at).sorted_by(at => not are_namesakes(term.type, now[at].type))
-    var is_kept = false
-    for at in order {
-      other = now[at]
-      if is_kept and not term.has_tilde { break }
-
-      has_tilde = term.has_tilde or other.has_tilde
-      a = if has_tilde { before.underlying(term.type) } else { term.type }
-      b = if has_tilde { after.underlying(other.type) } else { other.type }
-      if pairing.compare(a, b, place) != :same { continue }
-      if other.has_tilde or not term.has_tilde { is_kept = true }
-      if term.has_tilde or not other.has_tilde { was_allowed[at] = true }
-    }
-
-    if not is_kept { is_narrower = true }
-  }
-
-  Shift { is_narrower, is_wider: was_allowed.has(false) }
-}
-
-fn are_namesakes(a: Type, b: Type) -> Bool {
-  a is :named(x) and b is :named(y) and x.name == y.name
 }
 
 fn spelled_out(scope: Scope) -> List<DeclaredParameter> {

@@ -30,7 +30,7 @@ pub data Place {
 pub type Pairing {
   pub readonly before: read Version,
   pub readonly after: read Version,
-  known: Map<Name, Pair> = Map(),
+  pub readonly known: Map<Name, Pair> = Map(),
 
   // The pairs whose values callers can get hold of, in the order that they were found.
   pub readonly pairs: List<Pair> = [],
@@ -42,11 +42,15 @@ pub type Pairing {
   // The same for each unnamed struct.
   pub readonly unnamed_structs: Map<(Type, Type), Place> = Map(),
 
-  // Hidden types that are to be paired by name all the same.
-  pinned: Set<Name>,
+  // Hidden types that are to be paired by name all the same, each with the name that it has now.
+  pinned: Map<Name, Name>,
 
-  // Hidden types that were paired with another, and then turned up under their own name.
-  pub readonly mistaken: Set<Name> = Set(),
+  // Hidden types that were paired only because they're listed in the same constraint.
+  guessed: Set<Name> = Set(),
+
+  // Hidden types that were paired with another, and then turned up under their own name, or under
+  // any name if that was a guess.
+  pub readonly mistaken: Map<Name, Name> = Map(),
 }
   // A type that's declared in both versions is only ever paired with itself.
   claim every name, pair in @known { pair.name == name and is_faithful(@before, @after, pair) }
@@ -82,7 +86,7 @@ pub spec fn Pairing.extends(self, earlier: Pairing) -> Bool {
     and every at in 0..earlier.pairs.size { @pairs[at] == earlier.pairs[at] }
 }
 
-pub fn Pairing.new(before: Version, after: Version, take pinned: Set<Name>) -> Pairing {
+pub fn Pairing.new(before: Version, after: Version, take pinned: Map<Name, Name>) -> Pairing {
   Pairing { before, after, pinned }
 }
 
@@ -121,6 +125,13 @@ pub fn Pairing.compare(edit self, was: Type, now: Type, place: Place) -> Likenes
   }
 
   likeness
+}
+
+// This is for two types that could be the same, though nothing says that they are.
+pub fn Pairing.guess(edit self, was: Type, now: Type, place: Place) {
+  count = @known.size
+  _ = @compare(was, now, place)
+  @guessed.extend(@known.keys()[count..])
 }
 
 // This is for two types that differ. Callers can still reach the named types that both mention,
@@ -185,7 +196,10 @@ fn Pairing.compare_named(edit self, was: Instance, now: Type, place: Place) -> L
       return :different
     }
 
-    if found.name == was.name { @mistaken.add(was.name) }
+    if found.name == was.name or @guessed.has(was.name) and not @mistaken.has(was.name) {
+      @mistaken[was.name] = found.name
+    }
+
     hidden = Scope { version: @before, parameters: [] }.qualified(was.name)
     return :split("What was {hidden} is one type here, and another in {pair.met_at}.")
   }
@@ -199,7 +213,7 @@ fn Pairing.compare_named(edit self, was: Instance, now: Type, place: Place) -> L
 }
 
 fn Pairing.namesake(self, name: Name) -> Type? {
-  public = @before.public_name(name) else name
+  public = @before.public_name(name) else @pinned.get(name) else name
   now = try @after.api.declarations.get(
     if @after.api.declarations.has(public) { public } else { name }
   )
