@@ -1887,3 +1887,31 @@ test "if the library needs what only an import's C files declare, that's undecid
   expect outcome(result) == (1, "linux/amd64 linux/amd64,cgo")
   expect result.stdout.contains("Undecided (2)")
 }
+
+// What follows is about imports of packages that the library no longer has.
+
+const uses_x = "package lib\n\nimport \"example.com/lib/internal/x\"\n\nfunc F() \{ x.G() }\n"
+const package_x = `package x; func G() {}`
+
+test "an import of a folder that's now another module, or is gone, is undecided" with scenarios {
+  library = requiring("", "", [("lib.go", uses_x)]) + [("old/internal/x/x.go", package_x)]
+  nested: Files = [
+    ("new/internal/x/x.go", package_x),
+    ("new/internal/x/go.mod", "module example.com/lib/internal/x"),
+  ]
+
+  stale: Files = [("stale/example.com/lib/internal/x/x.go", package_x)]
+  (others, options) = each((nested, ""), (stale, "--imports stale"))
+  expect run_files("old new {options}", library + others) == CommandResult {
+    exit_code: 3,
+    stdout: `
+      Undecided (1)
+        new/lib.go:3:8: the new version: it fails to type-check
+            could not import example.com/lib/internal/x (the library has no such package)
+
+      Judged for linux/amd64
+      UNDECIDED: this release may break callers.
+
+      `,
+  }
+}
