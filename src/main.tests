@@ -1915,3 +1915,89 @@ test "an import of a folder that's now another module, or is gone, is undecided"
       `,
   }
 }
+
+// What the library has where example.com/lib/PATH would be. `is_there` says if Go would find it.
+table Remnant  | path: Str      | is_there: Bool | files: Str {
+  package      | "sub/x"        | true           | "sub/x/a.go"
+  unlisted     | "_sub/x"       | true           | "_sub/x/a.go"
+  test_data    | "testdata/x"   | true           | "testdata/x/a.go"
+  nothing      | "sub/x"        | false          | "sub/a.go"
+  only_tests   | "sub/x"        | false          | "sub/x/a_test.go"
+  only_scripts | "sub/x"        | false          | "sub/x/script.go"
+  module       | "sub/x"        | false          | "sub/x/a.go sub/x/go.mod"
+  in_module    | "sub/x"        | false          | "sub/x/a.go sub/go.mod"
+  both         | "_sub/x"       | false          | "_sub/x/a.go _sub/go.mod"
+  in_vendor    | "sub/vendor/x" | false          | "sub/vendor/x/a.go"
+  roundabout   | "sub/../sub/x" | false          | "sub/x/a.go"
+}
+
+fn Remnant.library(self, requirement: Str, importer: Str) -> Files {
+  import_x = "package lib; import _ \"example.com/lib/{@path}\""
+  var files: Files = [
+    ("lib/go.mod", go_mod_with(requirement)),
+    ("lib/use/a.go", `package lib; import _ "dep"`),
+    ("lib/vendor/dep/a.go", "package lib"),
+    ("lib/{importer}/import.go", import_x),
+    ("lib/vendor/example.com/lib/{@path.replace("sub/../", "")}/a.go", "package x"),
+    ("stale/example.com/lib/{@path.replace("sub/../", "")}/a.go", "package x"),
+  ]
+
+  for name in @files.words() {
+    files.push(
+      (
+        "lib/{name}",
+        match name.cut_last('/').1 {
+          some("go.mod") => "module example.com/lib/{name.trim_suffix("/go.mod")}"
+          some("script.go") => behind("ignore", "")
+          else => "package x"
+        },
+      )
+    )
+  }
+
+  files
+}
+
+test "no other copy stands in for a package at the library's own path" with scenarios {
+  remnant = each(Remnant.all)
+  (requirement, importer, options) = each(
+    ("", "use", ""),
+    ("", "vendor/dep", "--modules stale"),
+    ("require example.com/lib/su v1.0.0\nrequire example.com/lib/sub/x/y v1.0.0", "use", ""),
+    ("replace example.com/lib/sub => ./sub", "use", ""),
+  )
+
+  result = run_files("lib lib -I stale {options}", remnant.library(requirement, importer))
+  error = "could not import example.com/lib/{remnant.path} (the library has no such package)"
+  expect (result.exit_code, result.stdout.contains(error))
+    == if remnant.is_there { (0, false) } else { (3, true) }
+}
+
+test "that's unless go.mod requires a module that could hold it" with scenarios {
+  path = each("example.com", "example.com/lib/sub", `"example.com/lib/sub/x"`)
+  requirement = each("require {path} v1.0.0", "require (\n\t{path} latest // indirect\n)")
+  remnant = each(Remnant.nothing, :in_module)
+  expect run_files("lib lib", remnant.library(requirement, "use")).exit_code == 0
+}
+
+test "the library's top needn't be a package, and a longer name isn't below it" with scenarios {
+  (path, exit_code) = each(("example.com/lib", 3), ("example.com/library", 0))
+  files: Files = [
+    ("lib/go.mod", go_mod_with("")),
+    ("lib/sub/a.go", "package sub; import _ \"{path}\""),
+    ("stale/{path}/a.go", "package lib"),
+  ]
+
+  expect run_files("lib lib -I stale", files).exit_code == exit_code
+}
+
+test "the standard library has its own copy of such a package, but just for itself" with scenarios {
+  (imports, exit_code) = each((`_ "net"`, 0), (`_ "net"; _ "golang.org/x/net/dns"`, 3))
+  files: Files = [
+    ("lib/go.mod", "module golang.org/x/net"),
+    ("lib/a.go", "package lib; import ({imports})"),
+  ]
+
+  result = run_files("lib lib -I std {each("", "--modules std")}", files + standard_library)
+  expect result.exit_code == exit_code and not result.stdout.contains("std/")
+}

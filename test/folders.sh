@@ -50,3 +50,12 @@ grep -q 'new/b.go.*denied' errors
 rm new/b.go
 ln -s ../outside/src/dep old/linked
 test "$(status_of old new)" = 0
+
+# So it's an error to import one, wherever it leads.
+echo 'module x.io/lib' | tee old/go.mod > new/go.mod
+echo 'package lib; import _ "x.io/lib/linked"' > new/b.go
+for place in outside ../outside/src/dep; do
+  ln -sfn $place new/linked
+  test "$(status_of old new)" = 3
+  grep -q 'x.io/lib/linked (the library has no such package)' report
+done
