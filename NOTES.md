@@ -64,6 +64,11 @@
 - Test files, files that need just `ignore`, files of `package documentation`, names that start
   with `.` or `_`, `testdata`, nested modules, linked folders and the folders below a `vendor`
   aren't part of the library. A changed file under `ignore && extra` is undecided.
+- Go can import a folder such as `_x` or `testdata`, so doing that is no error, unless it's in a
+  nested module. Importing any of the others by the library's own path is, even from a dependency.
+  The standard library then uses its own vendored copy, if it has one.
+- Without `--modules`, go.mod's requirements are only read to see whether a module could hold such an
+  import. Any `require` line counts, whatever its version.
 - A link that has to be followed, and leads out of the supplied folders, ends the run with 2.
 - Commands and internal packages aren't compared, but they have to type-check.
 - Packages are matched by their folder, so a new module path is one finding, and not one for each.

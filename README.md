@@ -38,6 +38,10 @@ calling code stops compiling, and most come with an example.
 An `--imports` folder with a go.mod is that module, as one in Go's module cache is. In any other,
 a package's import path is its path below the folder.
 
+An import at or below the library's own path has to be one of its packages, unless go.mod requires a
+module that could hold it. Otherwise it's an error, and neither a nested module nor a copy in `vendor`
+or `--imports` stands in.
+
 **Modules.** A new version of a dependency can break callers by itself. To judge each version with
 the modules that its own go.mod requires, run `go mod download` in both, and supply the cache:
 

@@ -49,6 +49,13 @@ pub fn requirements(text: Str, file: Str) -> Map<Text, Requirement> {
   required
 }
 
+// Unlike `requirements`, this refuses nothing.
+pub fn required_paths(text: Str) -> List<Text> {
+  directives(text).filter_map(directive => {
+    if directive.verb == "require" { directive.arguments.first()?.text } else { none }
+  })
+}
+
 fn requirement(directive: Directive, file: Str) -> Requirement? {
   [path, version] = directive.arguments else return none
   if not is_module_path(path.text) or not is_version(version.text) { return none }

@@ -229,6 +229,9 @@ func (i importer) Import(importPath string) (*types.Package, error) {
 		return nil, errors.New("code that uses cgo can't be checked")
 	}
 	source := i.find(importPath)
+	if source.IsGone {
+		return nil, errors.New("the library has no such package")
+	}
 	if len(source.Files) == 0 {
 		return nil, errors.New("it isn't in the supplied folders; add one with --imports")
 	}

@@ -17,6 +17,7 @@ pub data SourcePackage {
   is_own: Bool,
   files: List<File>,            // empty if it wasn't found, or isn't built
   is_unsupplied: Bool = false,  // if so, no supplied folder has it, or all its files import C
+  is_gone: Bool = false,        // if so, only the library could have it, and doesn't
   cgo_names: List<Text> = [],   // with the cgo tag, what its files that import C would declare
   is_standard: Bool = false,    // if so, it imports PATH from vendor/PATH where there is one
 

@@ -5,6 +5,7 @@ import ./go_mod { GoMod, Requirement }
 import ./golang { File, Go, SourcePackage, Target, is_built }
 import ./modules { cache_folder, owner }
 import ./outline
+import ./targets { is_left_out }
 
 // A folder of packages. Each one's import path is `prefix` and then its path below the folder.
 // `label` is what the user called the folder.
@@ -17,6 +18,7 @@ pub data Library {
   vendored: List<SourcePackage>,     // all that's below the vendor folder
   caches: List<Root>,                // the --modules folders
   required: Map<Text, Requirement>,  // by path, and empty if there are no caches
+  required_paths: List<Text>,        // whether there are or not
 }
 
 pub data NoModulePath { file: Text }
@@ -44,9 +46,11 @@ pub fn Root.module_position(self) -> Position? {
 }
 
 pub fn read_library(take root: Root, caches: [Root]) -> Library {
+  go_mod_text: Text = if root.go_mod is none { "" } else { io.read_text("{root.folder}/go.mod") }
+  required_paths = go_mod.required_paths(go_mod_text)
   var required = Map<Text, Requirement>()
-  if not caches.is_empty() and root.go_mod is not none {
-    required = go_mod.requirements(io.read_text("{root.folder}/go.mod"), "{root.label}/go.mod")
+  if not caches.is_empty() {
+    required = go_mod.requirements(go_mod_text, "{root.label}/go.mod")
   }
 
   var packages = List<SourcePackage>()
@@ -57,7 +61,7 @@ pub fn read_library(take root: Root, caches: [Root]) -> Library {
     add_vendored_packages(root, "", edit vendored)
   }
 
-  Library { root, packages, vendored, caches, required }
+  Library { root, packages, vendored, caches, required, required_paths }
 }
 
 fn add_vendored_packages(root: Root, import_path: Str, edit packages: List<SourcePackage>) {
@@ -119,8 +123,9 @@ pub fn Library.gather(
   for package in @packages {
     if left_out.has(package.id) { continue }
 
+    built = built_own(package, target, edit imports) else continue
     seen.add(package.import_path)
-    if built_own(package, target, edit imports) is some(built) { gathered.push(built) }
+    gathered.push(built)
   }
 
   while not imports.is_empty() {
@@ -131,6 +136,9 @@ pub fn Library.gather(
       if @packages.first_where(package => package.import_path == import_path) is some(own) {
         if built_own(own, target, edit imports) is some(built) {
           gathered.push(SourcePackage { ..built, is_skipped: true })
+        } else if own.files.all(file => is_left_out(file))
+            and @own_folder(import_path) is not none {
+          gathered.push(SourcePackage { ..own, is_own: false, files: [], is_gone: true })
         }
 
         continue
@@ -140,7 +148,9 @@ pub fn Library.gather(
       var written = Set<Text>()
       built = built_import(found, target, edit written)
       for path in written {
-        is_vendored = found.is_standard and vendoring_root(import_roots, path) is not none
+        is_vendored = found.is_standard
+          and (not @caches.is_empty() or @lacks(path))
+          and vendoring_root(import_roots, path) is not none
         imports.add(if is_vendored { "vendor/{path}" } else { path })
       }
 
@@ -227,17 +237,50 @@ pub fn Library.find(self, import_roots: [Root], import_path: Str) -> SourcePacka
     return SourcePackage { ..package, files: files else [], module, is_missing: files is none }
   }
 
+  if @lacks(import_path) { return SourcePackage { ..package, is_gone: true } }
+
   (root, below, files) = find_import(@roots_for(import_roots, import_path), import_path)
     else return SourcePackage { ..package, is_unsupplied: true }
 
   // The standard library's vendored copies go by their folders, to tell them from a module's.
-  is_standard = not @caches.is_empty() and root.is_standard()
-  SourcePackage { ..package, id: if is_standard { below } else { import_path }, files, is_standard }
+  is_standard = root.is_standard()
+  id = if is_standard and not @caches.is_empty() { below } else { import_path }
+  SourcePackage { ..package, id, files, is_standard }
+}
+
+// Returns whether only the library itself could supply the import, and it doesn't. Go can import a
+// folder such as _x or testdata, though `go build ./...` skips it.
+fn Library.lacks(self, import_path: Str) -> Bool {
+  names = @own_folder(import_path) else return false
+  var below = "", entries = @root.list("")
+  for at, name in names {
+    is_folder = entries.any(entry => entry.name == name and entry.stat.kind == :folder)
+    if not is_folder or names[..at].has("vendor") { return true }
+
+    below = join(below, name)
+    entries = @root.list(below)
+    if entries.any(entry => entry.name == "go.mod") { return true }
+  }
+
+  not entries.any(entry => entry.stat.kind != :folder and is_source(entry.name))
+}
+
+// Returns the way to an import's folder, if it's in the library's module and in no required one.
+fn Library.own_folder(self, import_path: Str) -> List<Text>? {
+  if @root.prefix.is_empty() or @required_paths.any(path => way_to(import_path, path) is not none) {
+    return none
+  }
+
+  way_to(import_path, @root.prefix)
+}
+
+fn way_to(import_path: Str, module_path: Str) -> List<Text>? {
+  if import_path == module_path { return [] }
+  (try import_path.strip_prefix("{module_path}/")).split('/').map(name => Text(name))
 }
 
 fn Library.roots_for(self, import_roots: [Root], import_path: Str) -> List<Root> {
-  if not @caches.is_empty()
-      and import_path.strip_prefix("vendor/") is some(path)
+  if import_path.strip_prefix("vendor/") is some(path)
       and vendoring_root(import_roots, path) is some(standard) {
     return [standard]
   }
