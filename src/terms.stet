@@ -80,53 +80,55 @@ fn Matched.would_gain(self, couple: Couple) -> Bool {
     or couple.was.has_tilde and not @familiar.has(couple.new_at)
 }
 
+// How far some old types are from the new ones that they're paired with. Losses matter more.
+data Distance { losses: Int = 0, others: Int = 0 }
+
 // Returns the position of the couple that fits best. A new term that's still free comes first.
 fn Matched.best(self, pairing: Pairing, place: Place, couples: [Couple], is_exact: Bool) -> Int? {
-  var fits = List<((Bool, Int), Int)>()
+  var fits = List<(Bool, Int, Int, Int)>()
   for at, couple in couples {
     if not @would_gain(couple) { continue }
 
-    rank = (@familiar.has(couple.new_at), distance(pairing, place, couple) else continue)
-    if rank == (false, 0) { return at }
-    fits.push((rank, at))
+    found = distance(pairing, place, couple) else continue
+    is_taken = @familiar.has(couple.new_at)
+    if not is_taken and found == Distance {} { return at }
+    fits.push((is_taken, found.losses, found.others, at))
   }
 
-  if is_exact { none } else { fits.min()?.1 }
+  if is_exact { none } else { fits.min()?.3 }
 }
 
 // Counts the differences between the hidden types that the couple would pair, and those that they
 // lead to. Returns none if its types can't be the same.
-fn distance(pairing: Pairing, place: Place, couple: Couple) -> Int? {
+fn distance(pairing: Pairing, place: Place, couple: Couple) -> Distance? {
   if overlay(pairing.before, couple.was.type, pairing.after, couple.now.type).likeness != :same {
     return none
   }
 
-  var trial = copy pairing, count = 0, at = pairing.known.size
+  var trial = copy pairing, found = Distance {}, at = pairing.known.size
   if trial.compare(couple.was.type, couple.now.type, place) != :same { return none }
 
   while at < trial.known.size {
     pair = copy trial.known.value_at(at)
-    if not pair.is_by_name { count += differences(edit trial, place, pair) }
+    if not pair.is_by_name { found.add(edit trial, place, pair) }
     at += 1
   }
 
-  count
+  found
 }
 
-fn differences(edit trial: Pairing, place: Place, pair: Pair) -> Int {
-  was = declared_type(trial.before.declaration(pair.name))
-  old_members = member_types(trial.before, was)
+fn Distance.add(edit self, edit trial: Pairing, place: Place, pair: Pair) {
+  old_members = member_types(trial.before, declared_type(trial.before.declaration(pair.name)))
   new_members = member_types(trial.after, pair.now)
-  var count = new_members.count((key, _) => not old_members.has(key))
+  @others += new_members.count((key, _) => not old_members.has(key))
   for key, type in old_members {
     is_kept = new_members.get(key) is some(other) and trial.compare(type, other, place) == :same
-    if not is_kept { count += 1 }
+    if not is_kept { @losses += 1 }
   }
 
   // A type whose name is still in use is likelier to be the one that has it.
-  is_passed_over = trial.after.api.declarations.has(pair.name)
-    and not (pair.now is :named(instance) and instance.name == pair.name)
-  if is_passed_over { count + 1 } else { count }
+  keeps_name = pair.now is :named(instance) and instance.name == pair.name
+  if not keeps_name and trial.after.api.declarations.has(pair.name) { @others += 1 }
 }
 
 // Returns the type of each member, by its name and whether it needs a pointer. The underlying type

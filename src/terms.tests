@@ -147,3 +147,11 @@ test "a hidden type may join the list, but not leave it" {
     == ["compatible constraint_loosened lib.F"]
   expect rulings(was, was.replace("*a | *b", "*a | *c")) == ["breaking constraint_tightened lib.F"]
 }
+
+test "a listed type may be merged into one that has its members" {
+  types = `type a struct{ Q int }; type b struct{ W, X, Y, Z int }; type c struct{ X int }`
+  was = "{types}; func F[T *a | *b | *c](T) \{}"
+  expect rulings(was, was.replace(" | *c", ""))
+    == ["W", "Y", "Z"].map(name => "compatible added lib.c.{name}")
+      + ["compatible layout_changed lib.c"]
+}
