@@ -129,8 +129,17 @@ fn change_findings(edit pairing: Pairing) -> List<Finding> {
     if is_kept(before, after, name) { keeps_promises(found, before.api, after.api, name) }
   }
 
-  found
-    + merge_findings(pairing)
+  found + joint_findings(pairing)
+}
+
+// These each depend on several types, so they wait until all have been paired.
+fn joint_findings(pairing: Pairing) -> List<Finding> {
+  claim any merge_findings returned found { includes(result, found) }
+  claim any twin_findings returned found { includes(result, found) }
+  claim any unnamed_struct_findings returned found { includes(result, found) }
+  claim any sealed_findings returned found { includes(result, found) }
+
+  merge_findings(pairing)
     + twin_findings(pairing)
     + unnamed_struct_findings(pairing)
     + sealed_findings(pairing)

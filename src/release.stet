@@ -21,7 +21,7 @@ pub fn judge_release(
   claim if succeeds and not (checker.describe failed _) {
     if requested.is_empty() {
       (any targets.choose returned plan { Plan.admit.calls.size == plan.targets.size })
-        and judge.judge.calls.size == Plan.admit.calls.count(call => call.result is not none)
+        and judge.judge.calls.size == Plan.admit.calls.count(call => call.result is some(some(_)))
     } else {
       judge.judge.calls.size == requested.size
     }
@@ -91,7 +91,7 @@ pub fn judge_release(
   for at, target in considered {
     invariant not (checker.describe failed _)
     invariant Plan.admit.calls.size == at
-    invariant judge.judge.calls.size == Plan.admit.calls.count(call => call.result is not none)
+    invariant judge.judge.calls.size == Plan.admit.calls.count(call => call.result is some(some(_)))
     invariant if not requested.is_empty() {
       plan.needed == requested and judge.judge.calls.size == at
     }

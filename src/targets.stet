@@ -118,6 +118,7 @@ pub fn Plan.admit(
   }
 
   claim @needed == old @needed
+  claim if succeeds { checker.describe never failed _ }
 
   if @needed.has(target) { return Set() }
   if not @changed.any(file => is_built(file, target)) { return none }
@@ -157,6 +158,8 @@ data Survey { public: Set<Text>, left_out: Set<Text>, hopeless: Set<Text> }
 // Returns none if an import of one of the `tools` fails. Otherwise a missing module, which isn't
 // one of Go's errors, rules nothing out.
 fn survey(old_source: [SourcePackage], tools: [File], target: Target) -> Survey? {
+  claim if succeeds { checker.describe never failed _ }
+
   import_paths = tools.flat_map(file => Go.read_header(file, target).imports)
   imported = old_source.filter(package => import_paths.has(package.import_path))
   if imported.any(package => package.is_missing) { return none }
