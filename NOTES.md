@@ -76,8 +76,8 @@
   lines are ignored.
 - A changed or added thing is located in the new version, and a removed one in the old. A promoted
   member is located at the type that offers it, and its own declaration is given below that.
-- An unnamed struct's members count wherever the struct is compared, even as a parameter. A change
-  that's reported of a type which it embeds isn't reported of the struct too.
+- An unnamed struct's members count wherever the struct is compared, even as a parameter, but not in
+  an unexported field. A change that's reported of a type which it embeds isn't reported of it too.
 - A hidden type in a constraint's list is matched by its name, or else by where else it's used, by
   its members and lastly by its place in the list. So if several that have the same members are
   renamed, and the list changes too, they can be mismatched, and raise a false alarm.

@@ -70,8 +70,8 @@ the modules that its own go.mod requires, run `go mod download` in both, and sup
   verdict. The report has a line such as `Skipped exp x/alpha`.
 - **Other callers keep every promise.** A skipped package is treated as an internal one, so if
   `lib.Open` returns an `exp.Conn`, a change to `Conn` can still be breaking.
-- Skipped packages still have to type-check, and still count in choosing targets. An error, a missing
-  module or an unbuilt changed file in one is undecided.
+- Skipped packages still have to type-check, as internal ones do, and still count in choosing targets.
+  An error, a missing module or an unbuilt changed file in one is undecided.
 
 **Targets.** It judges for linux/amd64. It adds darwin/arm64 and windows/amd64 if they build
 different files, and any other target that it takes to build a file that changed, in its old version
@@ -173,8 +173,9 @@ exported alias outside such packages. A *sealed* interface is one that has an un
 
 ### Also undecided
 - An error in either version. That includes a missing import, a missing function body,
-  `import "C"`, and importing a command or someone else's internal package. What doesn't depend on
-  the error is still ruled on, except in a package that can't be parsed.
+  `import "C"`, and importing a command, someone else's internal package or a package that the
+  library no longer has. What doesn't depend on the error is still ruled on, except in a package that
+  can't be parsed.
 - With `--modules`, a required module that's imported and wasn't supplied.
 - A version that Go's type checker crashes on, or hasn't finished within a minute. The finding names
   the version and the target. No more targets are tried, and what's been found is kept.
@@ -183,6 +184,35 @@ exported alias outside such packages. A *sealed* interface is one that has an un
   the report says to check it by hand.
 - A position that the source doesn't bear out. Nothing else is then ruled for that target.
 - An old version with no package that callers could import. A skipped one counts here.
+
+### Known limits
+Besides those above, these verdicts are wrong. REVIEWS.md has the inputs.
+
+These can get an all-clear, though callers break:
+- A change in another module's file that imports C, even if a target with `cgo` is listed.
+- Using a feature from after Go 1.16, if go.mod has no `go` line.
+- A struct that gains an interface field, and so stops meeting `interface{ A | int; comparable }`.
+- A generic sealed interface whose method starts to use its type parameter.
+- A variable that changes between two of a dependency's internal types, which it exports aliases for.
+- A new field that clashes with a method of a caller's `type My lib.T`, or a new method of a sealed
+  interface that clashes with one of a caller's struct which embeds it.
+- A release that Go refuses for a `//go:embed` of a missing file, a stray .c file, a file's name, an
+  error in the body of a function in an imported `_x` or `testdata`, or an overflow on 32 bits.
+
+These are called breaking, though no caller breaks:
+- Loosening a constraint so that it no longer embeds a sealed interface.
+- A term such as `~[]time.Duration` whose import wasn't supplied, even in identical versions.
+- Replacing an instance of a hidden generic type with a plain type that has the same fields.
+- Moving a package into a module of its own at the same path, which the library then requires.
+
+These are undecided, though Go builds them:
+- Porting a library to a system on which its old version fails to type-check.
+- Editing a `//go:build generate` script, or a file behind `boringcrypto`, `gccgo` or `!go1.21`.
+- A template that's named like Go code, in a folder that go.mod's `ignore` line leaves out.
+- A `vendor` copy that differs from the standard library's own, without `--modules`, or a folder
+  that's named like one of Go's packages, with no go.mod.
+
+A go.mod that isn't UTF-8, even in a comment, ends the run with 2.
 
 ## What's proved
 These limits apply to every rule below:
@@ -214,8 +244,9 @@ A *public* package is one that callers can import, and that isn't skipped.
 - **No finding is lost.** Whatever is found in comparing a package, a declaration or a type counts in
   the verdict, and keeps its location. A changed file that's found to be unbuilt counts too. Each
   comparison is of the two versions as they're built for one target, but that each target gets its
-  turn is only tested. Two things are dropped on purpose: a finding that the library is empty, unless
-  it's so on every target, and a first try at a comparison, if a hidden type was matched wrongly.
+  turn is only tested. Three things are dropped on purpose: a finding that the library is empty,
+  unless it's so on every target, a first try at a comparison, if a hidden type was matched wrongly,
+  and a finding about an unnamed struct's member that's compatible or repeats one about its own type.
 - **No answer from Go.** Once a type check has been given up on, no other is started, and there's an
   undecided finding. Noticing the crash or the end of the minute is only tested, and so is naming the
   right version and target.
@@ -225,13 +256,13 @@ A *public* package is one that callers can import, and that isn't skipped.
   path, by whole elements, and then isn't looked for in `vendor` or `--imports`. If that module is
   missing, and Go answers, there's an undecided finding at the requirement. Reading the requirements,
   finding a module's folder and following every import are only tested.
-- **Skipped packages.** A package is marked as skipped just if it's in or below one of the folders,
-  by whole elements. The report always has the line that lists those folders. No declaration of a
+- **Skipped packages.** `--skip` marks a package just if it's in or below one of the folders, by
+  whole elements. The report always has the line that lists those folders. No declaration of a
   skipped package is among the names that are compared. Tidying and refusing folders, carrying the
   mark through Go's description, and leaving out whole packages and the types that nothing else
   exposes are only tested.
 - **The all-clear.** The verdict is an all-clear just when every finding is compatible. An error that
-  Go reports on a judged target, in either version, gives an undecided finding. Once the program has
+  Go reports for what's judged, in either version, gives an undecided finding. Once the program has
   accepted its arguments, it exits with 0 only if it judged the release, and every finding is
   compatible. Printing the report gives the verdict's exit code, or 2 if it can't all be written.
   That the program ends with that step, and returns that code, is only tested.
@@ -251,9 +282,10 @@ The build enforces that the program only reads files, and only those that its ar
 Go code runs in a sandbox, and sees only the text that it's passed.
 
 ## What's only tested
-All the other rulings, including those on sealed interfaces, and that renaming a parameter or moving
-code raises no alarm. Also the Go code, reading the folders, choosing the targets and tags, telling
-which packages are internal, the `Requires` lines, and turning the findings into the report's lines.
+All the other rulings, including those on sealed interfaces, and that renaming a parameter, moving
+code or changing nothing raises no alarm. Also the Go code, reading the folders, choosing the targets
+and tags, telling which packages are internal or have no callers, the `Requires` lines, and turning
+the findings into the report's lines.
 
 - Go's type checker is the referee. The examples in the tests' findings must compile against the old
   version and fail against the new, and their locations are looked up in the source.
