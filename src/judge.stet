@@ -10,6 +10,7 @@ import ./version { Version }
 
 pub fn judge(before: [SourcePackage], after: [SourcePackage], architecture: Str) -> List<Finding> {
   claim succeeds or checker.describe failed _
+  claim if succeeds { checker.describe never failed _ }
   claim if succeeds {
     any judge_described(old_api, old_source, new_api, new_source) returned found {
       found == result

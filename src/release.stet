@@ -119,6 +119,11 @@ pub fn judge_release(
     record(found, target, edit by_target)
   }
 
+  prove checker.describe failed _ or Plan.admit.calls.size == considered.size
+  prove every judge returned found {
+    every finding in found { is_recorded(finding, by_target) }
+  }
+
   Judgment {
     findings: module_findings(before.root, after.root) + combine(by_target) + unseen,
     targets: by_target.keys(),
