@@ -311,8 +311,8 @@ the findings into the report's lines.
 ## Speed
 On four cores, comparing all of Go's standard library with itself takes 15 to 26 seconds for the
 three default targets, and 5 to 8 for one. Each further target takes about as long again, and ruling
-one out takes half that, so with one common file edited, and its many tags to try, it's over five
-minutes. A small library that imports net/http takes about 10 seconds, or 2 with one `--target`.
+one out takes half that. With one common file edited it has over 100 targets, and takes some 17
+minutes. A small library that imports net/http takes 10 to 20 seconds, or 2 with one `--target`.
 
 The size of a module cache makes no difference, since only imported packages are read. A library
 that imports net/http and parts of eight real modules takes 5 seconds, or 20 if a common file of
