@@ -1,10 +1,5 @@
 # Notes
 
-## Open questions about the spec
-- **May a tag whose files have only imports hide a break?** If one of those imports fails, the tag
-  adds no target, as the ticket says. Rule 11 could then be broken by another package's file with
-  that tag, whose import starts to fail only there. We go by the ticket, as the more exact rule.
-
 ## Rules that must always hold
 1. I never get an all-clear while anything is breaking, fails to type-check or couldn't be judged.
    What couldn't be judged is shown as undecided.
@@ -23,7 +18,8 @@
 9. A report made with `--skip` always says which folders were skipped.
 10. `--skip` only withdraws the promise to code that imports a skipped package. These rules hold for
     all other callers, and without `--skip` it changes no report or exit code.
-11. An error in a package that a caller doesn't import never hides a break from that caller.
+11. An error in a package that a caller doesn't import never hides a break from that caller. The one
+    exception is that a tag whose files have only imports, one of which fails, adds no target.
 12. Two identical versions that type-check are never BREAKING.
 
 ## Other rules
