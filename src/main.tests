@@ -1,22 +1,8 @@
 // These tests run the real main on a simulated disk.
 import random
-import server/scenarios { CommandResult, run_command }
-
-fn run(arguments: Str, files: [(Str, [u8])]) -> CommandResult {
-  var result = CommandResult {}
-  scenarios.run(main, autostart: false, files: files, () => result = run_command(arguments))
-  result
-}
-
-// Returns the exit code, and the first line of each finding.
-fn summary(arguments: Str, files: [(Str, [u8])]) -> (Int, List<Text>) {
-  summarize(run(arguments, files))
-}
-
-fn summarize(result: CommandResult) -> (Int, List<Text>) {
-  expect result.stderr == ""
-  headlines = result.stdout.lines().filter(line => line.starts_with("  ") and line[2] != ' ')
-  (Int(result.exit_code), headlines.map(line => Text(line.trim())))
+import server/scenarios { CommandResult }
+import ./command/runs {
+  Files, behind, declaring, edited, go_mod_with, go_mods, in_both, outcome, requiring, run, summary,
 }
 
 test "the report, from folders to exit code" with scenarios {
@@ -44,7 +30,7 @@ test "the report, from folders to exit code" with scenarios {
 
 test "what the go command leaves out of a module is left out" with scenarios {
   broken = "package"
-  expect summary("old new", [
+  expect summary(run("old new", [
     ("old/a.go", "package lib"),
     ("old/nested/go.mod", "module nested"),
     ("old/nested/a.go", broken),
@@ -56,31 +42,31 @@ test "what the go command leaves out of a module is left out" with scenarios {
     ("new/vendor/unused/a.go", broken),
     ("new/generate.go", "//go:build ignore\n\npackage main"),
     ("new/generate_plan9.go", "//go:build ignore\n\npackage main"),
-  ]) == (0, [])
+  ])) == (0, [])
 }
 
 test "a file of package documentation is skipped, even if it changes" with scenarios {
   notes = "// Notes for readers.\npackage documentation\n"
-  expect summary("old new", [
+  expect summary(run("old new", [
     ("old/lib.go", "package lib\nfunc A() \{}"),
     ("old/doc.go", notes),
     ("new/lib.go", "package lib\nfunc A() \{}\nfunc B() \{}"),
     ("new/doc.go", each(notes, "package documentation\n\nMore notes.")),
-  ]) == (0, ["new/lib.go:3:6: lib.B: it was added"])
+  ])) == (0, ["new/lib.go:3:6: lib.B: it was added"])
 }
 
 test "a package may be called vendor" with scenarios {
-  expect summary("old new", [
+  expect summary(run("old new", [
     ("old/a.go", "package lib"),
     ("old/api/vendor/a.go", "package vendor; var V int"),
     ("new/a.go", "package lib"),
     ("new/api/vendor/a.go", "package vendor"),
-  ]) == (1, ["old/api/vendor/a.go:1:21: vendor.V: it was removed"])
+  ])) == (1, ["old/api/vendor/a.go:1:21: vendor.V: it was removed"])
 }
 
 test "imports come from the module, its vendor folder and --imports" with scenarios {
   source = `package lib; import (_ "x.io/lib/sub"; _ "v.io/dep"; _ "io"; _ "m.io/mod/part")`
-  files: List<(Str, [u8])> = [
+  files: Files = [
     ("lib/go.mod", "module x.io/lib"),
     ("lib/a.go", source),
     ("lib/sub/a.go", "package sub"),
@@ -93,8 +79,8 @@ test "imports come from the module, its vendor folder and --imports" with scenar
     ("mod/part/a.go", "package part"),
   ]
 
-  expect summary("lib lib -I std --imports mod", files) == (0, [])
-  expect summary("lib lib -I std", files)
+  expect summary(run("lib lib -I std --imports mod", files)) == (0, [])
+  expect summary(run("lib lib -I std", files))
     == (
       3,
       [
@@ -106,29 +92,29 @@ test "imports come from the module, its vendor folder and --imports" with scenar
 
 test "an import that leads out of the folders, or to C, is undecided" with scenarios {
   source = "package lib; import \"{each("../outside", "/here/outside", "", "C", "a.go")}\""
-  expect summary("old new", [
+  expect summary(run("old new", [
     ("old/a.go", "package lib"),
     ("new/a.go", source),
     ("outside/a.go", "package outside"),
-  ]) == (3, ["new/a.go:1:21: the new version: it fails to type-check"])
+  ])) == (3, ["new/a.go:1:21: the new version: it fails to type-check"])
 }
 
 test "a library with no go.mod can't import Go's internal packages" with scenarios {
-  expect summary("old new -I std", [
+  expect summary(run("old new -I std", [
     ("old/a.go", "package lib"),
     ("new/a.go", `package lib; import _ "internal/abi"`),
     ("std/go.mod", "module std"),
     ("std/internal/abi/a.go", "package abi"),
-  ]) == (3, ["new/a.go:1:23: the new version: it fails to type-check"])
+  ])) == (3, ["new/a.go:1:23: the new version: it fails to type-check"])
 }
 
 test "a new module path or package name breaks imports, and nothing else" with scenarios {
-  expect summary("old new", [
+  expect summary(run("old new", [
     ("old/go.mod", "module x.io/lib"),
     ("old/a.go", "package lib; func F() \{}"),
     ("new/go.mod", "module x.io/lib/v2"),
     ("new/a.go", "package library; func F() \{}"),
-  ])
+  ]))
     == (
       1,
       [
@@ -140,26 +126,26 @@ test "a new module path or package name breaks imports, and nothing else" with s
 
 test "the library's own packages are written by import path too, if they have one" with scenarios {
   (go_mod, own) = each(("go.mod", "x.io/lib"), ("README", "lib"))
-  files: List<(Str, Str)> = [
+  files: Files = [
     (go_mod, "module x.io/lib"),
     ("a.go", `package lib; import "one/dep"; type T int; func F(T, dep.T) {}`),
     ("vendor/one/dep/a.go", "package dep; type T int"),
     ("vendor/two/dep/a.go", "package dep; type T int"),
   ]
 
-  lines = run_edit(files, "one", "two").stdout.lines().map(line => Text(line.trim()))
+  lines = run("old new", edited(files, "one", "two")).stdout.lines().map(line => Text(line.trim()))
   expect lines[2..4] == ["was: func({own}.T, one/dep.T)", "now: func({own}.T, two/dep.T)"]
   expect lines[5] == `For example: func _() { var _ func(lib.T, dep.T) = lib.F }`
 }
 
 test "a go.mod in just one version leaves the import path in doubt" with scenarios {
-  files: List<(Str, [u8])> = [
+  files: Files = [
     ("with/go.mod", "module x.io/lib/v2"),
     ("with/a.go", "package lib"),
     ("without/a.go", "package lib"),
   ]
 
-  expect summary(each("with without", "without with"), files)
+  expect summary(run(each("with without", "without with"), files))
     == (
       3,
       ["with/go.mod:1:1: x.io/lib/v2: the other version has no go.mod, and may have another path"],
@@ -168,19 +154,19 @@ test "a go.mod in just one version leaves the import path in doubt" with scenari
 
 test "a package that go build would refuse is undecided" with scenarios {
   other = each("package other", "//go:build (\n\npackage lib", "package lib; func F[T any]() \{}")
-  expect summary("old new", [
+  expect summary(run("old new", [
     ("old/go.mod", "module lib\ngo 1.17"),
     ("old/a.go", "package lib"),
     ("new/go.mod", "module lib\ngo 1.17"),
     ("new/a.go", "package lib"),
     ("new/b.go", other),
-  ]).0 == 3
+  ])).0 == 3
 }
 
 test "a function needs a body, unless there's assembly" with scenarios {
   source = "package lib\nfunc A() \{}"
-  expect run_edit([("lib.go", source), ("lib_amd64.s", "")], ` {}`, "").exit_code == 0
-  expect run_edit([("lib.go", source)], ` {}`, "") == CommandResult {
+  expect run("old new", edited([("lib.go", source), ("lib_amd64.s", "")], ` {}`, "")).exit_code == 0
+  expect run("old new", edited([("lib.go", source)], ` {}`, "")) == CommandResult {
     exit_code: 3,
     stdout: `
       Undecided (1)
@@ -195,13 +181,13 @@ test "a function needs a body, unless there's assembly" with scenarios {
 }
 
 test "one architecture may lose its assembly, though no Go file changes" with scenarios {
-  expect summary("old new", [
+  expect summary(run("old new", [
     ("old/a.go", "package lib; func A()"),
     ("old/a_amd64.s", ""),
     ("old/a_s390x.s", ""),
     ("new/a.go", "package lib; func A()"),
     ("new/a_amd64.s", ""),
-  ]) == (3, ["new/a.go:1:19: the new version: it fails to type-check"])
+  ])) == (3, ["new/a.go:1:19: the new version: it fails to type-check"])
 }
 
 test "a body that's replaced with assembly is undecided, unless every target has some"
@@ -221,7 +207,7 @@ test "a body that's replaced with assembly is undecided, unless every target has
 }
 
 test "a folder with no library in it gets no all-clear" with scenarios {
-  expect summary("old old", [("old/a.go", "package main; func main() \{}")])
+  expect summary(run("old old", [("old/a.go", "package main; func main() \{}")]))
     == (3, ["the old version: it has no package that callers could import"])
 }
 
@@ -247,21 +233,22 @@ test "a change for one system is found, and is said to be for that one" with sce
 
 test "moving a function between one system's files raises nothing" with scenarios {
   source = `package lib; func F() {}`
-  expect summary("old new", [("old/a_plan9.go", source), ("new/b_plan9.go", source)]) == (0, [])
+  expect summary(run("old new", [("old/a_plan9.go", source), ("new/b_plan9.go", source)]))
+    == (0, [])
 }
 
 test "a changed file that none of the named targets builds is undecided" with scenarios {
-  files: List<(Str, [u8])> = [
+  files: Files = [
     ("old/a.go", "package lib"),
     ("old/b.go", "//go:build extra\n\npackage lib; var V int"),
     ("new/a.go", "package lib"),
     ("new/b.go", "//go:build extra\n\npackage lib"),
   ]
 
-  expect summary("old old", files) == (0, [])
-  expect summary("old new --target linux/amd64", files)
+  expect summary(run("old old", files)) == (0, [])
+  expect summary(run("old new --target linux/amd64", files))
     == (3, ["new/b.go: the file changed, but isn't built for any target that was judged"])
-  expect summary("old new --target linux/amd64,extra", files)
+  expect summary(run("old new --target linux/amd64,extra", files))
     == (1, ["old/b.go:3:18: lib.V: it was removed"])
   expect run("old new --target linux", files).exit_code == 2
 }
@@ -269,12 +256,12 @@ test "a changed file that none of the named targets builds is undecided" with sc
 fn with_constraints(was: Str, now: Str) -> (Int, List<Text>) {
   old_file = "//go:build {was}\n\npackage lib; func F() \{}"
   new_file = "//go:build {now}\n\npackage lib; func F() \{}"
-  summary("old new", [
+  summary(run("old new", [
     ("old/a.go", "package lib"),
     ("old/b.go", old_file),
     ("new/a.go", "package lib"),
     ("new/b.go", new_file),
-  ])
+  ]))
 }
 
 test "an edit to a //go:build line is judged for what used to build the file" with scenarios {
@@ -304,43 +291,43 @@ test "a system can lose code whose files are all built for other systems" with s
 
 test "a change to a common file can break one system's unchanged file" with scenarios {
   embedder = `package lib; type T struct{ base }`
-  expect summary("old new", [
+  expect summary(run("old new", [
     ("old/a.go", `package lib; type base int; func (base) M() {}`),
     ("old/a_freebsd.go", embedder),
     ("new/a.go", `package lib; type base int; func (*base) M() {}`),
     ("new/a_freebsd.go", embedder),
-  ]) == (1, ["new/a_freebsd.go:1:19: lib.T.M: the method now needs a pointer receiver"])
+  ])) == (1, ["new/a_freebsd.go:1:19: lib.T.M: the method now needs a pointer receiver"])
 }
 
 test "a vendored file can change for just one system" with scenarios {
   source = `package lib; import "dep"; type I = dep.I`
   elsewhere = "//go:build !plan9\n\npackage dep; type I any"
-  (code, headlines) = summary("old new", [
+  (code, headlines) = summary(run("old new", [
     ("old/a.go", source),
     ("old/vendor/dep/a.go", elsewhere),
     ("old/vendor/dep/a_plan9.go", `package dep; type I interface{}`),
     ("new/a.go", source),
     ("new/vendor/dep/a.go", elsewhere),
     ("new/vendor/dep/a_plan9.go", `package dep; type I interface{ M() }`),
-  ])
+  ]))
 
   expect code == 1 and headlines[0].starts_with("new/vendor/dep/a_plan9.go:1:32: dep.I.M")
 }
 
 test "a common file can start to use what an import lacks on a usual system" with scenarios {
-  expect summary("old new -I std", [
+  expect summary(run("old new -I std", [
     ("old/a.go", "package lib"),
     ("new/a.go", `package lib; import "syscall"; var _ = syscall.Kill`),
     ("std/syscall/a.go", "package syscall"),
     ("std/syscall/b.go", "//go:build unix\n\npackage syscall; func Kill()"),
-  ]) == (3, ["new/a.go:1:48: the new version: it fails to type-check"])
+  ])) == (3, ["new/a.go:1:48: the new version: it fails to type-check"])
 }
 
 test "renaming a parameter raises nothing on a less common target" with scenarios {
-  expect summary("old new", [
+  expect summary(run("old new", [
     ("old/a_freebsd_arm64.go", `package lib; func F(a int) {}`),
     ("new/a_freebsd_arm64.go", `package lib; func F(b int) {}`),
-  ]) == (0, [])
+  ])) == (0, [])
 }
 
 test "a system that the library never worked on raises nothing" with scenarios {
@@ -348,12 +335,12 @@ test "a system that the library never worked on raises nothing" with scenarios {
   helper = "//go:build linux || darwin || windows\n\npackage lib; func f(a int) \{}"
   new_common = common.replace("(a", "(b")
   new_helper = helper.replace("(a", "(b")
-  expect summary("old new", [
+  expect summary(run("old new", [
     ("old/a.go", common),
     ("old/b.go", helper),
     ("new/a.go", new_common),
     ("new/b.go", new_helper),
-  ]) == (0, [])
+  ])) == (0, [])
 }
 
 test "a library that needs 64 bits is still judged for another such architecture" with scenarios {
@@ -369,35 +356,16 @@ test "a library that needs 64 bits is still judged for another such architecture
 }
 
 test "a package of the library's own may be called unsafe" with scenarios {
-  expect summary("lib lib", [("lib/unsafe/a.go", "package unsafe; type Pointer int")]) == (0, [])
+  expect summary(run("lib lib", [("lib/unsafe/a.go", "package unsafe; type Pointer int")]))
+    == (0, [])
 }
-
-// Both versions have the files, but for one piece of text that's replaced in the new one.
-fn run_edit(files: [(Str, Str)], was: Str, now: Str, options: Str = "") -> CommandResult {
-  var both = Map<Text, Text>()
-  for (path, source) in files {
-    both["old/{path}"] = source
-    both["new/{path}"] = source.replace(was, now)
-  }
-
-  var given = List<(Str, [u8])>()
-  for path, source in both { given.push((path, source)) }
-  run("old new {options}", given)
-}
-
-// Returns the exit code, and the targets that the report lists.
-fn outcome(result: CommandResult) -> (Int, Text) {
-  rest = result.stdout.cut_text("Judged for ").1 else panic("there's no report")
-  (Int(result.exit_code), rest.cut('\n').0)
-}
-
-fn behind(constraint: Str, code: Str) -> Text { "//go:build {constraint}\n\npackage lib; {code}" }
 
 const hidden_type = `package lib; type k struct{}; func (k) M() {}`
 
 test "a change to a common file can break a build tag's unchanged file" with scenarios {
   alias = behind("extra", "type K = k")
-  expect run_edit([("lib.go", hidden_type), ("extra.go", alias)], "(k)", "(*k)") == CommandResult {
+  files = edited([("lib.go", hidden_type), ("extra.go", alias)], "(k)", "(*k)")
+  expect run("old new", files) == CommandResult {
     exit_code: 1,
     stdout: `
       Breaking changes (1)
@@ -415,7 +383,8 @@ test "a change to a common file can break a build tag's unchanged file" with sce
 
 test "a file isn't a script if a tag other than ignore builds it" with scenarios {
   source = behind("ignore || extra", `type I interface{ M() }`)
-  result = run_edit([("lib.go", "package lib"), ("extra.go", source)], "M()", "M(); N()")
+  files = edited([("lib.go", "package lib"), ("extra.go", source)], "M()", "M(); N()")
+  result = run("old new", files)
   expect outcome(result) == (1, "linux/amd64 linux/amd64,extra")
   expect result.stdout.contains("new/extra.go:3:37: lib.I.N: the method was added to an interface")
 }
@@ -424,19 +393,20 @@ test "renaming a parameter behind a tag raises nothing, and nor does tools.go" w
   fast = behind("!purego", `func sum(b []byte) int { return cap(b) }`)
   pure = behind("purego", `func sum(arg []byte) int { return len(arg) }`)
   tools = behind("tools", `import _ "example.com/gen/cmd/gen"`)
-  files: List<(Str, Str)> = [
+  files: Files = [
     ("lib.go", `package lib; func Sum(arg []byte) int { return sum(arg) }`),
     ("fast.go", fast),
     ("pure.go", pure),
     ("tools.go", tools),
   ]
 
-  expect outcome(run_edit(files, "arg", "data")) == (0, "linux/amd64 linux/amd64,purego")
+  expect outcome(run("old new", edited(files, "arg", "data")))
+    == (0, "linux/amd64 linux/amd64,purego")
 }
 
 test "a file may need several tags and another system" with scenarios {
   source = behind("windows && trace && debug", `func Dump() {}`)
-  result = run_edit([("lib.go", "package lib"), ("dump.go", source)], "Dump", "dump")
+  result = run("old new", edited([("lib.go", "package lib"), ("dump.go", source)], "Dump", "dump"))
   expect outcome(result) == (1, "linux/amd64 windows/amd64,debug,trace")
   expect result.stdout.contains(
     "lib.Dump: it was removed\n      Only for windows/amd64,debug,trace."
@@ -444,8 +414,8 @@ test "a file may need several tags and another system" with scenarios {
 }
 
 test "a tag may switch a file off" with scenarios {
-  files: List<(Str, Str)> = [("lib.go", "package lib"), ("b.go", `package lib; func B() {}`)]
-  result = run_edit(files, "package lib; ", behind("!tiny", ""))
+  files: Files = [("lib.go", "package lib"), ("b.go", `package lib; func B() {}`)]
+  result = run("old new", edited(files, "package lib; ", behind("!tiny", "")))
   expect outcome(result) == (1, "linux/amd64 linux/amd64,tiny")
   expect result.stdout.contains("lib.B: it was removed\n      Only for linux/amd64,tiny.")
 }
@@ -461,13 +431,14 @@ test "tags are tried on the first target where they switch a file" with scenario
   )
 
   source = behind(constraint, "")
-  result = run_edit([("a.go", "package lib; var was int"), ("b.go", source)], "was", "now")
+  files = edited([("a.go", "package lib; var was int"), ("b.go", source)], "was", "now")
+  result = run("old new", files)
   expect outcome(result) == (0, "linux/amd64{added}")
 }
 
 test "targets with tags are listed last, alphabetically, unless some are named" with scenarios {
   (z, a, y) = (behind("z", "var was int"), behind("a", ""), behind("darwin && y", ""))
-  files: List<(Str, Str)> = [
+  files: Files = [
     ("lib.go", `package lib; func F(was int) {}`),
     ("lib_plan9.go", "package lib"),
     ("1.go", z),
@@ -475,22 +446,25 @@ test "targets with tags are listed last, alphabetically, unless some are named" 
     ("3.go", y),
   ]
 
-  expect outcome(run_edit(files, "was", "now"))
+  release = edited(files, "was", "now")
+  expect outcome(run("old new", release))
     == (0, "linux/amd64 plan9/amd64 darwin/arm64,y linux/amd64,a linux/amd64,z")
-  expect outcome(run_edit(files, "was", "now", "--target js/wasm,z,a --target linux/arm"))
+  expect outcome(run("old new --target js/wasm,z,a --target linux/arm", release))
     == (0, "js/wasm,z,a linux/arm")
 }
 
 test "another file's broken target isn't the one that's used for a changed file" with scenarios {
   changed = behind("purego", `func F(was int) {}`)
   broken = behind("{each("aix", "a")} && purego", "var _ = missing")
-  result = run_edit([("a.go", "package lib"), ("b.go", broken), ("c.go", changed)], "was", "now")
+  files = edited([("a.go", "package lib"), ("b.go", broken), ("c.go", changed)], "was", "now")
+  result = run("old new", files)
   expect outcome(result) == (0, "linux/amd64 linux/amd64,purego")
 }
 
 test "a changed file that no target could build has to be checked by hand" with scenarios {
   shim = behind("!go1.21", `func Min(a, b int) int { return a }`)
-  expect run_edit([("lib.go", "package lib"), ("shim.go", shim)], "int", "int64") == CommandResult {
+  files = edited([("lib.go", "package lib"), ("shim.go", shim)], "int", "int64")
+  expect run("old new", files) == CommandResult {
     exit_code: 3,
     stdout: `
       Undecided (1)
@@ -505,7 +479,7 @@ test "a changed file that no target could build has to be checked by hand" with 
 }
 
 test "there's a verdict even if Go's type checker panics" with scenarios {
-  result = run_edit([("a.go", "package lib; type T int")], "T int", "T[P T[P]] = P")
+  result = run("old new", edited([("a.go", "package lib; type T int")], "T int", "T[P T[P]] = P"))
   expect result.exit_code == 3 and outcome(result).1 == "linux/amd64"
 }
 
@@ -626,9 +600,7 @@ test "the report has just the changes that break callers on some system, each wh
 
   var files = was.files("old")
   for path, source in now.files("new") { files[path] = source }
-  var given = List<(Str, [u8])>()
-  for path, source in files { given.push((path, source)) }
-  result = run("old new", given)
+  result = run("old new", files.map((path, source) => (path, source)))
 
   var listed = Set<Text>()
   first_section = result.stdout.cut_text("\n\n").0
@@ -683,56 +655,37 @@ test "whatever it takes to build a file, the rules hold just if some caller can"
   breaking: u8 = if formula.has_callers() { 1 } else { 0 }
 
   alias = behind(formula.line(), "type K = k")
-  expect run_edit([("a.go", hidden_type), ("b.go", alias)], "(k)", "(*k)").exit_code == breaking
+  exposed: Files = [("a.go", hidden_type), ("b.go", alias)]
+  expect run("old new", edited(exposed, "(k)", "(*k)")).exit_code == breaking
 
   method = behind(formula.line(), `func (T) M() {}`)
-  vendored: List<(Str, Str)> = [
+  vendored: Files = [
     ("a.go", `package lib; import dep "dep"; var V dep.T`),
     ("vendor/dep/a.go", "package lib; type T int"),
     ("vendor/dep/b.go", method),
   ]
 
-  expect run_edit(vendored, "(T)", "(*T)").exit_code == breaking
+  expect run("old new", edited(vendored, "(T)", "(*T)")).exit_code == breaking
 
   interface = behind(formula.line(), `type I interface{ M(arg int) }`)
-  files: List<(Str, Str)> = [("a.go", "package lib"), ("b.go", interface)]
+  files: Files = [("a.go", "package lib"), ("b.go", interface)]
   if formula.has_callers() {
-    expect run_edit(files, "M(", "N(); M(").exit_code == 1
-    expect run_edit(files, "arg", "renamed").exit_code == 0
+    expect run("old new", edited(files, "M(", "N(); M(")).exit_code == 1
+    expect run("old new", edited(files, "arg", "renamed")).exit_code == 0
   }
 }
 
 test "the advice is to name a target just if there's one that builds the file" (formula: Formula)
     with scenarios {
   source = behind("({formula.line()}) && extra", "var was int")
-  files: List<(Str, Str)> = [("a.go", "package lib"), ("b.go", source)]
-  result = run_edit(files, "was", "now", "--target linux/amd64")
+  files: Files = [("a.go", "package lib"), ("b.go", source)]
+  result = run("old new --target linux/amd64", edited(files, "was", "now"))
   expect result.exit_code == 3
   expect result.stdout.contains("Name a target that builds it") == formula.has_callers()
   expect result.stdout.contains("check it by hand") == not formula.has_callers()
 }
 
 // What follows is about --modules.
-
-type Files = List<(Text, Text)>
-
-fn run_files(arguments: Str, files: Files) -> CommandResult {
-  var given = List<(Str, [u8])>()
-  for (path, source) in files { given.push((path, source)) }
-  run(arguments, given)
-}
-
-// A requirement's first line is the fifth.
-fn go_mod_with(requirements: Str) -> Text {
-  "module example.com/lib\n\ngo 1.24\n\n{requirements}\n"
-}
-
-// Both versions have the `common` files, and only their requirements differ.
-fn requiring(was: Str, now: Str, common: Files) -> Files {
-  var files: Files = [("old/go.mod", go_mod_with(was)), ("new/go.mod", go_mod_with(now))]
-  for (path, source) in common { files += [("old/{path}", source), ("new/{path}", source)] }
-  files
-}
 
 const old_dep = "require example.com/dep v1.0.0"
 const new_dep = "require example.com/dep v1.1.0"
@@ -745,7 +698,8 @@ fn in_dep(name: Str, was: Str, now: Str) -> Files {
 }
 
 fn dep_gains_method() -> Files {
-  requiring(old_dep, new_dep, [("lib.go", using_dep(`type Store interface{ dep.Getter }`))])
+  requiring(old_dep, new_dep)
+    + in_both([("lib.go", using_dep(`type Store interface{ dep.Getter }`))])
     + in_dep(
       "dep.go",
       "package dep\ntype Getter interface\{ Get() }\n",
@@ -754,7 +708,7 @@ fn dep_gains_method() -> Files {
 }
 
 test "a new requirement alone can add a method to an interface" with scenarios {
-  expect run_files("old new --modules mods", dep_gains_method()) == CommandResult {
+  expect run("old new --modules mods", dep_gains_method()) == CommandResult {
     exit_code: 1,
     stdout: `
       Breaking changes (1)
@@ -775,9 +729,8 @@ test "a module's own imports go by the library's go.mod, and the first cache win
   block = "require (\n\texample.com/dep v1.0.0\n\texample.com/netCo/wire VERSION // indirect\n)"
   by_value = "package wire\ntype Conn struct\{}\nfunc (Conn) Ping() \{}\n"
   by_pointer = by_value.replace("(Conn)", "(*Conn)")
-  library = requiring(block.replace("VERSION", "v0.3.0"), block.replace("VERSION", "v0.4.0-RC1"), [
-    ("lib.go", using_dep("var Default = dep.Dial()")),
-  ])
+  library = requiring(block.replace("VERSION", "v0.3.0"), block.replace("VERSION", "v0.4.0-RC1"))
+    + in_both([("lib.go", using_dep("var Default = dep.Dial()"))])
 
   others: Files = [
     (
@@ -794,7 +747,7 @@ test "a module's own imports go by the library's go.mod, and the first cache win
     ("stale/example.com/netCo/wire/wire.go", by_value),
   ]
 
-  expect run_files("old new --modules mods --modules more --imports stale", library + others)
+  expect run("old new --modules mods --modules more --imports stale", library + others)
     == CommandResult {
       exit_code: 1,
       stdout: `
@@ -815,8 +768,7 @@ test "replace is ignored, and so is what the library doesn't import or expose" w
   library = requiring(
     "{old_dep}\nrequire example.com/assert v1.0.0",
     "{new_dep}\nrequire example.com/assert v1.2.0\n\nreplace example.com/dep => ../fork",
-    [("lib.go", using_dep(`func Size() int { return dep.Size() }`))],
-  )
+  ) + in_both([("lib.go", using_dep(`func Size() int { return dep.Size() }`))])
 
   dep = in_dep(
     "dep.go",
@@ -830,7 +782,7 @@ test "replace is ignored, and so is what the library doesn't import or expose" w
     ("mods/example.com/dep@v1.1.0/extra/extra_windows.go", "package extra; var X = missing"),
   ]
 
-  expect run_files("old new --modules mods", library + dep + others) == CommandResult {
+  expect run("old new --modules mods", library + dep + others) == CommandResult {
     stdout: `
       Nothing that's exported has changed.
       Requires example.com/dep v1.1.0 (was v1.0.0)
@@ -850,8 +802,8 @@ test "a move to /v2 of a module is told by import path" with scenarios {
     ("mods/example.com/dep/v2@v2.0.0/dep.go", `package dep; type Conn struct{}`),
   ]
 
-  go_mods = requiring(old_dep, "{old_dep}\nrequire example.com/dep/v2 v2.0.0", [])
-  expect run_files("old new --modules mods", go_mods + files) == CommandResult {
+  required = requiring(old_dep, "{old_dep}\nrequire example.com/dep/v2 v2.0.0")
+  expect run("old new --modules mods", required + files) == CommandResult {
     exit_code: 1,
     stdout: `
       Breaking changes (1)
@@ -877,7 +829,7 @@ test "the library's own packages come before a module, and other imports are fou
     var _ = own.Right + nested.Right + v.Right + i.Right
     `
 
-  library = requiring(required, required, [
+  library = requiring(required, required) + in_both([
     ("lib.go", source),
     ("own/a.go", "package own; const Right = 1"),
     ("nested/go.mod", "module example.com/lib/nested"),
@@ -892,13 +844,13 @@ test "the library's own packages come before a module, and other imports are fou
     ("more/i.io/a.go", "package i; const Right = 1"),
   ]
 
-  expect run_files("old new --modules mods -I more", library + others).exit_code == 0
+  expect run("old new --modules mods -I more", library + others).exit_code == 0
 }
 
 test "no other copy stands in for a package that its module lacks" with scenarios {
   import_path =
     "example.com/dep/{each("sub", "../dep@v1.1.0/sub", "../../../more/example.com/dep/sub", "")}"
-  library = requiring(old_dep, old_dep, [
+  library = requiring(old_dep, old_dep) + in_both([
     ("lib.go", "package lib; import _ \"{import_path}\""),
     ("vendor/example.com/dep/sub/a.go", "package sub"),
   ])
@@ -910,7 +862,7 @@ test "no other copy stands in for a package that its module lacks" with scenario
     ("more/example.com/dep/sub/a.go", "package sub"),
   ]
 
-  result = run_files("old new --modules mods --modules more -I more", library + others)
+  result = run("old new --modules mods --modules more -I more", library + others)
   expect result.exit_code == 3 and result.stdout.contains("could not import {import_path} (")
 }
 
@@ -920,12 +872,13 @@ test "a bad requirement ends the run with 2, but only with --modules" with scena
     ("require ../outside v1.0.0", "a requirement has to be a module's path and a version"),
   )
 
-  files = requiring(old_dep, "{old_dep}\n{line}", [("lib.go", "package lib")])
+  files = requiring(old_dep, "{old_dep}\n{line}")
+    + in_both([("lib.go", "package lib")])
     + in_dep("dep.go", "package dep", "package dep")
-  expect run_files("old new --modules mods", files)
+  expect run("old new --modules mods", files)
     == CommandResult { exit_code: 2, stderr: "willbreak: new/go.mod:6: {message}\n" }
-  expect run_files("old new", files).exit_code == 0
-  expect run_files("old old --modules nowhere", files)
+  expect run("old new", files).exit_code == 0
+  expect run("old old --modules nowhere", files)
     == CommandResult { exit_code: 2, stderr: "willbreak: \"nowhere\": no such file or folder\n" }
 }
 
@@ -955,8 +908,8 @@ test "the standard library keeps its own vendored copies" with scenarios {
     ("mods/golang.org/x/net@v0.1.0/dns/dns.go", `package dns; type Question struct{}`),
   ]
 
-  go_mods = requiring(x_net, x_net, [])
-  expect run_files("old new --modules mods --imports std", go_mods + files + standard_library)
+  required = requiring(x_net, x_net)
+  expect run("old new --modules mods --imports std", required + files + standard_library)
     == CommandResult {
       stdout: `
         Compatible changes (1)
@@ -976,20 +929,20 @@ test "it keeps them whatever other copies there are, and needs no module for the
   ]
 
   others: Files = [("more/vendor/golang.org/x/net/dns/dns.go", "package dns")]
-  files = requiring(each("", x_net), x_net, library) + others + standard_library
-  expect run_files("old new --modules more -I more -I std", files).exit_code == 0
+  files = requiring(each("", x_net), x_net) + in_both(library) + others + standard_library
+  expect run("old new --modules more -I more -I std", files).exit_code == 0
 }
 
 test "an import that no module claims may still be the standard library's copy" with scenarios {
   source =
     `package lib; import ("net"; "golang.org/x/net/dns"); var V dns.Header = net.Answer{}.Header`
-  files = requiring("", "", [("lib.go", source)]) + standard_library
-  expect run_files("old new --modules old -I std", files).exit_code == 0
+  files = go_mods + in_both([("lib.go", source)]) + standard_library
+  expect run("old new --modules old -I std", files).exit_code == 0
 }
 
 test "a missing module is one finding, no copy stands in, and the rest is ruled on" with scenarios {
   dep = `package dep; func Size() int { return 1 }`
-  library = requiring(old_dep, new_dep, [
+  library = requiring(old_dep, new_dep) + in_both([
     ("lib.go", using_dep(`func Size() int { return dep.Size() }`)),
     ("vendor/example.com/dep/dep.go", dep),
   ])
@@ -1000,23 +953,22 @@ test "a missing module is one finding, no copy stands in, and the rest is ruled 
     ("mods/example.com/dep/dep.go", dep),
   ]
 
-  expect run_files("old new --modules mods{each("", " -I mods")}", library + others)
-    == CommandResult {
-      exit_code: 3,
-      stdout: `
-        Undecided (1)
-          new/go.mod:5:9: example.com/dep@v1.1.0: the module wasn't supplied
-              Fetch it with go mod download, or add a folder that has it with --modules.
+  expect run("old new --modules mods{each("", " -I mods")}", library + others) == CommandResult {
+    exit_code: 3,
+    stdout: `
+      Undecided (1)
+        new/go.mod:5:9: example.com/dep@v1.1.0: the module wasn't supplied
+            Fetch it with go mod download, or add a folder that has it with --modules.
 
-        Compatible changes (1)
-          new/twice.go:3:6: lib.Twice: it was added
+      Compatible changes (1)
+        new/twice.go:3:6: lib.Twice: it was added
 
-        Requires example.com/dep v1.1.0 (was v1.0.0)
-        Judged for linux/amd64
-        UNDECIDED: this release may break callers.
+      Requires example.com/dep v1.1.0 (was v1.0.0)
+      Judged for linux/amd64
+      UNDECIDED: this release may break callers.
 
-        `,
-    }
+      `,
+  }
 }
 
 test "it replaces the errors of any kind of import, and no others" with scenarios {
@@ -1030,8 +982,8 @@ test "it replaces the errors of any kind of import, and no others" with scenario
   )
 
   required = "require a.io/v2 v2.0.0"
-  files = requiring(required, required, [("lib.go", "package lib; {code}\nvar _ = typo")])
-  expect summarize(run_files("old new --modules old", files))
+  files = requiring(required, required) + in_both([("lib.go", "package lib; {code}\nvar _ = typo")])
+  expect summary(run("old new --modules old", files))
     == (
       3,
       [
@@ -1058,13 +1010,13 @@ test "it comes first, even if it's needed indirectly, and just for a later targe
     "old/a.go:1:22: the old version: it fails to type-check",
   ]
 
-  result = run_files("old new --modules mods", files)
-  expect summarize(result)
+  result = run("old new --modules mods", files)
+  expect summary(result)
     == (3, ["new/go.mod:6:9: example.com/wire@v1.0.0: the module wasn't supplied"] + others)
   expect result.stdout.contains("--modules.\n      Only for windows/amd64.")
 
   unbuilt = "new/a_windows.go: the file changed, but isn't built for any target that was judged"
-  expect summarize(run_files("old new --modules mods --target linux/amd64", files))
+  expect summary(run("old new --modules mods --target linux/amd64", files))
     == (3, others + [unbuilt])
 }
 
@@ -1072,8 +1024,8 @@ test "a target isn't passed over because the old version's module is missing" wi
   (constraint, target) = each(("plan9", "plan9/amd64"), ("extra", "linux/amd64,extra"))
   source = behind(constraint, `import "example.com/dep"; type K = k; var v dep.T`)
   go_mod = go_mod_with(old_dep)
-  files: List<(Str, Str)> = [("go.mod", go_mod), ("a.go", hidden_type), ("b.go", source)]
-  result = run_edit(files, "(k)", "(*k)", "--modules old")
+  files: Files = [("go.mod", go_mod), ("a.go", hidden_type), ("b.go", source)]
+  result = run("old new --modules old", edited(files, "(k)", "(*k)"))
   expect outcome(result) == (1, "linux/amd64 {target}")
   expect result.stdout.contains("old/go.mod:5:9: example.com/dep@v1.0.0: the module wasn't")
 }
@@ -1081,20 +1033,20 @@ test "a target isn't passed over because the old version's module is missing" wi
 test "but an unchanged tools.go raises nothing, unless its tag has other uses" with scenarios {
   tools = behind("tools", `import _ "example.com/dep/cmd/gen"`)
   go_mod = go_mod_with(old_dep)
-  files: List<(Str, Str)> = [
+  files: Files = [
     ("go.mod", go_mod),
     ("a.go", `package lib; func F(was int) {}`),
     ("tools.go", tools),
   ]
-  expect outcome(run_edit(files, "was", "now", "--modules old")) == (0, "linux/amd64")
+  expect outcome(run("old new --modules old", edited(files, "was", "now"))) == (0, "linux/amd64")
 
   other = behind("tools", "var V int")
-  expect outcome(run_edit(files + [("other.go", other)], "was", "now", "--modules old"))
+  expect outcome(run("old new --modules old", edited(files + [("other.go", other)], "was", "now")))
     == (3, "linux/amd64 linux/amd64,tools")
 }
 
 test "a new requirement is listed if both versions import it on a judged target" with scenarios {
-  var go_mod = "module example.com/lib", others = List<(Text, Text)>()
+  var go_mod = "module example.com/lib", others: Files = []
   for name in ["z", "a/b", "a-b", "indirect", "windows", "dropped", "unused"] {
     go_mod.add("\nrequire {name} v1.0.0")
     code = if name == "z" { `import _ "indirect"` } else { "" }
@@ -1117,7 +1069,7 @@ test "a new requirement is listed if both versions import it on a judged target"
   var listed: List<Text> = ["a-b", "a/b", "indirect", "windows", "z"]
   listed.retain(name => on_windows or name != "windows")
 
-  result = run_files("old new --modules mods{options}", files + others)
+  result = run("old new --modules mods{options}", files + others)
   expect result.exit_code == 0
   expect result.stdout.lines().filter(line => line.starts_with("Requires")).map(line => Text(line))
     == listed.map(name => "Requires {name} v1.1.0 (was v1.0.0)")
@@ -1125,13 +1077,12 @@ test "a new requirement is listed if both versions import it on a judged target"
 
 test "a module's file can change for just one system" with scenarios {
   handle = "package dep\nfunc (Conn) Handle() \{}\n"
-  files = requiring(old_dep, new_dep, [
-    ("lib.go", using_dep(`func Open() dep.Conn { return dep.Conn{} }`)),
-  ])
+  files = requiring(old_dep, new_dep)
+    + in_both([("lib.go", using_dep(`func Open() dep.Conn { return dep.Conn{} }`))])
     + in_dep("dep.go", `package dep; type Conn struct{}`, `package dep; type Conn struct{}`)
     + in_dep("dep_windows.go", handle, handle.replace("(Conn)", "(*Conn)"))
 
-  expect run_files("old new --modules mods", files) == CommandResult {
+  expect run("old new --modules mods", files) == CommandResult {
     exit_code: 1,
     stdout: `
       Breaking changes (1)
@@ -1151,17 +1102,15 @@ test "a module's file can change for just one system" with scenarios {
 // The library imports dep, and that imports dep/sub, where a file for plan9 changes.
 fn outcome_through(outer: Str, inner: Str, also: Str = "") -> (Int, Text) {
   import_sub = behind(inner, `import _ "example.com/dep/sub"; ` + also)
-  library = requiring(old_dep, new_dep, [
-    ("a.go", "package lib"),
-    ("b.go", behind(outer, `import _ "example.com/dep"`)),
-  ])
+  library = requiring(old_dep, new_dep)
+    + in_both([("a.go", "package lib"), ("b.go", behind(outer, `import _ "example.com/dep"`))])
 
   dep = in_dep("a.go", "package lib", "package lib")
     + in_dep("b.go", import_sub, import_sub)
     + in_dep("sub/a.go", "package sub", "package sub")
     + in_dep("sub/a_plan9.go", "package sub", "package sub; var V int")
 
-  outcome(run_files("old new --modules mods", library + dep))
+  outcome(run("old new --modules mods", library + dep))
 }
 
 test "a module's package adds targets if it's imported on some target" with scenarios {
@@ -1177,15 +1126,16 @@ test "a package that no target imports adds none" with scenarios {
 }
 
 test "nor does a vendored copy of a required module" with scenarios {
-  library = requiring(old_dep, old_dep, [("a.go", "package lib")])
+  library = requiring(old_dep, old_dep) + in_both([("a.go", "package lib")])
   copied: Files = [("new/vendor/example.com/dep/a_plan9.go", "package dep")]
-  expect outcome(run_files("old new --modules old", library + copied)) == (0, "linux/amd64")
-  expect outcome(run_files("old new", library + copied)) == (0, "linux/amd64 plan9/amd64")
+  expect outcome(run("old new --modules old", library + copied)) == (0, "linux/amd64")
+  expect outcome(run("old new", library + copied)) == (0, "linux/amd64 plan9/amd64")
 }
 
 test "a package is followed into another module" with scenarios {
   source = `package lib; import "example.com/dep/sub"; var V sub.T`
-  library = requiring(old_dep, "{old_dep}\nrequire example.com/dep/sub v1.0.0", [("a.go", source)])
+  library = requiring(old_dep, "{old_dep}\nrequire example.com/dep/sub v1.0.0")
+    + in_both([("a.go", source)])
   others: Files = [
     ("mods/example.com/dep@v1.0.0/sub/a.go", "package sub; type T int"),
     ("mods/example.com/dep@v1.0.0/sub/a_plan9.go", `package sub; func (T) M() {}`),
@@ -1193,22 +1143,21 @@ test "a package is followed into another module" with scenarios {
     ("mods/example.com/dep/sub@v1.0.0/a_plan9.go", `package sub; func (*T) M() {}`),
   ]
 
-  expect outcome(run_files("old new --modules mods", library + others))
-    == (1, "linux/amd64 plan9/amd64")
+  expect outcome(run("old new --modules mods", library + others)) == (1, "linux/amd64 plan9/amd64")
 }
 
 test "a changed requirement that's missing gets no all-clear, whichever target imports it"
     with scenarios {
   (constraint, target) = each(("plan9", "plan9/amd64"), ("extra", "linux/amd64,extra"))
-  library = requiring(old_dep, new_dep, [
+  library = requiring(old_dep, new_dep) + in_both([
     ("a.go", "package lib"),
     ("b.go", behind(constraint, `import "example.com/dep"; type I = dep.I`)),
   ])
 
   present = "mods/example.com/dep@{each("v1.0.0", "v1.1.0", "v1.2.0")}/a.go"
-  result = run_files("old new --modules mods", library + [(present, "package dep; type I any")])
+  result = run("old new --modules mods", library + [(present, "package dep; type I any")])
   expect outcome(result) == (3, "linux/amd64 {target}")
-  expect summarize(result).1[0].ends_with("the module wasn't supplied")
+  expect summary(result).1[0].ends_with("the module wasn't supplied")
 }
 
 test "a module is judged just as a vendored copy of it is" (formula: Formula, item: Item)
@@ -1227,43 +1176,32 @@ test "a module is judged just as a vendored copy of it is" (formula: Formula, it
     (place.replace("mods/example.com/dep@v1.1.0", "new/vendor/example.com/dep"), source)
   })
 
-  files = requiring(old_dep, new_dep, [("a.go", library)])
-  result = run_files("old new --modules mods", files + dep)
+  files = requiring(old_dep, new_dep) + in_both([("a.go", library)])
+  result = run("old new --modules mods", files + dep)
   expect result.exit_code == if item != :function and formula.has_callers() { 1 } else { 0 }
   expect result.stdout.replace("Requires example.com/dep v1.1.0 (was v1.0.0)\n", "")
-    == run_files("old new", files + vendored).stdout
+    == run("old new", files + vendored).stdout
       .replace("new/vendor/example.com/dep", "mods/example.com/dep@v1.1.0")
 }
 
 // What follows is about --skip.
 
-// Each file is given a package clause, and each of its declarations follows a blank line.
-fn versions(was: [(Str, List<Text>)], now: [(Str, List<Text>)]) -> Files {
-  var files = requiring("", "", [])
-  for (version, sources) in [("old", was), ("new", now)] {
-    for (path, declarations) in sources {
-      name = "lib/{path}".split('/').list().last_items(2)[0]
-      files.push(("{version}/{path}", "package {name}\n\n{declarations.join("\n\n")}\n"))
-    }
-  }
-
-  files
-}
-
 test "changes to a skipped package are left out" with scenarios {
-  files = versions(
-    [
-      ("lib.go", [`func Open() {}`]),
-      ("exp/exp.go", ["const Limit = 1", `func Run(n int) {}`, `func Stop() {}`]),
-    ],
-    [
-      ("lib.go", [`func Open() {}`]),
-      ("exp/exp.go", ["const Limit = 2", `func Run(n string) {}`, `func Start() {}`]),
-    ],
-  )
+  files = go_mods + [
+    ("old/lib.go", declaring("lib", [`func Open() {}`])),
+    (
+      "old/exp/exp.go",
+      declaring("exp", ["const Limit = 1", `func Run(n int) {}`, `func Stop() {}`]),
+    ),
+    ("new/lib.go", declaring("lib", [`func Open() {}`])),
+    (
+      "new/exp/exp.go",
+      declaring("exp", ["const Limit = 2", `func Run(n string) {}`, `func Start() {}`]),
+    ),
+  ]
 
-  expect run_files("old new", files).exit_code == 1
-  expect run_files("old new --skip exp", files) == CommandResult {
+  expect run("old new", files).exit_code == 1
+  expect run("old new --skip exp", files) == CommandResult {
     stdout: `
       Outside the skipped packages, nothing that's exported has changed.
       Skipped exp
@@ -1276,24 +1214,20 @@ test "changes to a skipped package are left out" with scenarios {
 
 test "a folder covers what's in and below it, by whole elements" with scenarios {
   keep = `func Keep() {}`
-  files = versions(
-    [
-      ("lib.go", [`func Open() {}`]),
-      ("exp/a.go", [keep, `func A() {}`]),
-      ("exp/fast/a.go", [keep, `func B() {}`]),
-      ("expr/a.go", [keep, `func C() {}`]),
-      ("x/exp/a.go", [keep, `func D() {}`]),
-    ],
-    [
-      ("lib.go", [`func Open() {}`]),
-      ("exp/a.go", [keep]),
-      ("exp/fast/a.go", [keep]),
-      ("expr/a.go", [keep]),
-      ("x/exp/a.go", [keep]),
-    ],
-  )
+  files = go_mods + [
+    ("old/lib.go", declaring("lib", [`func Open() {}`])),
+    ("old/exp/a.go", declaring("exp", [keep, `func A() {}`])),
+    ("old/exp/fast/a.go", declaring("fast", [keep, `func B() {}`])),
+    ("old/expr/a.go", declaring("expr", [keep, `func C() {}`])),
+    ("old/x/exp/a.go", declaring("exp", [keep, `func D() {}`])),
+    ("new/lib.go", declaring("lib", [`func Open() {}`])),
+    ("new/exp/a.go", declaring("exp", [keep])),
+    ("new/exp/fast/a.go", declaring("fast", [keep])),
+    ("new/expr/a.go", declaring("expr", [keep])),
+    ("new/x/exp/a.go", declaring("exp", [keep])),
+  ]
 
-  expect run_files("old new --skip exp", files) == CommandResult {
+  expect run("old new --skip exp", files) == CommandResult {
     exit_code: 1,
     stdout: `
       Breaking changes (2)
@@ -1313,12 +1247,14 @@ test "a folder covers what's in and below it, by whole elements" with scenarios 
 }
 
 test "each folder is listed once, and may be in just one version" with scenarios {
-  files = versions(
-    [("lib.go", [`func Open() {}`]), ("x/alpha/a.go", [`func Try() {}`])],
-    [("lib.go", [`func Open() {}`, `func Close() {}`]), ("exp/fast/f.go", [`func Sum() {}`])],
-  )
+  files = go_mods + [
+    ("old/lib.go", declaring("lib", [`func Open() {}`])),
+    ("old/x/alpha/a.go", declaring("alpha", [`func Try() {}`])),
+    ("new/lib.go", declaring("lib", [`func Open() {}`, `func Close() {}`])),
+    ("new/exp/fast/f.go", declaring("fast", [`func Sum() {}`])),
+  ]
 
-  expect run_files("old new --skip ./x/alpha/ --skip exp/ --skip exp", files) == CommandResult {
+  expect run("old new --skip ./x/alpha/ --skip exp/ --skip exp", files) == CommandResult {
     stdout: `
       Compatible changes (1)
         new/lib.go:5:6: lib.Close: it was added
@@ -1332,12 +1268,14 @@ test "each folder is listed once, and may be in just one version" with scenarios
 }
 
 test "a move into a skipped package is a removal, and one out of it an addition" with scenarios {
-  files = versions(
-    [("lib.go", [`func Open() {}`, `func Tune() {}`]), ("exp/exp.go", [`func Dial() {}`])],
-    [("lib.go", [`func Open() {}`, `func Dial() {}`]), ("exp/exp.go", [`func Tune() {}`])],
-  )
+  files = go_mods + [
+    ("old/lib.go", declaring("lib", [`func Open() {}`, `func Tune() {}`])),
+    ("old/exp/exp.go", declaring("exp", [`func Dial() {}`])),
+    ("new/lib.go", declaring("lib", [`func Open() {}`, `func Dial() {}`])),
+    ("new/exp/exp.go", declaring("exp", [`func Tune() {}`])),
+  ]
 
-  expect run_files("old new --skip exp", files) == CommandResult {
+  expect run("old new --skip exp", files) == CommandResult {
     exit_code: 1,
     stdout: `
       Breaking changes (1)
@@ -1358,17 +1296,19 @@ test "a move into a skipped package is a removal, and one out of it an addition"
 
 test "a skipped package still adds targets, and is listed after the requirements" with scenarios {
   dep = "package dep\nfunc Init() \{}"
-  files = requiring(old_dep, new_dep, [
-    ("lib.go", using_dep(`func Open() { dep.Init() }`)),
-    ("exp/exp.go", `package exp; func Run() {}`),
-  ]) + in_dep("dep.go", dep, dep)
+  files = requiring(old_dep, new_dep)
+    + in_both([
+      ("lib.go", using_dep(`func Open() { dep.Init() }`)),
+      ("exp/exp.go", `package exp; func Run() {}`),
+    ])
+    + in_dep("dep.go", dep, dep)
 
   pipes: Files = [
     ("old/exp/pipe_windows.go", `package exp; func Pipe() {}`),
     ("new/exp/pipe_windows.go", `package exp; func Pipe(name string) {}`),
   ]
 
-  expect run_files("old new --skip exp --modules mods", files + pipes) == CommandResult {
+  expect run("old new --skip exp --modules mods", files + pipes) == CommandResult {
     stdout: `
       Outside the skipped packages, nothing that's exported has changed.
       Requires example.com/dep v1.1.0 (was v1.0.0)
@@ -1381,7 +1321,7 @@ test "a skipped package still adds targets, and is listed after the requirements
 }
 
 test "the top, or a folder that covers no package, ends the run with 2" with scenarios {
-  files = requiring("", "", [
+  files = go_mods + in_both([
     ("lib.go", "package lib"),
     ("exp/exp.go", "package exp"),
     ("testdata/a.go", "package a"),
@@ -1421,21 +1361,20 @@ test "the top, or a folder that covers no package, ends the run with 2" with sce
     "covers no package in either version"
   }
 
-  expect run_files("old new --skip exp --skip '{given}' --skip zz", files)
+  expect run("old new --skip exp --skip '{given}' --skip zz", files)
     == CommandResult { exit_code: 2, stderr: "willbreak: --skip '{given}' {fault}\n" }
 }
 
 // Returns the exit code and the first line of each finding, once it's seen that exp is listed.
 fn summary_skipping_exp(options: Str, files: Files) -> (Int, List<Text>) {
-  result = run_files("old new --skip exp {options}", files)
+  result = run("old new --skip exp {options}", files)
   expect result.stdout.contains("\nSkipped exp\nJudged for ")
-  summarize(result)
+  summary(result)
 }
 
 test "a skipped package's type is judged if another package exposes it" with scenarios {
-  files = requiring("", "", [
-    ("lib.go", `package lib; import "example.com/lib/exp"; func Use(exp.Hook) {}`),
-  ])
+  files = go_mods
+    + in_both([("lib.go", `package lib; import "example.com/lib/exp"; func Use(exp.Hook) {}`)])
 
   hooks: Files = [
     ("old/exp/a.go", `package exp; type Hook interface{}; type Other interface{}`),
@@ -1459,7 +1398,7 @@ test "what can't be judged in a skipped package is still undecided" with scenari
     (behind("plan9", ""), "--target linux/amd64", "isn't built for any target that was judged"),
   )
 
-  files = requiring(old_dep, old_dep, [("lib.go", "package lib")])
+  files = requiring(old_dep, old_dep) + in_both([("lib.go", "package lib")])
   (exit_code, headlines) = summary_skipping_exp(options, files + [("new/exp/a.go", source)])
   expect exit_code == 3 and headlines.size == 1 and headlines[0].ends_with(ending)
 }
@@ -1482,10 +1421,8 @@ test "a folder may cover any of the library's packages, or all of them" with sce
 test "another module's package isn't skipped for having the folder's name" with scenarios {
   expect summary_skipping_exp(
     "",
-    requiring("", "", [
-      ("lib.go", `package lib; import "exp"; var V exp.T`),
-      ("exp/a.go", "package exp"),
-    ])
+    go_mods
+      + in_both([("lib.go", `package lib; import "exp"; var V exp.T`), ("exp/a.go", "package exp")])
       + [
         ("old/vendor/exp/a.go", "package exp; type T int"),
         ("new/vendor/exp/a.go", "package exp; type T = U; type U string"),
@@ -1504,8 +1441,8 @@ const std_with_flock: Files = [
 fn beside_lock_command(was: Str, now: Str) -> CommandResult {
   command = `package main; import "syscall"; func main() { syscall.Flock(0, 0) }`
   library: Files = [("old/lib.go", "package lib\n\n{was}"), ("new/lib.go", "package lib\n\n{now}")]
-  files = requiring("", "", [("cmd/lock/main.go", command)]) + library + std_with_flock
-  run_files("old new --imports std", files)
+  files = go_mods + in_both([("cmd/lock/main.go", command)]) + library + std_with_flock
+  run("old new --imports std", files)
 }
 
 test "a command that fails on Windows doesn't hide that the library now does" with scenarios {
@@ -1539,7 +1476,7 @@ test "nor does that command raise an alarm there" with scenarios {
 
 // The library's interface `base` gains a method, and all the `common` files stay as they are.
 fn base_gains_method(common: Files) -> Files {
-  requiring("", "", common) + [
+  go_mods + in_both(common) + [
     ("old/lib.go", "package lib\n\ntype base interface\{ A() }\n"),
     ("new/lib.go", "package lib\n\ntype base interface\{ A(); B() }\n"),
   ]
@@ -1570,7 +1507,7 @@ test "a command's import doesn't hide a break behind a tag" with scenarios {
     ("cmd/t/extra.go", "//go:build extra\n\npackage main; import _ \"other.org/dep\""),
   ])
 
-  expect run_files("old new", files) == CommandResult {
+  expect run("old new", files) == CommandResult {
     exit_code: 1,
     stdout: broken_hook("extra", 5) + `
       Judged for linux/amd64 linux/amd64,extra
@@ -1583,7 +1520,7 @@ test "a command's import doesn't hide a break behind a tag" with scenarios {
 test "a public package that only lacks an import is judged, and that's undecided" with scenarios {
   (path, source) = hook_file("extra", "import \"io\"\n\n")
   files = base_gains_method([(path, "{source}\nvar _ io.Reader\n")])
-  expect run_files("old new", files) == CommandResult {
+  expect run("old new", files) == CommandResult {
     exit_code: 1,
     stdout: broken_hook("extra", 7) + `
       Undecided (2)
@@ -1642,7 +1579,7 @@ fn draw(part: Part, edit rng: random.Rng) -> Drawn {
 
 // Only a.go changes, and only b.go is behind the constraint.
 fn drawn_files(parts: [Drawn], constraint: Str) -> Files {
-  var files = requiring("", "", [
+  var files = go_mods + in_both([
     ("vendor/dep/elsewhere/a.go", behind("!{constraint}", "")),
     ("vendor/dep/broken/a.go", "package broken; var V missing"),
     ("vendor/dep/writes/a.go", `package writes; import "io"; type Writer interface{ io.Writer }`),
@@ -1694,8 +1631,8 @@ test "each package is judged on a target just if it may have callers there" (see
           .any(drawn => drawn.flaw is not none or drawn.change == :drops_helper)
     })
 
-    result = run_files("old new --skip exp", drawn_files(parts, constraint))
-    changes = summarize(result).1.filter(line => not line.ends_with("it fails to type-check"))
+    result = run("old new --skip exp", drawn_files(parts, constraint))
+    changes = summary(result).1.filter(line => not line.ends_with("it fails to type-check"))
     expect (parts, changes.map(line => Text(line.words().list()[1])))
       == (parts, broken.map(part => "{part.clause}.Hook.M:"))
     expect (parts, result.stdout.contains("Undecided (")) == (parts, is_undecided)
@@ -1722,7 +1659,7 @@ test "a package that fails on one target is judged on the next that builds the s
     ("cmd/b.go", "//go:build linux && !amd64\n\npackage main; {each("", "var _ = missing")}"),
   ])
 
-  expect outcome(run_files("old new", files)) == (1, "linux/amd64 linux/386 linux/arm64")
+  expect outcome(run("old new", files)) == (1, "linux/amd64 linux/386 linux/arm64")
 }
 
 test "a tag whose files have only imports adds no target if one of those fails" with scenarios {
@@ -1737,11 +1674,11 @@ test "a tag whose files have only imports adds no target if one of those fails" 
     ("vendor/dep/lacking/a.go", `package lacking; import _ "io"`),
   ])
 
-  expect outcome(run_files("old new", files)) == (0, "linux/amd64")
+  expect outcome(run("old new", files)) == (0, "linux/amd64")
 }
 
 test "such a file doesn't hide what else the new version puts behind its tag" with scenarios {
-  files = requiring("", "", [
+  files = go_mods + in_both([
     ("lib.go", "package lib"),
     ("cmd/tools.go", "//go:build extra\n\npackage main; import _ \"x.io/unsupplied\""),
   ])
@@ -1750,33 +1687,33 @@ test "such a file doesn't hide what else the new version puts behind its tag" wi
     ("old/v.go", "package lib; var V int"),
     ("new/v.go", behind("!extra", "var V int")),
   ]
-  expect outcome(run_files("old new", files + moved)) == (1, "linux/amd64 linux/amd64,extra")
+  expect outcome(run("old new", files + moved)) == (1, "linux/amd64 linux/amd64,extra")
 }
 
 test "a missing module is reported even if just a command needs it there" with scenarios {
-  files = requiring(old_dep, old_dep, [
+  files = requiring(old_dep, old_dep) + in_both([
     ("cmd/a.go", "//go:build extra\n\npackage main; import \"example.com/dep\"; var _ dep.T"),
   ])
 
   // The library itself may not even be built there.
   source = behind(each("gc", "!extra"), "var was int")
-  edited: Files = [
+  changed: Files = [
     ("old/lib.go", source),
     ("new/lib.go", source),
     ("old/cmd/b.go", "package main"),
     ("new/cmd/b.go", "package main // edited"),
   ]
 
-  result = run_files("old new --modules old", files + edited)
+  result = run("old new --modules old", files + changed)
   expect outcome(result) == (3, "linux/amd64 linux/amd64,extra")
-  expect summarize(result).1[0].ends_with("the module wasn't supplied")
+  expect summary(result).1[0].ends_with("the module wasn't supplied")
 }
 
 // What follows is about cgo.
 
 test "a break in a file that imports C is found, and the import is undecided" with scenarios {
   files = base_gains_method([hook_file("cgo", "import \"C\"\n\n")])
-  expect run_files("old new", files) == CommandResult {
+  expect run("old new", files) == CommandResult {
     exit_code: 1,
     stdout: broken_hook("cgo", 7) + `
       Undecided (2)
@@ -1793,7 +1730,7 @@ test "a break in a file that imports C is found, and the import is undecided" wi
       `,
   }
 
-  expect outcome(run_files("old new --target linux/amd64", files)) == (0, "linux/amd64")
+  expect outcome(run("old new --target linux/amd64", files)) == (0, "linux/amd64")
 }
 
 test "a break behind the cgo tag is found though the library imports net" with scenarios {
@@ -1811,7 +1748,7 @@ test "a break behind the cgo tag is found though the library imports net" with s
   ]
 
   files = base_gains_method([hook_file("cgo"), ("dial.go", dial)])
-  expect run_files("old new --imports std", files + std) == CommandResult {
+  expect run("old new --imports std", files + std) == CommandResult {
     exit_code: 1,
     stdout: broken_hook("cgo", 5) + `
       Judged for linux/amd64 linux/amd64,cgo
@@ -1846,17 +1783,17 @@ test "however an import uses C, the library's cgo build is judged, with no error
   (folder, options) = each(("std/dep", "-I std"), ("std/dep@v1.0.0", "--modules std"))
   user = each(CgoUser.all)
   (change, exit_code) = each(("M(renamed int)", 0), ("M(arg int); N()", 1))
-  library = requiring("require dep v1.0.0", "require dep v1.0.0", [
+  library = requiring("require dep v1.0.0", "require dep v1.0.0") + in_both([
     ("use.go", `package lib; import dep "dep"; var Size = dep.Size`),
     ("hook.go", behind("cgo", "type Hook base")),
   ])
 
-  edited: Files = [
+  changed: Files = [
     ("old/lib.go", `package lib; type base interface{ M(arg int) }`),
     ("new/lib.go", "package lib; type base interface\{ {change} }"),
   ]
 
-  result = run_files("old new {options}", library + edited + user.files(folder))
+  result = run("old new {options}", library + changed + user.files(folder))
   expect outcome(result) == (exit_code, "linux/amd64 linux/amd64,cgo")
   expect not result.stdout.contains("Undecided")
 }
@@ -1865,7 +1802,7 @@ test "an import's change is still found in a file that needs cgo but no C" with 
   method = behind("cgo", "func (T) M()")
   files = each(CgoUser.all).files("vendor/dep")
     + [("vendor/dep/m.go", method), ("a.go", `package lib; import dep "dep"; var V dep.T`)]
-  result = run_edit(files.map(((path, source)) => (path[..], source[..])), "(T)", "(*T)")
+  result = run("old new", edited(files, "(T)", "(*T)"))
   expect outcome(result) == (1, "linux/amd64 linux/amd64,cgo")
 }
 
@@ -1883,7 +1820,7 @@ test "if the library needs what only an import's C files declare, that's undecid
 
   if not beside_c.is_empty() { dep.push(("vendor/dep/beside.go", behind("cgo", beside_c))) }
   hook = behind("cgo", "import dep \"dep\"; type Hook base; var _ = {use}")
-  result = run_files("old new", base_gains_method(dep + [("hook.go", hook)]))
+  result = run("old new", base_gains_method(dep + [("hook.go", hook)]))
   expect outcome(result) == (1, "linux/amd64 linux/amd64,cgo")
   expect result.stdout.contains("Undecided (2)")
 }
@@ -1894,7 +1831,7 @@ const uses_x = "package lib\n\nimport \"example.com/lib/internal/x\"\n\nfunc F()
 const package_x = `package x; func G() {}`
 
 test "an import of a folder that's now another module, or is gone, is undecided" with scenarios {
-  library = requiring("", "", [("lib.go", uses_x)]) + [("old/internal/x/x.go", package_x)]
+  library = go_mods + in_both([("lib.go", uses_x)]) + [("old/internal/x/x.go", package_x)]
   nested: Files = [
     ("new/internal/x/x.go", package_x),
     ("new/internal/x/go.mod", "module example.com/lib/internal/x"),
@@ -1902,7 +1839,7 @@ test "an import of a folder that's now another module, or is gone, is undecided"
 
   stale: Files = [("stale/example.com/lib/internal/x/x.go", package_x)]
   (others, options) = each((nested, ""), (stale, "--imports stale"))
-  expect run_files("old new {options}", library + others) == CommandResult {
+  expect run("old new {options}", library + others) == CommandResult {
     exit_code: 3,
     stdout: `
       Undecided (1)
@@ -1967,7 +1904,7 @@ test "no other copy stands in for a package at the library's own path" with scen
     ("replace example.com/lib/sub => ./sub", "use", ""),
   )
 
-  result = run_files("lib lib -I stale {options}", remnant.library(requirement, importer))
+  result = run("lib lib -I stale {options}", remnant.library(requirement, importer))
   error = "could not import example.com/lib/{remnant.path} (the library has no such package)"
   expect (result.exit_code, result.stdout.contains(error))
     == if remnant.is_there { (0, false) } else { (3, true) }
@@ -1977,7 +1914,7 @@ test "that's unless go.mod requires a module that could hold it" with scenarios 
   path = each("example.com", "example.com/lib/sub", `"example.com/lib/sub/x"`)
   requirement = each("require {path} v1.0.0", "require (\n\t{path} latest // indirect\n)")
   remnant = each(Remnant.nothing, :in_module)
-  expect run_files("lib lib", remnant.library(requirement, "use")).exit_code == 0
+  expect run("lib lib", remnant.library(requirement, "use")).exit_code == 0
 }
 
 test "the library's top needn't be a package, and a longer name isn't below it" with scenarios {
@@ -1988,7 +1925,7 @@ test "the library's top needn't be a package, and a longer name isn't below it" 
     ("stale/{path}/a.go", "package lib"),
   ]
 
-  expect run_files("lib lib -I stale", files).exit_code == exit_code
+  expect run("lib lib -I stale", files).exit_code == exit_code
 }
 
 test "the standard library has its own copy of such a package, but just for itself" with scenarios {
@@ -1998,6 +1935,6 @@ test "the standard library has its own copy of such a package, but just for itse
     ("lib/a.go", "package lib; import ({imports})"),
   ]
 
-  result = run_files("lib lib -I std {each("", "--modules std")}", files + standard_library)
+  result = run("lib lib -I std {each("", "--modules std")}", files + standard_library)
   expect result.exit_code == exit_code and not result.stdout.contains("std/")
 }
