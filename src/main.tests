@@ -5,7 +5,7 @@ import ./command/runs {
   Files, behind, declaring, edited, go_mod_with, go_mods, in_both, outcome, requiring, run, summary,
 }
 
-test "the report, from folders to exit code" with scenarios {
+test "a removal and an addition are reported in full, with exit code 1" with scenarios {
   expect run("old new/", [
     ("old/a.go", "package lib\n\nfunc Old() \{}\n"),
     ("new/a.go", "package lib\n\nvar New int\n"),
@@ -124,7 +124,8 @@ test "a new module path or package name breaks imports, and nothing else" with s
     )
 }
 
-test "the library's own packages are written by import path too, if they have one" with scenarios {
+test "types that would read the same are written by import path, even the library's own"
+    with scenarios {
   (go_mod, own) = each(("go.mod", "x.io/lib"), ("README", "lib"))
   files: Files = [
     (go_mod, "module x.io/lib"),
@@ -675,8 +676,9 @@ test "whatever it takes to build a file, the rules hold just if some caller can"
   }
 }
 
-test "the advice is to name a target just if there's one that builds the file" (formula: Formula)
-    with scenarios {
+test "an unbuilt file's advice is to name a target just if there's one that builds it" (
+  formula: Formula,
+) with scenarios {
   source = behind("({formula.line()}) && extra", "var was int")
   files: Files = [("a.go", "package lib"), ("b.go", source)]
   result = run("old new --target linux/amd64", edited(files, "was", "now"))
@@ -764,7 +766,8 @@ test "a module's own imports go by the library's go.mod, and the first cache win
     }
 }
 
-test "replace is ignored, and so is what the library doesn't import or expose" with scenarios {
+test "go.mod's replace is ignored, and so is what the library doesn't import or expose"
+    with scenarios {
   library = requiring(
     "{old_dep}\nrequire example.com/assert v1.0.0",
     "{new_dep}\nrequire example.com/assert v1.2.0\n\nreplace example.com/dep => ../fork",
@@ -893,7 +896,8 @@ const standard_library: Files = [
 
 const x_net = "require golang.org/x/net v0.1.0"
 
-test "the standard library keeps its own vendored copies" with scenarios {
+test "the standard library keeps its vendored copy of a module that the library requires"
+    with scenarios {
   source = `
     package lib
     import "net"
@@ -922,7 +926,8 @@ test "the standard library keeps its own vendored copies" with scenarios {
     }
 }
 
-test "it keeps them whatever other copies there are, and needs no module for them" with scenarios {
+test "the standard library's vendored copies come before any others, and need no module"
+    with scenarios {
   library: Files = [
     ("lib.go", `package lib; import "net"; var V net.Answer`),
     ("vendor/golang.org/x/net/dns/dns.go", "package dns"),
@@ -971,7 +976,8 @@ test "a missing module is one finding, no copy stands in, and the rest is ruled 
   }
 }
 
-test "it replaces the errors of any kind of import, and no others" with scenarios {
+test "a missing module's finding replaces the errors of any kind of import, and no others"
+    with scenarios {
   code = each(
     `import "a.io/v2"; var v a.T`,
     `import ("a.io/v2"; "a.io/v2/sub/v2"); var v = a.F(sub.V)`,
@@ -995,7 +1001,8 @@ test "it replaces the errors of any kind of import, and no others" with scenario
     )
 }
 
-test "it comes first, even if it's needed indirectly, and just for a later target" with scenarios {
+test "a missing module is listed first, even if only a later target needs it, indirectly"
+    with scenarios {
   required = "{old_dep}\nrequire example.com/wire v1.0.0"
   files: Files = [
     ("old/a.go", "package lib; var _ = typo"),
@@ -1030,7 +1037,8 @@ test "a target isn't passed over because the old version's module is missing" wi
   expect result.stdout.contains("old/go.mod:5:9: example.com/dep@v1.0.0: the module wasn't")
 }
 
-test "but an unchanged tools.go raises nothing, unless its tag has other uses" with scenarios {
+test "a module that only tools.go imports may be missing, unless its tag has other uses"
+    with scenarios {
   tools = behind("tools", `import _ "example.com/dep/cmd/gen"`)
   go_mod = go_mod_with(old_dep)
   files: Files = [
@@ -1118,14 +1126,14 @@ test "a module's package adds targets if it's imported on some target" with scen
   expect outcome_through(outer, inner) == (0, "linux/amd64 plan9/amd64")
 }
 
-test "a package that no target imports adds none" with scenarios {
+test "a module's package adds no targets if none imports it" with scenarios {
   expect outcome_through("gc", "ignore") == (0, "linux/amd64")
   expect outcome_through("ignore", "gc") == (0, "linux/amd64")
   expect outcome_through("freebsd", "!freebsd") == (0, "linux/amd64")
   expect outcome_through("gc", "gc", also: `import "C"`) == (0, "linux/amd64")
 }
 
-test "nor does a vendored copy of a required module" with scenarios {
+test "with --modules, a vendored copy of a required module adds no targets" with scenarios {
   library = requiring(old_dep, old_dep) + in_both([("a.go", "package lib")])
   copied: Files = [("new/vendor/example.com/dep/a_plan9.go", "package dep")]
   expect outcome(run("old new --modules old", library + copied)) == (0, "linux/amd64")
@@ -1212,7 +1220,7 @@ test "changes to a skipped package are left out" with scenarios {
   }
 }
 
-test "a folder covers what's in and below it, by whole elements" with scenarios {
+test "a skipped folder covers what's in and below it, by whole elements" with scenarios {
   keep = `func Keep() {}`
   files = go_mods + [
     ("old/lib.go", declaring("lib", [`func Open() {}`])),
@@ -1246,7 +1254,7 @@ test "a folder covers what's in and below it, by whole elements" with scenarios 
   }
 }
 
-test "each folder is listed once, and may be in just one version" with scenarios {
+test "each skipped folder is listed once, and may be in just one version" with scenarios {
   files = go_mods + [
     ("old/lib.go", declaring("lib", [`func Open() {}`])),
     ("old/x/alpha/a.go", declaring("alpha", [`func Try() {}`])),
@@ -1320,7 +1328,7 @@ test "a skipped package still adds targets, and is listed after the requirements
   }
 }
 
-test "the top, or a folder that covers no package, ends the run with 2" with scenarios {
+test "skipping the top, or a folder that covers no package, ends the run with 2" with scenarios {
   files = go_mods + in_both([
     ("lib.go", "package lib"),
     ("exp/exp.go", "package exp"),
@@ -1403,7 +1411,7 @@ test "what can't be judged in a skipped package is still undecided" with scenari
   expect exit_code == 3 and headlines.size == 1 and headlines[0].ends_with(ending)
 }
 
-test "a folder may cover any of the library's packages, or all of them" with scenarios {
+test "a skipped folder may cover any of the library's packages, or all of them" with scenarios {
   (path, source) = each(
     ("a.go", "package exp; var V int"),
     ("a.go", `package main; func main() {}`),
@@ -1462,7 +1470,7 @@ test "a command that fails on Windows doesn't hide that the library now does" wi
   }
 }
 
-test "nor does that command raise an alarm there" with scenarios {
+test "a command that already failed on Windows raises no alarm there" with scenarios {
   was = `import "syscall"; func F(a int) int { return syscall.Getpid() }`
   expect beside_lock_command(was, was.replace("(a", "(b")) == CommandResult {
     stdout: `
@@ -1677,7 +1685,8 @@ test "a tag whose files have only imports adds no target if one of those fails" 
   expect outcome(run("old new", files)) == (0, "linux/amd64")
 }
 
-test "such a file doesn't hide what else the new version puts behind its tag" with scenarios {
+test "a file of only imports doesn't hide what else the new version puts behind its tag"
+    with scenarios {
   files = go_mods + in_both([
     ("lib.go", "package lib"),
     ("cmd/tools.go", "//go:build extra\n\npackage main; import _ \"x.io/unsupplied\""),
@@ -1910,14 +1919,16 @@ test "no other copy stands in for a package at the library's own path" with scen
     == if remnant.is_there { (0, false) } else { (3, true) }
 }
 
-test "that's unless go.mod requires a module that could hold it" with scenarios {
+test "a copy may stand in at the library's own path if a required module could hold it"
+    with scenarios {
   path = each("example.com", "example.com/lib/sub", `"example.com/lib/sub/x"`)
   requirement = each("require {path} v1.0.0", "require (\n\t{path} latest // indirect\n)")
   remnant = each(Remnant.nothing, :in_module)
   expect run("lib lib", remnant.library(requirement, "use")).exit_code == 0
 }
 
-test "the library's top needn't be a package, and a longer name isn't below it" with scenarios {
+test "no copy stands in for the library's top, but one may for a longer module path"
+    with scenarios {
   (path, exit_code) = each(("example.com/lib", 3), ("example.com/library", 0))
   files: Files = [
     ("lib/go.mod", go_mod_with("")),
@@ -1928,7 +1939,8 @@ test "the library's top needn't be a package, and a longer name isn't below it" 
   expect run("lib lib -I stale", files).exit_code == exit_code
 }
 
-test "the standard library has its own copy of such a package, but just for itself" with scenarios {
+test "only the standard library gets its vendored copy of a package that the library lacks"
+    with scenarios {
   (imports, exit_code) = each((`_ "net"`, 0), (`_ "net"; _ "golang.org/x/net/dns"`, 3))
   files: Files = [
     ("lib/go.mod", "module golang.org/x/net"),
