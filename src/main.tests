@@ -1,8 +1,13 @@
-// These tests run the real main on a simulated disk.
+// These tests run the real main on a simulated disk. Those on one subject are in command/.
 import random
 import server/scenarios { CommandResult }
+import ./command/formulas { Formula, Word }
 import ./command/runs {
   Files, behind, declaring, edited, go_mod_with, go_mods, in_both, outcome, requiring, run, summary,
+}
+import ./command/samples {
+  Item, base_gains_method, broken_hook, hidden_type, hook_file, in_dep, new_dep, old_dep,
+  standard_library, using_dep,
 }
 
 test "a removal and an addition are reported in full, with exit code 1" with scenarios {
@@ -361,8 +366,6 @@ test "a package of the library's own may be called unsafe" with scenarios {
     == (0, [])
 }
 
-const hidden_type = `package lib; type k struct{}; func (k) M() {}`
-
 test "a change to a common file can break a build tag's unchanged file" with scenarios {
   alias = behind("extra", "type K = k")
   files = edited([("lib.go", hidden_type), ("extra.go", alias)], "(k)", "(*k)")
@@ -533,13 +536,6 @@ table builds(constraint: Constraint, system: System) -> Bool {
   _             | _                    => false
 }
 
-// Going from `lax` to `strict` is breaking. For I, so is the reverse.
-table Item  | text: Str | lax: Str                      | strict: Str {
-  function  | "F"       | `func F(a int) {}`            | `func F(renamed int) {}`
-  method    | "T"       | `type T int; func (T) M() {}` | `type T int; func (*T) M() {}`
-  interface | "I"       | `type I interface{}`          | `type I interface{ M() }`
-}
-
 type FileNumber = Int where 0 <= it < 3
 data Placement { file: FileNumber, is_strict: Bool }
 
@@ -622,34 +618,6 @@ test "the report has just the changes that break callers on some system, each wh
   expect result.exit_code == if expected.is_empty() { 0 } else { 1 }
 }
 
-type Word = linux | windows | ignore | a | b | c
-data Literal { word: Word, is_negated: Bool }
-
-// A build constraint, which is an "or" of "and"s, or else an "and" of "or"s.
-data Formula { groups: [[Literal; 2]; 2], is_or_of_ands: Bool }
-
-fn Formula.line(self) -> Text {
-  (outer, inner) = if @is_or_of_ands { (" || ", " && ") } else { (" && ", " || ") }
-  @groups
-    .map(group => {
-      words = group.map(literal => "{if literal.is_negated { "!" } else { "" }}{literal.word.name}")
-      "({words.join(inner)})"
-    })
-    .join(outer)
-}
-
-fn Formula.holds(self, set: [Word]) -> Bool {
-  counts = @groups.map(group => group.count(literal => set.has(literal.word) != literal.is_negated))
-  if @is_or_of_ands { counts.has(2) } else { not counts.has(0) }
-}
-
-// Tries each system with every mix of the tags.
-fn Formula.has_callers(self) -> Bool {
-  var callers: List<List<Word>> = [[:linux], [:windows], []]
-  for tag in [Word.a, :b, :c] { callers += callers.map(set => set + [tag]) }
-  callers.any(set => @holds(set))
-}
-
 test "whatever it takes to build a file, the rules hold just if some caller can" (formula: Formula)
     with scenarios {
   set_time_limit(120s)
@@ -685,18 +653,6 @@ test "an unbuilt file's advice is to name a target just if there's one that buil
   expect result.exit_code == 3
   expect result.stdout.contains("Name a target that builds it") == formula.has_callers()
   expect result.stdout.contains("check it by hand") == not formula.has_callers()
-}
-
-// What follows is about --modules.
-
-const old_dep = "require example.com/dep v1.0.0"
-const new_dep = "require example.com/dep v1.1.0"
-
-fn using_dep(code: Str) -> Text { "package lib\nimport \"example.com/dep\"\n{code}\n" }
-
-// Returns a file of example.com/dep in each of its two versions.
-fn in_dep(name: Str, was: Str, now: Str) -> Files {
-  [("mods/example.com/dep@v1.0.0/{name}", was), ("mods/example.com/dep@v1.1.0/{name}", now)]
 }
 
 fn dep_gains_method() -> Files {
@@ -884,15 +840,6 @@ test "a bad requirement ends the run with 2, but only with --modules" with scena
   expect run("old old --modules nowhere", files)
     == CommandResult { exit_code: 2, stderr: "willbreak: \"nowhere\": no such file or folder\n" }
 }
-
-const standard_library: Files = [
-  ("std/go.mod", "module std"),
-  (
-    "std/net/net.go",
-    `package net; import "golang.org/x/net/dns"; type Answer struct{ Header dns.Header }`,
-  ),
-  ("std/vendor/golang.org/x/net/dns/dns.go", `package dns; type Header struct{}`),
-]
 
 const x_net = "require golang.org/x/net v0.1.0"
 
@@ -1192,8 +1139,6 @@ test "a module is judged just as a vendored copy of it is" (formula: Formula, it
       .replace("new/vendor/example.com/dep", "mods/example.com/dep@v1.1.0")
 }
 
-// What follows is about --skip.
-
 test "changes to a skipped package are left out" with scenarios {
   files = go_mods + [
     ("old/lib.go", declaring("lib", [`func Open() {}`])),
@@ -1438,8 +1383,6 @@ test "another module's package isn't skipped for having the folder's name" with 
   ) == (1, ["new/vendor/exp/a.go:1:19: exp.T: its underlying type changed"])
 }
 
-// What follows is about packages whose old version fails on a target.
-
 const std_with_flock: Files = [
   ("std/go.mod", "module std"),
   ("std/syscall/syscall.go", `package syscall; func Getpid() int { return 1 }`),
@@ -1480,32 +1423,6 @@ test "a command that already failed on Windows raises no alarm there" with scena
 
       `,
   }
-}
-
-// The library's interface `base` gains a method, and all the `common` files stay as they are.
-fn base_gains_method(common: Files) -> Files {
-  go_mods + in_both(common) + [
-    ("old/lib.go", "package lib\n\ntype base interface\{ A() }\n"),
-    ("new/lib.go", "package lib\n\ntype base interface\{ A(); B() }\n"),
-  ]
-}
-
-fn hook_file(tag: Str, import_line: Str = "") -> (Text, Text) {
-  ("hook.go", "//go:build {tag}\n\npackage lib\n\n{import_line}type Hook interface\{ base }\n")
-}
-
-// The report's first section, if hook.go is behind the tag and declares Hook on that line.
-fn broken_hook(tag: Str, line: Int) -> Text {
-  """
-    Breaking changes (1)
-      new/hook.go:{line}:6: lib.Hook.B: the method was added to an interface that outsiders can implement
-          It comes by embedding from new/lib.go:3:27.
-          Only for linux/amd64,{tag}.
-          Code that uses a type of its own as this interface stops compiling, until that type has the method.
-          For example: func _(v interface\{ A() }) \{ var _ lib.Hook = v }
-
-
-    """
 }
 
 test "a command's import doesn't hide a break behind a tag" with scenarios {
@@ -1718,8 +1635,6 @@ test "a missing module is reported even if just a command needs it there" with s
   expect summary(result).1[0].ends_with("the module wasn't supplied")
 }
 
-// What follows is about cgo.
-
 test "a break in a file that imports C is found, and the import is undecided" with scenarios {
   files = base_gains_method([hook_file("cgo", "import \"C\"\n\n")])
   expect run("old new", files) == CommandResult {
@@ -1833,8 +1748,6 @@ test "if the library needs what only an import's C files declare, that's undecid
   expect outcome(result) == (1, "linux/amd64 linux/amd64,cgo")
   expect result.stdout.contains("Undecided (2)")
 }
-
-// What follows is about imports of packages that the library no longer has.
 
 const uses_x = "package lib\n\nimport \"example.com/lib/internal/x\"\n\nfunc F() \{ x.G() }\n"
 const package_x = `package x; func G() {}`
