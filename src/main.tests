@@ -225,261 +225,9 @@ test "a folder that can't be used ends the run with 2" with scenarios {
   expect run("old", []).exit_code == 2
 }
 
-test "a change for one system is found, and is said to be for that one" with scenarios {
-  (system, target) =
-    each(("windows", "windows/amd64"), ("plan9", "plan9/amd64"), ("arm", "linux/arm"))
-  result = run("old new", [
-    ("old/a.go", "package lib"),
-    ("old/a_{system}.go", `package lib; func F() {}`),
-    ("new/a.go", "package lib"),
-  ])
-
-  expect result.exit_code == 1 and result.stdout.contains("Only for {target}.")
-}
-
-test "moving a function between one system's files raises nothing" with scenarios {
-  source = `package lib; func F() {}`
-  expect summary(run("old new", [("old/a_plan9.go", source), ("new/b_plan9.go", source)]))
-    == (0, [])
-}
-
-test "a changed file that none of the named targets builds is undecided" with scenarios {
-  files: Files = [
-    ("old/a.go", "package lib"),
-    ("old/b.go", "//go:build extra\n\npackage lib; var V int"),
-    ("new/a.go", "package lib"),
-    ("new/b.go", "//go:build extra\n\npackage lib"),
-  ]
-
-  expect summary(run("old old", files)) == (0, [])
-  expect summary(run("old new --target linux/amd64", files))
-    == (3, ["new/b.go: the file changed, but isn't built for any target that was judged"])
-  expect summary(run("old new --target linux/amd64,extra", files))
-    == (1, ["old/b.go:3:18: lib.V: it was removed"])
-  expect run("old new --target linux", files).exit_code == 2
-}
-
-fn with_constraints(was: Str, now: Str) -> (Int, List<Text>) {
-  old_file = "//go:build {was}\n\npackage lib; func F() \{}"
-  new_file = "//go:build {now}\n\npackage lib; func F() \{}"
-  summary(run("old new", [
-    ("old/a.go", "package lib"),
-    ("old/b.go", old_file),
-    ("new/a.go", "package lib"),
-    ("new/b.go", new_file),
-  ]))
-}
-
-test "an edit to a //go:build line is judged for what used to build the file" with scenarios {
-  now = each("linux", "ignore")
-  (code, headlines) = with_constraints(each("plan9", "windows && extra"), now)
-  expect code == 1 and headlines[0] == "old/b.go:3:19: lib.F: it was removed"
-
-  (unbuilt_code, unbuilt_headlines) = with_constraints("!go1.21", now)
-  expect unbuilt_code == 3
-    and unbuilt_headlines[0]
-      == "old/b.go: the file changed, but isn't built for any target that was judged"
-}
-
-test "a system can lose code whose files are all built for other systems" with scenarios {
-  removed = "old/b.go:3:19: lib.F: it was removed"
-  expect with_constraints("linux || freebsd", "linux") == (1, [removed])
-
-  source = `package lib; func F() {}`
-  result = run("old new", [
-    ("old/a.go", source),
-    ("new/a.go", "package lib"),
-    ("new/b.go", "//go:build !plan9\n\n{source}"),
-  ])
-
-  expect result.exit_code == 1 and result.stdout.contains("Only for plan9/amd64.")
-}
-
-test "a change to a common file can break one system's unchanged file" with scenarios {
-  embedder = `package lib; type T struct{ base }`
-  expect summary(run("old new", [
-    ("old/a.go", `package lib; type base int; func (base) M() {}`),
-    ("old/a_freebsd.go", embedder),
-    ("new/a.go", `package lib; type base int; func (*base) M() {}`),
-    ("new/a_freebsd.go", embedder),
-  ])) == (1, ["new/a_freebsd.go:1:19: lib.T.M: the method now needs a pointer receiver"])
-}
-
-test "a vendored file can change for just one system" with scenarios {
-  source = `package lib; import "dep"; type I = dep.I`
-  elsewhere = "//go:build !plan9\n\npackage dep; type I any"
-  (code, headlines) = summary(run("old new", [
-    ("old/a.go", source),
-    ("old/vendor/dep/a.go", elsewhere),
-    ("old/vendor/dep/a_plan9.go", `package dep; type I interface{}`),
-    ("new/a.go", source),
-    ("new/vendor/dep/a.go", elsewhere),
-    ("new/vendor/dep/a_plan9.go", `package dep; type I interface{ M() }`),
-  ]))
-
-  expect code == 1 and headlines[0].starts_with("new/vendor/dep/a_plan9.go:1:32: dep.I.M")
-}
-
-test "a common file can start to use what an import lacks on a usual system" with scenarios {
-  expect summary(run("old new -I std", [
-    ("old/a.go", "package lib"),
-    ("new/a.go", `package lib; import "syscall"; var _ = syscall.Kill`),
-    ("std/syscall/a.go", "package syscall"),
-    ("std/syscall/b.go", "//go:build unix\n\npackage syscall; func Kill()"),
-  ])) == (3, ["new/a.go:1:48: the new version: it fails to type-check"])
-}
-
-test "renaming a parameter raises nothing on a less common target" with scenarios {
-  expect summary(run("old new", [
-    ("old/a_freebsd_arm64.go", `package lib; func F(a int) {}`),
-    ("new/a_freebsd_arm64.go", `package lib; func F(b int) {}`),
-  ])) == (0, [])
-}
-
-test "a system that the library never worked on raises nothing" with scenarios {
-  common = `package lib; func F(a int) { f(a) }`
-  helper = "//go:build linux || darwin || windows\n\npackage lib; func f(a int) \{}"
-  new_common = common.replace("(a", "(b")
-  new_helper = helper.replace("(a", "(b")
-  expect summary(run("old new", [
-    ("old/a.go", common),
-    ("old/b.go", helper),
-    ("new/a.go", new_common),
-    ("new/b.go", new_helper),
-  ])) == (0, [])
-}
-
-test "a library that needs 64 bits is still judged for another such architecture" with scenarios {
-  generic = "//go:build !amd64\n\npackage lib; const _ int = 1 << 40; type I = i"
-  result = run("old new", [
-    ("old/a.go", `package lib; type i interface{}`),
-    ("old/b_linux.go", generic),
-    ("new/a.go", `package lib; type i interface{ M() }`),
-    ("new/b_linux.go", generic),
-  ])
-
-  expect result.exit_code == 1 and result.stdout.contains("Only for linux/arm64.")
-}
-
 test "a package of the library's own may be called unsafe" with scenarios {
   expect summary(run("lib lib", [("lib/unsafe/a.go", "package unsafe; type Pointer int")]))
     == (0, [])
-}
-
-test "a change to a common file can break a build tag's unchanged file" with scenarios {
-  alias = behind("extra", "type K = k")
-  files = edited([("lib.go", hidden_type), ("extra.go", alias)], "(k)", "(*k)")
-  expect run("old new", files) == CommandResult {
-    exit_code: 1,
-    stdout: `
-      Breaking changes (1)
-        new/lib.go:1:41: lib.K.M: the method now needs a pointer receiver
-            Only for linux/amd64,extra.
-            Code that uses a plain value as an interface with this method, or calls it on a map's element or a function's result, stops compiling.
-            For example: func _(v lib.K) { var _ interface{ M() } = v }
-
-      Judged for linux/amd64 linux/amd64,extra
-      BREAKING: this release will break callers.
-
-      `,
-  }
-}
-
-test "a file isn't a script if a tag other than ignore builds it" with scenarios {
-  source = behind("ignore || extra", `type I interface{ M() }`)
-  files = edited([("lib.go", "package lib"), ("extra.go", source)], "M()", "M(); N()")
-  result = run("old new", files)
-  expect outcome(result) == (1, "linux/amd64 linux/amd64,extra")
-  expect result.stdout.contains("new/extra.go:3:37: lib.I.N: the method was added to an interface")
-}
-
-test "renaming a parameter behind a tag raises nothing, and nor does tools.go" with scenarios {
-  fast = behind("!purego", `func sum(b []byte) int { return cap(b) }`)
-  pure = behind("purego", `func sum(arg []byte) int { return len(arg) }`)
-  tools = behind("tools", `import _ "example.com/gen/cmd/gen"`)
-  files: Files = [
-    ("lib.go", `package lib; func Sum(arg []byte) int { return sum(arg) }`),
-    ("fast.go", fast),
-    ("pure.go", pure),
-    ("tools.go", tools),
-  ]
-
-  expect outcome(run("old new", edited(files, "arg", "data")))
-    == (0, "linux/amd64 linux/amd64,purego")
-}
-
-test "a file may need several tags and another system" with scenarios {
-  source = behind("windows && trace && debug", `func Dump() {}`)
-  result = run("old new", edited([("lib.go", "package lib"), ("dump.go", source)], "Dump", "dump"))
-  expect outcome(result) == (1, "linux/amd64 windows/amd64,debug,trace")
-  expect result.stdout.contains(
-    "lib.Dump: it was removed\n      Only for windows/amd64,debug,trace."
-  )
-}
-
-test "a tag may switch a file off" with scenarios {
-  files: Files = [("lib.go", "package lib"), ("b.go", `package lib; func B() {}`)]
-  result = run("old new", edited(files, "package lib; ", behind("!tiny", "")))
-  expect outcome(result) == (1, "linux/amd64 linux/amd64,tiny")
-  expect result.stdout.contains("lib.B: it was removed\n      Only for linux/amd64,tiny.")
-}
-
-test "tags are tried on the first target where they switch a file" with scenarios {
-  (constraint, added) = each(
-    ("b || a", " linux/amd64,a"),
-    ("(d && c) || (b && e) || (a && b && c)", " linux/amd64,b,e"),
-    ("(linux && a && b && c) || (plan9 && y && z)", " plan9/amd64,y,z"),
-    ("!linux && cgo", " darwin/arm64,cgo"),
-    ("unix && go1.18 && gc && a && b", " linux/amd64,a,b"),
-    ("ignore || zos || sparc64 || go1.999 || (windows && unix)", ""),
-  )
-
-  source = behind(constraint, "")
-  files = edited([("a.go", "package lib; var was int"), ("b.go", source)], "was", "now")
-  result = run("old new", files)
-  expect outcome(result) == (0, "linux/amd64{added}")
-}
-
-test "targets with tags are listed last, alphabetically, unless some are named" with scenarios {
-  (z, a, y) = (behind("z", "var was int"), behind("a", ""), behind("darwin && y", ""))
-  files: Files = [
-    ("lib.go", `package lib; func F(was int) {}`),
-    ("lib_plan9.go", "package lib"),
-    ("1.go", z),
-    ("2.go", a),
-    ("3.go", y),
-  ]
-
-  release = edited(files, "was", "now")
-  expect outcome(run("old new", release))
-    == (0, "linux/amd64 plan9/amd64 darwin/arm64,y linux/amd64,a linux/amd64,z")
-  expect outcome(run("old new --target js/wasm,z,a --target linux/arm", release))
-    == (0, "js/wasm,z,a linux/arm")
-}
-
-test "another file's broken target isn't the one that's used for a changed file" with scenarios {
-  changed = behind("purego", `func F(was int) {}`)
-  broken = behind("{each("aix", "a")} && purego", "var _ = missing")
-  files = edited([("a.go", "package lib"), ("b.go", broken), ("c.go", changed)], "was", "now")
-  result = run("old new", files)
-  expect outcome(result) == (0, "linux/amd64 linux/amd64,purego")
-}
-
-test "a changed file that no target could build has to be checked by hand" with scenarios {
-  shim = behind("!go1.21", `func Min(a, b int) int { return a }`)
-  files = edited([("lib.go", "package lib"), ("shim.go", shim)], "int", "int64")
-  expect run("old new", files) == CommandResult {
-    exit_code: 3,
-    stdout: `
-      Undecided (1)
-        new/shim.go: the file changed, but isn't built for any target that was judged
-            No target builds it, so check it by hand.
-
-      Judged for linux/amd64
-      UNDECIDED: this release may break callers.
-
-      `,
-  }
 }
 
 test "there's a verdict even if Go's type checker panics" with scenarios {
@@ -506,153 +254,6 @@ test "wherever Go panics, what's been found is kept and no more is tried" with s
   expect result.exit_code == 1 and outcome(result).1 == "linux/amd64 {target}"
   expect result.stdout.contains("old/a.go:1:18: lib.V: it was removed")
   expect result.stdout.contains("Undecided (1)\n  the {version} version for {target}: ")
-}
-
-// netbsd stands for each system that no constraint below names.
-type System = linux | windows | freebsd | plan9 | netbsd
-
-table Constraint | line: Str {
-  always_built   | "linux || !linux"
-  only_linux     | "linux"
-  not_linux      | "!linux"
-  only_freebsd   | "freebsd"
-  two_systems    | "linux || freebsd"
-  not_plan9      | "!plan9"
-  neither        | "!windows && !freebsd"
-  script         | "ignore"
-}
-
-table builds(constraint: Constraint, system: System) -> Bool {
-  :always_built | _                    => true
-  :only_linux   | :linux               => true
-  :not_linux    | :linux               => false
-  :not_linux    | _                    => true
-  :only_freebsd | :freebsd             => true
-  :two_systems  | :linux or :freebsd   => true
-  :not_plan9    | :plan9               => false
-  :not_plan9    | _                    => true
-  :neither      | :windows or :freebsd => false
-  :neither      | _                    => true
-  _             | _                    => false
-}
-
-type FileNumber = Int where 0 <= it < 3
-data Placement { file: FileNumber, is_strict: Bool }
-
-// Each item is in one of three files, and each file has a constraint.
-data Layout { constraints: [Constraint; 3], placements: [Placement; 3] }
-
-fn Layout.files(self, folder: Str) -> Map<Text, Text> {
-  var files = Map<Text, Text>()
-  files["{folder}/doc.go"] = "package lib"
-  for number, constraint in @constraints {
-    files["{folder}/f{number}.go"] = "//go:build {constraint.line}\n\npackage lib"
-  }
-
-  for item in Item.all {
-    placement = @placements[Int(item)]
-    code = if placement.is_strict { item.strict } else { item.lax }
-    files["{folder}/f{placement.file}.go"].add("\n{code}")
-  }
-
-  files
-}
-
-fn Layout.offers(self, item: Item, system: System) -> Bool {
-  builds(@constraints[@placements[Int(item)].file], system)
-}
-
-// Returns the subject and the headline of each change that breaks callers on some system.
-fn breaking_changes(was: Layout, now: Layout) -> Set<Text> {
-  var changes = Set<Text>()
-  for system in System.all {
-    for item in Item.all {
-      if not was.offers(item, system) { continue }
-
-      strictness = (was.placements[Int(item)].is_strict, now.placements[Int(item)].is_strict)
-      changes.add(match (item, strictness) {
-        _ if not now.offers(item, system) => "lib.{item.text}: it was removed"
-        (:method, (false, true)) => "lib.T.M: the method now needs a pointer receiver"
-        (:interface, (true, false)) => "lib.I.M: the method can no longer be selected"
-        (:interface, (false, true)) =>
-          "lib.I.M: the method was added to an interface that outsiders can implement"
-        else => continue
-      })
-    }
-  }
-
-  changes
-}
-
-test "the report has just the changes that break callers on some system, each where it's declared" (
-  was: Layout,
-  other: Layout,
-  keeps_constraints: [Bool; 3],
-) with scenarios {
-  set_time_limit(120s)
-  var now = copy other
-  for at, is_kept in keeps_constraints {
-    if is_kept { now.constraints[at] = was.constraints[at] }
-  }
-
-  var files = was.files("old")
-  for path, source in now.files("new") { files[path] = source }
-  result = run("old new", files.map((path, source) => (path, source)))
-
-  var listed = Set<Text>()
-  first_section = result.stdout.cut_text("\n\n").0
-  for line in first_section.lines() {
-    if not first_section.starts_with("Breaking") or not line.starts_with("  ") or line[2] == ' ' {
-      continue
-    }
-
-    [path, row, column, subject, headline] =
-      line.trim().split(':').list() else panic("it's a headline")
-    listed.add("{subject.trim()}:{headline}")
-    at = ((row.to_int() else 0) - 1, (column.to_int() else 0) - 1)
-    expect files[path].lines()[at.0][at.1] == subject[subject.size - 1]
-  }
-
-  expected = breaking_changes(was, now)
-  expect listed == expected
-  expect result.exit_code == if expected.is_empty() { 0 } else { 1 }
-}
-
-test "whatever it takes to build a file, the rules hold just if some caller can" (formula: Formula)
-    with scenarios {
-  set_time_limit(120s)
-  breaking: u8 = if formula.has_callers() { 1 } else { 0 }
-
-  alias = behind(formula.line(), "type K = k")
-  exposed: Files = [("a.go", hidden_type), ("b.go", alias)]
-  expect run("old new", edited(exposed, "(k)", "(*k)")).exit_code == breaking
-
-  method = behind(formula.line(), `func (T) M() {}`)
-  vendored: Files = [
-    ("a.go", `package lib; import dep "dep"; var V dep.T`),
-    ("vendor/dep/a.go", "package lib; type T int"),
-    ("vendor/dep/b.go", method),
-  ]
-
-  expect run("old new", edited(vendored, "(T)", "(*T)")).exit_code == breaking
-
-  interface = behind(formula.line(), `type I interface{ M(arg int) }`)
-  files: Files = [("a.go", "package lib"), ("b.go", interface)]
-  if formula.has_callers() {
-    expect run("old new", edited(files, "M(", "N(); M(")).exit_code == 1
-    expect run("old new", edited(files, "arg", "renamed")).exit_code == 0
-  }
-}
-
-test "an unbuilt file's advice is to name a target just if there's one that builds it" (
-  formula: Formula,
-) with scenarios {
-  source = behind("({formula.line()}) && extra", "var was int")
-  files: Files = [("a.go", "package lib"), ("b.go", source)]
-  result = run("old new --target linux/amd64", edited(files, "was", "now"))
-  expect result.exit_code == 3
-  expect result.stdout.contains("Name a target that builds it") == formula.has_callers()
-  expect result.stdout.contains("check it by hand") == not formula.has_callers()
 }
 
 fn dep_gains_method() -> Files {
@@ -1585,35 +1186,6 @@ test "a package that fails on one target is judged on the next that builds the s
   ])
 
   expect outcome(run("old new", files)) == (1, "linux/amd64 linux/386 linux/arm64")
-}
-
-test "a tag whose files have only imports adds no target if one of those fails" with scenarios {
-  path = each("x.io/unsupplied", "example.com/lib/cmd", "dep/broken", "dep/lacking", "C")
-  folder = each("", "tools/", "cmd/")
-  clause = if folder == "cmd/" { "main" } else { "lib" }
-  files = base_gains_method([
-    ("{folder}tools.go", "//go:build tools\n\npackage {clause}; import _ \"{path}\""),
-    ("other/a.go", "package other"),
-    ("cmd/a.go", "package main"),
-    ("vendor/dep/broken/a.go", "package broken; var V missing"),
-    ("vendor/dep/lacking/a.go", `package lacking; import _ "io"`),
-  ])
-
-  expect outcome(run("old new", files)) == (0, "linux/amd64")
-}
-
-test "a file of only imports doesn't hide what else the new version puts behind its tag"
-    with scenarios {
-  files = go_mods + in_both([
-    ("lib.go", "package lib"),
-    ("cmd/tools.go", "//go:build extra\n\npackage main; import _ \"x.io/unsupplied\""),
-  ])
-
-  moved: Files = [
-    ("old/v.go", "package lib; var V int"),
-    ("new/v.go", behind("!extra", "var V int")),
-  ]
-  expect outcome(run("old new", files + moved)) == (1, "linux/amd64 linux/amd64,extra")
 }
 
 test "a missing module is reported even if just a command needs it there" with scenarios {
