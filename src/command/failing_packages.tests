@@ -1,8 +1,7 @@
 // Which packages are judged on a target where some of the old version's fail to type-check.
 import random
 import server/scenarios { CommandResult }
-import ./formulas { Word }
-import ./runs { Files, behind, edited, go_mods, in_both, outcome, requiring, run, summary }
+import ./runs { Files, behind, declaring, go_mods, in_both, outcome, requiring, run, summary }
 import ./samples { base_gains_method, broken_hook, hook_file, old_dep }
 
 const std_with_flock: Files = [
@@ -207,6 +206,54 @@ test "a package that fails on one target is judged on the next that builds the s
   ])
 
   expect outcome(run("old new", files)) == (1, "linux/amd64 linux/386 linux/arm64")
+}
+
+test "a package that needs 64 bits is judged on arm64, though 386 was judged without it"
+    with scenarios {
+  hook = declaring("lib", ["const big int = 1 << 40", `type Hook interface{ base }`])
+  files = base_gains_method([
+    ("hook.go", "//go:build linux && !amd64\n\n{hook}"),
+    ("util/util.go", declaring("util", [`func Help() {}`])),
+  ])
+
+  expect run("old new", files) == CommandResult {
+    exit_code: 1,
+    stdout: `
+      Breaking changes (1)
+        new/hook.go:7:6: lib.Hook.B: the method was added to an interface that outsiders can implement
+            It comes by embedding from new/lib.go:3:27.
+            Only for linux/arm64.
+            Code that uses a type of its own as this interface stops compiling, until that type has the method.
+            For example: func _(v interface{ A() }) { var _ lib.Hook = v }
+
+      Judged for linux/amd64 linux/386 linux/arm64
+      BREAKING: this release will break callers.
+
+      `,
+  }
+}
+
+test "a package with no callers on a target counts there once a judged one imports it"
+    with scenarios {
+  lock = declaring("lock", [`import "syscall"`, `func Take() { syscall.Flock(0, 0) }`])
+  files = go_mods + in_both([("lock/lock.go", lock)]) + [
+    ("old/lib.go", declaring("lib", [`func F() {}`])),
+    ("new/lib.go", declaring("lib", [`import "example.com/lib/lock"`, `func F() { lock.Take() }`])),
+  ]
+
+  expect run("old new --imports std", files + std_with_flock) == CommandResult {
+    exit_code: 3,
+    stdout: `
+      Undecided (1)
+        new/lock/lock.go:5:23: the new version: it fails to type-check
+            undefined: syscall.Flock
+            Only for windows/amd64.
+
+      Judged for linux/amd64 windows/amd64
+      UNDECIDED: this release may break callers.
+
+      `,
+  }
 }
 
 test "a missing module is reported even if just a command needs it there" with scenarios {

@@ -1,6 +1,6 @@
 // Where an import is found, and when no copy of it will do.
 import server/scenarios { CommandResult }
-import ./runs { Files, behind, go_mod_with, go_mods, in_both, run, summary }
+import ./runs { Files, behind, declaring, go_mod_with, go_mods, in_both, requiring, run, summary }
 import ./samples { standard_library }
 
 const uses_x = "package lib\n\nimport \"example.com/lib/internal/x\"\n\nfunc F() \{ x.G() }\n"
@@ -160,4 +160,46 @@ test "only the standard library gets its vendored copy of a package that the lib
 
   result = run("lib lib -I std {each("", "--modules std")}", files + standard_library)
   expect result.exit_code == exit_code and not result.stdout.contains("std/")
+}
+
+test "each import that fails is given its own reason" with scenarios {
+  imports = """
+    import (
+    \t_ "example.com/dep"
+    \t_ "example.com/lib/cmd"
+    \t_ "example.com/lib/gone"
+    \t_ "example.com/lib/testdata/x"
+    \t_ "other.org/y"
+    )
+    """
+
+  common = in_both([
+    ("cmd/main.go", declaring("main", [`func main() {}`])),
+    ("testdata/x/x.go", declaring("x", ["const X = 1"])),
+  ])
+
+  files = requiring("", "require example.com/dep v1.0.0") + common + [
+    ("old/lib.go", declaring("lib", [`func F() {}`])),
+    ("new/lib.go", declaring("lib", [imports, `func F() {}`])),
+    ("mods/README", "empty\n"),
+  ]
+
+  expect run("old new --modules mods", files) == CommandResult {
+    exit_code: 3,
+    stdout: `
+      Undecided (4)
+        new/go.mod:5:9: example.com/dep@v1.0.0: the module wasn't supplied
+            Fetch it with go mod download, or add a folder that has it with --modules.
+        new/lib.go:5:4: the new version: it fails to type-check
+            could not import example.com/lib/cmd (it's a command)
+        new/lib.go:6:4: the new version: it fails to type-check
+            could not import example.com/lib/gone (the library has no such package)
+        new/lib.go:8:4: the new version: it fails to type-check
+            could not import other.org/y (it isn't in the supplied folders; add one with --imports)
+
+      Judged for linux/amd64
+      UNDECIDED: this release may break callers.
+
+      `,
+  }
 }
