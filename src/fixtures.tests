@@ -16,16 +16,15 @@ pub fn packages(source: Str) -> List<SourcePackage> {
     import_path: Text = if is_own { folder } else { before }
     id: Text = if is_own { ".{folder.trim_prefix("lib")}" } else { import_path }
     clause = "package {folder.cut_last('/').1 else "lib"}; "
-    edit package = by_folder.get_or_insert(id, SourcePackage {
+    file = File { path, source: concat([clause, body else ""]) }
+    by_folder[id] = SourcePackage {
       id,
       import_path,
       is_own,
-      files: [],
+      files: (by_folder.get(id)?.files else []) + [file],
       assembly: [File { path: "a.s", source: [] }],
       is_skipped: path.starts_with("exp/"),
-    })
-
-    package.files.push(File { path, source: concat([clause, body else ""]) })
+    }
   }
 
   by_folder.values()

@@ -229,10 +229,10 @@ func (i importer) Import(importPath string) (*types.Package, error) {
 		return nil, errors.New("code that uses cgo can't be checked")
 	}
 	source := i.find(importPath)
-	if source.IsGone {
+	if source.Supply == SupplyGone {
 		return nil, errors.New("the library has no such package")
 	}
-	if len(source.Files) == 0 {
+	if source.Supply != SupplySupplied {
 		return nil, errors.New("it isn't in the supplied folders; add one with --imports")
 	}
 	if i.from.IsOwn && !mayImport(i.from, source) {
@@ -252,11 +252,13 @@ func (i importer) find(importPath string) SourcePackage {
 	return i.checker.sources[importPath]
 }
 
-func (i importer) isMissing(importPath string) bool { return i.find(importPath).IsMissing }
+func (i importer) isMissing(importPath string) bool {
+	return i.find(importPath).Supply == SupplyModuleMissing
+}
 
 // isAbsent says that the go command may well find the import, though we can't.
 func (i importer) isAbsent(importPath string) bool {
-	return importPath == "C" || i.find(importPath).IsUnsupplied || i.isMissing(importPath)
+	return importPath == "C" || i.find(importPath).Supply == SupplyUnsupplied || i.isMissing(importPath)
 }
 
 // errorStarts has how each of some errors starts, by position.

@@ -8,6 +8,14 @@ import ./go_mod { Requirement }
 
 pub data File { path: Text, source: List<u8> }
 
+// What became of the search for a package's files.
+pub type Supply =
+  | supplied
+  | no_files  // Its module or its folder has none, or none for the target. Go would refuse it.
+  | gone  // Only the library could have it, and doesn't. Go would refuse it too.
+  | unsupplied  // No supplied folder has it, or all its files import C. Go may well build it.
+  | module_missing  // No cache has its module. judge.stet reports that, in place of Go's errors.
+
 // `id` is what matches a package across versions. It's the folder, as in . or ./sub, for one of
 // the library's own, so that it survives a change of module path. For others it's the import path,
 // or with --modules, vendor/PATH for a copy in the standard library.
@@ -15,15 +23,11 @@ pub data SourcePackage {
   id: Text,
   import_path: Text,
   is_own: Bool,
-  files: List<File>,            // empty if it wasn't found, or isn't built
-  is_unsupplied: Bool = false,  // if so, no supplied folder has it, or all its files import C
-  is_gone: Bool = false,        // if so, only the library could have it, and doesn't
+  files: List<File>,
+  supply: Supply = :supplied,
+  module: Requirement? = none,  // the required module that it belongs to
   cgo_names: List<Text> = [],   // with the cgo tag, what its files that import C would declare
   is_standard: Bool = false,    // if so, it imports PATH from vendor/PATH where there is one
-
-  // The required module that it belongs to. If that's missing, Go leaves it to us to say so.
-  module: Requirement? = none,
-  is_missing: Bool = false,
 
   // The rest are only given for the library's own packages.
   module_path: Text = "",     // as in go.mod, or empty if there's none
@@ -31,6 +35,8 @@ pub data SourcePackage {
   assembly: List<File> = [],  // its .s and .syso files
   is_skipped: Bool = false,   // if so, code that imports it has no promise on this target
 }
+  where (supply == :supplied) == not files.is_empty(),
+    supply != :module_missing or module is not none
 
 // What a program is built for, such as linux and amd64, with any build tags.
 pub data Target { system: Text, architecture: Text, tags: List<Text> = [] }

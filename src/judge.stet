@@ -88,7 +88,7 @@ fn judge_described(
 
 spec fn reports_missing(found: [Finding], packages: [SourcePackage]) -> Bool {
   every package in packages {
-    if package.is_missing and package.module is some(module) {
+    if package.supply == :module_missing and package.module is some(module) {
       any finding in found {
         finding.ruling == :undecided(:module_missing) and finding.position == module.position
       }
@@ -101,7 +101,12 @@ fn missing_modules(packages: [SourcePackage]) -> List<Finding> {
   claim reports_missing(result, packages)
   claim every finding in result { finding.ruling is :undecided(_) }
 
-  missing = packages.filter_map(package => if package.is_missing { package.module } else { none })
+  missing = packages.filter_map(package => if package.supply == :module_missing {
+    package.module
+  } else {
+    none
+  })
+
   Set.of(missing).keys().sorted_by(module => module.position.line).map(module => Finding {
     ruling: :undecided(:module_missing),
     subject: "{module.path}@{module.version}",

@@ -2,7 +2,7 @@
 import io
 import ./api { Position }
 import ./go_mod { GoMod, Requirement }
-import ./golang { File, Go, SourcePackage, Target, is_built }
+import ./golang { File, Go, SourcePackage, Supply, Target, is_built }
 import ./modules { cache_folder, owner }
 import ./outline
 import ./targets { is_left_out }
@@ -138,7 +138,7 @@ pub fn Library.gather(
           gathered.push(SourcePackage { ..built, is_skipped: true })
         } else if own.files.all(file => is_left_out(file))
             and @own_folder(import_path) is not none {
-          gathered.push(SourcePackage { ..own, is_own: false, files: [], is_gone: true })
+          gathered.push(SourcePackage { ..own, is_own: false, files: [], supply: :gone })
         }
 
         continue
@@ -181,6 +181,8 @@ fn built_own(package: SourcePackage, target: Target, edit imports: Set<Text>) ->
 // There's no C compiler here, so other people's cgo files are left out. With the cgo tag, such a
 // package is taken as it's built without cgo, unless that would lose other files too.
 fn built_import(package: SourcePackage, target: Target, edit imports: Set<Text>) -> SourcePackage {
+  if package.supply != :supplied { return package }
+
   var built = Selection(package.files, target), cgo_names = List<Text>()
   uses_c = not built.with_c.is_empty()
   if uses_c and target.tags.has("cgo") {
@@ -193,8 +195,15 @@ fn built_import(package: SourcePackage, target: Target, edit imports: Set<Text>)
   }
 
   imports.extend(built.imports)
-  is_unsupplied = package.is_unsupplied or uses_c and built.files.is_empty()
-  SourcePackage { ..package, files: built.files, cgo_names, is_unsupplied }
+  supply: Supply = if not built.files.is_empty() {
+    :supplied
+  } else if uses_c {
+    :unsupplied
+  } else {
+    :no_files
+  }
+
+  SourcePackage { ..package, files: built.files, cgo_names, supply }
 }
 
 // The files that a target builds, with their imports. Those that import C are kept apart.
@@ -217,8 +226,7 @@ fn Selection.new(files: [File], target: Target) -> Selection {
   built
 }
 
-// Returns a package that isn't the library's own, with its files for every target. It has none if
-// it can't be found.
+// Returns a package that isn't the library's own, with its files for every target.
 pub fn Library.find(self, import_roots: [Root], import_path: Str) -> SourcePackage {
   // No other copy stands in for a required module, even if that's missing.
   claim if succeeds and owner(@required, import_path) is some(module) {
@@ -226,26 +234,36 @@ pub fn Library.find(self, import_roots: [Root], import_path: Str) -> SourcePacka
       and result.module == module
       and any find_in_module(_, wanted, _) returned files {
         wanted == module
-          and result.is_missing == (files is none)
+          and (result.supply == :module_missing) == (files is none)
           and result.files == (files else [])
       }
   }
 
-  package = SourcePackage { id: import_path, import_path, is_own: false, files: [] }
-  if owner(@required, import_path) is some(module) {
-    files = find_in_module(@caches, module, import_path)
-    return SourcePackage { ..package, files: files else [], module, is_missing: files is none }
+  unfound = SourcePackage {
+    id: import_path,
+    import_path,
+    is_own: false,
+    files: [],
+    supply: :unsupplied,
   }
 
-  if @lacks(import_path) { return SourcePackage { ..package, is_gone: true } }
+  if owner(@required, import_path) is some(module) {
+    files = find_in_module(@caches, module, import_path)
+      else return SourcePackage { ..unfound, module, supply: :module_missing }
 
-  (root, below, files) = find_import(@roots_for(import_roots, import_path), import_path)
-    else return SourcePackage { ..package, is_unsupplied: true }
+    supply: Supply = if files.is_empty() { :no_files } else { :supplied }
+    return SourcePackage { ..unfound, module, files, supply }
+  }
+
+  if @lacks(import_path) { return SourcePackage { ..unfound, supply: :gone } }
+
+  (root, below, files) =
+    find_import(@roots_for(import_roots, import_path), import_path) else return unfound
 
   // The standard library's vendored copies go by their folders, to tell them from a module's.
   is_standard = root.is_standard()
   id = if is_standard and not @caches.is_empty() { below } else { import_path }
-  SourcePackage { ..package, id, files, is_standard }
+  SourcePackage { ..unfound, id, files, is_standard, supply: :supplied }
 }
 
 // Returns whether only the library itself could supply the import, and it doesn't. Go can import a

@@ -162,7 +162,7 @@ fn survey(old_source: [SourcePackage], tools: [File], target: Target) -> Survey?
 
   import_paths = tools.flat_map(file => Go.read_header(file, target).imports)
   imported = old_source.filter(package => import_paths.has(package.import_path))
-  if imported.any(package => package.is_missing) { return none }
+  if imported.any(package => package.supply == :module_missing) { return none }
 
   version = Version(checker.describe(old_source, target.architecture, "the old version"))
   packages = version.api.packages
@@ -269,7 +269,7 @@ fn changed_in_modules(before: Library, after: Library, import_roots: [Root]) -> 
 
     was = before.find(import_roots, import_path)
     now = after.find(import_roots, import_path)
-    if was.is_missing or now.is_missing {
+    if was.supply == :module_missing or now.supply == :module_missing {
       unknown.add(import_path)
     } else {
       changed += differences(by_name(was.files), by_name(now.files)).flat_map(files => files)
