@@ -15,11 +15,15 @@ pub data Root { folder: Path, label: Text, prefix: Text, go_mod: GoMod? }
 pub data Library {
   root: Root,
   packages: List<SourcePackage>,
-  vendored: List<SourcePackage>,     // all that's below the vendor folder
-  caches: List<Root>,                // the --modules folders
-  required: Map<Text, Requirement>,  // by path, and empty if there are no caches
-  required_paths: List<Text>,        // whether there are or not
+  vendored: List<SourcePackage>,  // all that's below the vendor folder
+  requirements: Requirements,
 }
+
+// What go.mod requires. With --modules each module is looked for in the caches, by its path and
+// version. Without, only the paths matter, and no line is refused.
+pub type Requirements =
+  | from_caches(caches: List<Root>, by_path: Map<Text, Requirement>)
+  | paths_only(List<Text>)
 
 pub data NoModulePath { file: Text }
 
@@ -46,13 +50,7 @@ pub fn Root.module_position(self) -> Position? {
 }
 
 pub fn read_library(take root: Root, caches: [Root]) -> Library {
-  go_mod_text: Text = if root.go_mod is none { "" } else { io.read_text("{root.folder}/go.mod") }
-  required_paths = go_mod.required_paths(go_mod_text)
-  var required = Map<Text, Requirement>()
-  if not caches.is_empty() {
-    required = go_mod.requirements(go_mod_text, "{root.label}/go.mod")
-  }
-
+  requirements = read_requirements(root, caches)
   var packages = List<SourcePackage>()
   add_own_packages(root, "", edit packages)
 
@@ -61,8 +59,29 @@ pub fn read_library(take root: Root, caches: [Root]) -> Library {
     add_vendored_packages(root, "", edit vendored)
   }
 
-  Library { root, packages, vendored, caches, required, required_paths }
+  Library { root, packages, vendored, requirements }
 }
+
+fn read_requirements(root: Root, caches: [Root]) -> Requirements {
+  text: Text = if root.go_mod is none { "" } else { io.read_text("{root.folder}/go.mod") }
+  if caches.is_empty() { return :paths_only(go_mod.required_paths(text)) }
+
+  :from_caches(caches, go_mod.requirements(text, "{root.label}/go.mod"))
+}
+
+pub fn Requirements.paths(self) -> List<Text> {
+  match self {
+    :from_caches(_, by_path) => by_path.keys()
+    :paths_only(paths) => paths
+  }
+}
+
+// Returns the module that an import is taken from. Without --modules, there's none.
+pub fn Library.module_for(self, import_path: Str) -> Requirement? {
+  if @requirements is :from_caches(_, by_path) { owner(by_path, import_path) } else { none }
+}
+
+fn Library.uses_caches(self) -> Bool { @requirements is :from_caches(_, _) }
 
 fn add_vendored_packages(root: Root, import_path: Str, edit packages: List<SourcePackage>) {
   below = join("vendor", import_path)
@@ -149,7 +168,7 @@ pub fn Library.gather(
       built = built_import(found, target, edit written)
       for path in written {
         is_vendored = found.is_standard
-          and (not @caches.is_empty() or @lacks(path))
+          and (@uses_caches() or @lacks(path))
           and vendoring_root(import_roots, path) is not none
         imports.add(if is_vendored { "vendor/{path}" } else { path })
       }
@@ -229,7 +248,9 @@ fn Selection.new(files: [File], target: Target) -> Selection {
 // Returns a package that isn't the library's own, with its files for every target.
 pub fn Library.find(self, import_roots: [Root], import_path: Str) -> SourcePackage {
   // No other copy stands in for a required module, even if that's missing.
-  claim if succeeds and owner(@required, import_path) is some(module) {
+  claim if succeeds
+      and @requirements is :from_caches(_, by_path)
+      and owner(by_path, import_path) is some(module) {
     find_import never called
       and result.module == module
       and any find_in_module(_, wanted, _) returned files {
@@ -247,8 +268,9 @@ pub fn Library.find(self, import_roots: [Root], import_path: Str) -> SourcePacka
     supply: :unsupplied,
   }
 
-  if owner(@required, import_path) is some(module) {
-    files = find_in_module(@caches, module, import_path)
+  if @requirements is :from_caches(caches, by_path)
+      and owner(by_path, import_path) is some(module) {
+    files = find_in_module(caches, module, import_path)
       else return SourcePackage { ..unfound, module, supply: :module_missing }
 
     supply: Supply = if files.is_empty() { :no_files } else { :supplied }
@@ -262,7 +284,7 @@ pub fn Library.find(self, import_roots: [Root], import_path: Str) -> SourcePacka
 
   // The standard library's vendored copies go by their folders, to tell them from a module's.
   is_standard = root.is_standard()
-  id = if is_standard and not @caches.is_empty() { below } else { import_path }
+  id = if is_standard and @uses_caches() { below } else { import_path }
   SourcePackage { ..unfound, id, files, is_standard, supply: :supplied }
 }
 
@@ -285,11 +307,16 @@ fn Library.lacks(self, import_path: Str) -> Bool {
 
 // Returns the way to an import's folder, if it's in the library's module and in no required one.
 fn Library.own_folder(self, import_path: Str) -> List<Text>? {
-  if @root.prefix.is_empty() or @required_paths.any(path => way_to(import_path, path) is not none) {
-    return none
-  }
+  if @root.prefix.is_empty() or @requirements.could_hold(import_path) { return none }
 
   way_to(import_path, @root.prefix)
+}
+
+fn Requirements.could_hold(self, import_path: Str) -> Bool {
+  match self {
+    :from_caches(_, by_path) => owner(by_path, import_path) is not none
+    :paths_only(paths) => paths.any(path => way_to(import_path, path) is not none)
+  }
 }
 
 fn way_to(import_path: Str, module_path: Str) -> List<Text>? {

@@ -2,7 +2,6 @@
 import ./api { Health }
 import ./checker
 import ./golang { File, Go, SourcePackage, Target, is_built }
-import ./modules { owner }
 import ./outline
 import ./reach { Reach }
 import ./sources { Library, Root }
@@ -253,13 +252,13 @@ fn changes_in_vendor(before: Library, after: Library) -> List<Change> {
 }
 
 fn may_use_vendored(before: Library, after: Library, import_path: Str) -> Bool {
-  owner(before.required, import_path) is none or owner(after.required, import_path) is none
+  before.module_for(import_path) is none or after.module_for(import_path) is none
 }
 
 // Returns the files that differ in the imported packages whose requirement changed. If the module
 // is missing then any of them may, so the files that import it are returned in their place.
 fn changed_in_modules(before: Library, after: Library, import_roots: [Root]) -> List<File> {
-  required = before.required.keys() + after.required.keys()
+  required = before.requirements.paths() + after.requirements.paths()
   if required.all(path => has_same_module(before, after, path)) { return [] }
 
   reaches = [Reach(before, import_roots, known), Reach(after, import_roots, known)]
@@ -280,8 +279,8 @@ fn changed_in_modules(before: Library, after: Library, import_roots: [Root]) -> 
 }
 
 fn has_same_module(before: Library, after: Library, import_path: Str) -> Bool {
-  was = owner(before.required, import_path)
-  now = owner(after.required, import_path)
+  was = before.module_for(import_path)
+  now = after.module_for(import_path)
   was?.path == now?.path and was?.version == now?.version
 }
 
