@@ -101,10 +101,8 @@ fn missing_modules(packages: [SourcePackage]) -> List<Finding> {
   claim reports_missing(result, packages)
   claim every finding in result { finding.ruling is :undecided(_) }
 
-  missing = packages.filter_map(package => if package.supply == :module_missing {
-    package.module
-  } else {
-    none
+  missing = packages.filter_map(package => {
+    if package.supply == :module_missing { package.module } else { none }
   })
 
   Set.of(missing).keys().sorted_by(module => module.position.line).map(module => Finding {

@@ -1,10 +1,10 @@
 // Reads the supplied folders, and finds in them the packages that a library imports.
 import io
 import ./api { Position }
+import ./builds { Build, build_foreign, build_own }
 import ./go_mod { GoMod, Requirement }
-import ./golang { File, Go, SourcePackage, Supply, Target, is_built }
+import ./golang { File, SourcePackage, Supply, Target }
 import ./modules { cache_folder, owner }
-import ./outline
 import ./targets { is_left_out }
 
 // A folder of packages. Each one's import path is `prefix` and then its path below the folder.
@@ -142,107 +142,59 @@ pub fn Library.gather(
   for package in @packages {
     if left_out.has(package.id) { continue }
 
-    built = built_own(package, target, edit imports) else continue
+    build = build_own(package, target) else continue
     seen.add(package.import_path)
-    gathered.push(built)
+    imports.add_all(build.imports)
+    gathered.push(build.package)
   }
 
   while not imports.is_empty() {
     for import_path in replace(edit imports, Set()) {
       if seen.has(import_path) { continue }
 
+      build = @build_import(import_roots, import_path, target)
       seen.add(import_path)
-      if @packages.first_where(package => package.import_path == import_path) is some(own) {
-        if built_own(own, target, edit imports) is some(built) {
-          gathered.push(SourcePackage { ..built, is_skipped: true })
-        } else if own.files.all(file => is_left_out(file))
-            and @own_folder(import_path) is not none {
-          gathered.push(SourcePackage { ..own, is_own: false, files: [], supply: :gone })
-        }
-
-        continue
-      }
-
-      found = @find(import_roots, import_path)
-      var written = Set<Text>()
-      built = built_import(found, target, edit written)
-      for path in written {
-        is_vendored = found.is_standard
-          and (@uses_caches() or @lacks(path))
-          and vendoring_root(import_roots, path) is not none
-        imports.add(if is_vendored { "vendor/{path}" } else { path })
-      }
-
-      gathered.push(built)
+      imports.add_all(build.imports)
+      gathered.push(build.package)
     }
   }
 
   gathered
 }
 
-// The library's own cgo files are kept, so that they fail to type-check and can't go unnoticed.
-fn built_own(package: SourcePackage, target: Target, edit imports: Set<Text>) -> SourcePackage? {
-  var files = List<File>()
-  for file in package.files {
-    header = Go.read_header(file, target)
-    if header.is_built {
-      files.push(file)
-      imports.extend(header.imports)
-    }
+fn Library.build_import(self, import_roots: [Root], import_path: Str, target: Target) -> Build {
+  if @packages.first_where(package => package.import_path == import_path) is some(own) {
+    return @build_own_import(own, target)
   }
 
-  if files.is_empty() { return none }
+  var build = build_foreign(@find(import_roots, import_path), target)
+  if build.package.is_standard {
+    build.imports = Set.of(build.imports.map(path => @path_for_standard(import_roots, path)))
+  }
 
-  assembly = package.assembly.filter(file => is_built(file, target))
-  SourcePackage { ..package, files, assembly }
+  build
 }
 
-// There's no C compiler here, so other people's cgo files are left out. With the cgo tag, such a
-// package is taken as it's built without cgo, unless that would lose other files too.
-fn built_import(package: SourcePackage, target: Target, edit imports: Set<Text>) -> SourcePackage {
-  if package.supply != :supplied { return package }
-
-  var built = Selection(package.files, target), cgo_names = List<Text>()
-  uses_c = not built.with_c.is_empty()
-  if uses_c and target.tags.has("cgo") {
-    cgo_names =
-      built.with_c.flat_map(file => outline.sites(file.source).map((_, site) => site.name))
-    without_cgo = Target { ..target, tags: target.tags.filter(tag => tag != "cgo") }
-    if built.files.all(file => is_built(file, without_cgo)) {
-      built = Selection(package.files, without_cgo)
-    }
+// This is for a package of the library's that wasn't gathered for its own sake. So either it was
+// left out, or the target builds none of it.
+fn Library.build_own_import(self, own: SourcePackage, target: Target) -> Build {
+  var build = build_own(own, target) else {
+    // A folder that has only scripts is no package at all.
+    is_gone = own.files.all(file => is_left_out(file)) and @own_folder(own.import_path) is not none
+    supply: Supply = if is_gone { :gone } else { :no_files }
+    return Build { package: SourcePackage { ..own, is_own: false, files: [], supply } }
   }
 
-  imports.extend(built.imports)
-  supply: Supply = if not built.files.is_empty() {
-    :supplied
-  } else if uses_c {
-    :unsupplied
-  } else {
-    :no_files
-  }
-
-  SourcePackage { ..package, files: built.files, cgo_names, supply }
+  build.package.is_skipped = true
+  build
 }
 
-// The files that a target builds, with their imports. Those that import C are kept apart.
-data Selection { files: List<File> = [], imports: List<Text> = [], with_c: List<File> = [] }
-
-fn Selection.new(files: [File], target: Target) -> Selection {
-  var built = Selection {}
-  for file in files {
-    header = Go.read_header(file, target)
-    if not header.is_built { continue }
-
-    if header.imports.has("C") {
-      built.with_c.push(file)
-    } else {
-      built.files.push(file)
-      built.imports.extend(header.imports)
-    }
-  }
-
-  built
+// Returns the path under which to gather one of the standard library's imports. It takes its own
+// vendored copy wherever `find` could give it a module's, or say that the package is gone.
+fn Library.path_for_standard(self, import_roots: [Root], import_path: Str) -> Text {
+  is_vendored = (@uses_caches() or @lacks(import_path))
+    and vendoring_root(import_roots, import_path) is not none
+  if is_vendored { "vendor/{import_path}" } else { import_path }
 }
 
 // Returns a package that isn't the library's own, with its files for every target.
