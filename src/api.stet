@@ -81,7 +81,7 @@ pub data Package {
   import_path: Text,
   name: Text,
   is_own: Bool,
-  is_skipped: Bool,
+  is_exempt: Bool,  // as in its SourcePackage
   clause: Position?,
   health: Health,
 }

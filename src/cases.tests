@@ -14,7 +14,7 @@ pub fn compiles(code: Str, library: Str) -> Bool { caller_errors(code, library).
 pub fn caller_errors(code: Str, library: Str) -> List<Int> {
   supplied = packages(library)
   importable = supplied.filter(package => {
-    not package.import_path.contains("/internal") and not package.is_skipped
+    not package.import_path.contains("/internal") and not package.is_exempt
   })
 
   imports = importable.map(package => "import \"{package.import_path}\"; ").join("")

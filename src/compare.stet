@@ -228,7 +228,7 @@ fn exported_names(version: Version, other: Version) -> List<Name> {
     if exports(version.api, name) and offers_package(other.api, name.package) { result.has(name) }
   }
 
-  claim every name in result { not version.api.packages[name.package].is_skipped }
+  claim every name in result { not version.api.packages[name.package].is_exempt }
 
   version.api.declarations.keys()
     .filter(name => {

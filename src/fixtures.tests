@@ -23,7 +23,7 @@ pub fn packages(source: Str) -> List<SourcePackage> {
       is_own,
       files: (by_folder.get(id)?.files else []) + [file],
       assembly: [File { path: "a.s", source: [] }],
-      is_skipped: path.starts_with("exp/"),
+      is_exempt: path.starts_with("exp/"),
     }
   }
 

@@ -483,7 +483,7 @@ func (c *checker) load(source SourcePackage) (*types.Package, error) {
 }
 
 func (c *checker) check(source SourcePackage) checked {
-	described := Package{ImportPath: source.ImportPath, IsOwn: source.IsOwn, IsSkipped: source.IsSkipped}
+	described := Package{ImportPath: source.ImportPath, IsOwn: source.IsOwn, IsExempt: source.IsExempt}
 	files, isParsed := c.parse(source)
 	if !isParsed {
 		described.Health = HealthFailing

@@ -33,7 +33,10 @@ pub data SourcePackage {
   module_path: Text = "",     // as in go.mod, or empty if there's none
   go_version: Text = "",      // as in go.mod, or empty for the latest
   assembly: List<File> = [],  // its .s and .syso files
-  is_skipped: Bool = false,   // if so, code that imports it has no promise on this target
+
+  // If so, code that imports it has no promise. That's because of --skip, or because its old
+  // version can have no callers on this target.
+  is_exempt: Bool = false,
 }
   where (supply == :supplied) == not files.is_empty(),
     supply != :module_missing or module is not none

@@ -89,7 +89,7 @@ pub spec fn offers_package(api: Api, id: Str) -> Bool {
   package = api.packages.get(id) else return false
   not id.is_empty()
     and package.is_own
-    and not package.is_skipped
+    and not package.is_exempt
     and package.clause is not none
     and package.name != "main"
     and not is_internal(id)

@@ -45,12 +45,12 @@ pub fn mark(take library: Library, skipped: [Text]) -> Library {
   claim every at in 0..result.packages.size {
     result.packages[at] == SourcePackage {
       ..(old library).packages[at],
-      is_skipped: skipped.any(folder => is_within((old library).packages[at].id, folder)),
+      is_exempt: skipped.any(folder => is_within((old library).packages[at].id, folder)),
     }
   }
 
   for edit package in library.packages {
-    package.is_skipped = skipped.any(folder => covers(folder, package.id))
+    package.is_exempt = skipped.any(folder => covers(folder, package.id))
   }
 
   library

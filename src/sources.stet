@@ -185,7 +185,7 @@ fn Library.build_own_import(self, own: SourcePackage, target: Target) -> Build {
     return Build { package: SourcePackage { ..own, is_own: false, files: [], supply } }
   }
 
-  build.package.is_skipped = true
+  build.package.is_exempt = true
   build
 }
 

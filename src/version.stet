@@ -57,9 +57,9 @@ pub fn Version.is_importable(self, id: Str) -> Bool {
   @api.packages[id].name != "main" and not is_internal(id)
 }
 
-// Code that imports a skipped package isn't a caller, so the package is as good as internal.
+// Code that imports an exempt package isn't a caller, so the package is as good as internal.
 pub fn Version.is_promised(self, id: Str) -> Bool {
-  @is_importable(id) and not @api.packages[id].is_skipped
+  @is_importable(id) and not @api.packages[id].is_exempt
 }
 
 pub fn is_internal(id: Str) -> Bool { id.split('/').has("internal") }
