@@ -1,9 +1,11 @@
 // Judges a whole release: its module, and then its packages for each target.
+import ./changes { changes_in_library, unbuilt }
 import ./checker { NoAnswer }
 import ./findings { Finding, includes }
 import ./go_mod { Requirement }
 import ./golang { File, Target }
 import ./judge { judge }
+import ./membership { can_be_built }
 import ./modules { Bump }
 import ./sources { Library, Root }
 import ./targets { Plan }
@@ -65,7 +67,7 @@ pub fn judge_release(
   }
 
   claim if succeeds {
-    any targets.unbuilt returned files {
+    any unbuilt returned files {
       every file in files {
         any finding in result.findings {
           finding.ruling == :undecided(:not_built) and finding.subject == file.path
@@ -74,7 +76,7 @@ pub fn judge_release(
     }
   }
 
-  changes = targets.changes(before, after)
+  changes = changes_in_library(before, after)
   var plan = if requested.is_empty() {
     targets.choose(before, after, import_roots, changes)
   } else {
@@ -83,7 +85,7 @@ pub fn judge_release(
 
   // This asks Go too, so it comes first. A check that's been given up on could crash Go at any
   // time.
-  unseen = unbuilt_findings(targets.unbuilt(changes, plan.needed))
+  unseen = unbuilt_findings(unbuilt(changes, plan.needed))
 
   var by_target = Map<Text, Set<Finding>>()
   var old_modules = Set<Requirement>(), new_modules = Set<Requirement>()
@@ -162,7 +164,7 @@ fn unbuilt_findings(files: [File]) -> List<Finding> {
 
   var found = List<Finding>()
   for file in files {
-    advice: Text = if targets.can_be_built(file) {
+    advice: Text = if can_be_built(file) {
       "Name a target that builds it, as in --target linux/amd64,TAG."
     } else {
       "No target builds it, so check it by hand."

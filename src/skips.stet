@@ -1,7 +1,7 @@
 // Says which of the library's packages the --skip folders cover.
 import ./golang { SourcePackage }
+import ./membership { is_package }
 import ./sources { Library }
-import ./targets { is_left_out }
 
 pub table Fault | text: LogLine {
   is_top        | "is the library's top"
@@ -68,9 +68,7 @@ pub fn check(given: [Text], before: Library, after: Library) {
 }
 
 fn has_package(library: Library, folder: Str) -> Bool {
-  library.packages.any(package => {
-    covers(folder, package.id) and not package.files.all(file => is_left_out(file))
-  })
+  library.packages.any(package => covers(folder, package.id) and is_package(package))
 }
 
 expect folders(["x/b/", "./exp", "exp//", "././x-a", "Z", "exp/fast", ".x"])

@@ -4,8 +4,8 @@ import ./api { Position }
 import ./builds { Build, build_foreign, build_own }
 import ./go_mod { GoMod, Requirement }
 import ./golang { File, SourcePackage, Supply, Target }
+import ./membership { is_package }
 import ./modules { cache_folder, owner }
-import ./targets { is_left_out }
 
 // A folder of packages. Each one's import path is `prefix` and then its path below the folder.
 // `label` is what the user called the folder.
@@ -179,8 +179,7 @@ fn Library.build_import(self, import_roots: [Root], import_path: Str, target: Ta
 // left out, or the target builds none of it.
 fn Library.build_own_import(self, own: SourcePackage, target: Target) -> Build {
   var build = build_own(own, target) else {
-    // A folder that has only scripts is no package at all.
-    is_gone = own.files.all(file => is_left_out(file)) and @own_folder(own.import_path) is not none
+    is_gone = not is_package(own) and @own_folder(own.import_path) is not none
     supply: Supply = if is_gone { :gone } else { :no_files }
     return Build { package: SourcePackage { ..own, is_own: false, files: [], supply } }
   }
