@@ -7,8 +7,9 @@ import ./golang { File, Target }
 import ./judge { judge }
 import ./membership { can_be_built }
 import ./modules { Bump }
+import ./plan { Plan, choose }
 import ./sources { Library, Root }
-import ./targets { Plan }
+import ./targets
 
 pub data Judgment { findings: List<Finding>, targets: List<Text>, bumps: List<Bump> }
 
@@ -22,7 +23,7 @@ pub fn judge_release(
   // No target is skipped while Go answers.
   claim if succeeds and not (checker.describe failed _) {
     if requested.is_empty() {
-      (any targets.choose returned plan { Plan.admit.calls.size == plan.targets.size })
+      (any choose returned plan { Plan.admit.calls.size == plan.targets.size })
         and judge.judge.calls.size == Plan.admit.calls.count(call => call.result is some(some(_)))
     } else {
       judge.judge.calls.size == requested.size
@@ -78,7 +79,7 @@ pub fn judge_release(
 
   changes = changes_in_library(before, after)
   var plan = if requested.is_empty() {
-    targets.choose(before, after, import_roots, changes)
+    choose(before, after, import_roots, changes)
   } else {
     Plan.of(requested)
   }
