@@ -1,9 +1,15 @@
 // Chooses the targets to judge a release for, so that no changed file goes unseen.
+//
+// Some targets are needed just to build the changed files. But what a change does depends on the
+// files that it's built with, so any other target is judged too, if all of these hold:
+// - It builds a changed file.
+// - The old version has callers there, and the target's tags aren't just for tools.
+// - It doesn't repeat a judged target, unless it can judge a package which that one couldn't.
 import ./changes { Change, changed_elsewhere, is_unseen }
 import ./checker
 import ./golang { File, SourcePackage, Target, is_built }
 import ./sources { Library, Root }
-import ./survey { Survey, survey, tool_files }
+import ./survey { Survey, survey }
 import ./tags { switching_targets }
 import ./targets { known, name, usual }
 
@@ -13,19 +19,31 @@ pub type Plan {
   pub readonly targets: List<Target>,
   pub readonly needed: List<Target>,
   changed: List<File> = [],
-  seen: Map<List<Bool>, Judged> = Map(),  // by combination
-  incomplete: Set<List<Bool>> = Set(),    // old selections whose public packages all lack a name
+  judged: Map<Mix, Precedent> = Map(),
+
+  // The old version has no callers on any target that builds just one of these sets of its files.
+  hopeless: Set<Selection> = Set(),
 }
 
-// A target that's judged, and the packages that it left out but a similar one may not.
-data Judged { target: Target, awaited: Set<Text> = Set() }
+// Says for each of some files whether a target builds it.
+type Selection = List<Bool>
+
+// The files that a target builds, of the old version's and of those that changed.
+data Mix { old_files: Selection, changed: Selection }
+
+// The last target that was judged with some mix. The packages that are `unjudged` had no callers on
+// any target with that mix so far, but may have on a later one.
+data Precedent { target: Target, unjudged: Set<Text> = Set() }
+
+// A target is judged without the packages that have no callers there, which are given by id.
+pub type Decision = passed_over | judged(without_callers: Set<Text>)
 
 pub fn Plan.of(requested: [Target]) -> Plan { Plan { targets: requested, needed: requested } }
 
 // A usual target is needed if it builds a different set of files from the ones before it, and any
 // other if it takes that to build a changed file. Those with tags come last, alphabetically.
 pub fn choose(before: Library, after: Library, import_roots: [Root], changes: [Change]) -> Plan {
-  var by_files = Map<List<Bool>, Target>()
+  var by_files = Map<Selection, Target>()
   for target in usual {
     _ = by_files.get_or_insert(selection(before, target) + selection(after, target), target)
   }
@@ -46,8 +64,8 @@ pub fn choose(before: Library, after: Library, import_roots: [Root], changes: [C
   targets = (needed + candidates.filter(target => not needed.has(target))).sorted_by(
     target => if target.tags.is_empty() { "" } else { name(target) }
   )
-  seen = Map.of(needed, target => (combination(before, changed, target), Judged { target }))
-  Plan { targets, needed, changed, seen }
+  judged = Map.of(needed, target => (Mix(before, changed, target), Precedent { target }))
+  Plan { targets, needed, changed, judged }
 }
 
 // Of two that build a changed file, the first is judged. So the usual systems and the fewest tags
@@ -59,56 +77,67 @@ fn with_tags(files: [File]) -> List<Target> {
   known.flat_map(platform => found.filter(target => Target { ..target, tags: [] } == platform))
 }
 
-// What a change does depends on the files that it's built with, even those that haven't changed.
-// Returns none if the target isn't to be judged, and otherwise the ids of the packages to leave
-// out.
+// Decides by the rule at the top of this file. The targets have to be given in order.
 pub fn Plan.admit(
   edit self,
   target: Target,
   before: Library,
   after: Library,
   import_roots: [Root],
-) -> Set<Text>? {
+) -> Decision {
   claim if @needed.has(target) {
-    succeeds and result is some(left_out) and left_out.is_empty()
+    succeeds and result is :judged(without_callers) and without_callers.is_empty()
   }
 
   claim @needed == old @needed
   claim if succeeds { checker.describe never failed _ }
 
-  if @needed.has(target) { return Set() }
-  if not @changed.any(file => is_built(file, target)) { return none }
+  if @needed.has(target) { return :judged(Set()) }
+  if not @changed.any(file => is_built(file, target)) { return :passed_over }
 
-  // The standard library differs on every target, so imports only tell the usual ones apart.
-  built = combination(before, @changed, target)
-  similar = copy @seen.get(built)
-  is_repeat = similar is some(judged)
-    and (not usual.has(target)
-      or gathers_same_files(before, import_roots, target, judged.target)
-        and gathers_same_files(after, import_roots, target, judged.target))
-  if is_repeat and similar?.awaited.is_empty() == true { return none }
+  // A survey takes a type check, so it's spared where it's known that nothing could come of it.
+  mix = Mix(before, @changed, target)
+  repeated = @repeated_by(target, mix, before, after, import_roots)
+  if repeated is some(earlier) and earlier.unjudged.is_empty() { return :passed_over }
+  if @hopeless.has(mix.old_files) { return :passed_over }
 
-  old_files = selection(before, target)
-  if @incomplete.has(old_files) { return none }
-
-  old_source = before.gather(import_roots, target)
-  Survey { public, left_out, hopeless } =
-    try survey(old_source, tool_files(before, @changed, target), target)
-  if not hopeless.is_empty() and hopeless.has_all(public) { @incomplete.add(old_files) }
-  if not left_out.is_empty() and left_out.has_all(public) { return none }
-
-  var awaited = left_out.difference(hopeless)
-  if similar is some(judged) {
-    if is_repeat and left_out.has_all(judged.awaited) { return none }
-    awaited.retain_all(judged.awaited)
+  found = survey(before, @changed, import_roots, target) else return :passed_over
+  if found.is_hopeless() { @hopeless.add(mix.old_files) }
+  if not found.has_callers() { return :passed_over }
+  if repeated is some(earlier) and found.without_callers.has_all(earlier.unjudged) {
+    return :passed_over
   }
 
-  @seen[built] = Judged { target, awaited }
-  left_out
+  @record(target, mix, found)
+  :judged(found.without_callers)
 }
 
-fn combination(before: Library, changed: [File], target: Target) -> List<Bool> {
-  selection(before, target) + changed.map(file => is_built(file, target))
+// Returns the judged target that this one repeats, if any. The standard library differs on every
+// target, so a difference in the imports only counts for a usual one.
+fn Plan.repeated_by(
+  self,
+  target: Target,
+  mix: Mix,
+  before: Library,
+  after: Library,
+  import_roots: [Root],
+) -> Precedent? {
+  earlier = try @judged.get(mix)
+  if not usual.has(target) { return earlier }
+
+  has_same_imports = gathers_same_files(before, import_roots, target, earlier.target)
+    and gathers_same_files(after, import_roots, target, earlier.target)
+  if has_same_imports { earlier } else { none }
+}
+
+fn Plan.record(edit self, target: Target, mix: Mix, found: Survey) {
+  var unjudged = found.without_callers.difference(found.hopeless)
+  if @judged.get(mix) is some(earlier) { unjudged.retain_all(earlier.unjudged) }
+  @judged[mix] = Precedent { target, unjudged }
+}
+
+fn Mix.new(before: Library, changed: [File], target: Target) -> Mix {
+  Mix { old_files: selection(before, target), changed: changed.map(file => is_built(file, target)) }
 }
 
 fn gathers_same_files(library: Library, import_roots: [Root], a: Target, b: Target) -> Bool {
@@ -119,6 +148,6 @@ fn paths(packages: [SourcePackage]) -> List<Text> {
   packages.flat_map(package => package.files.map(file => file.path))
 }
 
-fn selection(library: Library, target: Target) -> List<Bool> {
+fn selection(library: Library, target: Target) -> Selection {
   library.packages.flat_map(package => package.files.map(file => is_built(file, target)))
 }

@@ -84,7 +84,7 @@ pub spec fn exports(api: Api, name: Name) -> Bool {
   declaration.name == name and declaration.is_exported and offers_package(api, name.package)
 }
 
-// The package is one of the library's own, could be parsed, can be imported and isn't skipped.
+// The package is one of the library's own, could be parsed, can be imported and isn't exempt.
 pub spec fn offers_package(api: Api, id: Str) -> Bool {
   package = api.packages.get(id) else return false
   not id.is_empty()

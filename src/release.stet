@@ -24,7 +24,8 @@ pub fn judge_release(
   claim if succeeds and not (checker.describe failed _) {
     if requested.is_empty() {
       (any choose returned plan { Plan.admit.calls.size == plan.targets.size })
-        and judge.judge.calls.size == Plan.admit.calls.count(call => call.result is some(some(_)))
+        and judge.judge.calls.size
+          == Plan.admit.calls.count(call => call.result is some(:judged(_)))
     } else {
       judge.judge.calls.size == requested.size
     }
@@ -46,19 +47,19 @@ pub fn judge_release(
   // It's the old version that's compared with the new, both as they're built for one target. Only
   // what the plan says is left out, and that's nothing if the target was requested.
   claim before judge(old_source, new_source, architecture) {
-    any Library.gather(first, _, target, left_out) returned old_files {
+    any Library.gather(first, _, target, without_callers) returned old_files {
       identical(first, before)
         and old_files == old_source
         and target.architecture == architecture
-        and (requested.is_empty() or left_out.is_empty())
+        and (requested.is_empty() or without_callers.is_empty())
         and (any Plan.admit(_, admitted, _, _, _) returned answer {
-          admitted == target and answer == left_out
+          admitted == target and answer == :judged(without_callers)
         })
-        and any Library.gather(second, _, same, also_left_out) returned new_files {
+        and any Library.gather(second, _, same, also_without) returned new_files {
           identical(second, after)
             and new_files == new_source
             and same == target
-            and also_left_out == left_out
+            and also_without == without_callers
         }
     }
   }
@@ -94,7 +95,8 @@ pub fn judge_release(
   for at, target in considered {
     invariant not (checker.describe failed _)
     invariant Plan.admit.calls.size == at
-    invariant judge.judge.calls.size == Plan.admit.calls.count(call => call.result is some(some(_)))
+    invariant judge.judge.calls.size
+      == Plan.admit.calls.count(call => call.result is some(:judged(_)))
     invariant if not requested.is_empty() {
       plan.needed == requested and judge.judge.calls.size == at
     }
@@ -104,9 +106,9 @@ pub fn judge_release(
     }
 
     found = {
-      left_out = plan.admit(target, before, after, import_roots) else continue
-      was = before.gather(import_roots, target, left_out)
-      now = after.gather(import_roots, target, left_out)
+      :judged(without_callers) = plan.admit(target, before, after, import_roots) else continue
+      was = before.gather(import_roots, target, without_callers)
+      now = after.gather(import_roots, target, without_callers)
       old_modules.extend(was.filter_map(package => package.module))
       new_modules.extend(now.filter_map(package => package.module))
       judge(was, now, target.architecture)

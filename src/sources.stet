@@ -121,8 +121,8 @@ fn add_own_packages(root: Root, below: Str, edit packages: List<SourcePackage>) 
   if below.split('/').last() == "vendor" { return }
 
   for entry in entries {
-    is_skipped = is_hidden(entry.name) or entry.name == "testdata"
-    if entry.stat.kind == :folder and not is_skipped {
+    is_ignored = is_hidden(entry.name) or entry.name == "testdata"
+    if entry.stat.kind == :folder and not is_ignored {
       add_own_packages(root, join(below, entry.name), edit packages)
     }
   }
@@ -130,17 +130,17 @@ fn add_own_packages(root: Root, below: Str, edit packages: List<SourcePackage>) 
 
 // Returns the library's packages as they're built for a target, and then all that they import.
 // An import that can't be found is left for the type checker to report. A package whose id is in
-// `left_out` only counts as an import, and has no promise.
+// `without_callers` only counts as an import, and is exempt.
 pub fn Library.gather(
   self,
   import_roots: [Root],
   target: Target,
-  left_out: Set<Text> = Set(),
+  without_callers: Set<Text> = Set(),
 ) -> List<SourcePackage> {
   var gathered = List<SourcePackage>(), imports = Set<Text>(), seen = Set<Text>()
   seen.add("unsafe")
   for package in @packages {
-    if left_out.has(package.id) { continue }
+    if without_callers.has(package.id) { continue }
 
     build = build_own(package, target) else continue
     seen.add(package.import_path)
@@ -175,8 +175,8 @@ fn Library.build_import(self, import_roots: [Root], import_path: Str, target: Ta
   build
 }
 
-// This is for a package of the library's that wasn't gathered for its own sake. So either it was
-// left out, or the target builds none of it.
+// This is for a package of the library's that wasn't gathered for its own sake. So either it has no
+// callers, or the target builds none of it.
 fn Library.build_own_import(self, own: SourcePackage, target: Target) -> Build {
   var build = build_own(own, target) else {
     is_gone = not is_package(own) and @own_folder(own.import_path) is not none
