@@ -2,23 +2,22 @@
 package main
 
 import (
-	"bytes"
 	"context"
 	"errors"
 	"go/ast"
-	"go/build"
 	"go/build/constraint"
 	"go/constant"
 	"go/parser"
 	"go/scanner"
 	"go/token"
 	"go/types"
-	"io"
 	"path"
 	"slices"
-	"sort"
 	"strconv"
 	"strings"
+
+	"willbreak/src/go/bodies"
+	"willbreak/src/go/buildtags"
 )
 
 // ReadHeader takes a broken file for one that's built, so that Describe reports what's wrong.
@@ -38,38 +37,11 @@ func ReadHeader(file File, target Target) Header {
 }
 
 func matches(file File, target Target) (bool, error) {
-	settings := build.Context{
-		GOOS:        target.System,
-		GOARCH:      target.Architecture,
-		Compiler:    "gc",
-		BuildTags:   target.Tags,
-		ToolTags:    toolTags(target.Architecture),
-		ReleaseTags: build.Default.ReleaseTags,
-		OpenFile: func(string) (io.ReadCloser, error) {
-			return io.NopCloser(bytes.NewReader(file.Source)), nil
-		},
-	}
-	return settings.MatchFile("", path.Base(file.Path))
+	return buildtags.Matches(file.Path, file.Source, buildtags.Target(target))
 }
 
-// ReadConstraint falls back on // +build lines if there's no //go:build line, as go/build does.
 func ReadConstraint(file File) []Clause {
-	var comments scanner.Scanner
-	comments.Init(token.NewFileSet().AddFile("", -1, len(file.Source)), file.Source, nil, scanner.ScanComments)
-	var whole constraint.Expr
-	for _, kind, text := comments.Scan(); kind == token.COMMENT; _, kind, text = comments.Scan() {
-		line, err := constraint.Parse(text)
-		switch {
-		case err != nil: // It's some other comment.
-		case constraint.IsGoBuild(text):
-			return appendClauses(nil, line, true)
-		case whole == nil:
-			whole = line
-		default:
-			whole = &constraint.AndExpr{X: whole, Y: line}
-		}
-	}
-	return appendClauses(nil, whole, true)
+	return appendClauses(nil, buildtags.Constraint(file.Source), true)
 }
 
 // appendClauses ends the list with a clause which says that expr has the wanted value.
@@ -94,46 +66,6 @@ func appendClauses(clauses []Clause, expr constraint.Expr, wanted bool) []Clause
 		return join(expr.X, expr.Y, !wanted)
 	}
 	return clauses
-}
-
-// The processor features that the go command assumes, unless GOAMD64 or the like says otherwise.
-var featureTags = map[string][]string{
-	"386":      {"386.sse2"},
-	"amd64":    {"amd64.v1"},
-	"arm":      {"arm.5", "arm.6", "arm.7"},
-	"arm64":    {"arm64.v8.0"},
-	"mips":     {"mips.hardfloat"},
-	"mipsle":   {"mipsle.hardfloat"},
-	"mips64":   {"mips64.hardfloat"},
-	"mips64le": {"mips64le.hardfloat"},
-	"ppc64":    {"ppc64.power8"},
-	"ppc64le":  {"ppc64le.power8"},
-	"riscv64":  {"riscv64.rva20u64"},
-	"wasm":     {"wasm.satconv", "wasm.signext"},
-}
-
-// toolTags returns the tags that the go command sets. build.Default only has this machine's.
-func toolTags(architecture string) []string {
-	tags := slices.Clone(featureTags[architecture])
-	for _, tag := range build.Default.ToolTags {
-		if strings.HasPrefix(tag, "goexperiment.") && !strings.HasPrefix(tag, "goexperiment.regabi") {
-			tags = append(tags, tag)
-		}
-	}
-	if passesArgumentsInRegisters(architecture) {
-		tags = append(tags, "goexperiment.regabiwrappers", "goexperiment.regabiargs")
-	}
-	return tags
-}
-
-func passesArgumentsInRegisters(architecture string) bool {
-	switch architecture {
-	case "amd64", "arm64", "loong64", "ppc64", "ppc64le", "riscv64":
-		return true
-	case "s390x":
-		return slices.Contains(build.Default.ReleaseTags, "go1.26")
-	}
-	return false
 }
 
 // Describe type-checks the library's own packages. An import can only resolve to one of packages.
@@ -527,76 +459,18 @@ func (c *checker) check(source SourcePackage) checked {
 	return result
 }
 
-// The go command never compiles unsafe, and lets the runtime give bodies to the rest of these.
-var standardWithoutBodies = []string{
-	"bytes", "internal/poll", "net", "os", "runtime/metrics", "runtime/pprof", "runtime/trace",
-	"sync", "syscall", "time", "unsafe",
-}
-
-func hasBodiesElsewhere(source SourcePackage, files []*ast.File) bool {
-	return len(source.Assembly) > 0 ||
-		slices.ContainsFunc(files, func(file *ast.File) bool { return imports(file, "C") }) ||
-		source.ModulePath == "std" && slices.Contains(standardWithoutBodies, source.ImportPath)
-}
-
-func imports(file *ast.File, importPath string) bool {
-	return slices.ContainsFunc(file.Imports, func(spec *ast.ImportSpec) bool { return pathOf(spec) == importPath })
-}
-
-// reportMissingBodies applies a rule of the compiler's, which go/types only applies to init and to
-// generic functions.
 func (c *checker) reportMissingBodies(source SourcePackage, files []*ast.File) (foundAny bool) {
-	isAllGo, linked := !hasBodiesElsewhere(source, files), linkedNames(files)
-	for _, file := range files {
-		previous := file.Name.End()
-		for _, declaration := range file.Decls {
-			if f, isFunction := declaration.(*ast.FuncDecl); isFunction && f.Body == nil {
-				name := f.Name.Name
-				needsBody := isAllGo && name != "_" || name == "init"
-				isReported := f.Recv == nil && (name == "init" || f.Type.TypeParams != nil)
-				isExternal := f.Recv == nil && linked[name] || c.isWasm && hasWasmImport(file, previous, f.Pos())
-				if needsBody && !isReported && !isExternal {
-					c.report(c.position(f.Name.Pos()), "missing function body")
-					foundAny = true
-				}
-			}
-			previous = declaration.End()
-		}
+	missing := bodies.Missing(bodies.Package{
+		Files:       files,
+		ImportPath:  source.ImportPath,
+		IsStandard:  source.ModulePath == "std",
+		HasAssembly: len(source.Assembly) > 0,
+		IsForWasm:   c.isWasm,
+	})
+	for _, name := range missing {
+		c.report(c.position(name.Pos()), "missing function body")
 	}
-	return foundAny
-}
-
-// A //go:linkname may be anywhere in the package, so long as its file imports unsafe.
-func linkedNames(files []*ast.File) map[string]bool {
-	names := map[string]bool{}
-	for _, file := range files {
-		for _, arguments := range directives(file.Comments, "linkname") {
-			if imports(file, "unsafe") && (len(arguments) == 1 || len(arguments) == 2) {
-				names[arguments[0]] = true
-			}
-		}
-	}
-	return names
-}
-
-func hasWasmImport(file *ast.File, from, to token.Pos) bool {
-	firstAfter := func(pos token.Pos) int {
-		return sort.Search(len(file.Comments), func(i int) bool { return file.Comments[i].Pos() >= pos })
-	}
-	found := directives(file.Comments[firstAfter(from):firstAfter(to)], "wasmimport")
-	return slices.ContainsFunc(found, func(arguments []string) bool { return len(arguments) == 2 })
-}
-
-// directives returns the arguments of each //go:name among the comments.
-func directives(groups []*ast.CommentGroup, name string) (found [][]string) {
-	for _, group := range groups {
-		for _, comment := range group.List {
-			if arguments, isDirective := strings.CutPrefix(comment.Text, "//go:"+name+" "); isDirective {
-				found = append(found, strings.Fields(arguments))
-			}
-		}
-	}
-	return found
+	return len(missing) > 0
 }
 
 // parse gives up on a package if a file is broken or names another package, since declarations
