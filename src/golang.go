@@ -11,11 +11,10 @@ import (
 	"go/scanner"
 	"go/token"
 	"go/types"
-	"path"
-	"slices"
 	"strconv"
 	"strings"
 
+	"willbreak/src/go/blame"
 	"willbreak/src/go/bodies"
 	"willbreak/src/go/buildtags"
 )
@@ -128,24 +127,19 @@ type checker struct {
 	excess  string // the limit that it has passed, if any
 }
 
+// checked is the result of loading a package. It has either pkg or err.
 type checked struct {
-	pkg     *types.Package
-	err     error
-	health  healthRank
-	hasGaps bool // Some of it, or of what it imports, directly or not, isn't here to be read.
+	pkg       *types.Package
+	err       error
+	diagnosis blame.Diagnosis
 }
 
-// The greater is the worse.
-type healthRank int
-
-const (
-	sound healthRank = iota
-	lacksImport
-	failing
-	lacksOwnName
-)
-
-var healths = []Health{HealthSound, HealthLacksImport, HealthFailing, HealthLacksOwnName}
+var healths = map[blame.Health]Health{
+	blame.Sound:        HealthSound,
+	blame.LacksImport:  HealthLacksImport,
+	blame.Failing:      HealthFailing,
+	blame.LacksOwnName: HealthLacksOwnName,
+}
 
 // importer is the only one that go/types has. It resolves the imports of one package.
 type importer struct {
@@ -184,211 +178,16 @@ func (i importer) find(importPath string) SourcePackage {
 	return i.checker.sources[importPath]
 }
 
-func (i importer) isMissing(importPath string) bool {
-	return i.find(importPath).Supply == SupplyModuleMissing
-}
-
-// isAbsent says that the go command may well find the import, though we can't.
-func (i importer) isAbsent(importPath string) bool {
-	return importPath == "C" || i.find(importPath).Supply == SupplyUnsupplied || i.isMissing(importPath)
-}
-
-// errorStarts has how each of some errors starts, by position.
-type errorStarts map[token.Pos]string
-
-func (starts errorStarts) has(problem types.Error) bool {
-	start, isListed := starts[problem.Pos]
-	return isListed && strings.HasPrefix(problem.Msg, start)
-}
-
-// dueToImports returns the errors that come straight from the lack of some imports. Besides the
-// import, that's any name that it could have declared, since a package needn't be called what its
-// path ends with.
-func dueToImports(files []*ast.File, isLacking func(importPath string) bool) errorStarts {
-	starts := errorStarts{}
-	for _, file := range files {
-		hasUnnamed, hasDot := false, false
-		for _, spec := range file.Imports {
-			if isLacking(pathOf(spec)) {
-				starts[spec.Path.Pos()] = ""
-				hasUnnamed = hasUnnamed || spec.Name == nil
-				hasDot = hasDot || isDot(spec)
-			}
-		}
-		if !hasUnnamed && !hasDot {
-			continue
-		}
-		for node := range ast.Preorder(file) {
-			if selector, isSelector := node.(*ast.SelectorExpr); isSelector && hasUnnamed {
-				if name, isName := selector.X.(*ast.Ident); isName {
-					starts[name.Pos()] = "undefined: " + name.Name
-				}
-			} else if name, isName := node.(*ast.Ident); isName && hasDot && name.IsExported() {
-				starts[name.Pos()] = "undefined"
-			}
-		}
+// outcome says what has become of an import so far.
+func (i importer) outcome(importPath string) blame.Import {
+	source, lack := i.find(importPath), blame.NoLack
+	if source.Supply == SupplyModuleMissing {
+		lack = blame.ModuleMissing
+	} else if source.Supply == SupplyUnsupplied || importPath == "C" {
+		lack = blame.Unsupplied
 	}
-	return starts
-}
-
-// addUndefined adds the error that each use of the names would give, with or without a package.
-func (starts errorStarts) addUndefined(files []*ast.File, names []string) {
-	if len(names) == 0 {
-		return
-	}
-	sorted := slices.Sorted(slices.Values(names))
-	for _, file := range files {
-		for node := range ast.Preorder(file) {
-			if name, isName := node.(*ast.Ident); isName {
-				if _, isListed := slices.BinarySearch(sorted, name.Name); isListed {
-					starts[name.Pos()] = "undefined"
-				}
-			}
-		}
-	}
-}
-
-func pathOf(spec *ast.ImportSpec) string {
-	importPath, _ := strconv.Unquote(spec.Path.Value)
-	return importPath
-}
-
-func isDot(spec *ast.ImportSpec) bool { return spec.Name != nil && spec.Name.Name == "." }
-
-// diagnose tells the errors that the go command would report too from those that it may not.
-func (i importer) diagnose(files []*ast.File, problems []types.Error, excused errorStarts) (result checked) {
-	gaps := slices.Clone(i.from.CgoNames) // the names that stand for something we can't wholly read
-	result.hasGaps = len(gaps) > 0
-	var cgoNames []string
-	hasDot := false
-	for _, file := range files {
-		for _, spec := range file.Imports {
-			source := i.find(pathOf(spec))
-			imported := i.checker.results[source.ID]
-			cgoNames = append(cgoNames, source.CgoNames...)
-			result.health = max(result.health, imported.health)
-			hasDot = hasDot || isDot(spec)
-			if imported.hasGaps || i.isAbsent(pathOf(spec)) {
-				result.hasGaps = true
-				gaps = append(gaps, importedNames(spec, imported.pkg)...)
-			}
-		}
-	}
-	if len(problems) == 0 {
-		return result
-	}
-
-	direct := dueToImports(files, i.isAbsent)
-	direct.addUndefined(files, cgoNames)
-	for _, problem := range problems {
-		if direct.has(problem) {
-			gaps = append(gaps, undefinedName(problem))
-		}
-	}
-	doubtful := leadingTo(files, gaps)
-	for _, problem := range problems {
-		name := undefinedName(problem)
-		isInside := func(node ast.Decl) bool { return node.Pos() <= problem.Pos && problem.Pos < node.End() }
-		health := failing
-		switch {
-		case excused.has(problem):
-			health = sound
-		case direct.has(problem):
-			health = lacksImport
-		case name != "" && !strings.Contains(name, ".") && !hasDot:
-			health = lacksOwnName
-		case name != "" || strings.HasPrefix(problem.Msg, "could not import "): // No gap explains these.
-		case slices.ContainsFunc(doubtful, isInside):
-			health = lacksImport
-		}
-		result.health = max(result.health, health)
-	}
-	return result
-}
-
-// undefinedName returns the name that an error says is undefined, or else nothing.
-func undefinedName(problem types.Error) string {
-	for _, start := range []string{"undefined: ", "undefined array length "} {
-		if rest, isUndefined := strings.CutPrefix(problem.Msg, start); isUndefined {
-			name, _, _ := strings.Cut(rest, " ")
-			return name
-		}
-	}
-	return ""
-}
-
-// importedNames returns what an import declares in its file. pkg is nil if it wasn't found.
-func importedNames(spec *ast.ImportSpec, pkg *types.Package) []string {
-	switch {
-	case isDot(spec) && pkg != nil:
-		return pkg.Scope().Names()
-	case spec.Name != nil:
-		return []string{spec.Name.Name}
-	case pkg != nil:
-		return []string{pkg.Name()}
-	}
-	return []string{path.Base(pathOf(spec))}
-}
-
-// leadingTo returns the declarations that mention one of the names, or another such declaration. A
-// gap can cause almost any error in those, as when a struct lacks the methods that it would embed.
-// It can make an import look unused too.
-func leadingTo(files []*ast.File, names []string) (found []ast.Decl) {
-	users := map[string][]ast.Decl{}
-	for _, file := range files {
-		for _, declaration := range file.Decls {
-			if group, isGroup := declaration.(*ast.GenDecl); isGroup && group.Tok == token.IMPORT && len(names) > 0 {
-				found = append(found, declaration)
-			}
-			for _, name := range namesIn(declaration) {
-				users[name] = append(users[name], declaration)
-			}
-		}
-	}
-	isFound := map[ast.Decl]bool{}
-	for i := 0; i < len(names); i++ {
-		for _, declaration := range users[names[i]] {
-			if !isFound[declaration] {
-				isFound[declaration] = true
-				found = append(found, declaration)
-				names = append(names, declaredNames(declaration)...)
-			}
-		}
-		delete(users, names[i])
-	}
-	return found
-}
-
-func namesIn(root ast.Node) (names []string) {
-	for node := range ast.Preorder(root) {
-		if name, isName := node.(*ast.Ident); isName && name.Name != "_" {
-			names = append(names, name.Name)
-		}
-	}
-	return names
-}
-
-// A method counts as a part of its receiver's type.
-func declaredNames(declaration ast.Decl) (names []string) {
-	switch declaration := declaration.(type) {
-	case *ast.FuncDecl:
-		if declaration.Recv.NumFields() > 0 {
-			return namesIn(declaration.Recv.List[0].Type)
-		}
-		return namesIn(declaration.Name)
-	case *ast.GenDecl:
-		for _, spec := range declaration.Specs {
-			switch spec := spec.(type) {
-			case *ast.TypeSpec:
-				names = append(names, spec.Name.Name)
-			case *ast.ValueSpec:
-				for _, name := range spec.Names {
-					names = append(names, name.Name)
-				}
-			}
-		}
-	}
-	return names
+	result := i.checker.results[source.ID]
+	return blame.Import{Lack: lack, CgoNames: source.CgoNames, Types: result.pkg, Diagnosis: result.diagnosis}
 }
 
 // mayImport applies the go command's rule for internal packages, which go/types doesn't know.
@@ -420,24 +219,33 @@ func (c *checker) check(source SourcePackage) checked {
 	if !isParsed {
 		described.Health = HealthFailing
 		c.api.Packages[source.ID] = described
-		return checked{err: errors.New("it couldn't be parsed"), health: failing}
+		return checked{err: errors.New("it couldn't be parsed"), diagnosis: blame.Diagnosis{Health: blame.Failing}}
 	}
+
+	blamed := blame.New(files, source.CgoNames, source.IsOwn, importer{c, source}.outcome)
+	pkg, typeErrors := c.typeCheck(source, files, blamed)
+	lacksBodies := source.IsOwn && c.reportMissingBodies(source, files)
+	diagnosis := blamed.Diagnose(typeErrors, lacksBodies)
+
 	described.Name = files[0].Name.Name
 	described.Clause = c.position(files[0].Name.Pos())
+	described.Health = healths[diagnosis.Health]
+	c.api.Packages[source.ID] = described
+	return checked{pkg: pkg, diagnosis: diagnosis}
+}
 
-	from := importer{c, source}
-	excused := dueToImports(files, from.isMissing)
-	excused.addUndefined(files, source.CgoNames)
-	var problems []types.Error
+// typeCheck reports the errors that aren't excused, and returns them all.
+func (c *checker) typeCheck(source SourcePackage, files []*ast.File, blamed blame.Package) (*types.Package, []types.Error) {
+	var typeErrors []types.Error
 	config := types.Config{
-		Importer:         from,
+		Importer:         importer{c, source},
 		Sizes:            c.sizes,
 		IgnoreFuncBodies: !source.IsOwn,
 		Error: func(err error) {
-			problem := err.(types.Error)
-			problems = append(problems, problem)
-			if !excused.has(problem) {
-				c.report(c.position(problem.Pos), problem.Msg)
+			typeError := err.(types.Error)
+			typeErrors = append(typeErrors, typeError)
+			if !blamed.IsExcused(typeError) {
+				c.report(c.position(typeError.Pos), typeError.Msg)
 			}
 		},
 	}
@@ -447,16 +255,7 @@ func (c *checker) check(source SourcePackage) checked {
 	// config.Error has been given every error, and what did check is still worth describing.
 	pkg, _ := config.Check(source.ID, c.files, files, nil)
 	pkg.MarkComplete()
-	result := from.diagnose(files, problems, excused)
-	result.pkg = pkg
-	if !source.IsOwn {
-		result.health = min(result.health, failing) // Another target may give it other files.
-	} else if c.reportMissingBodies(source, files) {
-		result.health = max(result.health, failing)
-	}
-	described.Health = healths[result.health]
-	c.api.Packages[source.ID] = described
-	return result
+	return pkg, typeErrors
 }
 
 func (c *checker) reportMissingBodies(source SourcePackage, files []*ast.File) (foundAny bool) {
