@@ -1,4 +1,7 @@
 // The Go side of golang.stet. stet adds its types and a main function to this package.
+//
+// Only this file sees those types, so it has what needs them: the port's functions, then a checker
+// that loads packages, and then a describer of their declarations. The rest is in go/.
 package main
 
 import (
@@ -76,55 +79,27 @@ func Describe(_ context.Context, packages []SourcePackage, architecture string) 
 		}
 	}()
 	c := checker{
-		isWasm:  architecture == "wasm",
-		files:   token.NewFileSet(),
-		sizes:   types.SizesFor("gc", architecture),
-		sources: map[string]SourcePackage{},
-		results: map[string]checked{},
-		seen:    map[types.Object]bool{},
-		api:     Api{Packages: map[string]Package{}, Declarations: map[Name]Declaration{}},
+		isWasm:   architecture == "wasm",
+		files:    token.NewFileSet(),
+		sizes:    types.SizesFor("gc", architecture),
+		sources:  map[string]SourcePackage{},
+		results:  map[string]checked{},
+		packages: map[string]Package{},
 	}
-	for _, source := range packages {
-		c.sources[source.ImportPath] = source
-	}
-	for _, source := range packages {
-		if !source.IsOwn {
-			continue
-		}
-		pkg, err := c.load(source)
-		if err != nil {
-			continue // Its syntax errors have been recorded.
-		}
-		for _, name := range pkg.Scope().Names() {
-			if token.IsExported(name) {
-				c.mention(pkg.Scope().Lookup(name))
-			}
-		}
-	}
-	// Describing one declaration may mention more.
-	for i := 0; i < len(c.mentioned); i++ {
-		declaration := c.declaration(c.mentioned[i])
-		c.api.Declarations[declaration.Name] = declaration
-	}
-	return c.api, nil
+	d := describer{checker: &c, seen: map[types.Object]bool{}}
+	declarations := d.declarations(c.loadOwn(packages))
+	return Api{Packages: c.packages, Declarations: declarations, Errors: c.errors}, nil
 }
 
+// A checker parses and type-checks packages, and keeps what's wrong with them.
 type checker struct {
-	isWasm    bool
-	files     *token.FileSet
-	sizes     types.Sizes
-	sources   map[string]SourcePackage // by import path
-	results   map[string]checked       // by id
-	seen      map[types.Object]bool
-	mentioned []types.Object
-	api       Api
-
-	// The declaration that's being described, how many types deep that has gone, and how many parts
-	// the outermost of those has had so far.
-	current types.Object
-	depth   int
-	parts   int
-	excess  string // the limit that it has passed, if any
+	isWasm   bool
+	files    *token.FileSet
+	sizes    types.Sizes
+	sources  map[string]SourcePackage // by import path
+	results  map[string]checked       // by id
+	packages map[string]Package       // by id
+	errors   []CheckError
 }
 
 // checked is the result of loading a package. It has either pkg or err.
@@ -204,6 +179,22 @@ func mayImport(from, imported SourcePackage) bool {
 	return strings.HasPrefix(from.ImportPath+"/", imported.ImportPath[:at])
 }
 
+// loadOwn returns the library's own packages, but for those whose syntax errors have been recorded.
+func (c *checker) loadOwn(sources []SourcePackage) (own []*types.Package) {
+	for _, source := range sources {
+		c.sources[source.ImportPath] = source
+	}
+	for _, source := range sources {
+		if !source.IsOwn {
+			continue
+		}
+		if pkg, err := c.load(source); err == nil {
+			own = append(own, pkg)
+		}
+	}
+	return own
+}
+
 func (c *checker) load(source SourcePackage) (*types.Package, error) {
 	id := source.ID
 	if _, isStarted := c.results[id]; !isStarted {
@@ -218,7 +209,7 @@ func (c *checker) check(source SourcePackage) checked {
 	files, isParsed := c.parse(source)
 	if !isParsed {
 		described.Health = HealthFailing
-		c.api.Packages[source.ID] = described
+		c.packages[source.ID] = described
 		return checked{err: errors.New("it couldn't be parsed"), diagnosis: blame.Diagnosis{Health: blame.Failing}}
 	}
 
@@ -230,7 +221,7 @@ func (c *checker) check(source SourcePackage) checked {
 	described.Name = files[0].Name.Name
 	described.Clause = c.position(files[0].Name.Pos())
 	described.Health = healths[diagnosis.Health]
-	c.api.Packages[source.ID] = described
+	c.packages[source.ID] = described
 	return checked{pkg: pkg, diagnosis: diagnosis}
 }
 
@@ -296,7 +287,7 @@ func (c *checker) parse(source SourcePackage) (files []*ast.File, isParsed bool)
 }
 
 func (c *checker) report(position *Position, message string) {
-	c.api.Errors = append(c.api.Errors, CheckError{position, strings.ToValidUTF8(message, "?")})
+	c.errors = append(c.errors, CheckError{position, strings.ToValidUTF8(message, "?")})
 }
 
 // position ignores //line comments, which would point away from the file that was supplied.
@@ -308,11 +299,43 @@ func (c *checker) position(pos token.Pos) *Position {
 	return &Position{File: at.Filename, Line: at.Line, Column: at.Column}
 }
 
+// A describer turns go/types' declarations into an Api's.
+type describer struct {
+	checker   *checker
+	seen      map[types.Object]bool
+	mentioned []types.Object
+
+	// The declaration that's being described, how many types deep that has gone, and how many parts
+	// the outermost of those has had so far.
+	current types.Object
+	depth   int
+	parts   int
+	excess  string // the limit that it has passed, if any
+}
+
+// declarations describes what the packages export, and each type that those mention.
+func (d *describer) declarations(packages []*types.Package) map[Name]Declaration {
+	for _, pkg := range packages {
+		for _, name := range pkg.Scope().Names() {
+			if token.IsExported(name) {
+				d.mention(pkg.Scope().Lookup(name))
+			}
+		}
+	}
+	// Describing one declaration may mention more.
+	described := map[Name]Declaration{}
+	for i := 0; i < len(d.mentioned); i++ {
+		declaration := d.declaration(d.mentioned[i])
+		described[declaration.Name] = declaration
+	}
+	return described
+}
+
 // mention returns a declaration's name, and sees that the declaration gets described.
-func (c *checker) mention(object types.Object) Name {
-	if !c.seen[object] {
-		c.seen[object] = true
-		c.mentioned = append(c.mentioned, object)
+func (d *describer) mention(object types.Object) Name {
+	if !d.seen[object] {
+		d.seen[object] = true
+		d.mentioned = append(d.mentioned, object)
 	}
 	return qualifiedName(object)
 }
@@ -331,27 +354,27 @@ func memberName(object types.Object) Name {
 	return qualifiedName(object)
 }
 
-func (c *checker) declaration(object types.Object) Declaration {
-	c.current = object
+func (d *describer) declaration(object types.Object) Declaration {
+	d.current = object
 	parameters := typeParameters(object)
 	var meaning Meaning
 	switch object := object.(type) {
 	case *types.Const:
-		meaning = MeaningConstant{Type: c.typeOf(object.Type()), Value: valueOf(object.Val())}
+		meaning = MeaningConstant{Type: d.typeOf(object.Type()), Value: valueOf(object.Val())}
 	case *types.Var:
-		meaning = MeaningVariable{c.typeOf(object.Type())}
+		meaning = MeaningVariable{d.typeOf(object.Type())}
 	case *types.Func:
-		meaning = MeaningFunction{c.signature(object.Signature())}
+		meaning = MeaningFunction{d.signature(object.Signature())}
 	case *types.TypeName:
-		meaning = c.typeDeclaration(object)
+		meaning = d.typeDeclaration(object)
 	}
 	return Declaration{
 		Name:       qualifiedName(object),
 		IsExported: object.Exported(),
-		Position:   c.position(object.Pos()),
+		Position:   d.checker.position(object.Pos()),
 		TypeParameters: collect(parameters.Len(), func(i int) DeclaredParameter {
 			parameter := parameters.At(i)
-			return DeclaredParameter{parameter.Obj().Name(), c.typeOf(parameter.Constraint())}
+			return DeclaredParameter{parameter.Obj().Name(), d.typeOf(parameter.Constraint())}
 		}),
 		Meaning: meaning,
 	}
@@ -367,35 +390,35 @@ func typeParameters(object types.Object) *types.TypeParamList {
 	return generic.TypeParams()
 }
 
-func (c *checker) typeDeclaration(object *types.TypeName) Meaning {
+func (d *describer) typeDeclaration(object *types.TypeName) Meaning {
 	switch t := object.Type().(type) {
 	case *types.Alias:
-		return MeaningAlias{c.typeOf(t.Rhs())}
+		return MeaningAlias{d.typeOf(t.Rhs())}
 	case *types.Named:
-		methods := collect(t.NumMethods(), func(i int) Method { return c.method(t.Method(i)) })
-		return MeaningDefined{Underlying: c.typeOf(t.Underlying()), Methods: methods}
+		methods := collect(t.NumMethods(), func(i int) Method { return d.method(t.Method(i)) })
+		return MeaningDefined{Underlying: d.typeOf(t.Underlying()), Methods: methods}
 	case *types.Basic: // byte, rune, or a declaration that's in error
-		return MeaningAlias{c.typeOf(types.Typ[t.Kind()])}
+		return MeaningAlias{d.typeOf(types.Typ[t.Kind()])}
 	}
-	return MeaningAlias{c.typeOf(object.Type())}
+	return MeaningAlias{d.typeOf(object.Type())}
 }
 
-func (c *checker) method(method *types.Func) Method {
+func (d *describer) method(method *types.Func) Method {
 	hasPointerReceiver := false
 	if receiver := method.Signature().Recv(); receiver != nil {
 		_, hasPointerReceiver = types.Unalias(receiver.Type()).(*types.Pointer)
 	}
 	return Method{
 		Name:               memberName(method),
-		Signature:          c.signature(method.Signature()),
+		Signature:          d.signature(method.Signature()),
 		HasPointerReceiver: hasPointerReceiver,
-		Position:           c.position(method.Pos()),
+		Position:           d.checker.position(method.Pos()),
 	}
 }
 
-func (c *checker) signature(s *types.Signature) Signature {
+func (d *describer) signature(s *types.Signature) Signature {
 	typesOf := func(tuple *types.Tuple) []Type {
-		return collect(tuple.Len(), func(i int) Type { return c.valueTypeOf(tuple.At(i).Type()) })
+		return collect(tuple.Len(), func(i int) Type { return d.valueTypeOf(tuple.At(i).Type()) })
 	}
 	return Signature{typesOf(s.Params()), typesOf(s.Results()), s.Variadic()}
 }
@@ -412,111 +435,111 @@ const maxDepth = 50
 // A type can double in size with each line of source, and has to be compared part by part.
 const maxParts = 100_000
 
-func (c *checker) typeOf(t types.Type) Type {
-	if c.depth == 0 {
-		c.parts, c.excess = 0, ""
+func (d *describer) typeOf(t types.Type) Type {
+	if d.depth == 0 {
+		d.parts, d.excess = 0, ""
 	}
-	c.parts++
-	if c.depth == maxDepth {
-		c.excess = "nested too deeply"
-	} else if c.parts > maxParts {
-		c.excess = "too large"
+	d.parts++
+	if d.depth == maxDepth {
+		d.excess = "nested too deeply"
+	} else if d.parts > maxParts {
+		d.excess = "too large"
 	}
-	if c.excess != "" {
+	if d.excess != "" {
 		return TypeInvalid{}
 	}
 
-	c.depth++
-	described := c.shapeOf(t)
-	c.depth--
-	if c.depth == 0 && c.excess != "" {
-		c.report(c.position(c.current.Pos()), "its type is "+c.excess+" to describe")
+	d.depth++
+	described := d.shapeOf(t)
+	d.depth--
+	if d.depth == 0 && d.excess != "" {
+		d.checker.report(d.checker.position(d.current.Pos()), "its type is "+d.excess+" to describe")
 		return TypeInvalid{}
 	}
 	return described
 }
 
 // Go reports an error if a value's type is a constraint. An unnamed one could lead back to itself.
-func (c *checker) valueTypeOf(t types.Type) Type {
+func (d *describer) valueTypeOf(t types.Type) Type {
 	if unnamed, isInterface := types.Unalias(t).(*types.Interface); isInterface && !unnamed.IsMethodSet() {
 		return TypeInvalid{}
 	}
-	return c.typeOf(t)
+	return d.typeOf(t)
 }
 
-func (c *checker) shapeOf(t types.Type) Type {
+func (d *describer) shapeOf(t types.Type) Type {
 	switch t := t.(type) {
 	case *types.Basic:
-		return c.basic(t)
+		return d.basic(t)
 	case *types.Alias:
-		c.shapeOf(types.Unalias(t)) // What it stands for counts towards the limits.
-		return c.instance(t.Origin().Obj(), t.TypeArgs())
+		d.shapeOf(types.Unalias(t)) // What it stands for counts towards the limits.
+		return d.instance(t.Origin().Obj(), t.TypeArgs())
 	case *types.Named:
-		return c.instance(t.Origin().Obj(), t.TypeArgs())
+		return d.instance(t.Origin().Obj(), t.TypeArgs())
 	case *types.TypeParam:
-		if t.Index() >= typeParameters(c.current).Len() { // as when a receiver lists too many
+		if t.Index() >= typeParameters(d.current).Len() { // as when a receiver lists too many
 			return TypeInvalid{}
 		}
 		return TypeParameter{t.Index()}
 	case *types.Pointer:
-		return TypePointer{c.valueTypeOf(t.Elem())}
+		return TypePointer{d.valueTypeOf(t.Elem())}
 	case *types.Slice:
-		return TypeSlice{c.valueTypeOf(t.Elem())}
+		return TypeSlice{d.valueTypeOf(t.Elem())}
 	case *types.Array:
 		if t.Len() < 0 {
 			return TypeInvalid{}
 		}
-		return TypeArray{Length: int(t.Len()), Item: c.valueTypeOf(t.Elem())}
+		return TypeArray{Length: int(t.Len()), Item: d.valueTypeOf(t.Elem())}
 	case *types.Map:
-		return TypeMap{Key: c.valueTypeOf(t.Key()), Value: c.valueTypeOf(t.Elem())}
+		return TypeMap{Key: d.valueTypeOf(t.Key()), Value: d.valueTypeOf(t.Elem())}
 	case *types.Chan:
-		return TypeChannel{Direction: directions[t.Dir()], Item: c.valueTypeOf(t.Elem())}
+		return TypeChannel{Direction: directions[t.Dir()], Item: d.valueTypeOf(t.Elem())}
 	case *types.Signature:
-		return TypeFunction{c.signature(t)}
+		return TypeFunction{d.signature(t)}
 	case *types.Struct:
-		return TypeStruct{collect(t.NumFields(), func(i int) Field { return c.field(t, i) })}
+		return TypeStruct{collect(t.NumFields(), func(i int) Field { return d.field(t, i) })}
 	case *types.Interface:
 		return TypeInterface{Interface{
-			Methods:      collect(t.NumExplicitMethods(), func(i int) Method { return c.method(t.ExplicitMethod(i)) }),
-			Embedded:     collect(t.NumEmbeddeds(), func(i int) Type { return c.typeOf(t.EmbeddedType(i)) }),
+			Methods:      collect(t.NumExplicitMethods(), func(i int) Method { return d.method(t.ExplicitMethod(i)) }),
+			Embedded:     collect(t.NumEmbeddeds(), func(i int) Type { return d.typeOf(t.EmbeddedType(i)) }),
 			IsComparable: t == types.Universe.Lookup("comparable").Type().Underlying(),
 		}}
 	case *types.Union:
 		return TypeUnion{collect(t.Len(), func(i int) Term {
-			return Term{HasTilde: t.Term(i).Tilde(), Type: c.typeOf(t.Term(i).Type())}
+			return Term{HasTilde: t.Term(i).Tilde(), Type: d.typeOf(t.Term(i).Type())}
 		})}
 	}
 	return TypeInvalid{}
 }
 
-func (c *checker) basic(t *types.Basic) Type {
+func (d *describer) basic(t *types.Basic) Type {
 	switch {
 	case t.Kind() == types.Invalid:
 		return TypeInvalid{}
 	case t.Kind() == types.UnsafePointer:
 		return TypeBasic{"unsafe.Pointer"}
 	case t.Name() == "byte" || t.Name() == "rune":
-		return c.instance(types.Universe.Lookup(t.Name()), nil)
+		return d.instance(types.Universe.Lookup(t.Name()), nil)
 	}
 	return TypeBasic{t.Name()}
 }
 
-func (c *checker) instance(object types.Object, arguments *types.TypeList) Type {
+func (d *describer) instance(object types.Object, arguments *types.TypeList) Type {
 	if arguments.Len() != typeParameters(object).Len() {
 		return TypeInvalid{}
 	}
 	return TypeNamed{Instance{
-		Name:      c.mention(object),
-		Arguments: collect(arguments.Len(), func(i int) Type { return c.valueTypeOf(arguments.At(i)) }),
+		Name:      d.mention(object),
+		Arguments: collect(arguments.Len(), func(i int) Type { return d.valueTypeOf(arguments.At(i)) }),
 	}}
 }
 
-func (c *checker) field(s *types.Struct, i int) Field {
+func (d *describer) field(s *types.Struct, i int) Field {
 	field, tag := s.Field(i), s.Tag(i)
 	if tag != "" {
 		tag = strconv.Quote(tag)
 	}
-	return Field{memberName(field), c.valueTypeOf(field.Type()), field.Embedded(), tag, c.position(field.Pos())}
+	return Field{memberName(field), d.valueTypeOf(field.Type()), field.Embedded(), tag, d.checker.position(field.Pos())}
 }
 
 func valueOf(value constant.Value) *Value {
