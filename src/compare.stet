@@ -150,10 +150,9 @@ fn additions(before: Version, after: Version) -> List<Finding> {
   for name in exported_names(after, before) {
     if before.api.declarations.has(name) { continue }
 
-    subject = Scope { version: after, parameters: [] }.qualified(name)
     found.push(Finding {
       ruling: :compatible(:added),
-      subject,
+      subject: after.qualified(name),
       position: after.declaration(name).position,
     })
   }

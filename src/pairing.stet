@@ -7,7 +7,6 @@
 import ./api { DeclaredParameter, Instance, Name, Position, Type }
 import ./promises { is_kept_type }
 import ./shapes { Leaf, Likeness, match_pattern, overlay, worse }
-import ./spelling { Scope }
 import ./type_sets { type_set }
 import ./version { Version, declared_type, mentions_parameter, own_arguments }
 
@@ -200,7 +199,7 @@ fn Pairing.compare_named(edit self, was: Instance, now: Type, place: Place) -> L
       @mistaken[was.name] = found.name
     }
 
-    hidden = Scope { version: @before, parameters: [] }.qualified(was.name)
+    hidden = @before.qualified(was.name)
     return :split("What was {hidden} is one type here, and another in {pair.met_at}.")
   }
 

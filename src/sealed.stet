@@ -82,12 +82,11 @@ fn lost_seal_findings(pairing: Pairing, providers: Providers, interface: Name) -
 
     if not is_lost { continue }
 
-    name = Scope { version: before, parameters: [] }.qualified(interface)
     found.push(Finding {
       ruling: :breaking(:seal_lost),
       subject: provider.place.name,
       position: provider.place.position,
-      details: ["The interface is {name}."],
+      details: ["The interface is {before.qualified(interface)}."],
     })
   }
 
@@ -123,11 +122,10 @@ fn providers_by_method(pairing: Pairing) -> Providers {
     has_own_name = type is :named(instance) and before.public_name(instance.name) is not none
     if has_own_name or now.meaning is not (:alias(_) | :defined(_, _)) { continue }
 
-    qualified = Scope { version: before, parameters: [] }.qualified(name)
     add_provider(
       edit providers,
       pairing,
-      Place { name: qualified, position: now.position },
+      Place { name: before.qualified(name), position: now.position },
       type,
       after.pointee(declared_type(now)),
       is_nameable: true,

@@ -32,14 +32,7 @@ pub fn Scope.spell(self, type: Type) -> Text {
   }
 }
 
-pub fn Scope.qualified(self, name: Name) -> Text {
-  if name.package.is_empty() { return name.text }
-
-  // With no go.mod, the library's top package has no import path to speak of.
-  package = @version.api.packages[name.package]
-  uses_path = @by_path and package.import_path != "."
-  "{if uses_path { package.import_path } else { package.name }}.{name.text}"
-}
+pub fn Scope.qualified(self, name: Name) -> Text { @version.qualified(name, @by_path) }
 
 pub fn Scope.spell_method(self, method: Method) -> Text {
   "{method.name.text}{@spell_signature(method.signature)}"

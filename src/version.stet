@@ -74,6 +74,16 @@ pub fn Version.is_public(self, declaration: Declaration) -> Bool {
 
 pub fn Version.is_own(self, name: Name) -> Bool { @api.packages.get(name.package)?.is_own == true }
 
+// Returns the name with its package's, as in lib.T, or else with its package's import path.
+pub fn Version.qualified(self, name: Name, by_path: Bool = false) -> Text {
+  if name.package.is_empty() { return name.text }
+
+  // With no go.mod, the library's top package has no import path to speak of.
+  package = @api.packages[name.package]
+  uses_path = by_path and package.import_path != "."
+  "{if uses_path { package.import_path } else { package.name }}.{name.text}"
+}
+
 // Follows aliases until the outermost type isn't one.
 pub fn Version.resolve(self, type: Type) -> Type {
   claim if @meaning(type) is not some(:alias(_)) { result == type }
