@@ -4,24 +4,16 @@
 // or embed that type and write the exported methods themselves. So each such *provider* has to
 // keep up with whatever the interface demands and they couldn't or didn't have to write.
 import ./api { Method, Name, Type }
-import ./defined_types { pair_subject }
 import ./findings { Finding }
 import ./interfaces { Side, method_subject }
-import ./members { Members, members }
-import ./pairing { Pairing, Place }
-import ./shapes { are_identical, match_pattern }
+import ./pairing { Pairing }
+import ./providers { Answer, Provider, Providers, offers, offers_name, providers_by_method }
 import ./spelling { Scope, is_exported }
 import ./subjects { Subject }
 import ./type_sets { TypeSet, is_only_constraint, type_set }
-import ./version { Version, declared_type, mentions_parameter }
+import ./version { declared_type, mentions_parameter }
 
-type Provider { place: Place, type: Type, can_be_embedded: Bool, was: Members, now: Members }
 type Seal { pairing: read Pairing, subject: Subject, was: Side, now: Side }
-
-// Each provider is listed under each of its unexported methods.
-type Providers = Map<Name, List<Frozen<Provider>>>
-
-type Answer = no | maybe | yes
 
 pub fn sealed_findings(pairing: Pairing) -> List<Finding> {
   foreign = foreign_sealed_interfaces(pairing)
@@ -77,7 +69,7 @@ fn lost_seal_findings(pairing: Pairing, providers: Providers, interface: Name) -
   for provider in providers.get(seals(was)[0].name) else [] {
     is_lost = [false, true].any(by_pointer => {
       was.methods.all((_, method) => offers(before, provider.was, method, by_pointer) != :no)
-        and demands.any(seal => is_missing(provider.now, seal.name, by_pointer))
+        and demands.any(seal => offers_name(provider.now, seal.name, by_pointer) == :no)
     })
 
     if not is_lost { continue }
@@ -93,76 +85,8 @@ fn lost_seal_findings(pairing: Pairing, providers: Providers, interface: Name) -
   found
 }
 
-fn is_missing(members: Members, method: Name, by_pointer: Bool) -> Bool {
-  access = members.methods.get(method) else return members.is_complete
-  access.needs_pointer and not by_pointer
-}
-
 fn seals(set: TypeSet) -> List<Method> {
   set.sorted_methods().filter(method => not is_exported(method.name))
-}
-
-fn providers_by_method(pairing: Pairing) -> Providers {
-  before = pairing.before
-  after = pairing.after
-  var providers: Providers = Map()
-  for pair in pairing.pairs {
-    place = pair_subject(before, after, pair).place()
-    type = declared_type(before.declaration(pair.name))
-    is_nameable = before.public_name(pair.name) is not none
-    add_provider(edit providers, pairing, place, type, pair.now, is_nameable)
-  }
-
-  // An alias such as `type Base = *base` can be embedded, though it isn't a name for `base`.
-  for name, was in before.api.declarations {
-    if was.meaning is not :alias(_) or not before.is_public(was) { continue }
-
-    now = after.api.declarations.get(name) else continue
-    type = before.pointee(declared_type(was))
-    has_own_name = type is :named(instance) and before.public_name(instance.name) is not none
-    if has_own_name or now.meaning is not (:alias(_) | :defined(_, _)) { continue }
-
-    add_provider(
-      edit providers,
-      pairing,
-      Place { name: before.qualified(name), position: now.position },
-      type,
-      after.pointee(declared_type(now)),
-      is_nameable: true,
-    )
-  }
-
-  for (was, now), place in pairing.sealed {
-    if was is :interface(_) {
-      unnamed = Place { name: "The interface in {place.name}", position: place.position }
-      add_provider(edit providers, pairing, unnamed, was, now, is_nameable: false)
-    }
-  }
-
-  for (was, now), place in pairing.unnamed_structs {
-    unnamed = Place { name: "The struct in {place.name}", position: place.position }
-    add_provider(edit providers, pairing, unnamed, was, now, is_nameable: false)
-  }
-
-  providers
-}
-
-fn add_provider(
-  edit providers: Providers,
-  pairing: Pairing,
-  place: Place,
-  type: Type,
-  new_type: Type,
-  is_nameable: Bool,
-) {
-  was = members(pairing.before, type)
-  keys = was.methods.keys().filter(key => not is_exported(key))
-  if keys.is_empty() { return }
-
-  now = members(pairing.after, new_type)
-  can_be_embedded = is_nameable and not is_only_constraint(pairing.before, type)
-  provider = Frozen.of(Provider { place, type, can_be_embedded, was, now })
-  for key in keys { providers.get_or_insert(key, []).push(provider) }
 }
 
 fn Seal.findings(self, providers: Providers) -> List<Finding> {
@@ -214,10 +138,10 @@ fn Seal.provider_finding(self, provider: Provider, by_pointer: Bool) -> Finding?
 
   var lacking = List<Text>(), is_certain = false
   for method in @demands() {
-    answer = @lacks(provider, method, by_pointer)
-    if answer == :no { continue }
+    answer = @still_offers(provider, method, by_pointer)
+    if answer == :yes { continue }
     lacking.push(method.name.text)
-    is_certain = is_certain or answer == :yes
+    is_certain = is_certain or answer == :no
   }
 
   if lacking.is_empty() { return none }
@@ -276,10 +200,10 @@ fn Seal.source_without(
     for by_pointer in [false, true] {
       match (
         offers(@subject.before.version, provider.was, seal, by_pointer),
-        @lacks(provider, demand, by_pointer),
+        @still_offers(provider, demand, by_pointer),
       ) {
-        (:no, _) | (_, :no) => {}
-        (:yes, :yes) => return (provider.place.name, true)
+        (:no, _) | (_, :yes) => {}
+        (:yes, :no) => return (provider.place.name, true)
         else => possible = (provider.place.name, false)
       }
     }
@@ -302,27 +226,10 @@ fn Seal.is_borrowed(self, seal: Method) -> Bool {
   not @subject.before.version.is_own(seal.name) and not is_theirs
 }
 
-fn Seal.lacks(self, provider: Provider, demand: Method, by_pointer: Bool) -> Answer {
-  match offers(@subject.after.version, provider.now, demand, by_pointer) {
-    :yes => :no
-    :no => :yes
-    :maybe => if @is_unchanged(provider, demand) { :no } else { :maybe }
-  }
-}
-
-fn offers(version: Version, members: Members, wanted: Method, by_pointer: Bool) -> Answer {
-  access = members.methods.get(wanted.name) else {
-    return if members.is_complete { :no } else { :maybe }
-  }
-
-  if access.needs_pointer and not by_pointer { return :no }
-
-  a = Type.function(wanted.signature)
-  b = Type.function(access.method.signature)
-  if are_identical(version, a, b) { return :yes }
-
-  is_generic = mentions_parameter(a) or mentions_parameter(b)
-  if is_generic or match_pattern(version, a, b).0 == :unknown { :maybe } else { :no }
+// This is `offers` for the new version, less any doubt that the old version had too.
+fn Seal.still_offers(self, provider: Provider, demand: Method, by_pointer: Bool) -> Answer {
+  answer = offers(@subject.after.version, provider.now, demand, by_pointer)
+  if answer == :maybe and @is_unchanged(provider, demand) { :yes } else { answer }
 }
 
 // If neither signature has changed, they match for the same type arguments as before.
