@@ -4,7 +4,7 @@
 // or embed that type and write the exported methods themselves. So each such *provider* has to
 // keep up with whatever the interface demands and they couldn't or didn't have to write.
 import ./api { Method, Name, Type }
-import ./findings { Finding }
+import ./findings { Breakage, Finding }
 import ./interfaces { Side, method_subject }
 import ./pairing { Pairing }
 import ./providers { Answer, Provider, Providers, offers, offers_name, providers_by_method }
@@ -14,6 +14,22 @@ import ./type_sets { TypeSet, is_only_constraint, type_set }
 import ./version { declared_type, mentions_parameter }
 
 type Seal { pairing: read Pairing, subject: Subject, was: Side, now: Side }
+
+// How callers could use a provider in the old version: as the interface itself, or by embedding it
+// in a type that has the exported methods which it didn't.
+table Role    | breakage: Breakage {
+  implementer | :implementer_lost
+  base        | :embedding_falls_short
+}
+
+// Whether callers really are caught out.
+type Certainty = Answer where it != :no
+
+// A provider that served in some role, and that may lack some methods which are now demanded.
+data Shortfall { by_pointer: Bool, role: Role, lacking: List<Text>, certainty: Certainty }
+
+// Something that outsiders could embed to get an unexported method, and that lacks another method.
+data Source { name: Text, certainty: Certainty }
 
 pub fn sealed_findings(pairing: Pairing) -> List<Finding> {
   foreign = foreign_sealed_interfaces(pairing)
@@ -92,9 +108,11 @@ fn seals(set: TypeSet) -> List<Method> {
 fn Seal.findings(self, providers: Providers) -> List<Finding> {
   var found = List<Finding>()
   for provider in providers.get(seals(@was.set)[0].name) else [] {
-    finding = @provider_finding(provider, by_pointer: false)
-      else @provider_finding(provider, by_pointer: true)
+    shortfall = @shortfall(provider, by_pointer: false)
+      else @shortfall(provider, by_pointer: true)
       else continue
+
+    finding = @shortfall_finding(provider, shortfall)
 
     // One way for outsiders to be caught out is enough to show.
     is_repeat = finding.ruling == :breaking(:embedding_falls_short)
@@ -124,56 +142,58 @@ fn Seal.demands(self) -> List<Method> {
   })
 }
 
-fn Seal.provider_finding(self, provider: Provider, by_pointer: Bool) -> Finding? {
-  before = @subject.before.version
-  var did_supply = Answer.yes, did_implement = true
+// Returns none if the provider was of no use to callers, or has kept up.
+fn Seal.shortfall(self, provider: Provider, by_pointer: Bool) -> Shortfall? {
+  var role = Role.implementer, certainty: Certainty = :yes
   for _, method in @was.set.methods {
-    answer = offers(before, provider.was, method, by_pointer)
-    if answer == :no and not is_exported(method.name) { return none }
-    if answer == :maybe { did_supply = :maybe }
-    if answer == :no { did_implement = false }
+    match @offered(provider, method, by_pointer) {
+      :yes => {}
+      :maybe => certainty = :maybe
+      :no if is_exported(method.name) and provider.can_be_embedded => role = :base
+      :no => return none
+    }
   }
 
-  if not did_implement and not provider.can_be_embedded { return none }
-
-  var lacking = List<Text>(), is_certain = false
-  for method in @demands() {
-    answer = @still_offers(provider, method, by_pointer)
-    if answer == :yes { continue }
-    lacking.push(method.name.text)
-    is_certain = is_certain or answer == :no
+  var lacking = List<Text>(), answers = List<Answer>()
+  for demand in @demands() {
+    answer = @still_offers(provider, demand, by_pointer)
+    answers.push(answer)
+    if answer != :yes { lacking.push(demand.name.text) }
   }
 
   if lacking.is_empty() { return none }
+  if not answers.has(:no) { certainty = :maybe }
 
-  star = if by_pointer { "*" } else { "" }
-  names = lacking.join(", ")
-  if not is_certain or did_supply == :maybe {
-    return @subject.finding(:undecided(:unknown_implementer), [
-      "{star}{provider.place.name} may lack {names}.",
-    ])
+  Shortfall { by_pointer, role, lacking, certainty }
+}
+
+fn Seal.shortfall_finding(self, provider: Provider, shortfall: Shortfall) -> Finding {
+  name = "{if shortfall.by_pointer { "*" } else { "" }}{provider.place.name}"
+  methods = shortfall.lacking.join(", ")
+  if shortfall.certainty == :maybe {
+    return @subject.finding(:undecided(:unknown_implementer), ["{name} may lack {methods}."])
   }
 
-  type: Type = if by_pointer { :pointer(provider.type) } else { provider.type }
+  type: Type = if shortfall.by_pointer { :pointer(provider.type) } else { provider.type }
   @subject.finding(
-    :breaking(if did_implement { :implementer_lost } else { :embedding_falls_short }),
-    ["{star}{provider.place.name} lacks {names}."],
-    @example(type, did_implement),
+    :breaking(shortfall.role.breakage),
+    ["{name} lacks {methods}."],
+    @example(type, shortfall.role),
   )
 }
 
 // Outsiders can get each unexported method from a different type. They're caught out if they can
 // do that with types which all lack `demand`.
 fn Seal.joint_finding(self, providers: Providers, demand: Method) -> Finding? {
-  var names = List<Text>(), is_certain = true
+  var names = List<Text>(), certainty: Certainty = :yes
   for seal in seals(@was.set) {
-    (name, is_sure) = try @source_without(demand, seal, providers.get(seal.name) else [])
-    names.push_unique(name)
-    is_certain = is_certain and is_sure
+    source = try @source_without(demand, seal, providers.get(seal.name) else [])
+    names.push_unique(source.name)
+    if source.certainty == :maybe { certainty = :maybe }
   }
 
   route = "Outsiders can implement it by embedding {names.join(" and ")}."
-  if not is_certain {
+  if certainty == :maybe {
     return @subject.finding(:undecided(:unknown_implementer), [route])
   }
 
@@ -185,35 +205,30 @@ fn Seal.joint_finding(self, providers: Providers, demand: Method) -> Finding? {
   }
 }
 
-// Names something that outsiders could embed to get `seal`, and that won't give them `demand`.
-// Also returns whether that's certain.
+// Returns something that outsiders could embed to get `seal`, and that won't give them `demand`.
+// One that's certain comes before one that isn't.
 fn Seal.source_without(
   self,
   demand: Method,
   seal: Method,
   providers: [Frozen<Provider>],
-) -> (Text, Bool)? {
-  var possible: (Text, Bool)? = none
+) -> Source? {
+  var possible: Source? = none
   for provider in providers {
     if not provider.can_be_embedded { continue }
 
     for by_pointer in [false, true] {
-      match (
-        offers(@subject.before.version, provider.was, seal, by_pointer),
-        @still_offers(provider, demand, by_pointer),
-      ) {
+      match (@offered(provider, seal, by_pointer), @still_offers(provider, demand, by_pointer)) {
         (:no, _) | (_, :yes) => {}
-        (:yes, :no) => return (provider.place.name, true)
-        else => possible = (provider.place.name, false)
+        (:yes, :no) => return Source { name: provider.place.name, certainty: :yes }
+        else => possible = Source { name: provider.place.name, certainty: :maybe }
       }
     }
   }
 
   if @is_borrowed(seal) and demand.name.package != seal.name.package {
-    return (
-      "a type from {@subject.before.version.api.packages[seal.name.package].import_path}",
-      true,
-    )
+    import_path = @subject.before.version.api.packages[seal.name.package].import_path
+    return Source { name: "a type from {import_path}", certainty: :yes }
   }
 
   possible
@@ -224,6 +239,10 @@ fn Seal.source_without(
 fn Seal.is_borrowed(self, seal: Method) -> Bool {
   is_theirs = @was.type is :named(instance) and instance.name.package == seal.name.package
   not @subject.before.version.is_own(seal.name) and not is_theirs
+}
+
+fn Seal.offered(self, provider: Provider, method: Method, by_pointer: Bool) -> Answer {
+  offers(@subject.before.version, provider.was, method, by_pointer)
 }
 
 // This is `offers` for the new version, less any doubt that the old version had too.
@@ -245,13 +264,13 @@ fn Seal.is_unchanged(self, provider: Provider, wanted: Method) -> Bool {
   })
 }
 
-fn Seal.example(self, provider: Type, did_implement: Bool) -> Text? {
+fn Seal.example(self, provider: Type, role: Role) -> Text? {
   scope = @subject.before
   if mentions_parameter(provider) or mentions_parameter(@was.type) { return none }
   if is_only_constraint(scope.version, @was.type) { return none }
 
   variable = "var _ {scope.spell(@was.type)}"
-  if did_implement {
+  if role == :implementer {
     return scope.example("{variable} = v", provider, uses: [@was.type])
   }
 
