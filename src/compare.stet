@@ -29,13 +29,12 @@ pub fn compare(before: Version, after: Version) -> List<Finding> {
       and includes(result, found)
   }
 
-  var pairing = Pairing(before, after, pinned: Map())
+  var pairing = Pairing(before, after)
   var changes = change_findings(edit pairing)
 
-  // If a hidden type kept its name in some places, the blame belongs where it didn't. If it was
-  // paired by a wrong guess, there may be none.
-  if not pairing.mistaken.is_empty() {
-    var second = Pairing(before, after, pinned: pairing.mistaken)
+  // The first try may show that it paired a hidden type wrongly.
+  if pairing.second_try() is some(corrected) {
+    var second = copy corrected
     changes = change_findings(edit second)
   }
 

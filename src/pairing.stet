@@ -1,7 +1,14 @@
 // Decides which type in the new version stands for each named type in the old one.
 //
 // A type that callers can name stands for whatever that name means now. A hidden type can be
-// renamed without their noticing, so it stands for the type that's first found in its place.
+// renamed without their noticing, so it takes up to three steps:
+// 1. It's paired with the type that's first found in its place. In a constraint's list, where place
+//    means nothing, terms.stet *guesses* which that is.
+// 2. If another type is found in its place later, it has been split, which is breaking. But that
+//    later use may show that the first pair was the wrong one, and then a *correction* is noted.
+// 3. If there are corrections, the versions are compared once more, with a `second_try` that pairs
+//    those types as corrected from the start. Only that try's findings count.
+//
 // Comparing two types only pairs the named types in them. Each pair's members are compared later,
 // and once, which is how recursive types come to an end.
 import ./api { DeclaredParameter, Instance, Name, Position, Type }
@@ -41,15 +48,13 @@ pub type Pairing {
   // The same for each unnamed struct.
   pub readonly unnamed_structs: Map<(Type, Type), Place> = Map(),
 
-  // Hidden types that are to be paired by name all the same, each with the name that it has now.
-  pinned: Map<Name, Name>,
-
-  // Hidden types that were paired only because they're listed in the same constraint.
+  // The hidden types whose pair is only a guess.
   guessed: Set<Name> = Set(),
 
-  // Hidden types that were paired with another, and then turned up under their own name, or under
-  // any name if that was a guess.
-  pub readonly mistaken: Map<Name, Name> = Map(),
+  // The new name that each of some hidden types should have been paired with. The corrections that
+  // this try notes are the ones that the second is given.
+  noted_corrections: Map<Name, Name> = Map(),
+  given_corrections: Map<Name, Name> = Map(),
 }
   // A type that's declared in both versions is only ever paired with itself.
   claim every name, pair in @known { pair.name == name and is_faithful(@before, @after, pair) }
@@ -85,8 +90,17 @@ pub spec fn Pairing.extends(self, earlier: Pairing) -> Bool {
     and every at in 0..earlier.pairs.size { @pairs[at] == earlier.pairs[at] }
 }
 
-pub fn Pairing.new(before: Version, after: Version, take pinned: Map<Name, Name>) -> Pairing {
-  Pairing { before, after, pinned }
+pub fn Pairing.new(before: Version, after: Version) -> Pairing { Pairing { before, after } }
+
+// Returns a fresh pairing that starts from this one's corrections, or none if it has none.
+pub fn Pairing.second_try(self) -> Pairing? {
+  claim if result is some(second) {
+    identical(second.before, @before) and identical(second.after, @after)
+  }
+
+  if @noted_corrections.is_empty() { return none }
+
+  Pairing { before: @before, after: @after, given_corrections: @noted_corrections }
 }
 
 // Returns whether the new version's `now` is, to callers, the old version's `was`.
@@ -175,7 +189,7 @@ fn Pairing.compare_named(edit self, was: Instance, now: Type, place: Place) -> L
   claim if result == :same or is_kept(@before, @after, was.name) { @known.has(was.name) }
 
   if not @known.has(was.name) {
-    is_by_name = @pinned.has(was.name) or @before.public_name(was.name) is not none
+    is_by_name = @given_corrections.has(was.name) or @before.public_name(was.name) is not none
     partner = if is_by_name { @namesake(was.name) } else { @stand_in(was, now) }
     pair = Pair {
       name: was.name,
@@ -195,9 +209,7 @@ fn Pairing.compare_named(edit self, was: Instance, now: Type, place: Place) -> L
       return :different
     }
 
-    if found.name == was.name or @guessed.has(was.name) and not @mistaken.has(was.name) {
-      @mistaken[was.name] = found.name
-    }
+    if @is_correction(was.name, found.name) { @noted_corrections[was.name] = found.name }
 
     hidden = @before.qualified(was.name)
     return :split("What was {hidden} is one type here, and another in {pair.met_at}.")
@@ -211,8 +223,18 @@ fn Pairing.compare_named(edit self, was: Instance, now: Type, place: Place) -> L
   likeness
 }
 
+// A hidden type was paired with one type, and `found` has now turned up in its place. Returns
+// whether that would be the better pair.
+fn Pairing.is_correction(self, hidden: Name, found: Name) -> Bool {
+  // Its own name beats any other, so that a split is blamed on the place that changed.
+  if found == hidden { return true }
+
+  // A real use beats a guess, and there may be no split at all. Of real uses, the first stands.
+  @guessed.has(hidden) and not @noted_corrections.has(hidden)
+}
+
 fn Pairing.namesake(self, name: Name) -> Type? {
-  public = @before.public_name(name) else @pinned.get(name) else name
+  public = @before.public_name(name) else @given_corrections.get(name) else name
   now = try @after.api.declarations.get(
     if @after.api.declarations.has(public) { public } else { name }
   )
