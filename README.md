@@ -1,14 +1,21 @@
 # willbreak
 
-Compares two versions of a Go library, and tells its author which exported changes are compatible,
-which break callers, and why. Go's go/parser and go/types only describe each version. This program
-checks their positions against the source, and makes every ruling itself.
+willbreak is for the author of a Go library who is about to tag a release. You give it two folders,
+with the old version and the new. It tells you which exported changes are compatible, which will stop
+your callers' code compiling, and why. If it can't tell, it says that the release is undecided.
+
+It uses Go's own parser and type checker to describe each version. It then checks their positions
+against the source, and makes every ruling itself.
 
 ## Running it
-Building needs Stet, Go 1.24 or later and a C compiler. Keep `main.foreign` beside the program.
+To build it you need Stet, Go 1.24 or later and a C compiler. The first command below takes a few
+minutes, since it also runs the proofs and the tests. It writes the program, and beside it a folder
+called `willbreak.foreign`. If you move the program, move that folder with it.
 
     stet release -o out/willbreak
     out/willbreak example/old example/new
+
+The second command compares the two versions of a small library in example/, and prints this:
 
 ```
 Breaking changes (2)
@@ -26,90 +33,33 @@ Judged for linux/amd64
 BREAKING: this release will break callers.
 ```
 
-It exits with 0 for an all-clear, 1 if anything is breaking, 3 if nothing is but something is
-undecided, and 2 if it can't run, as when a folder can't be read. Each breaking change says what
-calling code stops compiling, and most come with an example.
+Breaking changes come first. Each says what calling code stops compiling, and most come with an
+example. The report ends with the *targets* that it holds for, and the verdict. A target is a system
+and an architecture, with any build tags.
 
-**Imports** come only from the folders that you supply: the version's own, its `vendor`, and each
-`--imports` or `--modules`. That goes for the standard library too, so most libraries need this:
+| Exit code | Meaning |
+|-|-|
+| 0 | It's an all-clear, since every change is compatible. |
+| 1 | Something is breaking. |
+| 3 | Nothing is breaking, but something is undecided. |
+| 2 | It couldn't run, as when a folder can't be read. |
 
-    out/willbreak example/old example/new --imports "$(go env GOROOT)/src"
+### On a real library
+The program reads only the folders that you name, and fetches nothing. So you have to supply the
+standard library, and the module cache that has your dependencies. With the two versions in `old` and
+`new`, run this:
 
-An `--imports` folder with a go.mod is that module, as one in Go's module cache is. In any other,
-a package's import path is its path below the folder.
-
-An import at or below the library's own path has to be one of its packages, unless go.mod requires a
-module that could hold it. Otherwise it's an error, and neither a nested module nor a copy in `vendor`
-or `--imports` stands in.
-
-**Modules.** A new version of a dependency can break callers by itself. To judge each version with
-the modules that its own go.mod requires, run `go mod download` in both, and supply the cache:
-
+    (cd old && go mod download)
+    (cd new && go mod download)
     out/willbreak old new --imports "$(go env GOROOT)/src" --modules "$(go env GOMODCACHE)"
 
-- Any folder that's laid out like the cache will do: a module is at `FOLDER/PATH@VERSION`, with each
-  capital written as `!` and its small letter. If there are several, the first that has it wins.
-- An import that isn't one of the library's own packages belongs to the required module with the
-  longest matching path. Neither `vendor` nor `--imports` stands in for that. Other imports are
-  found as above, and the standard library keeps its own vendored copies.
-- Only the library's own `require` lines count, including indirect ones. **Other modules'
-  requirements aren't followed,** so go.mod has to list them all, as `go mod tidy` has done since
-  Go 1.17. Callers never see `replace` or `exclude`, so those are ignored.
-- A module that's missing is undecided, if an import on a judged target needs it.
-- If both versions import a module, and require different versions of it, the report has a line such
-  as `Requires example.com/dep v1.1.0 (was v1.0.0)`. That doesn't affect the verdict.
+Each version is then judged with the modules that its own go.mod requires, which matters because a
+new version of a dependency can break callers by itself. If the library requires no modules, or has
+them all in `vendor`, you can leave out `--modules`.
 
-**Skipping packages.** If some of your packages are free to change, name their folders:
-
-    out/willbreak old new --skip exp --skip x/alpha
-
-- A folder is a path below the library's top. It covers the packages in and below it, in both
-  versions, so `exp` covers `exp/fast`, but not `expr` or `x/exp`. The top itself, or a folder that
-  covers no package in either version, ends the run with 2.
-- What code that imports a skipped package would gain or lose is left out of the report and the
-  verdict. The report has a line such as `Skipped exp x/alpha`.
-- **Other callers keep every promise.** A skipped package is treated as an internal one, so if
-  `lib.Open` returns an `exp.Conn`, a change to `Conn` can still be breaking.
-- Skipped packages still have to type-check, as internal ones do, and still count in choosing targets.
-  An error, a missing module or an unbuilt changed file in one is undecided.
-
-**Targets.** It judges for linux/amd64. It adds darwin/arm64 and windows/amd64 if they build
-different files, and any other target that it takes to build a file that changed, in its old version
-or its new. Where the old version has callers, it also adds each target that builds a changed file,
-even in `vendor`, along with another set of the library's files, and darwin/arm64 and windows/amd64
-if their imports differ. An assembly file that's added or gone counts there as a changed file. So
-does a file that differs between a module's two versions, if its package is imported on some target.
-
-Whether the old version has callers on such a target goes by package:
-- A package that fails to type-check there, or imports one that does, has none. It raises no alarm
-  there, unless the new version of a package that's judged imports it.
-- The other packages are judged, and the target is listed, if one of them is public.
-- If all that stops a public package is an import that wasn't supplied, it may have callers. It's
-  judged, and the import is undecided.
-
-**Build tags.** For each of the library's files, in either version, and each changed file in
-`vendor` or an imported module, it tries each tag that the `//go:build` line names, and the fewest
-that the file needs together, with ties going alphabetically. It tries them on the first target
-where they switch that file on or off, and adds that target on the same terms as any other. But a
-tag whose files have only imports, one of which fails, adds none, so an unchanged tools.go raises no
-alarm. It never sets `ignore`, or the name of a system, an architecture or a Go version. Targets with
-tags are listed last, alphabetically.
-
-**Unchanged files in a module or in `vendor` add no tags, and no targets beyond the usual three.** So
-a change that only shows through one of those, such as a plan9 or `//go:build extra` file, can get an
-all-clear. `--target` gets past that limit, as in `--target linux/amd64,extra`.
-
-**cgo** is a tag like any other, and `import "C"` is undecided, like any import that wasn't supplied.
-So a library with such a file behind `//go:build cgo` is still judged with that tag, but gets no
-all-clear for a change that's built along with it. `--target linux/amd64` leaves the file out, since
-a target only has the tags that you name, and then says nothing of the cgo build. That doesn't work
-if the file has changed, or if it has no such `//go:build` line.
-
-The verdict is only for the targets that the report lists. Other mixes of tags, the same tags on
-another system, and other word sizes still need `--target`. Only the targets that you name are then
-judged:
-
-    out/willbreak example/old example/new --target linux/amd64 --target js/wasm,purego
+There are two more options. `--skip exp` says that the packages in the folder `exp` are free to
+change. `--target linux/amd64` names a target to judge for, in place of those that the program would
+choose. [What gets judged](#what-gets-judged) has the details of all four.
 
 ## Rulings
 A change is breaking if code that compiled could stop compiling. Behavior isn't judged.
@@ -125,8 +75,9 @@ These six rare kinds of caller can also stop compiling after an all-clear:
 - Generic code that uses `==` under `lib.T | int`, once `T` gains an unexported interface field.
 - Code that passes an unnamed struct of its own as one of the library's, once that gains a field.
 
-A *hidden* type is one that callers can't name, since it's unexported, internal or skipped, and has no
-exported alias outside such packages. A *sealed* interface is one that has an unexported method.
+A *public* package is one that callers can import, and that isn't skipped. A *hidden* type is one
+that callers can't name, since it's unexported, internal or skipped, and has no exported alias outside
+such packages. A *sealed* interface is one that has an unexported method.
 
 | Change | Ruling |
 |-|-|
@@ -136,11 +87,11 @@ exported alias outside such packages. A *sealed* interface is one that has an un
 | The module's path or a package's name changes, even to /v2 | Breaking |
 | A signature changes, even by gaining `...T`, or a variable's or field's type does | Breaking |
 | A function becomes a variable of the same type | Compatible. Any other change of kind is breaking |
-| A constant's value or type changes, or it gains or loses a type | Breaking, but a `string` or a `bool` may become untyped |
+| A constant's value or type changes, or it gains or loses a type | Breaking, even for a `Version` string. But a `string` or a `bool` may become untyped |
 | A method moves from a value receiver to a pointer receiver | Breaking. The reverse is compatible |
 | A method is added to an interface that isn't sealed | Breaking, even if the method is unexported |
 | A method is added to a sealed interface | Compatible only if each exposed type that implemented it, or that outsiders could embed to implement it, has the method. They can embed an alias too, or a different type for each unexported method |
-| A method is added to an interface that's only sealed by embedding another module's, such as `testing.TB` | Breaking, since outsiders can embed that too |
+| A method is added to an interface that's only sealed by embedding another module's, such as `testing.TB` | Breaking, since outsiders can embed that too. That holds even if the method comes from a newer copy of that module |
 | An exposed type or constraint stops implementing a sealed interface | Breaking. Another module's interface counts if the API mentions it, even just by embedding it |
 | A struct can no longer be compared with `==` | Breaking |
 | A field moves into an embedded struct, or from behind an embedded pointer | Breaking |
@@ -172,6 +123,7 @@ exported alias outside such packages. A *sealed* interface is one that has an un
 | A sealed interface or its implementer changes, and only type arguments would say if they match | Undecided |
 
 ### Also undecided
+Each of these is shown as undecided, and prevents an all-clear:
 - An error in either version. That includes a missing import, a missing function body,
   `import "C"`, and importing a command, someone else's internal package or a package that the
   library no longer has. What doesn't depend on the error is still ruled on, except in a package that
@@ -186,35 +138,148 @@ exported alias outside such packages. A *sealed* interface is one that has an un
 - An old version with no package that callers could import. A skipped one counts here.
 
 ### Known limits
-Besides those above, these verdicts are wrong. REVIEWS.md has the inputs.
+The program is known to get the following verdicts wrong. [What gets judged](#what-gets-judged) has
+the limits on targets and tags.
 
 These can get an all-clear, though callers break:
-- A change in another module's file that imports C, even if a target with `cgo` is listed.
-- Using a feature from after Go 1.16, if go.mod has no `go` line.
-- A struct that gains an interface field, and so stops meeting `interface{ A | int; comparable }`.
-- A generic sealed interface whose method starts to use its type parameter.
-- A variable that changes between two of a dependency's internal types, which it exports aliases for.
-- A new field that clashes with a method of a caller's `type My lib.T`, or a new method of a sealed
-  interface that clashes with one of a caller's struct which embeds it.
-- A release that Go refuses for a `//go:embed` of a missing file, a stray .c file, a file's name, an
-  error in the body of a function in an imported `_x` or `testdata`, or an overflow on 32 bits.
+- Another module changes a file that imports C, as by moving a method there to a pointer receiver.
+  Such files aren't read for their types, even if a target with `cgo` is listed.
+- The library starts to use a feature from after Go 1.16, such as `any`, and its go.mod has no `go`
+  line. Go takes such a module for 1.16, and refuses it.
+- A struct `A` gains a field of an interface type, and so stops meeting a constraint such as
+  `interface{ A | int; comparable }`.
+- A generic sealed interface's method starts to use its type parameter, as when `apply()` in `Opt[T]`
+  becomes `apply(T)`. Callers can then no longer pass an `Opt[any]` as an `Opt[int]`.
+- A variable goes from `dep.A` to `dep.B`, where those are a dependency's aliases for two of its
+  internal types, and the variable gets its type from a call such as `dep.NewA()`.
+- A struct `T` gains a field, and a caller's `type My lib.T` has a method of that name.
+- A sealed interface gains a method, and a caller's struct that embeds it has another of that name.
+- Go refuses the release for a reason that isn't checked here. That can be a `//go:embed` of a
+  missing file, a stray .c file, a file's name (as with `A.go` beside `a.go`), an error in the body of
+  a function in an imported `_x` or `testdata` folder, or an `int` that overflows on 32 bits.
 
 These are called breaking, though no caller breaks:
-- Loosening a constraint so that it no longer embeds a sealed interface.
-- A term such as `~[]time.Duration` whose import wasn't supplied, even in identical versions.
-- Replacing an instance of a hidden generic type with a plain type that has the same fields.
-- Moving a package into a module of its own at the same path, which the library then requires.
+- A constraint is loosened so that it no longer embeds a sealed interface, as when
+  `interface{ Node; comparable }` becomes `comparable`.
+- A constraint has a term such as `~[]time.Duration`, and that import wasn't supplied. This happens
+  even if the versions are identical.
+- An instance of a hidden generic type is replaced by a plain type with the same fields, as when
+  `func New() *list[int]` becomes `func New() *List`.
+- A package moves into a module of its own at the same import path, which the library then requires.
 
 These are undecided, though Go builds them:
-- Porting a library to a system on which its old version fails to type-check.
-- Editing a `//go:build generate` script, or a file behind `boringcrypto`, `gccgo` or `!go1.21`.
-- A template that's named like Go code, in a folder that go.mod's `ignore` line leaves out.
-- A `vendor` copy that differs from the standard library's own, without `--modules`, or a folder
-  that's named like one of Go's packages, with no go.mod.
+- The library is ported to a system on which its old version fails to type-check, as by adding the
+  `a_windows.go` that it lacked.
+- A `//go:build generate` script is edited, or a file behind `boringcrypto`, `gccgo` or `!go1.21` is,
+  even just to rename a parameter.
+- A template is named like Go code, in a folder that go.mod's `ignore` line leaves out.
+- Without `--modules`, `vendor` has a package that the standard library vendors too, such as
+  golang.org/x/net/http2/hpack, and the two copies differ.
+- The library has no go.mod, and has a folder that's named like one of Go's packages, such as `errors`.
 
-A go.mod that isn't UTF-8, even in a comment, ends the run with 2.
+A go.mod that isn't UTF-8, even in a comment, ends the run with 2. A constant that has changed can
+read the same in the report's "was" and "now", since long values are shortened there.
+
+## What gets judged
+### Imports
+Imports come only from the folders that you supply. Those are the version's own folder, its `vendor`,
+and each `--imports` or `--modules`. That goes for the standard library too.
+
+An `--imports` folder with a go.mod is that module, as one in Go's module cache is. In any other,
+a package's import path is its path below the folder.
+
+An import at or below the library's own path has to be one of its packages, unless go.mod requires a
+module that could hold it. Otherwise it's an error, and neither a nested module nor a copy in `vendor`
+or `--imports` stands in. Callers never see go.mod's `replace` or `exclude` lines, so those are
+ignored.
+
+### Modules
+With `--modules`, each version is judged with the modules that its own go.mod requires.
+- Any folder that's laid out like the cache will do: a module is at `FOLDER/PATH@VERSION`, with each
+  capital written as `!` and its small letter. If there are several, the first that has it wins.
+- An import that isn't one of the library's own packages belongs to the required module with the
+  longest matching path. Neither `vendor` nor `--imports` stands in for that. Other imports are
+  found as above, and the standard library keeps its own vendored copies.
+- Only the library's own `require` lines count, including indirect ones. **Other modules'
+  requirements aren't followed,** so go.mod has to list them all, as `go mod tidy` has done since
+  Go 1.17.
+- A module that's missing is undecided, if an import on a judged target needs it.
+- If both versions import a module, and require different versions of it, the report has a line such
+  as `Requires example.com/dep v1.1.0 (was v1.0.0)`. That doesn't affect the verdict.
+
+### Skipping packages
+If some of your packages are free to change, name their folders:
+
+    out/willbreak old new --skip exp --skip x/alpha
+
+- A folder is a path below the library's top. It covers the packages in and below it, in both
+  versions, so `exp` covers `exp/fast`, but not `expr` or `x/exp`. The top itself, or a folder that
+  covers no package in either version, ends the run with 2.
+- What code that imports a skipped package would gain or lose is left out of the report and the
+  verdict. The report has a line such as `Skipped exp x/alpha`.
+- **Other callers keep every promise.** A skipped package is treated as an internal one, so if
+  `lib.Open` returns an `exp.Conn`, a change to `Conn` can still be breaking.
+- Skipped packages still have to type-check, as internal ones do, and still count in choosing targets
+  and for the `Requires` lines. An error, a missing module or an unbuilt changed file in one is
+  undecided.
+
+### Targets
+The program always judges for linux/amd64. It adds darwin/arm64 and windows/amd64 if they build
+different files, and any other target that it takes to build a file that changed, in its old version
+or its new.
+
+What a change does also depends on the files that it's built with. So where the old version has
+callers, the program adds each target that builds a changed file, even in `vendor`, along with another
+set of the library's files. There it also adds darwin/arm64 and windows/amd64 if their imports differ.
+For this purpose, an assembly file that's added or gone counts as a changed file. So does a file that
+differs between a module's two versions, if its package is imported on some target.
+
+Whether the old version has callers on such a target goes by package:
+- A package that fails to type-check there, or imports one that does, has none. It raises no alarm
+  there, unless the new version of a package that's judged imports it.
+- The other packages are judged, and the target is listed, if one of them is public.
+- If all that stops a public package is an import that wasn't supplied, it may have callers. It's
+  judged, and the import is undecided.
+
+So an error in a package that a caller doesn't import never hides a break from that caller, with one
+exception. **A tag whose files have only imports, one of which fails, adds no target.** That keeps an
+unchanged tools.go from raising an alarm, but a break that only shows with that tag goes unseen.
+
+The verdict is only for the targets that the report lists. It takes `--target` to judge other mixes
+of tags, the same tags on another system, other word sizes, or a system beyond the usual three that
+differs from another only in its imports. Only the targets that you name are then judged:
+
+    out/willbreak example/old example/new --target linux/amd64 --target js/wasm,purego
+
+### Build tags
+The program takes tags from each of the library's files, in either version, and from each changed
+file in `vendor` or an imported module. It tries each tag that the `//go:build` line names, and the
+fewest that the file needs together, with ties going alphabetically. It tries them on the first target
+where they switch that file on or off, and adds that target on the same terms as any other. It never
+sets `ignore`, or the name of a system, an architecture or a Go version. Targets with tags are listed
+last, alphabetically.
+
+**Unchanged files in a module or in `vendor` add no tags, and no targets beyond the usual three.** So
+a change that only shows through one of those, such as a plan9 or `//go:build extra` file, can get an
+all-clear. `--target` gets past that limit, as in `--target linux/amd64,extra`.
+
+### cgo
+`cgo` is a tag like any other, and `import "C"` is undecided, like any import that wasn't supplied.
+So a library with such a file behind `//go:build cgo` is still judged with that tag, but gets no
+all-clear for a change that's built along with it. `--target linux/amd64` leaves the file out, since
+a target only has the tags that you name, and then says nothing of the cgo build. That doesn't work
+if the file has changed, or if it has no such `//go:build` line.
 
 ## What's proved
+The program is written in Stet, whose compiler can prove that a rule holds for every input, where a
+test only tries some. `stet prove` checks those proofs, and `stet test --scripts` runs the tests.
+
+In short, it's proved that adding a method to an ordinary interface, moving a method to a pointer
+receiver and removing an exported declaration are called breaking. It's also proved that you get no
+all-clear once anything breaking or undecided has been found. It isn't proved that every break is
+found, since the other rulings, the choice of targets and the code that's written in Go are only
+tested. The rest of this part says exactly how far each proof goes.
+
 These limits apply to every rule below:
 - The proofs start from Go's description of each version, and take its types on trust.
 - They cover only the targets and packages that are judged, and choosing those is only tested. A
@@ -223,10 +288,8 @@ These limits apply to every rule below:
 - It's only tested that the two folders are passed on as old and new, that `--skip` is applied to
   both, and that the program never panics or loops.
 
-A *public* package is one that callers can import, and that isn't skipped.
-
-- **The two "must always" rules** hold for each exported type of a public package, if both versions
-  define it under one name, with the same number of type parameters:
+- **Added methods and pointer receivers.** Two rules hold for each exported type of a public package,
+  if both versions define it under one name, with the same number of type parameters:
   - If it was an interface that embedded nothing and had only exported methods, each new method that
     it lists is called breaking.
   - If it isn't an interface, each exported method whose receiver went from `T` to `*T` is called
@@ -282,10 +345,10 @@ The build enforces that the program only reads files, and only those that its ar
 Go code runs in a sandbox, and sees only the text that it's passed.
 
 ## What's only tested
-All the other rulings, including those on sealed interfaces, and that renaming a parameter, moving
-code or changing nothing raises no alarm. Also the Go code, reading the folders, choosing the targets
-and tags, telling which packages are internal or have no callers, the `Requires` lines, and turning
-the findings into the report's lines.
+All the other rulings are only tested. That includes those on sealed interfaces, and that renaming a
+parameter, moving code or changing nothing raises no alarm. The Go code is only tested too, and so are
+reading the folders, choosing the targets and tags, telling which packages are internal or have no
+callers, the `Requires` lines, and turning the findings into the report's lines.
 
 - Go's type checker is the referee. The examples in the tests' findings must compile against the old
   version and fail against the new, and their locations are looked up in the source.
@@ -296,8 +359,8 @@ the findings into the report's lines.
 - Generated unnamed structs have to get the same breaking rulings as named ones. Generated
   constraints that list hidden types must raise nothing if they're the same, renamed or reordered.
 - On generated libraries with build constraints, the report has to list just the breaking changes
-  that a model gives for each system. The two "must always" rules, and renaming a parameter, are
-  tried behind generated mixes of systems and tags.
+  that a model gives for each system. Adding a method, moving one to a pointer receiver and renaming
+  a parameter are each tried behind generated mixes of systems and tags.
 - On generated libraries whose packages import one another, and fail in various ways on one target,
   the report has to have just the breaks, the doubt and the target that a model gives.
 - A module whose change is behind a generated mix of systems and tags has to get the same report as
