@@ -17,31 +17,52 @@
    requires. If one that's needed is missing, no other copy stands in, and there's no all-clear.
 9. A report made with `--skip` always says which folders were skipped.
 10. `--skip` only withdraws the promise to code that imports a skipped package. These rules hold for
-    all other callers, and without `--skip` it changes no report or exit code.
+    all other callers.
 11. An error in a package that a caller doesn't import never hides a break from that caller. The one
     exception is that a tag whose files have only imports, one of which fails, adds no target.
 12. Two identical versions that type-check are never BREAKING.
 
+Rules 2 and 3 don't cover a type that only a skipped package offers. And a change that only shows
+through an unchanged file in a module or in `vendor` may take `--target` to see, as README.md says.
+
 ## Other rules
-- The standard library counts only if it's supplied, with `--imports`.
-- Go's own exceptions to compatibility apply, and the six rare kinds of caller that README.md lists
-  aren't protected either.
-- A constant's new value is breaking, even if it's a `Version` string.
-- Outsiders can implement an interface that another module's seals, so any method that it gains is
-  breaking, even one that comes from a newer copy of that module in `vendor`.
-- An all-clear is for the listed targets. Word sizes need `--target`, and so does a system beyond
-  the usual three that differs from another only in its imports.
+These are the ones that neither SPEC.md nor README.md gives.
+
+### What's part of the library
+- Test files, files that need just `ignore`, files of `package documentation`, names that start
+  with `.` or `_`, `testdata`, nested modules, linked folders and the folders below a `vendor`
+  aren't part of the library. A changed file under `ignore && extra` is undecided.
+- Commands and internal packages aren't compared, but they have to type-check.
+- Packages are matched by their folder, so a new module path is one finding, and not one for each.
+  With no go.mod, a package's import path is its folder's path.
+- A link that has to be followed, and leads out of the supplied folders, ends the run with 2.
+- A function needs a body, unless its package has a `.s` or `.syso` file for that target, or it has
+  `//go:linkname` or `//go:wasmimport`. As in `go build`, nothing checks that the assembly defines it.
+  Replacing a body with assembly for amd64 alone is undecided.
+
+### Imports
+- Go can import a folder such as `_x` or `testdata`, so doing that is no error, unless it's in a
+  nested module. Importing anything else that isn't part of the library by the library's own path is
+  an error, even from a dependency. The standard library then uses its own vendored copy, if it has
+  one. Without `--modules`, any `require` line that could hold the import lifts that error, whatever
+  its version, and go.mod's requirements are read for nothing else.
+- A library whose module is `std` may import Go's own internal packages. One with no go.mod may
+  import no internal packages but its own.
+- Other modules' function bodies aren't checked, and their files that import C are left out. With
+  the `cgo` tag, such a package is taken as it's built without cgo, unless some of its other files
+  need that tag. Then it keeps them, and it's no error that they use names from the C files.
+- What only an import's C files declare counts as an import that wasn't supplied, with the `cgo` tag.
+  So does a package that has no other files, on any target. An import that was supplied, but has no
+  files at all for a target, is an ordinary error.
+
+### Targets and tags
 - A library with files for Linux alone, which fails to type-check for darwin or windows, is
   undecided until its author gives `--target`.
-- `unix` counts as a system's name, and `cgo` as a tag. `// +build` lines count if a file has no
-  `//go:build` line.
-- A tag is tried on just its first target. So a change in k_windows.go that only shows through a
-  `//go:build extra` file takes `--target windows/amd64,extra` to see.
-- Changed vendored files have their tags tried.
-- Unchanged files in a module or in `vendor` add no tags, and no targets beyond the usual three. So
-  a change that only shows through one of those takes `--target` to see, even under rules 2 and 3.
+- `unix` counts as a system's name. `// +build` lines count if a file has no `//go:build` line.
 - If a changed file needs a target with tags and several would do, it gets the one on the earliest
   system, then with the fewest tags, then first alphabetically.
+- In asking whether a tag's files have only imports, changed files count in both versions.
+- Assembly only plays a part in choosing targets if a file of it is added or gone.
 - Where targets go by package:
   - One on which nothing of the old version fails is added even if no public package is built there.
     Otherwise it's the old version that must have a public package to judge.
@@ -50,28 +71,13 @@
     new version's errors are reported.
   - Of the targets that build the same files, a later one is added if it has a package to judge that
     the earlier ones left out.
-  - An import that was supplied, but has no files for that target, is an ordinary error.
   - An error is put down to an import that wasn't supplied if it's in a declaration that leads to
     that import, directly or not. An undefined name only is if the import could have declared it.
-  - In asking whether a tag's files have only imports, changed files count in both versions.
 - The target on which Go gave no answer is the last that's listed, even if the old version was only
   being checked to see whether it has callers there. Nothing else is reported for that target. A
   stack overflow or a check that's given up on also leaves a message on standard error.
-- Test files, files that need just `ignore`, files of `package documentation`, names that start
-  with `.` or `_`, `testdata`, nested modules, linked folders and the folders below a `vendor`
-  aren't part of the library. A changed file under `ignore && extra` is undecided.
-- Go can import a folder such as `_x` or `testdata`, so doing that is no error, unless it's in a
-  nested module. Importing any of the others by the library's own path is, even from a dependency.
-  The standard library then uses its own vendored copy, if it has one.
-- Without `--modules`, go.mod's requirements are only read to see whether a module could hold such an
-  import. Any `require` line counts, whatever its version.
-- A link that has to be followed, and leads out of the supplied folders, ends the run with 2.
-- Commands and internal packages aren't compared, but they have to type-check.
-- Packages are matched by their folder, so a new module path is one finding, and not one for each.
-- With no go.mod, a package's import path is its folder's path. go.mod's `replace` and `exclude`
-  lines are ignored.
-- A changed or added thing is located in the new version, and a removed one in the old. A promoted
-  member is located at the type that offers it, and its own declaration is given below that.
+
+### Comparing types
 - An unnamed struct's members count wherever the struct is compared, even as a parameter, but not in
   an unexported field. A change that's reported of a type which it embeds isn't reported of it too.
 - A hidden type in a constraint's list is matched by its name, or else by where else it's used, by
@@ -79,22 +85,14 @@
   renamed, and the list changes too, they can be mismatched, and raise a false alarm.
 - If the only signature that leads to a hidden type changes, the type's own changes are listed too,
   provided that both signatures mention it by the same name.
-- Locations are in the real file, whatever `//line` comments say, and columns count bytes.
-- Other modules' function bodies aren't checked, and their files that import C are left out. With
-  the `cgo` tag, such a package is taken as it's built without cgo, unless some of its other files
-  need that tag. Then it keeps them, and it's no error that they use names from the C files.
-- What only an import's C files declare counts as an import that wasn't supplied, with the `cgo` tag.
-  So does a package that has no other files, on any target.
-- A finding that holds for only some of the targets says which.
 - A type is undecided if, with its aliases written out, it's more than 50 levels deep or has more
   than 100,000 parts.
-- A function needs a body, unless its package has a `.s` or `.syso` file for that target, or it has
-  `//go:linkname` or `//go:wasmimport`. As in `go build`, nothing checks that the assembly defines it.
-- An assembly file that's added or gone counts as a changed file when targets are added where the
-  old version has callers. So replacing a body with assembly for amd64 alone is undecided. Otherwise
-  assembly plays no part in choosing targets.
-- A library whose module is `std` may import Go's own internal packages. One with no go.mod may
-  import no internal packages but its own.
+
+### The report
+- A changed or added thing is located in the new version, and a removed one in the old. A promoted
+  member is located at the type that offers it, and its own declaration is given below that.
+  Locations are in the real file, whatever `//line` comments say, and columns count bytes.
+- A finding that holds for only some of the targets says which.
 - Where "was" and "now" would read the same, every package in their types is written by import path.
   The top package of a library with no go.mod keeps its name. Examples use names.
 
@@ -106,26 +104,21 @@
 - The standard library is an `--imports` folder whose go.mod says `module std`.
 - A missing module gets one finding for each go.mod that needs it, at the required path and before
   the other undecided findings. It replaces the errors of those imports, and of names that only they
-  could have declared.
-- A target where the old version needs a missing module is judged, and is undecided. The exception
-  is a tag whose files have only imports, such as tools.go.
-- A module that only one version requires adds targets and tags: its imported files count as changed.
-- The `Requires` lines are sorted by path. The two versions needn't import the module on the same
-  judged target.
-- Modules' files are compared by import path, so a package may move to another module. If a
-  requirement changed and either version of the module is missing, the files that import it count as
-  changed. Copies in `vendor` that neither version can use add no targets.
+  could have declared. A target where the old version needs it is still judged, but for rule 11's
+  exception.
+- Modules' files are compared by import path, so a package may move to another module, and the
+  imported files of a module that only one version requires count as changed. If a requirement
+  changed and either version of the module is missing, the files that import it count as changed.
+  Copies in `vendor` that neither version can use add no targets.
 - A package is imported "on some target" if, on one system and architecture, each file on the way to
   it is built with some tags. They needn't be the same tags for each file.
+- The `Requires` lines are sorted by path. The two versions needn't import the module on the same
+  judged target.
 
 ### With `--skip`
-- A skipped package's types are hidden, as an internal package's are. Those that the other packages
-  expose are compared, and no example imports a skipped package.
-- Rules 2 and 3 don't cover a type that only a skipped package offers.
 - Any number of leading `./` and trailing `/` are dropped. Nothing else is tidied, so `x/../exp`
   covers no package. If several folders are refused, the first that was given is named.
 - A folder may cover just commands, internal packages or packages that no judged target builds. One
   whose files aren't part of the library covers no package.
 - A folder is listed even if it's below another that's skipped.
-- Skipping every package that the old version has isn't undecided in itself.
-- A module that only skipped packages import still gets its `Requires` line.
+- No example imports a skipped package.
