@@ -82,23 +82,24 @@ fn add_provider(
 
 // Says whether a value of the type has the method, or with `by_pointer`, whether a pointer to one
 // has.
-pub fn offers(version: Version, members: Members, wanted: Method, by_pointer: Bool) -> Answer {
-  by_name = offers_name(members, wanted.name, by_pointer)
-  if by_name != :yes { return by_name }
+pub fn offers(
+  version: Version,
+  members: Members,
+  wanted: Method,
+  by_pointer: Bool,
+  any_signature: Bool = false,
+) -> Answer {
+  access = members.methods.get(wanted.name) else {
+    return if members.is_complete { :no } else { :maybe }
+  }
+
+  if access.needs_pointer and not by_pointer { return :no }
+  if any_signature { return :yes }
 
   a = Type.function(wanted.signature)
-  b = Type.function(members.methods[wanted.name].method.signature)
+  b = Type.function(access.method.signature)
   if are_identical(version, a, b) { return :yes }
 
   is_generic = mentions_parameter(a) or mentions_parameter(b)
   if is_generic or match_pattern(version, a, b).0 == :unknown { :maybe } else { :no }
-}
-
-// This is the part of `offers` that doesn't look at the signature.
-pub fn offers_name(members: Members, name: Name, by_pointer: Bool) -> Answer {
-  access = members.methods.get(name) else {
-    return if members.is_complete { :no } else { :maybe }
-  }
-
-  if access.needs_pointer and not by_pointer { :no } else { :yes }
 }

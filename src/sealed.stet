@@ -7,7 +7,7 @@ import ./api { Method, Name, Type }
 import ./findings { Breakage, Finding }
 import ./interfaces { Side, method_subject }
 import ./pairing { Pairing }
-import ./providers { Answer, Provider, Providers, offers, offers_name, providers_by_method }
+import ./providers { Answer, Provider, Providers, offers, providers_by_method }
 import ./spelling { Scope, is_exported }
 import ./subjects { Subject }
 import ./type_sets { TypeSet, is_only_constraint, type_set }
@@ -85,7 +85,9 @@ fn lost_seal_findings(pairing: Pairing, providers: Providers, interface: Name) -
   for provider in providers.get(seals(was)[0].name) else [] {
     is_lost = [false, true].any(by_pointer => {
       was.methods.all((_, method) => offers(before, provider.was, method, by_pointer) != :no)
-        and demands.any(seal => offers_name(provider.now, seal.name, by_pointer) == :no)
+        and demands.any(seal => {
+          offers(pairing.after, provider.now, seal, by_pointer, any_signature: true) == :no
+        })
     })
 
     if not is_lost { continue }
@@ -154,15 +156,17 @@ fn Seal.shortfall(self, provider: Provider, by_pointer: Bool) -> Shortfall? {
     }
   }
 
-  var lacking = List<Text>(), answers = List<Answer>()
+  var lacking = List<Text>(), keeps_up = Answer.yes
   for demand in @demands() {
     answer = @still_offers(provider, demand, by_pointer)
-    answers.push(answer)
-    if answer != :yes { lacking.push(demand.name.text) }
+    if answer == :yes { continue }
+
+    lacking.push(demand.name.text)
+    if keeps_up != :no { keeps_up = answer }
   }
 
-  if lacking.is_empty() { return none }
-  if not answers.has(:no) { certainty = :maybe }
+  if keeps_up == :yes { return none }
+  if keeps_up == :maybe { certainty = :maybe }
 
   Shortfall { by_pointer, role, lacking, certainty }
 }
