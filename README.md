@@ -55,7 +55,7 @@ standard library, and the module cache that has your dependencies. With the two 
 
 Each version is then judged with the modules that its own go.mod requires, which matters because a
 new version of a dependency can break callers by itself. If the library requires no modules, or has
-them all in `vendor`, you can leave out `--modules`.
+them all in `vendor`, leave out `--modules`, since there may then be no cache to name.
 
 There are two more options. `--skip exp` says that the packages in the folder `exp` are free to
 change. `--target linux/amd64` names a target to judge for, in place of those that the program would
@@ -175,7 +175,8 @@ These are undecided, though Go builds them:
 - A template is named like Go code, in a folder that go.mod's `ignore` line leaves out.
 - Without `--modules`, `vendor` has a package that the standard library vendors too, such as
   golang.org/x/net/http2/hpack, and the two copies differ.
-- The library has no go.mod, and has a folder that's named like one of Go's packages, such as `errors`.
+- The library has no go.mod, and has a folder that's named like one of Go's packages, such as
+  `errors`.
 
 A go.mod that isn't UTF-8, even in a comment, ends the run with 2. A constant that has changed can
 read the same in the report's "was" and "now", since long values are shortened there.
