@@ -8,7 +8,8 @@ import ./go_mod { Requirement }
 
 pub data File { path: Text, source: List<u8> }
 
-// What became of the search for a package's files.
+// What became of the search for a package's files. An import that Go isn't given at all, such as a
+// package of the library's that the target doesn't build, counts as `no_files`.
 pub type Supply =
   | supplied
   | no_files  // Its module or its folder has none, or none for the target. Go would refuse it.

@@ -152,8 +152,8 @@ pub fn Library.gather(
     for import_path in replace(edit imports, Set()) {
       if seen.has(import_path) { continue }
 
-      build = @build_import(import_roots, import_path, target)
       seen.add(import_path)
+      build = @build_import(import_roots, import_path, target) else continue
       imports.add_all(build.imports)
       gathered.push(build.package)
     }
@@ -162,7 +162,7 @@ pub fn Library.gather(
   gathered
 }
 
-fn Library.build_import(self, import_roots: [Root], import_path: Str, target: Target) -> Build {
+fn Library.build_import(self, import_roots: [Root], import_path: Str, target: Target) -> Build? {
   if @packages.first_where(package => package.import_path == import_path) is some(own) {
     return @build_own_import(own, target)
   }
@@ -176,12 +176,13 @@ fn Library.build_import(self, import_roots: [Root], import_path: Str, target: Ta
 }
 
 // This is for a package of the library's that wasn't gathered for its own sake. So either it has no
-// callers, or the target builds none of it.
-fn Library.build_own_import(self, own: SourcePackage, target: Target) -> Build {
+// callers, or the target builds none of it. Returns none for the latter, unless it's gone.
+fn Library.build_own_import(self, own: SourcePackage, target: Target) -> Build? {
   var build = build_own(own, target) else {
     is_gone = not is_package(own) and @own_folder(own.import_path) is not none
-    supply: Supply = if is_gone { :gone } else { :no_files }
-    return Build { package: SourcePackage { ..own, is_own: false, files: [], supply } }
+    if not is_gone { return none }
+
+    return Build { package: SourcePackage { ..own, is_own: false, files: [], supply: :gone } }
   }
 
   build.package.is_exempt = true

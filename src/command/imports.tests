@@ -203,3 +203,24 @@ test "each import that fails is given its own reason" with scenarios {
       `,
   }
 }
+
+test "the library's own unbuilt package isn't taken for a copy that the standard library vendors"
+    with scenarios {
+  files: Files = [
+    ("lib/go.mod", "module vendor"),
+    ("lib/a.go", `package lib; import (_ "vendor/errors"; _ "io")`),
+    ("lib/errors/a_windows.go", "package errors"),
+    ("std/go.mod", "module std"),
+    ("std/errors/a.go", "package errors"),
+    ("std/io/a.go", `package io; import _ "errors"`),
+  ]
+
+  expect summary(run("lib lib -I std", files))
+    == (
+      3,
+      [
+        "lib/a.go:1:24: the old version: it fails to type-check",
+        "lib/a.go:1:24: the new version: it fails to type-check",
+      ],
+    )
+}
